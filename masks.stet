@@ -1,0 +1,51 @@
+// Sets of units within one extent. Bit i of a mask stands for the extent's unit i, and a run is a
+// stretch of set bits.
+import ./layout { UnitCount, units_per_extent }
+
+pub const whole_extent: u64 = 0xffff_ffff_ffff_ffff
+
+pub type UnitIndex = Int where 0 <= it < units_per_extent
+
+// Returns the mask of `count` units that start at `first`.
+pub fn run(first: UnitIndex, count: UnitCount) -> u64 {
+  require first + count <= units_per_extent
+
+  (whole_extent >> (units_per_extent - count)) <<% first
+}
+
+// Returns where the lowest `count` adjacent units of the mask start.
+pub fn find_run(mask: u64, count: UnitCount) -> UnitIndex? {
+  // A bit of `starts` is set if a run of `length` starts there. The length doubles in each pass,
+  // and there are always six, so there's no branch to mispredict.
+  var starts = mask, length = 1
+  for _ in 0..6 {
+    step = min(length, count - length)
+    starts &= starts >> step
+    length += step
+  }
+
+  if starts == 0 { none } else { starts.trailing_zeros() }
+}
+
+// Returns the first unit and the length of the mask's lowest run.
+pub fn lowest_run(mask: u64) -> (UnitIndex, UnitCount) {
+  require mask != 0
+
+  first = mask.trailing_zeros()
+  (first, (~(mask >> first)).trailing_zeros())
+}
+
+// Adding the lowest bit carries through the lowest run, and so clears it.
+pub fn without_lowest_run(mask: u64) -> u64 { mask & ((mask | (mask -% 1)) +% 1) }
+
+pub fn run_count(mask: u64) -> Int { (mask & ~(mask <<% 1)).count_ones() }
+
+pub fn longest_run(mask: u64) -> Int {
+  var rest = mask, longest = 0
+  while rest != 0 {
+    longest = max(longest, lowest_run(rest).1)
+    rest = without_lowest_run(rest)
+  }
+
+  longest
+}
