@@ -1,0 +1,14 @@
+// Why a packet was refused. Loss, repetition and reordering never cause one of these.
+pub table BadPacket | reason: Str {
+  malformed         | "isn't in the format"
+  misaddressed      | "is meant for someone else"
+  misnumbered       | "has a number or a receipt that's too far ahead"
+  not_granted       | "names an extent that isn't its sender's"
+  not_returned      | "needs bytes that the relay hasn't returned"
+  not_recalled      | "gives up an extent that wasn't recalled"
+  contradictory     | "grants, frees or recalls what it can't have"
+}
+
+BadPacket is Shown {
+  fn text(self) -> Text { "the packet {@reason}" }
+}
