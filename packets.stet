@@ -1,0 +1,69 @@
+// The format of a packet. All of its numbers are varints.
+//
+//   kind     its position in the table below
+//   sender   the id of the sender that it's from or for
+//   receipt  two numbers, which say what has arrived from the other side (numbers.stet)
+//   number   counts from 0, for each sender and direction. A packet that's only a receipt has none
+//   body     the rest
+//
+// A block's body is the region's unit at which it starts, and then its bytes. A request has no
+// body, and the others have ranges (ranges.stet).
+import leb128
+import ./numbers { Numbers }
+import ./refusals { BadPacket }
+
+pub type SenderId = u32
+pub type Side = sender | relay
+
+pub table Kind   | author: Side | is_numbered: Bool {
+  sender_receipt | :sender      | false
+  block          | :sender      | true
+  request        | :sender      | true
+  given_up       | :sender      | true
+  relay_receipt  | :relay       | false
+  granted        | :relay       | true
+  freed          | :relay       | true
+  recalled       | :relay       | true
+}
+
+pub data Packet { kind: Kind, sender: SenderId, receipt: Numbers, number: Size, body: [u8] }
+
+pub fn Packet.write(self, edit out: List<u8>) {
+  out.push(u8(Int(@kind)))
+  leb128.put(edit out, @sender)
+  leb128.put(edit out, u64(@receipt.floor))
+  leb128.put(edit out, @receipt.above)
+  if @kind.is_numbered { leb128.put(edit out, u64(@number)) }
+  out.extend(@body)
+}
+
+pub fn parse(bytes: [u8]) -> Packet fails BadPacket {
+  code = bytes.first() else fail :malformed
+  kind = Kind.all.get(code) else fail :malformed
+  var at = 1
+  sender = u32.of(read_size(bytes, edit at)) else fail :malformed
+  floor = read_size(bytes, edit at)
+  above = leb128.read(bytes, edit at) else fail :malformed
+  if above & 1 == 1 { fail :malformed }
+  number = if kind.is_numbered { read_size(bytes, edit at) } else { 0 }
+  body = bytes[at..]
+  if (kind == :request or not kind.is_numbered) and not body.is_empty() { fail :malformed }
+  Packet { kind, sender, receipt: Numbers { floor, above }, number, body }
+}
+
+pub fn write_block(first_unit: Size, bytes: [u8], edit body: List<u8>) {
+  leb128.put(edit body, u64(first_unit))
+  body.extend(bytes)
+}
+
+// Returns the unit at which a block starts, and its bytes.
+pub fn parse_block(body: [u8]) -> (Size, [u8]) fails BadPacket {
+  var at = 0
+  first_unit = read_size(body, edit at)
+  (first_unit, body[at..])
+}
+
+inline fn read_size(bytes: [u8], edit at: Int) -> Size fails BadPacket {
+  number = leb128.read(bytes, edit at) else fail :malformed
+  Size.of(number) else fail :malformed
+}

@@ -1,0 +1,41 @@
+test "the format, worked by hand" {
+  var body = List<u8>(), bytes = List<u8>()
+  write_block(130, "hi", edit body)
+  receipt = Numbers { floor: 5, above: 0b100 }
+  Packet { kind: :block, sender: 7, receipt, number: 9, body }.write(edit bytes)
+  expect bytes == [1, 7, 5, 4, 9, 0x82, 1, 'h', 'i']
+
+  (first_unit, payload) = parse_block(parse(bytes).body)
+  expect first_unit == 130 and payload == "hi".bytes
+}
+
+test "a packet reads back the same" (
+  kind: Kind,
+  sender: SenderId,
+  receipt: Numbers,
+  number: Size,
+  body: List<u8>,
+) {
+  packet = Packet {
+    kind,
+    sender,
+    receipt,
+    number: if kind.is_numbered { number } else { 0 },
+    body: if kind.is_numbered and kind != :request { body[..] } else { body[..0] },
+  }
+
+  var bytes = List<u8>()
+  packet.write(edit bytes)
+  expect parse(bytes) == packet
+}
+
+test "a header that's cut short or impossible is refused" {
+  request: List<u8> = [2, 7, 5, 4, 9]
+  expect parse(request).kind == :request
+  for size in 0..request.size { expect parse(request[..size]) fails :malformed }
+  expect parse([8, 7, 5, 4, 9]) fails :malformed
+  expect parse([2, 7, 5, 1, 9]) fails :malformed
+  expect parse([2, 7, 5, 4, 9, 0]) fails :malformed
+  expect parse([2, 0x80, 0x80, 0x80, 0x80, 0x10, 5, 4, 9]) fails :malformed
+  expect parse([2, 7, 255, 255, 255, 255, 255, 255, 255, 255, 255, 1, 4, 9]) fails :malformed
+}
