@@ -1,0 +1,110 @@
+// One end of the conversation between the relay and a sender. It numbers what it sends, repeats
+// each packet until the other end confirms it, and tells a new packet from a repeat. Packets take
+// effect in whatever order they arrive.
+import ./numbers { Numbers }
+import ./packets { Kind, Packet, SenderId, Side }
+import ./refusals { BadPacket }
+import ./timing { Timing }
+
+pub const no_deadline = MonotonicTime.distant_future()
+
+// How many packets may await confirmation. It's a power of two, so a mask finds a packet's slot.
+pub type Capacity = Int where 1 <= it <= numbers.window and it.is_power_of_two()
+
+// A packet that may have to be sent again. The next packet in this slot reuses the body's memory.
+type Slot { kind: Kind = :request, body: List<u8> = [], resend_at: MonotonicTime = no_deadline }
+
+pub type Link {
+  side: Side,
+  pub readonly sender: SenderId,
+  timing: Timing,
+  slots: List<Slot>,
+  queued: Size = 0,  // The packets below this number have been given a slot.
+  sent: Size = 0,    // Those below this one have gone out at least once.
+  confirmed: Numbers = Numbers {},
+  resend_at: MonotonicTime = no_deadline,  // No slot is due before this.
+  pub readonly received: Numbers = Numbers {},
+  receipt_due: MonotonicTime = no_deadline,
+}
+
+pub fn Link.new(side: Side, sender: SenderId, timing: Timing, capacity: Capacity) -> Link {
+  Link { side, sender, timing, slots: List.filled(capacity, Slot {}) }
+}
+
+pub fn Link.has_room(self) -> Bool { @queued - @confirmed.floor < @slots.size }
+
+// Whether all that was queued has been confirmed.
+pub fn Link.is_settled(self) -> Bool { @confirmed.floor == @queued }
+
+// Gives a packet the next number. It goes out with a later call of `next_packet`.
+pub fn Link.queue(edit self, kind: Kind, write_body: fn(edit List<u8>)) {
+  require @has_room()
+
+  edit slot = @slots[@queued & (@slots.size - 1)]
+  slot.kind = kind
+  slot.body.clear()
+  write_body(edit slot.body)
+  @queued += 1
+}
+
+// Replaces `out` with a packet that's due, or returns false if none is.
+pub fn Link.next_packet(edit self, now: MonotonicTime, edit out: List<u8>) -> Bool {
+  if @next_number(now) is some(number) {
+    edit slot = @slots[number & (@slots.size - 1)]
+    slot.resend_at = now + @timing.resend_after
+    @resend_at = min(@resend_at, slot.resend_at)
+    out.clear()
+    Packet { kind: slot.kind, sender: @sender, receipt: @received, number, body: slot.body }.write(
+      edit out
+    )
+  } else if now >= @receipt_due {
+    kind: Kind = if @side == :sender { :sender_receipt } else { :relay_receipt }
+    out.clear()
+    Packet { kind, sender: @sender, receipt: @received, number: 0, body: [] }.write(edit out)
+  } else {
+    return false
+  }
+
+  @receipt_due = no_deadline
+  true
+}
+
+// Chooses the oldest packet that's overdue, or else the next one that has never been sent.
+fn Link.next_number(edit self, now: MonotonicTime) -> Size? {
+  if now >= @resend_at {
+    var earliest = no_deadline
+    for number in @confirmed.floor..@sent {
+      if @confirmed.has(number) { continue }
+      resend_at = @slots[number & (@slots.size - 1)].resend_at
+      if now >= resend_at { return number }
+      earliest = min(earliest, resend_at)
+    }
+
+    @resend_at = earliest
+  }
+
+  if @sent == @queued { return none }
+  @sent += 1
+  @sent - 1
+}
+
+// Fails unless the other end could have sent a packet with this header.
+pub fn Link.check(self, packet: Packet) fails BadPacket {
+  if packet.sender != @sender or packet.kind.author == @side { fail :misaddressed }
+  if packet.receipt.end() > @sent or not @received.can_add(packet.number) { fail :misnumbered }
+}
+
+// Whether the packet has a body to act on, which is so only the first time that it arrives.
+pub fn Link.is_new(self, packet: Packet) -> Bool {
+  packet.kind.is_numbered and not @received.has(packet.number)
+}
+
+// Records a packet that has passed `check`. A repeat is confirmed again, since the first receipt
+// may have been lost.
+pub fn Link.accept(edit self, packet: Packet, now: MonotonicTime) {
+  @confirmed.add_all(packet.receipt)
+  if packet.kind.is_numbered {
+    @received.add(packet.number)
+    @receipt_due = min(@receipt_due, now + @timing.notice_delay)
+  }
+}
