@@ -1,0 +1,94 @@
+// The relay's bytes, and its account of who may write where. It trusts nothing that a sender says.
+//
+// A unit of a granted extent goes round three states: the sender's to use, held by the relay, and
+// freed but not yet reported to the sender.
+import ./layout { Layout, units_per_extent }
+import ./masks
+import ./packets { SenderId }
+import ./ranges { Part }
+import ./refusals { BadPacket }
+
+// A sender's position in the relay's list of them.
+pub type Owner = u32
+
+pub type Tenure = spare | granted(Owner)
+
+pub data Extent { tenure: Tenure = :spare, held: u64 = 0, unreported: u64 = 0 }
+
+pub fn Extent.owner(self) -> Owner? {
+  match @tenure {
+    :spare => none
+    :granted(owner) => owner
+  }
+}
+
+// A block that the relay holds. It can't be copied, so it can't be freed twice or read once it's
+// freed. If it's dropped without being freed, its bytes stay held.
+pub unique type Block {
+  pub readonly sender: SenderId,
+  pub readonly offset: Size,
+  pub readonly size: Size,
+  part: Part,
+}
+
+pub type Region { pub readonly layout: Layout, pub readonly extents: List<Extent>, bytes: List<u8> }
+
+pub fn Region.new(layout: Layout) -> Region {
+  Region {
+    layout,
+    extents: List.filled(layout.extent_count, Extent {}),
+    bytes: List.filled(layout.region_size(), u8(0)),
+  }
+}
+
+pub fn Region.grant(edit self, extent: Size, owner: Owner) {
+  require @extents[extent].tenure is :spare
+
+  @extents[extent].tenure = :granted(owner)
+}
+
+// Copies a block to the place that its sender chose, if that place is the sender's to use.
+pub fn Region.store(
+  edit self,
+  owner: Owner,
+  sender: SenderId,
+  first_unit: Size,
+  bytes: [u8],
+) -> Block fails BadPacket {
+  count = @layout.units_for(bytes.size) else fail :malformed
+  index = first_unit / units_per_extent
+  first = first_unit % units_per_extent
+  if index >= @extents.size or first + count > units_per_extent { fail :malformed }
+
+  edit extent = @extents[index]
+  units = masks.run(first, count)
+  if extent.owner() != owner { fail :not_granted }
+  if units & (extent.held | extent.unreported) != 0 { fail :not_returned }
+
+  extent.held |= units
+  offset = first_unit * @layout.unit_size
+  @bytes[offset..offset + bytes.size].copy_from(bytes)
+  Block { sender, offset, size: bytes.size, part: Part { extent: index, units } }
+}
+
+pub fn Region.read(self, block: Block) -> [u8] {
+  from self
+
+  @bytes[block.offset..block.offset + block.size]
+}
+
+// Frees a block. Returns its extent if that had nothing to report until now.
+pub fn Region.release(edit self, take block: Block) -> Size? {
+  Part { extent: index, units } = block.part
+  edit extent = @extents[index]
+  if extent.held & units != units { panic("a block is freed by the relay that received it") }
+  was_reported = extent.unreported == 0
+  extent.held &= ~units
+  extent.unreported |= units
+  if was_reported { index } else { none }
+}
+
+// Returns an extent's freed units for a notice, which lets its sender use them again.
+pub fn Region.report(edit self, extent: Size) -> Part {
+  Part { extent, units: replace(edit @extents[extent].unreported, 0) }
+}

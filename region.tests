@@ -1,0 +1,49 @@
+const ann: Owner = 0
+const bo: Owner = 1
+
+// Ann has the first extent and Bo the second. The third is spare.
+fn shared_region() -> Region {
+  var region = Region.new(Layout { extent_count: 3, unit_size: 4 })
+  region.grant(0, ann)
+  region.grant(1, bo)
+  region
+}
+
+test "a block is stored where its sender put it" {
+  var region = shared_region()
+  block = region.store(bo, 20, 66, "hello")
+  expect block.sender == 20 and block.offset == 264 and block.size == 5
+  expect region.read(block) == "hello".bytes and region.extents[1].held == 0b1100
+}
+
+test "a sender can't write outside its own extents" {
+  var region = shared_region()
+  expect region.store(ann, 10, 64, "x") fails :not_granted
+  expect region.store(ann, 10, 128, "x") fails :not_granted
+  expect region.store(ann, 10, 192, "x") fails :malformed
+  expect region.store(ann, 10, 63, "spill") fails :malformed
+  expect region.store(ann, 10, 0, "x".repeat(257)) fails :malformed
+  expect region.bytes.all(byte => byte == 0)
+}
+
+test "bytes can't be written again until they're freed and reported" {
+  var region = shared_region()
+  block = region.store(ann, 10, 2, "hello")
+  expect region.store(ann, 10, 3, "x") fails :not_returned
+  expect region.store(ann, 10, 1, "spill") fails :not_returned
+  expect region.read(block) == "hello".bytes
+
+  expect region.release(block) == 0
+  expect region.store(ann, 10, 3, "x") fails :not_returned
+  expect region.report(0) == Part { extent: 0, units: 0b1100 }
+  expect region.store(ann, 10, 3, "x").offset == 12
+}
+
+test "freed units gather until they're reported" {
+  var region = shared_region()
+  first = region.store(bo, 20, 64, "")
+  second = region.store(bo, 20, 65, "x")
+  expect region.release(second) == 1
+  expect region.release(first) is none
+  expect region.report(1).units == 0b11 and region.report(1).units == 0
+}
