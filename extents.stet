@@ -3,11 +3,22 @@
 pub module
 
 import ./layout
+import ./packets
+import ./refusals
+import ./sender
+import ./timing
 
-pub type UnitCount = layout.UnitCount
-
-pub type UnitSize = layout.UnitSize
-
-pub type ExtentCount = layout.ExtentCount
+pub type Sender = sender.Sender
+pub type SenderId = packets.SenderId
 
 pub type Layout = layout.Layout
+pub type ExtentCount = layout.ExtentCount
+pub type UnitSize = layout.UnitSize
+pub type UnitCount = layout.UnitCount
+
+pub type Timing = timing.Timing
+pub type Delay = timing.Delay
+pub type Interval = timing.Interval
+
+pub type Unplaced = refusals.Unplaced
+pub type BadPacket = refusals.BadPacket

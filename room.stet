@@ -6,11 +6,19 @@ import ./ranges { Part }
 
 type Share { is_granted: Bool = false, free: u64 = 0 }
 
-pub type Room { shares: List<Share>, index: FirstFit, pub readonly free_units: Size = 0 }
+pub type Room {
+  shares: List<Share>,
+  index: FirstFit,
+  granted_units: Size = 0,
+  pub readonly free_units: Size = 0,
+}
 
 pub fn Room.new(extent_count: ExtentCount) -> Room {
   Room { shares: List.filled(extent_count, Share {}), index: FirstFit.new(extent_count) }
 }
+
+// Whether more than three quarters of the units are in use.
+pub fn Room.is_low(self) -> Bool { @free_units * 4 < @granted_units }
 
 // Takes the lowest `count` adjacent units that are free in one extent, and returns the first one.
 // Taking the lowest keeps blocks next to each other, so that their ranges merge when they're
@@ -33,6 +41,7 @@ pub fn Room.grant(edit self, part: Part) {
   require @can_grant(part)
 
   @shares[part.extent].is_granted = true
+  @granted_units += units_per_extent
   @restore(part)
 }
 

@@ -1,0 +1,94 @@
+// The side that places blocks.
+import ./layout { Layout }
+import ./link { Link }
+import ./numbers
+import ./packets { Packet, SenderId }
+import ./ranges { Part }
+import ./refusals { BadPacket, Unplaced }
+import ./room { Room }
+import ./timing { Timing }
+
+// Once a sender has asked for room, it doesn't ask again until a grant arrives.
+type Request = not_needed | due | unanswered
+
+// It can't be copied, since two copies would hand out the same bytes.
+pub unique type Sender {
+  layout: Layout,
+  link: Link,
+  room: Room,
+  request: Request = :not_needed,
+  parts: List<Part> = [],  // Scratch space, so that steady traffic allocates nothing.
+}
+
+// Makes a sender with no extents. If either side restarts, make a new one with an id that has never
+// been used, so that packets from before aren't taken for its own.
+pub fn Sender.new(id: SenderId, layout: Layout, timing: Timing = Timing {}) -> Sender {
+  link = Link.new(:sender, id, timing, numbers.window)
+  Sender { layout, link, room: Room.new(layout.extent_count) }
+}
+
+// Chooses a place for a block in the relay's region, queues the block, and returns its offset. It
+// asks the relay for more room when there's none, or little is left.
+pub fn Sender.place(edit self, bytes: [u8]) -> ignorable Size fails Unplaced {
+  count = @layout.units_for(bytes.size) else fail :too_large
+  if not @link.has_room() { fail :link_full }
+  first_unit = @room.carve(count) else {
+    @ask_for_room()
+    fail :no_room
+  }
+
+  @link.queue(:block, (edit body) => packets.write_block(first_unit, bytes, edit body))
+  if @room.is_low() { @ask_for_room() }
+  first_unit * @layout.unit_size
+}
+
+// Asks for more extents, unless it's already waiting for some. `place` does this as needed, but
+// calling it at the start saves the first block a round trip.
+pub fn Sender.ask_for_room(edit self) {
+  if @request == :not_needed { @request = :due }
+  @queue_notices()
+}
+
+// Takes a packet from the relay. One that's refused changes nothing.
+pub fn Sender.receive(edit self, bytes: [u8], now: MonotonicTime) fails BadPacket {
+  packet = packets.parse(bytes)
+  @link.check(packet)
+  if @link.is_new(packet) { @apply(packet) }
+  @link.accept(packet, now)
+  @queue_notices()
+}
+
+fn Sender.apply(edit self, notice: Packet) fails BadPacket {
+  ranges.read(notice.body, @layout.extent_count, edit @parts)
+  match notice.kind {
+    :granted => {
+      if not @parts.all(part => @room.can_grant(part)) { fail :contradictory }
+      for part in @parts { @room.grant(part) }
+      @request = :not_needed
+    }
+    :freed => {
+      if not @parts.all(part => @room.can_restore(part)) { fail :contradictory }
+      for part in @parts { @room.restore(part) }
+    }
+    else => fail :malformed
+  }
+}
+
+// This runs as soon as the link has room again, so that blocks can't crowd the notices out.
+fn Sender.queue_notices(edit self) {
+  if @request == :due and @link.has_room() {
+    @link.queue(:request, (edit _) => {})
+    @request = :unanswered
+  }
+}
+
+// Replaces `packet` with one to transmit to the relay, or returns false if nothing is due.
+pub fn Sender.next_packet(edit self, now: MonotonicTime, edit packet: List<u8>) -> Bool {
+  @link.next_packet(now, edit packet)
+}
+
+// How many bytes of its extents it could use now, though they may not be next to each other.
+pub fn Sender.free_bytes(self) -> Size { @room.free_units * @layout.unit_size }
+
+// Whether the relay has confirmed receiving everything so far.
+pub fn Sender.is_settled(self) -> Bool { @link.is_settled() }

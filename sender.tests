@@ -1,0 +1,93 @@
+import ./numbers { Numbers }
+import ./packets { Kind }
+
+const start = MonotonicTime.distant_past()
+
+fn new_sender() -> Sender { Sender.new(7, Layout { extent_count: 4, unit_size: 10 }) }
+
+// A packet from the relay, which confirms the sender's first few.
+fn notice(number: Size, kind: Kind, parts: [Part], confirmed: Size = 0) -> List<u8> {
+  var body = List<u8>(), bytes = List<u8>()
+  ranges.write(parts, edit body)
+  Packet { kind, sender: 7, receipt: Numbers { floor: confirmed }, number, body }.write(edit bytes)
+  bytes
+}
+
+fn Sender.kinds_due(edit self) -> List<Kind> {
+  var kinds = List<Kind>(), bytes = List<u8>()
+  while @next_packet(start, edit bytes) { kinds.push(packets.parse(bytes).kind) }
+  kinds
+}
+
+test "it asks once, and then places blocks without asking" {
+  var sender = new_sender()
+  for _ in 0..3 { expect sender.place("hello") fails :no_room }
+  expect sender.kinds_due() == [:request]
+
+  sender.receive(notice(0, :granted, [Part.whole(2)]), start)
+  expect sender.place("hello, relay") == 1280
+  expect sender.place("again") == 1300
+  expect sender.kinds_due() == [:block, :block] and sender.free_bytes() == 610
+}
+
+test "it asks for more before it runs out" {
+  var sender = new_sender()
+  sender.receive(notice(0, :granted, [Part.whole(0)]), start)
+  sender.place("x".repeat(480))
+  expect sender.kinds_due() == [:block]
+  sender.place("x")
+  expect sender.kinds_due() == [:block, :request]
+}
+
+test "a block that could never fit asks for nothing" {
+  var sender = new_sender()
+  expect sender.place("x".repeat(641)) fails :too_large
+  expect sender.kinds_due() == []
+}
+
+test "a late repeat of a notice doesn't free the bytes' next block" {
+  var sender = new_sender()
+  grant = notice(0, :granted, [Part.whole(0)])
+  freed = notice(1, :freed, [Part { extent: 0, units: 1 }])
+  sender.receive(grant, start)
+  expect sender.place("first") == 0
+  sender.receive(freed, start)
+  expect sender.place("second") == 0
+
+  sender.receive(freed, start)
+  sender.receive(grant, start)
+  expect sender.place("third") == 10
+}
+
+test "a notice that can't be true is refused whole" {
+  var sender = new_sender()
+  sender.receive(notice(0, :granted, [Part.whole(1)]), start)
+  sender.place("x")
+  untrue: List<(Kind, List<Part>)> = [
+    (:granted, [Part.whole(0), Part.whole(1)]),
+    (:granted, [Part { extent: 0, units: 1 }]),
+    (:freed, [Part { extent: 1, units: 0b11 }]),
+    (:freed, [Part { extent: 1, units: 1 }, Part.whole(2)]),
+  ]
+
+  for (kind, parts) in untrue {
+    expect sender.receive(notice(1, kind, parts), start) fails :contradictory
+    expect sender.free_bytes() == 630
+  }
+
+  sender.receive(notice(1, :freed, [Part { extent: 1, units: 1 }]), start)
+  expect sender.free_bytes() == 640
+}
+
+test "a request waits for room on the link, and goes ahead of new blocks" {
+  var sender = new_sender()
+  sender.receive(notice(0, :granted, [Part.whole(0), Part.whole(1)]), start)
+  for _ in 0..64 { sender.place("x") }
+  sender.ask_for_room()
+  expect sender.place("x") fails :link_full
+  expect sender.kinds_due().size == 64 and not sender.is_settled()
+
+  sender.receive(notice(0, :relay_receipt, [], confirmed: 1), start)
+  expect sender.place("x") fails :link_full
+  expect sender.kinds_due() == [:request]
+}
