@@ -5,9 +5,13 @@ pub module
 import ./layout
 import ./packets
 import ./refusals
+import ./region
+import ./relay
 import ./sender
 import ./timing
 
+pub type Relay = relay.Relay
+pub type Block = region.Block
 pub type Sender = sender.Sender
 pub type SenderId = packets.SenderId
 

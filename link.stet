@@ -3,6 +3,7 @@
 // effect in whatever order they arrive.
 import ./numbers { Numbers }
 import ./packets { Kind, Packet, SenderId, Side }
+import ./ranges { Part }
 import ./refusals { BadPacket }
 import ./timing { Timing }
 
@@ -45,6 +46,16 @@ pub fn Link.queue(edit self, kind: Kind, write_body: fn(edit List<u8>)) {
   slot.body.clear()
   write_body(edit slot.body)
   @queued += 1
+}
+
+// Moves whole extents from a list into notices, for as long as there's room.
+pub fn Link.queue_extents(edit self, kind: Kind, edit extents: List<Part>) {
+  while not extents.is_empty() and @has_room() {
+    count = min(extents.size, ranges.max_ranges)
+    extents[..count].sort_by(part => part.extent)
+    @queue(kind, (edit body) => ranges.write(extents[..count], edit body))
+    extents.remove_range(0, count)
+  }
 }
 
 // Replaces `out` with a packet that's due, or returns false if none is.

@@ -1,0 +1,141 @@
+import ./packets { Kind }
+import ./sender { Sender }
+
+// A relay and its senders, whose packets move only when a test says so. Extents have 640 bytes.
+type Mesh { relay: Relay, senders: List<Sender>, now: MonotonicTime }
+
+fn Mesh.new(extent_count: Int, sender_count: u32) -> Mesh {
+  layout = Layout { extent_count, unit_size: 10 }
+  var relay = Relay.new(layout)
+  for id in 0..sender_count { relay.admit(id) }
+  senders = List.filled_by(sender_count, id => Sender.new(u32(id), layout))
+  Mesh { relay, senders, now: MonotonicTime.distant_past() }
+}
+
+// Carries a sender's packets to the relay, and returns the blocks that they bring.
+fn Mesh.upload(edit self, id: SenderId) -> List<Block> {
+  var blocks = List<Block>(), bytes = List<u8>()
+  while @senders[id].next_packet(@now, edit bytes) {
+    if take @relay.receive(bytes, @now) is some(block) { blocks.push(block) }
+  }
+
+  blocks
+}
+
+data Notice { to: SenderId, kind: Kind, body: List<u8> }
+
+// Carries the relay's packets to the senders that can hear it, and returns all but the receipts.
+fn Mesh.download(edit self, deaf: SenderId? = none) -> ignorable List<Notice> {
+  var notices = List<Notice>(), bytes = List<u8>()
+  while @relay.next_packet(@now, edit bytes) is some(to) {
+    if to != deaf { @senders[to].receive(bytes, @now) }
+    packet = packets.parse(bytes)
+    if packet.kind.is_numbered {
+      notices.push(Notice { to, kind: packet.kind, body: packet.body })
+    }
+  }
+
+  notices
+}
+
+fn Mesh.ask(edit self, id: SenderId) -> ignorable List<Notice> {
+  @senders[id].ask_for_room()
+  _ = @upload(id)
+  @download()
+}
+
+fn Mesh.owners(self) -> Text {
+  var owners = ""
+  for extent in 0..@relay.region.extents.size {
+    owners.add(if @relay.owner_of(extent) is some(id) { "{id}" } else { "." })
+  }
+
+  owners
+}
+
+test "each grant doubles a sender's extents, but leaves half of the rest" {
+  var mesh = Mesh.new(10, 2)
+  for owners in ["0.........", "00........", "0000......", "0000000..."] {
+    mesh.ask(0)
+    expect mesh.owners() == owners
+  }
+
+  mesh.ask(1)
+  expect mesh.owners() == "00000001.."
+  expect mesh.senders[0].free_bytes() == 7 * 640 and mesh.senders[1].free_bytes() == 640
+}
+
+test "blocks that are freed together come back as one range, after a delay" {
+  var mesh = Mesh.new(2, 1)
+  for _ in 0..2 { mesh.ask(0) }
+  for _ in 0..10 { mesh.senders[0].place("x".repeat(80)) }
+  var blocks = mesh.upload(0)
+  expect blocks.size == 10 and mesh.relay.read(blocks[9]) == "x".repeat(80).bytes
+
+  while take blocks.pop() is some(block) { mesh.relay.free(block, mesh.now) }
+  mesh.now += 249ms
+  expect mesh.download() == [] and mesh.senders[0].free_bytes() == 480
+  mesh.now += 1ms
+  expect mesh.download() == [Notice { to: 0, kind: :freed, body: [0, 80] }]
+  expect mesh.senders[0].free_bytes() == 1280
+}
+
+test "scattered blocks come back in notices of at most 32 ranges" {
+  var mesh = Mesh.new(2, 1), blocks = List<Block>()
+  for _ in 0..2 { mesh.ask(0) }
+  for _ in 0..4 {
+    for _ in 0..32 { mesh.senders[0].place("x") }
+    blocks.append(mesh.upload(0))
+    mesh.now += 1s
+    mesh.download()
+  }
+
+  for block in take blocks {
+    if block.offset % 20 == 0 { mesh.relay.free(block, mesh.now) }
+  }
+
+  mesh.now += 1s
+  expect mesh.download().map(notice => notice.body.size) == [64, 64]
+  expect mesh.senders[0].free_bytes() == 640
+}
+
+test "a sender that's out of reach gets eight notices, and the rest merge" {
+  var mesh = Mesh.new(1, 1)
+  mesh.ask(0)
+  for _ in 0..20 { mesh.senders[0].place("x") }
+  for block in take mesh.upload(0) {
+    mesh.relay.free(block, mesh.now)
+    mesh.now += 2s
+    expect mesh.download(deaf: 0).size <= 8
+  }
+
+  mesh.now += 2s
+  expect mesh.download().size == 8
+  mesh.now += 1s
+  _ = mesh.upload(0)
+  expect mesh.download() == [Notice { to: 0, kind: :freed, body: [8, 12] }]
+}
+
+test "a late repeat of a block doesn't overwrite the next one in its place" {
+  var mesh = Mesh.new(1, 1), first = List<u8>()
+  mesh.ask(0)
+  mesh.senders[0].place("first")
+  expect mesh.senders[0].next_packet(mesh.now, edit first)
+  mesh.relay.free(try mesh.relay.receive(first, mesh.now), mesh.now)
+  mesh.now += 1s
+  mesh.download()
+  expect mesh.relay.receive(first, mesh.now) is none
+
+  expect mesh.senders[0].place("second") == 0
+  blocks = mesh.upload(0)
+  expect mesh.relay.receive(first, mesh.now) is none
+  expect mesh.relay.read(blocks[0]) == "second".bytes
+}
+
+test "only a sender that was admitted is heard, and an id is admitted once" {
+  var mesh = Mesh.new(1, 1)
+  request: List<u8> = [2, 9, 0, 0, 0]
+  expect mesh.relay.receive(request, mesh.now) fails :misaddressed
+  expect mesh.relay.admit(9) and not mesh.relay.admit(9)
+  expect mesh.relay.receive(request, mesh.now) is none and mesh.owners() == "9"
+}
