@@ -4,8 +4,10 @@ import ./layout { ExtentCount, UnitCount, units_per_extent }
 import ./masks
 import ./ranges { Part }
 
-type Share { is_granted: Bool = false, free: u64 = 0 }
+// A recall can overtake its grant, so an extent may be recalled before it's granted.
+type Share { is_granted: Bool = false, is_recalled: Bool = false, free: u64 = 0 }
 
+// The index and the two counts leave out the extents that have been recalled.
 pub type Room {
   shares: List<Share>,
   index: FirstFit,
@@ -37,12 +39,13 @@ pub fn Room.can_grant(self, part: Part) -> Bool {
   part.units == masks.whole_extent and not @shares[part.extent].is_granted
 }
 
-pub fn Room.grant(edit self, part: Part) {
+pub fn Room.grant(edit self, part: Part, edit given_up: List<Part>) {
   require @can_grant(part)
 
-  @shares[part.extent].is_granted = true
-  @granted_units += units_per_extent
-  @restore(part)
+  edit share = @shares[part.extent]
+  share.is_granted = true
+  if not share.is_recalled { @granted_units += units_per_extent }
+  @restore(part, edit given_up)
 }
 
 // Whether these are all units that were carved out, and haven't come back.
@@ -51,11 +54,40 @@ pub fn Room.can_restore(self, part: Part) -> Bool {
   share.is_granted and share.free & part.units == 0
 }
 
-pub fn Room.restore(edit self, part: Part) {
+pub fn Room.restore(edit self, part: Part, edit given_up: List<Part>) {
   require @can_restore(part)
 
   edit share = @shares[part.extent]
   share.free |= part.units
-  @index.set(part.extent, masks.longest_run(share.free))
-  @free_units += part.units.count_ones()
+  if share.is_recalled {
+    give_up_if_empty(edit share, part.extent, edit given_up)
+  } else {
+    @index.set(part.extent, masks.longest_run(share.free))
+    @free_units += part.units.count_ones()
+  }
+}
+
+pub fn Room.can_recall(self, part: Part) -> Bool {
+  part.units == masks.whole_extent and not @shares[part.extent].is_recalled
+}
+
+// Stops using an extent. It's added to `given_up` by whichever call brings back its last unit.
+pub fn Room.recall(edit self, part: Part, edit given_up: List<Part>) {
+  require @can_recall(part)
+
+  edit share = @shares[part.extent]
+  share.is_recalled = true
+  if not share.is_granted { return }
+  @index.set(part.extent, 0)
+  @granted_units -= units_per_extent
+  @free_units -= share.free.count_ones()
+  give_up_if_empty(edit share, part.extent, edit given_up)
+}
+
+// Until every unit is back, a block may be on its way to the extent, or held in it.
+fn give_up_if_empty(edit share: Share, extent: Size, edit given_up: List<Part>) {
+  if share.free == masks.whole_extent {
+    share = Share {}
+    given_up.push(Part.whole(extent))
+  }
 }

@@ -1,7 +1,7 @@
 const extent_count = 5
 
 type Extent = Int where 0 <= it < extent_count
-type Step = grant(Extent) | carve(UnitCount) | carve_small(u8) | restore(u8)
+type Step = grant(Extent) | carve(UnitCount) | carve_small(u8) | restore(u8) | recall(Extent)
 
 // The plain version has a flag for each unit, and tries every place in turn.
 fn plain_carve(edit is_free: [Bool], count: Int) -> Int? {
@@ -17,14 +17,14 @@ fn plain_carve(edit is_free: [Bool], count: Int) -> Int? {
 
 test "it carves the same places as a plain first fit" (steps: List<Step>) {
   var room = Room.new(extent_count), is_free = List.filled(extent_count * 64, false)
-  var granted = Set<Int>(), blocks = List<(Int, Int)>()
+  var granted = Set<Int>(), recalled = Set<Int>(), blocks = List<(Int, Int)>()
   for step in steps {
-    var count = 0
+    var count = 0, given_up = List<Part>()
     match step {
       :grant(extent) => {
         expect room.can_grant(Part.whole(extent)) == not granted.has(extent)
         if granted.add(extent) {
-          room.grant(Part.whole(extent))
+          room.grant(Part.whole(extent), edit given_up)
           is_free[extent * 64..extent * 64 + 64].fill(true)
         }
       }
@@ -33,10 +33,25 @@ test "it carves the same places as a plain first fit" (steps: List<Step>) {
       :restore(pick) => if not blocks.is_empty() {
         (first, units) = blocks.remove(Int(pick) % blocks.size)
         part = Part { extent: first / 64, units: masks.run(first % 64, units) }
-        room.restore(part)
+        room.restore(part, edit given_up)
         expect not room.can_restore(part)
         is_free[first..first + units].fill(true)
       }
+      :recall(extent) => {
+        expect room.can_recall(Part.whole(extent)) == not recalled.has(extent)
+        if recalled.add(extent) { room.recall(Part.whole(extent), edit given_up) }
+      }
+    }
+
+    for extent in recalled { is_free[extent * 64..extent * 64 + 64].fill(false) }
+    emptied = recalled.keys().filter(extent => {
+      granted.has(extent) and blocks.all(block => block.0 / 64 != extent)
+    })
+
+    expect given_up == emptied.map(extent => Part.whole(extent))
+    for extent in emptied {
+      granted.swap_remove(extent)
+      recalled.swap_remove(extent)
     }
 
     if count > 0 {
@@ -46,19 +61,20 @@ test "it carves the same places as a plain first fit" (steps: List<Step>) {
     }
 
     expect room.free_units == is_free.count(flag => flag)
+    expect room.granted_units == 64 * granted.difference(recalled).size
   }
 }
 
 test "a block stays inside one extent" {
-  var room = Room.new(2)
-  for extent in 0..2 { room.grant(Part.whole(extent)) }
+  var room = Room.new(2), given_up = List<Part>()
+  for extent in 0..2 { room.grant(Part.whole(extent), edit given_up) }
   expect room.carve(40) == 0 and room.carve(40) == 64
   expect room.carve(25) is none and room.carve(24) == 40 and room.carve(24) == 104
 }
 
 test "a region can have just one extent" {
-  var room = Room.new(1)
+  var room = Room.new(1), given_up = List<Part>()
   expect room.carve(1) is none and not room.can_restore(Part { extent: 0, units: 1 })
-  room.grant(Part.whole(0))
+  room.grant(Part.whole(0), edit given_up)
   expect room.carve(64) == 0 and room.carve(1) is none
 }

@@ -17,7 +17,8 @@ pub unique type Sender {
   link: Link,
   room: Room,
   request: Request = :not_needed,
-  parts: List<Part> = [],  // Scratch space, so that steady traffic allocates nothing.
+  given_up: List<Part> = [],  // The relay has yet to be told of these extents.
+  parts: List<Part> = [],     // Scratch space, so that steady traffic allocates nothing.
 }
 
 // Makes a sender with no extents. If either side restarts, make a new one with an id that has never
@@ -63,12 +64,16 @@ fn Sender.apply(edit self, notice: Packet) fails BadPacket {
   match notice.kind {
     :granted => {
       if not @parts.all(part => @room.can_grant(part)) { fail :contradictory }
-      for part in @parts { @room.grant(part) }
+      for part in @parts { @room.grant(part, edit @given_up) }
       @request = :not_needed
     }
     :freed => {
       if not @parts.all(part => @room.can_restore(part)) { fail :contradictory }
-      for part in @parts { @room.restore(part) }
+      for part in @parts { @room.restore(part, edit @given_up) }
+    }
+    :recalled => {
+      if not @parts.all(part => @room.can_recall(part)) { fail :contradictory }
+      for part in @parts { @room.recall(part, edit @given_up) }
     }
     else => fail :malformed
   }
@@ -76,6 +81,7 @@ fn Sender.apply(edit self, notice: Packet) fails BadPacket {
 
 // This runs as soon as the link has room again, so that blocks can't crowd the notices out.
 fn Sender.queue_notices(edit self) {
+  @link.queue_extents(:given_up, edit @given_up)
   if @request == :due and @link.has_room() {
     @link.queue(:request, (edit _) => {})
     @request = :unanswered

@@ -66,6 +66,7 @@ test "a notice that can't be true is refused whole" {
   untrue: List<(Kind, List<Part>)> = [
     (:granted, [Part.whole(0), Part.whole(1)]),
     (:granted, [Part { extent: 0, units: 1 }]),
+    (:recalled, [Part.whole(1), Part { extent: 2, units: 1 }]),
     (:freed, [Part { extent: 1, units: 0b11 }]),
     (:freed, [Part { extent: 1, units: 1 }, Part.whole(2)]),
   ]
@@ -90,4 +91,29 @@ test "a request waits for room on the link, and goes ahead of new blocks" {
   sender.receive(notice(0, :relay_receipt, [], confirmed: 1), start)
   expect sender.place("x") fails :link_full
   expect sender.kinds_due() == [:request]
+}
+
+test "a recalled extent takes no more blocks, and is given up once its last one is freed" {
+  var sender = new_sender()
+  sender.receive(notice(0, :granted, [Part.whole(0), Part.whole(1)]), start)
+  expect sender.place("on its way") == 0
+  sender.receive(notice(1, :recalled, [Part.whole(0)]), start)
+  expect sender.place("next") == 640
+  expect sender.kinds_due() == [:block, :block]
+
+  sender.receive(notice(2, :freed, [Part { extent: 0, units: 1 }]), start)
+  expect sender.kinds_due() == [:given_up] and sender.free_bytes() == 630
+}
+
+test "a recall that overtakes its grant still counts, and its repeat doesn't" {
+  var sender = new_sender()
+  recall = notice(1, :recalled, [Part.whole(0)])
+  sender.receive(recall, start)
+  expect sender.kinds_due() == []
+  sender.receive(notice(0, :granted, [Part.whole(0)]), start)
+  expect sender.kinds_due() == [:given_up] and sender.free_bytes() == 0
+
+  sender.receive(notice(2, :granted, [Part.whole(0)]), start)
+  sender.receive(recall, start)
+  expect sender.kinds_due() == [] and sender.free_bytes() == 640
 }
