@@ -12,8 +12,11 @@ const max_unconfirmed = 8
 
 pub data Peer {
   link: Link,
-  extent_count: Size = 0,
+  extent_count: Size = 0,                  // This leaves out those that are recalled.
+  recall_count: Size = 0,                  // The extents that are recalled, and not yet given up.
+  review_at: MonotonicTime = no_deadline,  // While it waits, when to look for extents to recall.
   to_grant: List<Part> = [],
+  to_recall: List<Part> = [],
   to_report: Deque<Size> = Deque(),  // The extents that have unreported units, oldest first.
   report_at: MonotonicTime = no_deadline,
 }
@@ -21,6 +24,9 @@ pub data Peer {
 pub fn Peer.new(id: SenderId, timing: Timing) -> Peer {
   Peer { link: Link.new(:relay, id, timing, max_unconfirmed) }
 }
+
+// How many more extents it should get. Doubling what it has soon ends its need to ask.
+pub fn Peer.wanted(self) -> Size { max(@extent_count, 1) }
 
 // Turns the news that's due into numbered notices. `parts` is scratch space.
 pub fn Peer.queue_notices(
@@ -30,6 +36,7 @@ pub fn Peer.queue_notices(
   edit parts: List<Part>,
 ) {
   @link.queue_extents(:granted, edit @to_grant)
+  @link.queue_extents(:recalled, edit @to_recall)
   while now >= @report_at and @link.has_room() { @queue_freed(edit region, edit parts) }
 }
 

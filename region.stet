@@ -11,14 +11,19 @@ import ./refusals { BadPacket }
 // A sender's position in the relay's list of them.
 pub type Owner = u32
 
-pub type Tenure = spare | granted(Owner)
+pub type Tenure = spare | granted(Owner) | recalled(Owner)
 
-pub data Extent { tenure: Tenure = :spare, held: u64 = 0, unreported: u64 = 0 }
+pub data Extent {
+  tenure: Tenure = :spare,
+  held: u64 = 0,
+  unreported: u64 = 0,
+  used_at: MonotonicTime = MonotonicTime.distant_past(),  // Its grant, or its latest free.
+}
 
 pub fn Extent.owner(self) -> Owner? {
   match @tenure {
     :spare => none
-    :granted(owner) => owner
+    :granted(owner) | :recalled(owner) => owner
   }
 }
 
@@ -41,10 +46,31 @@ pub fn Region.new(layout: Layout) -> Region {
   }
 }
 
-pub fn Region.grant(edit self, extent: Size, owner: Owner) {
+pub fn Region.grant(edit self, extent: Size, owner: Owner, now: MonotonicTime) {
   require @extents[extent].tenure is :spare
 
-  @extents[extent].tenure = :granted(owner)
+  @extents[extent] = Extent { tenure: :granted(owner), used_at: now }
+}
+
+// Marks an extent as recalled, and returns its owner. It still accepts that owner's blocks, since
+// some may be on their way.
+pub fn Region.recall(edit self, extent: Size) -> Owner {
+  :granted(owner) = @extents[extent].tenure else panic("only a granted extent is recalled")
+  @extents[extent].tenure = :recalled(owner)
+  owner
+}
+
+// Makes extents spare, now that their owner has confirmed giving them up.
+pub fn Region.reclaim(edit self, owner: Owner, parts: [Part]) fails BadPacket {
+  for part in parts {
+    extent = @extents[part.extent]
+    if part.units != masks.whole_extent { fail :malformed }
+    if extent.owner() != owner { fail :not_granted }
+    if extent.tenure is not :recalled(_) { fail :not_recalled }
+    if extent.held | extent.unreported != 0 { fail :not_returned }
+  }
+
+  for part in parts { @extents[part.extent].tenure = :spare }
 }
 
 // Copies a block to the place that its sender chose, if that place is the sender's to use.
@@ -78,13 +104,14 @@ pub fn Region.read(self, block: Block) -> [u8] {
 }
 
 // Frees a block. Returns its extent if that had nothing to report until now.
-pub fn Region.release(edit self, take block: Block) -> Size? {
+pub fn Region.release(edit self, take block: Block, now: MonotonicTime) -> Size? {
   Part { extent: index, units } = block.part
   edit extent = @extents[index]
   if extent.held & units != units { panic("a block is freed by the relay that received it") }
   was_reported = extent.unreported == 0
   extent.held &= ~units
   extent.unreported |= units
+  extent.used_at = now
   if was_reported { index } else { none }
 }
 

@@ -1,11 +1,12 @@
 const ann: Owner = 0
 const bo: Owner = 1
+const now = MonotonicTime.distant_past()
 
 // Ann has the first extent and Bo the second. The third is spare.
 fn shared_region() -> Region {
   var region = Region.new(Layout { extent_count: 3, unit_size: 4 })
-  region.grant(0, ann)
-  region.grant(1, bo)
+  region.grant(0, ann, now)
+  region.grant(1, bo, now)
   region
 }
 
@@ -33,7 +34,7 @@ test "bytes can't be written again until they're freed and reported" {
   expect region.store(ann, 10, 1, "spill") fails :not_returned
   expect region.read(block) == "hello".bytes
 
-  expect region.release(block) == 0
+  expect region.release(block, now) == 0
   expect region.store(ann, 10, 3, "x") fails :not_returned
   expect region.report(0) == Part { extent: 0, units: 0b1100 }
   expect region.store(ann, 10, 3, "x").offset == 12
@@ -43,7 +44,27 @@ test "freed units gather until they're reported" {
   var region = shared_region()
   first = region.store(bo, 20, 64, "")
   second = region.store(bo, 20, 65, "x")
-  expect region.release(second) == 1
-  expect region.release(first) is none
+  expect region.release(second, now) == 1
+  expect region.release(first, now) is none
   expect region.report(1).units == 0b11 and region.report(1).units == 0
+}
+
+test "an extent is reclaimed only from its owner, when it's recalled and empty" {
+  var region = shared_region()
+  parts = [Part.whole(0)]
+  expect region.reclaim(ann, parts) fails :not_recalled
+  expect region.recall(0) == ann
+  block = region.store(ann, 10, 0, "was on its way")
+  expect region.reclaim(ann, parts) fails :not_returned
+  _ = region.release(block, now)
+  expect region.reclaim(ann, parts) fails :not_returned
+  _ = region.report(0)
+
+  expect region.reclaim(bo, parts) fails :not_granted
+  expect region.reclaim(ann, [Part.whole(0), Part.whole(1)]) fails :not_granted
+  expect region.reclaim(ann, [Part { extent: 0, units: 1 }]) fails :malformed
+  expect region.extents[0].owner() == ann
+
+  region.reclaim(ann, parts)
+  expect region.store(ann, 10, 0, "too late") fails :not_granted
 }

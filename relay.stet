@@ -1,8 +1,10 @@
 // The side that owns the memory.
 import ./layout { Layout }
+import ./link { no_deadline }
 import ./packets { Packet, SenderId }
 import ./peer { Peer }
 import ./ranges { Part }
+import ./recalls
 import ./refusals { BadPacket }
 import ./region { Block, Owner, Region }
 import ./timing { Timing }
@@ -15,8 +17,9 @@ pub unique type Relay {
   peers: List<Peer> = [],
   owners: Map<SenderId, Owner> = Map(),
   waiting: List<Owner> = [],  // The senders that have asked for room, in the order they asked.
-  turn: Size = 0,             // The peer that `next_packet` tries first.
-  parts: List<Part> = [],     // Scratch space, so that steady traffic allocates nothing.
+  review_at: MonotonicTime = no_deadline,  // No waiting sender's review is due before this.
+  turn: Size = 0,  // The peer that `next_packet` tries first.
+  parts: List<Part> = [],  // Scratch space, so that steady traffic allocates nothing.
 }
 
 pub fn Relay.new(layout: Layout, timing: Timing = Timing {}) -> Relay {
@@ -38,39 +41,72 @@ pub fn Relay.receive(edit self, bytes: [u8], now: MonotonicTime) -> Block? fails
   packet = packets.parse(bytes)
   owner = @owners.get(packet.sender) else fail :misaddressed
   @peers[owner].link.check(packet)
-  block = if @peers[owner].link.is_new(packet) { @apply(owner, packet) } else { none }
+  block = if @peers[owner].link.is_new(packet) { @apply(owner, packet, now) } else { none }
   @peers[owner].link.accept(packet, now)
   block
 }
 
-fn Relay.apply(edit self, owner: Owner, packet: Packet) -> Block? fails BadPacket {
+fn Relay.apply(edit self, owner: Owner, packet: Packet, now: MonotonicTime) -> Block?
+    fails BadPacket {
   match packet.kind {
     :block => {
       (first_unit, bytes) = packets.parse_block(packet.body)
       return @region.store(owner, packet.sender, first_unit, bytes)
     }
-    :request => @waiting.push_unique(owner)
+    :request => if not @waiting.has(owner) {
+      @waiting.push(owner)
+      @peers[owner].review_at = now
+      @review_at = min(@review_at, now)
+    }
+    :given_up => {
+      ranges.read(packet.body, @region.layout.extent_count, edit @parts)
+      @region.reclaim(owner, @parts)
+      @peers[owner].recall_count -= @parts.size
+      for part in reverse @parts { @spare.push(part.extent) }
+    }
     else => fail :malformed
   }
 
-  @grant_spare_extents()
+  @grant_spare_extents(now)
   none
 }
 
-// Serves the sender with the fewest extents first. Each grant doubles what the sender has, so that
-// it soon stops having to ask, but leaves half of the spare extents for others.
-fn Relay.grant_spare_extents(edit self) {
+// Serves the sender with the fewest extents first. A grant leaves half of the spare extents for
+// others.
+fn Relay.grant_spare_extents(edit self, now: MonotonicTime) {
   while not @spare.is_empty()
       and @waiting.find_min_by(owner => @peers[owner].extent_count) is some(position) {
     owner = @waiting.remove(position)
     edit peer = @peers[owner]
-    count = min(max(peer.extent_count, 1), @spare.size.ceil_div(2))
+    count = min(peer.wanted(), @spare.size.ceil_div(2))
     for extent in @spare.split_off(@spare.size - count) {
-      @region.grant(extent, owner)
+      @region.grant(extent, owner, now)
       peer.to_grant.push(Part.whole(extent))
     }
 
     peer.extent_count += count
+  }
+}
+
+// Senders only wait when no extent is spare. A recall may never be answered, so one that's still
+// waiting after `idle_after` gets another.
+fn Relay.recall_for_waiters(edit self, now: MonotonicTime) {
+  @review_at = no_deadline
+  for waiter in @waiting {
+    if now >= @peers[waiter].review_at {
+      chosen = recalls.choose(@region.extents, @peers, waiter, now - @timing.idle_after)
+      for extent in chosen {
+        edit peer = @peers[@region.recall(extent)]
+        peer.extent_count -= 1
+        peer.recall_count += 1
+        peer.to_recall.push(Part.whole(extent))
+      }
+
+      pause = if chosen.is_empty() { @timing.resend_after } else { @timing.idle_after }
+      @peers[waiter].review_at = now + pause
+    }
+
+    @review_at = min(@review_at, @peers[waiter].review_at)
   }
 }
 
@@ -84,7 +120,7 @@ pub fn Relay.read(self, block: Block) -> [u8] {
 // Frees a block that this relay received. Its sender is told within `notice_delay`, along with any
 // others that are freed by then.
 pub fn Relay.free(edit self, take block: Block, now: MonotonicTime) {
-  extent = @region.release(block) else return
+  extent = @region.release(block, now) else return
   owner = @region.extents[extent].owner() else panic("an extent with a block in it has an owner")
   edit peer = @peers[owner]
   peer.to_report.push_back(extent)
@@ -94,6 +130,7 @@ pub fn Relay.free(edit self, take block: Block, now: MonotonicTime) {
 // Replaces `packet` with one to transmit, and returns who it's for, or none if nothing is due. The
 // senders take turns, so a caller that can only transmit a few packets needn't ask for them all.
 pub fn Relay.next_packet(edit self, now: MonotonicTime, edit packet: List<u8>) -> SenderId? {
+  if now >= @review_at { @recall_for_waiters(now) }
   for _ in 0..@peers.size {
     edit peer = @peers[@turn]
     @turn = if @turn + 1 < @peers.size { @turn + 1 } else { 0 }
@@ -104,7 +141,8 @@ pub fn Relay.next_packet(edit self, now: MonotonicTime, edit packet: List<u8>) -
   none
 }
 
-// Returns who has an extent, or none if it's spare.
+// Returns who has an extent, or none if it's spare. A recalled one is its sender's until that
+// confirms giving it up.
 pub fn Relay.owner_of(self, extent: Size) -> SenderId? {
   require extent < @region.extents.size
 

@@ -139,3 +139,81 @@ test "only a sender that was admitted is heard, and an id is admitted once" {
   expect mesh.relay.admit(9) and not mesh.relay.admit(9)
   expect mesh.relay.receive(request, mesh.now) is none and mesh.owners() == "9"
 }
+
+// Lets time pass, with every packet getting through but those for `deaf`. Blocks are never freed.
+fn Mesh.run(edit self, seconds: Int, deaf: SenderId? = none) {
+  for _ in 0..seconds {
+    @now += 1s
+    @download(deaf)
+    for id in 0..@senders.size { _ = @upload(u32(id)) }
+  }
+}
+
+test "an idle extent goes to a neighbor, but only once its sender confirms" {
+  var mesh = Mesh.new(1, 2)
+  mesh.ask(0)
+  mesh.run(60)
+  expect mesh.ask(1) == [Notice { to: 0, kind: :recalled, body: [0, 64] }]
+  expect mesh.owners() == "0" and mesh.senders[0].free_bytes() == 0
+
+  _ = mesh.upload(0)
+  expect mesh.download() == [Notice { to: 1, kind: :granted, body: [0, 64] }]
+  expect mesh.owners() == "1"
+}
+
+test "a sender that never hears the recall keeps its extent" {
+  var mesh = Mesh.new(1, 2)
+  mesh.ask(0)
+  mesh.senders[1].ask_for_room()
+  mesh.run(3600, deaf: 0)
+  expect mesh.owners() == "0" and mesh.senders[1].free_bytes() == 0
+  mesh.run(3)
+  expect mesh.owners() == "1"
+}
+
+test "an extent isn't idle until it has been empty for a while" {
+  var mesh = Mesh.new(2, 3)
+  for id in 0..2 { mesh.ask(u32(id)) }
+  for id in 0..2 { mesh.senders[id].place("x") }
+  var blocks = mesh.upload(0)
+  mesh.run(8)
+  mesh.relay.free(try blocks.pop(), mesh.now)
+  mesh.run(9)
+  expect mesh.ask(2) == []
+  mesh.run(3)
+  expect mesh.owners() == "21"
+}
+
+test "a block that crosses a recall is kept, and its extent moves after it's freed" {
+  var mesh = Mesh.new(1, 2)
+  mesh.ask(0)
+  mesh.run(60)
+  mesh.senders[0].place("crossing")
+  expect mesh.ask(1).map(notice => notice.kind) == [:recalled]
+  var blocks = mesh.upload(0)
+  mesh.run(60)
+  expect mesh.owners() == "0" and mesh.relay.read(blocks[0]) == "crossing".bytes
+
+  mesh.relay.free(try blocks.pop(), mesh.now)
+  mesh.run(1)
+  expect mesh.owners() == "1"
+}
+
+test "a sender that's out of reach doesn't hold up recalls from others" {
+  var mesh = Mesh.new(5, 3)
+  for id in [0, 0, 0, 1] { mesh.ask(u32(id)) }
+  expect mesh.owners() == "00001"
+  mesh.run(60)
+  mesh.senders[2].ask_for_room()
+  mesh.run(12, deaf: 0)
+  expect mesh.owners() == "00002"
+}
+
+test "nothing is recalled for a sender with an idle extent of its own" {
+  var mesh = Mesh.new(2, 2)
+  for id in 0..2 { mesh.ask(u32(id)) }
+  mesh.run(60)
+  mesh.ask(1)
+  mesh.run(60)
+  expect mesh.owners() == "01"
+}

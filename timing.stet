@@ -9,4 +9,8 @@ pub data Timing {
   // How long a packet goes unconfirmed before it's sent again. This should be more than a round
   // trip plus `notice_delay`.
   resend_after: Interval = 2s,
+
+  // How long an extent stays empty before it can be recalled. This should be several round trips,
+  // so that a sender has time to use what it's granted.
+  idle_after: Interval = 10s,
 }
