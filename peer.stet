@@ -15,6 +15,8 @@ pub data Peer {
   extent_count: Size = 0,                  // This leaves out those that are recalled.
   recall_count: Size = 0,                  // The extents that are recalled, and not yet given up.
   review_at: MonotonicTime = no_deadline,  // While it waits, when to look for extents to recall.
+  asked_at: MonotonicTime = MonotonicTime.distant_past(),
+  granted_at: MonotonicTime = MonotonicTime.distant_past(),
   to_grant: List<Part> = [],
   to_recall: List<Part> = [],
   to_report: Deque<Size> = Deque(),  // The extents that have unreported units, oldest first.

@@ -3,6 +3,14 @@
 import ./peer { Peer }
 import ./region { Extent, Owner }
 
+// The lowest is recalled first. A sender that has left a recall unanswered may be out of reach, so
+// others are tried before it.
+type IdleExtent { unanswered: Size, since: MonotonicTime, index: Size }
+type BusyExtent { unanswered: Size, shortfall: Int, held_units: Int, index: Size }
+
+IdleExtent is Ordered
+BusyExtent is Ordered
+
 // Returns the extents to recall for a sender that's waiting for room. An extent is idle if it has
 // been empty since `cutoff`.
 pub fn choose(
@@ -11,18 +19,32 @@ pub fn choose(
   waiter: Owner,
   cutoff: MonotonicTime,
 ) -> List<Size> {
-  var idle = List<Candidate>()
+  var idle = List<IdleExtent>(), busy: BusyExtent? = none
   for index, extent in extents {
-    if extent.tenure is :granted(owner) and extent.held == 0 and extent.used_at <= cutoff {
+    :granted(owner) = extent.tenure else continue
+    unanswered = peers[owner].recall_count
+    if extent.held == 0 and extent.used_at <= cutoff {
       // A sender that isn't using what it has is no busier than its neighbors.
       if owner == waiter { return [] }
-      idle.push(Candidate { index, unanswered: peers[owner].recall_count, since: extent.used_at })
+      idle.push(IdleExtent { unanswered, since: extent.used_at, index })
+    } else if must_share(peers[owner], peers[waiter], cutoff) {
+      shortfall = peers[waiter].extent_count - peers[owner].extent_count
+      candidate = BusyExtent { unanswered, shortfall, held_units: extent.held.count_ones(), index }
+      busy = min(busy else candidate, candidate)
     }
   }
 
-  // A sender that has left a recall unanswered may be out of reach, so others are tried first.
-  idle.sort_by(candidate => (candidate.unanswered, candidate.since))
-  idle.first_items(peers[waiter].wanted()).map(candidate => candidate.index)
+  idle.sort()
+  var chosen = idle.first_items(peers[waiter].wanted()).map(extent => extent.index)
+  if busy is some(extent) and idle.all(other => other.unanswered > 0) { chosen.push(extent.index) }
+  chosen
 }
 
-type Candidate { index: Size, unanswered: Size, since: MonotonicTime }
+// Whether a sender has to part with an extent that it's using, so that it can't shut a neighbor out
+// by keeping busy. That evens out their shares, or makes them take turns if there are too few
+// extents for everyone to have one.
+fn must_share(owner: Peer, waiter: Peer, cutoff: MonotonicTime) -> Bool {
+  waiter.asked_at <= cutoff
+    and owner.granted_at <= cutoff
+    and (waiter.extent_count == 0 or owner.extent_count >= waiter.extent_count + 2)
+}

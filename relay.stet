@@ -55,6 +55,7 @@ fn Relay.apply(edit self, owner: Owner, packet: Packet, now: MonotonicTime) -> B
     }
     :request => if not @waiting.has(owner) {
       @waiting.push(owner)
+      @peers[owner].asked_at = now
       @peers[owner].review_at = now
       @review_at = min(@review_at, now)
     }
@@ -85,6 +86,7 @@ fn Relay.grant_spare_extents(edit self, now: MonotonicTime) {
     }
 
     peer.extent_count += count
+    peer.granted_at = now
   }
 }
 

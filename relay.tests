@@ -217,3 +217,67 @@ test "nothing is recalled for a sender with an idle extent of its own" {
   mesh.run(60)
   expect mesh.owners() == "01"
 }
+
+// Each sender places all the blocks it can, and the relay holds each for three seconds, so no
+// extent is ever idle. Returns how many arrived from each.
+fn Mesh.saturate(
+  edit self,
+  seconds: Int,
+  edit held: Deque<List<Block>>,
+  deaf: SenderId? = none,
+) -> List<Int> {
+  var counts = List.filled(@senders.size, 0)
+  for _ in 0..seconds {
+    @now += 1s
+    @download(deaf)
+    var arrived = List<Block>()
+    for id in 0..@senders.size {
+      if u32(id) == deaf { continue }
+      loop {
+        @senders[id].place("x".repeat(200)) catch _ { break }
+      }
+
+      blocks = @upload(u32(id))
+      counts[id] += blocks.size
+      arrived.append(blocks)
+    }
+
+    held.push_back(arrived)
+    if held.size > 3 and take held.pop_front() is some(blocks) {
+      for block in take blocks { @relay.free(block, @now) }
+    }
+  }
+
+  counts
+}
+
+fn Mesh.extents_of(self, id: Str) -> Int { @owners().count(id) }
+
+test "a busy sender can't shut out a newcomer, and their shares then settle" {
+  var mesh = Mesh.new(7, 2), held = Deque<List<Block>>()
+  _ = mesh.saturate(30, edit held, deaf: 1)
+  expect mesh.owners() == "0000000"
+  expect mesh.saturate(10, edit held)[1] == 0
+  expect mesh.saturate(10, edit held)[1] > 0
+
+  _ = mesh.saturate(60, edit held)
+  settled = mesh.owners()
+  expect mesh.extents_of("0") == 4 and mesh.extents_of("1") == 3
+  for _ in 0..100 {
+    _ = mesh.saturate(1, edit held)
+    expect mesh.owners() == settled
+  }
+}
+
+test "busy senders take turns when they outnumber the extents" {
+  var mesh = Mesh.new(2, 5), held = Deque<List<Block>>()
+  for _ in 0..5 { expect mesh.saturate(60, edit held).all(count => count > 0) }
+}
+
+test "the idle extents of a sender that's out of reach don't delay sharing" {
+  var mesh = Mesh.new(20, 3), held = Deque<List<Block>>()
+  for _ in 0..5 { mesh.ask(0) }
+  for _ in 0..5 { mesh.ask(1) }
+  expect mesh.extents_of("0") == 14 and mesh.extents_of("1") == 6
+  expect mesh.saturate(30, edit held, deaf: 0)[2] > 0
+}

@@ -10,7 +10,8 @@ pub data Timing {
   // trip plus `notice_delay`.
   resend_after: Interval = 2s,
 
-  // How long an extent stays empty before it can be recalled. This should be several round trips,
-  // so that a sender has time to use what it's granted.
+  // How long an extent stays empty before it can be recalled, and how long a sender waits before
+  // one that's in use is recalled for it. This should be several round trips, so that a sender has
+  // time to use what it's granted.
   idle_after: Interval = 10s,
 }
