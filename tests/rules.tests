@@ -1,0 +1,118 @@
+import extents { Layout }
+import random
+import ../lossy { Channel, Conditions }
+import ./watched { Transmission, Watched }
+
+type Who = u32 where it < 3
+type FewExtents = Int where 1 <= it <= 4
+
+// A number picks one of the packets or blocks that there are.
+type Step =
+  | place(Who, u8)
+  | free(u8)
+  | wait(u8)
+  | deliver(u8)
+  | lose(u8)
+  | repeat_old(u8)
+  | deliver_all
+
+type Run {
+  world: Watched,
+  copies: Int,
+  in_flight: List<Transmission> = [],
+  log: List<Transmission> = [],
+}
+
+fn Run.new(extent_count: FewExtents, copies: Int) -> Run {
+  Run { world: Watched.new(Layout { extent_count, unit_size: 3 }, 3), copies }
+}
+
+fn Run.deliver(edit self, packet: Transmission) {
+  for _ in 0..@copies { @world.deliver(packet) }
+}
+
+fn Run.take_step(edit self, step: Step) {
+  match step {
+    :place(sender, size) => @world.place(sender, size)
+    :free(pick) => if @world.held_count() > 0 { @world.free(Int(pick) % @world.held_count()) }
+    :wait(tenths) => @world.now += Int(tenths) * 100ms
+    :deliver(pick) => if not @in_flight.is_empty() {
+      packet = @in_flight.remove(Int(pick) % @in_flight.size)
+      @deliver(packet)
+    }
+    :lose(pick) => if not @in_flight.is_empty() { @in_flight.remove(Int(pick) % @in_flight.size) }
+    :repeat_old(pick) => if not @log.is_empty() { @deliver(@log[Int(pick) * @log.size / 256]) }
+    :deliver_all => for packet in @in_flight.take() { @deliver(packet) }
+  }
+
+  due = @world.transmit()
+  @in_flight.extend(due)
+  @log.extend(due)
+}
+
+// Generated lists are short, so each is played several times to reach recalls and second grants.
+const replays = 6
+
+test "the rules hold whatever happens to the packets" (extents: FewExtents, steps: List<Step>) {
+  var run = Run.new(extents, 1)
+  for step in steps.repeat(replays) { run.take_step(step) }
+  run.world.expect_recovery()
+}
+
+test "a run is the same if every packet is received twice" (
+  extents: FewExtents,
+  steps: List<Step>,
+) {
+  var once = Run.new(extents, 1), twice = Run.new(extents, 2)
+  for step in steps.repeat(replays) {
+    once.take_step(step)
+    twice.take_step(step)
+  }
+
+  expect once.log == twice.log and once.world.held_count() == twice.world.held_count()
+}
+
+// Four senders take turns at being the busy one, for five minutes on a very bad channel.
+fn run_on_channel(layout: Layout, seed: Int) -> Watched {
+  conditions = Conditions { loss: 30, repetition: 30, jitter: 3s }
+  var world = Watched.new(layout, 4), rng = random.new(seed)
+  var up = List.filled_by(4, id => Channel.new(conditions, seed * 8 + id))
+  var down = List.filled_by(4, id => Channel.new(conditions, seed * 8 + 4 + id))
+  for tick in 0..1200 {
+    world.now += 250ms
+    for _ in 0..rng.below(12) {
+      sender = if rng.below(50) == 0 { rng.below(4) } else { tick / 150 % 4 }
+      world.place(
+        u32(sender),
+        rng.below(if rng.below(20) == 0 { layout.extent_size() + 2 } else { 12 }),
+      )
+    }
+
+    for _ in 0..rng.below(world.held_count() + 1) { world.free(rng.below(world.held_count())) }
+    for packet in world.transmit() {
+      edit channels = if packet.is_for_relay { up } else { down }
+      channels[packet.sender].send(packet.bytes, world.now)
+    }
+
+    for sender in 0..u32(4) {
+      while up[sender].receive(world.now) is some(bytes) {
+        world.deliver(Transmission { sender, is_for_relay: true, bytes })
+      }
+
+      while down[sender].receive(world.now) is some(bytes) {
+        world.deliver(Transmission { sender, is_for_relay: false, bytes })
+      }
+    }
+  }
+
+  world
+}
+
+test "the rules hold through a long run on a bad channel" (seed: u32) {
+  set_time_limit(120s)
+  for extent_count in [2, 7] {
+    var world = run_on_channel(Layout { extent_count, unit_size: 2 }, seed)
+    expect world.placed_count > 200 and world.handovers > 3
+    world.expect_recovery()
+  }
+}

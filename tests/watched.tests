@@ -1,0 +1,136 @@
+// A relay and its senders, with a plain model that checks the rules in NOTES.md at each call. The
+// model has a flag for each byte, and uses only what the package offers its users.
+import extents { Block, Layout, Relay, Sender, SenderId }
+
+// The first byte of the packet in which a sender confirms giving up extents.
+const given_up = 3
+
+data Placed { sender: SenderId, bytes: List<u8>, has_arrived: Bool = false }
+
+pub type Watched {
+  layout: Layout,
+  relay: Relay,
+  senders: List<Sender>,
+  pub now: MonotonicTime = MonotonicTime.distant_past(),
+  held: List<Block> = [],
+  is_taken: List<Bool>,  // A byte is taken from when it's placed until its block is freed.
+  placed: Map<Int, Placed> = Map(),  // By offset.
+  pub readonly placed_count: Int = 0,
+  pub readonly handovers: Int = 0,
+}
+
+pub fn Watched.new(layout: Layout, sender_count: Size) -> Watched {
+  var relay = Relay.new(layout)
+  for id in 0..sender_count { relay.admit(u32(id)) }
+  senders = List.filled_by(sender_count, id => Sender.new(u32(id), layout))
+  Watched { layout, relay, senders, is_taken: List.filled(layout.region_size(), false) }
+}
+
+pub fn Watched.held_count(self) -> Size { @held.size }
+
+pub fn Watched.place(edit self, sender: SenderId, size: Size) -> ignorable Bool {
+  bytes = List.filled_by(size, i => u8.wrap(@placed_count * 31 + i))
+  offset = @senders[sender].place(bytes) catch e {
+    expect (e == :too_large) == (size > @layout.extent_size())
+    return false
+  }
+
+  for at in offset..offset + max(size, 1) {
+    expect not @is_taken[at]
+    @is_taken[at] = true
+  }
+
+  for at in [offset, offset + max(size, 1) - 1] {
+    expect @relay.owner_of(at / @layout.extent_size()) == sender
+  }
+
+  @placed[offset] = Placed { sender, bytes }
+  @placed_count += 1
+  true
+}
+
+pub fn Watched.free(edit self, position: Size) {
+  block = @held.remove(position)
+  expect @relay.read(block) == @placed.swap_remove(block.offset)?.bytes
+  @is_taken[block.offset..block.offset + max(block.size, 1)].fill(false)
+  @relay.free(block, @now)
+}
+
+fn Watched.owners(self) -> List<SenderId?> {
+  List.filled_by(@layout.extent_count, extent => @relay.owner_of(extent))
+}
+
+// A packet between a sender and the relay.
+pub data Transmission { sender: SenderId, is_for_relay: Bool, bytes: List<u8> }
+
+// Returns all that anyone has to transmit.
+pub fn Watched.transmit(edit self) -> List<Transmission> {
+  var due = List<Transmission>(), bytes = List<u8>()
+  for id in 0..@senders.size {
+    while @senders[id].next_packet(@now, edit bytes) {
+      due.push(Transmission { sender: u32(id), is_for_relay: true, bytes })
+    }
+  }
+
+  before = @owners()
+  while @relay.next_packet(@now, edit bytes) is some(sender) {
+    due.push(Transmission { sender, is_for_relay: false, bytes })
+  }
+
+  expect @owners() == before
+  due
+}
+
+// An honest packet is never refused, however late it is.
+pub fn Watched.deliver(edit self, packet: Transmission) {
+  if not packet.is_for_relay {
+    @senders[packet.sender].receive(packet.bytes, @now)
+    return
+  }
+
+  before = @owners()
+  if take @relay.receive(packet.bytes, @now) is some(block) {
+    edit placed = @placed.get(block.offset) else panic("a block arrived that wasn't placed")
+    expect not placed.has_arrived and placed.sender == block.sender
+    placed.has_arrived = true
+    @held.push(block)
+  }
+
+  size = @layout.extent_size()
+  for extent, owner in before {
+    if owner is none or @relay.owner_of(extent) == owner { continue }
+    expect owner == packet.sender and packet.bytes[0] == given_up
+    expect not @is_taken[extent * size..(extent + 1) * size].has(true)
+    @handovers += 1
+  }
+}
+
+// Lets a second pass in which every packet gets through and every block is freed.
+fn Watched.clear_second(edit self) -> ignorable Bool {
+  @now += 1s
+  due = @transmit()
+  for packet in due { @deliver(packet) }
+  while not @held.is_empty() { @free(0) }
+  not due.is_empty()
+}
+
+// Once the link clears, every block arrives, every byte comes back, the radio falls silent, and
+// each sender can then get a whole extent.
+pub fn Watched.expect_recovery(edit self) {
+  for _ in 0..120 { @clear_second() }
+  expect @placed.is_empty() and not @clear_second()
+  for id in 0..@senders.size {
+    extent_count = @owners().count(owner => owner == u32(id))
+    expect @senders[id].free_bytes() == extent_count * @layout.extent_size()
+    expect @senders[id].is_settled()
+  }
+
+  for id in 0..@senders.size {
+    var waited = 0
+    while not @place(u32(id), @layout.extent_size()) {
+      @clear_second()
+      waited += 1
+      expect waited < 60
+    }
+  }
+}
