@@ -1,0 +1,86 @@
+// Packets that no honest side would send.
+import extents { Block, Layout, Relay, Sender }
+
+const layout = Layout { extent_count: 4, unit_size: 2 }
+const start = MonotonicTime.distant_past()
+
+// Random bytes seldom get past the header, so most forgeries have a good one, and ranges that are
+// often whole extents.
+type KindCode = u8 where it < 8
+type Few = u8 where it < 5
+
+type Forgery =
+  | noise(List<u8>)
+  | with_body(KindCode, List<u8>)
+  | with_extents(KindCode, Few, Few)
+  | with_unit(KindCode, u8, u8)
+
+fn Forgery.bytes(self, sender: u8, number: u8) -> List<u8> {
+  match self {
+    :noise(bytes) => bytes
+    :with_body(kind, body) => concat([[kind, sender, 0, 0, number], body])
+    :with_extents(kind, first, count) => {
+      concat([[kind, sender, 0, 0, number], varint(Int(first) * 64), varint(Int(count) * 64)])
+    }
+    :with_unit(kind, unit, size) => {
+      concat([[kind, sender, 0, 0, number], varint(unit), List.filled(size, u8(1))])
+    }
+  }
+}
+
+fn varint(n: Int) -> List<u8> { [u8(n % 128 + 128), u8(n / 128)] }
+
+// Has a sender get an extent and place a block in it.
+fn settle_in(edit relay: Relay, edit sender: Sender) -> Block {
+  var packet = List<u8>()
+  sender.ask_for_room()
+  expect sender.next_packet(start, edit packet) and relay.receive(packet, start) is none
+  expect relay.next_packet(start, edit packet) is not none
+  sender.receive(packet, start)
+  sender.place("precious")
+  expect sender.next_packet(start, edit packet)
+  relay.receive(packet, start) else panic("the packet has a block")
+}
+
+test "a hostile sender can't crash the relay, or harm a neighbor" (forgeries: List<Forgery>) {
+  var relay = Relay.new(layout), honest = Sender.new(1, layout), packet = List<u8>()
+  for id in 1..=u32(2) { relay.admit(id) }
+  precious = settle_in(edit relay, edit honest)
+
+  var now = start
+  for number, forgery in forgeries.repeat(3).first_items(64) {
+    bytes = forgery.bytes(2, u8(number))
+
+    // Who may use an id is for the radio to check.
+    if bytes.get(1) is some(id) and id & 127 == 1 { continue }
+    now += 4s
+    if take (relay.receive(bytes, now) catch _ { none }) is some(block) {
+      expect relay.owner_of(block.offset / 128) == 2 and block.offset % 128 + block.size <= 128
+      if number % 2 == 0 { relay.free(block, now) }
+    }
+
+    while relay.next_packet(now, edit packet) is not none {}
+    expect relay.owner_of(0) == 1 and relay.read(precious) == "precious".bytes
+  }
+}
+
+test "a hostile relay can't crash a sender" (forgeries: List<Forgery>) {
+  var sender = Sender.new(1, layout), packet = List<u8>()
+  for number, forgery in forgeries.repeat(3).first_items(64) {
+    before = sender.free_bytes()
+    sender.receive(forgery.bytes(1, u8(number)), start) catch _ {
+      expect sender.free_bytes() == before
+    }
+
+    offset = sender.place("abc") catch _ { continue }
+    expect offset + 3 <= layout.region_size()
+    while sender.next_packet(start, edit packet) {}
+  }
+}
+
+test "a refused packet doesn't use up its number" {
+  var relay = Relay.new(layout)
+  relay.admit(2)
+  expect relay.receive([1, 2, 0, 0, 0, 0, 'x'], start) fails :not_granted
+  expect relay.receive([2, 2, 0, 0, 0], start) is none and relay.owner_of(0) == 2
+}
