@@ -65,7 +65,7 @@ fn Relay.apply(edit self, owner: Owner, packet: Packet, now: MonotonicTime) -> B
       @peers[owner].recall_count -= @parts.size
       for part in reverse @parts { @spare.push(part.extent) }
     }
-    else => fail :malformed
+    else => panic("the link passes on only numbered packets from the other side")
   }
 
   @grant_spare_extents(now)

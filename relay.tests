@@ -281,3 +281,24 @@ test "the idle extents of a sender that's out of reach don't delay sharing" {
   expect mesh.extents_of("0") == 14 and mesh.extents_of("1") == 6
   expect mesh.saturate(30, edit held, deaf: 0)[2] > 0
 }
+
+test "a grant, a recall or a confirmation of over 32 extents is split into notices" {
+  var mesh = Mesh.new(300, 2)
+  for _ in 0..8 { mesh.ask(0) }
+  for _ in 0..7 { mesh.ask(1) }
+  expect mesh.ask(1).map(notice => notice.kind) == [:granted, :granted]
+  while mesh.owners().has('.') { mesh.ask(0) }
+  expect mesh.extents_of("0") == 182 and mesh.extents_of("1") == 118
+
+  // The second sender fills its extents, while the first one's stand idle.
+  for _ in 0..118 {
+    mesh.senders[1].place("x".repeat(640))
+    mesh.run(1)
+  }
+
+  // Once it has no idle extent left, 118 are recalled for it. It gets half of the first 32 that are
+  // confirmed, and since it places nothing more, the rest stay spare.
+  mesh.run(5)
+  expect mesh.extents_of("0") == 182 - 118 and mesh.extents_of("1") == 118 + 16
+  expect mesh.senders[0].free_bytes() == 64 * 640 and mesh.senders[1].free_bytes() == 16 * 640
+}

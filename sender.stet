@@ -75,7 +75,7 @@ fn Sender.apply(edit self, notice: Packet) fails BadPacket {
       if not @parts.all(part => @room.can_recall(part)) { fail :contradictory }
       for part in @parts { @room.recall(part, edit @given_up) }
     }
-    else => fail :malformed
+    else => panic("the link passes on only numbered packets from the other side")
   }
 }
 
