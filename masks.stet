@@ -9,21 +9,30 @@ pub type UnitIndex = Int where 0 <= it < units_per_extent
 // Returns the mask of `count` units that start at `first`.
 pub fn run(first: UnitIndex, count: UnitCount) -> u64 {
   require first + count <= units_per_extent
+  claim every unit in 0..64 { has_bit(result, unit) == (first <= unit < first + count) }
 
   (whole_extent >> (units_per_extent - count)) <<% first
 }
 
 // Returns where the lowest `count` adjacent units of the mask start.
 pub fn find_run(mask: u64, count: UnitCount) -> UnitIndex? {
+  claim if result is some(first) { has_run(mask, first, count) }
+  claim every unit in 0..(result else 64) { not has_run(mask, unit, count) }
+
   // A bit of `starts` is set if a run of `length` starts there. The length doubles in each pass,
   // and there are always six, so there's no branch to mispredict.
   var starts = mask, length = 1
-  for _ in 0..6 {
+  for pass in 0..6 {
+    invariant length == min(count, 1 << pass)
+    invariant every unit in 0..64 { has_bit(starts, unit) == has_run(mask, unit, length) }
+
     step = min(length, count - length)
+    proof shifted_bits(starts, step)
     starts &= starts >> step
     length += step
   }
 
+  proof lowest_bit(starts)
   if starts == 0 { none } else { starts.trailing_zeros() }
 }
 
@@ -48,4 +57,19 @@ pub fn longest_run(mask: u64) -> Int {
   }
 
   longest
+}
+
+pub spec fn has_run(mask: u64, first: Int, count: Int) -> Bool {
+  every unit in first..first + count { has_bit(mask, unit) }
+}
+
+proof fn shifted_bits(word: u64, step: UnitIndex) {
+  claim every unit in 0..64 {
+    has_bit(word & (word >> step), unit) == (has_bit(word, unit) and has_bit(word, unit + step))
+  } by bits
+}
+
+proof fn lowest_bit(word: u64) {
+  claim word == 0 or has_bit(word, word.trailing_zeros()) by bits
+  claim every unit in 0..64 { unit >= word.trailing_zeros() or not has_bit(word, unit) } by bits
 }

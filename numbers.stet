@@ -18,6 +18,7 @@ pub fn Numbers.can_add(self, number: Size) -> Bool { number < @floor + window }
 
 pub fn Numbers.add(edit self, number: Size) {
   require @can_add(number)
+  claim every other: Size { @has(other) == (other == number or (old self).has(other)) }
 
   if number >= @floor {
     self = settled(@floor, @above | (u64(1) << (number - @floor)))
@@ -25,6 +26,10 @@ pub fn Numbers.add(edit self, number: Size) {
 }
 
 pub fn Numbers.add_all(edit self, other: Numbers) {
+  claim every number: Size {
+    @has(number) == (other.has(number) or (old self).has(number))
+  }
+
   floor = max(@floor, other.floor)
   self = settled(floor, @bits_from(floor) | other.bits_from(floor))
 }
