@@ -16,6 +16,10 @@ pub data Part { extent: Size, units: u64 }
 
 pub fn Part.whole(extent: Size) -> Part { Part { extent, units: masks.whole_extent } }
 
+pub spec fn Part.has(self, unit: Int) -> Bool {
+  unit / units_per_extent == @extent and has_bit(@units, unit % units_per_extent)
+}
+
 // Appends the ranges that the parts cover. They have to be in order of their extents.
 pub fn write(parts: [Part], edit out: List<u8>) {
   // start..end is the range that may still grow, and the one before it ended at `written`.

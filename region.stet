@@ -37,6 +37,8 @@ pub unique type Block {
 }
 
 pub type Region { pub readonly layout: Layout, pub readonly extents: List<Extent>, bytes: List<u8> }
+  claim every extent in @extents { extent.tenure is not :spare or extent.held == 0 }
+  claim every extent in @extents { extent.held & extent.unreported == 0 }
 
 pub fn Region.new(layout: Layout) -> Region {
   Region {
@@ -48,6 +50,7 @@ pub fn Region.new(layout: Layout) -> Region {
 
 pub fn Region.grant(edit self, extent: Size, owner: Owner, now: MonotonicTime) {
   require @extents[extent].tenure is :spare
+  claim @keeps_blocks_of(old self) and @keeps_owners_of(old self)
 
   @extents[extent] = Extent { tenure: :granted(owner), used_at: now }
 }
@@ -55,6 +58,8 @@ pub fn Region.grant(edit self, extent: Size, owner: Owner, now: MonotonicTime) {
 // Marks an extent as recalled, and returns its owner. It still accepts that owner's blocks, since
 // some may be on their way.
 pub fn Region.recall(edit self, extent: Size) -> Owner {
+  claim @keeps_blocks_of(old self) and @keeps_owners_of(old self)
+
   :granted(owner) = @extents[extent].tenure else panic("only a granted extent is recalled")
   @extents[extent].tenure = :recalled(owner)
   owner
@@ -62,6 +67,15 @@ pub fn Region.recall(edit self, extent: Size) -> Owner {
 
 // Makes extents spare, now that their owner has confirmed giving them up.
 pub fn Region.reclaim(edit self, owner: Owner, parts: [Part]) fails BadPacket {
+  claim @keeps_blocks_of(old self)
+  claim if fails { identical(self, old self) }
+  claim every index, before in old @extents {
+    @extents[index] == before
+      or (before.tenure == :recalled(owner)
+        and before.held == 0
+        and any part in parts { part.extent == index })
+  }
+
   for part in parts {
     extent = @extents[part.extent]
     if part.units != masks.whole_extent { fail :malformed }
@@ -81,6 +95,14 @@ pub fn Region.store(
   first_unit: Size,
   bytes: [u8],
 ) -> Block fails BadPacket {
+  claim @keeps_blocks_of(old self) and @keeps_owners_of(old self)
+  claim if fails { identical(self, old self) }
+  claim if succeeds {
+    @read(result) == bytes and every at in result.offset..result.offset + result.size {
+      @holds(at) and @extents[at / @layout.unit_size / units_per_extent].owner() == owner
+    }
+  }
+
   count = @layout.units_for(bytes.size) else fail :malformed
   index = first_unit / units_per_extent
   first = first_unit % units_per_extent
@@ -105,6 +127,8 @@ pub fn Region.read(self, block: Block) -> [u8] {
 
 // Frees a block. Returns its extent if that had nothing to report until now.
 pub fn Region.release(edit self, take block: Block, now: MonotonicTime) -> Size? {
+  claim @keeps_owners_of(old self)
+
   Part { extent: index, units } = block.part
   edit extent = @extents[index]
   if extent.held & units != units { panic("a block is freed by the relay that received it") }
@@ -117,5 +141,29 @@ pub fn Region.release(edit self, take block: Block, now: MonotonicTime) -> Size?
 
 // Returns an extent's freed units for a notice, which lets its sender use them again.
 pub fn Region.report(edit self, extent: Size) -> Part {
+  claim @keeps_blocks_of(old self) and @keeps_owners_of(old self)
+  claim result.extent == extent and result.units & @extents[extent].held == 0
+
   Part { extent, units: replace(edit @extents[extent].unreported, 0) }
+}
+
+// Whether the byte at an offset is in a block that hasn't been freed.
+pub spec fn Region.holds(self, at: Int) -> Bool {
+  unit = at / @layout.unit_size
+  index = unit / units_per_extent
+  0 <= index < @extents.size and has_bit(@extents[index].held, unit % units_per_extent)
+}
+
+// Whether every byte that was held before is still held, and has the same value.
+pub spec fn Region.keeps_blocks_of(self, before: Region) -> Bool {
+  @layout == before.layout and @bytes.size == before.bytes.size and every at in 0..@bytes.size {
+    if before.holds(at) { @holds(at) and @bytes[at] == before.bytes[at] }
+  }
+}
+
+// Whether every extent that had an owner still has the same one.
+pub spec fn Region.keeps_owners_of(self, before: Region) -> Bool {
+  @extents.size == before.extents.size and every index, extent in before.extents {
+    extent.tenure is :spare or @extents[index].owner() == extent.owner()
+  }
 }

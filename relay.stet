@@ -38,7 +38,44 @@ pub fn Relay.admit(edit self, id: SenderId) -> ignorable Bool {
 // Takes a packet from any sender, and returns the block that it brings, if that's new. A packet
 // that's refused changes nothing.
 pub fn Relay.receive(edit self, bytes: [u8], now: MonotonicTime) -> Block? fails BadPacket {
-  packet = packets.parse(bytes)
+  claim @region.keeps_blocks_of(old @region)
+  claim if fails {
+    identical(@region, old @region) and identical(@peers, old @peers)
+  }
+
+  @handle(packets.parse(bytes), now)
+}
+
+fn Relay.handle(edit self, packet: Packet, now: MonotonicTime) -> Block? fails BadPacket {
+  claim @region.keeps_blocks_of(old @region)
+  claim if fails {
+    identical(@region, old @region) and identical(@peers, old @peers)
+  }
+
+  // An extent leaves its owner only if it was recalled, and that owner now says it's given up.
+  claim every index, before in old @region.extents {
+    if before.owner() is some(owner) and @region.extents[index].owner() != owner {
+      packet.kind == :given_up
+        and @owners.get(packet.sender) == owner
+        and before.tenure == :recalled(owner)
+        and before.held == 0
+    }
+  }
+
+  // A repeat brings no block, and changes nothing but the link's record of receipts.
+  claim if succeeds { @has_seen(packet) }
+  claim every other: Packet {
+    if (old self).has_seen(other) { @has_seen(other) }
+  }
+
+  claim if succeeds and (old self).has_seen(packet) {
+    result is none
+      and identical(self, Relay { ..old self, peers: @peers })
+      and every index, peer in old @peers {
+        identical(@peers[index], Peer { ..peer, link: @peers[index].link })
+      }
+  }
+
   owner = @owners.get(packet.sender) else fail :misaddressed
   @peers[owner].link.check(packet)
   block = if @peers[owner].link.is_new(packet) { @apply(owner, packet, now) } else { none }
@@ -75,6 +112,8 @@ fn Relay.apply(edit self, owner: Owner, packet: Packet, now: MonotonicTime) -> B
 // Serves the sender with the fewest extents first. A grant leaves half of the spare extents for
 // others.
 fn Relay.grant_spare_extents(edit self, now: MonotonicTime) {
+  claim @region.keeps_blocks_of(old @region) and @region.keeps_owners_of(old @region)
+
   while not @spare.is_empty()
       and @waiting.find_min_by(owner => @peers[owner].extent_count) is some(position) {
     owner = @waiting.remove(position)
@@ -122,6 +161,8 @@ pub fn Relay.read(self, block: Block) -> [u8] {
 // Frees a block that this relay received. Its sender is told within `notice_delay`, along with any
 // others that are freed by then.
 pub fn Relay.free(edit self, take block: Block, now: MonotonicTime) {
+  claim @region.keeps_owners_of(old @region)
+
   extent = @region.release(block, now) else return
   owner = @region.extents[extent].owner() else panic("an extent with a block in it has an owner")
   edit peer = @peers[owner]
@@ -132,6 +173,8 @@ pub fn Relay.free(edit self, take block: Block, now: MonotonicTime) {
 // Replaces `packet` with one to transmit, and returns who it's for, or none if nothing is due. The
 // senders take turns, so a caller that can only transmit a few packets needn't ask for them all.
 pub fn Relay.next_packet(edit self, now: MonotonicTime, edit packet: List<u8>) -> SenderId? {
+  claim @region.keeps_blocks_of(old @region) and @region.keeps_owners_of(old @region)
+
   if now >= @review_at { @recall_for_waiters(now) }
   for _ in 0..@peers.size {
     edit peer = @peers[@turn]
@@ -149,4 +192,10 @@ pub fn Relay.owner_of(self, extent: Size) -> SenderId? {
   require extent < @region.extents.size
 
   @peers[try @region.extents[extent].owner()].link.sender
+}
+
+spec fn Relay.has_seen(self, packet: Packet) -> Bool {
+  @owners.get(packet.sender) is some(owner)
+    and owner < @peers.size
+    and not @peers[owner].link.is_new(packet)
 }

@@ -26,6 +26,16 @@ pub fn Room.is_low(self) -> Bool { @free_units * 4 < @granted_units }
 // Taking the lowest keeps blocks next to each other, so that their ranges merge when they're
 // freed, and lets the extents that aren't needed fall idle.
 pub fn Room.carve(edit self, count: UnitCount) -> Size? {
+  // It takes only units that were free, and they're the only ones that stop being free.
+  claim if result is some(first) {
+    (every unit in first..first + count { (old self).is_free(unit) and not @is_free(unit) })
+      and every unit: Int {
+        first <= unit < first + count or @is_free(unit) == (old self).is_free(unit)
+      }
+  } else {
+    identical(self, old self)
+  }
+
   extent = try @index.find(count)
   edit share = @shares[extent]
   first = masks.find_run(share.free, count) else panic("the index has each extent's longest run")
@@ -56,6 +66,14 @@ pub fn Room.can_restore(self, part: Part) -> Bool {
 
 pub fn Room.restore(edit self, part: Part, edit given_up: List<Part>) {
   require @can_restore(part)
+  claim every unit: Int {
+    if @is_free(unit) { (old self).is_free(unit) or part.has(unit) }
+  }
+
+  claim given_up == old given_up
+    or (given_up == old given_up + [Part.whole(part.extent)]
+      and old @shares[part.extent].free | part.units == masks.whole_extent
+      and @shares[part.extent].free == 0)
 
   edit share = @shares[part.extent]
   share.free |= part.units
@@ -74,6 +92,14 @@ pub fn Room.can_recall(self, part: Part) -> Bool {
 // Stops using an extent. It's added to `given_up` by whichever call brings back its last unit.
 pub fn Room.recall(edit self, part: Part, edit given_up: List<Part>) {
   require @can_recall(part)
+  claim every unit: Int {
+    if @is_free(unit) { (old self).is_free(unit) }
+  }
+
+  claim given_up == old given_up
+    or (given_up == old given_up + [Part.whole(part.extent)]
+      and old @shares[part.extent].free == masks.whole_extent
+      and @shares[part.extent].free == 0)
 
   edit share = @shares[part.extent]
   share.is_recalled = true
@@ -90,4 +116,10 @@ fn give_up_if_empty(edit share: Share, extent: Size, edit given_up: List<Part>) 
     share = Share {}
     given_up.push(Part.whole(extent))
   }
+}
+
+// Whether one of the region's units has been given to this sender, and not used since.
+pub spec fn Room.is_free(self, unit: Int) -> Bool {
+  extent = unit / units_per_extent
+  0 <= extent < @shares.size and has_bit(@shares[extent].free, unit % units_per_extent)
 }

@@ -31,6 +31,15 @@ pub fn Sender.new(id: SenderId, layout: Layout, timing: Timing = Timing {}) -> S
 // Chooses a place for a block in the relay's region, queues the block, and returns its offset. It
 // asks the relay for more room when there's none, or little is left.
 pub fn Sender.place(edit self, bytes: [u8]) -> ignorable Size fails Unplaced {
+  // Every byte of the block was free, and now isn't.
+  claim if succeeds {
+    every at in result..result + bytes.size {
+      (old @room).is_free(at / @layout.unit_size) and not @room.is_free(at / @layout.unit_size)
+    }
+  }
+
+  claim if fails { identical(@room, old @room) }
+
   count = @layout.units_for(bytes.size) else fail :too_large
   if not @link.has_room() { fail :link_full }
   first_unit = @room.carve(count) else {
@@ -52,11 +61,20 @@ pub fn Sender.ask_for_room(edit self) {
 
 // Takes a packet from the relay. One that's refused changes nothing.
 pub fn Sender.receive(edit self, bytes: [u8], now: MonotonicTime) fails BadPacket {
-  packet = packets.parse(bytes)
+  @handle(packets.parse(bytes), now)
+  @queue_notices()
+}
+
+fn Sender.handle(edit self, packet: Packet, now: MonotonicTime) fails BadPacket {
+  // A repeat changes nothing but the link's record of receipts.
+  claim if succeeds { not @link.is_new(packet) }
+  claim every other: Packet { (old @link).is_new(other) or not @link.is_new(other) }
+  claim if not (old @link).is_new(packet) { identical(self, Sender { ..old self, link: @link }) }
+  claim if fails { identical(self, Sender { ..old self, parts: @parts }) }
+
   @link.check(packet)
   if @link.is_new(packet) { @apply(packet) }
   @link.accept(packet, now)
-  @queue_notices()
 }
 
 fn Sender.apply(edit self, notice: Packet) fails BadPacket {
