@@ -8,7 +8,7 @@ import ./masks
 import ./refusals { BadPacket }
 
 // Keeps a notice small enough for a slow link. One extent can have this many runs, so any extent
-// fits in a notice.
+// fits in a notice. It's also the most extents that a notice can touch.
 pub const max_ranges = 32
 
 // Some of one extent's units.
@@ -65,7 +65,7 @@ pub fn read(body: [u8], extent_count: ExtentCount, edit parts: List<Part>) fails
   }
 }
 
-fn add_range(edit parts: List<Part>, start: Size, end: Size) {
+fn add_range(edit parts: List<Part>, start: Size, end: Size) fails BadPacket {
   var unit = start
   while unit < end {
     extent = unit / units_per_extent
@@ -75,6 +75,8 @@ fn add_range(edit parts: List<Part>, start: Size, end: Size) {
     if edit parts.last() is some(last) and last.extent == extent {
       last.units |= units
     } else {
+      // Otherwise a forged range of a few bytes could cost memory for every extent there is.
+      if parts.size == max_ranges { fail :malformed }
       parts.push(Part { extent, units })
     }
 

@@ -32,6 +32,11 @@ test "a range has to be whole, and inside the region" {
   expect parts_in([255, 255, 255, 255, 255, 255, 255, 255, 255, 1, 1], 1) fails :malformed
 }
 
+test "a notice touches at most 32 extents" {
+  expect parts_in([0, 0x80, 16], 100).size == 32
+  expect parts_in([0, 0x81, 16], 100) fails :malformed
+}
+
 test "any units read back the same, from the fewest ranges there can be" (extents: List<u64>) {
   var parts = List<Part>(), stretches = 0, was_set = false
   for extent, units in extents {
@@ -44,7 +49,11 @@ test "any units read back the same, from the fewest ranges there can be" (extent
   }
 
   body = written(parts)
-  expect parts_in(body, extents.size + 1) == parts
+  if parts.size <= 32 {
+    expect parts_in(body, extents.size + 1) == parts
+  } else {
+    expect parts_in(body, extents.size + 1) fails :malformed
+  }
 
   // A varint ends with its only byte that's under 128.
   expect body.count(byte => byte < 128) == 2 * stretches
