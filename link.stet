@@ -48,13 +48,13 @@ pub fn Link.queue(edit self, kind: Kind, write_body: fn(edit List<u8>)) {
   @queued += 1
 }
 
-// Moves whole extents from a list into notices, for as long as there's room.
+// Moves whole extents from the end of a list into notices, for as long as there's room.
 pub fn Link.queue_extents(edit self, kind: Kind, edit extents: List<Part>) {
   while not extents.is_empty() and @has_room() {
-    count = min(extents.size, ranges.max_ranges)
-    extents[..count].sort_by(part => part.extent)
-    @queue(kind, (edit body) => ranges.write(extents[..count], edit body))
-    extents.remove_range(0, count)
+    start = max(extents.size - ranges.max_ranges, 0)
+    extents[start..].sort_by(part => part.extent)
+    @queue(kind, (edit body) => ranges.write(extents[start..], edit body))
+    extents.truncate(start)
   }
 }
 

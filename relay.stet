@@ -19,7 +19,7 @@ pub unique type Relay {
   waiting: List<Owner> = [],  // The senders that have asked for room, in the order they asked.
   review_at: MonotonicTime = no_deadline,  // No waiting sender's review is due before this.
   turn: Size = 0,  // The peer that `next_packet` tries first.
-  parts: List<Part> = [],  // Scratch space, so that steady traffic allocates nothing.
+  parts: List<Part> = [],  // Scratch space, kept to save allocating it for each notice.
 }
 
 pub fn Relay.new(layout: Layout, timing: Timing = Timing {}) -> Relay {

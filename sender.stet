@@ -18,7 +18,7 @@ pub unique type Sender {
   room: Room,
   request: Request = :not_needed,
   given_up: List<Part> = [],  // The relay has yet to be told of these extents.
-  parts: List<Part> = [],     // Scratch space, so that steady traffic allocates nothing.
+  parts: List<Part> = [],     // Scratch space, kept to save allocating it for each notice.
 }
 
 // Makes a sender with no extents. If either side restarts, make a new one with an id that has never
