@@ -158,7 +158,7 @@ test "an idle extent goes to a neighbor, but only once its sender confirms" {
 
   _ = mesh.upload(0)
   expect mesh.download() == [Notice { to: 1, kind: :granted, body: [0, 64] }]
-  expect mesh.owners() == "1"
+  expect mesh.owners() == "1" and mesh.relay.peers[0].recall_count == 0
 }
 
 test "a sender that never hears the recall keeps its extent" {
@@ -280,6 +280,22 @@ test "the idle extents of a sender that's out of reach don't delay sharing" {
   for _ in 0..5 { mesh.ask(1) }
   expect mesh.extents_of("0") == 14 and mesh.extents_of("1") == 6
   expect mesh.saturate(30, edit held, deaf: 0)[2] > 0
+}
+
+test "when recalls of idle extents go unanswered, one that's in use is recalled" {
+  var mesh = Mesh.new(6, 3)
+  for id in [1, 0, 0, 0, 0] { mesh.ask(u32(id)) }
+  expect mesh.owners() == "100000"
+  mesh.senders[1].place("x")
+  var blocks = mesh.upload(1)
+  mesh.run(60)
+  mesh.senders[2].ask_for_room()
+  mesh.run(12, deaf: 0)
+  expect mesh.owners() == "100000"
+
+  mesh.relay.free(try blocks.pop(), mesh.now)
+  mesh.run(1, deaf: 0)
+  expect mesh.owners() == "200000"
 }
 
 test "a grant, a recall or a confirmation of over 32 extents is split into notices" {
