@@ -12,3 +12,17 @@
 4. Every block that's placed arrives once, and its bytes come back after it's freed, as long as some packets get through.
 5. A sender that needs room gets some, as long as its neighbors answer and their blocks get freed.
 6. No packet, however wrong, crashes either side or lets a sender write outside its own extents.
+
+## Other rules
+- Blocks reach the relay's program in the order they arrive, which may not be the order they were placed.
+- An empty block takes one unit.
+- A sender takes the lowest place that fits. It asks for more room when a block doesn't fit, or when placing one leaves under a quarter of its room free.
+- The waiting sender with the fewest extents is served first. A grant doubles its extents, but takes at most half of the spare ones, rounded up.
+- Extents are recalled only while a sender waits and none is spare, and never for a sender that has an idle extent itself.
+- An extent is idle once it has been empty for `idle_after`. Those idle longest are recalled first, but senders with unanswered recalls are tried last.
+- Once a sender has waited for `idle_after`, an extent that's in use is recalled from a sender with at least two more, or from anyone if it has none. A sender is safe from that for `idle_after` after each grant.
+- A recall can't be declined or withdrawn. The sender stops using the extent, and gives it up when its last block has been freed.
+- A sender can be 64 packets ahead of its oldest unconfirmed one, and the relay 8 for each sender. A packet is repeated every `resend_after` until it's confirmed, with no limit.
+- A repeated packet is confirmed again, since the first receipt may have been lost. That's its only effect.
+- A notice has at most 32 ranges, in at most 32 extents.
+- A packet that's refused has no effect, and its number can still be used.

@@ -1,4 +1,8 @@
 // Lets several senders place blocks in a relay's memory without asking each time.
+//
+// A Relay grants extents of its region to each Sender, which places blocks in them by itself.
+// Numbered notices return the blocks that are freed, and recall extents for busier senders. Neither
+// side does any input or output, and packets between them may be lost, repeated or reordered.
 
 pub module
 
