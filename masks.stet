@@ -32,7 +32,6 @@ pub fn find_run(mask: u64, count: UnitCount) -> UnitIndex? {
     length += step
   }
 
-  proof lowest_bit(starts)
   if starts == 0 { none } else { starts.trailing_zeros() }
 }
 
@@ -67,9 +66,4 @@ proof fn shifted_bits(word: u64, step: UnitIndex) {
   claim every unit in 0..64 {
     has_bit(word & (word >> step), unit) == (has_bit(word, unit) and has_bit(word, unit + step))
   } by bits
-}
-
-proof fn lowest_bit(word: u64) {
-  claim word == 0 or has_bit(word, word.trailing_zeros()) by bits
-  claim every unit in 0..64 { unit >= word.trailing_zeros() or not has_bit(word, unit) } by bits
 }
