@@ -59,7 +59,7 @@ demo/main.stet has three senders that compete over a bad radio, and prints who h
 packets.stet and ranges.stet describe the format, and NOTES.md has the finer rules.
 
 ## What's proved
-These hold for each call that returns, whatever packet it's given.
+These hold for each call that returns, whatever packet it's given. They rule out harm, and it's the tests that show that work gets done.
 - Receiving or transmitting a packet never changes a byte that the relay holds, or stops it being held. The relay stores a block only in an extent of its sender's.
 - A sender places a block only on bytes that its own account has as free, and they then stop being free there.
 - An extent leaves its sender only if it was recalled, holds no block, and that sender's packet says that it's giving extents up. Freeing and transmitting never take one away.

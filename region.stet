@@ -99,7 +99,7 @@ pub fn Region.store(
   claim if fails { identical(self, old self) }
   claim if succeeds {
     @read(result) == bytes and every at in result.offset..result.offset + result.size {
-      @holds(at) and @extents[at / @layout.unit_size / units_per_extent].owner() == owner
+      @holds(at) and @owner_at(at) == owner
     }
   }
 
@@ -152,6 +152,12 @@ pub spec fn Region.holds(self, at: Int) -> Bool {
   unit = at / @layout.unit_size
   index = unit / units_per_extent
   0 <= index < @extents.size and has_bit(@extents[index].held, unit % units_per_extent)
+}
+
+// Who has the extent that a byte is in.
+pub spec fn Region.owner_at(self, at: Int) -> Owner? {
+  index = at / @layout.unit_size / units_per_extent
+  if 0 <= index < @extents.size { @extents[index].owner() } else { none }
 }
 
 // Whether every byte that was held before is still held, and has the same value.

@@ -52,6 +52,13 @@ fn Relay.handle(edit self, packet: Packet, now: MonotonicTime) -> Block? fails B
     identical(@region, old @region) and identical(@peers, old @peers)
   }
 
+  // A new block is held from now on, in an extent of the sender that the packet names.
+  claim if succeeds and result is some(block) {
+    every at in block.offset..block.offset + block.size {
+      @region.holds(at) and @region.owner_at(at) == @owners.get(packet.sender)
+    }
+  }
+
   // An extent leaves its owner only if it was recalled, and that owner now says it's given up.
   claim every index, before in old @region.extents {
     if before.owner() is some(owner) and @region.extents[index].owner() != owner {
@@ -158,7 +165,7 @@ pub fn Relay.read(self, block: Block) -> [u8] {
   @region.read(block)
 }
 
-// Frees a block that this relay received. Its sender is told within `notice_delay`, along with any
+// Frees a block that this relay received. Its sender is told after `notice_delay`, along with any
 // others that are freed by then.
 pub fn Relay.free(edit self, take block: Block, now: MonotonicTime) {
   claim @region.keeps_owners_of(old @region)

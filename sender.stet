@@ -99,6 +99,8 @@ fn Sender.apply(edit self, notice: Packet) fails BadPacket {
 
 // This runs as soon as the link has room again, so that blocks can't crowd the notices out.
 fn Sender.queue_notices(edit self) {
+  claim identical(@room, old @room) and @link.received == old @link.received
+
   @link.queue_extents(:given_up, edit @given_up)
   if @request == :due and @link.has_room() {
     @link.queue(:request, (edit _) => {})
