@@ -48,14 +48,21 @@ pub fn Link.queue(edit self, kind: Kind, write_body: fn(edit List<u8>)) {
   @queued += 1
 }
 
-// Moves whole extents from the end of a list into notices, for as long as there's room.
-pub fn Link.queue_extents(edit self, kind: Kind, edit extents: List<Part>) {
-  while not extents.is_empty() and @has_room() {
-    start = max(extents.size - ranges.max_ranges, 0)
-    extents[start..].sort_by(part => part.extent)
-    @queue(kind, (edit body) => ranges.write(extents[start..], edit body))
-    extents.truncate(start)
+// Queues a notice of some parts, no two of which may be in the same extent.
+pub fn Link.queue_notice(edit self, kind: Kind, edit parts: List<Part>) {
+  parts.sort_by(part => part.extent)
+  @queue(kind, (edit body) => ranges.write(parts, edit body))
+}
+
+// Moves as many whole extents as fit from the end of a list into one notice, and leaves them in
+// `parts`.
+pub fn Link.queue_extents(edit self, kind: Kind, edit extents: List<Size>, edit parts: List<Part>) {
+  parts.clear()
+  while parts.size < ranges.max_ranges and extents.pop() is some(extent) {
+    parts.push(Part.whole(extent))
   }
+
+  @queue_notice(kind, edit parts)
 }
 
 // Replaces `out` with a packet that's due, or returns false if none is.

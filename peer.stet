@@ -17,8 +17,8 @@ pub data Peer {
   review_at: MonotonicTime = no_deadline,  // While it waits, when to look for extents to recall.
   asked_at: MonotonicTime = MonotonicTime.distant_past(),
   granted_at: MonotonicTime = MonotonicTime.distant_past(),
-  to_grant: List<Part> = [],
-  to_recall: List<Part> = [],
+  to_grant: List<Size> = [],
+  to_recall: List<Size> = [],
   to_report: Deque<Size> = Deque(),  // The extents that have unreported units, oldest first.
   report_at: MonotonicTime = no_deadline,
 }
@@ -37,8 +37,15 @@ pub fn Peer.queue_notices(
   now: MonotonicTime,
   edit parts: List<Part>,
 ) {
-  @link.queue_extents(:granted, edit @to_grant)
-  @link.queue_extents(:recalled, edit @to_recall)
+  while not @to_grant.is_empty() and @link.has_room() {
+    @link.queue_extents(:granted, edit @to_grant, edit parts)
+  }
+
+  while not @to_recall.is_empty() and @link.has_room() {
+    @link.queue_extents(:recalled, edit @to_recall, edit parts)
+    for part in parts { region.announce_recall(part.extent) }
+  }
+
   while now >= @report_at and @link.has_room() { @queue_freed(edit region, edit parts) }
 }
 
@@ -53,7 +60,6 @@ fn Peer.queue_freed(edit self, edit region: Region, edit parts: List<Part>) {
     @to_report.pop_front()
   }
 
-  parts.sort_by(part => part.extent)
-  @link.queue(:freed, (edit body) => ranges.write(parts, edit body))
+  @link.queue_notice(:freed, edit parts)
   if @to_report.is_empty() { @report_at = no_deadline }
 }

@@ -11,7 +11,9 @@ import ./refusals { BadPacket }
 // A sender's position in the relay's list of them.
 pub type Owner = u32
 
-pub type Tenure = spare | granted(Owner) | recalled(Owner)
+// An extent is `recalling` while the notice of its recall waits for room on the link. It can't be
+// given up yet, or a forger could have it granted again with the old notices still waiting.
+pub type Tenure = spare | granted(Owner) | recalling(Owner) | recalled(Owner)
 
 pub data Extent {
   tenure: Tenure = :spare,
@@ -23,7 +25,7 @@ pub data Extent {
 pub fn Extent.owner(self) -> Owner? {
   match @tenure {
     :spare => none
-    :granted(owner) | :recalled(owner) => owner
+    :granted(owner) | :recalling(owner) | :recalled(owner) => owner
   }
 }
 
@@ -55,14 +57,22 @@ pub fn Region.grant(edit self, extent: Size, owner: Owner, now: MonotonicTime) {
   @extents[extent] = Extent { tenure: :granted(owner), used_at: now }
 }
 
-// Marks an extent as recalled, and returns its owner. It still accepts that owner's blocks, since
+// Starts to recall an extent, and returns its owner. It still accepts that owner's blocks, since
 // some may be on their way.
 pub fn Region.recall(edit self, extent: Size) -> Owner {
   claim @keeps_blocks_of(old self) and @keeps_owners_of(old self)
 
   :granted(owner) = @extents[extent].tenure else panic("only a granted extent is recalled")
-  @extents[extent].tenure = :recalled(owner)
+  @extents[extent].tenure = :recalling(owner)
   owner
+}
+
+// Records that an extent's recall is in a notice, so that its owner may give it up.
+pub fn Region.announce_recall(edit self, extent: Size) {
+  claim @keeps_blocks_of(old self) and @keeps_owners_of(old self)
+
+  :recalling(owner) = @extents[extent].tenure else panic("a recall is announced once")
+  @extents[extent].tenure = :recalled(owner)
 }
 
 // Makes extents spare, now that their owner has confirmed giving them up.

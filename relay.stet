@@ -128,7 +128,7 @@ fn Relay.grant_spare_extents(edit self, now: MonotonicTime) {
     count = min(peer.wanted(), @spare.size.ceil_div(2))
     for extent in @spare.split_off(@spare.size - count) {
       @region.grant(extent, owner, now)
-      peer.to_grant.push(Part.whole(extent))
+      peer.to_grant.push(extent)
     }
 
     peer.extent_count += count
@@ -147,7 +147,7 @@ fn Relay.recall_for_waiters(edit self, now: MonotonicTime) {
         edit peer = @peers[@region.recall(extent)]
         peer.extent_count -= 1
         peer.recall_count += 1
-        peer.to_recall.push(Part.whole(extent))
+        peer.to_recall.push(extent)
       }
 
       pause = if chosen.is_empty() { @timing.resend_after } else { @timing.idle_after }

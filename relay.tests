@@ -318,3 +318,28 @@ test "a grant, a recall or a confirmation of over 32 extents is split into notic
   expect mesh.extents_of("0") == 182 - 118 and mesh.extents_of("1") == 118 + 16
   expect mesh.senders[0].free_bytes() == 64 * 640 and mesh.senders[1].free_bytes() == 16 * 640
 }
+
+// Sender 0 forges a request, and once its neighbor has asked too, a confirmation.
+fn Mesh.forge_a_turn(edit self, turn: u8) {
+  _ = @relay.receive([2, 0, 0, 0, 2 * turn], @now)
+  @run(20, deaf: 0)
+  expect @owners() == "0"
+  @senders[1].ask_for_room()
+  @run(20, deaf: 0)
+  _ = @relay.receive([3, 0, 0, 0, 2 * turn + 1, 0, 64], @now)
+  @run(20, deaf: 0)
+  expect @owners() == "1"
+}
+
+// If it could, its next grant would join the last one in the queue, and a notice that names an
+// extent twice can't be written.
+test "a forger can't give up an extent while the recall waits for room on the link" {
+  var mesh = Mesh.new(1, 2)
+  for turn in 0..u8(4) { mesh.forge_a_turn(turn) }
+  expect mesh.forge_a_turn(4) fails :not_recalled
+
+  _ = mesh.relay.receive([0, 0, 8, 0], mesh.now)
+  expect mesh.download(deaf: 0).map(notice => notice.kind) == [:granted, :recalled]
+  _ = mesh.relay.receive([3, 0, 0, 0, 9, 0, 64], mesh.now)
+  expect mesh.owners() == "1"
+}

@@ -49,7 +49,7 @@ pub fn Room.can_grant(self, part: Part) -> Bool {
   part.units == masks.whole_extent and not @shares[part.extent].is_granted
 }
 
-pub fn Room.grant(edit self, part: Part, edit given_up: List<Part>) {
+pub fn Room.grant(edit self, part: Part, edit given_up: List<Size>) {
   require @can_grant(part)
 
   edit share = @shares[part.extent]
@@ -64,14 +64,14 @@ pub fn Room.can_restore(self, part: Part) -> Bool {
   share.is_granted and share.free & part.units == 0
 }
 
-pub fn Room.restore(edit self, part: Part, edit given_up: List<Part>) {
+pub fn Room.restore(edit self, part: Part, edit given_up: List<Size>) {
   require @can_restore(part)
   claim every unit: Int {
     if @is_free(unit) { (old self).is_free(unit) or part.has(unit) }
   }
 
   claim given_up == old given_up
-    or (given_up == old given_up + [Part.whole(part.extent)]
+    or (given_up == old given_up + [part.extent]
       and old @shares[part.extent].free | part.units == masks.whole_extent
       and @shares[part.extent].free == 0)
 
@@ -90,14 +90,14 @@ pub fn Room.can_recall(self, part: Part) -> Bool {
 }
 
 // Stops using an extent. It's added to `given_up` by whichever call brings back its last unit.
-pub fn Room.recall(edit self, part: Part, edit given_up: List<Part>) {
+pub fn Room.recall(edit self, part: Part, edit given_up: List<Size>) {
   require @can_recall(part)
   claim every unit: Int {
     if @is_free(unit) { (old self).is_free(unit) }
   }
 
   claim given_up == old given_up
-    or (given_up == old given_up + [Part.whole(part.extent)]
+    or (given_up == old given_up + [part.extent]
       and old @shares[part.extent].free == masks.whole_extent
       and @shares[part.extent].free == 0)
 
@@ -111,10 +111,10 @@ pub fn Room.recall(edit self, part: Part, edit given_up: List<Part>) {
 }
 
 // Until every unit is back, a block may be on its way to the extent, or held in it.
-fn give_up_if_empty(edit share: Share, extent: Size, edit given_up: List<Part>) {
+fn give_up_if_empty(edit share: Share, extent: Size, edit given_up: List<Size>) {
   if share.free == masks.whole_extent {
     share = Share {}
-    given_up.push(Part.whole(extent))
+    given_up.push(extent)
   }
 }
 

@@ -19,7 +19,7 @@ test "it carves the same places as a plain first fit" (steps: List<Step>) {
   var room = Room.new(extent_count), is_free = List.filled(extent_count * 64, false)
   var granted = Set<Int>(), recalled = Set<Int>(), blocks = List<(Int, Int)>()
   for step in steps {
-    var count = 0, given_up = List<Part>()
+    var count = 0, given_up = List<Size>()
     match step {
       :grant(extent) => {
         expect room.can_grant(Part.whole(extent)) == not granted.has(extent)
@@ -48,7 +48,7 @@ test "it carves the same places as a plain first fit" (steps: List<Step>) {
       granted.has(extent) and blocks.all(block => block.0 / 64 != extent)
     })
 
-    expect given_up == emptied.map(extent => Part.whole(extent))
+    expect given_up == emptied
     for extent in emptied {
       granted.swap_remove(extent)
       recalled.swap_remove(extent)
@@ -66,14 +66,14 @@ test "it carves the same places as a plain first fit" (steps: List<Step>) {
 }
 
 test "a block stays inside one extent" {
-  var room = Room.new(2), given_up = List<Part>()
+  var room = Room.new(2), given_up = List<Size>()
   for extent in 0..2 { room.grant(Part.whole(extent), edit given_up) }
   expect room.carve(40) == 0 and room.carve(40) == 64
   expect room.carve(25) is none and room.carve(24) == 40 and room.carve(24) == 104
 }
 
 test "a region can have just one extent" {
-  var room = Room.new(1), given_up = List<Part>()
+  var room = Room.new(1), given_up = List<Size>()
   expect room.carve(1) is none and not room.can_restore(Part { extent: 0, units: 1 })
   room.grant(Part.whole(0), edit given_up)
   expect room.carve(64) == 0 and room.carve(1) is none

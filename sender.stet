@@ -17,7 +17,7 @@ pub unique type Sender {
   link: Link,
   room: Room,
   request: Request = :not_needed,
-  given_up: List<Part> = [],  // The relay has yet to be told of these extents.
+  given_up: List<Size> = [],  // The relay has yet to be told of these extents.
   parts: List<Part> = [],     // Scratch space, kept to save allocating it for each notice.
 }
 
@@ -101,7 +101,10 @@ fn Sender.apply(edit self, notice: Packet) fails BadPacket {
 fn Sender.queue_notices(edit self) {
   claim identical(@room, old @room) and @link.received == old @link.received
 
-  @link.queue_extents(:given_up, edit @given_up)
+  while not @given_up.is_empty() and @link.has_room() {
+    @link.queue_extents(:given_up, edit @given_up, edit @parts)
+  }
+
   if @request == :due and @link.has_room() {
     @link.queue(:request, (edit _) => {})
     @request = :unanswered

@@ -105,6 +105,43 @@ pub fn Watched.deliver(edit self, packet: Transmission) {
   }
 }
 
+// Admits a sender that the model knows nothing of, and returns its id.
+pub fn Watched.admit_forger(edit self) -> SenderId {
+  @relay.admit(u32(@senders.size))
+  u32(@senders.size)
+}
+
+pub fn Watched.owner_of(self, extent: Size) -> SenderId? { @relay.owner_of(extent) }
+
+// Gives the relay a forger's packet, and returns whether it was accepted. Either way, it may only
+// take extents from the forger, and only put a block on free bytes in one of those.
+pub fn Watched.deliver_forgery(edit self, forger: SenderId, bytes: [u8]) -> Bool {
+  before = @owners()
+  size = @layout.extent_size()
+  arrival = @relay.receive(bytes, @now) catch _ {
+    expect @owners() == before
+    return false
+  }
+
+  if take arrival is some(block) {
+    for at in block.offset..block.offset + max(block.size, 1) {
+      expect before[at / size] == forger and not @is_taken[at]
+      @is_taken[at] = true
+    }
+
+    @placed[block.offset] = Placed { sender: forger, bytes: @relay.read(block), has_arrived: true }
+    @held.push(block)
+  }
+
+  for extent, owner in before {
+    if owner is none or @relay.owner_of(extent) == owner { continue }
+    expect owner == forger and bytes[0] == given_up
+    expect not @is_taken[extent * size..(extent + 1) * size].has(true)
+  }
+
+  true
+}
+
 // Lets a second pass in which every packet gets through and every block is freed.
 fn Watched.clear_second(edit self) -> ignorable Bool {
   @now += 1s

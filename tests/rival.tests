@@ -1,0 +1,96 @@
+// A forger that competes with honest senders for the relay's extents. It knows the protocol, so
+// most of its packets get past the header. But it gives extents up whenever it likes, and goes for
+// long stretches without confirming anything, so that the relay's notices to it wait for room.
+import extents { Layout, SenderId }
+import random
+import ./watched { Watched }
+import ./wire { Kind }
+
+const neighbor_count = 2
+
+type Rivalry {
+  world: Watched,
+  layout: Layout,
+  rng: random.Rng,
+  forger: SenderId,
+  next_number: Size = 0,
+  heard: Size = 0,      // How many notices the relay has sent the forger.
+  confirmed: Size = 0,  // How many of those the forger has owned up to.
+  last_owners: List<SenderId?>,
+
+  // How far the run got, so that a test can't pass by never reaching what it's for.
+  extents_won_back: Int = 0,
+  forgeries_on_full_link: Int = 0,
+}
+
+fn Rivalry.new(extent_count: Int, seed: Int) -> Rivalry {
+  layout = Layout { extent_count, unit_size: 2 }
+  var world = Watched.new(layout, neighbor_count)
+  forger = world.admit_forger()
+  last_owners = List<SenderId?>.filled(extent_count, none)
+  Rivalry { world, layout, rng: random.new(seed), forger, last_owners }
+}
+
+fn Rivalry.forge(edit self, kind: Kind, numbers: [Int], payload: [u8] = []) {
+  bytes = wire.packet(kind, [@forger, @confirmed, 0, @next_number].list() + numbers, payload)
+  if @heard - @confirmed == 8 { @forgeries_on_full_link += 1 }
+  if @world.deliver_forgery(@forger, bytes) { @next_number += 1 }
+}
+
+fn Rivalry.misbehave(edit self) {
+  extent = @rng.below(@layout.extent_count)
+  match @rng.below(10) {
+    0..=2 => @forge(:request, [])
+    3..=6 => @forge(:given_up, [extent * 64, 64])
+    7 => @forge(:given_up, [extent * 64 + @rng.below(2), 64 * @rng.below(3) + @rng.below(2)])
+    8 => @forge(:block, [extent * 64 + @rng.below(70)], @rng.bytes(@rng.below(20)))
+    else => @forge(Kind.all[@rng.below(8)], [], @rng.bytes(@rng.below(4)))
+  }
+}
+
+// The receipt may have gaps, or confirm notices that were never sent.
+fn Rivalry.confirm(edit self) {
+  floor = @confirmed + @rng.below(@heard - @confirmed + 2)
+  above = if @rng.below(4) == 0 { 2 * @rng.below(8) } else { 0 }
+  is_possible = floor + u64(above).bit_width() <= @heard
+  receipt = wire.packet(:sender_receipt, [@forger, floor, above])
+  expect @world.deliver_forgery(@forger, receipt) == is_possible
+  if is_possible { @confirmed = floor }
+}
+
+// Lets four seconds pass, in which the honest senders' packets all get through.
+fn Rivalry.tick(edit self) {
+  @world.now += 4s
+  while @world.held_count() > 0 and @rng.below(4) > 0 { @world.free(0) }
+  for packet in @world.transmit() {
+    if packet.sender != @forger {
+      @world.deliver(packet)
+    } else if wire.number_of(packet.bytes) is some(number) {
+      @heard = max(@heard, number + 1)
+    }
+  }
+
+  for extent in 0..@layout.extent_count {
+    owner = @world.owner_of(extent) else continue
+    if owner == @forger and (@last_owners[extent] else owner) != owner { @extents_won_back += 1 }
+    @last_owners[extent] = owner
+  }
+}
+
+test "a forger that competes for extents can't crash the relay, or harm a neighbor" (seed: u32) {
+  set_time_limit(120s)
+  for extent_count in [1, 2, 5] {
+    var run = Rivalry.new(extent_count, seed)
+    for tick in 0..900 {
+      for _ in 0..4 { run.misbehave() }
+      if tick % 150 >= 120 { run.confirm() }
+      run.world.place(u32(run.rng.below(neighbor_count)), run.rng.below(129))
+      run.tick()
+    }
+
+    expect run.extents_won_back > 5 and run.forgeries_on_full_link > 500
+
+    // A forger that confirms nothing may sit on the only extent for most of the run.
+    expect run.world.placed_count > 20
+  }
+}
