@@ -22,7 +22,7 @@
 - An extent is idle once it has been empty for `idle_after`. Those idle longest are recalled first, but senders with unanswered recalls are tried last.
 - Once a sender has waited for `idle_after`, an extent that's in use is recalled from a sender with at least two more, or from anyone if it has none. A sender is safe from that for `idle_after` after each grant.
 - A recall can't be declined or withdrawn. The sender stops using the extent, and gives it up when its last block has been freed.
-- An extent can't be given up until its recall has been put in a notice. Only a forger would try, and it's refused as `:not_recalled`.
+- An extent can't be given up until its recall has been put in a notice. Only a forger would try, and it's refused as `:not_recalled`. Likewise, a sender refuses a grant or a recall of an extent as `:contradictory` until its own confirmation is in a notice.
 - A sender can be 64 packets ahead of its oldest unconfirmed one, and the relay 8 for each sender. A packet is repeated every `resend_after` until it's confirmed, with no limit.
 - A repeated packet is confirmed again, since the first receipt may have been lost. That's its only effect.
 - A notice has at most 32 ranges, in at most 32 extents.

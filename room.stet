@@ -5,7 +5,15 @@ import ./masks
 import ./ranges { Part }
 
 // A recall can overtake its grant, so an extent may be recalled before it's granted.
-type Share { is_granted: Bool = false, is_recalled: Bool = false, free: u64 = 0 }
+type Share {
+  is_granted: Bool = false,
+  is_recalled: Bool = false,
+
+  // It's been given up, but the notice that says so is waiting for room on the link. An honest
+  // relay can't grant or recall it again until then, and a forged one would queue it twice.
+  is_leaving: Bool = false,
+  free: u64 = 0,
+}
 
 // The index and the two counts leave out the extents that have been recalled.
 pub type Room {
@@ -46,7 +54,8 @@ pub fn Room.carve(edit self, count: UnitCount) -> Size? {
 }
 
 pub fn Room.can_grant(self, part: Part) -> Bool {
-  part.units == masks.whole_extent and not @shares[part.extent].is_granted
+  share = @shares[part.extent]
+  part.units == masks.whole_extent and not share.is_granted and not share.is_leaving
 }
 
 pub fn Room.grant(edit self, part: Part, edit given_up: List<Size>) {
@@ -86,7 +95,8 @@ pub fn Room.restore(edit self, part: Part, edit given_up: List<Size>) {
 }
 
 pub fn Room.can_recall(self, part: Part) -> Bool {
-  part.units == masks.whole_extent and not @shares[part.extent].is_recalled
+  share = @shares[part.extent]
+  part.units == masks.whole_extent and not share.is_recalled and not share.is_leaving
 }
 
 // Stops using an extent. It's added to `given_up` by whichever call brings back its last unit.
@@ -113,9 +123,16 @@ pub fn Room.recall(edit self, part: Part, edit given_up: List<Size>) {
 // Until every unit is back, a block may be on its way to the extent, or held in it.
 fn give_up_if_empty(edit share: Share, extent: Size, edit given_up: List<Size>) {
   if share.free == masks.whole_extent {
-    share = Share {}
+    share = Share { is_leaving: true }
     given_up.push(extent)
   }
+}
+
+// Records that a notice now gives an extent up, so that it may be granted again.
+pub fn Room.announce_given_up(edit self, extent: Size) {
+  claim every unit: Int { @is_free(unit) == (old self).is_free(unit) }
+
+  @shares[extent].is_leaving = false
 }
 
 // Whether one of the region's units has been given to this sender, and not used since.

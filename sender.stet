@@ -56,7 +56,7 @@ pub fn Sender.place(edit self, bytes: [u8]) -> ignorable Size fails Unplaced {
 // calling it at the start saves the first block a round trip.
 pub fn Sender.ask_for_room(edit self) {
   if @request == :not_needed { @request = :due }
-  @queue_notices()
+  @queue_request()
 }
 
 // Takes a packet from the relay. One that's refused changes nothing.
@@ -99,11 +99,19 @@ fn Sender.apply(edit self, notice: Packet) fails BadPacket {
 
 // This runs as soon as the link has room again, so that blocks can't crowd the notices out.
 fn Sender.queue_notices(edit self) {
-  claim identical(@room, old @room) and @link.received == old @link.received
+  claim every unit: Int { @room.is_free(unit) == (old @room).is_free(unit) }
+  claim @link.received == old @link.received
 
   while not @given_up.is_empty() and @link.has_room() {
     @link.queue_extents(:given_up, edit @given_up, edit @parts)
+    for part in @parts { @room.announce_given_up(part.extent) }
   }
+
+  @queue_request()
+}
+
+fn Sender.queue_request(edit self) {
+  claim identical(@room, old @room) and @link.received == old @link.received
 
   if @request == :due and @link.has_room() {
     @link.queue(:request, (edit _) => {})

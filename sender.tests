@@ -117,3 +117,21 @@ test "a recall that overtakes its grant still counts, and its repeat doesn't" {
   sender.receive(recall, start)
   expect sender.kinds_due() == [] and sender.free_bytes() == 640
 }
+
+// If it could, it would be given up a second time, and a notice that names an extent twice can't be
+// written.
+test "an extent can't be granted again while its confirmation waits for room on the link" {
+  var sender = new_sender()
+  sender.receive(notice(0, :granted, [Part.whole(0), Part.whole(1), Part.whole(2)]), start)
+  for _ in 0..64 { sender.place("x") }
+  expect sender.kinds_due().size == 64
+  sender.receive(notice(1, :recalled, [Part.whole(2)]), start)
+  for kind in [Kind.granted, :recalled] {
+    expect sender.receive(notice(2, kind, [Part.whole(2)]), start) fails :contradictory
+  }
+
+  sender.receive(notice(0, :relay_receipt, [], confirmed: 1), start)
+  expect sender.kinds_due() == [:given_up]
+  sender.receive(notice(2, :granted, [Part.whole(2)]), start)
+  expect sender.free_bytes() == 1280
+}
