@@ -38,6 +38,15 @@ pub fn find_run(mask: u64, count: UnitCount) -> UnitIndex? {
 // Returns the first unit and the length of the mask's lowest run.
 pub fn lowest_run(mask: u64) -> (UnitIndex, UnitCount) {
   require mask != 0
+  claim result.0 + result.1 <= units_per_extent
+  claim every unit in 0..64 {
+    has_bit(mask, unit)
+      == (result.0 <= unit < result.0 + result.1 or has_bit(without_lowest_run(mask), unit))
+  }
+
+  claim every unit in 0..64 {
+    if has_bit(without_lowest_run(mask), unit) { unit > result.0 + result.1 }
+  }
 
   first = mask.trailing_zeros()
   (first, (~(mask >> first)).trailing_zeros())
