@@ -71,13 +71,11 @@ pub fn Link.next_packet(edit self, now: MonotonicTime, edit out: List<u8>) -> Bo
     edit slot = @slots[number & (@slots.size - 1)]
     slot.resend_at = now + @timing.resend_after
     @resend_at = min(@resend_at, slot.resend_at)
-    out.clear()
     Packet { kind: slot.kind, sender: @sender, receipt: @received, number, body: slot.body }.write(
       edit out
     )
   } else if now >= @receipt_due {
     kind: Kind = if @side == :sender { :sender_receipt } else { :relay_receipt }
-    out.clear()
     Packet { kind, sender: @sender, receipt: @received, number: 0, body: [] }.write(edit out)
   } else {
     return false

@@ -28,13 +28,32 @@ pub table Kind   | author: Side | is_numbered: Bool {
 
 pub data Packet { kind: Kind, sender: SenderId, receipt: Numbers, number: Size, body: [u8] }
 
+// Whether it has only the parts that its kind has.
+pub spec fn Packet.is_well_formed(self) -> Bool {
+  (@kind.is_numbered or @number == 0)
+    and (@kind.is_numbered and @kind != :request or @body.is_empty())
+}
+
+// Replaces `out` with the packet's bytes.
 pub fn Packet.write(self, edit out: List<u8>) {
+  claim if @is_well_formed() { parse(out) == self }
+
+  out.clear()
   out.push(u8(Int(@kind)))
   leb128.put(edit out, @sender)
   leb128.put(edit out, u64(@receipt.floor))
   leb128.put(edit out, @receipt.above)
   if @kind.is_numbered { leb128.put(edit out, u64(@number)) }
   out.extend(@body)
+
+  spec from_number = (if @kind.is_numbered { leb128.encoding(@number) } else { [] }) + @body
+  spec from_above = leb128.encoding(Int(@receipt.above)) + from_number
+  spec from_floor = leb128.encoding(@receipt.floor) + from_above
+  prove out == [u8(Int(@kind))] + leb128.encoding(@sender) + from_floor
+  proof leb128.reads_back(out[1..], @sender)
+  proof leb128.reads_back(from_floor, u64(@receipt.floor))
+  proof leb128.reads_back(from_above, @receipt.above)
+  proof if @kind.is_numbered { leb128.reads_back(from_number, u64(@number)) }
 }
 
 pub fn parse(bytes: [u8]) -> Packet fails BadPacket {
@@ -51,13 +70,26 @@ pub fn parse(bytes: [u8]) -> Packet fails BadPacket {
   Packet { kind, sender, receipt: Numbers { floor, above }, number, body }
 }
 
+// The unit at which a block starts, and its bytes, according to its packet's body.
+pub spec fn block_start(body: [u8]) -> Int { Int(leb128.first(body)) }
+pub spec fn block_bytes(body: [u8]) -> [u8] { body[leb128.end(body, 0)..] }
+
+// Replaces `body` with that of a block's packet.
 pub fn write_block(first_unit: Size, bytes: [u8], edit body: List<u8>) {
+  claim block_start(body) == first_unit and block_bytes(body) == bytes
+
+  body.clear()
   leb128.put(edit body, u64(first_unit))
   body.extend(bytes)
+  proof leb128.reads_back(body, u64(first_unit))
 }
 
 // Returns the unit at which a block starts, and its bytes.
 pub fn parse_block(body: [u8]) -> (Size, [u8]) fails BadPacket {
+  claim if succeeds {
+    result.0 == block_start(body) and result.1 == block_bytes(body)
+  }
+
   var at = 0
   first_unit = read_size(body, edit at)
   (first_unit, body[at..])
