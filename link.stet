@@ -1,6 +1,9 @@
 // One end of the conversation between the relay and a sender. It numbers what it sends, repeats
 // each packet until the other end confirms it, and tells a new packet from a repeat. Packets take
 // effect in whatever order they arrive.
+import ./layout { UnitSize }
+import ./ledger { Ledger, Message }
+import ./masks
 import ./numbers { Numbers }
 import ./packets { Kind, Packet, SenderId, Side }
 import ./ranges { Part }
@@ -16,7 +19,7 @@ pub type Capacity = Int where 1 <= it <= numbers.window and it.is_power_of_two()
 type Slot { kind: Kind = :request, body: List<u8> = [], resend_at: MonotonicTime = no_deadline }
 
 pub type Link {
-  side: Side,
+  pub readonly side: Side,
   pub readonly sender: SenderId,
   timing: Timing,
   slots: List<Slot>,
@@ -26,7 +29,21 @@ pub type Link {
   resend_at: MonotonicTime = no_deadline,  // No slot is due before this.
   pub readonly received: Numbers = Numbers {},
   receipt_due: MonotonicTime = no_deadline,
+  pub readonly ledger: ProofOnly<Ledger> = proof_only(Ledger {}),
 }
+  claim 1 <= @slots.size <= numbers.window and @slots.size.is_power_of_two()
+  claim @confirmed.floor <= @sent <= @queued <= @confirmed.floor + @slots.size
+  claim @confirmed.are_below(@sent)
+
+  // A packet stays in its slot until it's confirmed, so a repeat says what the original did.
+  claim @ledger.said.size == @queued
+  claim every number in @confirmed.floor..@queued {
+    slot = @slots[number & (@slots.size - 1)]
+    @ledger.has_said(Message { kind: slot.kind, number, body: slot.body })
+  }
+
+  claim ledger.are_distinct(@ledger.heard)
+  claim every message in @ledger.heard { @received.has(message.number) }
 
 pub fn Link.new(side: Side, sender: SenderId, timing: Timing, capacity: Capacity) -> Link {
   Link { side, sender, timing, slots: List.filled(capacity, Slot {}) }
@@ -38,18 +55,51 @@ pub fn Link.has_room(self) -> Bool { @queued - @confirmed.floor < @slots.size }
 pub fn Link.is_settled(self) -> Bool { @confirmed.floor == @queued }
 
 // Gives a packet the next number. It goes out with a later call of `next_packet`.
-pub fn Link.queue(edit self, kind: Kind, write_body: fn(edit List<u8>)) {
+fn Link.queue(edit self, kind: Kind, write_body: fn(edit List<u8>)) {
   require @has_room()
 
   edit slot = @slots[@queued & (@slots.size - 1)]
   slot.kind = kind
   slot.body.clear()
   write_body(edit slot.body)
+  @ledger = proof_only(@ledger.saying(Message { kind, number: @queued, body: slot.body }))
   @queued += 1
+}
+
+pub fn Link.queue_request(edit self) {
+  claim @carries_on_from(old self)
+  claim every size: UnitSize {
+    every unit: Int {
+      @ledger.balance(unit, size) == old @ledger.balance(unit, size)
+    }
+  }
+
+  @queue(:request, (edit _) => {})
+}
+
+pub fn Link.queue_block(edit self, first_unit: Size, bytes: [u8]) {
+  claim @carries_on_from(old self)
+  claim every size: UnitSize {
+    every unit: Int {
+      is_named = first_unit <= unit < first_unit + max(bytes.size.ceil_div(size), 1)
+      @ledger.balance(unit, size) == old @ledger.balance(unit, size) + Int(is_named)
+    }
+  }
+
+  @queue(:block, (edit body) => packets.write_block(first_unit, bytes, edit body))
 }
 
 // Queues a notice of some parts, no two of which may be in the same extent.
 pub fn Link.queue_notice(edit self, kind: Kind, edit parts: List<Part>) {
+  proved require kind.has_ranges
+  claim @carries_on_from(old self) and is_permutation(parts, old parts)
+  claim every size: UnitSize {
+    every unit: Int {
+      is_named = kind != :recalled and ranges.covers(old parts, unit)
+      @ledger.balance(unit, size) == old @ledger.balance(unit, size) + Int(is_named)
+    }
+  }
+
   parts.sort_by(part => part.extent)
   @queue(kind, (edit body) => ranges.write(parts, edit body))
 }
@@ -57,8 +107,29 @@ pub fn Link.queue_notice(edit self, kind: Kind, edit parts: List<Part>) {
 // Moves as many whole extents as fit from the end of a list into one notice, and leaves them in
 // `parts`.
 pub fn Link.queue_extents(edit self, kind: Kind, edit extents: List<Size>, edit parts: List<Part>) {
+  proved require kind.has_ranges
+  claim @carries_on_from(old self)
+  claim every extent: Size {
+    extents.count_of(extent) + parts.count(part => part.extent == extent)
+      == (old extents).count_of(extent)
+  }
+
+  claim every size: UnitSize {
+    every unit: Int {
+      is_named =
+        kind != :recalled and unit >= 0 and (any part in parts { part.extent == unit / 64 })
+      @ledger.balance(unit, size) == old @ledger.balance(unit, size) + Int(is_named)
+    }
+  }
+
   parts.clear()
   while parts.size < ranges.max_ranges and extents.pop() is some(extent) {
+    invariant every part in parts { part.units == masks.whole_extent }
+    invariant every other: Size {
+      extents.count_of(other) + parts.count(part => part.extent == other)
+        == (old extents).count_of(other)
+    }
+
     parts.push(Part.whole(extent))
   }
 
@@ -67,6 +138,9 @@ pub fn Link.queue_extents(edit self, kind: Kind, edit extents: List<Size>, edit 
 
 // Replaces `out` with a packet that's due, or returns false if none is.
 pub fn Link.next_packet(edit self, now: MonotonicTime, edit out: List<u8>) -> Bool {
+  claim @carries_on_from(old self) and @ledger == old @ledger
+  claim if result { @may_send(out) }
+
   if @next_number(now) is some(number) {
     edit slot = @slots[number & (@slots.size - 1)]
     slot.resend_at = now + @timing.resend_after
@@ -87,6 +161,9 @@ pub fn Link.next_packet(edit self, now: MonotonicTime, edit out: List<u8>) -> Bo
 
 // Chooses the oldest packet that's overdue, or else the next one that has never been sent.
 fn Link.next_number(edit self, now: MonotonicTime) -> Size? {
+  claim identical(self, Link { ..old self, sent: @sent, resend_at: @resend_at })
+  claim if result is some(number) { @confirmed.floor <= number < @queued }
+
   if now >= @resend_at {
     var earliest = no_deadline
     for number in @confirmed.floor..@sent {
@@ -106,6 +183,8 @@ fn Link.next_number(edit self, now: MonotonicTime) -> Size? {
 
 // Fails unless the other end could have sent a packet with this header.
 pub fn Link.check(self, packet: Packet) fails BadPacket {
+  claim succeeds == @can_accept(packet)
+
   if packet.sender != @sender or packet.kind.author == @side { fail :misaddressed }
   if packet.receipt.end() > @sent or not @received.can_add(packet.number) { fail :misnumbered }
 }
@@ -118,9 +197,49 @@ pub fn Link.is_new(self, packet: Packet) -> Bool {
 // Records a packet that has passed `check`. A repeat is confirmed again, since the first receipt
 // may have been lost.
 pub fn Link.accept(edit self, packet: Packet, now: MonotonicTime) {
+  proved require @can_accept(packet)
+  claim @sender == old @sender and @side == old @side
+  claim @ledger
+    == if (old self).is_new(packet) {
+      (old @ledger).hearing(ledger.message_in(packet))
+    } else {
+      old @ledger
+    }
+
+  claim every number: Size {
+    @received.has(number)
+      == ((old @received).has(number) or packet.kind.is_numbered and number == packet.number)
+  }
+
+  @ledger =
+    proof_only(if @is_new(packet) { @ledger.hearing(ledger.message_in(packet)) } else { @ledger })
   @confirmed.add_all(packet.receipt)
   if packet.kind.is_numbered {
     @received.add(packet.number)
     @receipt_due = min(@receipt_due, now + @timing.notice_delay)
   }
+}
+
+pub spec fn Link.can_accept(self, packet: Packet) -> Bool {
+  packet.sender == @sender
+    and packet.kind.author != @side
+    and packet.receipt.end() <= @sent
+    and @received.can_add(packet.number)
+}
+
+// Whether the bytes can only be read as a receipt from this end, or as a packet that it has queued.
+pub spec fn Link.may_send(self, bytes: [u8]) -> Bool {
+  if packets.parse(bytes) returns packet {
+    packet.sender == @sender
+      and (not packet.kind.is_numbered or @ledger.has_said(ledger.message_in(packet)))
+  }
+}
+
+// Whether this is the same end, which has accepted nothing since, and taken back nothing it said.
+pub spec fn Link.carries_on_from(self, before: Link) -> Bool {
+  @side == before.side
+    and @sender == before.sender
+    and @received == before.received
+    and @ledger.heard == before.ledger.heard
+    and before.ledger.said.is_prefix_of(@ledger.said)
 }

@@ -12,7 +12,15 @@ pub fn Numbers.has(self, number: Size) -> Bool {
 }
 
 // One more than the highest number in the set.
-pub fn Numbers.end(self) -> Int { @floor + @above.bit_width() }
+pub fn Numbers.end(self) -> Int {
+  claim @are_below(result)
+
+  @floor + @above.bit_width()
+}
+
+pub spec fn Numbers.are_below(self, limit: Int) -> Bool {
+  every number: Size { not @has(number) or number < limit }
+}
 
 pub fn Numbers.can_add(self, number: Size) -> Bool { number < @floor + window }
 
@@ -29,6 +37,8 @@ pub fn Numbers.add_all(edit self, other: Numbers) {
   claim every number: Size {
     @has(number) == (other.has(number) or (old self).has(number))
   }
+
+  claim @floor >= old @floor
 
   floor = max(@floor, other.floor)
   self = settled(floor, @bits_from(floor) | other.bits_from(floor))

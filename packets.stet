@@ -15,15 +15,15 @@ import ./refusals { BadPacket }
 pub type SenderId = u32
 pub type Side = sender | relay
 
-pub table Kind   | author: Side | is_numbered: Bool {
-  sender_receipt | :sender      | false
-  block          | :sender      | true
-  request        | :sender      | true
-  given_up       | :sender      | true
-  relay_receipt  | :relay       | false
-  granted        | :relay       | true
-  freed          | :relay       | true
-  recalled       | :relay       | true
+pub table Kind   | author: Side | is_numbered: Bool | has_ranges: Bool {
+  sender_receipt | :sender      | false             | false
+  block          | :sender      | true              | false
+  request        | :sender      | true              | false
+  given_up       | :sender      | true              | true
+  relay_receipt  | :relay       | false             | false
+  granted        | :relay       | true              | true
+  freed          | :relay       | true              | true
+  recalled       | :relay       | true              | true
 }
 
 pub data Packet { kind: Kind, sender: SenderId, receipt: Numbers, number: Size, body: [u8] }
@@ -37,6 +37,9 @@ pub spec fn Packet.is_well_formed(self) -> Bool {
 // Replaces `out` with the packet's bytes.
 pub fn Packet.write(self, edit out: List<u8>) {
   claim if @is_well_formed() { parse(out) == self }
+  claim if parse(out) returns packet {
+    packet == Packet { ..self, number: if @kind.is_numbered { @number } else { 0 } }
+  }
 
   out.clear()
   out.push(u8(Int(@kind)))

@@ -47,7 +47,7 @@ pub fn Sender.place(edit self, bytes: [u8]) -> ignorable Size fails Unplaced {
     fail :no_room
   }
 
-  @link.queue(:block, (edit body) => packets.write_block(first_unit, bytes, edit body))
+  @link.queue_block(first_unit, bytes)
   if @room.is_low() { @ask_for_room() }
   first_unit * @layout.unit_size
 }
@@ -114,7 +114,7 @@ fn Sender.queue_request(edit self) {
   claim identical(@room, old @room) and @link.received == old @link.received
 
   if @request == :due and @link.has_room() {
-    @link.queue(:request, (edit _) => {})
+    @link.queue_request()
     @request = :unanswered
   }
 }
