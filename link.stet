@@ -1,7 +1,7 @@
 // One end of the conversation between the relay and a sender. It numbers what it sends, repeats
 // each packet until the other end confirms it, and tells a new packet from a repeat. Packets take
 // effect in whatever order they arrive.
-import ./layout { UnitSize }
+import ./layout { UnitSize, units_per_extent }
 import ./ledger { Ledger, Message }
 import ./masks
 import ./numbers { Numbers }
@@ -116,8 +116,7 @@ pub fn Link.queue_extents(edit self, kind: Kind, edit extents: List<Size>, edit 
 
   claim every size: UnitSize {
     every unit: Int {
-      is_named =
-        kind != :recalled and unit >= 0 and (any part in parts { part.extent == unit / 64 })
+      is_named = kind != :recalled and unit >= 0 and ranges.touches(parts, unit / units_per_extent)
       @ledger.balance(unit, size) == old @ledger.balance(unit, size) + Int(is_named)
     }
   }
@@ -198,18 +197,13 @@ pub fn Link.is_new(self, packet: Packet) -> Bool {
 // may have been lost.
 pub fn Link.accept(edit self, packet: Packet, now: MonotonicTime) {
   proved require @can_accept(packet)
-  claim @sender == old @sender and @side == old @side
+  claim @has_accepted(old self, packet)
   claim @ledger
     == if (old self).is_new(packet) {
       (old @ledger).hearing(ledger.message_in(packet))
     } else {
       old @ledger
     }
-
-  claim every number: Size {
-    @received.has(number)
-      == ((old @received).has(number) or packet.kind.is_numbered and number == packet.number)
-  }
 
   @ledger =
     proof_only(if @is_new(packet) { @ledger.hearing(ledger.message_in(packet)) } else { @ledger })
@@ -233,6 +227,20 @@ pub spec fn Link.may_send(self, bytes: [u8]) -> Bool {
     packet.sender == @sender
       and (not packet.kind.is_numbered or @ledger.has_said(ledger.message_in(packet)))
   }
+}
+
+// Whether this is the same end, which has taken back nothing it said, and has accepted one packet.
+pub spec fn Link.has_accepted(self, before: Link, packet: Packet) -> Bool {
+  news = if before.is_new(packet) { [ledger.message_in(packet)] } else { [] }
+  before.can_accept(packet)
+    and @side == before.side
+    and @sender == before.sender
+    and @ledger.heard == before.ledger.heard + news
+    and before.ledger.said.is_prefix_of(@ledger.said)
+    and every number: Size {
+      @received.has(number)
+        == (before.received.has(number) or packet.kind.is_numbered and number == packet.number)
+    }
 }
 
 // Whether this is the same end, which has accepted nothing since, and taken back nothing it said.

@@ -27,6 +27,10 @@ pub spec fn covers(parts: [Part], unit: Int) -> Bool {
   any part in parts { part.has(unit) }
 }
 
+pub spec fn touches(parts: [Part], extent: Int) -> Bool {
+  any part in parts { part.extent == extent }
+}
+
 // Whether no extent is there twice, and they're in order.
 pub spec fn ascend(parts: [Part]) -> Bool {
   every j in 0..parts.size {

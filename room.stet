@@ -2,7 +2,9 @@
 import ./first_fit { FirstFit }
 import ./layout { ExtentCount, UnitCount, units_per_extent }
 import ./masks
+import ./packets { Kind }
 import ./ranges { Part }
+import ./refusals { BadPacket }
 
 // A recall can overtake its grant, so an extent may be recalled before it's granted.
 type Share {
@@ -22,8 +24,14 @@ pub type Room {
   granted_units: Size = 0,
   pub readonly free_units: Size = 0,
 }
+  claim every share in @shares { share.is_granted or share.free == 0 }
+  claim every share in @shares { not share.is_leaving or not share.is_granted }
 
 pub fn Room.new(extent_count: ExtentCount) -> Room {
+  claim result.extent_count() == extent_count
+  claim every unit: Int { not result.has(unit) }
+  claim result.is_losing([])
+
   Room { shares: List.filled(extent_count, Share {}), index: FirstFit.new(extent_count) }
 }
 
@@ -44,6 +52,9 @@ pub fn Room.carve(edit self, count: UnitCount) -> Size? {
     identical(self, old self)
   }
 
+  claim @extent_count() == (old self).extent_count()
+  claim every extent: Int { @is_leaving(extent) == (old self).is_leaving(extent) }
+
   extent = try @index.find(count)
   edit share = @shares[extent]
   first = masks.find_run(share.free, count) else panic("the index has each extent's longest run")
@@ -53,13 +64,44 @@ pub fn Room.carve(edit self, count: UnitCount) -> Size? {
   extent * units_per_extent + first
 }
 
-pub fn Room.can_grant(self, part: Part) -> Bool {
+// Acts on a notice from the relay, unless any part of it can't be true. The extents that it leaves
+// recalled and empty are added to `given_up`.
+pub fn Room.apply(edit self, kind: Kind, parts: [Part], edit given_up: List<Size>) fails BadPacket {
+  proved require kind is :granted | :freed | :recalled, ranges.ascend(parts), @is_losing(given_up)
+  proved require every part in parts { part.extent < @extent_count() }
+  claim if fails { identical(self, old self) and given_up == old given_up }
+  claim if succeeds { @has_applied(old self, kind, parts) and @is_losing(given_up) }
+
+  if not parts.all(part => @can_apply(kind, part)) { fail :contradictory }
+  for done, part in parts {
+    invariant @has_applied(old self, kind, parts[..done]) and @is_losing(given_up)
+    invariant every later in parts[done..] { @shares[later.extent] == old @shares[later.extent] }
+
+    match kind {
+      :granted => @grant(part, edit given_up)
+      :freed => @restore(part, edit given_up)
+      else => @recall(part, edit given_up)
+    }
+  }
+}
+
+fn Room.can_apply(self, kind: Kind, part: Part) -> Bool {
+  match kind {
+    :granted => @can_grant(part)
+    :freed => @can_restore(part)
+    else => @can_recall(part)
+  }
+}
+
+fn Room.can_grant(self, part: Part) -> Bool {
   share = @shares[part.extent]
   part.units == masks.whole_extent and not share.is_granted and not share.is_leaving
 }
 
-pub fn Room.grant(edit self, part: Part, edit given_up: List<Size>) {
+fn Room.grant(edit self, part: Part, edit given_up: List<Size>) {
   require @can_grant(part)
+  claim @has_applied(old self, :granted, [part]) and @differs_only_at(old self, part.extent)
+  claim if (old self).is_losing(old given_up) { @is_losing(given_up) }
 
   edit share = @shares[part.extent]
   share.is_granted = true
@@ -68,17 +110,15 @@ pub fn Room.grant(edit self, part: Part, edit given_up: List<Size>) {
 }
 
 // Whether these are all units that were carved out, and haven't come back.
-pub fn Room.can_restore(self, part: Part) -> Bool {
+fn Room.can_restore(self, part: Part) -> Bool {
   share = @shares[part.extent]
   share.is_granted and share.free & part.units == 0
 }
 
-pub fn Room.restore(edit self, part: Part, edit given_up: List<Size>) {
+fn Room.restore(edit self, part: Part, edit given_up: List<Size>) {
   require @can_restore(part)
-  claim every unit: Int {
-    if @is_free(unit) { (old self).is_free(unit) or part.has(unit) }
-  }
-
+  claim @has_applied(old self, :freed, [part]) and @differs_only_at(old self, part.extent)
+  claim if (old self).is_losing(old given_up) { @is_losing(given_up) }
   claim given_up == old given_up
     or (given_up == old given_up + [part.extent]
       and old @shares[part.extent].free | part.units == masks.whole_extent
@@ -94,18 +134,16 @@ pub fn Room.restore(edit self, part: Part, edit given_up: List<Size>) {
   }
 }
 
-pub fn Room.can_recall(self, part: Part) -> Bool {
+fn Room.can_recall(self, part: Part) -> Bool {
   share = @shares[part.extent]
   part.units == masks.whole_extent and not share.is_recalled and not share.is_leaving
 }
 
 // Stops using an extent. It's added to `given_up` by whichever call brings back its last unit.
-pub fn Room.recall(edit self, part: Part, edit given_up: List<Size>) {
+fn Room.recall(edit self, part: Part, edit given_up: List<Size>) {
   require @can_recall(part)
-  claim every unit: Int {
-    if @is_free(unit) { (old self).is_free(unit) }
-  }
-
+  claim @has_applied(old self, :recalled, [part]) and @differs_only_at(old self, part.extent)
+  claim if (old self).is_losing(old given_up) { @is_losing(given_up) }
   claim given_up == old given_up
     or (given_up == old given_up + [part.extent]
       and old @shares[part.extent].free == masks.whole_extent
@@ -128,15 +166,49 @@ fn give_up_if_empty(edit share: Share, extent: Size, edit given_up: List<Size>) 
   }
 }
 
-// Records that a notice now gives an extent up, so that it may be granted again.
-pub fn Room.announce_given_up(edit self, extent: Size) {
+// Records that a notice now gives these extents up, so that they may be granted again.
+pub fn Room.announce_given_up(edit self, parts: [Part]) {
+  proved require every part in parts { part.extent < @extent_count() }
+  claim @extent_count() == (old self).extent_count() and @free_units == old @free_units
   claim every unit: Int { @is_free(unit) == (old self).is_free(unit) }
+  claim every extent: Int {
+    @is_leaving(extent) == ((old self).is_leaving(extent) and not ranges.touches(parts, extent))
+  }
 
-  @shares[extent].is_leaving = false
+  for part in parts { @shares[part.extent].is_leaving = false }
 }
+
+pub spec fn Room.extent_count(self) -> Int { @shares.size }
 
 // Whether one of the region's units has been given to this sender, and not used since.
 pub spec fn Room.is_free(self, unit: Int) -> Bool {
   extent = unit / units_per_extent
   0 <= extent < @shares.size and has_bit(@shares[extent].free, unit % units_per_extent)
+}
+
+pub spec fn Room.is_leaving(self, extent: Int) -> Bool {
+  0 <= extent < @shares.size and @shares[extent].is_leaving
+}
+
+// Whether the sender has a unit: it was handed over, and no packet has yet handed it back.
+pub spec fn Room.has(self, unit: Int) -> Bool {
+  @is_free(unit) or (unit >= 0 and @is_leaving(unit / units_per_extent))
+}
+
+// Whether the list has just the extents that are leaving, once each.
+pub spec fn Room.is_losing(self, given_up: [Size]) -> Bool {
+  every extent: Size { given_up.count_of(extent) == Int(@is_leaving(extent)) }
+}
+
+// Whether it has gained just the units that a notice hands over, none of which it had before.
+pub spec fn Room.has_applied(self, before: Room, kind: Kind, parts: [Part]) -> Bool {
+  @shares.size == before.shares.size and every unit: Int {
+    is_gained = kind != :recalled and ranges.covers(parts, unit)
+    Int(@has(unit)) == Int(before.has(unit)) + Int(is_gained)
+      and (not @is_free(unit) or before.is_free(unit) or is_gained)
+  }
+}
+
+spec fn Room.differs_only_at(self, before: Room, extent: Size) -> Bool {
+  every index, share in before.shares { index == extent or @shares.get(index) == share }
 }

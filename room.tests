@@ -51,7 +51,7 @@ test "it carves the same places as a plain first fit" (steps: List<Step>) {
     expect given_up == emptied
     for extent in emptied {
       expect not room.can_grant(Part.whole(extent)) and not room.can_recall(Part.whole(extent))
-      room.announce_given_up(extent)
+      room.announce_given_up([Part.whole(extent)])
       granted.swap_remove(extent)
       recalled.swap_remove(extent)
     }

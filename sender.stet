@@ -20,6 +20,13 @@ pub unique type Sender {
   given_up: List<Size> = [],  // The relay has yet to be told of these extents.
   parts: List<Part> = [],     // Scratch space, kept to save allocating it for each notice.
 }
+  claim @link.side == :sender
+  claim @room.extent_count() == @layout.extent_count and @room.is_losing(@given_up)
+
+  // It has just the units that the relay has handed it, less those that it has handed back.
+  claim every unit: Int {
+    Int(@room.has(unit)) == -@link.ledger.balance(unit, @layout.unit_size)
+  }
 
 // Makes a sender with no extents. If either side restarts, make a new one with an id that has never
 // been used, so that packets from before aren't taken for its own.
@@ -39,6 +46,7 @@ pub fn Sender.place(edit self, bytes: [u8]) -> ignorable Size fails Unplaced {
   }
 
   claim if fails { identical(@room, old @room) }
+  claim @link.carries_on_from(old @link) and @layout == old @layout
 
   count = @layout.units_for(bytes.size) else fail :too_large
   if not @link.has_room() { fail :link_full }
@@ -55,63 +63,64 @@ pub fn Sender.place(edit self, bytes: [u8]) -> ignorable Size fails Unplaced {
 // Asks for more extents, unless it's already waiting for some. `place` does this as needed, but
 // calling it at the start saves the first block a round trip.
 pub fn Sender.ask_for_room(edit self) {
+  claim identical(@room, old @room)
+  claim @link.carries_on_from(old @link) and @layout == old @layout
+
   if @request == :not_needed { @request = :due }
   @queue_request()
 }
 
 // Takes a packet from the relay. One that's refused changes nothing.
 pub fn Sender.receive(edit self, bytes: [u8], now: MonotonicTime) fails BadPacket {
-  @handle(packets.parse(bytes), now)
-  @queue_notices()
-}
-
-fn Sender.handle(edit self, packet: Packet, now: MonotonicTime) fails BadPacket {
-  // A repeat changes nothing but the link's record of receipts.
-  claim if succeeds { not @link.is_new(packet) }
-  claim every other: Packet { (old @link).is_new(other) or not @link.is_new(other) }
-  claim if not (old @link).is_new(packet) { identical(self, Sender { ..old self, link: @link }) }
+  claim @layout == old @layout
   claim if fails { identical(self, Sender { ..old self, parts: @parts }) }
+  claim if succeeds { @link.has_accepted(old @link, packets.parse(bytes)) }
 
-  @link.check(packet)
-  if @link.is_new(packet) { @apply(packet) }
-  @link.accept(packet, now)
-}
-
-fn Sender.apply(edit self, notice: Packet) fails BadPacket {
-  ranges.read(notice.body, @layout.extent_count, edit @parts)
-  match notice.kind {
-    :granted => {
-      if not @parts.all(part => @room.can_grant(part)) { fail :contradictory }
-      for part in @parts { @room.grant(part, edit @given_up) }
-      @request = :not_needed
+  // A unit becomes free only if the packet is a new grant or notice of freeing, and names it.
+  claim every unit: Int {
+    if @room.is_free(unit) and not (old @room).is_free(unit) {
+      packet = packets.parse(bytes)
+      (old @link).is_new(packet)
+        and packet.kind is :granted | :freed
+        and ranges.names(packet.body, unit)
     }
-    :freed => {
-      if not @parts.all(part => @room.can_restore(part)) { fail :contradictory }
-      for part in @parts { @room.restore(part, edit @given_up) }
-    }
-    :recalled => {
-      if not @parts.all(part => @room.can_recall(part)) { fail :contradictory }
-      for part in @parts { @room.recall(part, edit @given_up) }
-    }
-    else => panic("the link passes on only numbered packets from the other side")
   }
+
+  // A repeat leaves it the same room, however late it comes.
+  claim if succeeds and not (old @link).is_new(packets.parse(bytes)) {
+    @room.free_units == old @room.free_units
+      and every unit: Int { @room.is_free(unit) == (old @room).is_free(unit) }
+  }
+
+  packet = packets.parse(bytes)
+  @link.check(packet)
+  if @link.is_new(packet) {
+    ranges.read(packet.body, @layout.extent_count, edit @parts)
+    @room.apply(packet.kind, @parts, edit @given_up)
+    if packet.kind == :granted { @request = :not_needed }
+  }
+
+  @link.accept(packet, now)
+  @queue_notices()
 }
 
 // This runs as soon as the link has room again, so that blocks can't crowd the notices out.
 fn Sender.queue_notices(edit self) {
   claim every unit: Int { @room.is_free(unit) == (old @room).is_free(unit) }
-  claim @link.received == old @link.received
+  claim @room.free_units == old @room.free_units
+  claim @link.carries_on_from(old @link) and @layout == old @layout
 
   while not @given_up.is_empty() and @link.has_room() {
     @link.queue_extents(:given_up, edit @given_up, edit @parts)
-    for part in @parts { @room.announce_given_up(part.extent) }
+    @room.announce_given_up(@parts)
   }
 
   @queue_request()
 }
 
 fn Sender.queue_request(edit self) {
-  claim identical(@room, old @room) and @link.received == old @link.received
+  claim identical(@room, old @room)
+  claim @link.carries_on_from(old @link) and @layout == old @layout
 
   if @request == :due and @link.has_room() {
     @link.queue_request()
@@ -121,6 +130,9 @@ fn Sender.queue_request(edit self) {
 
 // Replaces `packet` with one to transmit to the relay, or returns false if nothing is due.
 pub fn Sender.next_packet(edit self, now: MonotonicTime, edit packet: List<u8>) -> Bool {
+  claim if result { @link.may_send(packet) }
+  claim @link.carries_on_from(old @link) and identical(self, Sender { ..old self, link: @link })
+
   @link.next_packet(now, edit packet)
 }
 
