@@ -38,8 +38,16 @@ pub unique type Block {
   part: Part,
 }
 
+// Whether two blocks have no unit in common.
+pub spec fn Block.is_apart_from(self, other: Block) -> Bool {
+  @part.extent != other.part.extent or @part.units & other.part.units == 0
+}
+
 pub type Region { pub readonly layout: Layout, pub readonly extents: List<Extent>, bytes: List<u8> }
-  claim every extent in @extents { extent.tenure is not :spare or extent.held == 0 }
+  claim @extents.size == @layout.extent_count and @bytes.size == @layout.region_size()
+  claim every extent in @extents {
+    extent.tenure is not :spare or (extent.held == 0 and extent.unreported == 0)
+  }
   claim every extent in @extents { extent.held & extent.unreported == 0 }
 
 pub fn Region.new(layout: Layout) -> Region {
@@ -113,6 +121,10 @@ pub fn Region.store(
     }
   }
 
+  claim if succeeds {
+    @has(result) and every other: Block { not (old self).has(other) or other.is_apart_from(result) }
+  }
+
   count = @layout.units_for(bytes.size) else fail :malformed
   index = first_unit / units_per_extent
   first = first_unit % units_per_extent
@@ -125,6 +137,7 @@ pub fn Region.store(
 
   extent.held |= units
   offset = first_unit * @layout.unit_size
+  proof bytes_are_in_units(first_unit, count, bytes.size, @layout.unit_size)
   @bytes[offset..offset + bytes.size].copy_from(bytes)
   Block { sender, offset, size: bytes.size, part: Part { extent: index, units } }
 }
@@ -137,7 +150,10 @@ pub fn Region.read(self, block: Block) -> [u8] {
 
 // Frees a block. Returns its extent if that had nothing to report until now.
 pub fn Region.release(edit self, take block: Block, now: MonotonicTime) -> Size? {
-  claim @keeps_owners_of(old self)
+  claim @keeps_owners_of(old self) and not @has(block)
+  claim every other: Block {
+    if (old self).has(other) and other.is_apart_from(block) { @keeps(old self, other) }
+  }
 
   Part { extent: index, units } = block.part
   edit extent = @extents[index]
@@ -164,6 +180,23 @@ pub spec fn Region.holds(self, at: Int) -> Bool {
   0 <= index < @extents.size and has_bit(@extents[index].held, unit % units_per_extent)
 }
 
+// Whether a block is held, along with every unit that its bytes are in.
+pub spec fn Region.has(self, block: Block) -> Bool {
+  Part { extent, units } = block.part
+  extent < @extents.size
+    and units != 0
+    and @extents[extent].held & units == units
+    and block.offset + block.size <= @bytes.size
+    and every at in block.offset..block.offset + block.size {
+      block.part.has(at / @layout.unit_size)
+    }
+}
+
+// Whether a block that was held before still is, and reads the same.
+pub spec fn Region.keeps(self, before: Region, block: Block) -> Bool {
+  before.has(block) and @has(block) and @read(block) == before.read(block)
+}
+
 // Who has the extent that a byte is in.
 pub spec fn Region.owner_at(self, at: Int) -> Owner? {
   index = at / @layout.unit_size / units_per_extent
@@ -172,8 +205,24 @@ pub spec fn Region.owner_at(self, at: Int) -> Owner? {
 
 // Whether every byte that was held before is still held, and has the same value.
 pub spec fn Region.keeps_blocks_of(self, before: Region) -> Bool {
-  @layout == before.layout and @bytes.size == before.bytes.size and every at in 0..@bytes.size {
-    if before.holds(at) { @holds(at) and @bytes[at] == before.bytes[at] }
+  @layout == before.layout
+    and (every index, extent in before.extents {
+      @extents[index].held & extent.held == extent.held
+    })
+    and every at in 0..@bytes.size {
+      if before.holds(at) { @holds(at) and @bytes[at] == before.bytes[at] }
+    }
+}
+
+pub proof fn each_block_is_kept(after: Region, before: Region) {
+  require after.keeps_blocks_of(before)
+  claim every block: Block { not before.has(block) or after.keeps(before, block) }
+}
+
+proof fn bytes_are_in_units(first: Int, count: Int, size: Int, unit_size: Int) {
+  require first >= 0, unit_size >= 1, size <= count * unit_size
+  claim every at in first * unit_size..first * unit_size + size {
+    first <= at / unit_size < first + count
   }
 }
 

@@ -21,6 +21,12 @@ pub unique type Relay {
   turn: Size = 0,  // The peer that `next_packet` tries first.
   parts: List<Part> = [],  // Scratch space, kept to save allocating it for each notice.
 }
+  // Nothing but `free` ends or changes a block.
+  claim every pub method except [free] {
+    every block: Block {
+      not (old @region).has(block) or @region.keeps(old @region, block)
+    }
+  }
 
 pub fn Relay.new(layout: Layout, timing: Timing = Timing {}) -> Relay {
   spare = List<Size>.filled_by(layout.extent_count, i => layout.extent_count - 1 - i)
@@ -43,6 +49,13 @@ pub fn Relay.receive(edit self, bytes: [u8], now: MonotonicTime) -> Block? fails
     identical(@region, old @region) and identical(@peers, old @peers)
   }
 
+  // A new block has the packet's bytes, and shares no unit with one that was held already.
+  claim if succeeds and result is some(block) {
+    @region.has(block)
+      and @read(block) == packets.block_bytes(packets.parse(bytes).body)
+      and every other: Block { not (old @region).has(other) or other.is_apart_from(block) }
+  }
+
   @handle(packets.parse(bytes), now)
 }
 
@@ -57,6 +70,12 @@ fn Relay.handle(edit self, packet: Packet, now: MonotonicTime) -> Block? fails B
     every at in block.offset..block.offset + block.size {
       @region.holds(at) and @region.owner_at(at) == @owners.get(packet.sender)
     }
+  }
+
+  claim if succeeds and result is some(block) {
+    @region.has(block)
+      and @read(block) == packets.block_bytes(packet.body)
+      and every other: Block { not (old @region).has(other) or other.is_apart_from(block) }
   }
 
   // An extent leaves its owner only if it was recalled, and that owner now says it's given up.
@@ -168,7 +187,12 @@ pub fn Relay.read(self, block: Block) -> [u8] {
 // Frees a block that this relay received. Its sender is told after `notice_delay`, along with any
 // others that are freed by then.
 pub fn Relay.free(edit self, take block: Block, now: MonotonicTime) {
-  claim @region.keeps_owners_of(old @region)
+  claim @region.keeps_owners_of(old @region) and not @region.has(block)
+
+  // Every other block is still held, and reads the same. `receive` claims that blocks are apart.
+  claim every other: Block {
+    if (old @region).has(other) and other.is_apart_from(block) { @region.keeps(old @region, other) }
+  }
 
   extent = @region.release(block, now) else return
   owner = @region.extents[extent].owner() else panic("an extent with a block in it has an owner")
