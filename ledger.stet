@@ -3,7 +3,7 @@
 // A unit changes hands only in a numbered packet. So each side claims that its own account agrees
 // with what it has said and heard, and proved.stet puts the two together.
 import ./layout { UnitSize }
-import ./packets { Kind, Packet }
+import ./packets { Kind, Packet, SenderId }
 import ./ranges
 
 // A numbered packet, without the receipt, which may differ each time that it's sent.
@@ -51,6 +51,13 @@ pub spec fn Ledger.hearing(self, message: Message) -> Ledger {
 }
 
 pub spec fn Ledger.has_said(self, message: Message) -> Bool { @said.get(message.number) == message }
+
+// Whether the bytes can only be read as a receipt on this link, or as a packet that this end said.
+pub spec fn Ledger.may_send(self, id: SenderId, bytes: [u8]) -> Bool {
+  if packets.parse(bytes) returns packet {
+    packet.sender == id and (not packet.kind.is_numbered or @has_said(message_in(packet)))
+  }
+}
 
 // How many more times this end has handed a unit over than it has been handed it.
 pub spec fn Ledger.balance(self, unit: Int, unit_size: UnitSize) -> Int {

@@ -93,6 +93,11 @@ pub fn Link.queue_block(edit self, first_unit: Size, bytes: [u8]) {
 pub fn Link.queue_notice(edit self, kind: Kind, edit parts: List<Part>) {
   proved require kind.has_ranges
   claim @carries_on_from(old self) and is_permutation(parts, old parts)
+  claim @ledger.said.size == old @ledger.said.size + 1
+  claim @ledger.said.last() is some(notice) and notice.kind == kind and every unit: Int {
+    ranges.names(notice.body, unit) == ranges.covers(old parts, unit)
+  }
+
   claim every size: UnitSize {
     every unit: Int {
       is_named = kind != :recalled and ranges.covers(old parts, unit)
@@ -109,6 +114,7 @@ pub fn Link.queue_notice(edit self, kind: Kind, edit parts: List<Part>) {
 pub fn Link.queue_extents(edit self, kind: Kind, edit extents: List<Size>, edit parts: List<Part>) {
   proved require kind.has_ranges
   claim @carries_on_from(old self)
+  claim every notice in @ledger.said[old @ledger.said.size..] { notice.kind == kind }
   claim every extent: Size {
     extents.count_of(extent) + parts.count(part => part.extent == extent)
       == (old extents).count_of(extent)
@@ -138,7 +144,7 @@ pub fn Link.queue_extents(edit self, kind: Kind, edit extents: List<Size>, edit 
 // Replaces `out` with a packet that's due, or returns false if none is.
 pub fn Link.next_packet(edit self, now: MonotonicTime, edit out: List<u8>) -> Bool {
   claim @carries_on_from(old self) and @ledger == old @ledger
-  claim if result { @may_send(out) }
+  claim if result { @ledger.may_send(@sender, out) }
 
   if @next_number(now) is some(number) {
     edit slot = @slots[number & (@slots.size - 1)]
@@ -219,14 +225,6 @@ pub spec fn Link.can_accept(self, packet: Packet) -> Bool {
     and packet.kind.author != @side
     and packet.receipt.end() <= @sent
     and @received.can_add(packet.number)
-}
-
-// Whether the bytes can only be read as a receipt from this end, or as a packet that it has queued.
-pub spec fn Link.may_send(self, bytes: [u8]) -> Bool {
-  if packets.parse(bytes) returns packet {
-    packet.sender == @sender
-      and (not packet.kind.is_numbered or @ledger.has_said(ledger.message_in(packet)))
-  }
 }
 
 // Whether this is the same end, which has taken back nothing it said, and has accepted one packet.

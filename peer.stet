@@ -1,9 +1,10 @@
 // What the relay keeps for one sender: the link to it, and the news that it hasn't yet been sent.
+import ./layout { units_per_extent }
 import ./link { Link, no_deadline }
 import ./masks
 import ./packets { SenderId }
 import ./ranges { Part }
-import ./region { Region }
+import ./region { Owner, Region }
 import ./timing { Timing }
 
 // A sender that's out of reach costs the relay only this many notices. Blocks that are freed after
@@ -12,6 +13,7 @@ const max_unconfirmed = 8
 
 pub data Peer {
   link: Link,
+  owner: ProofOnly<Owner>,                 // What the region knows this sender as.
   extent_count: Size = 0,                  // This leaves out those that are recalled.
   recall_count: Size = 0,                  // The extents that are recalled, and not yet given up.
   review_at: MonotonicTime = no_deadline,  // While it waits, when to look for extents to recall.
@@ -23,8 +25,8 @@ pub data Peer {
   report_at: MonotonicTime = no_deadline,
 }
 
-pub fn Peer.new(id: SenderId, timing: Timing) -> Peer {
-  Peer { link: Link.new(:relay, id, timing, max_unconfirmed) }
+pub fn Peer.new(id: SenderId, owner: Owner, timing: Timing) -> Peer {
+  Peer { link: Link.new(:relay, id, timing, max_unconfirmed), owner: proof_only(owner) }
 }
 
 // How many more extents it should get. Doubling what it has soon ends its need to ask.
@@ -37,23 +39,50 @@ pub fn Peer.queue_notices(
   now: MonotonicTime,
   edit parts: List<Part>,
 ) {
+  proved require @agrees_with(region)
+  claim @agrees_with(region) and @carries_on_from(old self, region, old region)
+
   while not @to_grant.is_empty() and @link.has_room() {
+    invariant @agrees_with(region) and @carries_on_from(old self, region, old region)
+
     @link.queue_extents(:granted, edit @to_grant, edit parts)
   }
 
   while not @to_recall.is_empty() and @link.has_room() {
-    @link.queue_extents(:recalled, edit @to_recall, edit parts)
-    for part in parts { region.announce_recall(part.extent) }
+    invariant @agrees_with(region) and @carries_on_from(old self, region, old region)
+    invariant @to_grant.is_empty() or not @link.has_room()
+
+    @queue_recalls(edit region, edit parts)
   }
 
-  while now >= @report_at and @link.has_room() { @queue_freed(edit region, edit parts) }
+  while now >= @report_at and @link.has_room() {
+    invariant @agrees_with(region) and @carries_on_from(old self, region, old region)
+
+    @queue_freed(edit region, edit parts)
+  }
+}
+
+// A recall waits for every grant to be queued, so an extent's grant is never left behind it.
+fn Peer.queue_recalls(edit self, edit region: Region, edit parts: List<Part>) {
+  proved require @agrees_with(region) and @to_grant.is_empty()
+  claim @agrees_with(region)
+    and @carries_on_from(old self, region, old region)
+    and @to_grant.is_empty()
+
+  @link.queue_extents(:recalled, edit @to_recall, edit parts)
+  region.announce_recalls(parts)
 }
 
 // The oldest extents go first, so that one isn't left out for good when notices are full.
 fn Peer.queue_freed(edit self, edit region: Region, edit parts: List<Part>) {
+  proved require @agrees_with(region)
+  claim @agrees_with(region) and @carries_on_from(old self, region, old region)
+
   parts.clear()
   var range_count = 0
   while @to_report.first() is some(extent) {
+    invariant region.has_reported(old region, @owner, parts) and @lists_unreported(region)
+
     range_count += masks.run_count(region.extents[extent].unreported)
     if range_count > ranges.max_ranges { break }
     parts.push(region.report(extent))
@@ -62,4 +91,67 @@ fn Peer.queue_freed(edit self, edit region: Region, edit parts: List<Part>) {
 
   @link.queue_notice(:freed, edit parts)
   if @to_report.is_empty() { @report_at = no_deadline }
+}
+
+// Whether this record and the region tell the same story of the sender.
+pub spec fn Peer.agrees_with(self, region: Region) -> Bool {
+  @link.side == :relay
+    and @balances(region)
+    and @lists_tenures(region)
+    and @lists_unreported(region)
+}
+
+// The units that the region counts as the sender's to use are those that notices have handed it, or
+// are about to grant it, less those that it has handed back.
+pub spec fn Peer.balances(self, region: Region) -> Bool {
+  every unit: Int {
+    to_grant = if 0 <= unit < region.extents.size * units_per_extent {
+      @to_grant.count_of(unit / units_per_extent)
+    } else {
+      0
+    }
+
+    Int(region.lends(@owner, unit))
+      == @link.ledger.balance(unit, region.layout.unit_size) + to_grant
+  }
+}
+
+spec fn Peer.lists_tenures(self, region: Region) -> Bool {
+  every extent: Size {
+    is_recalling = region.tenure(extent) == :recalling(@owner)
+    @to_recall.count_of(extent) == Int(is_recalling)
+      and @to_grant.count_of(extent)
+        <= Int(is_recalling or region.tenure(extent) == :granted(@owner))
+  }
+}
+
+spec fn Peer.lists_unreported(self, region: Region) -> Bool {
+  every index: Size {
+    is_due = region.extents.get(index) is some(extent)
+      and extent.owner() == @owner
+      and extent.unreported != 0
+    @to_report.items().count_of(index) == Int(is_due)
+  }
+}
+
+// Whether all that has happened since is that notices were queued for this sender, and any that
+// free units name only those that the region owed it.
+pub spec fn Peer.carries_on_from(self, before: Peer, region: Region, old_region: Region) -> Bool {
+  @owner == before.owner
+    and @extent_count == before.extent_count
+    and @recall_count == before.recall_count
+    and @link.carries_on_from(before.link)
+    and region.keeps_blocks_of(old_region)
+    and region.differs_only_for(old_region, @owner)
+    and region.owes_no_more_than(old_region)
+    and @has_freed_only(before, old_region)
+}
+
+// Whether the notices of freeing since `before` name only units that the region owed the sender.
+pub spec fn Peer.has_freed_only(self, before: Peer, region: Region) -> Bool {
+  every number, notice in @link.ledger.said {
+    number < before.link.ledger.said.size or notice.kind != :freed or every unit: Int {
+      not ranges.names(notice.body, unit) or region.owes(@owner, unit)
+    }
+  }
 }

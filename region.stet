@@ -37,6 +37,9 @@ pub unique type Block {
   pub readonly size: Size,
   part: Part,
 }
+  claim @part.units != 0
+
+pub spec fn Block.has(self, unit: Int) -> Bool { @part.has(unit) }
 
 // Whether two blocks have no unit in common.
 pub spec fn Block.is_apart_from(self, other: Block) -> Bool {
@@ -61,6 +64,8 @@ pub fn Region.new(layout: Layout) -> Region {
 pub fn Region.grant(edit self, extent: Size, owner: Owner, now: MonotonicTime) {
   require @extents[extent].tenure is :spare
   claim @keeps_blocks_of(old self) and @keeps_owners_of(old self)
+  claim @extents
+    == (old @extents).with_item_at(extent, Extent { tenure: :granted(owner), used_at: now })
 
   @extents[extent] = Extent { tenure: :granted(owner), used_at: now }
 }
@@ -75,23 +80,40 @@ pub fn Region.recall(edit self, extent: Size) -> Owner {
   owner
 }
 
-// Records that an extent's recall is in a notice, so that its owner may give it up.
-pub fn Region.announce_recall(edit self, extent: Size) {
+// Records that these extents' recall is in a notice, so that their owner may give them up.
+pub fn Region.announce_recalls(edit self, parts: [Part]) {
   claim @keeps_blocks_of(old self) and @keeps_owners_of(old self)
+  claim every index, before in old @extents {
+    if ranges.touches(parts, index) {
+      before.tenure is :recalling(owner)
+        and @extents[index] == Extent { ..before, tenure: :recalled(owner) }
+    } else {
+      @extents[index] == before
+    }
+  }
 
-  :recalling(owner) = @extents[extent].tenure else panic("a recall is announced once")
-  @extents[extent].tenure = :recalled(owner)
+  for part in parts {
+    :recalling(owner) = @extents[part.extent].tenure else panic("a recall is announced once")
+    @extents[part.extent].tenure = :recalled(owner)
+  }
 }
 
 // Makes extents spare, now that their owner has confirmed giving them up.
 pub fn Region.reclaim(edit self, owner: Owner, parts: [Part]) fails BadPacket {
   claim @keeps_blocks_of(old self)
   claim if fails { identical(self, old self) }
-  claim every index, before in old @extents {
-    @extents[index] == before
-      or (before.tenure == :recalled(owner)
-        and before.held == 0
-        and any part in parts { part.extent == index })
+  claim if succeeds {
+    (every part in parts { part.units == masks.whole_extent })
+      and every index, before in old @extents {
+        if ranges.touches(parts, index) {
+          before.tenure == :recalled(owner)
+            and before.held == 0
+            and before.unreported == 0
+            and @extents[index] == Extent { ..before, tenure: :spare }
+        } else {
+          @extents[index] == before
+        }
+      }
   }
 
   for part in parts {
@@ -123,6 +145,18 @@ pub fn Region.store(
 
   claim if succeeds {
     @has(result) and every other: Block { not (old self).has(other) or other.is_apart_from(result) }
+  }
+
+  // It takes up just the units that the sender carved out for it.
+  claim if succeeds {
+    every unit: Int {
+      is_taken = first_unit <= unit < first_unit + max(bytes.size.ceil_div(@layout.unit_size), 1)
+      Int(@lends(owner, unit)) == Int((old self).lends(owner, unit)) - Int(is_taken)
+    }
+  }
+
+  claim @differs_only_for(old self, owner) and every index, before in old @extents {
+    @extents[index] == Extent { ..before, held: @extents[index].held }
   }
 
   count = @layout.units_for(bytes.size) else fail :malformed
@@ -180,11 +214,66 @@ pub spec fn Region.holds(self, at: Int) -> Bool {
   0 <= index < @extents.size and has_bit(@extents[index].held, unit % units_per_extent)
 }
 
+// Whether the relay counts a unit as a sender's to use.
+pub spec fn Region.lends(self, owner: Owner, unit: Int) -> Bool {
+  @extents.get(unit / units_per_extent) is some(extent)
+    and unit >= 0
+    and extent.owner() == owner
+    and not has_bit(extent.held, unit % units_per_extent)
+    and not has_bit(extent.unreported, unit % units_per_extent)
+}
+
+// Whether a unit's block has been freed, and no notice has yet said so to its sender.
+pub spec fn Region.owes(self, owner: Owner, unit: Int) -> Bool {
+  @extents.get(unit / units_per_extent) is some(extent)
+    and extent.owner() == owner
+    and has_bit(extent.unreported, unit % units_per_extent)
+}
+
+pub spec fn Region.owes_no_more_than(self, before: Region) -> Bool {
+  every owner: Owner {
+    every unit: Int { not @owes(owner, unit) or before.owes(owner, unit) }
+  }
+}
+
+// Whether it differs only in that extents have been granted, or are being recalled.
+pub spec fn Region.has_same_units_as(self, before: Region) -> Bool {
+  @layout == before.layout
+    and @bytes == before.bytes
+    and @keeps_owners_of(before)
+    and every index, extent in before.extents {
+      @extents[index].held == extent.held and @extents[index].unreported == extent.unreported
+    }
+}
+
+pub spec fn Region.tenure(self, extent: Int) -> Tenure? { @extents.get(extent)?.tenure }
+
+// Whether the parts are all that was unreported in some of an owner's extents, and now isn't.
+pub spec fn Region.has_reported(self, before: Region, owner: Owner, parts: [Part]) -> Bool {
+  @keeps_blocks_of(before)
+    and (every part in parts {
+      before.extents.get(part.extent) is some(extent)
+        and extent.owner() == owner
+        and extent.unreported == part.units
+    })
+    and every index, extent in before.extents {
+      @extents[index]
+        == if ranges.touches(parts, index) { Extent { ..extent, unreported: 0 } } else { extent }
+    }
+}
+
+// Whether nothing has changed in the extents that aren't this owner's.
+pub spec fn Region.differs_only_for(self, before: Region, owner: Owner) -> Bool {
+  @extents.size == before.extents.size and every index, extent in before.extents {
+    @extents[index].owner() == extent.owner()
+      and (extent.owner() == owner or @extents[index] == extent)
+  }
+}
+
 // Whether a block is held, along with every unit that its bytes are in.
 pub spec fn Region.has(self, block: Block) -> Bool {
   Part { extent, units } = block.part
   extent < @extents.size
-    and units != 0
     and @extents[extent].held & units == units
     and block.offset + block.size <= @bytes.size
     and every at in block.offset..block.offset + block.size {

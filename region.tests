@@ -55,7 +55,7 @@ test "an extent is reclaimed only from its owner, when it's recalled and empty" 
   expect region.reclaim(ann, parts) fails :not_recalled
   expect region.recall(0) == ann
   expect region.reclaim(ann, parts) fails :not_recalled
-  region.announce_recall(0)
+  region.announce_recalls(parts)
   block = region.store(ann, 10, 0, "was on its way")
   expect region.reclaim(ann, parts) fails :not_returned
   _ = region.release(block, now)

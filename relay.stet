@@ -1,5 +1,6 @@
 // The side that owns the memory.
-import ./layout { Layout }
+import ./layout { Layout, units_per_extent }
+import ./ledger { Ledger }
 import ./link { no_deadline }
 import ./packets { Packet, SenderId }
 import ./peer { Peer }
@@ -21,6 +22,18 @@ pub unique type Relay {
   turn: Size = 0,  // The peer that `next_packet` tries first.
   parts: List<Part> = [],  // Scratch space, kept to save allocating it for each notice.
 }
+  claim every owner, peer in @peers { peer.owner == owner and peer.agrees_with(@region) }
+  claim every extent in @region.extents { (extent.owner() else -1) < @peers.size }
+
+  claim every id, owner in @owners { owner < @peers.size and @peers[owner].link.sender == id }
+  claim every owner, peer in @peers { @owners.get(peer.link.sender) == owner }
+
+  // Nothing but a packet takes an extent from its owner.
+  claim every pub method except [receive] { @region.keeps_owners_of(old @region) }
+
+  // Nothing but `free` gives a notice anything to free.
+  claim every pub method except [free] { @region.owes_no_more_than(old @region) }
+
   // Nothing but `free` ends or changes a block.
   claim every pub method except [free] {
     every block: Block {
@@ -35,65 +48,51 @@ pub fn Relay.new(layout: Layout, timing: Timing = Timing {}) -> Relay {
 
 // Starts to accept packets from a sender. Returns false if that id was admitted before.
 pub fn Relay.admit(edit self, id: SenderId) -> ignorable Bool {
+  claim identical(@region, old @region) and @keeps_ledgers_of(old self)
+
   if @owners.has(id) { return false }
-  @owners[id] = Owner(@peers.size)
-  @peers.push(Peer.new(id, @timing))
+  owner = Owner(@peers.size)
+  @owners[id] = owner
+  @peers.push(Peer.new(id, owner, @timing))
   true
 }
 
 // Takes a packet from any sender, and returns the block that it brings, if that's new. A packet
 // that's refused changes nothing.
 pub fn Relay.receive(edit self, bytes: [u8], now: MonotonicTime) -> Block? fails BadPacket {
-  claim @region.keeps_blocks_of(old @region)
-  claim if fails {
-    identical(@region, old @region) and identical(@peers, old @peers)
-  }
+  spec packet = packets.parse(bytes)
 
-  // A new block has the packet's bytes, and shares no unit with one that was held already.
+  claim @region.keeps_blocks_of(old @region)
+  claim if fails { identical(self, Relay { ..old self, parts: @parts }) }
+  claim if succeeds { @has_accepted(old self, packet) }
+
+  // A new block has the packet's bytes, and shares no unit with one that was held already. It's in
+  // an extent of the sender that the packet names.
   claim if succeeds and result is some(block) {
     @region.has(block)
-      and @read(block) == packets.block_bytes(packets.parse(bytes).body)
-      and every other: Block { not (old @region).has(other) or other.is_apart_from(block) }
-  }
-
-  @handle(packets.parse(bytes), now)
-}
-
-fn Relay.handle(edit self, packet: Packet, now: MonotonicTime) -> Block? fails BadPacket {
-  claim @region.keeps_blocks_of(old @region)
-  claim if fails {
-    identical(@region, old @region) and identical(@peers, old @peers)
-  }
-
-  // A new block is held from now on, in an extent of the sender that the packet names.
-  claim if succeeds and result is some(block) {
-    every at in block.offset..block.offset + block.size {
-      @region.holds(at) and @region.owner_at(at) == @owners.get(packet.sender)
-    }
-  }
-
-  claim if succeeds and result is some(block) {
-    @region.has(block)
+      and block.sender == packet.sender
       and @read(block) == packets.block_bytes(packet.body)
-      and every other: Block { not (old @region).has(other) or other.is_apart_from(block) }
+      and (every other: Block { not (old @region).has(other) or other.is_apart_from(block) })
+      and every at in block.offset..block.offset + block.size {
+        @region.holds(at) and @region.owner_at(at) == @owners.get(packet.sender)
+      }
   }
 
-  // An extent leaves its owner only if it was recalled, and that owner now says it's given up.
+  // An extent leaves its owner only if it's recalled and empty, and a new packet from that owner
+  // says that this very extent is given up.
   claim every index, before in old @region.extents {
     if before.owner() is some(owner) and @region.extents[index].owner() != owner {
-      packet.kind == :given_up
-        and @owners.get(packet.sender) == owner
-        and before.tenure == :recalled(owner)
+      before.tenure == :recalled(owner)
         and before.held == 0
+        and packet.kind == :given_up
+        and @owners.get(packet.sender) == owner
+        and not (old self).has_seen(packet)
+        and ranges.names_all_of(packet.body, index)
     }
   }
 
   // A repeat brings no block, and changes nothing but the link's record of receipts.
   claim if succeeds { @has_seen(packet) }
-  claim every other: Packet {
-    if (old self).has_seen(other) { @has_seen(other) }
-  }
-
   claim if succeeds and (old self).has_seen(packet) {
     result is none
       and identical(self, Relay { ..old self, peers: @peers })
@@ -102,32 +101,18 @@ fn Relay.handle(edit self, packet: Packet, now: MonotonicTime) -> Block? fails B
       }
   }
 
-  owner = @owners.get(packet.sender) else fail :misaddressed
-  @peers[owner].link.check(packet)
-  block = if @peers[owner].link.is_new(packet) { @apply(owner, packet, now) } else { none }
-  @peers[owner].link.accept(packet, now)
-  block
-}
+  arrival = packets.parse(bytes)
+  owner = @owners.get(arrival.sender) else fail :misaddressed
+  @peers[owner].link.check(arrival)
+  if not @peers[owner].link.is_new(arrival) {
+    @peers[owner].link.accept(arrival, now)
+    return none
+  }
 
-fn Relay.apply(edit self, owner: Owner, packet: Packet, now: MonotonicTime) -> Block?
-    fails BadPacket {
-  match packet.kind {
-    :block => {
-      (first_unit, bytes) = packets.parse_block(packet.body)
-      return @region.store(owner, packet.sender, first_unit, bytes)
-    }
-    :request => if not @waiting.has(owner) {
-      @waiting.push(owner)
-      @peers[owner].asked_at = now
-      @peers[owner].review_at = now
-      @review_at = min(@review_at, now)
-    }
-    :given_up => {
-      ranges.read(packet.body, @region.layout.extent_count, edit @parts)
-      @region.reclaim(owner, @parts)
-      @peers[owner].recall_count -= @parts.size
-      for part in reverse @parts { @spare.push(part.extent) }
-    }
+  match arrival.kind {
+    :block => return @take_block(owner, arrival, now)
+    :request => @take_request(owner, arrival, now)
+    :given_up => @take_back(owner, arrival, now)
     else => panic("the link passes on only numbered packets from the other side")
   }
 
@@ -135,38 +120,94 @@ fn Relay.apply(edit self, owner: Owner, packet: Packet, now: MonotonicTime) -> B
   none
 }
 
+// Each of these three accepts its packet last, so that one that's refused keeps its number.
+fn Relay.take_block(edit self, owner: Owner, packet: Packet, now: MonotonicTime) -> Block
+    fails BadPacket {
+  proved require @expects(owner, packet) and packet.kind == :block
+
+  (first_unit, bytes) = packets.parse_block(packet.body)
+  block = @region.store(owner, packet.sender, first_unit, bytes)
+  @peers[owner].link.accept(packet, now)
+  block
+}
+
+fn Relay.take_request(edit self, owner: Owner, packet: Packet, now: MonotonicTime) {
+  proved require @expects(owner, packet) and packet.kind == :request
+
+  if not @waiting.has(owner) {
+    @waiting.push(owner)
+    @peers[owner].asked_at = now
+    @peers[owner].review_at = now
+    @review_at = min(@review_at, now)
+  }
+
+  @peers[owner].link.accept(packet, now)
+}
+
+fn Relay.take_back(edit self, owner: Owner, packet: Packet, now: MonotonicTime) fails BadPacket {
+  proved require @expects(owner, packet) and packet.kind == :given_up
+  claim if fails { identical(self, Relay { ..old self, parts: @parts }) }
+  claim if succeeds { @has_accepted(old self, packet) }
+  claim @region.keeps_blocks_of(old @region) and @region.owes_no_more_than(old @region)
+  claim every index, before in old @region.extents {
+    @region.extents[index] == before
+      or (before.tenure == :recalled(owner)
+        and before.held == 0
+        and ranges.names_all_of(packet.body, index))
+  }
+
+  ranges.read(packet.body, @region.layout.extent_count, edit @parts)
+  @region.reclaim(owner, @parts)
+  @peers[owner].recall_count -= @parts.size
+  for part in reverse @parts { @spare.push(part.extent) }
+  @peers[owner].link.accept(packet, now)
+}
+
 // Serves the sender with the fewest extents first. A grant leaves half of the spare extents for
 // others.
 fn Relay.grant_spare_extents(edit self, now: MonotonicTime) {
-  claim @region.keeps_blocks_of(old @region) and @region.keeps_owners_of(old @region)
+  claim @has_same_links_as(old self) and @region.has_same_units_as(old @region)
 
   while not @spare.is_empty()
       and @waiting.find_min_by(owner => @peers[owner].extent_count) is some(position) {
+    invariant @has_same_links_as(old self) and @region.has_same_units_as(old @region)
+
     owner = @waiting.remove(position)
-    edit peer = @peers[owner]
-    count = min(peer.wanted(), @spare.size.ceil_div(2))
-    for extent in @spare.split_off(@spare.size - count) {
-      @region.grant(extent, owner, now)
-      peer.to_grant.push(extent)
+    for _ in 0..min(@peers[owner].wanted(), @spare.size.ceil_div(2)) {
+      invariant @has_same_links_as(old self) and @region.has_same_units_as(old @region)
+
+      @grant_one(owner, now)
     }
 
-    peer.extent_count += count
-    peer.granted_at = now
+    @peers[owner].granted_at = now
   }
+}
+
+fn Relay.grant_one(edit self, owner: Owner, now: MonotonicTime) {
+  claim @has_same_links_as(old self) and @region.has_same_units_as(old @region)
+
+  extent = @spare.pop() else panic("a grant takes at most the extents that are spare")
+  @region.grant(extent, owner, now)
+  @peers[owner].to_grant.push(extent)
+  @peers[owner].extent_count += 1
 }
 
 // Senders only wait when no extent is spare. A recall may never be answered, so one that's still
 // waiting after `idle_after` gets another.
 fn Relay.recall_for_waiters(edit self, now: MonotonicTime) {
+  claim @has_same_links_as(old self) and @region.has_same_units_as(old @region)
+
   @review_at = no_deadline
-  for waiter in @waiting {
+  for position in 0..@waiting.size {
+    invariant @has_same_links_as(old self) and @region.has_same_units_as(old @region)
+
+    waiter = @waiting[position]
     if now >= @peers[waiter].review_at {
       chosen = recalls.choose(@region.extents, @peers, waiter, now - @timing.idle_after)
       for extent in chosen {
-        edit peer = @peers[@region.recall(extent)]
-        peer.extent_count -= 1
-        peer.recall_count += 1
-        peer.to_recall.push(extent)
+        invariant @has_same_links_as(old self) and @region.has_same_units_as(old @region)
+
+        @recall_one(extent)
       }
 
       pause = if chosen.is_empty() { @timing.resend_after } else { @timing.idle_after }
@@ -175,6 +216,15 @@ fn Relay.recall_for_waiters(edit self, now: MonotonicTime) {
 
     @review_at = min(@review_at, @peers[waiter].review_at)
   }
+}
+
+fn Relay.recall_one(edit self, extent: Size) {
+  claim @has_same_links_as(old self) and @region.has_same_units_as(old @region)
+
+  edit peer = @peers[@region.recall(extent)]
+  peer.extent_count -= 1
+  peer.recall_count += 1
+  peer.to_recall.push(extent)
 }
 
 // Returns a block's bytes, in place in the region.
@@ -187,7 +237,13 @@ pub fn Relay.read(self, block: Block) -> [u8] {
 // Frees a block that this relay received. Its sender is told after `notice_delay`, along with any
 // others that are freed by then.
 pub fn Relay.free(edit self, take block: Block, now: MonotonicTime) {
-  claim @region.keeps_owners_of(old @region) and not @region.has(block)
+  claim not @region.has(block)
+  claim @layout() == (old self).layout() and @keeps_ledgers_of(old self)
+  claim every owner: Owner {
+    every unit: Int {
+      not @region.owes(owner, unit) or (old @region).owes(owner, unit) or block.has(unit)
+    }
+  }
 
   // Every other block is still held, and reads the same. `receive` claims that blocks are apart.
   claim every other: Block {
@@ -204,10 +260,13 @@ pub fn Relay.free(edit self, take block: Block, now: MonotonicTime) {
 // Replaces `packet` with one to transmit, and returns who it's for, or none if nothing is due. The
 // senders take turns, so a caller that can only transmit a few packets needn't ask for them all.
 pub fn Relay.next_packet(edit self, now: MonotonicTime, edit packet: List<u8>) -> SenderId? {
-  claim @region.keeps_blocks_of(old @region) and @region.keeps_owners_of(old @region)
+  claim @has_only_queued_since(old self)
+  claim if result is some(id) { @ledger_for(id).may_send(id, packet) }
 
   if now >= @review_at { @recall_for_waiters(now) }
   for _ in 0..@peers.size {
+    invariant @has_only_queued_since(old self)
+
     edit peer = @peers[@turn]
     @turn = if @turn + 1 < @peers.size { @turn + 1 } else { 0 }
     peer.queue_notices(edit @region, now, edit @parts)
@@ -229,4 +288,59 @@ spec fn Relay.has_seen(self, packet: Packet) -> Bool {
   @owners.get(packet.sender) is some(owner)
     and owner < @peers.size
     and not @peers[owner].link.is_new(packet)
+}
+
+spec fn Relay.expects(self, owner: Owner, packet: Packet) -> Bool {
+  owner < @peers.size
+    and @peers[owner].link.can_accept(packet)
+    and @peers[owner].link.is_new(packet)
+}
+
+pub spec fn Relay.layout(self) -> Layout { @region.layout }
+
+// What the relay has said to a sender, and heard from it.
+pub spec fn Relay.ledger_for(self, id: SenderId) -> Ledger {
+  if @owners.get(id) is some(owner) and owner < @peers.size {
+    @peers[owner].link.ledger
+  } else {
+    Ledger {}
+  }
+}
+
+pub spec fn Relay.keeps_ledgers_of(self, before: Relay) -> Bool {
+  every id: SenderId { @ledger_for(id) == before.ledger_for(id) }
+}
+
+spec fn Relay.has_same_links_as(self, before: Relay) -> Bool {
+  identical(@owners, before.owners)
+    and @peers.size == before.peers.size
+    and every owner, peer in before.peers { identical(@peers[owner].link, peer.link) }
+}
+
+// Whether one sender's link has accepted the packet, and no other link has changed.
+spec fn Relay.has_accepted(self, before: Relay, packet: Packet) -> Bool {
+  identical(@owners, before.owners)
+    and @owners.has(packet.sender)
+    and @peers.size == before.peers.size
+    and every owner, peer in before.peers {
+      if @owners.get(packet.sender) == owner {
+        @peers[owner].link.has_accepted(peer.link, packet)
+      } else {
+        identical(@peers[owner].link, peer.link)
+      }
+    }
+}
+
+// Whether every block and owner is as it was, no packet has been accepted, and any new notice of
+// freeing names only units that were freed, in its own sender's extents, and not yet reported.
+spec fn Relay.has_only_queued_since(self, before: Relay) -> Bool {
+  @region.keeps_blocks_of(before.region)
+    and @region.keeps_owners_of(before.region)
+    and @region.owes_no_more_than(before.region)
+    and identical(@owners, before.owners)
+    and @peers.size == before.peers.size
+    and every owner, peer in before.peers {
+      @peers[owner].link.carries_on_from(peer.link)
+        and @peers[owner].has_freed_only(peer, before.region)
+    }
 }

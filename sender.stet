@@ -130,7 +130,7 @@ fn Sender.queue_request(edit self) {
 
 // Replaces `packet` with one to transmit to the relay, or returns false if nothing is due.
 pub fn Sender.next_packet(edit self, now: MonotonicTime, edit packet: List<u8>) -> Bool {
-  claim if result { @link.may_send(packet) }
+  claim if result { @link.ledger.may_send(@link.sender, packet) }
   claim @link.carries_on_from(old @link) and identical(self, Sender { ..old self, link: @link })
 
   @link.next_packet(now, edit packet)
