@@ -1,7 +1,7 @@
 // The history of one end of a link. It exists only in proofs, and takes no memory.
 //
 // A unit changes hands only in a numbered packet. So each side claims that its own account agrees
-// with what it has said and heard, and proved.stet puts the two together.
+// with what it has said and heard, and network.stet puts the two together.
 import ./layout { UnitSize }
 import ./packets { Kind, Packet, SenderId }
 import ./ranges
@@ -70,9 +70,55 @@ spec fn times(messages: [Message], unit: Int, unit_size: UnitSize) -> Int {
   messages.count(message => message.hands_over(unit, unit_size))
 }
 
-// Whether no number has been accepted twice.
-pub spec fn are_distinct(messages: [Message]) -> Bool {
+// Whether what it said is numbered in order, and it has accepted no number twice.
+pub spec fn Ledger.is_valid(self) -> Bool {
+  (every number, message in @said { message.number == number }) and are_distinct(@heard)
+}
+
+spec fn are_distinct(messages: [Message]) -> Bool {
   every j in 0..messages.size {
     every i in 0..j { messages[i].number != messages[j].number }
+  }
+}
+
+pub spec fn Ledger.has_only_heard(self, other: Ledger) -> Bool {
+  every message in @heard { other.has_said(message) }
+}
+
+// How many messages that hand a unit over have been said at one end, and not heard at the other.
+pub spec fn in_flight(from: Ledger, to: Ledger, unit: Int, unit_size: UnitSize) -> Int {
+  claim result >= 0
+
+  unheard(from.said, to.heard, unit, unit_size)
+}
+
+spec fn unheard(said: [Message], heard: [Message], unit: Int, unit_size: UnitSize) -> Int {
+  said.count(message => message.hands_over(unit, unit_size) and not heard.has(message))
+}
+
+pub proof fn balances_add_up(a: Ledger, b: Ledger, unit: Int, unit_size: UnitSize) {
+  require a.is_valid(), b.is_valid(), a.has_only_heard(b), b.has_only_heard(a)
+  claim a.balance(unit, unit_size) + b.balance(unit, unit_size)
+    == in_flight(a, b, unit, unit_size) + in_flight(b, a, unit, unit_size)
+
+  each_is_heard_once(a, b.heard, unit, unit_size)
+  each_is_heard_once(b, a.heard, unit, unit_size)
+}
+
+proof fn each_is_heard_once(from: Ledger, heard: [Message], unit: Int, unit_size: UnitSize) {
+  require from.is_valid(), are_distinct(heard), every message in heard { from.has_said(message) }
+  decreases heard.size
+  claim times(from.said, unit, unit_size)
+    == times(heard, unit, unit_size) + unheard(from.said, heard, unit, unit_size)
+
+  if heard.last() is some(last) {
+    earlier = heard[..heard.size - 1]
+    each_is_heard_once(from, earlier, unit, unit_size)
+    count_differs_at(
+      from.said,
+      last.number,
+      message => message.hands_over(unit, unit_size) and not heard.has(message),
+      message => message.hands_over(unit, unit_size) and not earlier.has(message),
+    )
   }
 }

@@ -42,7 +42,7 @@ pub type Link {
     @ledger.has_said(Message { kind: slot.kind, number, body: slot.body })
   }
 
-  claim ledger.are_distinct(@ledger.heard)
+  claim @ledger.is_valid()
   claim every message in @ledger.heard { @received.has(message.number) }
 
 pub fn Link.new(side: Side, sender: SenderId, timing: Timing, capacity: Capacity) -> Link {

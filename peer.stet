@@ -105,14 +105,16 @@ pub spec fn Peer.agrees_with(self, region: Region) -> Bool {
 // are about to grant it, less those that it has handed back.
 pub spec fn Peer.balances(self, region: Region) -> Bool {
   every unit: Int {
-    to_grant = if 0 <= unit < region.extents.size * units_per_extent {
-      @to_grant.count_of(unit / units_per_extent)
-    } else {
-      0
-    }
-
     Int(region.lends(@owner, unit))
-      == @link.ledger.balance(unit, region.layout.unit_size) + to_grant
+      == @link.ledger.balance(unit, region.layout.unit_size) + @grants_waiting(region, unit)
+  }
+}
+
+pub spec fn Peer.grants_waiting(self, region: Region, unit: Int) -> Int {
+  if 0 <= unit < region.extents.size * units_per_extent {
+    @to_grant.count_of(unit / units_per_extent)
+  } else {
+    0
   }
 }
 

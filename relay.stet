@@ -42,6 +42,8 @@ pub unique type Relay {
   }
 
 pub fn Relay.new(layout: Layout, timing: Timing = Timing {}) -> Relay {
+  claim result.layout() == layout and every id: SenderId { result.ledger_for(id) == Ledger {} }
+
   spare = List<Size>.filled_by(layout.extent_count, i => layout.extent_count - 1 - i)
   Relay { region: Region.new(layout), timing, spare }
 }
@@ -305,6 +307,30 @@ pub spec fn Relay.ledger_for(self, id: SenderId) -> Ledger {
   } else {
     Ledger {}
   }
+}
+
+pub spec fn Relay.holds(self, at: Int) -> Bool { @region.holds(at) }
+
+pub spec fn Relay.is_owner(self, id: SenderId, extent: Int) -> Bool {
+  @owners.get(id) is some(owner)
+    and @region.extents.get(extent) is some(found)
+    and found.owner() == owner
+}
+
+pub spec fn Relay.lends(self, id: SenderId, unit: Int) -> Bool {
+  @owners.get(id) is some(owner) and @region.lends(owner, unit)
+}
+
+pub spec fn Relay.grants_waiting(self, id: SenderId, unit: Int) -> Int {
+  claim result >= 0
+
+  if @owners.get(id) is some(owner) { @peers[owner].grants_waiting(@region, unit) } else { 0 }
+}
+
+pub proof fn balances(relay: Relay, id: SenderId, unit: Int) {
+  claim relay.ledger_for(id).is_valid()
+  claim Int(relay.lends(id, unit))
+    == relay.ledger_for(id).balance(unit, relay.layout().unit_size) + relay.grants_waiting(id, unit)
 }
 
 pub spec fn Relay.keeps_ledgers_of(self, before: Relay) -> Bool {

@@ -1,5 +1,6 @@
 // The side that places blocks.
 import ./layout { Layout }
+import ./ledger { Ledger }
 import ./link { Link }
 import ./numbers
 import ./packets { Packet, SenderId }
@@ -31,6 +32,8 @@ pub unique type Sender {
 // Makes a sender with no extents. If either side restarts, make a new one with an id that has never
 // been used, so that packets from before aren't taken for its own.
 pub fn Sender.new(id: SenderId, layout: Layout, timing: Timing = Timing {}) -> Sender {
+  claim result.id() == id and result.layout() == layout and result.ledger() == Ledger {}
+
   link = Link.new(:sender, id, timing, numbers.window)
   Sender { layout, link, room: Room.new(layout.extent_count) }
 }
@@ -40,7 +43,7 @@ pub fn Sender.new(id: SenderId, layout: Layout, timing: Timing = Timing {}) -> S
 pub fn Sender.place(edit self, bytes: [u8]) -> ignorable Size fails Unplaced {
   // Every byte of the block was free, and now isn't.
   claim if succeeds {
-    every at in result..result + bytes.size {
+    every at in result..result + max(bytes.size, 1) {
       (old @room).is_free(at / @layout.unit_size) and not @room.is_free(at / @layout.unit_size)
     }
   }
@@ -141,3 +144,14 @@ pub fn Sender.free_bytes(self) -> Size { @room.free_units * @layout.unit_size }
 
 // Whether the relay has confirmed receiving everything so far.
 pub fn Sender.is_settled(self) -> Bool { @link.is_settled() }
+
+// What network.stet needs to know of a sender.
+pub spec fn Sender.id(self) -> SenderId { @link.sender }
+pub spec fn Sender.layout(self) -> Layout { @layout }
+pub spec fn Sender.ledger(self) -> Ledger { @link.ledger }
+pub spec fn Sender.has(self, unit: Int) -> Bool { @room.has(unit) }
+
+pub proof fn balances(sender: Sender, unit: Int) {
+  claim sender.ledger().is_valid()
+  claim Int(sender.has(unit)) == -sender.ledger().balance(unit, sender.layout().unit_size)
+}
