@@ -63,10 +63,12 @@ fn Link.queue(edit self, kind: Kind, write_body: fn(edit List<u8>)) {
   slot.body.clear()
   write_body(edit slot.body)
   @ledger = proof_only(@ledger.saying(Message { kind, number: @queued, body: slot.body }))
-  @queued += 1
+  @queued = Size.of(@queued + 1) else numbers.run_out()
 }
 
 pub fn Link.queue_request(edit self) {
+  proved require @has_room()
+  claim never panics except [numbers.run_out]
   claim @carries_on_from(old self)
   claim every size: UnitSize {
     every unit: Int {
@@ -78,6 +80,8 @@ pub fn Link.queue_request(edit self) {
 }
 
 pub fn Link.queue_block(edit self, first_unit: Size, bytes: [u8]) {
+  proved require @has_room()
+  claim never panics except [numbers.run_out]
   claim @carries_on_from(old self)
   claim every size: UnitSize {
     every unit: Int {
@@ -91,7 +95,9 @@ pub fn Link.queue_block(edit self, first_unit: Size, bytes: [u8]) {
 
 // Queues a notice of some parts, no two of which may be in the same extent.
 pub fn Link.queue_notice(edit self, kind: Kind, edit parts: List<Part>) {
-  proved require kind.has_ranges
+  proved require @has_room(), kind.has_ranges
+  proved require every extent: Size { parts.count(part => part.extent == extent) <= 1 }
+  claim never panics except [numbers.run_out]
   claim @carries_on_from(old self) and is_permutation(parts, old parts)
   claim @ledger.said.size == old @ledger.said.size + 1
   claim @ledger.said.last() is some(notice) and notice.kind == kind and every unit: Int {
@@ -106,13 +112,16 @@ pub fn Link.queue_notice(edit self, kind: Kind, edit parts: List<Part>) {
   }
 
   parts.sort_by(part => part.extent)
+  proof ranges.sorted_parts_ascend(parts)
   @queue(kind, (edit body) => ranges.write(parts, edit body))
 }
 
 // Moves as many whole extents as fit from the end of a list into one notice, and leaves them in
 // `parts`.
 pub fn Link.queue_extents(edit self, kind: Kind, edit extents: List<Size>, edit parts: List<Part>) {
-  proved require kind.has_ranges
+  proved require @has_room(), kind.has_ranges
+  proved require every extent: Size { extents.count_of(extent) <= 1 }
+  claim never panics except [numbers.run_out]
   claim @carries_on_from(old self)
   claim every notice in @ledger.said[old @ledger.said.size..] { notice.kind == kind }
   claim every extent: Size {
@@ -144,6 +153,7 @@ pub fn Link.queue_extents(edit self, kind: Kind, edit extents: List<Size>, edit 
 // Replaces `out` with a packet that's due, or returns false if none is.
 pub fn Link.next_packet(edit self, now: MonotonicTime, edit out: List<u8>) -> Bool {
   claim @carries_on_from(old self) and @ledger == old @ledger
+  claim never panics
   claim if result { @ledger.may_send(@sender, out) }
 
   if @next_number(now) is some(number) {
@@ -203,6 +213,7 @@ pub fn Link.is_new(self, packet: Packet) -> Bool {
 // may have been lost.
 pub fn Link.accept(edit self, packet: Packet, now: MonotonicTime) {
   proved require @can_accept(packet)
+  claim never panics except [numbers.run_out]
   claim @has_accepted(old self, packet)
   claim @ledger
     == if (old self).is_new(packet) {

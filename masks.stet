@@ -10,6 +10,7 @@ pub type UnitIndex = Int where 0 <= it < units_per_extent
 pub fn run(first: UnitIndex, count: UnitCount) -> u64 {
   require first + count <= units_per_extent
   claim every unit in 0..64 { has_bit(result, unit) == (first <= unit < first + count) }
+  claim result.count_ones() == count
 
   (whole_extent >> (units_per_extent - count)) <<% first
 }
@@ -58,9 +59,17 @@ pub fn without_lowest_run(mask: u64) -> u64 { mask & ((mask | (mask -% 1)) +% 1)
 pub fn run_count(mask: u64) -> Int { (mask & ~(mask <<% 1)).count_ones() }
 
 pub fn longest_run(mask: u64) -> Int {
+  claim 0 <= result <= units_per_extent and any unit in 0..64 { has_run(mask, unit, result) }
+
   var rest = mask, longest = 0
   while rest != 0 {
-    longest = max(longest, lowest_run(rest).1)
+    invariant rest & ~mask == 0
+    invariant 0 <= longest <= units_per_extent
+      and any unit in 0..64 { has_run(mask, unit, longest) }
+
+    (first, count) = lowest_run(rest)
+    prove has_run(mask, first, count)
+    longest = max(longest, count)
     rest = without_lowest_run(rest)
   }
 
@@ -75,4 +84,9 @@ proof fn shifted_bits(word: u64, step: UnitIndex) {
   claim every unit in 0..64 {
     has_bit(word & (word >> step), unit) == (has_bit(word, unit) and has_bit(word, unit + step))
   } by bits
+}
+
+pub proof fn taking_out(mask: u64, units: u64) {
+  require every unit in 0..64 { has_bit(mask, unit) or not has_bit(units, unit) }
+  claim (mask & ~units).count_ones() == mask.count_ones() - units.count_ones()
 }

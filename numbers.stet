@@ -53,5 +53,11 @@ fn Numbers.bits_from(self, floor: Size) -> u64 {
 // Moves the floor up past the numbers that are there.
 fn settled(floor: Size, bits: u64) -> Numbers {
   present = (~bits).trailing_zeros()
-  Numbers { floor: floor + present, above: if present < window { bits >> present } else { 0 } }
+  Numbers {
+    floor: Size.of(floor + present) else run_out(),
+    above: if present < window { bits >> present } else { 0 },
+  }
 }
+
+// At a billion packets a second, this would take over two years.
+pub fn run_out() -> never { panic("a link has carried 2^56 packets") }

@@ -64,7 +64,7 @@ pub fn Peer.queue_notices(
 
 // A recall waits for every grant to be queued, so an extent's grant is never left behind it.
 fn Peer.queue_recalls(edit self, edit region: Region, edit parts: List<Part>) {
-  proved require @agrees_with(region) and @to_grant.is_empty()
+  proved require @agrees_with(region), @link.has_room(), @to_grant.is_empty()
   claim @agrees_with(region)
     and @carries_on_from(old self, region, old region)
     and @to_grant.is_empty()
@@ -75,7 +75,7 @@ fn Peer.queue_recalls(edit self, edit region: Region, edit parts: List<Part>) {
 
 // The oldest extents go first, so that one isn't left out for good when notices are full.
 fn Peer.queue_freed(edit self, edit region: Region, edit parts: List<Part>) {
-  proved require @agrees_with(region)
+  proved require @agrees_with(region), @link.has_room()
   claim @agrees_with(region) and @carries_on_from(old self, region, old region)
 
   parts.clear()
@@ -87,6 +87,15 @@ fn Peer.queue_freed(edit self, edit region: Region, edit parts: List<Part>) {
     if range_count > ranges.max_ranges { break }
     parts.push(region.report(extent))
     @to_report.pop_front()
+  }
+
+  prove every unit: Int {
+    not ranges.covers(parts, unit) or (old region).owes(@owner, unit)
+  }
+
+  prove every unit: Int {
+    Int(region.lends(@owner, unit))
+      == Int((old region).lends(@owner, unit)) + Int(ranges.covers(parts, unit))
   }
 
   @link.queue_notice(:freed, edit parts)

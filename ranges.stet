@@ -77,6 +77,8 @@ pub spec fn reach(body: [u8]) -> Int? {
 
 // Replaces `out` with the ranges that the parts cover. They have to be in order of their extents.
 pub fn write(parts: [Part], edit out: List<u8>) {
+  proved require ascend(parts)
+  claim never panics
   claim every unit: Int { names(out, unit) == covers(parts, unit) }
   claim reach(out) is some(end) and (end == 0 or covers(parts, end - 1))
 
@@ -87,6 +89,8 @@ pub fn write(parts: [Part], edit out: List<u8>) {
   for done, part in parts {
     invariant reach(out) == written
       and (start < end and covers(parts, end - 1) or end == 0 and start == 0 and written == 0)
+    invariant 0 <= written <= start <= end
+      and every later in parts[done..] { end <= later.extent * units_per_extent }
     invariant every unit: Int {
       (names(out, unit) or start <= unit < end) == covers(parts[..done], unit)
     }
@@ -96,6 +100,11 @@ pub fn write(parts: [Part], edit out: List<u8>) {
       invariant reach(out) == written
         and (start < end and covers(parts, end - 1) or end == 0 and start == 0 and written == 0)
       invariant rest & ~part.units == 0
+      invariant 0 <= written <= start <= end <= (part.extent + 1) * units_per_extent
+      invariant every bit in 0..64 {
+        not has_bit(rest, bit) or end <= part.extent * units_per_extent + bit
+      }
+
       invariant every unit: Int {
         (names(out, unit) or start <= unit < end or Part { ..part, units: rest }.has(unit))
           == (covers(parts[..done], unit) or part.has(unit))
@@ -139,6 +148,7 @@ pub fn read(body: [u8], extent_count: ExtentCount, edit parts: List<Part>) fails
   }
 
   claim if succeeds { ascend(parts) }
+  claim never panics
   claim if succeeds {
     every part in parts { part.extent < extent_count and part.units != 0 }
   }

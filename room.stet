@@ -17,6 +17,8 @@ type Share {
   free: u64 = 0,
 }
 
+spec fn Share.is_in_use(self) -> Bool { @is_granted and not @is_recalled }
+
 // The index and the two counts leave out the extents that have been recalled.
 pub type Room {
   shares: List<Share>,
@@ -26,6 +28,18 @@ pub type Room {
 }
   claim every share in @shares { share.is_granted or share.free == 0 }
   claim every share in @shares { not share.is_leaving or not share.is_granted }
+  claim @granted_units == units_per_extent * @shares.count(share => share.is_in_use())
+  claim @free_units
+    == @shares.sum(share => if share.is_in_use() { share.free.count_ones() } else { 0 })
+  claim 1 <= @shares.size <= 1 << 24 and @shares.size <= @index.leaf_count()
+
+  // The index never offers a run that isn't there, or one in an extent that's been recalled.
+  claim every extent: Size {
+    @index.run_at(extent) == 0
+      or (@shares.get(extent) is some(share)
+        and share.is_in_use()
+        and any first in 0..64 { masks.has_run(share.free, first, @index.run_at(extent)) })
+  }
 
 pub fn Room.new(extent_count: ExtentCount) -> Room {
   claim result.extent_count() == extent_count
@@ -42,6 +56,8 @@ pub fn Room.is_low(self) -> Bool { @free_units * 4 < @granted_units }
 // Taking the lowest keeps blocks next to each other, so that their ranges merge when they're
 // freed, and lets the extents that aren't needed fall idle.
 pub fn Room.carve(edit self, count: UnitCount) -> Size? {
+  claim never panics
+
   // It takes only units that were free, and they're the only ones that stop being free.
   claim if result is some(first) {
     (every unit in first..first + count { (old self).is_free(unit) and not @is_free(unit) })
@@ -58,6 +74,7 @@ pub fn Room.carve(edit self, count: UnitCount) -> Size? {
   extent = try @index.find(count)
   edit share = @shares[extent]
   first = masks.find_run(share.free, count) else panic("the index has each extent's longest run")
+  proof masks.taking_out(share.free, masks.run(first, count))
   share.free &= ~masks.run(first, count)
   @index.set(extent, masks.longest_run(share.free))
   @free_units -= count
@@ -69,6 +86,7 @@ pub fn Room.carve(edit self, count: UnitCount) -> Size? {
 pub fn Room.apply(edit self, kind: Kind, parts: [Part], edit given_up: List<Size>) fails BadPacket {
   proved require kind is :granted | :freed | :recalled, ranges.ascend(parts), @is_losing(given_up)
   proved require every part in parts { part.extent < @extent_count() }
+  claim never panics
   claim if fails { identical(self, old self) and given_up == old given_up }
   claim if succeeds { @has_applied(old self, kind, parts) and @is_losing(given_up) }
 
@@ -99,7 +117,8 @@ fn Room.can_grant(self, part: Part) -> Bool {
 }
 
 fn Room.grant(edit self, part: Part, edit given_up: List<Size>) {
-  require @can_grant(part)
+  require part.extent < @shares.size, @can_grant(part)
+  claim never panics
   claim @has_applied(old self, :granted, [part]) and @differs_only_at(old self, part.extent)
   claim if (old self).is_losing(old given_up) { @is_losing(given_up) }
 
@@ -116,7 +135,8 @@ fn Room.can_restore(self, part: Part) -> Bool {
 }
 
 fn Room.restore(edit self, part: Part, edit given_up: List<Size>) {
-  require @can_restore(part)
+  require part.extent < @shares.size, @can_restore(part)
+  claim never panics
   claim @has_applied(old self, :freed, [part]) and @differs_only_at(old self, part.extent)
   claim if (old self).is_losing(old given_up) { @is_losing(given_up) }
   claim given_up == old given_up
@@ -141,7 +161,8 @@ fn Room.can_recall(self, part: Part) -> Bool {
 
 // Stops using an extent. It's added to `given_up` by whichever call brings back its last unit.
 fn Room.recall(edit self, part: Part, edit given_up: List<Size>) {
-  require @can_recall(part)
+  require part.extent < @shares.size, @can_recall(part)
+  claim never panics
   claim @has_applied(old self, :recalled, [part]) and @differs_only_at(old self, part.extent)
   claim if (old self).is_losing(old given_up) { @is_losing(given_up) }
   claim given_up == old given_up

@@ -41,6 +41,8 @@ pub fn Sender.new(id: SenderId, layout: Layout, timing: Timing = Timing {}) -> S
 // Chooses a place for a block in the relay's region, queues the block, and returns its offset. It
 // asks the relay for more room when there's none, or little is left.
 pub fn Sender.place(edit self, bytes: [u8]) -> ignorable Size fails Unplaced {
+  claim never panics except [numbers.run_out]
+
   // Every byte of the block was free, and now isn't.
   claim if succeeds {
     every at in result..result + max(bytes.size, 1) {
@@ -75,6 +77,7 @@ pub fn Sender.ask_for_room(edit self) {
 
 // Takes a packet from the relay. One that's refused changes nothing.
 pub fn Sender.receive(edit self, bytes: [u8], now: MonotonicTime) fails BadPacket {
+  claim never panics except [numbers.run_out]
   claim @layout == old @layout
   claim if fails { identical(self, Sender { ..old self, parts: @parts }) }
   claim if succeeds { @link.has_accepted(old @link, packets.parse(bytes)) }
@@ -133,6 +136,7 @@ fn Sender.queue_request(edit self) {
 
 // Replaces `packet` with one to transmit to the relay, or returns false if nothing is due.
 pub fn Sender.next_packet(edit self, now: MonotonicTime, edit packet: List<u8>) -> Bool {
+  claim never panics
   claim if result { @link.ledger.may_send(@link.sender, packet) }
   claim @link.carries_on_from(old @link) and identical(self, Sender { ..old self, link: @link })
 

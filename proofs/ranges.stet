@@ -123,3 +123,9 @@ proof fn is_listed(part: Part, a: [Part], b: [Part]) {
     }
   }
 }
+
+pub proof fn sorted_parts_ascend(parts: [Part]) {
+  require every i in 1..parts.size { parts[i - 1].extent <= parts[i].extent }
+  require every extent: Size { parts.count(part => part.extent == extent) <= 1 }
+  claim ascend(parts)
+}
