@@ -98,7 +98,7 @@ pub fn Link.queue_notice(edit self, kind: Kind, edit parts: List<Part>) {
   proved require @has_room(), kind.has_ranges
   proved require every extent: Size { parts.count(part => part.extent == extent) <= 1 }
   claim never panics except [numbers.run_out]
-  claim @carries_on_from(old self) and is_permutation(parts, old parts)
+  claim @carries_on_from(old self) and is_permutation(parts, old parts) and ranges.ascend(parts)
   claim @ledger.said.size == old @ledger.said.size + 1
   claim @ledger.said.last() is some(notice) and notice.kind == kind and every unit: Int {
     ranges.names(notice.body, unit) == ranges.covers(old parts, unit)
@@ -122,7 +122,7 @@ pub fn Link.queue_extents(edit self, kind: Kind, edit extents: List<Size>, edit 
   proved require @has_room(), kind.has_ranges
   proved require every extent: Size { extents.count_of(extent) <= 1 }
   claim never panics except [numbers.run_out]
-  claim @carries_on_from(old self)
+  claim @carries_on_from(old self) and ranges.ascend(parts)
   claim every notice in @ledger.said[old @ledger.said.size..] { notice.kind == kind }
   claim every extent: Size {
     extents.count_of(extent) + parts.count(part => part.extent == extent)

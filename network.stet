@@ -86,7 +86,13 @@ pub fn Network.ask_for_room(edit self) { @sender.ask_for_room() }
 
 pub fn Network.admit(edit self, id: SenderId) { @relay.admit(id) }
 
-pub fn Network.free(edit self, take block: Block, now: MonotonicTime) { @relay.free(block, now) }
+pub fn Network.free(edit self, take block: Block, now: MonotonicTime) {
+  proved require @relay.has(block)
+  claim never panics
+
+  _ = @relay.read(block)
+  @relay.free(block, now)
+}
 
 pub fn Network.transmit_from_sender(edit self, now: MonotonicTime, edit packet: List<u8>) {
   if @sender.next_packet(now, edit packet) { @to_relay.push(packet) }

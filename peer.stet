@@ -2,6 +2,7 @@
 import ./layout { units_per_extent }
 import ./link { Link, no_deadline }
 import ./masks
+import ./numbers
 import ./packets { SenderId }
 import ./ranges { Part }
 import ./region { Owner, Region }
@@ -40,6 +41,7 @@ pub fn Peer.queue_notices(
   edit parts: List<Part>,
 ) {
   proved require @agrees_with(region)
+  claim never panics except [numbers.run_out]
   claim @agrees_with(region) and @carries_on_from(old self, region, old region)
 
   while not @to_grant.is_empty() and @link.has_room() {
@@ -65,6 +67,7 @@ pub fn Peer.queue_notices(
 // A recall waits for every grant to be queued, so an extent's grant is never left behind it.
 fn Peer.queue_recalls(edit self, edit region: Region, edit parts: List<Part>) {
   proved require @agrees_with(region), @link.has_room(), @to_grant.is_empty()
+  claim never panics except [numbers.run_out]
   claim @agrees_with(region)
     and @carries_on_from(old self, region, old region)
     and @to_grant.is_empty()
@@ -76,6 +79,7 @@ fn Peer.queue_recalls(edit self, edit region: Region, edit parts: List<Part>) {
 // The oldest extents go first, so that one isn't left out for good when notices are full.
 fn Peer.queue_freed(edit self, edit region: Region, edit parts: List<Part>) {
   proved require @agrees_with(region), @link.has_room()
+  claim never panics except [numbers.run_out]
   claim @agrees_with(region) and @carries_on_from(old self, region, old region)
 
   parts.clear()
@@ -83,6 +87,7 @@ fn Peer.queue_freed(edit self, edit region: Region, edit parts: List<Part>) {
   while @to_report.first() is some(extent) {
     invariant region.has_reported(old region, @owner, parts) and @lists_unreported(region)
 
+    prove @to_report.items().count_of(extent) > 0
     range_count += masks.run_count(region.extents[extent].unreported)
     if range_count > ranges.max_ranges { break }
     parts.push(region.report(extent))
@@ -106,6 +111,8 @@ fn Peer.queue_freed(edit self, edit region: Region, edit parts: List<Part>) {
 pub spec fn Peer.agrees_with(self, region: Region) -> Bool {
   @link.side == :relay
     and @balances(region)
+    and @extent_count == region.granted_count(@owner)
+    and @recall_count == region.recalled_count(@owner)
     and @lists_tenures(region)
     and @lists_unreported(region)
 }
@@ -154,6 +161,7 @@ pub spec fn Peer.carries_on_from(self, before: Peer, region: Region, old_region:
     and @link.carries_on_from(before.link)
     and region.keeps_blocks_of(old_region)
     and region.differs_only_for(old_region, @owner)
+    and region.keeps_counts_of(old_region)
     and region.owes_no_more_than(old_region)
     and @has_freed_only(before, old_region)
 }

@@ -19,8 +19,25 @@ pub fn choose(
   waiter: Owner,
   cutoff: MonotonicTime,
 ) -> List<Size> {
+  proved require waiter < peers.size,
+    every extent in extents { (extent.owner() else -1) < peers.size }
+  claim never panics
+  claim every index in result { extents.get(index)?.tenure is some(:granted(_)) }
+  claim result.all_distinct(index => index)
+
   var idle = List<IdleExtent>(), busy: BusyExtent? = none
   for index, extent in extents {
+    invariant every found in idle {
+      found.index < index and extents[found.index].tenure is :granted(_)
+    }
+
+    invariant idle.all_distinct(found => found.index)
+    invariant if busy is some(found) {
+      found.index < index
+        and extents[found.index].tenure is :granted(_)
+        and idle.all(other => other.index != found.index)
+    }
+
     :granted(owner) = extent.tenure else continue
     unanswered = peers[owner].recall_count
     if extent.held == 0 and extent.used_at <= cutoff {
@@ -35,6 +52,7 @@ pub fn choose(
   }
 
   idle.sort()
+  prove idle.all_distinct(found => found.index)
   var chosen = idle.first_items(peers[waiter].wanted()).map(extent => extent.index)
   if busy is some(extent) and idle.all(other => other.unanswered > 0) { chosen.push(extent.index) }
   chosen

@@ -2,6 +2,7 @@
 import ./layout { Layout, units_per_extent }
 import ./ledger { Ledger }
 import ./link { no_deadline }
+import ./numbers
 import ./packets { Packet, SenderId }
 import ./peer { Peer }
 import ./ranges { Part }
@@ -27,6 +28,10 @@ pub unique type Relay {
 
   claim every id, owner in @owners { owner < @peers.size and @peers[owner].link.sender == id }
   claim every owner, peer in @peers { @owners.get(peer.link.sender) == owner }
+  claim every extent: Size {
+    @spare.count_of(extent) == Int(@region.tenure(extent) == :spare)
+  }
+  claim (every owner in @waiting { owner < @peers.size }) and @turn < max(@peers.size, 1)
 
   // Nothing but a packet takes an extent from its owner.
   claim every pub method except [receive] { @region.keeps_owners_of(old @region) }
@@ -45,6 +50,10 @@ pub fn Relay.new(layout: Layout, timing: Timing = Timing {}) -> Relay {
   claim result.layout() == layout and every id: SenderId { result.ledger_for(id) == Ledger {} }
 
   spare = List<Size>.filled_by(layout.extent_count, i => layout.extent_count - 1 - i)
+  prove every extent: Size { spare.count_of(extent) == Int(extent < layout.extent_count) } by {
+    counts_down(spare, layout.extent_count, extent)
+  }
+
   Relay { region: Region.new(layout), timing, spare }
 }
 
@@ -64,6 +73,7 @@ pub fn Relay.admit(edit self, id: SenderId) -> ignorable Bool {
 pub fn Relay.receive(edit self, bytes: [u8], now: MonotonicTime) -> Block? fails BadPacket {
   spec packet = packets.parse(bytes)
 
+  claim never panics except [numbers.run_out]
   claim @region.keeps_blocks_of(old @region)
   claim if fails { identical(self, Relay { ..old self, parts: @parts }) }
   claim if succeeds { @has_accepted(old self, packet) }
@@ -73,7 +83,7 @@ pub fn Relay.receive(edit self, bytes: [u8], now: MonotonicTime) -> Block? fails
   claim if succeeds and result is some(block) {
     @region.has(block)
       and block.sender == packet.sender
-      and @read(block) == packets.block_bytes(packet.body)
+      and @region.read(block) == packets.block_bytes(packet.body)
       and (every other: Block { not (old @region).has(other) or other.is_apart_from(block) })
       and every at in block.offset..block.offset + block.size {
         @region.holds(at) and @region.owner_at(at) == @owners.get(packet.sender)
@@ -148,6 +158,7 @@ fn Relay.take_request(edit self, owner: Owner, packet: Packet, now: MonotonicTim
 
 fn Relay.take_back(edit self, owner: Owner, packet: Packet, now: MonotonicTime) fails BadPacket {
   proved require @expects(owner, packet) and packet.kind == :given_up
+  claim never panics except [numbers.run_out]
   claim if fails { identical(self, Relay { ..old self, parts: @parts }) }
   claim if succeeds { @has_accepted(old self, packet) }
   claim @region.keeps_blocks_of(old @region) and @region.owes_no_more_than(old @region)
@@ -168,6 +179,7 @@ fn Relay.take_back(edit self, owner: Owner, packet: Packet, now: MonotonicTime) 
 // Serves the sender with the fewest extents first. A grant leaves half of the spare extents for
 // others.
 fn Relay.grant_spare_extents(edit self, now: MonotonicTime) {
+  claim never panics
   claim @has_same_links_as(old self) and @region.has_same_units_as(old @region)
 
   while not @spare.is_empty()
@@ -175,7 +187,9 @@ fn Relay.grant_spare_extents(edit self, now: MonotonicTime) {
     invariant @has_same_links_as(old self) and @region.has_same_units_as(old @region)
 
     owner = @waiting.remove(position)
-    for _ in 0..min(@peers[owner].wanted(), @spare.size.ceil_div(2)) {
+    count = min(@peers[owner].wanted(), @spare.size.ceil_div(2))
+    for done in 0..count {
+      invariant count - done <= @spare.size
       invariant @has_same_links_as(old self) and @region.has_same_units_as(old @region)
 
       @grant_one(owner, now)
@@ -186,6 +200,9 @@ fn Relay.grant_spare_extents(edit self, now: MonotonicTime) {
 }
 
 fn Relay.grant_one(edit self, owner: Owner, now: MonotonicTime) {
+  proved require owner < @peers.size, not @spare.is_empty()
+  claim never panics
+  claim @spare.size == old @spare.size - 1
   claim @has_same_links_as(old self) and @region.has_same_units_as(old @region)
 
   extent = @spare.pop() else panic("a grant takes at most the extents that are spare")
@@ -197,16 +214,20 @@ fn Relay.grant_one(edit self, owner: Owner, now: MonotonicTime) {
 // Senders only wait when no extent is spare. A recall may never be answered, so one that's still
 // waiting after `idle_after` gets another.
 fn Relay.recall_for_waiters(edit self, now: MonotonicTime) {
+  claim never panics
   claim @has_same_links_as(old self) and @region.has_same_units_as(old @region)
 
   @review_at = no_deadline
   for position in 0..@waiting.size {
+    invariant @waiting == old @waiting
     invariant @has_same_links_as(old self) and @region.has_same_units_as(old @region)
 
     waiter = @waiting[position]
     if now >= @peers[waiter].review_at {
       chosen = recalls.choose(@region.extents, @peers, waiter, now - @timing.idle_after)
-      for extent in chosen {
+      for done, extent in chosen {
+        invariant every later in chosen[done..] { @region.tenure(later) is some(:granted(_)) }
+        invariant @waiting == old @waiting
         invariant @has_same_links_as(old self) and @region.has_same_units_as(old @region)
 
         @recall_one(extent)
@@ -221,6 +242,13 @@ fn Relay.recall_for_waiters(edit self, now: MonotonicTime) {
 }
 
 fn Relay.recall_one(edit self, extent: Size) {
+  proved require @region.tenure(extent) is some(:granted(_))
+  claim never panics
+  claim @waiting == old @waiting
+  claim every other: Size {
+    other == extent or @region.tenure(other) == (old @region).tenure(other)
+  }
+
   claim @has_same_links_as(old self) and @region.has_same_units_as(old @region)
 
   edit peer = @peers[@region.recall(extent)]
@@ -262,6 +290,7 @@ pub fn Relay.free(edit self, take block: Block, now: MonotonicTime) {
 // Replaces `packet` with one to transmit, and returns who it's for, or none if nothing is due. The
 // senders take turns, so a caller that can only transmit a few packets needn't ask for them all.
 pub fn Relay.next_packet(edit self, now: MonotonicTime, edit packet: List<u8>) -> SenderId? {
+  claim never panics except [numbers.run_out]
   claim @has_only_queued_since(old self)
   claim if result is some(id) { @ledger_for(id).may_send(id, packet) }
 
@@ -309,6 +338,7 @@ pub spec fn Relay.ledger_for(self, id: SenderId) -> Ledger {
   }
 }
 
+pub spec fn Relay.has(self, block: Block) -> Bool { @region.has(block) }
 pub spec fn Relay.holds(self, at: Int) -> Bool { @region.holds(at) }
 
 pub spec fn Relay.is_owner(self, id: SenderId, extent: Int) -> Bool {
@@ -369,4 +399,12 @@ spec fn Relay.has_only_queued_since(self, before: Relay) -> Bool {
       @peers[owner].link.carries_on_from(peer.link)
         and @peers[owner].has_freed_only(peer, before.region)
     }
+}
+
+proof fn counts_down(extents: [Size], end: Int, extent: Size) {
+  require every i, item in extents { item == end - 1 - i }
+  decreases extents.size
+  claim extents.count_of(extent) == Int(end - extents.size <= extent < end)
+
+  if extents.size > 0 { counts_down(extents[..extents.size - 1], end, extent) }
 }
