@@ -69,7 +69,7 @@ fn Link.queue(edit self, kind: Kind, write_body: fn(edit List<u8>)) {
 pub fn Link.queue_request(edit self) {
   proved require @has_room()
   claim never panics except [numbers.run_out]
-  claim @carries_on_from(old self)
+  claim @has_only_queued_since(old self)
   claim every size: UnitSize {
     every unit: Int {
       @ledger.balance(unit, size) == old @ledger.balance(unit, size)
@@ -82,7 +82,7 @@ pub fn Link.queue_request(edit self) {
 pub fn Link.queue_block(edit self, first_unit: Size, bytes: [u8]) {
   proved require @has_room()
   claim never panics except [numbers.run_out]
-  claim @carries_on_from(old self)
+  claim @has_only_queued_since(old self)
   claim every size: UnitSize {
     every unit: Int {
       is_named = first_unit <= unit < first_unit + max(bytes.size.ceil_div(size), 1)
@@ -98,7 +98,9 @@ pub fn Link.queue_notice(edit self, kind: Kind, edit parts: List<Part>) {
   proved require @has_room(), kind.has_ranges
   proved require every extent: Size { parts.count(part => part.extent == extent) <= 1 }
   claim never panics except [numbers.run_out]
-  claim @carries_on_from(old self) and is_permutation(parts, old parts) and ranges.ascend(parts)
+  claim @has_only_queued_since(old self)
+    and is_permutation(parts, old parts)
+    and ranges.ascend(parts)
   claim @ledger.said.size == old @ledger.said.size + 1
   claim @ledger.said.last() is some(notice) and notice.kind == kind and every unit: Int {
     ranges.names(notice.body, unit) == ranges.covers(old parts, unit)
@@ -122,7 +124,7 @@ pub fn Link.queue_extents(edit self, kind: Kind, edit extents: List<Size>, edit 
   proved require @has_room(), kind.has_ranges
   proved require every extent: Size { extents.count_of(extent) <= 1 }
   claim never panics except [numbers.run_out]
-  claim @carries_on_from(old self) and ranges.ascend(parts)
+  claim @has_only_queued_since(old self) and ranges.ascend(parts)
   claim every notice in @ledger.said[old @ledger.said.size..] { notice.kind == kind }
   claim every extent: Size {
     extents.count_of(extent) + parts.count(part => part.extent == extent)
@@ -214,7 +216,8 @@ pub fn Link.is_new(self, packet: Packet) -> Bool {
 pub fn Link.accept(edit self, packet: Packet, now: MonotonicTime) {
   proved require @can_accept(packet)
   claim never panics except [numbers.run_out]
-  claim @has_accepted(old self, packet)
+  claim @has_accepted(old self, packet) and @has_absorbed(packet, now)
+  claim if (old self).has_absorbed(packet, now) { identical(self, old self) }
   claim @ledger
     == if (old self).is_new(packet) {
       (old @ledger).hearing(ledger.message_in(packet))
@@ -238,6 +241,14 @@ pub spec fn Link.can_accept(self, packet: Packet) -> Bool {
     and @received.can_add(packet.number)
 }
 
+// Whether a packet that arrives now has nothing to tell it, and a receipt for it is already due.
+pub spec fn Link.has_absorbed(self, packet: Packet, now: MonotonicTime) -> Bool {
+  @can_accept(packet)
+    and not @is_new(packet)
+    and @confirmed.has_all(packet.receipt)
+    and (not packet.kind.is_numbered or @receipt_due <= now + @timing.notice_delay)
+}
+
 // Whether this is the same end, which has taken back nothing it said, and has accepted one packet.
 pub spec fn Link.has_accepted(self, before: Link, packet: Packet) -> Bool {
   news = if before.is_new(packet) { [ledger.message_in(packet)] } else { [] }
@@ -259,4 +270,9 @@ pub spec fn Link.carries_on_from(self, before: Link) -> Bool {
     and @received == before.received
     and @ledger.heard == before.ledger.heard
     and before.ledger.said.is_prefix_of(@ledger.said)
+}
+
+pub spec fn Link.has_only_queued_since(self, before: Link) -> Bool {
+  @carries_on_from(before)
+    and identical(self, Link { ..before, slots: @slots, queued: @queued, ledger: @ledger })
 }

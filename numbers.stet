@@ -22,11 +22,17 @@ pub spec fn Numbers.are_below(self, limit: Int) -> Bool {
   every number: Size { not @has(number) or number < limit }
 }
 
+pub spec fn Numbers.has_all(self, other: Numbers) -> Bool {
+  other.floor <= @floor and other.bits_from(@floor) & ~@above == 0
+}
+
 pub fn Numbers.can_add(self, number: Size) -> Bool { number < @floor + window }
 
 pub fn Numbers.add(edit self, number: Size) {
   require @can_add(number)
   claim every other: Size { @has(other) == (other == number or (old self).has(other)) }
+
+  claim if (old self).has(number) { self == old self }
 
   if number >= @floor {
     self = settled(@floor, @above | (u64(1) << (number - @floor)))
@@ -38,7 +44,8 @@ pub fn Numbers.add_all(edit self, other: Numbers) {
     @has(number) == (other.has(number) or (old self).has(number))
   }
 
-  claim @floor >= old @floor
+  claim @floor >= old @floor and @has_all(other)
+  claim if (old self).has_all(other) { self == old self }
 
   floor = max(@floor, other.floor)
   self = settled(floor, @bits_from(floor) | other.bits_from(floor))

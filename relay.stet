@@ -113,6 +113,11 @@ pub fn Relay.receive(edit self, bytes: [u8], now: MonotonicTime) -> Block? fails
       }
   }
 
+  claim if succeeds { @has_absorbed(bytes, now) }
+  claim if (old self).has_absorbed(bytes, now) {
+    succeeds and result is none and identical(self, old self)
+  }
+
   arrival = packets.parse(bytes)
   owner = @owners.get(arrival.sender) else fail :misaddressed
   @peers[owner].link.check(arrival)
@@ -160,7 +165,10 @@ fn Relay.take_back(edit self, owner: Owner, packet: Packet, now: MonotonicTime) 
   proved require @expects(owner, packet) and packet.kind == :given_up
   claim never panics except [numbers.run_out]
   claim if fails { identical(self, Relay { ..old self, parts: @parts }) }
-  claim if succeeds { @has_accepted(old self, packet) }
+  claim if succeeds {
+    @has_accepted(old self, packet) and @peers[owner].link.has_absorbed(packet, now)
+  }
+
   claim @region.keeps_blocks_of(old @region) and @region.owes_no_more_than(old @region)
   claim every index, before in old @region.extents {
     @region.extents[index] == before
@@ -319,6 +327,12 @@ spec fn Relay.has_seen(self, packet: Packet) -> Bool {
   @owners.get(packet.sender) is some(owner)
     and owner < @peers.size
     and not @peers[owner].link.is_new(packet)
+}
+
+spec fn Relay.has_absorbed(self, bytes: [u8], now: MonotonicTime) -> Bool {
+  packets.parse(bytes) returns packet
+    and @owners.get(packet.sender) is some(owner)
+    and @peers[owner].link.has_absorbed(packet, now)
 }
 
 spec fn Relay.expects(self, owner: Owner, packet: Packet) -> Bool {

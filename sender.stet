@@ -98,6 +98,9 @@ pub fn Sender.receive(edit self, bytes: [u8], now: MonotonicTime) fails BadPacke
       and every unit: Int { @room.is_free(unit) == (old @room).is_free(unit) }
   }
 
+  claim if succeeds { @has_absorbed(bytes, now) }
+  claim if (old self).has_absorbed(bytes, now) { succeeds and identical(self, old self) }
+
   packet = packets.parse(bytes)
   @link.check(packet)
   if @link.is_new(packet) {
@@ -114,7 +117,8 @@ pub fn Sender.receive(edit self, bytes: [u8], now: MonotonicTime) fails BadPacke
 fn Sender.queue_notices(edit self) {
   claim every unit: Int { @room.is_free(unit) == (old @room).is_free(unit) }
   claim @room.free_units == old @room.free_units
-  claim @link.carries_on_from(old @link) and @layout == old @layout
+  claim @link.has_only_queued_since(old @link) and @layout == old @layout
+  claim @is_caught_up() and (not (old self).is_caught_up() or identical(self, old self))
 
   while not @given_up.is_empty() and @link.has_room() {
     @link.queue_extents(:given_up, edit @given_up, edit @parts)
@@ -126,7 +130,7 @@ fn Sender.queue_notices(edit self) {
 
 fn Sender.queue_request(edit self) {
   claim identical(@room, old @room)
-  claim @link.carries_on_from(old @link) and @layout == old @layout
+  claim @link.has_only_queued_since(old @link) and @layout == old @layout
 
   if @request == :due and @link.has_room() {
     @link.queue_request()
@@ -148,6 +152,15 @@ pub fn Sender.free_bytes(self) -> Size { @room.free_units * @layout.unit_size }
 
 // Whether the relay has confirmed receiving everything so far.
 pub fn Sender.is_settled(self) -> Bool { @link.is_settled() }
+
+// Whether it has queued all that the link has room for.
+spec fn Sender.is_caught_up(self) -> Bool {
+  not @link.has_room() or (@given_up.is_empty() and @request != :due)
+}
+
+spec fn Sender.has_absorbed(self, bytes: [u8], now: MonotonicTime) -> Bool {
+  packets.parse(bytes) returns packet and @link.has_absorbed(packet, now) and @is_caught_up()
+}
 
 // What network.stet needs to know of a sender.
 pub spec fn Sender.id(self) -> SenderId { @link.sender }
