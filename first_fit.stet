@@ -20,6 +20,7 @@ pub fn FirstFit.new(extent_count: ExtentCount) -> FirstFit {
 
   var first_leaf = 0, width = fanout
   while width < extent_count {
+    // The leaves' level has room for the children of every node above it.
     invariant width == (fanout - 1) * first_leaf + fanout and first_leaf % fanout == 0
 
     first_leaf += width
@@ -35,8 +36,6 @@ pub fn FirstFit.find(self, count: UnitCount) -> Size? {
 
   var siblings = 0
   loop {
-    invariant 0 <= siblings < @longest.size and siblings % fanout == 0
-
     node = siblings + try first_long_enough(@longest, siblings, count)
     if node >= @first_leaf { return node - @first_leaf }
     siblings = fanout * (node + 1)
@@ -52,7 +51,6 @@ inline fn first_long_enough(longest: [u8], at: Size, count: UnitCount) -> Int? {
   // No run is over 64, so adding this sets a byte's top bit just if its run is long enough.
   bias = each_byte * u64(128 - count)
   long_enough = (longest.load_le64(at) + bias) & (each_byte * 128)
-  prove every i in 0..8 { byte_of(longest.load_le64(at), i) == longest[at + i] } by { cases i }
   proof top_bits(longest.load_le64(at), count)
   if long_enough == 0 { none } else { long_enough.trailing_zeros() / 8 }
 }

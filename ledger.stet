@@ -101,6 +101,7 @@ pub proof fn balances_add_up(a: Ledger, b: Ledger, unit: Int, unit_size: UnitSiz
   claim a.balance(unit, unit_size) + b.balance(unit, unit_size)
     == in_flight(a, b, unit, unit_size) + in_flight(b, a, unit, unit_size)
 
+  // Whatever one end said has been heard once, or is still in flight.
   each_is_heard_once(a, b.heard, unit, unit_size)
   each_is_heard_once(b, a.heard, unit, unit_size)
 }

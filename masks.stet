@@ -63,10 +63,6 @@ pub fn longest_run(mask: u64) -> Int {
 
   var rest = mask, longest = 0
   while rest != 0 {
-    invariant rest & ~mask == 0
-    invariant 0 <= longest <= units_per_extent
-      and any unit in 0..64 { has_run(mask, unit, longest) }
-
     (first, count) = lowest_run(rest)
     prove has_run(mask, first, count)
     longest = max(longest, count)

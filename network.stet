@@ -43,6 +43,7 @@ pub proof fn accounts_agree(network: Network, unit: Int) {
       + network.in_flight(unit)
       + network.relay.grants_waiting(id, unit)
 
+  // Each side's account follows its own ledger, and the two ledgers differ by what's in flight.
   unit_size = network.relay.layout().unit_size
   relay.balances(network.relay, id, unit)
   sender.balances(network.sender, unit)

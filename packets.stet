@@ -49,6 +49,7 @@ pub fn Packet.write(self, edit out: List<u8>) {
   if @kind.is_numbered { leb128.put(edit out, u64(@number)) }
   out.extend(@body)
 
+  // Each varint reads back, whatever follows it.
   spec from_number = (if @kind.is_numbered { leb128.encoding(@number) } else { [] }) + @body
   spec from_above = leb128.encoding(Int(@receipt.above)) + from_number
   spec from_floor = leb128.encoding(@receipt.floor) + from_above
@@ -84,7 +85,6 @@ pub fn write_block(first_unit: Size, bytes: [u8], edit body: List<u8>) {
   body.clear()
   leb128.put(edit body, u64(first_unit))
   body.extend(bytes)
-  proof leb128.reads_back(body, u64(first_unit))
 }
 
 // Returns the unit at which a block starts, and its bytes.

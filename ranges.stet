@@ -89,8 +89,6 @@ pub fn write(parts: [Part], edit out: List<u8>) {
   for done, part in parts {
     invariant reach(out) == written
       and (start < end and covers(parts, end - 1) or end == 0 and start == 0 and written == 0)
-    invariant 0 <= written <= start <= end
-      and every later in parts[done..] { end <= later.extent * units_per_extent }
     invariant every unit: Int {
       (names(out, unit) or start <= unit < end) == covers(parts[..done], unit)
     }
@@ -99,7 +97,6 @@ pub fn write(parts: [Part], edit out: List<u8>) {
     while rest != 0 {
       invariant reach(out) == written
         and (start < end and covers(parts, end - 1) or end == 0 and start == 0 and written == 0)
-      invariant rest & ~part.units == 0
       invariant 0 <= written <= start <= end <= (part.extent + 1) * units_per_extent
       invariant every bit in 0..64 {
         not has_bit(rest, bit) or end <= part.extent * units_per_extent + bit

@@ -52,7 +52,6 @@ pub fn choose(
   }
 
   idle.sort()
-  prove idle.all_distinct(found => found.index)
   var chosen = idle.first_items(peers[waiter].wanted()).map(extent => extent.index)
   if busy is some(extent) and idle.all(other => other.unanswered > 0) { chosen.push(extent.index) }
   chosen

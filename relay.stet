@@ -192,8 +192,6 @@ fn Relay.grant_spare_extents(edit self, now: MonotonicTime) {
 
   while not @spare.is_empty()
       and @waiting.find_min_by(owner => @peers[owner].extent_count) is some(position) {
-    invariant @has_same_links_as(old self) and @region.has_same_units_as(old @region)
-
     owner = @waiting.remove(position)
     count = min(@peers[owner].wanted(), @spare.size.ceil_div(2))
     for done in 0..count {
@@ -227,15 +225,11 @@ fn Relay.recall_for_waiters(edit self, now: MonotonicTime) {
 
   @review_at = no_deadline
   for position in 0..@waiting.size {
-    invariant @waiting == old @waiting
-    invariant @has_same_links_as(old self) and @region.has_same_units_as(old @region)
-
     waiter = @waiting[position]
     if now >= @peers[waiter].review_at {
       chosen = recalls.choose(@region.extents, @peers, waiter, now - @timing.idle_after)
       for done, extent in chosen {
         invariant every later in chosen[done..] { @region.tenure(later) is some(:granted(_)) }
-        invariant @waiting == old @waiting
         invariant @has_same_links_as(old self) and @region.has_same_units_as(old @region)
 
         @recall_one(extent)

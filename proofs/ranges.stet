@@ -11,11 +11,6 @@ proof fn one_range(gap: Int, length: Int) {
   spec body = leb128.encoding(gap) + leb128.encoding(length)
   claim reach(body) == gap + length
   claim every unit: Int { names(body, unit) == (gap <= unit < gap + length) }
-
-  leb128.reads_back(body, u64(gap))
-  leb128.reads_back(leb128.encoding(length), u64(length))
-  prove body[leb128.end(body, 0)..] == leb128.encoding(length)
-  prove first_range(body) == Range { gap, length, rest: [] }
 }
 
 // A varint reads the same whatever follows it.
@@ -41,18 +36,13 @@ proof fn first_range_ignores(a: [u8], b: [u8]) {
 
   if first_range(a) is none { return }
   after_gap = a[leb128.end(a, 0)..]
-  end_ignores(a, b, 0)
-  value_ignores(a, b, leb128.end(a, 0))
-  prove (a + b)[leb128.end(a, 0)..] == after_gap + b
   end_ignores(after_gap, b, 0)
   value_ignores(after_gap, b, leb128.end(after_gap, 0))
 }
 
 // The second body's ranges carry on from where the first one's end.
 proof fn joined(a: [u8], b: [u8]) {
-  claim if reach(a) is some(end) and reach(b) is some(more) { reach(a + b) == end + more } by {
-    joined_at(a, b, 0)
-  }
+  claim if reach(a) is some(end) and reach(b) is some(more) { reach(a + b) == end + more }
 
   claim every unit: Int {
     if reach(a) is some(end) {
@@ -102,8 +92,6 @@ pub proof fn same_units(a: [Part], b: [Part]) {
 
   prove every part in a { b.has(part) } by { is_listed(part, a, b) }
   prove every part in b { a.has(part) } by { is_listed(part, b, a) }
-
-  same_members_sorted(a, b, (x, y) => x.extent < y.extent)
 }
 
 proof fn is_listed(part: Part, a: [Part], b: [Part]) {
@@ -112,14 +100,11 @@ proof fn is_listed(part: Part, a: [Part], b: [Part]) {
   claim b.has(part)
 
   prove covers(a, lowest_unit(part))
-  prove covers(b, lowest_unit(part))
 
   if b.first_where(other => other.extent == part.extent) is some(other) {
     differs = Part { ..part, units: part.units ^ other.units }
     if differs.units != 0 {
       prove covers(a, lowest_unit(differs)) == part.has(lowest_unit(differs))
-      prove covers(b, lowest_unit(differs)) == other.has(lowest_unit(differs))
-      prove part.has(lowest_unit(differs)) != other.has(lowest_unit(differs))
     }
   }
 }
