@@ -73,6 +73,8 @@ pub fn FirstFit.set(edit self, extent: Size, longest_run: Int) {
   }
 }
 
+// The rest of this file is only for proofs.
+
 pub spec fn FirstFit.leaf_count(self) -> Int { @longest.size - @first_leaf }
 
 // The longest run that it has on record for an extent.

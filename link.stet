@@ -42,6 +42,7 @@ pub type Link {
     @ledger.has_said(Message { kind: slot.kind, number, body: slot.body })
   }
 
+  // No number is accepted twice.
   claim @ledger.is_valid()
   claim every message in @ledger.heard { @received.has(message.number) }
 
@@ -233,6 +234,8 @@ pub fn Link.accept(edit self, packet: Packet, now: MonotonicTime) {
     @receipt_due = min(@receipt_due, now + @timing.notice_delay)
   }
 }
+
+// The rest of this file is only for proofs.
 
 pub spec fn Link.can_accept(self, packet: Packet) -> Bool {
   packet.sender == @sender

@@ -91,7 +91,7 @@ pub fn Network.free(edit self, take block: Block, now: MonotonicTime) {
   proved require @relay.has(block)
   claim never panics
 
-  _ = @relay.read(block)
+  _ = @relay.read(block)  // The claim covers reading it too.
   @relay.free(block, now)
 }
 
@@ -103,6 +103,7 @@ pub fn Network.transmit_from_relay(edit self, now: MonotonicTime, edit packet: L
   if @relay.next_packet(now, edit packet) == @id { @to_sender.push(packet) }
 }
 
+// `which` picks any packet that has ever been transmitted.
 pub fn Network.deliver_to_sender(edit self, which: Size, now: MonotonicTime) fails BadPacket {
   @sender.receive(@to_sender[which], now)
 }

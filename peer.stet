@@ -107,6 +107,8 @@ fn Peer.queue_freed(edit self, edit region: Region, edit parts: List<Part>) {
   if @to_report.is_empty() { @report_at = no_deadline }
 }
 
+// The rest of this file is only for proofs.
+
 // Whether this record and the region tell the same story of the sender.
 pub spec fn Peer.agrees_with(self, region: Region) -> Bool {
   @link.side == :relay
@@ -134,6 +136,7 @@ pub spec fn Peer.grants_waiting(self, region: Region, unit: Int) -> Int {
   }
 }
 
+// An extent is in each queue at most once, so no notice can name it twice.
 spec fn Peer.lists_tenures(self, region: Region) -> Bool {
   every extent: Size {
     is_recalling = region.tenure(extent) == :recalling(@owner)

@@ -38,9 +38,9 @@ pub spec fn ascend(parts: [Part]) -> Bool {
   }
 }
 
+// One range of a body, and the bytes after it.
 pub spec data Range { gap: Int, length: Int, rest: [u8] }
 
-// The range that a body starts with, and the bytes after it.
 pub spec fn first_range(body: [u8]) -> Range? {
   claim if result is some(range) {
     range.rest.size < body.size and range.gap >= 0 and range.length > 0

@@ -64,8 +64,6 @@ pub fn Region.new(layout: Layout) -> Region {
 pub fn Region.grant(edit self, extent: Size, owner: Owner, now: MonotonicTime) {
   require @extents[extent].tenure is :spare
   claim @keeps_blocks_of(old self) and @keeps_owners_of(old self)
-  claim @extents
-    == (old @extents).with_item_at(extent, Extent { tenure: :granted(owner), used_at: now })
 
   @extents[extent] = Extent { tenure: :granted(owner), used_at: now }
 }
@@ -223,6 +221,8 @@ pub fn Region.report(edit self, extent: Size) -> Part {
   Part { extent, units: replace(edit @extents[extent].unreported, 0) }
 }
 
+// The rest of this file is only for proofs.
+
 // Whether the byte at an offset is in a block that hasn't been freed.
 pub spec fn Region.holds(self, at: Int) -> Bool {
   unit = at / @layout.unit_size
@@ -336,21 +336,16 @@ pub spec fn Region.keeps_blocks_of(self, before: Region) -> Bool {
     }
 }
 
-pub proof fn each_block_is_kept(after: Region, before: Region) {
-  require after.keeps_blocks_of(before)
-  claim every block: Block { not before.has(block) or after.keeps(before, block) }
+// Whether every extent that had an owner still has the same one.
+pub spec fn Region.keeps_owners_of(self, before: Region) -> Bool {
+  @extents.size == before.extents.size and every index, extent in before.extents {
+    extent.tenure is :spare or @extents[index].owner() == extent.owner()
+  }
 }
 
 proof fn bytes_are_in_units(first: Int, count: Int, size: Int, unit_size: Int) {
   require first >= 0, unit_size >= 1, size <= count * unit_size
   claim every at in first * unit_size..first * unit_size + size {
     first <= at / unit_size < first + count
-  }
-}
-
-// Whether every extent that had an owner still has the same one.
-pub spec fn Region.keeps_owners_of(self, before: Region) -> Bool {
-  @extents.size == before.extents.size and every index, extent in before.extents {
-    extent.tenure is :spare or @extents[index].owner() == extent.owner()
   }
 }

@@ -23,9 +23,11 @@ pub unique type Relay {
   turn: Size = 0,  // The peer that `next_packet` tries first.
   parts: List<Part> = [],  // Scratch space, kept to save allocating it for each notice.
 }
+  // Its account of each sender follows from the packets between them.
   claim every owner, peer in @peers { peer.owner == owner and peer.agrees_with(@region) }
   claim every extent in @region.extents { (extent.owner() else -1) < @peers.size }
 
+  // The indexes and lists match what they stand for.
   claim every id, owner in @owners { owner < @peers.size and @peers[owner].link.sender == id }
   claim every owner, peer in @peers { @owners.get(peer.link.sender) == owner }
   claim every extent: Size {
@@ -78,11 +80,12 @@ pub fn Relay.receive(edit self, bytes: [u8], now: MonotonicTime) -> Block? fails
   claim if fails { identical(self, Relay { ..old self, parts: @parts }) }
   claim if succeeds { @has_accepted(old self, packet) }
 
-  // A new block has the packet's bytes, and shares no unit with one that was held already. It's in
-  // an extent of the sender that the packet names.
+  // A new block has the packet's place and bytes, and shares no unit with one that was held
+  // already. It's in an extent of the sender that the packet names.
   claim if succeeds and result is some(block) {
     @region.has(block)
       and block.sender == packet.sender
+      and block.offset == packets.block_start(packet.body) * @region.layout.unit_size
       and @region.read(block) == packets.block_bytes(packet.body)
       and (every other: Block { not (old @region).has(other) or other.is_apart_from(block) })
       and every at in block.offset..block.offset + block.size {
@@ -113,6 +116,7 @@ pub fn Relay.receive(edit self, bytes: [u8], now: MonotonicTime) -> Block? fails
       }
   }
 
+  // The very same bytes, straight afterward, change nothing at all (proved.stet).
   claim if succeeds { @has_absorbed(bytes, now) }
   claim if (old self).has_absorbed(bytes, now) {
     succeeds and result is none and identical(self, old self)
@@ -271,6 +275,8 @@ pub fn Relay.read(self, block: Block) -> [u8] {
 pub fn Relay.free(edit self, take block: Block, now: MonotonicTime) {
   claim not @region.has(block)
   claim @layout() == (old self).layout() and @keeps_ledgers_of(old self)
+
+  // Only this block's units are added to what the next notices may free.
   claim every owner: Owner {
     every unit: Int {
       not @region.owes(owner, unit) or (old @region).owes(owner, unit) or block.has(unit)
@@ -293,6 +299,9 @@ pub fn Relay.free(edit self, take block: Block, now: MonotonicTime) {
 // senders take turns, so a caller that can only transmit a few packets needn't ask for them all.
 pub fn Relay.next_packet(edit self, now: MonotonicTime, edit packet: List<u8>) -> SenderId? {
   claim never panics except [numbers.run_out]
+
+  // A notice of freeing names only units that were freed, and a packet is always one that was
+  // queued.
   claim @has_only_queued_since(old self)
   claim if result is some(id) { @ledger_for(id).may_send(id, packet) }
 
@@ -317,6 +326,8 @@ pub fn Relay.owner_of(self, extent: Size) -> SenderId? {
   @peers[try @region.extents[extent].owner()].link.sender
 }
 
+// The rest of this file is only for proofs.
+
 spec fn Relay.has_seen(self, packet: Packet) -> Bool {
   @owners.get(packet.sender) is some(owner)
     and owner < @peers.size
@@ -335,6 +346,7 @@ spec fn Relay.expects(self, owner: Owner, packet: Packet) -> Bool {
     and @peers[owner].link.is_new(packet)
 }
 
+// What network.stet needs to know of a relay.
 pub spec fn Relay.layout(self) -> Layout { @region.layout }
 
 // What the relay has said to a sender, and heard from it.

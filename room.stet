@@ -199,6 +199,8 @@ pub fn Room.announce_given_up(edit self, parts: [Part]) {
   for part in parts { @shares[part.extent].is_leaving = false }
 }
 
+// The rest of this file is only for proofs.
+
 pub spec fn Room.extent_count(self) -> Int { @shares.size }
 
 // Whether one of the region's units has been given to this sender, and not used since.

@@ -98,6 +98,7 @@ pub fn Sender.receive(edit self, bytes: [u8], now: MonotonicTime) fails BadPacke
       and every unit: Int { @room.is_free(unit) == (old @room).is_free(unit) }
   }
 
+  // The very same bytes, straight afterward, change nothing at all (proved.stet).
   claim if succeeds { @has_absorbed(bytes, now) }
   claim if (old self).has_absorbed(bytes, now) { succeeds and identical(self, old self) }
 
@@ -152,6 +153,8 @@ pub fn Sender.free_bytes(self) -> Size { @room.free_units * @layout.unit_size }
 
 // Whether the relay has confirmed receiving everything so far.
 pub fn Sender.is_settled(self) -> Bool { @link.is_settled() }
+
+// The rest of this file is only for proofs.
 
 // Whether it has queued all that the link has room for.
 spec fn Sender.is_caught_up(self) -> Bool {
