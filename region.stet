@@ -136,6 +136,11 @@ pub fn Region.reclaim(edit self, owner: Owner, parts: [Part]) fails BadPacket {
     if extent.held | extent.unreported != 0 { fail :not_returned }
   }
 
+  // Saying this here keeps the proof short.
+  prove every part in parts {
+    @extents[part.extent].held == 0 and @extents[part.extent].unreported == 0
+  }
+
   for part in parts { @extents[part.extent].tenure = :spare }
 }
 

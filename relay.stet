@@ -145,6 +145,15 @@ pub fn Relay.receive(edit self, bytes: [u8], now: MonotonicTime) -> Block? fails
 fn Relay.take_block(edit self, owner: Owner, packet: Packet, now: MonotonicTime) -> Block
     fails BadPacket {
   proved require @expects(owner, packet) and packet.kind == :block
+  claim never panics except [numbers.run_out]
+  claim if fails { identical(self, old self) }
+  claim if succeeds {
+    @has_accepted(old self, packet) and @peers[owner].link.has_absorbed(packet, now)
+  }
+
+  claim if succeeds {
+    @region.has(result) and @region.read(result) == packets.block_bytes(packet.body)
+  }
 
   (first_unit, bytes) = packets.parse_block(packet.body)
   block = @region.store(owner, packet.sender, first_unit, bytes)
@@ -154,6 +163,9 @@ fn Relay.take_block(edit self, owner: Owner, packet: Packet, now: MonotonicTime)
 
 fn Relay.take_request(edit self, owner: Owner, packet: Packet, now: MonotonicTime) {
   proved require @expects(owner, packet) and packet.kind == :request
+  claim never panics except [numbers.run_out]
+  claim @has_accepted(old self, packet) and @peers[owner].link.has_absorbed(packet, now)
+  claim identical(@region, old @region)
 
   if not @waiting.has(owner) {
     @waiting.push(owner)
