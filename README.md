@@ -59,21 +59,37 @@ demo/main.stet has three senders that compete over a bad radio, and prints who h
 packets.stet and ranges.stet describe the format, and NOTES.md has the finer rules.
 
 ## What's proved
-These hold for each call that returns, whatever packet it's given. They rule out harm, and it's the tests that show that work gets done.
-- Receiving or transmitting a packet never changes a byte that the relay holds, or stops it being held. The relay stores a block only in an extent of its sender's.
-- A sender places a block only on bytes that its own account has as free, and they then stop being free there.
-- An extent leaves its sender only if it was recalled, holds no block, and that sender's packet says that it's giving extents up. Freeing and transmitting never take one away.
-- Once either side has accepted a numbered packet, it knows that number, whatever packets it accepts later. A packet with a known number brings no block, and changes no extent, byte or account of room.
+The proofs rule out harm, and it's the tests that show that work gets done. The numbers are those of the rules in NOTES.md.
+
+**Of both sides together** (network.stet), for any order of calls, with any packet lost, delayed or repeated, and with neighbors who send anything at all:
+- The two accounts agree. Each unit that the relay counts as a sender's to use is in just one place: with that sender, in one packet on its way, or in a grant that's waiting to go out.
+- (1) A sender places a block only in its own extents, on bytes that the relay doesn't hold and that no other block is on its way to.
+- (2) An extent stays its sender's for as long as that sender could use any of it, or has a block on its way there. No neighbor's packet can take it.
+
+These take it that the two sides have the same `Layout`, that neither restarts, and that your link damages no packet and lets nobody else use that sender's id or pose as the relay.
+
+**Of each call,** whatever packet it's given:
+- (1) A block has its packet's offset and bytes, and shares no unit with another. It stays held and reads the same until it's itself freed, whatever else is received, transmitted or freed.
+- (1) A notice of freeing names only units that were freed in its sender's extents, and not yet reported. A sender makes free only the units that a new grant or notice of freeing names.
+- (2) An extent leaves its sender only if it was recalled, holds no block, and a new packet from that sender names it as given up.
+- (3) Receiving a packet twice in a row leaves either side exactly as receiving it once did. A later repeat brings no block, and changes no extent, byte or free room. It may still prompt a receipt, or bring a newer one that lets waiting notices out.
+- (6) The relay stores a block only in an extent of its sender's, and a packet that's refused has no effect.
+- (6) Whatever packets came before, `receive` and `next_packet` on either side and `place` never panic, until one link has carried 2^56 packets. Nor do `read` and `free`, given a block that this relay holds.
+- A packet's header, a block's place and bytes, and a notice's ranges read back as they were written.
 
 ## What's only tested
-That the two sides' accounts agree isn't proved. So it's tests, against a model with a flag for each byte, under generated loss, repetition and reordering, that show:
-- A sender never chooses bytes that are held or on their way. The relay would refuse such a block, by the first proof.
-- A sender gives up an extent only when none of its blocks is there or on its way.
+A side that refused every packet would keep most of what's proved. So it's tests, against a model with a flag for each byte, under generated loss, repetition and reordering, that show:
+- An honest packet is never refused.
+- (4) Every block arrives once, with the bytes that were placed, and its bytes come back after it's freed.
+- (5) A waiting sender gets room.
 - A whole run is the same if every packet is received twice.
-- Every block arrives once, freeing it releases just its own bytes, and they all come back.
-- A waiting sender gets room, and notices have as few ranges as they can.
 
-The packet format, and that forged packets crash neither side, are also only tested. Some indexes and counts are checked at run time.
+Other tests cover which extents are granted and recalled, when packets go out, that a sender takes the lowest place that fits, that notices have as few ranges as they can, and that the bytes follow the format's description. That each call comes to an end isn't proved either.
+
+Forgers are tested as well as proved against. One competes with honest senders for extents (tests/rival.tests) and one poses as the relay (tests/false_relay.tests), and both hold back receipts until the other side's link is full.
+
+## What's checked at run time
+`owner_of` panics if there's no such extent. `free` panics if the block's units aren't held, but it can't always tell that a block came from another relay, and `read` doesn't try.
 
 ## Speed and memory
 bench/main.stet times a block's whole round, with both sides in one process and blocks of about 100 bytes. It takes about 100 ns with 8 senders and 64 KB, and 150 to 400 ns with 1,000 senders and up to 64 MB. With blocks freed in random order, notices and receipts cost 1 to 2 bytes a block.
