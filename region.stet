@@ -319,6 +319,10 @@ pub spec fn Region.has(self, block: Block) -> Bool {
     }
 }
 
+pub spec fn Region.has_bytes(self, block: Block, bytes: [u8]) -> Bool {
+  @has(block) and @read(block) == bytes
+}
+
 // Whether a block that was held before still is, and reads the same.
 pub spec fn Region.keeps(self, before: Region, block: Block) -> Bool {
   before.has(block) and @has(block) and @read(block) == before.read(block)

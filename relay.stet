@@ -83,10 +83,9 @@ pub fn Relay.receive(edit self, bytes: [u8], now: MonotonicTime) -> Block? fails
   // A new block has the packet's place and bytes, and shares no unit with one that was held
   // already. It's in an extent of the sender that the packet names.
   claim if succeeds and result is some(block) {
-    @region.has(block)
+    @region.has_bytes(block, packets.block_bytes(packet.body))
       and block.sender == packet.sender
       and block.offset == packets.block_start(packet.body) * @region.layout.unit_size
-      and @region.read(block) == packets.block_bytes(packet.body)
       and (every other: Block { not (old @region).has(other) or other.is_apart_from(block) })
       and every at in block.offset..block.offset + block.size {
         @region.holds(at) and @region.owner_at(at) == @owners.get(packet.sender)
@@ -151,9 +150,7 @@ fn Relay.take_block(edit self, owner: Owner, packet: Packet, now: MonotonicTime)
     @has_accepted(old self, packet) and @peers[owner].link.has_absorbed(packet, now)
   }
 
-  claim if succeeds {
-    @region.has(result) and @region.read(result) == packets.block_bytes(packet.body)
-  }
+  claim if succeeds { @region.has_bytes(result, packets.block_bytes(packet.body)) }
 
   (first_unit, bytes) = packets.parse_block(packet.body)
   block = @region.store(owner, packet.sender, first_unit, bytes)
