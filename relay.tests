@@ -298,6 +298,27 @@ test "when recalls of idle extents go unanswered, one that's in use is recalled"
   expect mesh.owners() == "200000"
 }
 
+test "one waiting sender doesn't get every extent recalled while their blocks are held" {
+  var mesh = Mesh.new(4, 2), kept = List<Block>()
+  for _ in 0..4 { mesh.ask(0) }
+  for _ in 0..4 {
+    for size in [10, 630] { mesh.senders[0].place("x".repeat(size)) }
+  }
+
+  // The relay keeps one small block in each extent.
+  for block in take mesh.upload(0) {
+    if block.size == 10 { kept.push(block) } else { mesh.relay.free(block, mesh.now) }
+  }
+
+  mesh.senders[1].ask_for_room()
+  mesh.run(600)
+  expect mesh.owners() == "0000" and mesh.senders[0].free_bytes() == 2 * 630
+
+  for block in take kept { mesh.relay.free(block, mesh.now) }
+  mesh.run(2)
+  expect mesh.senders[1].free_bytes() == 640
+}
+
 test "a grant, a recall or a confirmation of over 32 extents is split into notices" {
   var mesh = Mesh.new(300, 2)
   for _ in 0..8 { mesh.ask(0) }
