@@ -142,12 +142,19 @@ pub fn Watched.deliver_forgery(edit self, forger: SenderId, bytes: [u8]) -> Bool
   true
 }
 
-// Lets a second pass in which every packet gets through and every block is freed.
-fn Watched.clear_second(edit self) -> ignorable Bool {
+// How many bytes are spare, or free for some sender to use.
+pub fn Watched.usable_bytes(self) -> Int {
+  spare_count = @owners().count(owner => owner is none)
+  spare_count * @layout.extent_size() + @senders.sum(sender => sender.free_bytes())
+}
+
+// Lets a second pass in which every packet gets through, and every block is freed but those of
+// `kept_size`. Returns whether anything was transmitted.
+pub fn Watched.clear_second(edit self, kept_size: Size? = none) -> ignorable Bool {
   @now += 1s
   due = @transmit()
   for packet in due { @deliver(packet) }
-  while not @held.is_empty() { @free(0) }
+  while @held.find_where(block => block.size != kept_size) is some(position) { @free(position) }
   not due.is_empty()
 }
 
