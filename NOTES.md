@@ -21,6 +21,7 @@
 - Extents are recalled only while a sender waits and none is spare, and never for a sender that has an idle extent itself.
 - An extent is idle once it has been empty for `idle_after`. Those idle longest are recalled first, but senders with unanswered recalls are tried last.
 - Once a sender has waited for `idle_after`, an extent that's in use is recalled from a sender with at least two more, or from anyone if it has none. A sender is safe from that for `idle_after` after each grant.
+- No extent that's in use is recalled while half of all the extents, rounded up, have been recalled and still hold blocks.
 - A recall can't be declined or withdrawn. The sender stops using the extent, and gives it up when its last block has been freed.
 - An extent can't be given up until its recall has been put in a notice. Only a forger would try, and it's refused as `:not_recalled`. Likewise, a sender refuses a grant or a recall of an extent as `:contradictory` until its own confirmation is in a notice.
 - A sender can be 64 packets ahead of its oldest unconfirmed one, and the relay 8 for each sender. A packet is repeated every `resend_after` until it's confirmed, with no limit.

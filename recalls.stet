@@ -53,8 +53,18 @@ pub fn choose(
 
   idle.sort()
   var chosen = idle.first_items(peers[waiter].wanted()).map(extent => extent.index)
-  if busy is some(extent) and idle.all(other => other.unanswered > 0) { chosen.push(extent.index) }
+  if busy is some(extent) and idle.all(other => other.unanswered > 0) and may_drain_more(extents) {
+    chosen.push(extent.index)
+  }
+
   chosen
+}
+
+// A recalled extent is no use to anyone until its last block is freed, which may take any time. So
+// half of the extents are left in use, however long a sender has waited.
+fn may_drain_more(extents: [Extent]) -> Bool {
+  draining = extents.count(extent => extent.tenure is not :granted(_) and extent.held != 0)
+  draining < extents.size.ceil_div(2)
 }
 
 // Whether a sender has to part with an extent that it's using, so that it can't shut a neighbor out
