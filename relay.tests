@@ -218,6 +218,22 @@ test "nothing is recalled for a sender with an idle extent of its own" {
   expect mesh.owners() == "01"
 }
 
+test "an idle extent doesn't go back to a sender that asked for room long ago" {
+  var mesh = Mesh.new(16, 17)
+  for id in 0..u32(16) { mesh.ask(id) }
+
+  // One large block leaves each sender low on room, so it asks for more, and none is spare.
+  for id in 0..u32(16) {
+    mesh.senders[id].place("x".repeat(500))
+    for block in take mesh.upload(id) { mesh.relay.free(block, mesh.now) }
+  }
+
+  mesh.run(3600)
+  mesh.ask(16)
+  mesh.run(2)
+  expect mesh.senders[16].free_bytes() == 640
+}
+
 // Each sender places all the blocks it can, and the relay holds each for three seconds, so no
 // extent is ever idle. Returns how many arrived from each.
 fn Mesh.saturate(
