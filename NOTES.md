@@ -18,7 +18,8 @@
 - An empty block takes one unit.
 - A sender takes the lowest place that fits. It asks for more room when a block doesn't fit, or when placing one leaves under a quarter of its room free.
 - The waiting sender with the fewest extents is served first. A grant doubles its extents, but takes at most half of the spare ones, rounded up.
-- Extents are recalled only while a sender waits and none is spare, and never for a sender that has an idle extent itself.
+- Extents are recalled only while a sender waits and none is spare.
+- A waiting sender is turned down, by a grant of nothing, if it has an idle extent or one of its extents is recalled. It loses its place in line. It asks again at once if it's low on room and has no empty extent, and otherwise when it next needs to.
 - An extent is idle once it has been empty for `idle_after`. Those idle longest are recalled first, but senders with unanswered recalls are tried last.
 - Once a sender has waited for `idle_after`, an extent that's in use is recalled from a sender with at least two more, or from anyone if it has none. A sender is safe from that for `idle_after` after each grant.
 - No extent that's in use is recalled while half of all the extents, rounded up, have been recalled and still hold blocks.

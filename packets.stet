@@ -7,7 +7,7 @@
 //   body     the rest
 //
 // A block's body is the region's unit at which it starts, and then its bytes. A request has no
-// body, and the others have ranges (ranges.stet).
+// body, and the others have ranges (ranges.stet). A grant with no ranges turns a request down.
 import leb128
 import ./numbers { Numbers }
 import ./refusals { BadPacket }

@@ -20,6 +20,7 @@ pub data Peer {
   review_at: MonotonicTime = no_deadline,  // While it waits, when to look for extents to recall.
   asked_at: MonotonicTime = MonotonicTime.distant_past(),
   granted_at: MonotonicTime = MonotonicTime.distant_past(),
+  is_turned_down: Bool = false,  // Its request is over, and it has yet to be told.
   to_grant: List<Size> = [],
   to_recall: List<Size> = [],
   to_report: Deque<Size> = Deque(),  // The extents that have unreported units, oldest first.
@@ -44,10 +45,12 @@ pub fn Peer.queue_notices(
   claim never panics except [numbers.run_out]
   claim @agrees_with(region) and @carries_on_from(old self, region, old region)
 
-  while not @to_grant.is_empty() and @link.has_room() {
+  // A grant of nothing tells a sender that was turned down that it may ask again.
+  while (@is_turned_down or not @to_grant.is_empty()) and @link.has_room() {
     invariant @agrees_with(region) and @carries_on_from(old self, region, old region)
 
     @link.queue_extents(:granted, edit @to_grant, edit parts)
+    @is_turned_down = false
   }
 
   while not @to_recall.is_empty() and @link.has_room() {

@@ -11,8 +11,22 @@ type BusyExtent { unanswered: Size, shortfall: Int, held_units: Int, index: Size
 IdleExtent is Ordered
 BusyExtent is Ordered
 
-// Returns the extents to recall for a sender that's waiting for room. An extent is idle if it has
-// been empty since `cutoff`.
+// An extent is idle if it has been empty since `cutoff`.
+fn is_idle(extent: Extent, cutoff: MonotonicTime) -> Bool {
+  extent.held == 0 and extent.used_at <= cutoff
+}
+
+// Returns the senders that have an idle extent, and so are no busier than their neighbors.
+pub fn idlers(extents: [Extent], cutoff: MonotonicTime) -> Set<Owner> {
+  var found = Set<Owner>()
+  for extent in extents {
+    if extent.tenure is :granted(owner) and is_idle(extent, cutoff) { found.add(owner) }
+  }
+
+  found
+}
+
+// Returns the extents to recall for a sender that's waiting for room, and has no idle one itself.
 pub fn choose(
   extents: [Extent],
   peers: [Peer],
@@ -40,9 +54,7 @@ pub fn choose(
 
     :granted(owner) = extent.tenure else continue
     unanswered = peers[owner].recall_count
-    if extent.held == 0 and extent.used_at <= cutoff {
-      // A sender that isn't using what it has is no busier than its neighbors.
-      if owner == waiter { return [] }
+    if is_idle(extent, cutoff) {
       idle.push(IdleExtent { unanswered, since: extent.used_at, index })
     } else if must_share(peers[owner], peers[waiter], cutoff) {
       shortfall = peers[waiter].extent_count - peers[owner].extent_count

@@ -192,6 +192,15 @@ fn Relay.take_back(edit self, owner: Owner, packet: Packet, now: MonotonicTime) 
 
   ranges.read(packet.body, @region.layout.extent_count, edit @parts)
   @region.reclaim(owner, @parts)
+
+  // The sender loses just the units that the packet names, and its neighbors lose none.
+  prove every other: Owner {
+    every unit: Int {
+      is_lost = other == owner and ranges.names(packet.body, unit)
+      Int(@region.lends(other, unit)) == Int((old @region).lends(other, unit)) - Int(is_lost)
+    }
+  }
+
   @peers[owner].recall_count -= @parts.size
   for part in reverse @parts { @spare.push(part.extent) }
   @peers[owner].link.accept(packet, now)
@@ -236,11 +245,14 @@ fn Relay.recall_for_waiters(edit self, now: MonotonicTime) {
   claim never panics
   claim @has_same_links_as(old self) and @region.has_same_units_as(old @region)
 
+  cutoff = now - @timing.idle_after
+  idlers = recalls.idlers(@region.extents, cutoff)
+  for idler in @waiting.filter(waiter => idlers.has(waiter)) { @turn_down(idler) }
+
   @review_at = no_deadline
-  for position in 0..@waiting.size {
-    waiter = @waiting[position]
+  for waiter in copy @waiting {
     if now >= @peers[waiter].review_at {
-      chosen = recalls.choose(@region.extents, @peers, waiter, now - @timing.idle_after)
+      chosen = recalls.choose(@region.extents, @peers, waiter, cutoff)
       for done, extent in chosen {
         invariant every later in chosen[done..] { @region.tenure(later) is some(:granted(_)) }
         invariant @has_same_links_as(old self) and @region.has_same_units_as(old @region)
@@ -259,17 +271,29 @@ fn Relay.recall_for_waiters(edit self, now: MonotonicTime) {
 fn Relay.recall_one(edit self, extent: Size) {
   proved require @region.tenure(extent) is some(:granted(_))
   claim never panics
-  claim @waiting == old @waiting
   claim every other: Size {
     other == extent or @region.tenure(other) == (old @region).tenure(other)
   }
 
   claim @has_same_links_as(old self) and @region.has_same_units_as(old @region)
 
-  edit peer = @peers[@region.recall(extent)]
+  owner = @region.recall(extent)
+  edit peer = @peers[owner]
   peer.extent_count -= 1
   peer.recall_count += 1
   peer.to_recall.push(extent)
+  @turn_down(owner)
+}
+
+// Ends a sender's request, if it has one. A sender that has an idle extent, or is losing one,
+// would otherwise keep its place in line and be granted what was recalled for someone else.
+fn Relay.turn_down(edit self, owner: Owner) {
+  claim never panics
+  claim @has_same_links_as(old self) and identical(@region, old @region)
+
+  _ = @waiting.remove(@waiting.find(owner) else return)
+  @peers[owner].review_at = no_deadline
+  @peers[owner].is_turned_down = true
 }
 
 // Returns a block's bytes, in place in the region.

@@ -218,6 +218,19 @@ test "nothing is recalled for a sender with an idle extent of its own" {
   expect mesh.owners() == "01"
 }
 
+test "a sender with an idle extent is turned down once, and is served when it asks again" {
+  var mesh = Mesh.new(2, 2)
+  for id in 0..2 { mesh.ask(u32(id)) }
+  mesh.run(60)
+  expect mesh.ask(1) == [Notice { to: 1, kind: :granted, body: [] }]
+  mesh.run(2)
+  expect mesh.relay.waiting == [] and mesh.download() == []
+
+  mesh.senders[1].place("x".repeat(640))
+  mesh.run(3)
+  expect mesh.owners() == "11"
+}
+
 test "an idle extent doesn't go back to a sender that asked for room long ago" {
   var mesh = Mesh.new(16, 17)
   for id in 0..u32(16) { mesh.ask(id) }

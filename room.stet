@@ -52,6 +52,8 @@ pub fn Room.new(extent_count: ExtentCount) -> Room {
 // Whether more than three quarters of the units are in use.
 pub fn Room.is_low(self) -> Bool { @free_units * 4 < @granted_units }
 
+pub fn Room.has_empty_extent(self) -> Bool { @index.find(units_per_extent) is not none }
+
 // Takes the lowest `count` adjacent units that are free in one extent, and returns the first one.
 // Taking the lowest keeps blocks next to each other, so that their ranges merge when they're
 // freed, and lets the extents that aren't needed fall idle.

@@ -9,7 +9,8 @@ import ./refusals { BadPacket, Unplaced }
 import ./room { Room }
 import ./timing { Timing }
 
-// Once a sender has asked for room, it doesn't ask again until a grant arrives.
+// Once a sender has asked for room, it doesn't ask again until a grant arrives. The relay turns
+// a request down with a grant of nothing.
 type Request = not_needed | due | unanswered
 
 // It can't be copied, since two copies would hand out the same bytes.
@@ -107,7 +108,11 @@ pub fn Sender.receive(edit self, bytes: [u8], now: MonotonicTime) fails BadPacke
   if @link.is_new(packet) {
     ranges.read(packet.body, @layout.extent_count, edit @parts)
     @room.apply(packet.kind, @parts, edit @given_up)
-    if packet.kind == :granted { @request = :not_needed }
+    if packet.kind == :granted {
+      // The idle extent that it was turned down for may have been filled since.
+      asks_again = @parts.is_empty() and @room.is_low() and not @room.has_empty_extent()
+      @request = if asks_again { :due } else { :not_needed }
+    }
   }
 
   @link.accept(packet, now)

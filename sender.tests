@@ -39,6 +39,20 @@ test "it asks for more before it runs out" {
   expect sender.kinds_due() == [:block, :request]
 }
 
+test "once it's turned down, it asks again by itself only if it's low and has no empty extent" {
+  block_count = each(0..=5)
+  var sender = Sender.new(7, Layout { extent_count: 5, unit_size: 10 })
+  sender.receive(notice(0, :granted, List.filled_by(5, extent => Part.whole(extent))), start)
+  sender.ask_for_room()
+  for _ in 0..block_count { sender.place("x".repeat(640)) }
+  _ = sender.kinds_due()
+
+  sender.receive(notice(1, :granted, []), start)
+  expect sender.kinds_due().has(:request) == (block_count == 5)
+  sender.ask_for_room()
+  expect sender.kinds_due().has(:request) == (block_count < 5)
+}
+
 test "a block that could never fit asks for nothing" {
   var sender = new_sender()
   expect sender.place("x".repeat(641)) fails :too_large
