@@ -48,12 +48,13 @@ demo/main.stet has three senders that compete over a bad radio, and prints who h
 | `relay.admit(id)` | Starts to accept a sender's packets. |
 | `relay.read(block)`, `relay.free(block, now)` | Reads a block in place, or frees it. A block can't be copied, so freeing it twice doesn't compile. Use it only with the relay that received it. |
 | `relay.owner_of(extent)` | Who has an extent. |
+| `extents.sender_of(packet)` | The id in a packet, for you to check before the relay receives it. |
 | `receive(packet, now)` | Takes a packet, on either side. The relay's returns the block that it brings, if that's new. A packet that no honest peer would send fails with a `BadPacket`, and you can drop it and carry on. |
 | `next_packet(now, edit packet)` | Gives a packet to transmit, on either side. Call it until it has no more, after other calls and a few times a second. |
 
 - **Sizes.** An extent is 64 units. A block takes whole units, and fits in one extent, so set `unit_size` to at least a 64th of your largest block. A block travels as one packet, with a header of typically 6 to 12 bytes. Both sides need the same `Layout`.
 - **Timing.** `Relay.new` and `Sender.new` take a `Timing`, whose defaults suit a round trip of up to a second (timing.stet).
-- **Your link** has to drop damaged packets, and keep one sender from using another's id. There's no checksum or signature here.
+- **Your link** has to drop damaged packets, and tell you who sent each one. There's no checksum or signature here. Drop a packet whose `sender_of` is anyone else, or a neighbor can put its own block in place of that sender's, and neither side will notice.
 - **Restarts.** Nothing is saved. When either side restarts, make a new sender with an id that has never been used.
 
 packets.stet and ranges.stet describe the format, and NOTES.md has the finer rules.

@@ -39,3 +39,11 @@ pub type Interval = timing.Interval
 
 pub type Unplaced = refusals.Unplaced
 pub type BadPacket = refusals.BadPacket
+
+// Returns the id in a packet, which is that of the sender it's from or for. Anyone can write any
+// id, so drop a packet unless your link vouches that it came from that sender.
+pub fn sender_of(packet: [u8]) -> SenderId fails BadPacket {
+  claim never panics
+
+  packets.parse(packet).sender
+}

@@ -3,6 +3,7 @@
 // A Network is a real Relay and one real Sender, and has a method for each thing that can happen to
 // them. Every packet that's transmitted is kept for good, and may be delivered at any time, again
 // and again, or never. The relay's other senders may send anything at all under their own ids.
+import ./extents
 import ./layout { Layout, units_per_extent }
 import ./ledger
 import ./packets { SenderId }
@@ -120,6 +121,6 @@ pub fn Network.deliver_from_neighbor(edit self, bytes: [u8], now: MonotonicTime)
     not (old @relay).is_owner(@id, extent) or @relay.is_owner(@id, extent)
   }
 
-  if packets.parse(bytes).sender == @id { fail :misaddressed }
+  if extents.sender_of(bytes) == @id { fail :misaddressed }
   @relay.receive(bytes, now)
 }

@@ -84,3 +84,17 @@ test "a refused packet doesn't use up its number" {
   expect relay.receive([1, 2, 0, 0, 0, 0, 'x'], start) fails :not_granted
   expect relay.receive([2, 2, 0, 0, 0], start) is none and relay.owner_of(0) == 2
 }
+
+test "a packet's id can be checked against the link, however it's spelled" {
+  var relay = Relay.new(layout), honest = Sender.new(1, layout), packet = List<u8>()
+  relay.admit(1)
+  _ = settle_in(edit relay, edit honest)
+  honest.place("next")
+  expect honest.next_packet(start, edit packet) and extents.sender_of(packet) == 1
+  expect extents.sender_of([1]) fails :malformed
+
+  // If this one gets in first, the honest block is taken for a repeat of it.
+  forgery = concat([[u8(1)], varint(1), [0, 0, 2, 9, 'x']])
+  expect extents.sender_of(forgery) == 1
+  expect relay.receive(forgery, start)?.sender == 1 and relay.receive(packet, start) is none
+}
