@@ -1,8 +1,10 @@
 # Notes
 
 ## Open questions about the spec
-- **What becomes of the extents of a sender that never answers again?** The spec lets an extent change hands only after its sender confirms, so they stay with it for as long as the relay runs. There's no timeout and no eviction.
+- **What becomes of the extents of a sender that never answers again?** The spec lets an extent change hands only after its sender confirms, so they stay with it for as long as the relay runs. There's no timeout and no eviction, and a sender that restarts counts as one that's gone. So if it had every extent, as a lone busy sender or a greedy one does, nobody gets room until the relay restarts. The alternative is a call by which the relay's program vouches that a sender is gone, and takes its extents back.
 - **What if no extent is ever idle?** Recalling only idle extents would let one busy sender shut its neighbors out for good. So after a wait, the relay also recalls an extent that's in use from a sender with more than its share. It changes hands only once it's empty and its sender has confirmed.
+- **How long may a long-held block make others wait?** A recalled extent is out of use until its last block is freed, and so up to half of the extents can be, with waiting senders left waiting. And a sender whose own held blocks leave no place for a large one gets nothing from busy neighbors who have their fair share. The alternative to the first is a notice that withdraws a recall.
+- **Should the package catch a caller's mix-ups?** A block that's read or freed at another relay, and two sides with different unit sizes, can both go unnoticed (README.md). Catching them would take an id for each relay, and the `Layout` in a packet.
 - **Can blocks be lost or repeated too?** The spec says so only of notices. They cross the same link, so blocks are numbered and sent again in the same way.
 
 ## Rules that must always hold
@@ -10,7 +12,7 @@
 2. A recalled extent goes to someone else only after its sender has confirmed giving it up.
 3. Receiving any notice twice has the same effect as receiving it once.
 4. Every block that's placed arrives once, and its bytes come back after it's freed, as long as some packets get through.
-5. A sender that needs room gets some, as long as its neighbors answer and their blocks get freed.
+5. A sender that needs room gets some, as long as its neighbors answer, and their blocks and its own get freed.
 6. No packet, however wrong, crashes either side or lets a sender write outside its own extents.
 
 ## Other rules

@@ -46,16 +46,16 @@ demo/main.stet has three senders that compete over a bad radio, and prints who h
 | `sender.ask_for_room()` | Asks for extents ahead of need. `place` asks by itself too. |
 | `sender.free_bytes()`, `sender.is_settled()` | How much room it has, and whether the relay has confirmed all that it sent. |
 | `relay.admit(id)` | Starts to accept a sender's packets. |
-| `relay.read(block)`, `relay.free(block, now)` | Reads a block in place, or frees it. A block can't be copied, so freeing it twice doesn't compile. Use it only with the relay that received it. |
+| `relay.read(block)`, `relay.free(block, now)` | Reads a block in place, or frees it. A block can't be copied, so freeing it twice doesn't compile. Use it only with the relay that received it. If you drop one without freeing it, its bytes stay held and its extent can never change hands. |
 | `relay.owner_of(extent)` | Who has an extent. |
 | `extents.sender_of(packet)` | The id in a packet, for you to check before the relay receives it. |
 | `receive(packet, now)` | Takes a packet, on either side. The relay's returns the block that it brings, if that's new. A packet that no honest peer would send fails with a `BadPacket`, and you can drop it and carry on. |
 | `next_packet(now, edit packet)` | Gives a packet to transmit, on either side. Call it until it has no more, after other calls and a few times a second. |
 
-- **Sizes.** An extent is 64 units. A block takes whole units, and fits in one extent, so set `unit_size` to at least a 64th of your largest block. A block travels as one packet, with a header of typically 6 to 12 bytes. Both sides need the same `Layout`.
+- **Sizes.** An extent is 64 units. A block takes whole units, and fits in one extent, so set `unit_size` to at least a 64th of your largest block. A block travels as one packet, with a header of typically 6 to 12 bytes. Both sides need the same `Layout`. Nothing checks that, and with different unit sizes a sender loses room without warning.
 - **Timing.** `Relay.new` and `Sender.new` take a `Timing`, whose defaults suit a round trip of up to a second (timing.stet).
 - **Your link** has to drop damaged packets, and tell you who sent each one. There's no checksum or signature here. Drop a packet whose `sender_of` is anyone else, or a neighbor can put its own block in place of that sender's, and neither side will notice.
-- **Restarts.** Nothing is saved. When either side restarts, make a new sender with an id that has never been used.
+- **Restarts.** Nothing is saved. When either side restarts, make a new sender with an id that has never been used. A relay that keeps running never gets the old sender's extents back.
 
 packets.stet and ranges.stet describe the format, and NOTES.md has the finer rules.
 
@@ -69,13 +69,13 @@ The proofs rule out harm, and it's the tests that show that work gets done. The 
 
 These take it that the two sides have the same `Layout`, that neither restarts, and that your link damages no packet and lets nobody else use that sender's id or pose as the relay.
 
-**Of each call,** whatever packet it's given:
+**Of each call,** whatever packet it's given, as long as each block is read and freed at the relay that received it:
 - (1) A block has its packet's offset and bytes, and shares no unit with another. It stays held and reads the same until it's itself freed, whatever else is received, transmitted or freed.
 - (1) A notice of freeing names only units that were freed in its sender's extents, and not yet reported. A sender makes free only the units that a new grant or notice of freeing names.
 - (2) An extent leaves its sender only if it was recalled, holds no block, and a new packet from that sender names it as given up.
 - (3) Receiving a packet twice in a row leaves either side exactly as receiving it once did. A later repeat brings no block, and changes no extent, byte or free room. It may still prompt a receipt, or bring a newer one that lets waiting notices out.
 - (6) The relay stores a block only in an extent of its sender's, and a packet that's refused has no effect.
-- (6) Whatever packets came before, `receive` and `next_packet` on either side and `place` never panic, until one link has carried 2^56 packets. Nor do `read` and `free`, given a block that this relay holds.
+- (6) Whatever packets came before, `receive` and `next_packet` on either side and `place` never panic, until one link has carried 2^56 packets. Nor do `read` and `free`.
 - A packet's header, a block's place and bytes, and a notice's ranges read back as they were written.
 
 ## What's only tested
@@ -85,12 +85,14 @@ A side that refused every packet would keep most of what's proved. So it's tests
 - (5) A waiting sender gets room.
 - A whole run is the same if every packet is received twice.
 
+Over a perfect link, generated tests also show that a newcomer isn't held up by its neighbors' old requests, and that long-held blocks leave half of the extents in use (tests/sharing.tests).
+
 Other tests cover which extents are granted and recalled, when packets go out, that a sender takes the lowest place that fits, that notices have as few ranges as they can, and that the bytes follow the format's description. That each call comes to an end isn't proved either.
 
 Forgers are tested as well as proved against. One competes with honest senders for extents (tests/rival.tests) and one poses as the relay (tests/false_relay.tests), and both hold back receipts until the other side's link is full.
 
 ## What's checked at run time
-`owner_of` panics if there's no such extent. `free` panics if the block's units aren't held, but it can't always tell that a block came from another relay, and `read` doesn't try.
+`owner_of` panics if there's no such extent. `free` panics if the block's units aren't held, but it can't always tell that a block came from another relay, and `read` doesn't try. Such a block reads as someone else's bytes, and freeing it can let those be overwritten.
 
 ## Speed and memory
 bench/main.stet times a block's whole round, with both sides in one process and blocks of about 100 bytes. It takes about 100 ns with 8 senders and 64 KB, and 150 to 400 ns with 1,000 senders and up to 64 MB. With blocks freed in random order, notices and receipts cost 1 to 2 bytes a block.
