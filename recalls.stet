@@ -41,6 +41,7 @@ pub fn choose(
 
   var idle = List<IdleExtent>(), busy: BusyExtent? = none
   for index, extent in extents {
+    // Each candidate is a granted extent that the loop has passed, so none is chosen twice.
     invariant every found in idle {
       found.index < index and extents[found.index].tenure is :granted(_)
     }
