@@ -1,11 +1,8 @@
 # Notes
 
 ## Open questions about the spec
-- **What becomes of the extents of a sender that never answers again?** The spec lets an extent change hands only after its sender confirms, so they stay with it for as long as the relay runs. There's no timeout and no eviction, and a sender that restarts counts as one that's gone. So if it had every extent, as a lone busy sender or a greedy one does, nobody gets room until the relay restarts. The alternative is a call by which the relay's program vouches that a sender is gone, and takes its extents back.
-- **What if no extent is ever idle?** Recalling only idle extents would let one busy sender shut its neighbors out for good. So after a wait, the relay also recalls an extent that's in use from a sender with more than its share. It changes hands only once it's empty and its sender has confirmed.
-- **How long may a long-held block make others wait?** A recalled extent is out of use until its last block is freed, and so up to half of the extents can be, with waiting senders left waiting. And a sender whose own held blocks leave no place for a large one gets nothing from busy neighbors who have their fair share. The alternative to the first is a notice that withdraws a recall.
+- **How long may a long-held block make others wait?** A recalled extent is out of use until its last block is freed, and so up to half of the extents can be, with waiting senders left waiting. The alternative is a notice that withdraws a recall.
 - **Should the package catch a caller's mix-ups?** A block that's read or freed at another relay, and two sides with different unit sizes, can both go unnoticed (README.md). Catching them would take an id for each relay, and the `Layout` in a packet.
-- **Can blocks be lost or repeated too?** The spec says so only of notices. They cross the same link, so blocks are numbered and sent again in the same way.
 
 ## Rules that must always hold
 1. A sender never reuses bytes that the relay still holds, so a block reads the same until it's freed.
@@ -16,6 +13,10 @@
 6. No packet, however wrong, crashes either side or lets a sender write outside its own extents.
 
 ## Other rules
+- A silent sender keeps its extents for as long as the relay runs, with no timeout. A sender that restarts counts as one that has gone silent.
+- Extents that are in use may be recalled, so that a busy sender can't shut its neighbors out.
+- A sender whose own held blocks leave no place for a large one may have to wait until they're freed. It gets nothing from busy neighbors who have only their share.
+- Blocks are numbered and sent again, like notices.
 - Blocks reach the relay's program in the order they arrive, which may not be the order they were placed.
 - An empty block takes one unit.
 - A sender takes the lowest place that fits. It asks for more room when a block doesn't fit, or when placing one leaves under a quarter of its room free.
