@@ -52,3 +52,36 @@ test "each block is read and freed as usual at its own relay" {
   a.free(apple, start)
   b.free(berry, start)
 }
+
+type Few = Int where 1 <= it <= 3
+data Setup { extent_count: Few, unit_size: Few, block_size: Few }
+
+// Makes a relay for each setup, with a block at offset 0, and takes one's block to another.
+fn use_across(setups: [Setup], from: Size, to: Size, use: Use, is_replaced: Bool) {
+  var relays = List<Relay>(), blocks = List<Block>()
+  for index, setup in setups {
+    layout = Layout { extent_count: setup.extent_count, unit_size: setup.unit_size }
+    var relay = Relay.new(layout)
+    blocks.push(first_block(edit relay, layout, "x".repeat(setup.block_size)))
+    if is_replaced and index == to {
+      relay = Relay.new(layout)
+      _successor = first_block(edit relay, layout, "x".repeat(setup.block_size))
+    }
+
+    relays.push(relay)
+  }
+
+  use.apply(edit relays[to], blocks.remove(from))
+}
+
+test "a block can be used at just the relay that received it" (first: Setup, second: Setup) {
+  setups = [first, second, first]
+  for (from, to) in [(0, 0), (0, 1), (1, 0), (0, 2), (2, 0)] {
+    for use in Use.all {
+      for is_replaced in [false, true] {
+        is_foreign = from != to or is_replaced
+        expect panics(() => use_across(setups, from, to, use, is_replaced)) == is_foreign
+      }
+    }
+  }
+}
