@@ -3,7 +3,7 @@ Lets several senders place blocks in a relay's memory without asking each time. 
 
 The package has both sides, and does no input or output. You pass in the packets that arrive and the time, and transmit the packets that it gives you.
 
-Add it with `stet add FOLDER mesh/extents`. This program runs both sides over a perfect link:
+Add it with `stet add FOLDER mesh/extents`. A program that makes a relay also needs `may use Random` below that entry in its package.stet, since each relay draws an id. This program runs both sides over a perfect link:
 
 ```stet
 import tasks
@@ -46,7 +46,7 @@ demo/main.stet has three senders that compete over a bad radio, and prints who h
 | `sender.ask_for_room()` | Asks for extents ahead of need. `place` asks by itself too. |
 | `sender.free_bytes()`, `sender.is_settled()` | How much room it has, and whether the relay has confirmed all that it sent. |
 | `relay.admit(id)` | Starts to accept a sender's packets. |
-| `relay.read(block)`, `relay.free(block, now)` | Reads a block in place, or frees it. A block can't be copied, so freeing it twice doesn't compile. Use it only with the relay that received it. If you drop one without freeing it, its bytes stay held and its extent can never change hands. |
+| `relay.read(block)`, `relay.free(block, now)` | Reads a block in place, or frees it. A block can't be copied, so freeing it twice doesn't compile. Both panic at any relay but the one that received the block. If you drop one without freeing it, its bytes stay held and its extent can never change hands. |
 | `relay.owner_of(extent)` | Who has an extent. |
 | `extents.sender_of(packet)` | The id in a packet, for you to check before the relay receives it. |
 | `receive(packet, now)` | Takes a packet, on either side. The relay's returns the block that it brings, if that's new. A packet that no honest peer would send fails with a `BadPacket`, and you can drop it and carry on. |
@@ -92,7 +92,7 @@ Other tests cover which extents are granted and recalled, when packets go out, t
 Forgers are tested as well as proved against. One competes with honest senders for extents (tests/rival.tests) and one poses as the relay (tests/false_relay.tests), and both hold back receipts until the other side's link is full.
 
 ## What's checked at run time
-`owner_of` panics if there's no such extent. `free` panics if the block's units aren't held, but it can't always tell that a block came from another relay, and `read` doesn't try. Such a block reads as someone else's bytes, and freeing it can let those be overwritten.
+`owner_of` panics if there's no such extent. (7) `read` and `free` check on every call, before anything changes, that the block has this relay's id. That's a random 64-bit number, which `Relay.new` draws from `Random`. So two relays can't tell their blocks apart once in 2^64 pairs, or if a fake `Random` gives them the same bytes.
 
 ## Speed and memory
 bench/main.stet times a block's whole round, with both sides in one process and blocks of about 100 bytes. It takes about 100 ns with 8 senders and 64 KB, and 150 to 400 ns with 1,000 senders and up to 64 MB. With blocks freed in random order, notices and receipts cost 1 to 2 bytes a block.

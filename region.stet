@@ -36,6 +36,7 @@ pub unique type Block {
   pub readonly offset: Size,
   pub readonly size: Size,
   part: Part,
+  region_id: u64,
 }
   claim @part.units != 0
 
@@ -46,7 +47,12 @@ pub spec fn Block.is_apart_from(self, other: Block) -> Bool {
   @part.extent != other.part.extent or @part.units & other.part.units == 0
 }
 
-pub type Region { pub readonly layout: Layout, pub readonly extents: List<Extent>, bytes: List<u8> }
+pub type Region {
+  id: u64,  // It's random, and tells this region's blocks from any other's.
+  pub readonly layout: Layout,
+  pub readonly extents: List<Extent>,
+  bytes: List<u8>,
+}
   claim @extents.size == @layout.extent_count and @bytes.size == @layout.region_size()
   claim every extent in @extents {
     extent.tenure is not :spare or (extent.held == 0 and extent.unreported == 0)
@@ -55,6 +61,7 @@ pub type Region { pub readonly layout: Layout, pub readonly extents: List<Extent
 
 pub fn Region.new(layout: Layout) -> Region {
   Region {
+    id: Random.bytes(8).load_le64(0),
     layout,
     extents: List.filled(layout.extent_count, Extent {}),
     bytes: List.filled(layout.region_size(), u8(0)),
@@ -192,25 +199,35 @@ pub fn Region.store(
   offset = first_unit * @layout.unit_size
   proof bytes_are_in_units(first_unit, count, bytes.size, @layout.unit_size)
   @bytes[offset..offset + bytes.size].copy_from(bytes)
-  Block { sender, offset, size: bytes.size, part: Part { extent: index, units } }
+  Block { sender, offset, size: bytes.size, part: Part { extent: index, units }, region_id: @id }
 }
 
 pub fn Region.read(self, block: Block) -> [u8] {
   from self
+  claim @gave_out(block)
 
+  @check_origin(block)
   @bytes[block.offset..block.offset + block.size]
+}
+
+fn Region.check_origin(self, block: Block) {
+  if block.region_id != @id {
+    panic("a block is read or freed at a relay that didn't receive it")
+  }
 }
 
 // Frees a block. Returns its extent if that had nothing to report until now.
 pub fn Region.release(edit self, take block: Block, now: MonotonicTime) -> Size? {
+  claim (old self).gave_out(block)
   claim @keeps_owners_of(old self) and not @has(block)
   claim every other: Block {
     if (old self).has(other) and other.is_apart_from(block) { @keeps(old self, other) }
   }
 
+  @check_origin(block)
   Part { extent: index, units } = block.part
   edit extent = @extents[index]
-  if extent.held & units != units { panic("a block is freed by the relay that received it") }
+  if extent.held & units != units { panic("a block's units are held until it's freed") }
   was_reported = extent.unreported == 0
   extent.held &= ~units
   extent.unreported |= units
@@ -275,7 +292,8 @@ pub spec fn Region.owes_no_more_than(self, before: Region) -> Bool {
 
 // Whether it differs only in that extents have been granted, or are being recalled.
 pub spec fn Region.has_same_units_as(self, before: Region) -> Bool {
-  @layout == before.layout
+  @id == before.id
+    and @layout == before.layout
     and @bytes == before.bytes
     and @keeps_owners_of(before)
     and every index, extent in before.extents {
@@ -308,10 +326,13 @@ pub spec fn Region.differs_only_for(self, before: Region, owner: Owner) -> Bool 
   }
 }
 
+pub spec fn Region.gave_out(self, block: Block) -> Bool { block.region_id == @id }
+
 // Whether a block is held, along with every unit that its bytes are in.
 pub spec fn Region.has(self, block: Block) -> Bool {
   Part { extent, units } = block.part
-  extent < @extents.size
+  @gave_out(block)
+    and extent < @extents.size
     and @extents[extent].held & units == units
     and block.offset + block.size <= @bytes.size
     and every at in block.offset..block.offset + block.size {
@@ -336,7 +357,8 @@ pub spec fn Region.owner_at(self, at: Int) -> Owner? {
 
 // Whether every byte that was held before is still held, and has the same value.
 pub spec fn Region.keeps_blocks_of(self, before: Region) -> Bool {
-  @layout == before.layout
+  @id == before.id
+    and @layout == before.layout
     and (every index, extent in before.extents {
       @extents[index].held & extent.held == extent.held
     })

@@ -1,15 +1,16 @@
-// The side that owns the memory.
-import ./layout { Layout, units_per_extent }
-import ./ledger { Ledger }
+// The side that owns the memory. Callers get its Relay from extents.stet, and it's a `pub module`
+// only because `Relay.new` has to list the port that it uses.
+
+pub module
+
+import ./extents { BadPacket, Block, Layout, Ledger, Timing }
 import ./link { no_deadline }
 import ./numbers
 import ./packets { Packet, SenderId }
 import ./peer { Peer }
 import ./ranges { Part }
 import ./recalls
-import ./refusals { BadPacket }
-import ./region { Block, Owner, Region }
-import ./timing { Timing }
+import ./region { Owner, Region }
 
 // It can't be copied, since two copies would grant the same extents.
 pub unique type Relay {
@@ -48,7 +49,7 @@ pub unique type Relay {
     }
   }
 
-pub fn Relay.new(layout: Layout, timing: Timing = Timing {}) -> Relay {
+pub fn Relay.new(layout: Layout, timing: Timing = Timing {}) -> Relay uses Random {
   claim result.layout() == layout and every id: SenderId { result.ledger_for(id) == Ledger {} }
 
   spare = List<Size>.filled_by(layout.extent_count, i => layout.extent_count - 1 - i)
@@ -296,17 +297,18 @@ fn Relay.turn_down(edit self, owner: Owner) {
   @peers[owner].is_turned_down = true
 }
 
-// Returns a block's bytes, in place in the region.
+// Returns a block's bytes, in place in the region. It panics if another relay received the block.
 pub fn Relay.read(self, block: Block) -> [u8] {
   from self
+  claim @region.gave_out(block)
 
   @region.read(block)
 }
 
-// Frees a block that this relay received. Its sender is told after `notice_delay`, along with any
-// others that are freed by then.
+// Frees a block, or panics if another relay received it. Its sender is told after `notice_delay`,
+// along with any others that are freed by then.
 pub fn Relay.free(edit self, take block: Block, now: MonotonicTime) {
-  claim not @region.has(block)
+  claim (old @region).gave_out(block) and not @region.has(block)
   claim @layout() == (old self).layout() and @keeps_ledgers_of(old self)
 
   // Only this block's units are added to what the next notices may free.
@@ -410,7 +412,7 @@ pub spec fn Relay.grants_waiting(self, id: SenderId, unit: Int) -> Int {
   if @owners.get(id) is some(owner) { @peers[owner].grants_waiting(@region, unit) } else { 0 }
 }
 
-pub proof fn balances(relay: Relay, id: SenderId, unit: Int) {
+internal proof fn balances(relay: Relay, id: SenderId, unit: Int) {
   claim relay.ledger_for(id).is_valid()
   claim Int(relay.lends(id, unit))
     == relay.ledger_for(id).balance(unit, relay.layout().unit_size) + relay.grants_waiting(id, unit)
