@@ -69,3 +69,32 @@ test "senders with other unit sizes or extent counts are refused, and their neig
   expect together.owners == alone.owners and together.arrivals == alone.arrivals
   expect alone.arrivals.size == 59
 }
+
+type Few = Int where 1 <= it <= 4
+type BlockSize = Int where 0 <= it <= 64
+
+test "a sender with any other Layout gets nothing, and costs its neighbors nothing" (
+  shape: (Few, Few),
+  other: Layout,
+  size: BlockSize,
+  more_sizes: List<BlockSize>,
+) {
+  layout = Layout { extent_count: shape.0, unit_size: shape.1 }
+  sizes = [size].list() + more_sizes.first_items(3)
+  alone = run(layout, [(2, layout), (3, layout)], sizes)
+  expect alone.arrivals.size > 0
+
+  // A sender takes memory for each extent, so the drawn count is kept small.
+  extent_count = other.extent_count % 300 + 1
+  for own in [
+    Layout { ..layout, extent_count },
+    Layout { ..layout, unit_size: other.unit_size },
+    Layout { ..other, extent_count },
+    Layout { extent_count: shape.1, unit_size: shape.0 },
+  ] {
+    if own == layout { continue }
+    together = run(layout, [(1, own), (2, layout), (3, layout)], sizes)
+    expect together.refusals.get(1) == 30
+    expect together.owners == alone.owners and together.arrivals == alone.arrivals
+  }
+}
