@@ -2,7 +2,6 @@
 
 ## Open questions about the spec
 - **How long may a long-held block make others wait?** A recalled extent is out of use until its last block is freed, and so up to half of the extents can be, with waiting senders left waiting. The alternative is a notice that withdraws a recall.
-- **Should the package catch a caller's mix-ups?** Two sides with different unit sizes can go unnoticed (README.md). Catching that would take the `Layout` in a packet.
 
 ## Rules that must always hold
 1. A sender never reuses bytes that the relay still holds, so a block reads the same until it's freed.
@@ -12,6 +11,7 @@
 5. A sender that needs room gets some, as long as its neighbors answer, and their blocks and its own get freed.
 6. No packet, however wrong, crashes either side or lets a sender write outside its own extents.
 7. A block can be read and freed only at the relay that received it. Any other panics before anything changes.
+8. A sender whose `Layout` isn't the relay's is never granted anything, and causes no recall.
 
 ## Other rules
 - A silent sender keeps its extents for as long as the relay runs, with no timeout. A sender that restarts counts as one that has gone silent.

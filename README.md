@@ -52,7 +52,8 @@ demo/main.stet has three senders that compete over a bad radio, and prints who h
 | `receive(packet, now)` | Takes a packet, on either side. The relay's returns the block that it brings, if that's new. A packet that no honest peer would send fails with a `BadPacket`, and you can drop it and carry on. |
 | `next_packet(now, edit packet)` | Gives a packet to transmit, on either side. Call it until it has no more, after other calls and a few times a second. |
 
-- **Sizes.** An extent is 64 units. A block takes whole units, and fits in one extent, so set `unit_size` to at least a 64th of your largest block. A block travels as one packet, with a header of typically 6 to 12 bytes. Both sides need the same `Layout`. Nothing checks that, and with different unit sizes a sender loses room without warning.
+- **Sizes.** An extent is 64 units. A block takes whole units, and fits in one extent, so set `unit_size` to at least a 64th of your largest block. A block travels as one packet, with a header of typically 6 to 12 bytes.
+- **Both sides need the same `Layout`.** If a sender's differs in either field, `relay.receive` fails with `:wrong_layout` each time that its request arrives, which is every `resend_after`. Log that with the packet's `sender_of`, to see whose setup to correct. The sender isn't told: it only ever gets `:no_room`, has no `free_bytes`, and is never settled. Make it again with the relay's `Layout` and a new id.
 - **Timing.** `Relay.new` and `Sender.new` take a `Timing`, whose defaults suit a round trip of up to a second (timing.stet).
 - **Your link** has to drop damaged packets, and tell you who sent each one. There's no checksum or signature here. Drop a packet whose `sender_of` is anyone else, or a neighbor can put its own block in place of that sender's, and neither side will notice.
 - **Restarts.** Nothing is saved. When either side restarts, make a new sender with an id that has never been used. A relay that keeps running never gets the old sender's extents back.
@@ -83,6 +84,7 @@ A side that refused every packet would keep most of what's proved. So it's tests
 - An honest packet is never refused.
 - (4) Every block arrives once, with the bytes that were placed, and its bytes come back after it's freed.
 - (5) A waiting sender gets room.
+- (8) A sender with another `Layout` is refused, and its neighbors' blocks arrive just as they would without it.
 - A whole run is the same if every packet is received twice.
 
 Over a perfect link, generated tests also show that a newcomer isn't held up by its neighbors' old requests, and that long-held blocks leave half of the extents in use (tests/sharing.tests).

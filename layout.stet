@@ -9,7 +9,7 @@ pub type UnitSize = Int where 1 <= it <= 1 << 24
 
 pub type UnitCount = Int where 1 <= it <= units_per_extent
 
-// A relay and all of its senders have to be given the same one.
+// A relay and all of its senders have to be given the same one, or the relay refuses them room.
 pub data Layout { extent_count: ExtentCount, unit_size: UnitSize }
 
 // The size of an extent in bytes, which is also that of the largest block.

@@ -1,13 +1,14 @@
 // One end of the conversation between the relay and a sender. It numbers what it sends, repeats
 // each packet until the other end confirms it, and tells a new packet from a repeat. Packets take
 // effect in whatever order they arrive.
-import ./layout { UnitSize, units_per_extent }
+import ./layout { Layout, UnitSize, units_per_extent }
 import ./ledger { Ledger, Message }
 import ./masks
 import ./numbers { Numbers }
 import ./packets { Kind, Packet, SenderId, Side }
 import ./ranges { Part }
 import ./refusals { BadPacket }
+import ./requests
 import ./timing { Timing }
 
 pub const no_deadline = MonotonicTime.distant_future()
@@ -67,7 +68,7 @@ fn Link.queue(edit self, kind: Kind, write_body: fn(edit List<u8>)) {
   @queued = Size.of(@queued + 1) else numbers.run_out()
 }
 
-pub fn Link.queue_request(edit self) {
+pub fn Link.queue_request(edit self, layout: Layout) {
   proved require @has_room()
   claim never panics except [numbers.run_out]
   claim @has_only_queued_since(old self)
@@ -77,7 +78,7 @@ pub fn Link.queue_request(edit self) {
     }
   }
 
-  @queue(:request, (edit _) => {})
+  @queue(:request, (edit body) => requests.write(layout, edit body))
 }
 
 pub fn Link.queue_block(edit self, first_unit: Size, bytes: [u8]) {

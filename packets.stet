@@ -6,8 +6,9 @@
 //   number   counts from 0, for each sender and direction. A packet that's only a receipt has none
 //   body     the rest
 //
-// A block's body is the region's unit at which it starts, and then its bytes. A request has no
-// body, and the others have ranges (ranges.stet). A grant with no ranges turns a request down.
+// A block's body is the region's unit at which it starts, and then its bytes. A request has the
+// sender's layout (requests.stet), and the others have ranges (ranges.stet). A grant with no ranges
+// turns a request down.
 import leb128
 import ./numbers { Numbers }
 import ./refusals { BadPacket }
@@ -30,8 +31,7 @@ pub data Packet { kind: Kind, sender: SenderId, receipt: Numbers, number: Size, 
 
 // Whether it has only the parts that its kind has.
 pub spec fn Packet.is_well_formed(self) -> Bool {
-  (@kind.is_numbered or @number == 0)
-    and (@kind.is_numbered and @kind != :request or @body.is_empty())
+  @kind.is_numbered or (@number == 0 and @body.is_empty())
 }
 
 // Replaces `out` with the packet's bytes.
@@ -70,7 +70,7 @@ pub fn parse(bytes: [u8]) -> Packet fails BadPacket {
   if above & 1 == 1 { fail :malformed }
   number = if kind.is_numbered { read_size(bytes, edit at) } else { 0 }
   body = bytes[at..]
-  if (kind == :request or not kind.is_numbered) and not body.is_empty() { fail :malformed }
+  if not kind.is_numbered and not body.is_empty() { fail :malformed }
   Packet { kind, sender, receipt: Numbers { floor, above }, number, body }
 }
 

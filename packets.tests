@@ -21,7 +21,7 @@ test "a packet reads back the same" (
     sender,
     receipt,
     number: if kind.is_numbered { number } else { 0 },
-    body: if kind.is_numbered and kind != :request { body[..] } else { body[..0] },
+    body: if kind.is_numbered { body[..] } else { body[..0] },
   }
 
   var bytes = List<u8>()
@@ -35,7 +35,7 @@ test "a header that's cut short or impossible is refused" {
   for size in 0..request.size { expect parse(request[..size]) fails :malformed }
   expect parse([8, 7, 5, 4, 9]) fails :malformed
   expect parse([2, 7, 5, 1, 9]) fails :malformed
-  expect parse([2, 7, 5, 4, 9, 0]) fails :malformed
+  expect parse([0, 7, 5, 4, 0]) fails :malformed
   expect parse([2, 0x80, 0x80, 0x80, 0x80, 0x10, 5, 4, 9]) fails :malformed
   expect parse([2, 7, 255, 255, 255, 255, 255, 255, 255, 255, 255, 1, 4, 9]) fails :malformed
 }

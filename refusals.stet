@@ -7,6 +7,7 @@ pub table BadPacket | reason: Str {
   not_returned      | "needs bytes that the relay hasn't returned"
   not_recalled      | "gives up an extent that wasn't recalled"
   contradictory     | "grants, frees or recalls what it can't have"
+  wrong_layout      | "asks for room with another Layout than the relay's"
 }
 
 BadPacket is Shown {

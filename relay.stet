@@ -11,6 +11,7 @@ import ./peer { Peer }
 import ./ranges { Part }
 import ./recalls
 import ./region { Owner, Region }
+import ./requests
 
 // It can't be copied, since two copies would grant the same extents.
 pub unique type Relay {
@@ -159,12 +160,17 @@ fn Relay.take_block(edit self, owner: Owner, packet: Packet, now: MonotonicTime)
   block
 }
 
-fn Relay.take_request(edit self, owner: Owner, packet: Packet, now: MonotonicTime) {
+fn Relay.take_request(edit self, owner: Owner, packet: Packet, now: MonotonicTime) fails BadPacket {
   proved require @expects(owner, packet) and packet.kind == :request
   claim never panics except [numbers.run_out]
-  claim @has_accepted(old self, packet) and @peers[owner].link.has_absorbed(packet, now)
+  claim if fails { identical(self, old self) }
+  claim if succeeds {
+    @has_accepted(old self, packet) and @peers[owner].link.has_absorbed(packet, now)
+  }
+
   claim identical(@region, old @region)
 
+  requests.read(packet.body, @region.layout)
   if not @waiting.has(owner) {
     @waiting.push(owner)
     @peers[owner].asked_at = now

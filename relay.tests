@@ -134,7 +134,7 @@ test "a late repeat of a block doesn't overwrite the next one in its place" {
 
 test "only a sender that was admitted is heard, and an id is admitted once" {
   var mesh = Mesh.new(1, 1)
-  request: List<u8> = [2, 9, 0, 0, 0]
+  request: List<u8> = [2, 9, 0, 0, 0, 1, 10]
   expect mesh.relay.receive(request, mesh.now) fails :misaddressed
   expect mesh.relay.admit(9) and not mesh.relay.admit(9)
   expect mesh.relay.receive(request, mesh.now) is none and mesh.owners() == "9"
@@ -371,7 +371,7 @@ test "a grant, a recall or a confirmation of over 32 extents is split into notic
 
 // Sender 0 forges a request, and once its neighbor has asked too, a confirmation.
 fn Mesh.forge_a_turn(edit self, turn: u8) {
-  _ = @relay.receive([2, 0, 0, 0, 2 * turn], @now)
+  _ = @relay.receive([2, 0, 0, 0, 2 * turn, 1, 10], @now)
   @run(20, deaf: 0)
   expect @owners() == "0"
   @senders[1].ask_for_room()

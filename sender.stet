@@ -139,7 +139,7 @@ fn Sender.queue_request(edit self) {
   claim @link.has_only_queued_since(old @link) and @layout == old @layout
 
   if @request == :due and @link.has_room() {
-    @link.queue_request()
+    @link.queue_request(@layout)
     @request = :unanswered
   }
 }

@@ -14,6 +14,7 @@ type Forgery =
   | with_body(KindCode, List<u8>)
   | with_extents(KindCode, Few, Few)
   | with_unit(KindCode, u8, u8)
+  | request
 
 fn Forgery.bytes(self, sender: u8, number: u8) -> List<u8> {
   match self {
@@ -25,6 +26,7 @@ fn Forgery.bytes(self, sender: u8, number: u8) -> List<u8> {
     :with_unit(kind, unit, size) => {
       concat([[kind, sender, 0, 0, number], varint(unit), List.filled(size, u8(1))])
     }
+    :request => [2, sender, 0, 0, number, 4, 2]
   }
 }
 
@@ -82,7 +84,7 @@ test "a refused packet doesn't use up its number" {
   var relay = Relay.new(layout)
   relay.admit(2)
   expect relay.receive([1, 2, 0, 0, 0, 0, 'x'], start) fails :not_granted
-  expect relay.receive([2, 2, 0, 0, 0], start) is none and relay.owner_of(0) == 2
+  expect relay.receive([2, 2, 0, 0, 0, 4, 2], start) is none and relay.owner_of(0) == 2
 }
 
 test "a packet's id can be checked against the link, however it's spelled" {

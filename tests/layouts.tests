@@ -29,7 +29,7 @@ fn run(layout: Layout, setups: [(SenderId, Layout)], sizes: [Int]) -> Outcome {
 
       while senders[index].next_packet(now, edit packet) {
         arrival = relay.receive(packet, now) catch e {
-          expect own != layout and e.name == "wrong_layout"
+          expect own != layout and e == :wrong_layout
           outcome.refusals.increment(id)
           continue
         }

@@ -40,7 +40,7 @@ fn Rivalry.forge(edit self, kind: Kind, numbers: [Int], payload: [u8] = []) {
 fn Rivalry.misbehave(edit self) {
   extent = @rng.below(@layout.extent_count)
   match @rng.below(10) {
-    0..=2 => @forge(:request, [])
+    0..=2 => @forge(:request, [@layout.extent_count, @layout.unit_size])
     3..=6 => @forge(:given_up, [extent * 64, 64])
     7 => @forge(:given_up, [extent * 64 + @rng.below(2), 64 * @rng.below(3) + @rng.below(2)])
     8 => @forge(:block, [extent * 64 + @rng.below(70)], @rng.bytes(@rng.below(20)))
