@@ -12,7 +12,7 @@ pub type Watched {
   relay: Relay,
   senders: List<Sender>,
   pub now: MonotonicTime = MonotonicTime.distant_past(),
-  held: List<Block> = [],
+  pub readonly held: List<Block> = [],
   is_taken: List<Bool>,  // A byte is taken from when it's placed until its block is freed.
   placed: Map<Int, Placed> = Map(),  // By offset.
   pub readonly placed_count: Int = 0,
@@ -28,11 +28,18 @@ pub fn Watched.new(layout: Layout, sender_count: Size) -> Watched {
 
 pub fn Watched.held_count(self) -> Size { @held.size }
 
+pub fn Watched.free_bytes(self, sender: SenderId) -> Size { @senders[sender].free_bytes() }
+
 pub fn Watched.place(edit self, sender: SenderId, size: Size) -> ignorable Bool {
-  bytes = List.filled_by(size, i => u8.wrap(@placed_count * 31 + i))
+  @place_bytes(sender, List.filled_by(size, i => u8.wrap(@placed_count * 31 + i))) is not none
+}
+
+// Returns the block's offset, or none if it wasn't placed.
+pub fn Watched.place_bytes(edit self, sender: SenderId, bytes: [u8]) -> Size? {
+  size = bytes.size
   offset = @senders[sender].place(bytes) catch e {
     expect (e == :too_large) == (size > @layout.extent_size())
-    return false
+    return none
   }
 
   for at in offset..offset + max(size, 1) {
@@ -46,8 +53,10 @@ pub fn Watched.place(edit self, sender: SenderId, size: Size) -> ignorable Bool 
 
   @placed[offset] = Placed { sender, bytes }
   @placed_count += 1
-  true
+  offset
 }
+
+pub fn Watched.read(self, position: Size) -> List<u8> { @relay.read(@held[position]) }
 
 pub fn Watched.free(edit self, position: Size) {
   block = @held.remove(position)

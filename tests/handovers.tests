@@ -1,0 +1,83 @@
+// Extents that change hands while they hold blocks.
+import random
+import ./street { Street }
+
+const fifty = "f".repeat(50)
+
+test "a few kept blocks don't shut a newcomer out" {
+  var street = Street.new(4, 3)
+  street.settle_in(1, 4, [16, 16, 16, 16])
+  expect street.place_within(20, 2, fifty) is not none
+}
+
+// There's one extent, and the relay keeps the block that sender 1 has placed at its start.
+fn keeping_one() -> Street {
+  var street = Street.new(1, 3)
+  expect street.place_within(5, 1, "keep") == 0
+  street.wait(2)
+  street
+}
+
+fn Street.free_room(self) -> (Int, Int) { (@world.free_bytes(1), @world.free_bytes(2)) }
+
+test "a kept block stays put, and its bytes go to the extent's new owner once it's freed" {
+  var street = keeping_one()
+  expect street.place_within(20, 2, fifty) == 16
+  expect street.world.owner_of(0) == 2 and street.free_room() == (0, 944)
+  expect street.world.read(0) == "keep".bytes and street.world.held[0].sender == 1
+
+  street.wait(2)
+  street.free(0)
+  street.wait(2)
+  expect street.free_room() == (0, 960)
+  expect street.world.place_bytes(2, "s".repeat(16)) == 0
+
+  street.wait(10)
+  for packet in street.log.reversed() {
+    street.world.deliver(packet)
+    expect street.world.held_count() == 2
+    expect street.world.owner_of(0) == 2 and street.free_room() == (0, 944)
+  }
+}
+
+test "an extent stays with its sender while a block is on its way there" {
+  var street = keeping_one()
+  expect street.world.place_bytes(1, "late") == 16
+  for _ in 0..60 {
+    expect not street.world.place(2, 50) and street.world.owner_of(0) == 1
+    _ = street.tick_without(packet => packet.bytes.ends_with("late"))
+  }
+
+  expect street.place_within(20, 2, fifty) == 32
+}
+
+test "a block that's freed in the middle of a handover isn't lost" (seed: u32) {
+  var rng = random.new(seed)
+  for freed_at in 8..30 {
+    var street = keeping_one(), is_placed = false, delayed = street.log.first_items(0).list()
+    for second in 0..90 {
+      is_placed = is_placed or street.world.place(2, 50)
+      if second == freed_at { street.free(0) }
+      delayed.append(street.tick_without(_ => rng.below(4) > 0))
+      rng.shuffle(edit delayed)
+      while rng.below(3) > 0 and delayed.pop() is some(packet) { street.world.deliver(packet) }
+    }
+
+    expect street.world.held.map(block => block.size) == [50]
+    street.free(street.world.held[0].offset)
+    for packet in delayed { street.world.deliver(packet) }
+    street.wait(10)
+    expect street.free_room() == (0, 1024)
+  }
+}
+
+test "small blocks don't starve a large one" {
+  var street = Street.new(2, 5), second = 0
+  street.hold_time = 30
+  while second < 60 or not street.world.place(4, 1024) {
+    for sender in 1..=u32(3) { street.world.place(sender, 16) }
+    street.wait()
+    second += 1
+    expect second <= 60 + 300
+  }
+}

@@ -1,0 +1,79 @@
+// A watched relay whose packets take a second, and whose program keeps each block for a set time.
+import extents { Layout, SenderId }
+import ./watched { Transmission, Watched }
+
+pub const forever = 1_000_000
+
+// Its extents have 1 KB.
+pub type Street {
+  pub world: Watched,
+  pub hold_time: Int = forever,  // In seconds, for the blocks that arrive from now on.
+  pub readonly log: List<Transmission> = [],
+  second: Int = 0,
+  free_at: Map<Int, Int> = Map(),  // By offset.
+}
+
+pub fn Street.new(extent_count: Int, sender_count: Size) -> Street {
+  Street { world: Watched.new(Layout { extent_count, unit_size: 16 }, sender_count) }
+}
+
+// Lets a second pass, and returns the packets that were transmitted in it but not delivered.
+pub fn Street.tick_without(edit self, is_withheld: fn(Transmission) -> Bool) -> List<Transmission> {
+  @second += 1
+  @world.now += 1s
+  var withheld = List<Transmission>()
+  for packet in @world.transmit() {
+    @log.push(packet)
+    if is_withheld(packet) { withheld.push(packet) } else { @world.deliver(packet) }
+  }
+
+  for position in reverse 0..@world.held_count() {
+    offset = @world.held[position].offset
+    if @free_at.get_or_insert(offset, @second + @hold_time) <= @second { @free(offset) }
+  }
+
+  withheld
+}
+
+pub fn Street.wait(edit self, seconds: Int = 1) {
+  for _ in 0..seconds { _ = @tick_without(_ => false) }
+}
+
+pub fn Street.free(edit self, offset: Int) {
+  @world.free(@world.held.find_where(block => block.offset == offset) else panic("it's held"))
+  @free_at.swap_remove(offset)
+}
+
+// Has a sender try a block each second, and returns its offset unless that takes too long.
+pub fn Street.place_within(edit self, seconds: Int, sender: SenderId, bytes: [u8]) -> Size? {
+  for _ in 0..seconds {
+    if @world.place_bytes(sender, bytes) is some(offset) { return offset }
+    @wait()
+  }
+
+  @world.place_bytes(sender, bytes)
+}
+
+// Has a sender come to own every extent, and fill the first few with a block each that's kept
+// forever. All the rest of its room is free.
+pub fn Street.settle_in(edit self, sender: SenderId, extent_count: Int, kept_sizes: [Int]) {
+  hold_time = replace(edit @hold_time, 0)
+  while @world.free_bytes(sender) < extent_count * 1024 {
+    while @world.place(sender, 1024) {}
+    @wait(3)
+  }
+
+  @hold_time = forever
+  for extent, size in kept_sizes {
+    expect @world.place_bytes(sender, "k".repeat(size)) == extent * 1024
+    if size <= 1008 { expect @world.place(sender, 1024 - size.round_up(16)) }
+    @wait(2)
+  }
+
+  for extent, size in kept_sizes {
+    if size <= 1008 { @free(extent * 1024 + size.round_up(16)) }
+  }
+
+  @hold_time = hold_time
+  @wait(2)
+}
