@@ -81,3 +81,41 @@ test "small blocks don't starve a large one" {
     expect second <= 60 + 300
   }
 }
+
+type UpToSix = Int where 1 <= it <= 6
+type Units = Int where 1 <= it <= 63
+
+test "a newcomer whose block fits beside any kept one has room within 20 seconds" (
+  extent_count: UpToSix,
+  units: Units,
+  seed: u32,
+) {
+  var street = Street.new(extent_count, 3), rng = random.new(seed)
+  var kept_sizes = List.filled_by(extent_count, _ => 1 + rng.below(1024))
+  kept_sizes[rng.below(extent_count)] = 1 + rng.below(1024 - 16 * units)
+  street.settle_in(1, extent_count, kept_sizes)
+  street.wait(rng.below(20))
+  expect street.place_within(20, 2, "n".repeat(16 * units)) is not none
+
+  // No block had to be cleared for, so no free room was put out of use.
+  street.wait(5)
+  held_bytes = street.world.held.sum(block => block.size.round_up(16))
+  expect street.free_room().0 + street.free_room().1 == extent_count * 1024 - held_bytes
+}
+
+test "a block of any size is placed, however many small ones compete with it" (
+  extent_count: UpToSix,
+  rivals: UpToSix,
+  units: Units,
+  seed: u32,
+) {
+  var street = Street.new(extent_count, 1 + rivals), rng = random.new(seed), second = 0
+  street.hold_time = rng.below(40)
+  starts_at = rng.below(60)
+  while second < starts_at or not street.world.place(0, 16 + 16 * units) {
+    for sender in 1..=u32(rivals) { street.world.place(sender, rng.below(33)) }
+    street.wait()
+    second += 1
+    expect second <= starts_at + 300
+  }
+}
