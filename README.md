@@ -64,7 +64,7 @@ packets.stet and ranges.stet describe the format, and NOTES.md has the finer rul
 The proofs rule out harm, and it's the tests that show that work gets done. The numbers are those of the rules in NOTES.md.
 
 **Of both sides together** (network.stet), for any order of calls, with any packet lost, delayed or repeated, and with neighbors who send anything at all:
-- The two accounts agree. Each unit that the relay counts as a sender's to use is in just one place: with that sender, in one packet on its way, or in a grant that's waiting to go out.
+- The two accounts agree. Each unit that the relay counts as a sender's to use is in just one place: with that sender, or in one packet on its way.
 - (1) A sender places a block only in its own extents, on bytes that the relay doesn't hold and that no other block is on its way to.
 - (2) An extent stays its sender's for as long as that sender could use any of it, or has a block on its way there. No neighbor's packet can take it.
 

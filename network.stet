@@ -35,14 +35,12 @@ spec fn Network.in_flight(self, unit: Int) -> Int {
     + ledger.in_flight(@relay.ledger_for(@id), @sender.ledger(), unit, unit_size)
 }
 
-// A unit that the relay counts as the sender's to use is in just one place: with the sender, in one
-// packet, or in a grant that's waiting for room on the link. Any other unit is in none of those.
+// A unit that the relay counts as the sender's to use is in just one place: with the sender, or in
+// one packet. Any other unit is in neither.
 pub proof fn accounts_agree(network: Network, unit: Int) {
   spec id = network.id
   claim Int(network.relay.lends(id, unit))
-    == Int(network.sender.has(unit))
-      + network.in_flight(unit)
-      + network.relay.grants_waiting(id, unit)
+    == Int(network.sender.has(unit)) + network.in_flight(unit)
 
   // Each side's account follows its own ledger, and the two ledgers differ by what's in flight.
   unit_size = network.relay.layout().unit_size

@@ -7,8 +7,8 @@
 //   body     the rest
 //
 // A block's body is the region's unit at which it starts, and then its bytes. A request has the
-// sender's layout (requests.stet), and the others have ranges (ranges.stet). A grant with no ranges
-// turns a request down.
+// sender's layout (requests.stet), and the others have ranges (ranges.stet). A grant names the free
+// units of its extents, and one with no ranges turns a request down.
 import leb128
 import ./numbers { Numbers }
 import ./refusals { BadPacket }

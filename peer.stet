@@ -1,5 +1,4 @@
 // What the relay keeps for one sender: the link to it, and the news that it hasn't yet been sent.
-import ./layout { units_per_extent }
 import ./link { Link, no_deadline }
 import ./masks
 import ./numbers
@@ -49,13 +48,12 @@ pub fn Peer.queue_notices(
   while (@is_turned_down or not @to_grant.is_empty()) and @link.has_room() {
     invariant @agrees_with(region) and @carries_on_from(old self, region, old region)
 
-    @link.queue_extents(:granted, edit @to_grant, edit parts)
+    @queue_grant(edit region, edit parts)
     @is_turned_down = false
   }
 
   while not @to_recall.is_empty() and @link.has_room() {
     invariant @agrees_with(region) and @carries_on_from(old self, region, old region)
-    invariant @to_grant.is_empty() or not @link.has_room()
 
     @queue_recalls(edit region, edit parts)
   }
@@ -67,13 +65,31 @@ pub fn Peer.queue_notices(
   }
 }
 
-// A recall waits for every grant to be queued, so an extent's grant is never left behind it.
-fn Peer.queue_recalls(edit self, edit region: Region, edit parts: List<Part>) {
-  proved require @agrees_with(region), @link.has_room(), @to_grant.is_empty()
+// A grant names the units of its extents that hold no block.
+fn Peer.queue_grant(edit self, edit region: Region, edit parts: List<Part>) {
+  proved require @agrees_with(region), @link.has_room()
   claim never panics except [numbers.run_out]
-  claim @agrees_with(region)
-    and @carries_on_from(old self, region, old region)
-    and @to_grant.is_empty()
+  claim @agrees_with(region) and @carries_on_from(old self, region, old region)
+
+  parts.clear()
+  var range_count = 0
+  while @to_grant.last() is some(extent) {
+    invariant region.has_reported(old region, @owner, parts)
+    invariant @lists_tenures(region) and @lists_unreported(region)
+
+    range_count += masks.run_count(region.extents[extent].unreported)
+    if range_count > ranges.max_ranges { break }
+    parts.push(region.report(extent))
+    @to_grant.pop()
+  }
+
+  @link.queue_notice(:granted, edit parts)
+}
+
+fn Peer.queue_recalls(edit self, edit region: Region, edit parts: List<Part>) {
+  proved require @agrees_with(region), @link.has_room()
+  claim never panics except [numbers.run_out]
+  claim @agrees_with(region) and @carries_on_from(old self, region, old region)
 
   @link.queue_extents(:recalled, edit @to_recall, edit parts)
   region.announce_recalls(parts)
@@ -122,30 +138,19 @@ pub spec fn Peer.agrees_with(self, region: Region) -> Bool {
     and @lists_unreported(region)
 }
 
-// The units that the region counts as the sender's to use are those that notices have handed it, or
-// are about to grant it, less those that it has handed back.
+// The units that the region counts as the sender's to use are those that notices have handed it,
+// less those that it has handed back.
 pub spec fn Peer.balances(self, region: Region) -> Bool {
   every unit: Int {
-    Int(region.lends(@owner, unit))
-      == @link.ledger.balance(unit, region.layout.unit_size) + @grants_waiting(region, unit)
-  }
-}
-
-pub spec fn Peer.grants_waiting(self, region: Region, unit: Int) -> Int {
-  if 0 <= unit < region.extents.size * units_per_extent {
-    @to_grant.count_of(unit / units_per_extent)
-  } else {
-    0
+    Int(region.lends(@owner, unit)) == @link.ledger.balance(unit, region.layout.unit_size)
   }
 }
 
 // An extent is in each queue at most once, so no notice can name it twice.
 spec fn Peer.lists_tenures(self, region: Region) -> Bool {
   every extent: Size {
-    is_recalling = region.tenure(extent) == :recalling(@owner)
-    @to_recall.count_of(extent) == Int(is_recalling)
-      and @to_grant.count_of(extent)
-        <= Int(is_recalling or region.tenure(extent) == :granted(@owner))
+    @to_grant.count_of(extent) == Int(region.tenure(extent) == :granting(@owner))
+      and @to_recall.count_of(extent) == Int(region.tenure(extent) == :recalling(@owner))
   }
 }
 
@@ -153,6 +158,7 @@ spec fn Peer.lists_unreported(self, region: Region) -> Bool {
   every index: Size {
     is_due = region.extents.get(index) is some(extent)
       and extent.owner() == @owner
+      and extent.tenure is not :granting(_)
       and extent.unreported != 0
     @to_report.items().count_of(index) == Int(is_due)
   }

@@ -1,7 +1,7 @@
 // The relay's bytes, and its account of who may write where. It trusts nothing that a sender says.
 //
-// A unit of a granted extent goes round three states: the sender's to use, held by the relay, and
-// freed but not yet reported to the sender.
+// A unit goes round three states: a sender's to use, held by the relay, and free but not yet
+// reported to a sender.
 import ./layout { Layout, units_per_extent }
 import ./masks
 import ./packets { SenderId }
@@ -11,21 +11,21 @@ import ./refusals { BadPacket }
 // A sender's position in the relay's list of them.
 pub type Owner = u32
 
-// An extent is `recalling` while the notice of its recall waits for room on the link. It can't be
+// An extent is `granting` or `recalling` while that notice waits for room on the link. It can't be
 // given up yet, or a forger could have it granted again with the old notices still waiting.
-pub type Tenure = spare | granted(Owner) | recalling(Owner) | recalled(Owner)
+pub type Tenure = spare | granting(Owner) | granted(Owner) | recalling(Owner) | recalled(Owner)
 
 pub data Extent {
   tenure: Tenure = :spare,
   held: u64 = 0,
-  unreported: u64 = 0,
+  unreported: u64 = masks.whole_extent,
   used_at: MonotonicTime = MonotonicTime.distant_past(),  // Its grant, or its latest free.
 }
 
 pub fn Extent.owner(self) -> Owner? {
   match @tenure {
     :spare => none
-    :granted(owner) | :recalling(owner) | :recalled(owner) => owner
+    :granting(owner) | :granted(owner) | :recalling(owner) | :recalled(owner) => owner
   }
 }
 
@@ -55,7 +55,7 @@ pub type Region {
 }
   claim @extents.size == @layout.extent_count and @bytes.size == @layout.region_size()
   claim every extent in @extents {
-    extent.tenure is not :spare or (extent.held == 0 and extent.unreported == 0)
+    if extent.tenure is :spare | :granting(_) { extent.unreported == ~extent.held }
   }
   claim every extent in @extents { extent.held & extent.unreported == 0 }
 
@@ -72,7 +72,8 @@ pub fn Region.grant(edit self, extent: Size, owner: Owner, now: MonotonicTime) {
   require @extents[extent].tenure is :spare
   claim @keeps_blocks_of(old self) and @keeps_owners_of(old self)
 
-  @extents[extent] = Extent { tenure: :granted(owner), used_at: now }
+  @extents[extent].tenure = :granting(owner)
+  @extents[extent].used_at = now
 }
 
 // Starts to recall an extent, and returns its owner. It still accepts that owner's blocks, since
@@ -128,7 +129,7 @@ pub fn Region.reclaim(edit self, owner: Owner, parts: [Part]) fails BadPacket {
           before.tenure == :recalled(owner)
             and before.held == 0
             and before.unreported == 0
-            and @extents[index] == Extent { ..before, tenure: :spare }
+            and @extents[index] == Extent { ..before, tenure: :spare, unreported: ~before.held }
         } else {
           @extents[index] == before
         }
@@ -148,7 +149,10 @@ pub fn Region.reclaim(edit self, owner: Owner, parts: [Part]) fails BadPacket {
     @extents[part.extent].held == 0 and @extents[part.extent].unreported == 0
   }
 
-  for part in parts { @extents[part.extent].tenure = :spare }
+  for part in parts {
+    edit extent = @extents[part.extent]
+    extent = Extent { ..extent, tenure: :spare, unreported: ~extent.held }
+  }
 }
 
 // Copies a block to the place that its sender chose, if that place is the sender's to use.
@@ -235,11 +239,14 @@ pub fn Region.release(edit self, take block: Block, now: MonotonicTime) -> Size?
   if was_reported { index } else { none }
 }
 
-// Returns an extent's freed units for a notice, which lets its sender use them again.
+// Returns an extent's unreported units for a grant or a notice of freeing, which lets its sender
+// use them.
 pub fn Region.report(edit self, extent: Size) -> Part {
+  proved require @tenure(extent) is some(tenure) and tenure != :spare
   claim @keeps_blocks_of(old self) and @keeps_owners_of(old self)
   claim result.extent == extent and result.units & @extents[extent].held == 0
 
+  if @extents[extent].tenure is :granting(owner) { @extents[extent].tenure = :granted(owner) }
   Part { extent, units: replace(edit @extents[extent].unreported, 0) }
 }
 
@@ -265,11 +272,12 @@ pub spec fn Region.lends(self, owner: Owner, unit: Int) -> Bool {
 pub spec fn Region.owes(self, owner: Owner, unit: Int) -> Bool {
   @extents.get(unit / units_per_extent) is some(extent)
     and extent.owner() == owner
+    and extent.tenure is not :granting(_)
     and has_bit(extent.unreported, unit % units_per_extent)
 }
 
 pub spec fn Region.granted_count(self, owner: Owner) -> Int {
-  @extents.count(extent => extent.tenure == :granted(owner))
+  @extents.count(extent => extent.tenure == :granting(owner) or extent.tenure == :granted(owner))
 }
 
 pub spec fn Region.recalled_count(self, owner: Owner) -> Int {
@@ -313,8 +321,13 @@ pub spec fn Region.has_reported(self, before: Region, owner: Owner, parts: [Part
         and extent.unreported == part.units
     })
     and every index, extent in before.extents {
+      tenure: Tenure = if extent.tenure is :granting(_) { :granted(owner) } else { extent.tenure }
       @extents[index]
-        == if ranges.touches(parts, index) { Extent { ..extent, unreported: 0 } } else { extent }
+        == if ranges.touches(parts, index) {
+          Extent { ..extent, tenure, unreported: 0 }
+        } else {
+          extent
+        }
     }
 }
 

@@ -7,6 +7,7 @@ fn shared_region() -> Region {
   var region = Region.new(Layout { extent_count: 3, unit_size: 4 })
   region.grant(0, ann, now)
   region.grant(1, bo, now)
+  for extent in 0..2 { expect region.report(extent) == Part.whole(extent) }
   region
 }
 

@@ -412,16 +412,9 @@ pub spec fn Relay.lends(self, id: SenderId, unit: Int) -> Bool {
   @owners.get(id) is some(owner) and @region.lends(owner, unit)
 }
 
-pub spec fn Relay.grants_waiting(self, id: SenderId, unit: Int) -> Int {
-  claim result >= 0
-
-  if @owners.get(id) is some(owner) { @peers[owner].grants_waiting(@region, unit) } else { 0 }
-}
-
 internal proof fn balances(relay: Relay, id: SenderId, unit: Int) {
   claim relay.ledger_for(id).is_valid()
-  claim Int(relay.lends(id, unit))
-    == relay.ledger_for(id).balance(unit, relay.layout().unit_size) + relay.grants_waiting(id, unit)
+  claim Int(relay.lends(id, unit)) == relay.ledger_for(id).balance(unit, relay.layout().unit_size)
 }
 
 pub spec fn Relay.keeps_ledgers_of(self, before: Relay) -> Bool {

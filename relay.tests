@@ -388,8 +388,14 @@ test "a forger can't give up an extent while the recall waits for room on the li
   for turn in 0..u8(4) { mesh.forge_a_turn(turn) }
   expect mesh.forge_a_turn(4) fails :not_recalled
 
-  _ = mesh.relay.receive([0, 0, 8, 0], mesh.now)
-  expect mesh.download(deaf: 0).map(notice => notice.kind) == [:granted, :recalled]
+  // One receipt makes room for the grant, and the next for the recall.
+  for (confirmed, kind) in [(u8(1), Kind.granted), (8, :recalled)] {
+    mesh.run(2, deaf: 0)
+    expect mesh.relay.receive([3, 0, 0, 0, 9, 0, 64], mesh.now) fails :not_recalled
+    _ = mesh.relay.receive([0, 0, confirmed, 0], mesh.now)
+    expect mesh.download(deaf: 0).map(notice => notice.kind) == [kind]
+  }
+
   _ = mesh.relay.receive([3, 0, 0, 0, 9, 0, 64], mesh.now)
   expect mesh.owners() == "1"
 }

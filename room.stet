@@ -6,7 +6,8 @@ import ./packets { Kind }
 import ./ranges { Part }
 import ./refusals { BadPacket }
 
-// A recall can overtake its grant, so an extent may be recalled before it's granted.
+// Other notices can overtake a grant, so an extent may be recalled or have free units before it's
+// granted.
 type Share {
   is_granted: Bool = false,
   is_recalled: Bool = false,
@@ -26,18 +27,17 @@ pub type Room {
   granted_units: Size = 0,
   pub readonly free_units: Size = 0,
 }
-  claim every share in @shares { share.is_granted or share.free == 0 }
   claim every share in @shares { not share.is_leaving or not share.is_granted }
   claim @granted_units == units_per_extent * @shares.count(share => share.is_in_use())
   claim @free_units
-    == @shares.sum(share => if share.is_in_use() { share.free.count_ones() } else { 0 })
+    == @shares.sum(share => if share.is_recalled { 0 } else { share.free.count_ones() })
   claim 1 <= @shares.size <= 1 << 24 and @shares.size <= @index.leaf_count()
 
   // The index never offers a run that isn't there, or one in an extent that's been recalled.
   claim every extent: Size {
     @index.run_at(extent) == 0
       or (@shares.get(extent) is some(share)
-        and share.is_in_use()
+        and not share.is_recalled
         and any first in 0..64 { masks.has_run(share.free, first, @index.run_at(extent)) })
   }
 
@@ -84,15 +84,16 @@ pub fn Room.carve(edit self, count: UnitCount) -> Size? {
 }
 
 // Acts on a notice from the relay, unless any part of it can't be true. The extents that it leaves
-// recalled and empty are added to `given_up`.
-pub fn Room.apply(edit self, kind: Kind, parts: [Part], edit given_up: List<Size>) fails BadPacket {
+// recalled and empty are added to `given_up`. It's early if it has overtaken another notice.
+pub fn Room.apply(edit self, kind: Kind, parts: [Part], is_early: Bool, edit given_up: List<Size>)
+    fails BadPacket {
   proved require kind is :granted | :freed | :recalled, ranges.ascend(parts), @is_losing(given_up)
   proved require every part in parts { part.extent < @extent_count() }
   claim never panics
   claim if fails { identical(self, old self) and given_up == old given_up }
   claim if succeeds { @has_applied(old self, kind, parts) and @is_losing(given_up) }
 
-  if not parts.all(part => @can_apply(kind, part)) { fail :contradictory }
+  if not parts.all(part => @can_apply(kind, part, is_early)) { fail :contradictory }
   for done, part in parts {
     invariant @has_applied(old self, kind, parts[..done]) and @is_losing(given_up)
     invariant every later in parts[done..] { @shares[later.extent] == old @shares[later.extent] }
@@ -105,17 +106,16 @@ pub fn Room.apply(edit self, kind: Kind, parts: [Part], edit given_up: List<Size
   }
 }
 
-fn Room.can_apply(self, kind: Kind, part: Part) -> Bool {
+fn Room.can_apply(self, kind: Kind, part: Part, is_early: Bool) -> Bool {
   match kind {
     :granted => @can_grant(part)
-    :freed => @can_restore(part)
+    :freed => @can_restore(part) and (is_early or @shares[part.extent].is_granted)
     else => @can_recall(part)
   }
 }
 
 fn Room.can_grant(self, part: Part) -> Bool {
-  share = @shares[part.extent]
-  part.units == masks.whole_extent and not share.is_granted and not share.is_leaving
+  not @shares[part.extent].is_granted and @can_restore(part)
 }
 
 fn Room.grant(edit self, part: Part, edit given_up: List<Size>) {
@@ -130,10 +130,10 @@ fn Room.grant(edit self, part: Part, edit given_up: List<Size>) {
   @restore(part, edit given_up)
 }
 
-// Whether these are all units that were carved out, and haven't come back.
+// Whether it has none of these units already.
 fn Room.can_restore(self, part: Part) -> Bool {
   share = @shares[part.extent]
-  share.is_granted and share.free & part.units == 0
+  share.free & part.units == 0 and not share.is_leaving
 }
 
 fn Room.restore(edit self, part: Part, edit given_up: List<Size>) {
@@ -174,16 +174,15 @@ fn Room.recall(edit self, part: Part, edit given_up: List<Size>) {
 
   edit share = @shares[part.extent]
   share.is_recalled = true
-  if not share.is_granted { return }
   @index.set(part.extent, 0)
-  @granted_units -= units_per_extent
+  if share.is_granted { @granted_units -= units_per_extent }
   @free_units -= share.free.count_ones()
   give_up_if_empty(edit share, part.extent, edit given_up)
 }
 
 // Until every unit is back, a block may be on its way to the extent, or held in it.
 fn give_up_if_empty(edit share: Share, extent: Size, edit given_up: List<Size>) {
-  if share.free == masks.whole_extent {
+  if share.is_granted and share.free == masks.whole_extent {
     share = Share { is_leaving: true }
     given_up.push(extent)
   }

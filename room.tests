@@ -76,7 +76,7 @@ test "a block stays inside one extent" {
 
 test "a region can have just one extent" {
   var room = Room.new(1), given_up = List<Size>()
-  expect room.carve(1) is none and not room.can_restore(Part { extent: 0, units: 1 })
+  expect room.carve(1) is none and not room.can_apply(:freed, Part { extent: 0, units: 1 }, false)
   room.grant(Part.whole(0), edit given_up)
   expect room.carve(64) == 0 and room.carve(1) is none
 }

@@ -107,7 +107,8 @@ pub fn Sender.receive(edit self, bytes: [u8], now: MonotonicTime) fails BadPacke
   @link.check(packet)
   if @link.is_new(packet) {
     ranges.read(packet.body, @layout.extent_count, edit @parts)
-    @room.apply(packet.kind, @parts, edit @given_up)
+    is_early = packet.number > @link.received.floor
+    @room.apply(packet.kind, @parts, is_early, edit @given_up)
     if packet.kind == :granted {
       // The idle extent that it was turned down for may have been filled since.
       asks_again = @parts.is_empty() and @room.is_low() and not @room.has_empty_extent()

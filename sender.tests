@@ -79,7 +79,7 @@ test "a notice that can't be true is refused whole" {
   sender.place("x")
   untrue: List<(Kind, List<Part>)> = [
     (:granted, [Part.whole(0), Part.whole(1)]),
-    (:granted, [Part { extent: 0, units: 1 }]),
+    (:granted, [Part { extent: 1, units: 1 }]),
     (:recalled, [Part.whole(1), Part { extent: 2, units: 1 }]),
     (:freed, [Part { extent: 1, units: 0b11 }]),
     (:freed, [Part { extent: 1, units: 1 }, Part.whole(2)]),
@@ -92,6 +92,15 @@ test "a notice that can't be true is refused whole" {
 
   sender.receive(notice(1, :freed, [Part { extent: 1, units: 1 }]), start)
   expect sender.free_bytes() == 640
+}
+
+test "a grant may name part of an extent, and a notice that frees the rest may overtake it" {
+  var sender = new_sender()
+  sender.receive(notice(1, :freed, [Part { extent: 0, units: 0b01 }]), start)
+  expect sender.receive(notice(0, :granted, [Part.whole(0)]), start) fails :contradictory
+  sender.receive(notice(0, :granted, [Part { extent: 0, units: ~u64(0b11) }]), start)
+  expect sender.free_bytes() == 630
+  expect sender.place("x".repeat(11)) == 20 and sender.place("x") == 0
 }
 
 test "a request waits for room on the link, and goes ahead of new blocks" {
