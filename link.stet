@@ -17,7 +17,12 @@ pub const no_deadline = MonotonicTime.distant_future()
 pub type Capacity = Int where 1 <= it <= numbers.window and it.is_power_of_two()
 
 // A packet that may have to be sent again. The next packet in this slot reuses the body's memory.
-type Slot { kind: Kind = :request, body: List<u8> = [], resend_at: MonotonicTime = no_deadline }
+type Slot {
+  kind: Kind = :request,
+  body: List<u8> = [],
+  extent: Size = 0,  // Where it goes, if it's a block.
+  resend_at: MonotonicTime = no_deadline,
+}
 
 pub type Link {
   pub readonly side: Side,
@@ -56,6 +61,18 @@ pub fn Link.has_room(self) -> Bool { @queued - @confirmed.floor < @slots.size }
 // Whether all that was queued has been confirmed.
 pub fn Link.is_settled(self) -> Bool { @confirmed.floor == @queued }
 
+// Whether a block for an extent has been queued, and not yet confirmed.
+pub fn Link.has_block_for(self, extent: Size) -> Bool {
+  claim never panics
+
+  for number in @confirmed.floor..@queued {
+    slot = @slots[number & (@slots.size - 1)]
+    if slot.kind == :block and slot.extent == extent and not @confirmed.has(number) { return true }
+  }
+
+  false
+}
+
 // Gives a packet the next number. It goes out with a later call of `next_packet`.
 fn Link.queue(edit self, kind: Kind, write_body: fn(edit List<u8>)) {
   require @has_room()
@@ -92,6 +109,7 @@ pub fn Link.queue_block(edit self, first_unit: Size, bytes: [u8]) {
     }
   }
 
+  @slots[@queued & (@slots.size - 1)].extent = first_unit / units_per_extent
   @queue(:block, (edit body) => packets.write_block(first_unit, bytes, edit body))
 }
 
@@ -110,7 +128,7 @@ pub fn Link.queue_notice(edit self, kind: Kind, edit parts: List<Part>) {
 
   claim every size: UnitSize {
     every unit: Int {
-      is_named = kind != :recalled and ranges.covers(old parts, unit)
+      is_named = kind is :granted | :freed | :given_up and ranges.covers(old parts, unit)
       @ledger.balance(unit, size) == old @ledger.balance(unit, size) + Int(is_named)
     }
   }
@@ -120,14 +138,13 @@ pub fn Link.queue_notice(edit self, kind: Kind, edit parts: List<Part>) {
   @queue(kind, (edit body) => ranges.write(parts, edit body))
 }
 
-// Moves as many whole extents as fit from the end of a list into one notice, and leaves them in
-// `parts`.
-pub fn Link.queue_extents(edit self, kind: Kind, edit extents: List<Size>, edit parts: List<Part>) {
-  proved require @has_room(), kind.has_ranges
+// Moves as many extents as fit from the end of a list into one recall, and leaves them in `parts`.
+pub fn Link.queue_recall(edit self, edit extents: List<Size>, edit parts: List<Part>) {
+  proved require @has_room()
   proved require every extent: Size { extents.count_of(extent) <= 1 }
   claim never panics except [numbers.run_out]
   claim @has_only_queued_since(old self) and ranges.ascend(parts)
-  claim every notice in @ledger.said[old @ledger.said.size..] { notice.kind == kind }
+  claim every notice in @ledger.said[old @ledger.said.size..] { notice.kind == :recalled }
   claim every extent: Size {
     extents.count_of(extent) + parts.count(part => part.extent == extent)
       == (old extents).count_of(extent)
@@ -135,8 +152,7 @@ pub fn Link.queue_extents(edit self, kind: Kind, edit extents: List<Size>, edit 
 
   claim every size: UnitSize {
     every unit: Int {
-      is_named = kind != :recalled and unit >= 0 and ranges.touches(parts, unit / units_per_extent)
-      @ledger.balance(unit, size) == old @ledger.balance(unit, size) + Int(is_named)
+      @ledger.balance(unit, size) == old @ledger.balance(unit, size)
     }
   }
 
@@ -151,7 +167,7 @@ pub fn Link.queue_extents(edit self, kind: Kind, edit extents: List<Size>, edit 
     parts.push(Part.whole(extent))
   }
 
-  @queue_notice(kind, edit parts)
+  @queue_notice(:recalled, edit parts)
 }
 
 // Replaces `out` with a packet that's due, or returns false if none is.

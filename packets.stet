@@ -8,7 +8,8 @@
 //
 // A block's body is the region's unit at which it starts, and then its bytes. A request has the
 // sender's layout (requests.stet), and the others have ranges (ranges.stet). A grant names the free
-// units of its extents, and one with no ranges turns a request down.
+// units of its extents, and one with no ranges turns a request down. `given_up` likewise names all
+// the units that the sender had left. Extents in which it had none go whole in `given_up_full`.
 import leb128
 import ./numbers { Numbers }
 import ./refusals { BadPacket }
@@ -25,6 +26,7 @@ pub table Kind   | author: Side | is_numbered: Bool | has_ranges: Bool {
   granted        | :relay       | true              | true
   freed          | :relay       | true              | true
   recalled       | :relay       | true              | true
+  given_up_full  | :sender      | true              | true
 }
 
 pub data Packet { kind: Kind, sender: SenderId, receipt: Numbers, number: Size, body: [u8] }

@@ -22,7 +22,8 @@ pub data Peer {
   is_turned_down: Bool = false,  // Its request is over, and it has yet to be told.
   to_grant: List<Size> = [],
   to_recall: List<Size> = [],
-  to_report: Deque<Size> = Deque(),  // The extents that have unreported units, oldest first.
+  // The granted extents that have unreported units, oldest first.
+  to_report: Deque<Size> = Deque(),
   report_at: MonotonicTime = no_deadline,
 }
 
@@ -32,6 +33,12 @@ pub fn Peer.new(id: SenderId, owner: Owner, timing: Timing) -> Peer {
 
 // How many more extents it should get. Doubling what it has soon ends its need to ask.
 pub fn Peer.wanted(self) -> Size { max(@extent_count, 1) }
+
+// Leaves an extent that's being recalled out of the next notice of freeing.
+pub fn Peer.drop_report(edit self, extent: Size) {
+  @to_report.retain(other => other != extent)
+  if @to_report.is_empty() { @report_at = no_deadline }
+}
 
 // Turns the news that's due into numbered notices. `parts` is scratch space.
 pub fn Peer.queue_notices(
@@ -91,7 +98,7 @@ fn Peer.queue_recalls(edit self, edit region: Region, edit parts: List<Part>) {
   claim never panics except [numbers.run_out]
   claim @agrees_with(region) and @carries_on_from(old self, region, old region)
 
-  @link.queue_extents(:recalled, edit @to_recall, edit parts)
+  @link.queue_recall(edit @to_recall, edit parts)
   region.announce_recalls(parts)
 }
 
@@ -157,8 +164,7 @@ spec fn Peer.lists_tenures(self, region: Region) -> Bool {
 spec fn Peer.lists_unreported(self, region: Region) -> Bool {
   every index: Size {
     is_due = region.extents.get(index) is some(extent)
-      and extent.owner() == @owner
-      and extent.tenure is not :granting(_)
+      and extent.tenure == :granted(@owner)
       and extent.unreported != 0
     @to_report.items().count_of(index) == Int(is_due)
   }

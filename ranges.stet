@@ -61,10 +61,6 @@ pub spec fn names(body: [u8], unit: Int) -> Bool {
   range.gap <= unit < range.gap + range.length or names(range.rest, unit - range.gap - range.length)
 }
 
-pub spec fn names_all_of(body: [u8], extent: Int) -> Bool {
-  every unit in extent * units_per_extent..(extent + 1) * units_per_extent { names(body, unit) }
-}
-
 // Where a body's last range ends, or none if the body isn't in the format.
 pub spec fn reach(body: [u8]) -> Int? {
   decreases body.size

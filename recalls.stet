@@ -76,7 +76,8 @@ pub fn choose(
 // A recalled extent is no use to anyone until its last block is freed, which may take any time. So
 // half of the extents are left in use, however long a sender has waited.
 fn may_drain_more(extents: [Extent]) -> Bool {
-  draining = extents.count(extent => extent.tenure is not :granted(_) and extent.held != 0)
+  draining =
+    extents.count(extent => extent.tenure is not :granting(_) | :granted(_) and extent.held != 0)
   draining < extents.size.ceil_div(2)
 }
 

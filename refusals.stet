@@ -4,7 +4,7 @@ pub table BadPacket | reason: Str {
   misaddressed      | "is meant for someone else"
   misnumbered       | "has a number or a receipt that's too far ahead"
   not_granted       | "names an extent that isn't its sender's"
-  not_returned      | "needs bytes that the relay hasn't returned"
+  not_returned      | "needs or gives up bytes that aren't its sender's to use"
   not_recalled      | "gives up an extent that wasn't recalled"
   contradictory     | "grants, frees or recalls what it can't have"
   wrong_layout      | "asks for room with another Layout than the relay's"

@@ -4,7 +4,7 @@
 // reported to a sender.
 import ./layout { Layout, units_per_extent }
 import ./masks
-import ./packets { SenderId }
+import ./packets { Packet, SenderId }
 import ./ranges { Part }
 import ./refusals { BadPacket }
 
@@ -29,6 +29,12 @@ pub fn Extent.owner(self) -> Owner? {
   }
 }
 
+// The most adjacent units that hold no block.
+pub fn Extent.room(self) -> Int { masks.longest_run(~@held) }
+
+// The units that are its owner's to use, counting those in a packet that's on its way.
+fn Extent.lent(self) -> u64 { ~(@held | @unreported) }
+
 // A block that the relay holds. It can't be copied, so it can't be freed twice or read once it's
 // freed. If it's dropped without being freed, its bytes stay held.
 pub unique type Block {
@@ -39,6 +45,8 @@ pub unique type Block {
   region_id: u64,
 }
   claim @part.units != 0
+
+internal fn Block.extent(self) -> Size { @part.extent }
 
 pub spec fn Block.has(self, unit: Int) -> Bool { @part.has(unit) }
 
@@ -77,7 +85,7 @@ pub fn Region.grant(edit self, extent: Size, owner: Owner, now: MonotonicTime) {
 }
 
 // Starts to recall an extent, and returns its owner. It still accepts that owner's blocks, since
-// some may be on their way.
+// some may be on their way, but what's freed there is kept for its next owner.
 pub fn Region.recall(edit self, extent: Size) -> Owner {
   claim @keeps_blocks_of(old self) and @keeps_owners_of(old self)
 
@@ -108,8 +116,10 @@ pub fn Region.announce_recalls(edit self, parts: [Part]) {
   }
 }
 
-// Makes extents spare, now that their owner has confirmed giving them up.
-pub fn Region.reclaim(edit self, owner: Owner, parts: [Part]) fails BadPacket {
+// Makes extents spare, now that their owner has confirmed giving them up. The parts have to be all
+// the units that were its to use, or else whole extents that are full, so no block can be on its
+// way.
+pub fn Region.reclaim(edit self, owner: Owner, parts: [Part], are_full: Bool) fails BadPacket {
   proved require ranges.ascend(parts), every part in parts { part.extent < @extents.size }
   claim never panics
   claim if succeeds {
@@ -123,12 +133,12 @@ pub fn Region.reclaim(edit self, owner: Owner, parts: [Part]) fails BadPacket {
   claim @keeps_blocks_of(old self)
   claim if fails { identical(self, old self) }
   claim if succeeds {
-    (every part in parts { part.units == masks.whole_extent })
+    (every part in parts {
+      (old @extents[part.extent]).lent() == if are_full { 0 } else { part.units }
+    })
       and every index, before in old @extents {
         if ranges.touches(parts, index) {
           before.tenure == :recalled(owner)
-            and before.held == 0
-            and before.unreported == 0
             and @extents[index] == Extent { ..before, tenure: :spare, unreported: ~before.held }
         } else {
           @extents[index] == before
@@ -138,15 +148,10 @@ pub fn Region.reclaim(edit self, owner: Owner, parts: [Part]) fails BadPacket {
 
   for part in parts {
     extent = @extents[part.extent]
-    if part.units != masks.whole_extent { fail :malformed }
+    if are_full and part.units != masks.whole_extent { fail :malformed }
     if extent.owner() != owner { fail :not_granted }
     if extent.tenure is not :recalled(_) { fail :not_recalled }
-    if extent.held | extent.unreported != 0 { fail :not_returned }
-  }
-
-  // Saying this here keeps the proof short.
-  prove every part in parts {
-    @extents[part.extent].held == 0 and @extents[part.extent].unreported == 0
+    if extent.lent() != if are_full { 0 } else { part.units } { fail :not_returned }
   }
 
   for part in parts {
@@ -220,8 +225,8 @@ fn Region.check_origin(self, block: Block) {
   }
 }
 
-// Frees a block. Returns its extent if that had nothing to report until now.
-pub fn Region.release(edit self, take block: Block, now: MonotonicTime) -> Size? {
+// Frees a block. Returns whether its extent had nothing to report until now.
+pub fn Region.release(edit self, take block: Block, now: MonotonicTime) -> Bool {
   claim (old self).gave_out(block)
   claim @keeps_owners_of(old self) and not @has(block)
   claim every other: Block {
@@ -236,7 +241,7 @@ pub fn Region.release(edit self, take block: Block, now: MonotonicTime) -> Size?
   extent.held &= ~units
   extent.unreported |= units
   extent.used_at = now
-  if was_reported { index } else { none }
+  was_reported
 }
 
 // Returns an extent's unreported units for a grant or a notice of freeing, which lets its sender
@@ -271,9 +276,17 @@ pub spec fn Region.lends(self, owner: Owner, unit: Int) -> Bool {
 // Whether a unit's block has been freed, and no notice has yet said so to its sender.
 pub spec fn Region.owes(self, owner: Owner, unit: Int) -> Bool {
   @extents.get(unit / units_per_extent) is some(extent)
-    and extent.owner() == owner
-    and extent.tenure is not :granting(_)
+    and extent.tenure == :granted(owner)
     and has_bit(extent.unreported, unit % units_per_extent)
+}
+
+// Whether a confirmation names an extent, and hands back all that was its owner's to use there.
+pub spec fn Region.is_given_up_by(self, packet: Packet, owner: Owner, extent: Int) -> Bool {
+  first = extent * units_per_extent
+  (any unit in first..first + units_per_extent { ranges.names(packet.body, unit) })
+    and every unit in first..first + units_per_extent {
+      @lends(owner, unit) == (packet.kind == :given_up and ranges.names(packet.body, unit))
+    }
 }
 
 pub spec fn Region.granted_count(self, owner: Owner) -> Int {

@@ -35,7 +35,7 @@ test "bytes can't be written again until they're freed and reported" {
   expect region.store(ann, 10, 1, "spill") fails :not_returned
   expect region.read(block) == "hello".bytes
 
-  expect region.release(block, now) == 0
+  expect region.release(block, now)
   expect region.store(ann, 10, 3, "x") fails :not_returned
   expect region.report(0) == Part { extent: 0, units: 0b1100 }
   expect region.store(ann, 10, 3, "x").offset == 12
@@ -45,29 +45,37 @@ test "freed units gather until they're reported" {
   var region = shared_region()
   first = region.store(bo, 20, 64, "")
   second = region.store(bo, 20, 65, "x")
-  expect region.release(second, now) == 1
-  expect region.release(first, now) is none
+  expect region.release(second, now)
+  expect not region.release(first, now)
   expect region.report(1).units == 0b11 and region.report(1).units == 0
 }
 
-test "an extent is reclaimed only from its owner, when it's recalled and empty" {
+test "an extent is reclaimed only from its owner, when it's recalled and all its room is back" {
   var region = shared_region()
-  parts = [Part.whole(0)]
-  expect region.reclaim(ann, parts) fails :not_recalled
+  whole = [Part.whole(0)]
+  expect region.reclaim(ann, whole, false) fails :not_recalled
   expect region.recall(0) == ann
-  expect region.reclaim(ann, parts) fails :not_recalled
-  region.announce_recalls(parts)
-  block = region.store(ann, 10, 0, "was on its way")
-  expect region.reclaim(ann, parts) fails :not_returned
-  _ = region.release(block, now)
-  expect region.reclaim(ann, parts) fails :not_returned
-  _ = region.report(0)
+  expect region.reclaim(ann, whole, false) fails :not_recalled
+  region.announce_recalls(whole)
 
-  expect region.reclaim(bo, parts) fails :not_granted
-  expect region.reclaim(ann, [Part.whole(0), Part.whole(1)]) fails :not_granted
-  expect region.reclaim(ann, [Part { extent: 0, units: 1 }]) fails :malformed
+  // The sender has used two units, and both blocks have to arrive first.
+  rest = [Part { extent: 0, units: ~u64(0b11) }]
+  kept = region.store(ann, 10, 0, "kept")
+  expect region.reclaim(ann, rest, false) fails :not_returned
+  _ = region.release(region.store(ann, 10, 1, "late"), now)
+
+  for are_full in [false, true] {
+    expect region.reclaim(ann, whole, are_full) fails :not_returned
+  }
+
+  expect region.reclaim(ann, rest, true) fails :malformed
+  expect region.reclaim(bo, rest, false) fails :not_granted
+  expect region.reclaim(ann, [rest[0], Part.whole(1)], false) fails :not_granted
   expect region.extents[0].owner() == ann
 
-  region.reclaim(ann, parts)
-  expect region.store(ann, 10, 0, "too late") fails :not_granted
+  region.reclaim(ann, rest, false)
+  expect region.store(ann, 10, 2, "too late") fails :not_granted
+  region.grant(0, bo, now)
+  expect region.report(0).units == ~u64(1) and region.read(kept) == "kept".bytes
+  expect region.store(bo, 20, 0, "x") fails :not_returned
 }

@@ -4,6 +4,7 @@
 pub module
 
 import ./extents { BadPacket, Block, Layout, Ledger, Timing }
+import ./layout { units_per_extent }
 import ./link { no_deadline }
 import ./numbers
 import ./packets { Packet, SenderId }
@@ -17,7 +18,7 @@ import ./requests
 pub unique type Relay {
   region: Region,
   timing: Timing,
-  spare: List<Size>,  // The extents that nobody has. The last is granted first.
+  spare: List<Size>,  // The extents that nobody has. Of equals, the last is granted first.
   peers: List<Peer> = [],
   owners: Map<SenderId, Owner> = Map(),
   waiting: List<Owner> = [],  // The senders that have asked for room, in the order they asked.
@@ -94,16 +95,15 @@ pub fn Relay.receive(edit self, bytes: [u8], now: MonotonicTime) -> Block? fails
       }
   }
 
-  // An extent leaves its owner only if it's recalled and empty, and a new packet from that owner
-  // says that this very extent is given up.
+  // An extent leaves its owner only if it's recalled, and a new packet from that owner says that
+  // this very extent is given up, and hands back every unit there that was the owner's to use.
   claim every index, before in old @region.extents {
     if before.owner() is some(owner) and @region.extents[index].owner() != owner {
       before.tenure == :recalled(owner)
-        and before.held == 0
-        and packet.kind == :given_up
+        and packet.kind is :given_up | :given_up_full
         and @owners.get(packet.sender) == owner
         and not (old self).has_seen(packet)
-        and ranges.names_all_of(packet.body, index)
+        and (old @region).is_given_up_by(packet, owner, index)
     }
   }
 
@@ -134,7 +134,7 @@ pub fn Relay.receive(edit self, bytes: [u8], now: MonotonicTime) -> Block? fails
   match arrival.kind {
     :block => return @take_block(owner, arrival, now)
     :request => @take_request(owner, arrival, now)
-    :given_up => @take_back(owner, arrival, now)
+    :given_up | :given_up_full => @take_back(owner, arrival, now)
     else => panic("the link passes on only numbered packets from the other side")
   }
 
@@ -182,7 +182,7 @@ fn Relay.take_request(edit self, owner: Owner, packet: Packet, now: MonotonicTim
 }
 
 fn Relay.take_back(edit self, owner: Owner, packet: Packet, now: MonotonicTime) fails BadPacket {
-  proved require @expects(owner, packet) and packet.kind == :given_up
+  proved require @expects(owner, packet) and packet.kind is :given_up | :given_up_full
   claim never panics except [numbers.run_out]
   claim if fails { identical(self, Relay { ..old self, parts: @parts }) }
   claim if succeeds {
@@ -192,18 +192,16 @@ fn Relay.take_back(edit self, owner: Owner, packet: Packet, now: MonotonicTime) 
   claim @region.keeps_blocks_of(old @region) and @region.owes_no_more_than(old @region)
   claim every index, before in old @region.extents {
     @region.extents[index] == before
-      or (before.tenure == :recalled(owner)
-        and before.held == 0
-        and ranges.names_all_of(packet.body, index))
+      or (before.tenure == :recalled(owner) and (old @region).is_given_up_by(packet, owner, index))
   }
 
   ranges.read(packet.body, @region.layout.extent_count, edit @parts)
-  @region.reclaim(owner, @parts)
+  @region.reclaim(owner, @parts, packet.kind == :given_up_full)
 
   // The sender loses just the units that the packet names, and its neighbors lose none.
   prove every other: Owner {
     every unit: Int {
-      is_lost = other == owner and ranges.names(packet.body, unit)
+      is_lost = other == owner and packet.kind == :given_up and ranges.names(packet.body, unit)
       Int(@region.lends(other, unit)) == Int((old @region).lends(other, unit)) - Int(is_lost)
     }
   }
@@ -219,28 +217,44 @@ fn Relay.grant_spare_extents(edit self, now: MonotonicTime) {
   claim never panics
   claim @has_same_links_as(old self) and @region.has_same_units_as(old @region)
 
-  while not @spare.is_empty()
+  while @roomiest_spare() is some((_, run))
+      and run == units_per_extent
       and @waiting.find_min_by(owner => @peers[owner].extent_count) is some(position) {
     owner = @waiting.remove(position)
     count = min(@peers[owner].wanted(), @spare.size.ceil_div(2))
-    for done in 0..count {
-      invariant count - done <= @spare.size
+    for _ in 0..count {
       invariant @has_same_links_as(old self) and @region.has_same_units_as(old @region)
 
-      @grant_one(owner, now)
+      (at, room) = @roomiest_spare() else break
+      if room < units_per_extent { break }
+      @grant_one(at, owner, now)
     }
 
     @peers[owner].granted_at = now
   }
 }
 
-fn Relay.grant_one(edit self, owner: Owner, now: MonotonicTime) {
-  proved require owner < @peers.size, not @spare.is_empty()
+// Returns the position of the spare extent with the longest run of free units, and that length.
+fn Relay.roomiest_spare(self) -> (Size, Int)? {
   claim never panics
-  claim @spare.size == old @spare.size - 1
+  claim if result is some((position, _)) { position < @spare.size }
+
+  var best: (Size, Int)? = none
+  for position, extent in reverse @spare {
+    run = @region.extents[extent].room()
+    if run == units_per_extent { return (position, run) }
+    if run > (best?.1 else -1) { best = (position, run) }
+  }
+
+  best
+}
+
+fn Relay.grant_one(edit self, position: Size, owner: Owner, now: MonotonicTime) {
+  proved require position < @spare.size, owner < @peers.size
+  claim never panics
   claim @has_same_links_as(old self) and @region.has_same_units_as(old @region)
 
-  extent = @spare.pop() else panic("a grant takes at most the extents that are spare")
+  extent = @spare.remove(position)
   @region.grant(extent, owner, now)
   @peers[owner].to_grant.push(extent)
   @peers[owner].extent_count += 1
@@ -289,6 +303,7 @@ fn Relay.recall_one(edit self, extent: Size) {
   peer.extent_count -= 1
   peer.recall_count += 1
   peer.to_recall.push(extent)
+  if @region.extents[extent].unreported != 0 { peer.drop_report(extent) }
   @turn_down(owner)
 }
 
@@ -311,8 +326,8 @@ pub fn Relay.read(self, block: Block) -> [u8] {
   @region.read(block)
 }
 
-// Frees a block, or panics if another relay received it. Its sender is told after `notice_delay`,
-// along with any others that are freed by then.
+// Frees a block, or panics if another relay received it. Whoever has its extent is told after
+// `notice_delay`, along with any others that are freed by then.
 pub fn Relay.free(edit self, take block: Block, now: MonotonicTime) {
   claim (old @region).gave_out(block) and not @region.has(block)
   claim @layout() == (old self).layout() and @keeps_ledgers_of(old self)
@@ -329,11 +344,17 @@ pub fn Relay.free(edit self, take block: Block, now: MonotonicTime) {
     if (old @region).has(other) and other.is_apart_from(block) { @region.keeps(old @region, other) }
   }
 
-  extent = @region.release(block, now) else return
-  owner = @region.extents[extent].owner() else panic("an extent with a block in it has an owner")
-  edit peer = @peers[owner]
-  peer.to_report.push_back(extent)
-  peer.report_at = min(peer.report_at, now + @timing.notice_delay)
+  extent = block.extent()
+  was_reported = @region.release(block, now)
+  match @region.extents[extent].tenure {
+    :granted(owner) => if was_reported {
+      edit peer = @peers[owner]
+      peer.to_report.push_back(extent)
+      peer.report_at = min(peer.report_at, now + @timing.notice_delay)
+    }
+    :spare => @grant_spare_extents(now)
+    :granting(_) | :recalling(_) | :recalled(_) => {}  // Its next grant will name the units.
+  }
 }
 
 // Replaces `packet` with one to transmit, and returns who it's for, or none if nothing is due. The

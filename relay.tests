@@ -184,15 +184,16 @@ test "an extent isn't idle until it has been empty for a while" {
   expect mesh.owners() == "21"
 }
 
-test "a block that crosses a recall is kept, and its extent moves after it's freed" {
+test "a block that crosses a recall is kept, and its extent moves once it has arrived" {
   var mesh = Mesh.new(1, 2)
   mesh.ask(0)
   mesh.run(60)
   mesh.senders[0].place("crossing")
   expect mesh.ask(1).map(notice => notice.kind) == [:recalled]
   var blocks = mesh.upload(0)
+  expect mesh.owners() == "0"
   mesh.run(60)
-  expect mesh.owners() == "0" and mesh.relay.read(blocks[0]) == "crossing".bytes
+  expect mesh.owners() == "." and mesh.relay.read(blocks[0]) == "crossing".bytes
 
   mesh.relay.free(try blocks.pop(), mesh.now)
   mesh.run(1)
@@ -320,7 +321,7 @@ test "when recalls of idle extents go unanswered, one that's in use is recalled"
   mesh.run(60)
   mesh.senders[2].ask_for_room()
   mesh.run(12, deaf: 0)
-  expect mesh.owners() == "100000"
+  expect mesh.owners() == ".00000"
 
   mesh.relay.free(try blocks.pop(), mesh.now)
   mesh.run(1, deaf: 0)
@@ -341,7 +342,7 @@ test "one waiting sender doesn't get every extent recalled while their blocks ar
 
   mesh.senders[1].ask_for_room()
   mesh.run(600)
-  expect mesh.owners() == "0000" and mesh.senders[0].free_bytes() == 2 * 630
+  expect mesh.owners() == "..00" and mesh.senders[0].free_bytes() == 2 * 630
 
   for block in take kept { mesh.relay.free(block, mesh.now) }
   mesh.run(2)

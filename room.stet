@@ -8,15 +8,7 @@ import ./refusals { BadPacket }
 
 // Other notices can overtake a grant, so an extent may be recalled or have free units before it's
 // granted.
-type Share {
-  is_granted: Bool = false,
-  is_recalled: Bool = false,
-
-  // It's been given up, but the notice that says so is waiting for room on the link. An honest
-  // relay can't grant or recall it again until then, and a forged one would queue it twice.
-  is_leaving: Bool = false,
-  free: u64 = 0,
-}
+type Share { is_granted: Bool = false, is_recalled: Bool = false, free: u64 = 0 }
 
 spec fn Share.is_in_use(self) -> Bool { @is_granted and not @is_recalled }
 
@@ -26,8 +18,11 @@ pub type Room {
   index: FirstFit,
   granted_units: Size = 0,
   pub readonly free_units: Size = 0,
+  pub readonly recalled: List<Size> = [],  // No notice has yet given these extents up.
 }
-  claim every share in @shares { not share.is_leaving or not share.is_granted }
+  claim every extent: Size {
+    @recalled.count_of(extent) == Int(extent < @shares.size and @shares[extent].is_recalled)
+  }
   claim @granted_units == units_per_extent * @shares.count(share => share.is_in_use())
   claim @free_units
     == @shares.sum(share => if share.is_recalled { 0 } else { share.free.count_ones() })
@@ -44,7 +39,6 @@ pub type Room {
 pub fn Room.new(extent_count: ExtentCount) -> Room {
   claim result.extent_count() == extent_count
   claim every unit: Int { not result.has(unit) }
-  claim result.is_losing([])
 
   Room { shares: List.filled(extent_count, Share {}), index: FirstFit.new(extent_count) }
 }
@@ -71,7 +65,9 @@ pub fn Room.carve(edit self, count: UnitCount) -> Size? {
   }
 
   claim @extent_count() == (old self).extent_count()
-  claim every extent: Int { @is_leaving(extent) == (old self).is_leaving(extent) }
+  claim every unit: Int {
+    (@has(unit) and not @is_free(unit)) == ((old self).has(unit) and not (old self).is_free(unit))
+  }
 
   extent = try @index.find(count)
   edit share = @shares[extent]
@@ -83,25 +79,24 @@ pub fn Room.carve(edit self, count: UnitCount) -> Size? {
   extent * units_per_extent + first
 }
 
-// Acts on a notice from the relay, unless any part of it can't be true. The extents that it leaves
-// recalled and empty are added to `given_up`. It's early if it has overtaken another notice.
-pub fn Room.apply(edit self, kind: Kind, parts: [Part], is_early: Bool, edit given_up: List<Size>)
-    fails BadPacket {
-  proved require kind is :granted | :freed | :recalled, ranges.ascend(parts), @is_losing(given_up)
+// Acts on a notice from the relay, unless any part of it can't be true. It's early if it has
+// overtaken another notice.
+pub fn Room.apply(edit self, kind: Kind, parts: [Part], is_early: Bool) fails BadPacket {
+  proved require kind is :granted | :freed | :recalled, ranges.ascend(parts)
   proved require every part in parts { part.extent < @extent_count() }
   claim never panics
-  claim if fails { identical(self, old self) and given_up == old given_up }
-  claim if succeeds { @has_applied(old self, kind, parts) and @is_losing(given_up) }
+  claim if fails { identical(self, old self) }
+  claim if succeeds { @has_applied(old self, kind, parts) }
 
   if not parts.all(part => @can_apply(kind, part, is_early)) { fail :contradictory }
   for done, part in parts {
-    invariant @has_applied(old self, kind, parts[..done]) and @is_losing(given_up)
+    invariant @has_applied(old self, kind, parts[..done])
     invariant every later in parts[done..] { @shares[later.extent] == old @shares[later.extent] }
 
     match kind {
-      :granted => @grant(part, edit given_up)
-      :freed => @restore(part, edit given_up)
-      else => @recall(part, edit given_up)
+      :granted => @grant(part)
+      :freed => @restore(part)
+      else => @recall(part)
     }
   }
 }
@@ -118,110 +113,84 @@ fn Room.can_grant(self, part: Part) -> Bool {
   not @shares[part.extent].is_granted and @can_restore(part)
 }
 
-fn Room.grant(edit self, part: Part, edit given_up: List<Size>) {
+fn Room.grant(edit self, part: Part) {
   require part.extent < @shares.size, @can_grant(part)
   claim never panics
   claim @has_applied(old self, :granted, [part]) and @differs_only_at(old self, part.extent)
-  claim if (old self).is_losing(old given_up) { @is_losing(given_up) }
 
   edit share = @shares[part.extent]
   share.is_granted = true
   if not share.is_recalled { @granted_units += units_per_extent }
-  @restore(part, edit given_up)
+  @restore(part)
 }
 
 // Whether it has none of these units already.
-fn Room.can_restore(self, part: Part) -> Bool {
-  share = @shares[part.extent]
-  share.free & part.units == 0 and not share.is_leaving
-}
+fn Room.can_restore(self, part: Part) -> Bool { @shares[part.extent].free & part.units == 0 }
 
-fn Room.restore(edit self, part: Part, edit given_up: List<Size>) {
+fn Room.restore(edit self, part: Part) {
   require part.extent < @shares.size, @can_restore(part)
   claim never panics
   claim @has_applied(old self, :freed, [part]) and @differs_only_at(old self, part.extent)
-  claim if (old self).is_losing(old given_up) { @is_losing(given_up) }
-  claim given_up == old given_up
-    or (given_up == old given_up + [part.extent]
-      and old @shares[part.extent].free | part.units == masks.whole_extent
-      and @shares[part.extent].free == 0)
 
   edit share = @shares[part.extent]
   share.free |= part.units
-  if share.is_recalled {
-    give_up_if_empty(edit share, part.extent, edit given_up)
-  } else {
+  if not share.is_recalled {
     @index.set(part.extent, masks.longest_run(share.free))
     @free_units += part.units.count_ones()
   }
 }
 
 fn Room.can_recall(self, part: Part) -> Bool {
-  share = @shares[part.extent]
-  part.units == masks.whole_extent and not share.is_recalled and not share.is_leaving
+  part.units == masks.whole_extent and not @shares[part.extent].is_recalled
 }
 
-// Stops using an extent. It's added to `given_up` by whichever call brings back its last unit.
-fn Room.recall(edit self, part: Part, edit given_up: List<Size>) {
+// Stops using an extent.
+fn Room.recall(edit self, part: Part) {
   require part.extent < @shares.size, @can_recall(part)
   claim never panics
   claim @has_applied(old self, :recalled, [part]) and @differs_only_at(old self, part.extent)
-  claim if (old self).is_losing(old given_up) { @is_losing(given_up) }
-  claim given_up == old given_up
-    or (given_up == old given_up + [part.extent]
-      and old @shares[part.extent].free == masks.whole_extent
-      and @shares[part.extent].free == 0)
 
   edit share = @shares[part.extent]
   share.is_recalled = true
+  @recalled.push(part.extent)
   @index.set(part.extent, 0)
   if share.is_granted { @granted_units -= units_per_extent }
   @free_units -= share.free.count_ones()
-  give_up_if_empty(edit share, part.extent, edit given_up)
 }
 
-// Until every unit is back, a block may be on its way to the extent, or held in it.
-fn give_up_if_empty(edit share: Share, extent: Size, edit given_up: List<Size>) {
-  if share.is_granted and share.free == masks.whole_extent {
-    share = Share { is_leaving: true }
-    given_up.push(extent)
-  }
+// The units that it has left in an extent, or none if the extent's grant hasn't arrived.
+pub fn Room.left_in(self, extent: Size) -> u64? {
+  share = try @shares.get(extent)
+  if share.is_granted { share.free } else { none }
 }
 
-// Records that a notice now gives these extents up, so that they may be granted again.
-pub fn Room.announce_given_up(edit self, parts: [Part]) {
-  proved require every part in parts { part.extent < @extent_count() }
+// Forgets these recalled extents, now that a notice gives them up. They may be granted again.
+pub fn Room.give_up(edit self, parts: [Part]) {
+  proved require every part in parts { @recalled.has(part.extent) }
+  claim never panics
   claim @extent_count() == (old self).extent_count() and @free_units == old @free_units
   claim every unit: Int { @is_free(unit) == (old self).is_free(unit) }
-  claim every extent: Int {
-    @is_leaving(extent) == ((old self).is_leaving(extent) and not ranges.touches(parts, extent))
+  claim every unit: Int {
+    @has(unit) == ((old self).has(unit) and not ranges.touches(parts, unit / units_per_extent))
   }
 
-  for part in parts { @shares[part.extent].is_leaving = false }
+  for part in parts { @shares[part.extent] = Share {} }
+  @recalled.retain(extent => @shares[extent].is_recalled)
 }
 
 // The rest of this file is only for proofs.
 
 pub spec fn Room.extent_count(self) -> Int { @shares.size }
 
-// Whether one of the region's units has been given to this sender, and not used since.
-pub spec fn Room.is_free(self, unit: Int) -> Bool {
+// Whether the sender has a unit: it was handed over, and no packet has yet handed it back.
+pub spec fn Room.has(self, unit: Int) -> Bool {
   extent = unit / units_per_extent
   0 <= extent < @shares.size and has_bit(@shares[extent].free, unit % units_per_extent)
 }
 
-pub spec fn Room.is_leaving(self, extent: Int) -> Bool {
-  0 <= extent < @shares.size and @shares[extent].is_leaving
-}
-
-// Whether the sender has a unit: it was handed over, and no packet has yet handed it back.
-pub spec fn Room.has(self, unit: Int) -> Bool {
-  @is_free(unit) or (unit >= 0 and @is_leaving(unit / units_per_extent))
-}
-
-// Whether the list has just the extents that are leaving, once each.
-pub spec fn Room.is_losing(self, given_up: [Size]) -> Bool {
-  every extent: Size { given_up.count_of(extent) == Int(@is_leaving(extent)) }
+// Whether the sender has a unit, and may use it.
+pub spec fn Room.is_free(self, unit: Int) -> Bool {
+  @has(unit) and not @shares[unit / units_per_extent].is_recalled
 }
 
 // Whether it has gained just the units that a notice hands over, none of which it had before.

@@ -19,12 +19,12 @@ test "it carves the same places as a plain first fit" (steps: List<Step>) {
   var room = Room.new(extent_count), is_free = List.filled(extent_count * 64, false)
   var granted = Set<Int>(), recalled = Set<Int>(), blocks = List<(Int, Int)>()
   for step in steps {
-    var count = 0, given_up = List<Size>()
+    var count = 0
     match step {
       :grant(extent) => {
         expect room.can_grant(Part.whole(extent)) == not granted.has(extent)
         if granted.add(extent) {
-          room.grant(Part.whole(extent), edit given_up)
+          room.grant(Part.whole(extent))
           is_free[extent * 64..extent * 64 + 64].fill(true)
         }
       }
@@ -33,13 +33,13 @@ test "it carves the same places as a plain first fit" (steps: List<Step>) {
       :restore(pick) => if not blocks.is_empty() {
         (first, units) = blocks.remove(Int(pick) % blocks.size)
         part = Part { extent: first / 64, units: masks.run(first % 64, units) }
-        room.restore(part, edit given_up)
+        room.restore(part)
         expect not room.can_restore(part)
         is_free[first..first + units].fill(true)
       }
       :recall(extent) => {
         expect room.can_recall(Part.whole(extent)) == not recalled.has(extent)
-        if recalled.add(extent) { room.recall(Part.whole(extent), edit given_up) }
+        if recalled.add(extent) { room.recall(Part.whole(extent)) }
       }
     }
 
@@ -48,10 +48,11 @@ test "it carves the same places as a plain first fit" (steps: List<Step>) {
       granted.has(extent) and blocks.all(block => block.0 / 64 != extent)
     })
 
-    expect given_up == emptied
+    expect room.recalled.map(extent => Int(extent)).sorted() == recalled.keys().sorted()
     for extent in emptied {
+      expect room.left_in(extent) == masks.whole_extent
       expect not room.can_grant(Part.whole(extent)) and not room.can_recall(Part.whole(extent))
-      room.announce_given_up([Part.whole(extent)])
+      room.give_up([Part.whole(extent)])
       granted.swap_remove(extent)
       recalled.swap_remove(extent)
     }
@@ -68,15 +69,15 @@ test "it carves the same places as a plain first fit" (steps: List<Step>) {
 }
 
 test "a block stays inside one extent" {
-  var room = Room.new(2), given_up = List<Size>()
-  for extent in 0..2 { room.grant(Part.whole(extent), edit given_up) }
+  var room = Room.new(2)
+  for extent in 0..2 { room.grant(Part.whole(extent)) }
   expect room.carve(40) == 0 and room.carve(40) == 64
   expect room.carve(25) is none and room.carve(24) == 40 and room.carve(24) == 104
 }
 
 test "a region can have just one extent" {
-  var room = Room.new(1), given_up = List<Size>()
+  var room = Room.new(1)
   expect room.carve(1) is none and not room.can_apply(:freed, Part { extent: 0, units: 1 }, false)
-  room.grant(Part.whole(0), edit given_up)
+  room.grant(Part.whole(0))
   expect room.carve(64) == 0 and room.carve(1) is none
 }

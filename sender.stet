@@ -2,6 +2,7 @@
 import ./layout { Layout }
 import ./ledger { Ledger }
 import ./link { Link }
+import ./masks
 import ./numbers
 import ./packets { Packet, SenderId }
 import ./ranges { Part }
@@ -19,11 +20,11 @@ pub unique type Sender {
   link: Link,
   room: Room,
   request: Request = :not_needed,
-  given_up: List<Size> = [],  // The relay has yet to be told of these extents.
-  parts: List<Part> = [],     // Scratch space, kept to save allocating it for each notice.
+  last_recall: Size = 0,   // The highest number that a recall has had.
+  parts: List<Part> = [],  // Scratch space, kept to save allocating it for each notice.
 }
   claim @link.side == :sender
-  claim @room.extent_count() == @layout.extent_count and @room.is_losing(@given_up)
+  claim @room.extent_count() == @layout.extent_count
 
   // It has just the units that the relay has handed it, less those that it has handed back.
   claim every unit: Int {
@@ -108,7 +109,8 @@ pub fn Sender.receive(edit self, bytes: [u8], now: MonotonicTime) fails BadPacke
   if @link.is_new(packet) {
     ranges.read(packet.body, @layout.extent_count, edit @parts)
     is_early = packet.number > @link.received.floor
-    @room.apply(packet.kind, @parts, is_early, edit @given_up)
+    @room.apply(packet.kind, @parts, is_early)
+    if packet.kind == :recalled { @last_recall = max(@last_recall, packet.number) }
     if packet.kind == :granted {
       // The idle extent that it was turned down for may have been filled since.
       asks_again = @parts.is_empty() and @room.is_low() and not @room.has_empty_extent()
@@ -127,12 +129,44 @@ fn Sender.queue_notices(edit self) {
   claim @link.has_only_queued_since(old @link) and @layout == old @layout
   claim @is_caught_up() and (not (old self).is_caught_up() or identical(self, old self))
 
-  while not @given_up.is_empty() and @link.has_room() {
-    @link.queue_extents(:given_up, edit @given_up, edit @parts)
-    @room.announce_given_up(@parts)
+  @queue_request()
+  while @link.has_room() and @next_to_give_up() is some(units) { @queue_given_up(units == 0) }
+}
+
+// Returns the units to hand back with a recalled extent, or none while more are on their way, in a
+// block or in a notice. The relay frees nothing in an extent after its recall.
+fn Sender.to_hand_back(self, extent: Size) -> u64? {
+  units = try @room.left_in(extent)
+  is_final = units == masks.whole_extent
+    or (@link.received.floor > @last_recall and not @link.has_block_for(extent))
+  if is_final { units } else { none }
+}
+
+fn Sender.next_to_give_up(self) -> u64? {
+  @to_hand_back(try @room.recalled.first_where(extent => @to_hand_back(extent) is not none))
+}
+
+// Gives up as many extents as fit in one notice, of those that are full or of those that aren't.
+fn Sender.queue_given_up(edit self, are_full: Bool) {
+  proved require @link.has_room()
+  claim never panics except [numbers.run_out]
+  claim every unit: Int { @room.is_free(unit) == (old @room).is_free(unit) }
+  claim @room.free_units == old @room.free_units and @request == old @request
+  claim @link.has_only_queued_since(old @link) and @layout == old @layout
+
+  @parts.clear()
+  var range_count = 0
+  for extent in @room.recalled {
+    units = @to_hand_back(extent) else continue
+    if (units == 0) != are_full { continue }
+    part = if are_full { Part.whole(extent) } else { Part { extent, units } }
+    range_count += masks.run_count(part.units)
+    if range_count > ranges.max_ranges { break }
+    @parts.push(part)
   }
 
-  @queue_request()
+  @room.give_up(@parts)
+  @link.queue_notice(if are_full { :given_up_full } else { :given_up }, edit @parts)
 }
 
 fn Sender.queue_request(edit self) {
@@ -164,7 +198,7 @@ pub fn Sender.is_settled(self) -> Bool { @link.is_settled() }
 
 // Whether it has queued all that the link has room for.
 spec fn Sender.is_caught_up(self) -> Bool {
-  not @link.has_room() or (@given_up.is_empty() and @request != :due)
+  not @link.has_room() or (@next_to_give_up() is none and @request != :due)
 }
 
 spec fn Sender.has_absorbed(self, bytes: [u8], now: MonotonicTime) -> Bool {

@@ -116,16 +116,32 @@ test "a request waits for room on the link, and goes ahead of new blocks" {
   expect sender.kinds_due() == [:request]
 }
 
-test "a recalled extent takes no more blocks, and is given up once its last one is freed" {
-  var sender = new_sender()
+test "a recalled extent takes no more blocks, and is given up once its last one has arrived" {
+  var sender = new_sender(), bytes = List<u8>()
   sender.receive(notice(0, :granted, [Part.whole(0), Part.whole(1)]), start)
   expect sender.place("on its way") == 0
   sender.receive(notice(1, :recalled, [Part.whole(0)]), start)
   expect sender.place("next") == 640
   expect sender.kinds_due() == [:block, :block]
 
-  sender.receive(notice(2, :freed, [Part { extent: 0, units: 1 }]), start)
-  expect sender.kinds_due() == [:given_up] and sender.free_bytes() == 630
+  // The block in the other extent doesn't matter.
+  sender.receive(notice(0, :relay_receipt, [], confirmed: 1), start)
+  expect sender.next_packet(start, edit bytes) and sender.free_bytes() == 630
+  expect packets.parse(bytes).kind == :given_up and packets.parse(bytes).body == [1, 63]
+}
+
+test "a recalled extent isn't given up while an earlier notice may bring more of it" {
+  var sender = new_sender()
+  sender.receive(notice(0, :granted, [Part.whole(0), Part.whole(1), Part.whole(2)]), start)
+  for _ in 0..2 { sender.place("x".repeat(640)) }
+  _ = sender.kinds_due()
+
+  // Only the empty one can go at once.
+  all_three = [Part.whole(0), Part.whole(1), Part.whole(2)]
+  sender.receive(notice(2, :recalled, all_three, confirmed: 2), start)
+  expect sender.kinds_due() == [:given_up]
+  sender.receive(notice(1, :freed, [Part.whole(1)]), start)
+  expect sender.kinds_due() == [:given_up_full, :given_up]
 }
 
 test "a recall that overtakes its grant still counts, and its repeat doesn't" {

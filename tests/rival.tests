@@ -17,6 +17,7 @@ type Rivalry {
   heard: Size = 0,      // How many notices the relay has sent the forger.
   confirmed: Size = 0,  // How many of those the forger has owned up to.
   last_owners: List<SenderId?>,
+  units: Set<Int> = Set(),  // Those that it has been handed, and hasn't used or handed back.
 
   // How far the run got, so that a test can't pass by never reaching what it's for.
   extents_won_back: Int = 0,
@@ -34,17 +35,39 @@ fn Rivalry.new(extent_count: Int, seed: Int) -> Rivalry {
 fn Rivalry.forge(edit self, kind: Kind, numbers: [Int], payload: [u8] = []) {
   bytes = wire.packet(kind, [@forger, @confirmed, 0, @next_number].list() + numbers, payload)
   if @heard - @confirmed == 8 { @forgeries_on_full_link += 1 }
-  if @world.deliver_forgery(@forger, bytes) { @next_number += 1 }
+  if not @world.deliver_forgery(@forger, bytes) { return }
+  @next_number += 1
+  if kind == :given_up {
+    for unit in wire.units_in(bytes) { @units.swap_remove(unit) }
+  }
+
+  for block in @world.held {
+    first = block.offset / @layout.unit_size
+    for unit in first..first + (@layout.units_for(block.size) else panic("it was stored")) {
+      @units.swap_remove(unit)
+    }
+  }
+}
+
+// The relay takes an extent back only with just the units that are left in it.
+fn Rivalry.give_up(edit self, extent: Int) {
+  left = @units.keys().filter(unit => unit / 64 == extent).sorted()
+  if left.is_empty() {
+    @forge(:given_up_full, [extent * 64, 64])
+  } else {
+    @forge(:given_up, wire.ranges_of(left))
+  }
 }
 
 fn Rivalry.misbehave(edit self) {
   extent = @rng.below(@layout.extent_count)
   match @rng.below(10) {
     0..=2 => @forge(:request, [@layout.extent_count, @layout.unit_size])
-    3..=6 => @forge(:given_up, [extent * 64, 64])
+    3..=5 => @give_up(extent)
+    6 => @forge(if @rng.chance(0.5) { :given_up } else { :given_up_full }, [extent * 64, 64])
     7 => @forge(:given_up, [extent * 64 + @rng.below(2), 64 * @rng.below(3) + @rng.below(2)])
     8 => @forge(:block, [extent * 64 + @rng.below(70)], @rng.bytes(@rng.below(20)))
-    else => @forge(Kind.all[@rng.below(8)], [], @rng.bytes(@rng.below(4)))
+    else => @forge(Kind.all[@rng.below(Kind.all.size)], [], @rng.bytes(@rng.below(4)))
   }
 }
 
@@ -66,7 +89,11 @@ fn Rivalry.tick(edit self) {
     if packet.sender != @forger {
       @world.deliver(packet)
     } else if wire.number_of(packet.bytes) is some(number) {
-      @heard = max(@heard, number + 1)
+      if number < @heard { continue }
+      @heard = number + 1
+      if Kind.all[packet.bytes[0]] is :granted | :freed {
+        @units.extend(wire.units_in(packet.bytes))
+      }
     }
   }
 

@@ -2,8 +2,8 @@
 // model has a flag for each byte, and uses only what the package offers its users.
 import extents { Block, Layout, Relay, Sender, SenderId }
 
-// The first byte of the packet in which a sender confirms giving up extents.
-const given_up = 3
+// The first bytes of the packets in which a sender confirms giving up extents.
+const confirmations: List<u8> = [3, 8]
 
 data Placed { sender: SenderId, bytes: List<u8>, has_arrived: Bool = false }
 
@@ -108,8 +108,8 @@ pub fn Watched.deliver(edit self, packet: Transmission) {
   size = @layout.extent_size()
   for extent, owner in before {
     if owner is none or @relay.owner_of(extent) == owner { continue }
-    expect owner == packet.sender and packet.bytes[0] == given_up
-    expect not @is_taken[extent * size..(extent + 1) * size].has(true)
+    expect owner == packet.sender and confirmations.has(packet.bytes[0])
+    expect @placed.all((offset, placed) => placed.has_arrived or offset / size != extent)
     @handovers += 1
   }
 }
@@ -144,17 +144,21 @@ pub fn Watched.deliver_forgery(edit self, forger: SenderId, bytes: [u8]) -> Bool
 
   for extent, owner in before {
     if owner is none or @relay.owner_of(extent) == owner { continue }
-    expect owner == forger and bytes[0] == given_up
-    expect not @is_taken[extent * size..(extent + 1) * size].has(true)
+    expect owner == forger and confirmations.has(bytes[0])
   }
 
   true
 }
 
-// How many bytes are spare, or free for some sender to use.
+// How many bytes are in empty spare extents, or free for some sender to use.
 pub fn Watched.usable_bytes(self) -> Int {
-  spare_count = @owners().count(owner => owner is none)
-  spare_count * @layout.extent_size() + @senders.sum(sender => sender.free_bytes())
+  size = @layout.extent_size()
+  var usable = @senders.sum(sender => sender.free_bytes())
+  for extent, owner in @owners() {
+    if owner is none and not @is_taken[extent * size..][..size].has(true) { usable += size }
+  }
+
+  usable
 }
 
 // Lets a second pass in which every packet gets through, and every block is freed but those of

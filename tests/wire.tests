@@ -10,6 +10,7 @@ pub type Kind =
   | granted
   | freed
   | recalled
+  | given_up_full
 
 // `numbers` has the rest of the header, and any varints that the body starts with.
 pub fn packet(kind: Kind, numbers: [Int], payload: [u8] = []) -> List<u8> {
@@ -24,4 +25,23 @@ pub fn number_of(bytes: [u8]) -> Int? {
   var at = 1
   for _ in 0..3 { _ = leb128.read(bytes, edit at) }
   Int(try leb128.read(bytes, edit at))
+}
+
+// Returns the units that a notice names.
+pub fn units_in(bytes: [u8]) -> List<Int> {
+  var at = 1, end = 0, units = List<Int>()
+  for _ in 0..4 { _ = leb128.read(bytes, edit at) }
+  while leb128.read(bytes, edit at) is some(gap) and leb128.read(bytes, edit at) is some(length) {
+    end += Int(gap + length)
+    for unit in end - Int(length)..end { units.push(unit) }
+  }
+
+  units
+}
+
+// Returns the numbers of a notice that names these units, which are in order, one at a time.
+pub fn ranges_of(units: [Int]) -> List<Int> {
+  var end = 0, numbers = List<Int>()
+  for unit in units { numbers.extend([unit - replace(edit end, unit + 1), 1]) }
+  numbers
 }
