@@ -8,7 +8,7 @@ import ./numbers { Numbers }
 import ./packets { Kind, Packet, SenderId, Side }
 import ./ranges { Part }
 import ./refusals { BadPacket }
-import ./requests
+import ./requests { Need }
 import ./timing { Timing }
 
 pub const no_deadline = MonotonicTime.distant_future()
@@ -85,7 +85,7 @@ fn Link.queue(edit self, kind: Kind, write_body: fn(edit List<u8>)) {
   @queued = Size.of(@queued + 1) else numbers.run_out()
 }
 
-pub fn Link.queue_request(edit self, layout: Layout) {
+pub fn Link.queue_request(edit self, layout: Layout, need: Need) {
   proved require @has_room()
   claim never panics except [numbers.run_out]
   claim @has_only_queued_since(old self)
@@ -95,7 +95,7 @@ pub fn Link.queue_request(edit self, layout: Layout) {
     }
   }
 
-  @queue(:request, (edit body) => requests.write(layout, edit body))
+  @queue(:request, (edit body) => requests.write(layout, need, edit body))
 }
 
 pub fn Link.queue_block(edit self, first_unit: Size, bytes: [u8]) {

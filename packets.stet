@@ -7,9 +7,10 @@
 //   body     the rest
 //
 // A block's body is the region's unit at which it starts, and then its bytes. A request has the
-// sender's layout (requests.stet), and the others have ranges (ranges.stet). A grant names the free
-// units of its extents, and one with no ranges turns a request down. `given_up` likewise names all
-// the units that the sender had left. Extents in which it had none go whole in `given_up_full`.
+// sender's layout and need (requests.stet), and the others have ranges (ranges.stet). A grant names
+// the free units of its extents, and one with no ranges turns a request down. `given_up` likewise
+// names all the units that the sender had left. Extents in which it had none go whole in
+// `given_up_full`.
 import leb128
 import ./numbers { Numbers }
 import ./refusals { BadPacket }

@@ -5,6 +5,7 @@ import ./numbers
 import ./packets { SenderId }
 import ./ranges { Part }
 import ./region { Owner, Region }
+import ./requests { Need }
 import ./timing { Timing }
 
 // A sender that's out of reach costs the relay only this many notices. Blocks that are freed after
@@ -17,6 +18,7 @@ pub data Peer {
   extent_count: Size = 0,                  // This leaves out those that are recalled.
   recall_count: Size = 0,                  // The extents that are recalled, and not yet given up.
   review_at: MonotonicTime = no_deadline,  // While it waits, when to look for extents to recall.
+  need: Need = Need {},
   asked_at: MonotonicTime = MonotonicTime.distant_past(),
   granted_at: MonotonicTime = MonotonicTime.distant_past(),
   is_turned_down: Bool = false,  // Its request is over, and it has yet to be told.

@@ -4,9 +4,10 @@ import ./peer { Peer }
 import ./region { Extent, Owner }
 
 // The lowest is recalled first. A sender that has left a recall unanswered may be out of reach, so
-// others are tried before it.
+// others are tried before it. Next come the extents that have room for the waiter's blocks as they
+// are.
 type IdleExtent { unanswered: Size, since: MonotonicTime, index: Size }
-type BusyExtent { unanswered: Size, shortfall: Int, held_units: Int, index: Size }
+type BusyExtent { unanswered: Size, misfits: Int, shortfall: Int, held_units: Int, index: Size }
 
 IdleExtent is Ordered
 BusyExtent is Ordered
@@ -39,6 +40,8 @@ pub fn choose(
   claim every index in result { extents.get(index)?.tenure is some(:granted(_)) }
   claim result.all_distinct(index => index)
 
+  need = peers[waiter].need
+  may_drain = may_drain_more(extents)
   var idle = List<IdleExtent>(), busy: BusyExtent? = none
   for index, extent in extents {
     // Each candidate is a granted extent that the loop has passed, so none is chosen twice.
@@ -58,27 +61,37 @@ pub fn choose(
     if is_idle(extent, cutoff) {
       idle.push(IdleExtent { unanswered, since: extent.used_at, index })
     } else if must_share(peers[owner], peers[waiter], cutoff) {
+      room = extent.room()
+      if room < need.least and not may_drain { continue }
+      misfits = Int(room < need.least) + Int(room < need.most)
       shortfall = peers[waiter].extent_count - peers[owner].extent_count
-      candidate = BusyExtent { unanswered, shortfall, held_units: extent.held.count_ones(), index }
+      candidate = BusyExtent {
+        unanswered,
+        misfits,
+        shortfall,
+        held_units: extent.held.count_ones(),
+        index,
+      }
+
       busy = min(busy else candidate, candidate)
     }
   }
 
   idle.sort()
   var chosen = idle.first_items(peers[waiter].wanted()).map(extent => extent.index)
-  if busy is some(extent) and idle.all(other => other.unanswered > 0) and may_drain_more(extents) {
-    chosen.push(extent.index)
-  }
+  if busy is some(extent) and idle.all(other => other.unanswered > 0) { chosen.push(extent.index) }
 
   chosen
 }
 
-// A recalled extent is no use to anyone until its last block is freed, which may take any time. So
-// half of the extents are left in use, however long a sender has waited.
+// An extent that's being cleared is no use to anyone until enough of its blocks are freed, which
+// may take any time. So half of the extents are left in use, however long a sender has waited.
+pub fn max_out_of_use(extents: [Extent]) -> Size { extents.size.ceil_div(2) }
+
 fn may_drain_more(extents: [Extent]) -> Bool {
   draining =
     extents.count(extent => extent.tenure is not :granting(_) | :granted(_) and extent.held != 0)
-  draining < extents.size.ceil_div(2)
+  draining < max_out_of_use(extents)
 }
 
 // Whether a sender has to part with an extent that it's using, so that it can't shut a neighbor out

@@ -12,13 +12,14 @@ import ./peer { Peer }
 import ./ranges { Part }
 import ./recalls
 import ./region { Owner, Region }
-import ./requests
+import ./requests { Need }
 
 // It can't be copied, since two copies would grant the same extents.
 pub unique type Relay {
   region: Region,
   timing: Timing,
   spare: List<Size>,  // The extents that nobody has. Of equals, the last is granted first.
+  clearing: Map<Size, Owner> = Map(),  // Others, each set aside until a sender's block fits in it.
   peers: List<Peer> = [],
   owners: Map<SenderId, Owner> = Map(),
   waiting: List<Owner> = [],  // The senders that have asked for room, in the order they asked.
@@ -34,8 +35,9 @@ pub unique type Relay {
   claim every id, owner in @owners { owner < @peers.size and @peers[owner].link.sender == id }
   claim every owner, peer in @peers { @owners.get(peer.link.sender) == owner }
   claim every extent: Size {
-    @spare.count_of(extent) == Int(@region.tenure(extent) == :spare)
+    @spare.count_of(extent) + Int(@clearing.has(extent)) == Int(@region.tenure(extent) == :spare)
   }
+  claim every _, owner in @clearing { owner < @peers.size }
   claim (every owner in @waiting { owner < @peers.size }) and @turn < max(@peers.size, 1)
 
   // Nothing but a packet takes an extent from its owner.
@@ -170,7 +172,9 @@ fn Relay.take_request(edit self, owner: Owner, packet: Packet, now: MonotonicTim
 
   claim identical(@region, old @region)
 
-  requests.read(packet.body, @region.layout)
+  need = requests.read(packet.body, @region.layout)
+  if need.most < @peers[owner].need.most { @stop_clearing(owner) }
+  @peers[owner].need = need
   if not @waiting.has(owner) {
     @waiting.push(owner)
     @peers[owner].asked_at = now
@@ -211,27 +215,80 @@ fn Relay.take_back(edit self, owner: Owner, packet: Packet, now: MonotonicTime) 
   @peers[owner].link.accept(packet, now)
 }
 
-// Serves the sender with the fewest extents first. A grant leaves half of the spare extents for
-// others.
+// Serves the sender with the fewest extents first, of those that can use what's spare.
 fn Relay.grant_spare_extents(edit self, now: MonotonicTime) {
   claim never panics
   claim @has_same_links_as(old self) and @region.has_same_units_as(old @region)
 
-  while @roomiest_spare() is some((_, run))
-      and run == units_per_extent
-      and @waiting.find_min_by(owner => @peers[owner].extent_count) is some(position) {
-    owner = @waiting.remove(position)
-    count = min(@peers[owner].wanted(), @spare.size.ceil_div(2))
-    for _ in 0..count {
-      invariant @has_same_links_as(old self) and @region.has_same_units_as(old @region)
+  while not @waiting.is_empty() and @roomiest_spare() is some((position, room)) {
+    invariant @has_same_links_as(old self) and @region.has_same_units_as(old @region)
 
-      (at, room) = @roomiest_spare() else break
-      if room < units_per_extent { break }
-      @grant_one(at, owner, now)
+    may_clear = @clearing.size < recalls.max_out_of_use(@region.extents)
+    able = @waiting.filter(waiter => may_clear or @peers[waiter].need.least <= room)
+    owner = able.min_by(waiter => @peers[waiter].extent_count) else return
+    @waiting.retain(waiter => waiter != owner)
+
+    // One extent is set aside for its largest block before its smaller ones are served, and more
+    // only if they'd be no use to it. Each takes a turn in the line, just as a grant does.
+    Need { least, most } = @peers[owner].need
+    if may_clear
+        and room < most
+        and (room < least or not @clearing.any((_, other) => other == owner)) {
+      @clearing[@spare.remove(position)] = owner
+      @waiting.push(owner)
+    } else {
+      @grant(owner, min(@peers[owner].wanted(), @spare.size.ceil_div(2)), now)
     }
-
-    @peers[owner].granted_at = now
   }
+}
+
+// Grants up to `count` of the roomiest spare extents, but none that's no use to the sender.
+fn Relay.grant(edit self, owner: Owner, count: Size, now: MonotonicTime) {
+  proved require owner < @peers.size
+  claim never panics
+  claim @has_same_links_as(old self) and @region.has_same_units_as(old @region)
+
+  need = @peers[owner].need
+  var is_met = false
+  for _ in 0..count {
+    invariant @has_same_links_as(old self) and @region.has_same_units_as(old @region)
+
+    (position, room) = @roomiest_spare() else break
+    if room < need.least { break }
+    if room >= need.most { is_met = true }
+    @grant_one(position, owner, now)
+  }
+
+  @peers[owner].granted_at = now
+  if is_met { @stop_clearing(owner) }
+}
+
+// Finds a use for the room that a block has left in an extent that nobody has.
+fn Relay.offer(edit self, extent: Size, now: MonotonicTime) {
+  proved require extent < @region.extents.size
+  claim never panics
+  claim @has_same_links_as(old self) and @region.has_same_units_as(old @region)
+
+  if @clearing.get(extent) is some(owner) {
+    if @region.extents[extent].room() < @peers[owner].need.most { return }
+    @stop_clearing(owner)
+    @waiting.retain(waiter => waiter != owner)
+    @grant(owner, 1, now)
+  }
+
+  @grant_spare_extents(now)
+}
+
+// Lets anyone have the extents that were set aside for a sender.
+fn Relay.stop_clearing(edit self, owner: Owner) {
+  claim never panics
+  claim identical(self, Relay { ..old self, spare: @spare, clearing: @clearing })
+
+  for extent, other in @clearing {
+    if other == owner { @spare.push(extent) }
+  }
+
+  @clearing.retain((_, other) => other != owner)
 }
 
 // Returns the position of the spare extent with the longest run of free units, and that length.
@@ -260,8 +317,8 @@ fn Relay.grant_one(edit self, position: Size, owner: Owner, now: MonotonicTime) 
   @peers[owner].extent_count += 1
 }
 
-// Senders only wait when no extent is spare. A recall may never be answered, so one that's still
-// waiting after `idle_after` gets another.
+// Senders only wait when no spare extent suits them. A recall may never be answered, or its extent
+// never clear, so one that's still waiting after `idle_after` gets another.
 fn Relay.recall_for_waiters(edit self, now: MonotonicTime) {
   claim never panics
   claim @has_same_links_as(old self) and @region.has_same_units_as(old @region)
@@ -352,7 +409,7 @@ pub fn Relay.free(edit self, take block: Block, now: MonotonicTime) {
       peer.to_report.push_back(extent)
       peer.report_at = min(peer.report_at, now + @timing.notice_delay)
     }
-    :spare => @grant_spare_extents(now)
+    :spare => @offer(extent, now)
     :granting(_) | :recalling(_) | :recalled(_) => {}  // Its next grant will name the units.
   }
 }

@@ -134,7 +134,7 @@ test "a late repeat of a block doesn't overwrite the next one in its place" {
 
 test "only a sender that was admitted is heard, and an id is admitted once" {
   var mesh = Mesh.new(1, 1)
-  request: List<u8> = [2, 9, 0, 0, 0, 1, 10]
+  request: List<u8> = [2, 9, 0, 0, 0, 1, 10, 1, 1]
   expect mesh.relay.receive(request, mesh.now) fails :misaddressed
   expect mesh.relay.admit(9) and not mesh.relay.admit(9)
   expect mesh.relay.receive(request, mesh.now) is none and mesh.owners() == "9"
@@ -192,12 +192,13 @@ test "a block that crosses a recall is kept, and its extent moves once it has ar
   expect mesh.ask(1).map(notice => notice.kind) == [:recalled]
   var blocks = mesh.upload(0)
   expect mesh.owners() == "0"
-  mesh.run(60)
-  expect mesh.owners() == "." and mesh.relay.read(blocks[0]) == "crossing".bytes
+  mesh.run(2)
+  expect mesh.owners() == "1" and mesh.relay.read(blocks[0]) == "crossing".bytes
+  expect mesh.senders[1].free_bytes() == 630
 
   mesh.relay.free(try blocks.pop(), mesh.now)
   mesh.run(1)
-  expect mesh.owners() == "1"
+  expect mesh.senders[1].free_bytes() == 640
 }
 
 test "a sender that's out of reach doesn't hold up recalls from others" {
@@ -317,14 +318,10 @@ test "when recalls of idle extents go unanswered, one that's in use is recalled"
   for id in [1, 0, 0, 0, 0] { mesh.ask(u32(id)) }
   expect mesh.owners() == "100000"
   mesh.senders[1].place("x")
-  var blocks = mesh.upload(1)
+  _kept = mesh.upload(1)
   mesh.run(60)
   mesh.senders[2].ask_for_room()
   mesh.run(12, deaf: 0)
-  expect mesh.owners() == ".00000"
-
-  mesh.relay.free(try blocks.pop(), mesh.now)
-  mesh.run(1, deaf: 0)
   expect mesh.owners() == "200000"
 }
 
@@ -340,7 +337,7 @@ test "one waiting sender doesn't get every extent recalled while their blocks ar
     if block.size == 10 { kept.push(block) } else { mesh.relay.free(block, mesh.now) }
   }
 
-  mesh.senders[1].ask_for_room()
+  expect mesh.senders[1].place("x".repeat(640)) fails :no_room
   mesh.run(600)
   expect mesh.owners() == "..00" and mesh.senders[0].free_bytes() == 2 * 630
 
@@ -372,7 +369,7 @@ test "a grant, a recall or a confirmation of over 32 extents is split into notic
 
 // Sender 0 forges a request, and once its neighbor has asked too, a confirmation.
 fn Mesh.forge_a_turn(edit self, turn: u8) {
-  _ = @relay.receive([2, 0, 0, 0, 2 * turn, 1, 10], @now)
+  _ = @relay.receive([2, 0, 0, 0, 2 * turn, 1, 10, 1, 1], @now)
   @run(20, deaf: 0)
   expect @owners() == "0"
   @senders[1].ask_for_room()

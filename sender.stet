@@ -1,4 +1,5 @@
 // The side that places blocks.
+import ./backlog { Backlog }
 import ./layout { Layout }
 import ./ledger { Ledger }
 import ./link { Link }
@@ -19,6 +20,7 @@ pub unique type Sender {
   layout: Layout,
   link: Link,
   room: Room,
+  backlog: Backlog,
   request: Request = :not_needed,
   last_recall: Size = 0,   // The highest number that a recall has had.
   parts: List<Part> = [],  // Scratch space, kept to save allocating it for each notice.
@@ -37,7 +39,7 @@ pub fn Sender.new(id: SenderId, layout: Layout, timing: Timing = Timing {}) -> S
   claim result.id() == id and result.layout() == layout and result.ledger() == Ledger {}
 
   link = Link.new(:sender, id, timing, numbers.window)
-  Sender { layout, link, room: Room.new(layout.extent_count) }
+  Sender { layout, link, room: Room.new(layout.extent_count), backlog: Backlog.new() }
 }
 
 // Chooses a place for a block in the relay's region, queues the block, and returns its offset. It
@@ -58,11 +60,13 @@ pub fn Sender.place(edit self, bytes: [u8]) -> ignorable Size fails Unplaced {
   count = @layout.units_for(bytes.size) else fail :too_large
   if not @link.has_room() { fail :link_full }
   first_unit = @room.carve(count) else {
+    @backlog.note_refused(count)
     @ask_for_room()
     fail :no_room
   }
 
   @link.queue_block(first_unit, bytes)
+  @backlog.note_placed(count)
   if @room.is_low() { @ask_for_room() }
   first_unit * @layout.unit_size
 }
@@ -112,6 +116,8 @@ pub fn Sender.receive(edit self, bytes: [u8], now: MonotonicTime) fails BadPacke
     @room.apply(packet.kind, @parts, is_early)
     if packet.kind == :recalled { @last_recall = max(@last_recall, packet.number) }
     if packet.kind == :granted {
+      if not @parts.is_empty() { @backlog.note_granted() }
+
       // The idle extent that it was turned down for may have been filled since.
       asks_again = @parts.is_empty() and @room.is_low() and not @room.has_empty_extent()
       @request = if asks_again { :due } else { :not_needed }
@@ -174,7 +180,7 @@ fn Sender.queue_request(edit self) {
   claim @link.has_only_queued_since(old @link) and @layout == old @layout
 
   if @request == :due and @link.has_room() {
-    @link.queue_request(@layout)
+    @link.queue_request(@layout, @backlog.need())
     @request = :unanswered
   }
 }

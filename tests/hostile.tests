@@ -26,7 +26,7 @@ fn Forgery.bytes(self, sender: u8, number: u8) -> List<u8> {
     :with_unit(kind, unit, size) => {
       concat([[kind, sender, 0, 0, number], varint(unit), List.filled(size, u8(1))])
     }
-    :request => [2, sender, 0, 0, number, 4, 2]
+    :request => [2, sender, 0, 0, number, 4, 2, 1, 1 + number]
   }
 }
 
@@ -84,7 +84,7 @@ test "a refused packet doesn't use up its number" {
   var relay = Relay.new(layout)
   relay.admit(2)
   expect relay.receive([1, 2, 0, 0, 0, 0, 'x'], start) fails :not_granted
-  expect relay.receive([2, 2, 0, 0, 0, 4, 2], start) is none and relay.owner_of(0) == 2
+  expect relay.receive([2, 2, 0, 0, 0, 4, 2, 1, 1], start) is none and relay.owner_of(0) == 2
 }
 
 test "a packet's id can be checked against the link, however it's spelled" {

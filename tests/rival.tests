@@ -62,7 +62,10 @@ fn Rivalry.give_up(edit self, extent: Int) {
 fn Rivalry.misbehave(edit self) {
   extent = @rng.below(@layout.extent_count)
   match @rng.below(10) {
-    0..=2 => @forge(:request, [@layout.extent_count, @layout.unit_size])
+    0..=2 => {
+      most = 1 + @rng.below(64)
+      @forge(:request, [@layout.extent_count, @layout.unit_size, 1 + @rng.below(most), most])
+    }
     3..=5 => @give_up(extent)
     6 => @forge(if @rng.chance(0.5) { :given_up } else { :given_up_full }, [extent * 64, 64])
     7 => @forge(:given_up, [extent * 64 + @rng.below(2), 64 * @rng.below(3) + @rng.below(2)])
