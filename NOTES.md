@@ -24,6 +24,8 @@
 - A sender takes the lowest place that fits. It asks for more room when a block doesn't fit, or when placing one leaves under a quarter of its room free.
 - The waiting sender with the fewest extents is served first. A grant doubles its extents, but takes at most half of the spare ones, rounded up. It takes the roomiest, and none where the smallest block that the sender was refused wouldn't fit. If it asked ahead of need, one free unit will do.
 - If no spare extent has room for the largest block that the sender was refused, one is set aside for it. That counts as its turn in line, and it's granted the extent once that block fits. It may have several set aside, but after the first it takes any that suits its smaller blocks. `owner_of` gives none for an extent that's set aside.
+- A sender's largest refused block counts as waiting until one as large is placed, or the program has tried only smaller ones for `idle_after`. If what it needs changes while it waits, it tells the relay after `resend_after`.
+- What's set aside for a sender goes back to being spare when it needs less, when it's granted room for its largest block, or when it has been out of line for `idle_after` and another sender waits.
 - Extents are recalled only while a sender waits and no spare one suits it.
 - A waiting sender is turned down, by a grant of nothing, if it has an idle extent or one of its extents is recalled. It loses its place in line. It asks again at once if it's low on room and has no empty extent, and otherwise when it next needs to.
 - An extent is idle once it has been empty for `idle_after`. Those idle longest are recalled first, but senders with unanswered recalls are tried last.

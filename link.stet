@@ -27,11 +27,11 @@ type Slot {
 pub type Link {
   pub readonly side: Side,
   pub readonly sender: SenderId,
-  timing: Timing,
+  pub readonly timing: Timing,
   slots: List<Slot>,
-  queued: Size = 0,  // The packets below this number have been given a slot.
-  sent: Size = 0,    // Those below this one have gone out at least once.
-  confirmed: Numbers = Numbers {},
+  pub readonly queued: Size = 0,  // The packets below this number have been given a slot.
+  sent: Size = 0,                 // Those below this one have gone out at least once.
+  pub readonly confirmed: Numbers = Numbers {},
   resend_at: MonotonicTime = no_deadline,  // No slot is due before this.
   pub readonly received: Numbers = Numbers {},
   receipt_due: MonotonicTime = no_deadline,
@@ -85,8 +85,8 @@ fn Link.queue(edit self, kind: Kind, write_body: fn(edit List<u8>)) {
   @queued = Size.of(@queued + 1) else numbers.run_out()
 }
 
-pub fn Link.queue_request(edit self, layout: Layout, need: Need) {
-  proved require @has_room()
+pub fn Link.queue_request(edit self, kind: Kind, layout: Layout, need: Need) {
+  proved require @has_room(), kind is :request | :revision
   claim never panics except [numbers.run_out]
   claim @has_only_queued_since(old self)
   claim every size: UnitSize {
@@ -95,7 +95,7 @@ pub fn Link.queue_request(edit self, layout: Layout, need: Need) {
     }
   }
 
-  @queue(:request, (edit body) => requests.write(layout, need, edit body))
+  @queue(kind, (edit body) => requests.write(layout, need, edit body))
 }
 
 pub fn Link.queue_block(edit self, first_unit: Size, bytes: [u8]) {

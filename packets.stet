@@ -28,6 +28,7 @@ pub table Kind   | author: Side | is_numbered: Bool | has_ranges: Bool {
   freed          | :relay       | true              | true
   recalled       | :relay       | true              | true
   given_up_full  | :sender      | true              | true
+  revision       | :sender      | true              | false
 }
 
 pub data Packet { kind: Kind, sender: SenderId, receipt: Numbers, number: Size, body: [u8] }

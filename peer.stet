@@ -19,7 +19,9 @@ pub data Peer {
   recall_count: Size = 0,                  // The extents that are recalled, and not yet given up.
   review_at: MonotonicTime = no_deadline,  // While it waits, when to look for extents to recall.
   need: Need = Need {},
+  need_number: Size = 0,  // That of the packet which gave it.
   asked_at: MonotonicTime = MonotonicTime.distant_past(),
+  answered_at: MonotonicTime = MonotonicTime.distant_past(),  // When it last left the line.
   granted_at: MonotonicTime = MonotonicTime.distant_past(),
   is_turned_down: Bool = false,  // Its request is over, and it has yet to be told.
   to_grant: List<Size> = [],

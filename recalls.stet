@@ -41,7 +41,6 @@ pub fn choose(
   claim result.all_distinct(index => index)
 
   need = peers[waiter].need
-  may_drain = may_drain_more(extents)
   var idle = List<IdleExtent>(), busy: BusyExtent? = none
   for index, extent in extents {
     // Each candidate is a granted extent that the loop has passed, so none is chosen twice.
@@ -62,7 +61,6 @@ pub fn choose(
       idle.push(IdleExtent { unanswered, since: extent.used_at, index })
     } else if must_share(peers[owner], peers[waiter], cutoff) {
       room = extent.room()
-      if room < need.least and not may_drain { continue }
       misfits = Int(room < need.least) + Int(room < need.most)
       shortfall = peers[waiter].extent_count - peers[owner].extent_count
       candidate = BusyExtent {
@@ -79,7 +77,11 @@ pub fn choose(
 
   idle.sort()
   var chosen = idle.first_items(peers[waiter].wanted()).map(extent => extent.index)
-  if busy is some(extent) and idle.all(other => other.unanswered > 0) { chosen.push(extent.index) }
+  if busy is some(extent) and idle.all(other => other.unanswered > 0) {
+    if extents[extent.index].room() >= need.least or may_drain_more(extents) {
+      chosen.push(extent.index)
+    }
+  }
 
   chosen
 }

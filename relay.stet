@@ -135,7 +135,7 @@ pub fn Relay.receive(edit self, bytes: [u8], now: MonotonicTime) -> Block? fails
 
   match arrival.kind {
     :block => return @take_block(owner, arrival, now)
-    :request => @take_request(owner, arrival, now)
+    :request | :revision => @take_request(owner, arrival, now)
     :given_up | :given_up_full => @take_back(owner, arrival, now)
     else => panic("the link passes on only numbered packets from the other side")
   }
@@ -163,7 +163,7 @@ fn Relay.take_block(edit self, owner: Owner, packet: Packet, now: MonotonicTime)
 }
 
 fn Relay.take_request(edit self, owner: Owner, packet: Packet, now: MonotonicTime) fails BadPacket {
-  proved require @expects(owner, packet) and packet.kind == :request
+  proved require @expects(owner, packet) and packet.kind is :request | :revision
   claim never panics except [numbers.run_out]
   claim if fails { identical(self, old self) }
   claim if succeeds {
@@ -173,9 +173,13 @@ fn Relay.take_request(edit self, owner: Owner, packet: Packet, now: MonotonicTim
   claim identical(@region, old @region)
 
   need = requests.read(packet.body, @region.layout)
-  if need.most < @peers[owner].need.most { @stop_clearing(owner) }
-  @peers[owner].need = need
-  if not @waiting.has(owner) {
+  if packet.number >= @peers[owner].need_number {
+    if need.most < @peers[owner].need.most { @stop_clearing(owner) }
+    @peers[owner].need = need
+    @peers[owner].need_number = packet.number
+  }
+
+  if packet.kind == :request and not @waiting.has(owner) {
     @waiting.push(owner)
     @peers[owner].asked_at = now
     @peers[owner].review_at = now
@@ -260,6 +264,7 @@ fn Relay.grant(edit self, owner: Owner, count: Size, now: MonotonicTime) {
   }
 
   @peers[owner].granted_at = now
+  @peers[owner].answered_at = now
   if is_met { @stop_clearing(owner) }
 }
 
@@ -274,6 +279,22 @@ fn Relay.offer(edit self, extent: Size, now: MonotonicTime) {
     @stop_clearing(owner)
     @waiting.retain(waiter => waiter != owner)
     @grant(owner, 1, now)
+  }
+
+  @grant_spare_extents(now)
+}
+
+// A sender keeps what's set aside for it through a smaller grant or a refusal, if it soon asks
+// again.
+fn Relay.end_lapsed_clearing(edit self, now: MonotonicTime) {
+  claim never panics
+  claim @has_same_links_as(old self) and @region.has_same_units_as(old @region)
+
+  cutoff = now - @timing.idle_after
+  for owner in Set.of(@clearing.values()) {
+    invariant @has_same_links_as(old self) and identical(@region, old @region)
+
+    if @peers[owner].answered_at <= cutoff and not @waiting.has(owner) { @stop_clearing(owner) }
   }
 
   @grant_spare_extents(now)
@@ -324,8 +345,9 @@ fn Relay.recall_for_waiters(edit self, now: MonotonicTime) {
   claim @has_same_links_as(old self) and @region.has_same_units_as(old @region)
 
   cutoff = now - @timing.idle_after
+  @end_lapsed_clearing(now)
   idlers = recalls.idlers(@region.extents, cutoff)
-  for idler in @waiting.filter(waiter => idlers.has(waiter)) { @turn_down(idler) }
+  for idler in @waiting.filter(waiter => idlers.has(waiter)) { @turn_down(idler, now) }
 
   @review_at = no_deadline
   for waiter in copy @waiting {
@@ -335,7 +357,7 @@ fn Relay.recall_for_waiters(edit self, now: MonotonicTime) {
         invariant every later in chosen[done..] { @region.tenure(later) is some(:granted(_)) }
         invariant @has_same_links_as(old self) and @region.has_same_units_as(old @region)
 
-        @recall_one(extent)
+        @recall_one(extent, now)
       }
 
       pause = if chosen.is_empty() { @timing.resend_after } else { @timing.idle_after }
@@ -346,7 +368,7 @@ fn Relay.recall_for_waiters(edit self, now: MonotonicTime) {
   }
 }
 
-fn Relay.recall_one(edit self, extent: Size) {
+fn Relay.recall_one(edit self, extent: Size, now: MonotonicTime) {
   proved require @region.tenure(extent) is some(:granted(_))
   claim never panics
   claim every other: Size {
@@ -361,17 +383,18 @@ fn Relay.recall_one(edit self, extent: Size) {
   peer.recall_count += 1
   peer.to_recall.push(extent)
   if @region.extents[extent].unreported != 0 { peer.drop_report(extent) }
-  @turn_down(owner)
+  @turn_down(owner, now)
 }
 
 // Ends a sender's request, if it has one. A sender that has an idle extent, or is losing one,
 // would otherwise keep its place in line and be granted what was recalled for someone else.
-fn Relay.turn_down(edit self, owner: Owner) {
+fn Relay.turn_down(edit self, owner: Owner, now: MonotonicTime) {
   claim never panics
   claim @has_same_links_as(old self) and identical(@region, old @region)
 
   _ = @waiting.remove(@waiting.find(owner) else return)
   @peers[owner].review_at = no_deadline
+  @peers[owner].answered_at = now
   @peers[owner].is_turned_down = true
 }
 

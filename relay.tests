@@ -367,6 +367,16 @@ test "a grant, a recall or a confirmation of over 32 extents is split into notic
   expect mesh.senders[0].free_bytes() == 64 * 640 and mesh.senders[1].free_bytes() == 16 * 640
 }
 
+test "a revision asks for nothing, and a late one doesn't undo a newer request" {
+  var mesh = Mesh.new(1, 1)
+  _ = mesh.relay.receive([9, 0, 0, 0, 0, 1, 10, 3, 3], mesh.now)
+  expect mesh.owners() == "."
+  _ = mesh.relay.receive([2, 0, 0, 0, 2, 1, 10, 5, 64], mesh.now)
+  _ = mesh.relay.receive([9, 0, 0, 0, 1, 1, 10, 4, 4], mesh.now)
+  expect mesh.owners() == "0" and mesh.relay.peers[0].need == Need { least: 5, most: 64 }
+  expect mesh.relay.receive([9, 0, 0, 0, 3, 1, 11, 4, 4], mesh.now) fails :wrong_layout
+}
+
 // Sender 0 forges a request, and once its neighbor has asked too, a confirmation.
 fn Mesh.forge_a_turn(edit self, turn: u8) {
   _ = @relay.receive([2, 0, 0, 0, 2 * turn, 1, 10, 1, 1], @now)

@@ -1,5 +1,6 @@
 // The body of a request for room, which is four varints: the sender's extent count and unit size,
-// and then the least and the most that it needs.
+// and then the least and the most that it needs. A revision has the same, and changes the need of a
+// request that may not have been answered yet, without asking for more.
 import leb128
 import ./layout { Layout, UnitCount }
 import ./refusals { BadPacket }

@@ -2,18 +2,20 @@
 import ./backlog { Backlog }
 import ./layout { Layout }
 import ./ledger { Ledger }
-import ./link { Link }
+import ./link { Link, no_deadline }
 import ./masks
 import ./numbers
-import ./packets { Packet, SenderId }
+import ./packets { Kind, Packet, SenderId }
 import ./ranges { Part }
 import ./refusals { BadPacket, Unplaced }
+import ./requests { Need }
 import ./room { Room }
 import ./timing { Timing }
 
 // Once a sender has asked for room, it doesn't ask again until a grant arrives. The relay turns
-// a request down with a grant of nothing.
-type Request = not_needed | due | unanswered
+// a request down with a grant of nothing. An unanswered one has its packet's number and what that
+// asked for, and an outdated one is due for a revision.
+type Request = not_needed | due | unanswered(Size, Need) | outdated
 
 // It can't be copied, since two copies would hand out the same bytes.
 pub unique type Sender {
@@ -22,6 +24,7 @@ pub unique type Sender {
   room: Room,
   backlog: Backlog,
   request: Request = :not_needed,
+  revise_at: MonotonicTime = no_deadline,
   last_recall: Size = 0,   // The highest number that a recall has had.
   parts: List<Part> = [],  // Scratch space, kept to save allocating it for each notice.
 }
@@ -179,18 +182,38 @@ fn Sender.queue_request(edit self) {
   claim identical(@room, old @room)
   claim @link.has_only_queued_since(old @link) and @layout == old @layout
 
-  if @request == :due and @link.has_room() {
-    @link.queue_request(@layout, @backlog.need())
-    @request = :unanswered
+  if @request is :due | :outdated and @link.has_room() {
+    kind: Kind = if @request == :due { :request } else { :revision }
+    @request = :unanswered(@link.queued, @backlog.need())
+    @revise_at = no_deadline
+    @link.queue_request(kind, @layout, @backlog.need())
+  }
+}
+
+// A revision waits for the last to be confirmed, so that they can't fill the link, and then for a
+// round trip, since most requests are answered by then.
+fn Sender.revise_request(edit self, now: MonotonicTime) {
+  claim never panics except [numbers.run_out]
+  claim identical(@room, old @room)
+  claim @link.has_only_queued_since(old @link) and @layout == old @layout
+
+  @backlog.note_time(now, @link.timing.idle_after)
+  :unanswered(number, need) = @request else return
+  if need == @backlog.need() or not @link.confirmed.has(number) { return }
+  @revise_at = min(@revise_at, now + @link.timing.resend_after)
+  if now >= @revise_at {
+    @request = :outdated
+    @queue_request()
   }
 }
 
 // Replaces `packet` with one to transmit to the relay, or returns false if nothing is due.
 pub fn Sender.next_packet(edit self, now: MonotonicTime, edit packet: List<u8>) -> Bool {
-  claim never panics
+  claim never panics except [numbers.run_out]
   claim if result { @link.ledger.may_send(@link.sender, packet) }
-  claim @link.carries_on_from(old @link) and identical(self, Sender { ..old self, link: @link })
+  claim @link.carries_on_from(old @link) and @layout == old @layout and identical(@room, old @room)
 
+  @revise_request(now)
   @link.next_packet(now, edit packet)
 }
 
@@ -204,7 +227,7 @@ pub fn Sender.is_settled(self) -> Bool { @link.is_settled() }
 
 // Whether it has queued all that the link has room for.
 spec fn Sender.is_caught_up(self) -> Bool {
-  not @link.has_room() or (@next_to_give_up() is none and @request != :due)
+  not @link.has_room() or (@next_to_give_up() is none and @request is not :due | :outdated)
 }
 
 spec fn Sender.has_absorbed(self, bytes: [u8], now: MonotonicTime) -> Bool {

@@ -53,6 +53,25 @@ test "once it's turned down, it asks again by itself only if it's low and has no
   expect sender.kinds_due().has(:request) == (block_count < 5)
 }
 
+test "a request is revised when other blocks are tried, but only once it's confirmed" {
+  var sender = new_sender(), bytes = List<u8>()
+  for size in [50, 640, 20] { expect sender.place("x".repeat(size)) fails :no_room }
+  expect sender.kinds_due() == [:request]
+  sender.receive(notice(0, :relay_receipt, [], confirmed: 1), start)
+  expect not sender.next_packet(start, edit bytes)
+  expect sender.next_packet(start + 2s, edit bytes) and bytes == [9, 7, 0, 0, 1, 4, 10, 2, 64]
+
+  // The largest block is forgotten ten seconds after a smaller one was tried in its place.
+  sender.receive(notice(0, :relay_receipt, [], confirmed: 2), start + 2s)
+  for second in 3..12 {
+    expect not sender.next_packet(start + second * 1s, edit bytes)
+  }
+
+  expect sender.next_packet(start + 12s, edit bytes) and bytes.ends_with([2, 2])
+  sender.receive(notice(0, :relay_receipt, [], confirmed: 3), start + 12s)
+  expect not sender.next_packet(start + 1h, edit bytes)
+}
+
 test "a block that could never fit asks for nothing" {
   var sender = new_sender()
   expect sender.place("x".repeat(641)) fails :too_large

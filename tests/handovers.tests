@@ -119,3 +119,73 @@ test "a block of any size is placed, however many small ones compete with it" (
     expect second <= starts_at + 300
   }
 }
+
+// Sender 1 has every extent, with a small block kept in each.
+fn cluttered(extent_count: Int) -> Street {
+  var street = Street.new(extent_count, 4)
+  street.settle_in(1, extent_count, List.filled(extent_count, 16))
+  street
+}
+
+test "a large block that can't fit ties up half of the extents, and small ones get the rest" {
+  extent_count = each(2..=7)
+  var street = cluttered(extent_count)
+  expect street.place_within(200 + each(0..10), 2, "l".repeat(1024)) is none
+  expect street.free_room() == (extent_count / 2 * 1008, 0)
+  expect street.place_within(20, 3, fifty) is not none
+}
+
+test "a sender that moves on from a large block isn't left waiting for that one's room" {
+  var street = cluttered(each(1, 2, 6))
+  expect street.place_within(each(0, 5, 100), 2, "l".repeat(1024)) is none
+  expect street.place_within(20, 2, fifty) is not none
+}
+
+test "a sender that asked ahead, and then has a large block, isn't given a scrap" {
+  var street = cluttered(1)
+  street.world.ask_for_room(2)
+  expect street.place_within(30, 2, "l".repeat(1024)) is none and street.world.owner_of(0) is none
+  street.free(0)
+  expect street.place_within(1, 2, "l".repeat(1024)) == 0
+}
+
+test "a sender's small blocks get room while its large one waits for kept blocks" {
+  var street = cluttered(4), second = 0
+  while not street.world.place(2, 1024) and not street.world.place(2, 50) {
+    street.wait()
+    second += 1
+    expect second <= 30
+  }
+
+  expect street.world.free_bytes(2) == 944
+}
+
+test "a large block is placed though its sender has small ones too, or tries it seldom" (
+  extent_count: UpToSix,
+  has_small: Bool,
+  seed: u32,
+) {
+  var street = Street.new(extent_count, 8), rng = random.new(seed), second = 0
+  street.hold_time = 11 + rng.below(30)
+  pause = if has_small { 1 } else { 1 + rng.below(9) }
+  while second < 60 or second % pause != 0 or not street.world.place(0, 1024) {
+    for sender in (if has_small { 0 } else { 1 })..u32(8) { street.world.place(sender, 16) }
+    street.wait()
+    second += 1
+    expect second <= 60 + 300
+  }
+}
+
+test "what was set aside for a sender goes to others once it has stopped asking" {
+  var street = cluttered(2)
+  while street.world.free_bytes(2) == 0 {
+    for size in [1024, 50] { expect not street.world.place(2, size) }
+    street.wait()
+  }
+
+  expect [0, 1].count(extent => street.world.owner_of(extent) is none) == 1
+
+  // Sender 2's own extent would take a recall, and so at least ten seconds.
+  street.wait(10)
+  expect street.place_within(3, 3, fifty) is not none
+}

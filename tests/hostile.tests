@@ -6,7 +6,7 @@ const start = MonotonicTime.distant_past()
 
 // Random bytes seldom get past the header, so most forgeries have a good one, and ranges that are
 // often whole extents.
-type KindCode = u8 where it < 9
+type KindCode = u8 where it < 10
 type Few = u8 where it < 5
 
 type Forgery =

@@ -64,7 +64,12 @@ fn Rivalry.misbehave(edit self) {
   match @rng.below(10) {
     0..=2 => {
       most = 1 + @rng.below(64)
-      @forge(:request, [@layout.extent_count, @layout.unit_size, 1 + @rng.below(most), most])
+      @forge(if @rng.below(4) == 0 { :revision } else { :request }, [
+        @layout.extent_count,
+        @layout.unit_size,
+        1 + @rng.below(most),
+        most,
+      ])
     }
     3..=5 => @give_up(extent)
     6 => @forge(if @rng.chance(0.5) { :given_up } else { :given_up_full }, [extent * 64, 64])

@@ -30,6 +30,8 @@ pub fn Watched.held_count(self) -> Size { @held.size }
 
 pub fn Watched.free_bytes(self, sender: SenderId) -> Size { @senders[sender].free_bytes() }
 
+pub fn Watched.ask_for_room(edit self, sender: SenderId) { @senders[sender].ask_for_room() }
+
 pub fn Watched.place(edit self, sender: SenderId, size: Size) -> ignorable Bool {
   @place_bytes(sender, List.filled_by(size, i => u8.wrap(@placed_count * 31 + i))) is not none
 }
@@ -86,7 +88,7 @@ pub fn Watched.transmit(edit self) -> List<Transmission> {
     due.push(Transmission { sender, is_for_relay: false, bytes })
   }
 
-  expect @owners() == before
+  for extent, owner in before { expect owner is none or @relay.owner_of(extent) == owner }
   due
 }
 

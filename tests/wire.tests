@@ -11,6 +11,7 @@ pub type Kind =
   | freed
   | recalled
   | given_up_full
+  | revision
 
 // `numbers` has the rest of the header, and any varints that the body starts with.
 pub fn packet(kind: Kind, numbers: [Int], payload: [u8] = []) -> List<u8> {
