@@ -73,7 +73,8 @@ test "a run is the same if every packet is received twice" (
 }
 
 // Four senders take turns at being the busy one, for five minutes on a very bad channel.
-fn run_on_channel(layout: Layout, seed: Int) -> Watched {
+// The relay frees none of the oldest `kept_count` blocks that it holds, but for one now and then.
+fn run_on_channel(layout: Layout, kept_count: Int, seed: Int) -> Watched {
   conditions = Conditions { loss: 30, repetition: 30, jitter: 3s }
   var world = Watched.new(layout, 4), rng = random.new(seed)
   var up = List.filled_by(4, id => Channel.new(conditions, seed * 8 + id))
@@ -88,7 +89,11 @@ fn run_on_channel(layout: Layout, seed: Int) -> Watched {
       )
     }
 
-    for _ in 0..rng.below(world.held_count() + 1) { world.free(rng.below(world.held_count())) }
+    for _ in 0..rng.below(max(world.held_count() - kept_count, 0) + 1) {
+      world.free(kept_count + rng.below(world.held_count() - kept_count))
+    }
+
+    if kept_count > 0 and world.held_count() > 0 and tick % 40 == 0 { world.free(0) }
     for packet in world.transmit() {
       edit channels = if packet.is_for_relay { up } else { down }
       channels[packet.sender].send(packet.bytes, world.now)
@@ -111,8 +116,15 @@ fn run_on_channel(layout: Layout, seed: Int) -> Watched {
 test "the rules hold through a long run on a bad channel" (seed: u32) {
   set_time_limit(120s)
   for extent_count in [2, 7] {
-    var world = run_on_channel(Layout { extent_count, unit_size: 2 }, seed)
+    var world = run_on_channel(Layout { extent_count, unit_size: 2 }, 0, seed)
     expect world.placed_count > 200 and world.handovers > 3
     world.expect_recovery()
   }
+}
+
+test "the rules hold while extents change hands around kept blocks, on a bad channel" (seed: u32) {
+  set_time_limit(120s)
+  var world = run_on_channel(Layout { extent_count: 3, unit_size: 2 }, 8, seed)
+  expect world.placed_count > 100 and world.handovers_with_blocks > 2
+  world.expect_recovery()
 }

@@ -20,15 +20,6 @@ fn Watched.fill(edit self, sender: Int) -> ignorable Bool {
   has_placed
 }
 
-// Delivers packets until there are none, with no time passing.
-fn Watched.finish_handovers(edit self) {
-  loop {
-    due = @transmit()
-    if due.is_empty() { return }
-    for packet in due { @deliver(packet) }
-  }
-}
-
 // The first few senders are busy until their shares have settled, and have all their room free.
 fn shared_out(extent_count: Int, resident_count: Int, newcomer_count: Int) -> Watched {
   var world = Watched.new(Layout { extent_count, unit_size }, resident_count + newcomer_count)

@@ -17,6 +17,7 @@ pub type Watched {
   placed: Map<Int, Placed> = Map(),  // By offset.
   pub readonly placed_count: Int = 0,
   pub readonly handovers: Int = 0,
+  pub readonly handovers_with_blocks: Int = 0,
 }
 
 pub fn Watched.new(layout: Layout, sender_count: Size) -> Watched {
@@ -113,6 +114,7 @@ pub fn Watched.deliver(edit self, packet: Transmission) {
     expect owner == packet.sender and confirmations.has(packet.bytes[0])
     expect @placed.all((offset, placed) => placed.has_arrived or offset / size != extent)
     @handovers += 1
+    if @is_taken[extent * size..][..size].has(true) { @handovers_with_blocks += 1 }
   }
 }
 
@@ -173,9 +175,40 @@ pub fn Watched.clear_second(edit self, kept_size: Size? = none) -> ignorable Boo
   not due.is_empty()
 }
 
+// Delivers packets, and frees nothing, until each sender has just the free units of its extents.
+fn Watched.expect_no_lost_room(edit self) {
+  for _ in 0..120 {
+    @now += 1s
+    for packet in @transmit() { @deliver(packet) }
+  }
+
+  @finish_handovers()
+  size = @layout.extent_size()
+  for id in 0..u32(@senders.size) {
+    var free = size * @owners().count(owner => owner == id)
+    for offset, placed in @placed {
+      if @owner_of(offset / size) == id {
+        free -= max(placed.bytes.size, 1).round_up(@layout.unit_size)
+      }
+    }
+
+    expect @senders[id].free_bytes() == free
+  }
+}
+
+// Delivers packets until there are none, with no time passing.
+pub fn Watched.finish_handovers(edit self) {
+  loop {
+    due = @transmit()
+    if due.is_empty() { return }
+    for packet in due { @deliver(packet) }
+  }
+}
+
 // Once the link clears, every block arrives, every byte comes back, the radio falls silent, and
 // each sender can then get a whole extent.
 pub fn Watched.expect_recovery(edit self) {
+  @expect_no_lost_room()
   for _ in 0..120 { @clear_second() }
   expect @placed.is_empty() and not @clear_second()
   for id in 0..@senders.size {
