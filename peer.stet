@@ -40,6 +40,13 @@ pub fn Peer.wanted(self) -> Size { max(@extent_count, 1) }
 
 // Leaves an extent that's being recalled out of the next notice of freeing.
 pub fn Peer.drop_report(edit self, extent: Size) {
+  claim never panics
+  claim identical(self, Peer { ..old self, to_report: @to_report, report_at: @report_at })
+  claim every other: Size {
+    @to_report.items().count_of(other)
+      == if other == extent { 0 } else { old @to_report.items().count_of(other) }
+  }
+
   @to_report.retain(other => other != extent)
   if @to_report.is_empty() { @report_at = no_deadline }
 }

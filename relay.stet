@@ -40,6 +40,9 @@ pub unique type Relay {
   claim every _, owner in @clearing { owner < @peers.size }
   claim (every owner in @waiting { owner < @peers.size }) and @turn < max(@peers.size, 1)
 
+  // At most half of the extents are ever set aside.
+  claim 2 * @clearing.size <= @region.extents.size + 1
+
   // Nothing but a packet takes an extent from its owner.
   claim every pub method except [receive] { @region.keeps_owners_of(old @region) }
 
@@ -155,6 +158,9 @@ fn Relay.take_block(edit self, owner: Owner, packet: Packet, now: MonotonicTime)
   }
 
   claim if succeeds { @region.has_bytes(result, packets.block_bytes(packet.body)) }
+  claim every other: Block {
+    not (old @region).has(other) or @region.keeps(old @region, other)
+  }
 
   (first_unit, bytes) = packets.parse_block(packet.body)
   block = @region.store(owner, packet.sender, first_unit, bytes)
@@ -206,6 +212,8 @@ fn Relay.take_back(edit self, owner: Owner, packet: Packet, now: MonotonicTime) 
   ranges.read(packet.body, @region.layout.extent_count, edit @parts)
   @region.reclaim(owner, @parts, packet.kind == :given_up_full)
 
+  prove every part in @parts { ranges.names(packet.body, ranges.lowest_unit(part)) }
+
   // The sender loses just the units that the packet names, and its neighbors lose none.
   prove every other: Owner {
     every unit: Int {
@@ -215,7 +223,15 @@ fn Relay.take_back(edit self, owner: Owner, packet: Packet, now: MonotonicTime) 
   }
 
   @peers[owner].recall_count -= @parts.size
-  for part in reverse @parts { @spare.push(part.extent) }
+  for left, part in reverse @parts {
+    invariant every extent: Size {
+      @spare.count_of(extent)
+        == old @spare.count_of(extent) + Int(ranges.touches(@parts[left..], extent))
+    }
+
+    @spare.push(part.extent)
+  }
+
   @peers[owner].link.accept(packet, now)
 }
 
@@ -227,6 +243,7 @@ fn Relay.grant_spare_extents(edit self, now: MonotonicTime) {
   while not @waiting.is_empty() and @roomiest_spare() is some((position, room)) {
     invariant @has_same_links_as(old self) and @region.has_same_units_as(old @region)
 
+    prove every waiter in @waiting { waiter < @peers.size }
     may_clear = @clearing.size < recalls.max_out_of_use(@region.extents)
     able = @waiting.filter(waiter => may_clear or @peers[waiter].need.least <= room)
     owner = able.min_by(waiter => @peers[waiter].extent_count) else return
@@ -306,6 +323,11 @@ fn Relay.stop_clearing(edit self, owner: Owner) {
   claim identical(self, Relay { ..old self, spare: @spare, clearing: @clearing })
 
   for extent, other in @clearing {
+    invariant every index: Size {
+      is_moved = @clearing.get(index) == owner and not _rest.has(index)
+      @spare.count_of(index) == old @spare.count_of(index) + Int(is_moved)
+    }
+
     if other == owner { @spare.push(extent) }
   }
 
@@ -424,6 +446,15 @@ pub fn Relay.free(edit self, take block: Block, now: MonotonicTime) {
     if (old @region).has(other) and other.is_apart_from(block) { @region.keeps(old @region, other) }
   }
 
+  @region.check_held(block)
+  @release(block, now)
+}
+
+fn Relay.release(edit self, take block: Block, now: MonotonicTime) {
+  proved require @region.can_release(block)
+  claim never panics
+  claim @layout() == (old self).layout() and @keeps_ledgers_of(old self)
+
   extent = block.extent()
   was_reported = @region.release(block, now)
   match @region.extents[extent].tenure {
@@ -450,6 +481,7 @@ pub fn Relay.next_packet(edit self, now: MonotonicTime, edit packet: List<u8>) -
   if now >= @review_at { @recall_for_waiters(now) }
   for _ in 0..@peers.size {
     invariant @has_only_queued_since(old self)
+    invariant every owner, peer in @peers { peer.owner == owner and peer.agrees_with(@region) }
 
     edit peer = @peers[@turn]
     @turn = if @turn + 1 < @peers.size { @turn + 1 } else { 0 }

@@ -174,7 +174,20 @@ pub fn Room.give_up(edit self, parts: [Part]) {
     @has(unit) == ((old self).has(unit) and not ranges.touches(parts, unit / units_per_extent))
   }
 
-  for part in parts { @shares[part.extent] = Share {} }
+  for done, part in parts {
+    invariant @shares.size == old @shares.size and every index, before in old @shares {
+      @shares[index] == if ranges.touches(parts[..done], index) { Share {} } else { before }
+    }
+
+    invariant @shares.count(share => share.is_in_use())
+      == (old @shares).count(share => share.is_in_use())
+    invariant @free_units
+      == @shares.sum(share => if share.is_recalled { 0 } else { share.free.count_ones() })
+
+    prove old @shares[part.extent].is_recalled
+    @shares[part.extent] = Share {}
+  }
+
   @recalled.retain(extent => @shares[extent].is_recalled)
 }
 

@@ -165,7 +165,16 @@ fn Sender.queue_given_up(edit self, are_full: Bool) {
 
   @parts.clear()
   var range_count = 0
-  for extent in @room.recalled {
+  for done, extent in @room.recalled {
+    invariant every other: Size {
+      @parts.count(part => part.extent == other) <= @room.recalled[..done].count_of(other)
+    }
+
+    invariant every part in @parts {
+      @room.recalled.has(part.extent)
+        and @room.left_in(part.extent) == if are_full { 0 } else { part.units }
+    }
+
     units = @to_hand_back(extent) else continue
     if (units == 0) != are_full { continue }
     part = if are_full { Part.whole(extent) } else { Part { extent, units } }

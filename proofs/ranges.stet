@@ -64,7 +64,7 @@ proof fn joined_at(a: [u8], b: [u8], unit: Int) {
   if first_range(a) is some(range) { joined_at(range.rest, b, unit - range.gap - range.length) }
 }
 
-spec fn lowest_unit(part: Part) -> Int {
+pub spec fn lowest_unit(part: Part) -> Int {
   part.extent * units_per_extent + part.units.trailing_zeros()
 }
 
