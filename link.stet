@@ -158,7 +158,6 @@ pub fn Link.queue_recall(edit self, edit extents: List<Size>, edit parts: List<P
 
   parts.clear()
   while parts.size < ranges.max_ranges and extents.pop() is some(extent) {
-    invariant every part in parts { part.units == masks.whole_extent }
     invariant every other: Size {
       extents.count_of(other) + parts.count(part => part.extent == other)
         == (old extents).count_of(other)

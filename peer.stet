@@ -70,17 +70,9 @@ pub fn Peer.queue_notices(
     @is_turned_down = false
   }
 
-  while not @to_recall.is_empty() and @link.has_room() {
-    invariant @agrees_with(region) and @carries_on_from(old self, region, old region)
+  while not @to_recall.is_empty() and @link.has_room() { @queue_recalls(edit region, edit parts) }
 
-    @queue_recalls(edit region, edit parts)
-  }
-
-  while now >= @report_at and @link.has_room() {
-    invariant @agrees_with(region) and @carries_on_from(old self, region, old region)
-
-    @queue_freed(edit region, edit parts)
-  }
+  while now >= @report_at and @link.has_room() { @queue_freed(edit region, edit parts) }
 }
 
 // A grant names the units of its extents that hold no block.

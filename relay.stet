@@ -22,7 +22,7 @@ pub unique type Relay {
   clearing: Map<Size, Owner> = Map(),  // Others, each set aside until a sender's block fits in it.
   peers: List<Peer> = [],
   owners: Map<SenderId, Owner> = Map(),
-  waiting: List<Owner> = [],  // The senders that have asked for room, in the order they asked.
+  waiting: List<Owner> = [],  // The senders that have asked for room, in the order of their turns.
   review_at: MonotonicTime = no_deadline,  // No waiting sender's review is due before this.
   turn: Size = 0,  // The peer that `next_packet` tries first.
   parts: List<Part> = [],  // Scratch space, kept to save allocating it for each notice.
@@ -212,6 +212,7 @@ fn Relay.take_back(edit self, owner: Owner, packet: Packet, now: MonotonicTime) 
   ranges.read(packet.body, @region.layout.extent_count, edit @parts)
   @region.reclaim(owner, @parts, packet.kind == :given_up_full)
 
+  // No part is empty, so the packet names each extent that's lost.
   prove every part in @parts { ranges.names(packet.body, ranges.lowest_unit(part)) }
 
   // The sender loses just the units that the packet names, and its neighbors lose none.
@@ -309,8 +310,6 @@ fn Relay.end_lapsed_clearing(edit self, now: MonotonicTime) {
 
   cutoff = now - @timing.idle_after
   for owner in Set.of(@clearing.values()) {
-    invariant @has_same_links_as(old self) and identical(@region, old @region)
-
     if @peers[owner].answered_at <= cutoff and not @waiting.has(owner) { @stop_clearing(owner) }
   }
 
@@ -453,6 +452,7 @@ pub fn Relay.free(edit self, take block: Block, now: MonotonicTime) {
 fn Relay.release(edit self, take block: Block, now: MonotonicTime) {
   proved require @region.can_release(block)
   claim never panics
+  claim not @region.has(block)
   claim @layout() == (old self).layout() and @keeps_ledgers_of(old self)
 
   extent = block.extent()
