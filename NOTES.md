@@ -8,7 +8,7 @@
 2. A recalled extent goes to someone else only after its sender has confirmed giving it up, and never while that sender could use any of it or has a block on its way there.
 3. Receiving any notice twice has the same effect as receiving it once.
 4. Every block that's placed arrives once, as long as some packets get through. After it's freed, its bytes are spare, or go to just the sender that then has its extent.
-5. A sender that needs room gets some, as long as its neighbors answer, and enough of their blocks and its own get freed for its block to fit. Small blocks don't starve a large one.
+5. A sender that needs room gets some, as long as its neighbors answer, and their blocks and its own get freed. A newcomer needn't wait for kept blocks if its own fits beside them, in an extent that isn't set aside. Neighbors' small blocks don't starve a large one.
 6. No packet, however wrong, crashes either side or lets a sender write outside its own extents.
 7. A block can be read and freed only at the relay that received it. Any other panics before anything changes.
 8. A sender whose `Layout` isn't the relay's is never granted anything, and causes no recall.
@@ -18,6 +18,7 @@
 - A silent sender keeps its extents for as long as the relay runs, with no timeout. A sender that restarts counts as one that has gone silent.
 - Extents that are in use may be recalled, so that a busy sender can't shut its neighbors out.
 - A sender whose own held blocks leave no place for a large one may have to wait until they're freed. It gets nothing from busy neighbors who have only their share.
+- An extent counts toward its sender's share, and isn't idle, whoever placed the blocks in it. So a sender that has its share may also have to wait for blocks that came with its extents.
 - Blocks are numbered and sent again, like notices.
 - Blocks reach the relay's program in the order they arrive, which may not be the order they were placed.
 - An empty block takes one unit.

@@ -1,5 +1,5 @@
 # extents
-Lets several senders place blocks in a relay's memory without asking each time. The relay grants each sender *extents* of its region, and the sender carves them up by itself. Numbered notices bring freed blocks back, with adjacent ranges merged, and the relay recalls idle extents for busier senders. Packets may be lost, repeated or reordered.
+Lets several senders place blocks in a relay's memory without asking each time. The relay grants each sender *extents* of its region, and the sender carves them up by itself. Numbered notices bring freed blocks back, with adjacent ranges merged, and the relay recalls idle extents for busier senders. An extent can change hands while it holds blocks: they stay put, and the new owner uses the rest. Packets may be lost, repeated or reordered.
 
 The package has both sides, and does no input or output. You pass in the packets that arrive and the time, and transmit the packets that it gives you.
 
@@ -42,23 +42,24 @@ demo/main.stet has three senders that compete over a bad radio, and prints who h
 ## Calls
 | Call | What it does |
 |-|-|
-| `sender.place(bytes)` | Chooses a place for a block, queues it, and returns its offset. After `:no_room` or `:link_full`, try again later. `:too_large` is final. |
+| `sender.place(bytes)` | Chooses a place for a block, queues it, and returns its offset. After `:no_room` or `:link_full`, try again later. The relay looks for room of the size that was refused. `:too_large` is final. |
 | `sender.ask_for_room()` | Asks for extents ahead of need. `place` asks by itself too. |
 | `sender.free_bytes()`, `sender.is_settled()` | How much room it has, and whether the relay has confirmed all that it sent. |
 | `relay.admit(id)` | Starts to accept a sender's packets. |
-| `relay.read(block)`, `relay.free(block, now)` | Reads a block in place, or frees it. A block can't be copied, so freeing it twice doesn't compile. Both panic at any relay but the one that received the block. If you drop one without freeing it, its bytes stay held and its extent can never change hands. |
-| `relay.owner_of(extent)` | Who has an extent. |
+| `relay.read(block)`, `relay.free(block, now)` | Reads a block in place, or frees it. A block can't be copied, so freeing it twice doesn't compile. Both panic at any relay but the one that received the block. If you drop one without freeing it, its bytes stay held for good. |
+| `relay.owner_of(extent)` | Who has an extent, which may not be who placed the blocks in it. |
 | `extents.sender_of(packet)` | The id in a packet, for you to check before the relay receives it. |
 | `receive(packet, now)` | Takes a packet, on either side. The relay's returns the block that it brings, if that's new. A packet that no honest peer would send fails with a `BadPacket`, and you can drop it and carry on. |
 | `next_packet(now, edit packet)` | Gives a packet to transmit, on either side. Call it until it has no more, after other calls and a few times a second. |
 
 - **Sizes.** An extent is 64 units. A block takes whole units, and fits in one extent, so set `unit_size` to at least a 64th of your largest block. A block travels as one packet, with a header of typically 6 to 12 bytes.
 - **Both sides need the same `Layout`.** If a sender's differs in either field, `relay.receive` fails with `:wrong_layout` each time that its request arrives, which is every `resend_after`. Log that with the packet's `sender_of`, to see whose setup to correct. The sender isn't told: it only ever gets `:no_room`, has no `free_bytes`, and is never settled. Make it again with the relay's `Layout` and a new id.
+- **Large blocks.** If a block fits in no extent that the relay can pass on, it sets up to half of the extents aside until enough in one has been freed. If you go on with smaller blocks meanwhile, try the large one first each time, and at least every `idle_after`, or it's taken to be abandoned.
 - **Timing.** `Relay.new` and `Sender.new` take a `Timing`, whose defaults suit a round trip of up to a second (timing.stet).
 - **Your link** has to drop damaged packets, and tell you who sent each one. There's no checksum or signature here. Drop a packet whose `sender_of` is anyone else, or a neighbor can put its own block in place of that sender's, and neither side will notice.
 - **Restarts.** Nothing is saved. When either side restarts, make a new sender with an id that has never been used. A relay that keeps running never gets the old sender's extents back.
 
-packets.stet and ranges.stet describe the format, and NOTES.md has the finer rules.
+packets.stet, ranges.stet and requests.stet describe the format, and NOTES.md has the finer rules.
 
 ## What's proved
 The proofs rule out harm, and it's the tests that show that work gets done. The numbers are those of the rules in NOTES.md.
@@ -70,24 +71,27 @@ The proofs rule out harm, and it's the tests that show that work gets done. The 
 
 These take it that the two sides have the same `Layout`, that neither restarts, and that your link damages no packet and lets nobody else use that sender's id or pose as the relay.
 
-**Of each call,** whatever packet it's given, as long as each block is read and freed at the relay that received it:
-- (1) A block has its packet's offset and bytes, and shares no unit with another. It stays held and reads the same until it's itself freed, whatever else is received, transmitted or freed.
+**Of each call,** whatever packet it's given:
+- (1) A block has its packet's offset and bytes, and shares no unit with another. It stays held and reads the same until it's itself freed, whatever else is received, transmitted or freed, and so whoever comes to have its extent.
 - (1) A notice of freeing names only units that were freed in its sender's extents, and not yet reported. A sender makes free only the units that a new grant or notice of freeing names.
-- (2) An extent leaves its sender only if it was recalled, holds no block, and a new packet from that sender names it as given up.
+- (2) An extent leaves its sender only if it was recalled, and a new packet from that sender names it as given up and hands back every unit there that was that sender's to use.
 - (3) Receiving a packet twice in a row leaves either side exactly as receiving it once did. A later repeat brings no block, and changes no extent, byte or free room. It may still prompt a receipt, or bring a newer one that lets waiting notices out.
 - (6) The relay stores a block only in an extent of its sender's, and a packet that's refused has no effect.
-- (6) Whatever packets came before, `receive` and `next_packet` on either side and `place` never panic, until one link has carried 2^56 packets. Nor do `read` and `free`.
+- (6) Whatever packets came before, `receive` and `next_packet` on either side and `place` never panic, until one link has carried 2^56 packets. Nor do `read` and `free`, given a block that the relay holds.
+- (9) At most half of the extents, rounded up, are set aside at once.
 - A packet's header, a block's place and bytes, and a notice's ranges read back as they were written.
 
 ## What's only tested
 A side that refused every packet would keep most of what's proved. So it's tests, against a model with a flag for each byte, under generated loss, repetition and reordering, that show:
 - An honest packet is never refused.
-- (4) Every block arrives once, with the bytes that were placed, and its bytes come back after it's freed.
+- (4) Every block arrives once, with the bytes that were placed. Once packets get through, each sender has just the free units of its extents.
 - (5) A waiting sender gets room.
-- (8) A sender with another `Layout` is refused, and its neighbors' blocks arrive just as they would without it.
 - A whole run is the same if every packet is received twice.
 
-Over a perfect link, generated tests also show that a newcomer isn't held up by its neighbors' old requests, and that long-held blocks leave half of the extents in use (tests/sharing.tests).
+Over a perfect link, tests also show that:
+- (5) A newcomer isn't held up by its neighbors' old requests, and has room within 20 seconds if its block fits beside a kept one. A large block is placed however many small ones compete with it (tests/sharing.tests and tests/handovers.tests).
+- (9) Room is set aside only for a block that doesn't fit, and long-held blocks leave half of the extents in use.
+- (8) A sender with another `Layout` is refused, and its neighbors' blocks arrive just as they would without it (tests/layouts.tests).
 
 Other tests cover which extents are granted and recalled, when packets go out, that a sender takes the lowest place that fits, that notices have as few ranges as they can, and that the bytes follow the format's description. That each call comes to an end isn't proved either.
 
@@ -99,4 +103,4 @@ Forgers are tested as well as proved against. One competes with honest senders f
 ## Speed and memory
 bench/main.stet times a block's whole round, with both sides in one process and blocks of about 100 bytes. It takes about 100 ns with 8 senders and 64 KB, and 150 to 400 ns with 1,000 senders and up to 64 MB. With blocks freed in random order, notices and receipts cost 1 to 2 bytes a block.
 
-Beside its region, the relay needs 40 bytes for each extent and about 1 KB for each sender, and nothing for each block but the `Block` that you keep. A sender needs 17 bytes for each of the region's extents, and keeps a copy of its last 64 packets.
+Beside its region, the relay needs 40 bytes for each extent, a map entry for each that's set aside, and about 1 KB for each sender. It needs nothing for each block but the `Block` that you keep. A sender needs 17 bytes for each of the region's extents, and keeps a copy of its last 64 packets.

@@ -492,8 +492,8 @@ pub fn Relay.next_packet(edit self, now: MonotonicTime, edit packet: List<u8>) -
   none
 }
 
-// Returns who has an extent, or none if it's spare. A recalled one is its sender's until that
-// confirms giving it up.
+// Returns who has an extent, or none if it's spare or set aside. A recalled one is its sender's
+// until that confirms giving it up.
 pub fn Relay.owner_of(self, extent: Size) -> SenderId? {
   require extent < @region.extents.size
 
