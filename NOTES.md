@@ -1,21 +1,32 @@
 # Notes
 
 ## Open questions about the spec
-- **How long may a long-held block make a large one wait?** The relay can't tell when a block will be freed, so an extent that it sets aside stays so until there's room in it. If half of the extents are set aside around kept blocks, a large block waits for those, even where another extent would have cleared sooner. The alternative is to move on to another after some time, or to have the relay's program say which blocks it means to keep.
+- **Should a restarted relay spend a round trip to check that a first request is fresh?** What a sender transmits before it has heard from the relay names no life of the relay. If a copy of such a request outlasts the relay that it was meant for, the next one can't tell it from a new sender's, and grants an extent. If that sender has left meanwhile, it counts as a silent one, and keeps the extent until it comes back with a higher life. That's the one gap in rule 11. Closing it would delay every sender's first block by a round trip, so it's left open.
+- **Does a packet for an earlier life of the relay make its sender's life known?** The ticket says that its only effect is that the sender is told, but also that rule 10 must hold. So it frees nothing, but packets from that sender's earlier lives are refused from then on.
 
 ## Rules that must always hold
-1. A sender never reuses bytes that the relay still holds. So a block reads the same until it's freed, however often its extent changes hands.
-2. A recalled extent goes to someone else only after its sender has confirmed giving it up, and never while that sender could use any of it or has a block on its way there.
+1. A sender never reuses bytes that the relay still holds. So a block reads the same until it's freed, however often its extent changes hands, and whichever senders restart or leave.
+2. An extent goes to someone else only after its sender has confirmed giving it up, and never while that sender could use any of it or has a block on its way there. A sender confirms that by answering a recall, by leaving, or by the first packet that's accepted from a higher life. An earlier life's block is then no longer on its way, since it's refused.
 3. Receiving any notice twice has the same effect as receiving it once.
-4. Every block that's placed arrives once, as long as some packets get through. After it's freed, its bytes are spare, or go to just the sender that then has its extent.
+4. Every block that's placed arrives once, as long as some packets get through and neither side restarts, even if its sender is leaving. None arrives twice. After it's freed, its bytes are spare, or go to just the sender that then has its extent.
 5. A sender that needs room gets some, as long as its neighbors answer, and their blocks and its own get freed. A newcomer needn't wait for kept blocks if its own fits beside them, in an extent that isn't set aside. Neighbors' small blocks don't starve a large one.
 6. No packet, however wrong, crashes either side or lets a sender write outside its own extents.
 7. A block can be read and freed only at the relay that received it. Any other panics before anything changes.
-8. A sender whose `Layout` isn't the relay's is never granted anything, and causes no recall.
+8. A sender whose `Layout` isn't the relay's is never granted anything, causes no recall, and ends no earlier life.
 9. Apart from waits for packets, free room is kept out of use only to clear a place for a waiting sender's block, and in at most half of the extents, rounded up.
+10. Once a side has accepted a packet from a life, no packet from an earlier one changes anything there, however late or often it comes.
+11. Restarting and leaving lose no room, and give no byte to two senders. A life that has ended or left has no extent, no place in line and nothing set aside.
+12. The relay's memory doesn't grow with restarts.
 
 ## Other rules
-- A silent sender keeps its extents for as long as the relay runs, with no timeout. A sender that restarts counts as one that has gone silent.
+- A silent sender keeps its extents for as long as the relay runs, with no timeout.
+- A sender whose life is above 0 makes itself known by its first request, or by a greeting if it has none to send yet. It isn't settled until that's confirmed.
+- A higher life has to begin with a packet that gives its `Layout`, as an honest sender's does. Any other is refused as `:wrong_life`.
+- The relay sends nothing more to a life that has ended. To one that has left, it sends only a receipt for a packet of its own.
+- A leaving sender gives up all of its extents and its place in line together, once its last block is confirmed. Until then it answers recalls, and asks for nothing.
+- A sender that has left stays `:left` even if the relay restarts, and transmits nothing more.
+- A packet for an earlier life of the relay is answered at once, by a receipt that isn't repeated. Several that arrive together share one.
+- A block's packet grows by two bytes at most while both lives are under 128, and not at all while both are 0.
 - Extents that are in use may be recalled, so that a busy sender can't shut its neighbors out.
 - A sender whose own held blocks leave no place for a large one may have to wait until they're freed. It gets nothing from busy neighbors who have only their share.
 - An extent counts toward its sender's share, and isn't idle, whoever placed the blocks in it. So a sender that has its share may also have to wait for blocks that came with its extents.
@@ -26,7 +37,8 @@
 - The waiting sender with the fewest extents is served first. A grant doubles its extents, but takes at most half of the spare ones, rounded up. It takes the roomiest, and none where the smallest block that the sender was refused wouldn't fit. If it asked ahead of need, one free unit will do.
 - If no spare extent has room for the largest block that the sender was refused, one is set aside for it. That counts as its turn in line, and it's granted the extent once that block fits. It may have several set aside, but after the first it takes any that suits its smaller blocks. `owner_of` gives none for an extent that's set aside.
 - A sender's largest refused block counts as waiting until one as large is placed, or the program has tried only smaller ones for `idle_after`. If what it needs changes while it waits, it tells the relay after `resend_after`.
-- What's set aside for a sender goes back to being spare when it needs less, when it's granted room for its largest block, or when it has been out of line for `idle_after` and another sender waits.
+- An extent stays set aside however long its blocks are kept, even where another would have cleared sooner.
+- What's set aside for a sender goes back to being spare when it restarts or leaves, when it needs less, when it's granted room for its largest block, or when it has been out of line for `idle_after` and another sender waits.
 - Extents are recalled only while a sender waits and no spare one suits it.
 - A waiting sender is turned down, by a grant of nothing, if it has an idle extent or one of its extents is recalled. It loses its place in line. It asks again at once if it's low on room and has no empty extent, and otherwise when it next needs to.
 - An extent is idle once it has been empty for `idle_after`. Those idle longest are recalled first, but senders with unanswered recalls are tried last.
