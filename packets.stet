@@ -1,7 +1,9 @@
 // The format of a packet. All of its numbers are varints.
 //
-//   kind     its position in the table below
+//   kind     its position in the table below, plus 16 for each life that's written
 //   sender   the id of the sender that it's from or for
+//   lives    that sender's life, and then the relay's. A sender that hasn't heard from the relay
+//            writes only its own. If both are 0, neither is written
 //   receipt  two numbers, which say what has arrived from the other side (numbers.stet)
 //   number   counts from 0, for each sender and direction. A packet that's only a receipt has none
 //   body     the rest
@@ -18,6 +20,19 @@ import ./refusals { BadPacket }
 pub type SenderId = u32
 pub type Side = sender | relay
 
+// A program raises this each time that it starts.
+pub type Life = u32
+
+// The lives that a packet passes between. A sender doesn't know the relay's until it hears from it.
+pub data Lives { sender: Life = 0, relay: Life? = 0 }
+
+fn Lives.written_count(self) -> Int {
+  if @relay is none { 1 } else if self == Lives {} { 0 } else { 2 }
+}
+
+// A packet's first byte has room for this many kinds.
+const max_kinds = 16
+
 pub table Kind   | author: Side | is_numbered: Bool | has_ranges: Bool {
   sender_receipt | :sender      | false             | false
   block          | :sender      | true              | false
@@ -31,7 +46,14 @@ pub table Kind   | author: Side | is_numbered: Bool | has_ranges: Bool {
   revision       | :sender      | true              | false
 }
 
-pub data Packet { kind: Kind, sender: SenderId, receipt: Numbers, number: Size, body: [u8] }
+pub data Packet {
+  kind: Kind,
+  sender: SenderId,
+  lives: Lives = Lives {},
+  receipt: Numbers,
+  number: Size,
+  body: [u8],
+}
 
 // Whether it has only the parts that its kind has.
 pub spec fn Packet.is_well_formed(self) -> Bool {
@@ -46,8 +68,11 @@ pub fn Packet.write(self, edit out: List<u8>) {
   }
 
   out.clear()
-  out.push(u8(Int(@kind)))
+  life_count = @lives.written_count()
+  out.push(u8(Int(@kind) + max_kinds * life_count))
   leb128.put(edit out, @sender)
+  if life_count > 0 { leb128.put(edit out, @lives.sender) }
+  if life_count > 1 and @lives.relay is some(life) { leb128.put(edit out, life) }
   leb128.put(edit out, u64(@receipt.floor))
   leb128.put(edit out, @receipt.above)
   if @kind.is_numbered { leb128.put(edit out, u64(@number)) }
@@ -57,8 +82,15 @@ pub fn Packet.write(self, edit out: List<u8>) {
   spec from_number = (if @kind.is_numbered { leb128.encoding(@number) } else { [] }) + @body
   spec from_above = leb128.encoding(Int(@receipt.above)) + from_number
   spec from_floor = leb128.encoding(@receipt.floor) + from_above
-  prove out == [u8(Int(@kind))] + leb128.encoding(@sender) + from_floor
+  spec relay_life = @lives.relay else 0
+  spec from_relay_life =
+    (if life_count > 1 { leb128.encoding(relay_life) } else { [] }) + from_floor
+  spec from_lives =
+    (if life_count > 0 { leb128.encoding(@lives.sender) } else { [] }) + from_relay_life
+  prove out == [u8(Int(@kind) + max_kinds * life_count)] + leb128.encoding(@sender) + from_lives
   proof leb128.reads_back(out[1..], @sender)
+  proof if life_count > 0 { leb128.reads_back(from_lives, @lives.sender) }
+  proof if life_count > 1 { leb128.reads_back(from_relay_life, relay_life) }
   proof leb128.reads_back(from_floor, u64(@receipt.floor))
   proof leb128.reads_back(from_above, @receipt.above)
   proof if @kind.is_numbered { leb128.reads_back(from_number, u64(@number)) }
@@ -66,16 +98,23 @@ pub fn Packet.write(self, edit out: List<u8>) {
 
 pub fn parse(bytes: [u8]) -> Packet fails BadPacket {
   code = bytes.first() else fail :malformed
-  kind = Kind.all.get(code) else fail :malformed
+  kind = Kind.all.get(code % max_kinds) else fail :malformed
   var at = 1
-  sender = u32.of(read_size(bytes, edit at)) else fail :malformed
+  sender = read_u32(bytes, edit at)
+  lives = match code / max_kinds {
+    0 => Lives {}
+    1 => Lives { sender: read_u32(bytes, edit at), relay: none }
+    2 => Lives { sender: read_u32(bytes, edit at), relay: read_u32(bytes, edit at) }
+    else => fail :malformed
+  }
+
   floor = read_size(bytes, edit at)
   above = leb128.read(bytes, edit at) else fail :malformed
   if above & 1 == 1 { fail :malformed }
   number = if kind.is_numbered { read_size(bytes, edit at) } else { 0 }
   body = bytes[at..]
   if not kind.is_numbered and not body.is_empty() { fail :malformed }
-  Packet { kind, sender, receipt: Numbers { floor, above }, number, body }
+  Packet { kind, sender, lives, receipt: Numbers { floor, above }, number, body }
 }
 
 // The unit at which a block starts, and its bytes, according to its packet's body.
@@ -105,4 +144,8 @@ pub fn parse_block(body: [u8]) -> (Size, [u8]) fails BadPacket {
 inline fn read_size(bytes: [u8], edit at: Int) -> Size fails BadPacket {
   number = leb128.read(bytes, edit at) else fail :malformed
   Size.of(number) else fail :malformed
+}
+
+inline fn read_u32(bytes: [u8], edit at: Int) -> u32 fails BadPacket {
+  u32.of(read_size(bytes, edit at)) else fail :malformed
 }

@@ -9,9 +9,31 @@ test "the format, worked by hand" {
   expect first_unit == 130 and payload == "hi".bytes
 }
 
+test "lives, worked by hand" {
+  forms: List<(Lives, List<u8>)> = [
+    (Lives { sender: 0, relay: 0 }, [2, 7, 5, 0, 9]),
+    (Lives { sender: 0, relay: none }, [18, 7, 0, 5, 0, 9]),
+    (Lives { sender: 127, relay: 127 }, [34, 7, 127, 127, 5, 0, 9]),
+    (Lives { sender: 0, relay: 0xffff_ffff }, [34, 7, 0, 255, 255, 255, 255, 15, 5, 0, 9]),
+  ]
+
+  for (lives, expected) in forms {
+    var bytes = List<u8>()
+    receipt = Numbers { floor: 5 }
+    Packet { kind: :request, sender: 7, lives, receipt, number: 9, body: [] }.write(edit bytes)
+    expect bytes == expected and parse(bytes).lives == lives
+    for size in 0..bytes.size { expect parse(bytes[..size]) fails :malformed }
+  }
+
+  expect parse([50, 7, 1, 1, 1, 5, 0, 9]) fails :malformed
+  expect parse([18, 7, 0x80, 0x80, 0x80, 0x80, 0x10, 5, 0, 9]) fails :malformed
+  expect parse([34, 7, 0, 0x80, 0x80, 0x80, 0x80, 0x10, 5, 0, 9]) fails :malformed
+}
+
 test "a packet reads back the same" (
   kind: Kind,
   sender: SenderId,
+  lives: Lives,
   receipt: Numbers,
   number: Size,
   body: List<u8>,
@@ -19,6 +41,7 @@ test "a packet reads back the same" (
   packet = Packet {
     kind,
     sender,
+    lives,
     receipt,
     number: if kind.is_numbered { number } else { 0 },
     body: if kind.is_numbered { body[..] } else { body[..0] },
