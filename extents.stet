@@ -27,6 +27,7 @@ pub type Relay = relay.Relay
 pub type Block = region.Block
 pub type Sender = sender.Sender
 pub type SenderId = packets.SenderId
+pub type Life = packets.Life
 
 pub type Layout = layout.Layout
 pub type ExtentCount = layout.ExtentCount

@@ -1,11 +1,11 @@
-// One end of the conversation between the relay and a sender. It numbers what it sends, repeats
-// each packet until the other end confirms it, and tells a new packet from a repeat. Packets take
-// effect in whatever order they arrive.
+// One end of the conversation between the relay and one life of a sender. It numbers what it sends,
+// repeats each packet until the other end confirms it, and tells a new packet from a repeat.
+// Packets take effect in whatever order they arrive.
 import ./layout { Layout, UnitSize, units_per_extent }
 import ./ledger { Ledger, Message }
 import ./masks
 import ./numbers { Numbers }
-import ./packets { Kind, Packet, SenderId, Side }
+import ./packets { Kind, Lives, Packet, SenderId, Side }
 import ./ranges { Part }
 import ./refusals { BadPacket }
 import ./requests { Need }
@@ -86,7 +86,7 @@ fn Link.queue(edit self, kind: Kind, write_body: fn(edit List<u8>)) {
 }
 
 pub fn Link.queue_request(edit self, kind: Kind, layout: Layout, need: Need) {
-  proved require @has_room(), kind is :request | :revision
+  proved require @has_room(), kind.has_layout
   claim never panics except [numbers.run_out]
   claim @has_only_queued_since(old self)
   claim every size: UnitSize {
@@ -170,7 +170,7 @@ pub fn Link.queue_recall(edit self, edit extents: List<Size>, edit parts: List<P
 }
 
 // Replaces `out` with a packet that's due, or returns false if none is.
-pub fn Link.next_packet(edit self, now: MonotonicTime, edit out: List<u8>) -> Bool {
+pub fn Link.next_packet(edit self, lives: Lives, now: MonotonicTime, edit out: List<u8>) -> Bool {
   claim @carries_on_from(old self) and @ledger == old @ledger
   claim never panics
   claim if result { @ledger.may_send(@sender, out) }
@@ -179,12 +179,11 @@ pub fn Link.next_packet(edit self, now: MonotonicTime, edit out: List<u8>) -> Bo
     edit slot = @slots[number & (@slots.size - 1)]
     slot.resend_at = now + @timing.resend_after
     @resend_at = min(@resend_at, slot.resend_at)
-    Packet { kind: slot.kind, sender: @sender, receipt: @received, number, body: slot.body }.write(
-      edit out
-    )
+    Slot { kind, body, .. } = slot
+    Packet { kind, sender: @sender, lives, receipt: @received, number, body }.write(edit out)
   } else if now >= @receipt_due {
     kind: Kind = if @side == :sender { :sender_receipt } else { :relay_receipt }
-    Packet { kind, sender: @sender, receipt: @received, number: 0, body: [] }.write(edit out)
+    Packet { kind, sender: @sender, lives, receipt: @received, number: 0, body: [] }.write(edit out)
   } else {
     return false
   }

@@ -8,7 +8,7 @@ fn Link.say(edit self, word: Str) { @queue(:block, (edit body) => body.extend(wo
 
 fn Link.due(edit self, elapsed: Duration) -> List<List<u8>> {
   var due = List<List<u8>>(), out = List<u8>()
-  while @next_packet(at(elapsed), edit out) { due.push(out) }
+  while @next_packet(Lives {}, at(elapsed), edit out) { due.push(out) }
   due
 }
 

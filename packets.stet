@@ -12,7 +12,7 @@
 // sender's layout and need (requests.stet), and the others have ranges (ranges.stet). A grant names
 // the free units of its extents, and one with no ranges turns a request down. `given_up` likewise
 // names all the units that the sender had left. Extents in which it had none go whole in
-// `given_up_full`.
+// `given_up_full`. A greeting makes a new life known, and asks for nothing.
 import leb128
 import ./numbers { Numbers }
 import ./refusals { BadPacket }
@@ -33,17 +33,18 @@ fn Lives.written_count(self) -> Int {
 // A packet's first byte has room for this many kinds.
 const max_kinds = 16
 
-pub table Kind   | author: Side | is_numbered: Bool | has_ranges: Bool {
-  sender_receipt | :sender      | false             | false
-  block          | :sender      | true              | false
-  request        | :sender      | true              | false
-  given_up       | :sender      | true              | true
-  relay_receipt  | :relay       | false             | false
-  granted        | :relay       | true              | true
-  freed          | :relay       | true              | true
-  recalled       | :relay       | true              | true
-  given_up_full  | :sender      | true              | true
-  revision       | :sender      | true              | false
+pub table Kind   | author: Side | is_numbered: Bool | has_ranges: Bool | has_layout: Bool {
+  sender_receipt | :sender      | false             | false            | false
+  block          | :sender      | true              | false            | false
+  request        | :sender      | true              | false            | true
+  given_up       | :sender      | true              | true             | false
+  relay_receipt  | :relay       | false             | false            | false
+  granted        | :relay       | true              | true             | false
+  freed          | :relay       | true              | true             | false
+  recalled       | :relay       | true              | true             | false
+  given_up_full  | :sender      | true              | true             | false
+  revision       | :sender      | true              | false            | true
+  greeting       | :sender      | true              | false            | true
 }
 
 pub data Packet {

@@ -56,7 +56,7 @@ test "a header that's cut short or impossible is refused" {
   request: List<u8> = [2, 7, 5, 4, 9]
   expect parse(request).kind == :request
   for size in 0..request.size { expect parse(request[..size]) fails :malformed }
-  expect parse([10, 7, 5, 4, 9]) fails :malformed
+  expect parse([15, 7, 5, 4, 9]) fails :malformed
   expect parse([2, 7, 5, 1, 9]) fails :malformed
   expect parse([0, 7, 5, 4, 0]) fails :malformed
   expect parse([2, 0x80, 0x80, 0x80, 0x80, 0x10, 5, 4, 9]) fails :malformed

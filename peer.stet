@@ -2,7 +2,7 @@
 import ./link { Link, no_deadline }
 import ./masks
 import ./numbers
-import ./packets { SenderId }
+import ./packets { Life, SenderId }
 import ./ranges { Part }
 import ./region { Owner, Region }
 import ./requests { Need }
@@ -14,9 +14,10 @@ const max_unconfirmed = 8
 
 pub data Peer {
   link: Link,
-  owner: ProofOnly<Owner>,                 // What the region knows this sender as.
-  extent_count: Size = 0,                  // This leaves out those that are recalled.
-  recall_count: Size = 0,                  // The extents that are recalled, and not yet given up.
+  life: Life,  // The sender's life that the link is with. All the rest is of that life too.
+  owner: ProofOnly<Owner>,  // What the region knows this sender as.
+  extent_count: Size = 0,  // This leaves out those that are recalled.
+  recall_count: Size = 0,  // The extents that are recalled, and not yet given up.
   review_at: MonotonicTime = no_deadline,  // While it waits, when to look for extents to recall.
   need: Need = Need {},
   need_number: Size = 0,  // That of the packet which gave it.
@@ -31,8 +32,8 @@ pub data Peer {
   report_at: MonotonicTime = no_deadline,
 }
 
-pub fn Peer.new(id: SenderId, owner: Owner, timing: Timing) -> Peer {
-  Peer { link: Link.new(:relay, id, timing, max_unconfirmed), owner: proof_only(owner) }
+pub fn Peer.new(id: SenderId, life: Life, owner: Owner, timing: Timing) -> Peer {
+  Peer { link: Link.new(:relay, id, timing, max_unconfirmed), life, owner: proof_only(owner) }
 }
 
 // How many more extents it should get. Doubling what it has soon ends its need to ask.

@@ -1,4 +1,5 @@
-// Why a packet was refused. Loss, repetition and reordering never cause one of these.
+// Why a packet was refused. Loss, repetition and reordering cause none of these but `wrong_life`,
+// which is to be expected after a restart.
 pub table BadPacket | reason: Str {
   malformed         | "isn't in the format"
   misaddressed      | "is meant for someone else"
@@ -7,7 +8,8 @@ pub table BadPacket | reason: Str {
   not_returned      | "needs or gives up bytes that aren't its sender's to use"
   not_recalled      | "gives up an extent that wasn't recalled"
   contradictory     | "grants, frees or recalls what it can't have"
-  wrong_layout      | "asks for room with another Layout than the relay's"
+  wrong_layout      | "is from a sender with another Layout than the relay's"
+  wrong_life        | "is from a life that has ended, or for one that isn't running"
 }
 
 BadPacket is Shown {

@@ -175,6 +175,14 @@ pub fn Region.reclaim(edit self, owner: Owner, parts: [Part], are_full: Bool) fa
   }
 }
 
+// Makes an extent spare, whatever it had lent, now that its owner has given up everything.
+pub fn Region.vacate(edit self, extent: Size) {
+  proved require extent < @extents.size
+
+  @extents[extent].tenure = :spare
+  @extents[extent].unreported = ~@extents[extent].held
+}
+
 // Copies a block to the place that its sender chose, if that place is the sender's to use.
 pub fn Region.store(
   edit self,

@@ -7,7 +7,7 @@ import ./extents { BadPacket, Block, Layout, Ledger, Timing }
 import ./layout { units_per_extent }
 import ./link { no_deadline }
 import ./numbers
-import ./packets { Packet, SenderId }
+import ./packets { Lives, Packet, SenderId }
 import ./peer { Peer }
 import ./ranges { Part }
 import ./recalls
@@ -67,14 +67,15 @@ pub fn Relay.new(layout: Layout, timing: Timing = Timing {}) -> Relay uses Rando
   Relay { region: Region.new(layout), timing, spare }
 }
 
-// Starts to accept packets from a sender. Returns false if that id was admitted before.
+// Starts to accept packets from a sender, in any life. Returns false if that id was admitted
+// before.
 pub fn Relay.admit(edit self, id: SenderId) -> ignorable Bool {
   claim identical(@region, old @region) and @keeps_ledgers_of(old self)
 
   if @owners.has(id) { return false }
   owner = Owner(@peers.size)
   @owners[id] = owner
-  @peers.push(Peer.new(id, owner, @timing))
+  @peers.push(Peer.new(id, 0, owner, @timing))
   true
 }
 
@@ -130,6 +131,8 @@ pub fn Relay.receive(edit self, bytes: [u8], now: MonotonicTime) -> Block? fails
 
   arrival = packets.parse(bytes)
   owner = @owners.get(arrival.sender) else fail :misaddressed
+  if arrival.lives.sender < @peers[owner].life { fail :wrong_life }
+  if arrival.lives.sender > @peers[owner].life { @begin_life(owner, arrival) }
   @peers[owner].link.check(arrival)
   if not @peers[owner].link.is_new(arrival) {
     @peers[owner].link.accept(arrival, now)
@@ -138,13 +141,36 @@ pub fn Relay.receive(edit self, bytes: [u8], now: MonotonicTime) -> Block? fails
 
   match arrival.kind {
     :block => return @take_block(owner, arrival, now)
-    :request | :revision => @take_request(owner, arrival, now)
+    :request | :revision | :greeting => @take_request(owner, arrival, now)
     :given_up | :given_up_full => @take_back(owner, arrival, now)
     else => panic("the link passes on only numbered packets from the other side")
   }
 
   @grant_spare_extents(now)
   none
+}
+
+// Ends a sender's earlier life, unless the first packet of its new one is going to be refused.
+fn Relay.begin_life(edit self, owner: Owner, packet: Packet) fails BadPacket {
+  peer = Peer.new(packet.sender, packet.lives.sender, owner, @timing)
+  peer.link.check(packet)
+  if not packet.kind.has_layout { fail :wrong_life }
+  _ = requests.read(packet.body, @region.layout)
+  @start_afresh(owner, peer)
+}
+
+// Takes back all that a sender has or waits for, and replaces its record. Its blocks stay held.
+fn Relay.start_afresh(edit self, owner: Owner, take peer: Peer) {
+  @stop_clearing(owner)
+  @waiting.retain(waiter => waiter != owner)
+  for extent in reverse 0..@region.extents.size {
+    if @region.extents[extent].owner() == owner {
+      @region.vacate(extent)
+      @spare.push(extent)
+    }
+  }
+
+  @peers[owner] = peer
 }
 
 // Each of these three accepts its packet last, so that one that's refused keeps its number.
@@ -169,7 +195,7 @@ fn Relay.take_block(edit self, owner: Owner, packet: Packet, now: MonotonicTime)
 }
 
 fn Relay.take_request(edit self, owner: Owner, packet: Packet, now: MonotonicTime) fails BadPacket {
-  proved require @expects(owner, packet) and packet.kind is :request | :revision
+  proved require @expects(owner, packet) and packet.kind.has_layout
   claim never panics except [numbers.run_out]
   claim if fails { identical(self, old self) }
   claim if succeeds {
@@ -486,7 +512,8 @@ pub fn Relay.next_packet(edit self, now: MonotonicTime, edit packet: List<u8>) -
     edit peer = @peers[@turn]
     @turn = if @turn + 1 < @peers.size { @turn + 1 } else { 0 }
     peer.queue_notices(edit @region, now, edit @parts)
-    if peer.link.next_packet(now, edit packet) { return peer.link.sender }
+    lives = Lives { sender: peer.life }
+    if peer.link.next_packet(lives, now, edit packet) { return peer.link.sender }
   }
 
   none

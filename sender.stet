@@ -5,7 +5,7 @@ import ./ledger { Ledger }
 import ./link { Link, no_deadline }
 import ./masks
 import ./numbers
-import ./packets { Kind, Packet, SenderId }
+import ./packets { Kind, Life, Lives, Packet, SenderId }
 import ./ranges { Part }
 import ./refusals { BadPacket, Unplaced }
 import ./requests { Need }
@@ -20,6 +20,7 @@ type Request = not_needed | due | unanswered(Size, Need) | outdated
 // It can't be copied, since two copies would hand out the same bytes.
 pub unique type Sender {
   layout: Layout,
+  lives: Lives,
   link: Link,
   room: Room,
   backlog: Backlog,
@@ -36,13 +37,19 @@ pub unique type Sender {
     Int(@room.has(unit)) == -@link.ledger.balance(unit, @layout.unit_size)
   }
 
-// Makes a sender with no extents. If either side restarts, make a new one with an id that has never
-// been used, so that packets from before aren't taken for its own.
-pub fn Sender.new(id: SenderId, layout: Layout, timing: Timing = Timing {}) -> Sender {
+// Makes a sender with no extents. Each one with this id needs a higher life than the last, so that
+// packets from before aren't taken for its own.
+pub fn Sender.new(
+  id: SenderId,
+  layout: Layout,
+  timing: Timing = Timing {},
+  life: Life = 0,
+) -> Sender {
   claim result.id() == id and result.layout() == layout and result.ledger() == Ledger {}
 
   link = Link.new(:sender, id, timing, numbers.window)
-  Sender { layout, link, room: Room.new(layout.extent_count), backlog: Backlog.new() }
+  lives = Lives { sender: life }
+  Sender { layout, lives, link, room: Room.new(layout.extent_count), backlog: Backlog.new() }
 }
 
 // Chooses a place for a block in the relay's region, queues the block, and returns its offset. It
@@ -112,6 +119,8 @@ pub fn Sender.receive(edit self, bytes: [u8], now: MonotonicTime) fails BadPacke
   claim if (old self).has_absorbed(bytes, now) { succeeds and identical(self, old self) }
 
   packet = packets.parse(bytes)
+  if packet.sender != @link.sender { fail :misaddressed }
+  if packet.lives.sender != @lives.sender { fail :wrong_life }
   @link.check(packet)
   if @link.is_new(packet) {
     ranges.read(packet.body, @layout.extent_count, edit @parts)
@@ -216,6 +225,10 @@ fn Sender.revise_request(edit self, now: MonotonicTime) {
   }
 }
 
+// A later life makes itself known, so that the relay can take back what the earlier ones had. Any
+// first packet does that, so a request that's made in time goes in the greeting's place.
+fn Sender.owes_greeting(self) -> Bool { @link.queued == 0 and @lives.sender > 0 }
+
 // Replaces `packet` with one to transmit to the relay, or returns false if nothing is due.
 pub fn Sender.next_packet(edit self, now: MonotonicTime, edit packet: List<u8>) -> Bool {
   claim never panics except [numbers.run_out]
@@ -223,14 +236,15 @@ pub fn Sender.next_packet(edit self, now: MonotonicTime, edit packet: List<u8>) 
   claim @link.carries_on_from(old @link) and @layout == old @layout and identical(@room, old @room)
 
   @revise_request(now)
-  @link.next_packet(now, edit packet)
+  if @owes_greeting() { @link.queue_request(:greeting, @layout, Need {}) }
+  @link.next_packet(@lives, now, edit packet)
 }
 
 // How many bytes of its extents it could use now, though they may not be next to each other.
 pub fn Sender.free_bytes(self) -> Size { @room.free_units * @layout.unit_size }
 
 // Whether the relay has confirmed receiving everything so far.
-pub fn Sender.is_settled(self) -> Bool { @link.is_settled() }
+pub fn Sender.is_settled(self) -> Bool { @link.is_settled() and not @owes_greeting() }
 
 // The rest of this file is only for proofs.
 

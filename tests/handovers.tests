@@ -1,6 +1,6 @@
 // Extents that change hands while they hold blocks.
 import random
-import ./street { Street }
+import ./street { Street, keeping_one }
 
 const fifty = "f".repeat(50)
 
@@ -8,14 +8,6 @@ test "a few kept blocks don't shut a newcomer out" {
   var street = Street.new(4, 3)
   street.settle_in(1, 4, [16, 16, 16, 16])
   expect street.place_within(20, 2, fifty) is not none
-}
-
-// There's one extent, and the relay keeps the block that sender 1 has placed at its start.
-fn keeping_one() -> Street {
-  var street = Street.new(1, 3)
-  expect street.place_within(5, 1, "keep") == 0
-  street.wait(2)
-  street
 }
 
 fn Street.free_room(self) -> (Int, Int) { (@world.free_bytes(1), @world.free_bytes(2)) }

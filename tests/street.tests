@@ -54,6 +54,14 @@ pub fn Street.place_within(edit self, seconds: Int, sender: SenderId, bytes: [u8
   @world.place_bytes(sender, bytes)
 }
 
+// There's one extent, and the relay keeps the block that sender 1 has placed at its start.
+pub fn keeping_one(sender_count: Size = 3) -> Street {
+  var street = Street.new(1, sender_count)
+  expect street.place_within(5, 1, "keep") == 0
+  street.wait(2)
+  street
+}
+
 // Has a sender come to own every extent, and fill the first few with a block each that's kept
 // forever. All the rest of its room is free.
 pub fn Street.settle_in(edit self, sender: SenderId, extent_count: Int, kept_sizes: [Int]) {
@@ -76,4 +84,17 @@ pub fn Street.settle_in(edit self, sender: SenderId, extent_count: Int, kept_siz
 
   @hold_time = hold_time
   @wait(2)
+}
+
+// Sender 2's large block has the only extent set aside, around sender 1's "keep". That keeps sender
+// 3's small one waiting.
+pub fn held_up_by_a_large_block() -> Street {
+  var street = keeping_one(4)
+  expect street.place_within(30, 2, "l".repeat(1024)) is none and street.world.owner_of(0) is none
+  for _ in 0..60 {
+    expect not street.world.place(2, 1024) and not street.world.place(3, 50)
+    street.wait()
+  }
+
+  street
 }

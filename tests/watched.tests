@@ -1,16 +1,24 @@
 // A relay and its senders, with a plain model that checks the rules in NOTES.md at each call. The
 // model has a flag for each byte, and uses only what the package offers its users.
-import extents { Block, Layout, Relay, Sender, SenderId }
+import extents { Block, Layout, Life, Relay, Sender, SenderId }
+import ./wire
 
-// The first bytes of the packets in which a sender confirms giving up extents.
-const confirmations: List<u8> = [3, 8]
+fn is_confirmation(bytes: [u8]) -> Bool { wire.kind_of(bytes) is :given_up | :given_up_full }
 
 data Placed { sender: SenderId, bytes: List<u8>, has_arrived: Bool = false }
+
+// What the model knows of a sender's lives.
+data History {
+  life: Life = 0,      // The one that's running.
+  accepted: Life = 0,  // The highest that the relay has accepted a packet from.
+}
 
 pub type Watched {
   layout: Layout,
   relay: Relay,
   senders: List<Sender>,
+  histories: List<History>,
+  forger_life: Life = 0,
   pub now: MonotonicTime = MonotonicTime.distant_past(),
   pub readonly held: List<Block> = [],
   is_taken: List<Bool>,  // A byte is taken from when it's placed until its block is freed.
@@ -24,7 +32,14 @@ pub fn Watched.new(layout: Layout, sender_count: Size) -> Watched {
   var relay = Relay.new(layout)
   for id in 0..sender_count { relay.admit(u32(id)) }
   senders = List.filled_by(sender_count, id => Sender.new(u32(id), layout))
-  Watched { layout, relay, senders, is_taken: List.filled(layout.region_size(), false) }
+  histories = List.filled(sender_count, History {})
+  Watched { layout, relay, senders, histories, is_taken: List.filled(layout.region_size(), false) }
+}
+
+// Makes a sender again, with a life that's `step` higher.
+pub fn Watched.restart(edit self, sender: SenderId, step: Life = 1) {
+  @histories[sender].life += step
+  @senders[sender] = Sender.new(sender, @layout, life: @histories[sender].life)
 }
 
 pub fn Watched.held_count(self) -> Size { @held.size }
@@ -68,7 +83,7 @@ pub fn Watched.free(edit self, position: Size) {
   @relay.free(block, @now)
 }
 
-fn Watched.owners(self) -> List<SenderId?> {
+pub fn Watched.owners(self) -> List<SenderId?> {
   List.filled_by(@layout.extent_count, extent => @relay.owner_of(extent))
 }
 
@@ -80,12 +95,14 @@ pub fn Watched.transmit(edit self) -> List<Transmission> {
   var due = List<Transmission>(), bytes = List<u8>()
   for id in 0..@senders.size {
     while @senders[id].next_packet(@now, edit bytes) {
+      expect wire.lives_in(bytes).0 == @histories[id].life
       due.push(Transmission { sender: u32(id), is_for_relay: true, bytes })
     }
   }
 
   before = @owners()
   while @relay.next_packet(@now, edit bytes) is some(sender) {
+    if @histories.get(sender) is some(history) { expect wire.lives_in(bytes).0 == history.accepted }
     due.push(Transmission { sender, is_for_relay: false, bytes })
   }
 
@@ -93,14 +110,45 @@ pub fn Watched.transmit(edit self) -> List<Transmission> {
   due
 }
 
-// An honest packet is never refused, however late it is.
-pub fn Watched.deliver(edit self, packet: Transmission) {
-  if not packet.is_for_relay {
-    @senders[packet.sender].receive(packet.bytes, @now)
-    return
+// An honest packet is never refused, however late it is, except as `:wrong_life`. Returns whether
+// it got past that.
+pub fn Watched.deliver(edit self, packet: Transmission) -> ignorable Bool {
+  if packet.is_for_relay { @deliver_to_relay(packet) } else { @deliver_to_sender(packet) }
+}
+
+fn Watched.deliver_to_sender(edit self, packet: Transmission) -> Bool {
+  edit sender = @senders[packet.sender]
+  if wire.lives_in(packet.bytes).0 != @histories[packet.sender].life {
+    free_bytes = sender.free_bytes()
+    expect sender.receive(packet.bytes, @now) fails :wrong_life
+    expect sender.free_bytes() == free_bytes
+    return false
   }
 
+  sender.receive(packet.bytes, @now)
+  true
+}
+
+// The blocks of a life that has ended never arrive, so their bytes may be used again.
+fn Watched.forget_blocks_on_their_way(edit self, sender: SenderId) {
+  for offset, placed in copy @placed {
+    if placed.sender != sender or placed.has_arrived { continue }
+    @is_taken[offset..offset + max(placed.bytes.size, 1)].fill(false)
+    @placed.swap_remove(offset)
+  }
+}
+
+fn Watched.deliver_to_relay(edit self, packet: Transmission) -> Bool {
   before = @owners()
+  life = wire.lives_in(packet.bytes).0
+  if life < @histories[packet.sender].accepted {
+    expect @relay.receive(packet.bytes, @now) fails :wrong_life
+    expect @owners() == before
+    return false
+  }
+
+  is_new_life = life > replace(edit @histories[packet.sender].accepted, life)
+  if is_new_life { @forget_blocks_on_their_way(packet.sender) }
   if take @relay.receive(packet.bytes, @now) is some(block) {
     edit placed = @placed.get(block.offset) else panic("a block arrived that wasn't placed")
     expect not placed.has_arrived and placed.sender == block.sender
@@ -108,14 +156,22 @@ pub fn Watched.deliver(edit self, packet: Transmission) {
     @held.push(block)
   }
 
+  // A new life has nothing but the one extent that a first request may get.
+  if is_new_life {
+    extent_count = @owners().count(owner => owner == packet.sender)
+    expect extent_count <= Int(wire.kind_of(packet.bytes) == :request)
+  }
+
   size = @layout.extent_size()
   for extent, owner in before {
     if owner is none or @relay.owner_of(extent) == owner { continue }
-    expect owner == packet.sender and confirmations.has(packet.bytes[0])
+    expect owner == packet.sender and (is_new_life or is_confirmation(packet.bytes))
     expect @placed.all((offset, placed) => placed.has_arrived or offset / size != extent)
     @handovers += 1
     if @is_taken[extent * size..][..size].has(true) { @handovers_with_blocks += 1 }
   }
+
+  true
 }
 
 // Admits a sender that the model knows nothing of, and returns its id.
@@ -148,8 +204,10 @@ pub fn Watched.deliver_forgery(edit self, forger: SenderId, bytes: [u8]) -> Bool
 
   for extent, owner in before {
     if owner is none or @relay.owner_of(extent) == owner { continue }
-    expect owner == forger and confirmations.has(bytes[0])
+    expect owner == forger and (is_confirmation(bytes) or wire.lives_in(bytes).0 > @forger_life)
   }
+
+  @forger_life = wire.lives_in(bytes).0
 
   true
 }

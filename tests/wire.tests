@@ -12,6 +12,17 @@ pub type Kind =
   | recalled
   | given_up_full
   | revision
+  | greeting
+
+pub fn kind_of(bytes: [u8]) -> Kind { Kind.all[bytes[0] % 16] }
+
+// Returns the lives in an honest packet: its sender's, and the relay's if it names one.
+pub fn lives_in(bytes: [u8]) -> (u32, u32?) {
+  if bytes[0] < 16 { return (0, 0) }
+  var at = 1
+  numbers = List.filled_by(3, _ => leb128.read(bytes, edit at) else panic("the header is whole"))
+  (u32(numbers[1]), if bytes[0] < 32 { none } else { u32(numbers[2]) })
+}
 
 // `numbers` has the rest of the header, and any varints that the body starts with.
 pub fn packet(kind: Kind, numbers: [Int], payload: [u8] = []) -> List<u8> {
@@ -24,14 +35,14 @@ pub fn packet(kind: Kind, numbers: [Int], payload: [u8] = []) -> List<u8> {
 // Returns an honest packet's number, or none if it's only a receipt.
 pub fn number_of(bytes: [u8]) -> Int? {
   var at = 1
-  for _ in 0..3 { _ = leb128.read(bytes, edit at) }
+  for _ in 0..3 + bytes[0] / 16 { _ = leb128.read(bytes, edit at) }
   Int(try leb128.read(bytes, edit at))
 }
 
 // Returns the units that a notice names.
 pub fn units_in(bytes: [u8]) -> List<Int> {
   var at = 1, end = 0, units = List<Int>()
-  for _ in 0..4 { _ = leb128.read(bytes, edit at) }
+  for _ in 0..4 + bytes[0] / 16 { _ = leb128.read(bytes, edit at) }
   while leb128.read(bytes, edit at) is some(gap) and leb128.read(bytes, edit at) is some(length) {
     end += Int(gap + length)
     for unit in end - Int(length)..end { units.push(unit) }
