@@ -26,6 +26,7 @@ pub type Ledger = ledger.Ledger
 pub type Relay = relay.Relay
 pub type Block = region.Block
 pub type Sender = sender.Sender
+pub type SenderState = sender.State
 pub type SenderId = packets.SenderId
 pub type Life = packets.Life
 

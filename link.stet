@@ -73,6 +73,19 @@ pub fn Link.has_block_for(self, extent: Size) -> Bool {
   false
 }
 
+// Returns the bytes of each block that has been queued and not yet confirmed, oldest first.
+pub fn Link.unconfirmed_blocks(self) -> List<List<u8>> {
+  var blocks = List<List<u8>>()
+  for number in @confirmed.floor..@queued {
+    slot = @slots[number & (@slots.size - 1)]
+    if slot.kind != :block or @confirmed.has(number) { continue }
+    (_, bytes) = packets.parse_block(slot.body) catch _ { panic("a block's body reads back") }
+    blocks.push(bytes)
+  }
+
+  blocks
+}
+
 // Gives a packet the next number. It goes out with a later call of `next_packet`.
 fn Link.queue(edit self, kind: Kind, write_body: fn(edit List<u8>)) {
   require @has_room()

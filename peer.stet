@@ -1,8 +1,8 @@
 // What the relay keeps for one sender: the link to it, and the news that it hasn't yet been sent.
 import ./link { Link, no_deadline }
 import ./masks
-import ./numbers
-import ./packets { Life, SenderId }
+import ./numbers { Numbers }
+import ./packets { Life, Lives, Packet, SenderId }
 import ./ranges { Part }
 import ./region { Owner, Region }
 import ./requests { Need }
@@ -14,10 +14,12 @@ const max_unconfirmed = 8
 
 pub data Peer {
   link: Link,
-  life: Life,  // The sender's life that the link is with. All the rest is of that life too.
-  owner: ProofOnly<Owner>,  // What the region knows this sender as.
-  extent_count: Size = 0,  // This leaves out those that are recalled.
-  recall_count: Size = 0,  // The extents that are recalled, and not yet given up.
+  life: Life,                              // The sender's life that the link is with.
+  latest_life: Life,                       // Higher, if one has spoken only to an earlier relay.
+  is_unaware: Bool = false,                // That one has yet to be told of the relay's restart.
+  owner: ProofOnly<Owner>,                 // What the region knows this sender as.
+  extent_count: Size = 0,                  // This leaves out those that are recalled.
+  recall_count: Size = 0,                  // The extents that are recalled, and not yet given up.
   review_at: MonotonicTime = no_deadline,  // While it waits, when to look for extents to recall.
   need: Need = Need {},
   need_number: Size = 0,  // That of the packet which gave it.
@@ -33,7 +35,34 @@ pub data Peer {
 }
 
 pub fn Peer.new(id: SenderId, life: Life, owner: Owner, timing: Timing) -> Peer {
-  Peer { link: Link.new(:relay, id, timing, max_unconfirmed), life, owner: proof_only(owner) }
+  link = Link.new(:relay, id, timing, max_unconfirmed)
+  Peer { link, life, latest_life: life, owner: proof_only(owner) }
+}
+
+// Replaces `out` with a packet that's due, or returns false if none is.
+pub fn Peer.next_packet(
+  edit self,
+  relay_life: Life,
+  now: MonotonicTime,
+  edit out: List<u8>,
+) -> Bool {
+  // Any packet tells a sender the relay's life, so this is a receipt for nothing.
+  if replace(edit @is_unaware, false) {
+    lives = Lives { sender: @latest_life, relay: relay_life }
+    receipt = Numbers {}
+    Packet {
+      kind: :relay_receipt,
+      sender: @link.sender,
+      lives,
+      receipt,
+      number: 0,
+      body: [],
+    }.write(edit out)
+
+    return true
+  }
+
+  @link.next_packet(Lives { sender: @life, relay: relay_life }, now, edit out)
 }
 
 // How many more extents it should get. Doubling what it has soon ends its need to ask.

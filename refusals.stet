@@ -16,11 +16,12 @@ BadPacket is Shown {
   fn text(self) -> Text { "the packet {@reason}" }
 }
 
-// Why a block wasn't placed. Only `too_large` is final, and the others pass as packets arrive.
+// Why a block wasn't placed. `too_large` and `ended` are final. The others pass as packets arrive.
 pub table Unplaced | reason: Str {
   too_large        | "the block is larger than an extent"
   no_room          | "the sender's extents have no room for the block yet"
   link_full        | "too many packets are waiting for the relay to confirm them"
+  ended            | "the sender is leaving or has left, or the relay has restarted"
 }
 
 Unplaced is Shown {

@@ -7,7 +7,7 @@ import ./extents { BadPacket, Block, Layout, Ledger, Timing }
 import ./layout { units_per_extent }
 import ./link { no_deadline }
 import ./numbers
-import ./packets { Lives, Packet, SenderId }
+import ./packets { Life, Packet, SenderId }
 import ./peer { Peer }
 import ./ranges { Part }
 import ./recalls
@@ -16,6 +16,7 @@ import ./requests { Need }
 
 // It can't be copied, since two copies would grant the same extents.
 pub unique type Relay {
+  life: Life,
   region: Region,
   timing: Timing,
   spare: List<Size>,  // The extents that nobody has. Of equals, the last is granted first.
@@ -56,7 +57,8 @@ pub unique type Relay {
     }
   }
 
-pub fn Relay.new(layout: Layout, timing: Timing = Timing {}) -> Relay uses Random {
+// Makes a relay that knows no senders. It needs a higher life than the one that it replaces.
+pub fn Relay.new(layout: Layout, timing: Timing = Timing {}, life: Life = 0) -> Relay uses Random {
   claim result.layout() == layout and every id: SenderId { result.ledger_for(id) == Ledger {} }
 
   spare = List<Size>.filled_by(layout.extent_count, i => layout.extent_count - 1 - i)
@@ -64,7 +66,7 @@ pub fn Relay.new(layout: Layout, timing: Timing = Timing {}) -> Relay uses Rando
     counts_down(spare, layout.extent_count, extent)
   }
 
-  Relay { region: Region.new(layout), timing, spare }
+  Relay { life, region: Region.new(layout), timing, spare }
 }
 
 // Starts to accept packets from a sender, in any life. Returns false if that id was admitted
@@ -131,7 +133,15 @@ pub fn Relay.receive(edit self, bytes: [u8], now: MonotonicTime) -> Block? fails
 
   arrival = packets.parse(bytes)
   owner = @owners.get(arrival.sender) else fail :misaddressed
-  if arrival.lives.sender < @peers[owner].life { fail :wrong_life }
+  relay_life = arrival.lives.relay else @life
+  if arrival.lives.sender < @peers[owner].latest_life or relay_life > @life { fail :wrong_life }
+  if relay_life < @life {
+    if arrival.kind.author != :sender { fail :misaddressed }
+    @peers[owner].latest_life = arrival.lives.sender
+    @peers[owner].is_unaware = true
+    return none
+  }
+
   if arrival.lives.sender > @peers[owner].life { @begin_life(owner, arrival) }
   @peers[owner].link.check(arrival)
   if not @peers[owner].link.is_new(arrival) {
@@ -512,8 +522,7 @@ pub fn Relay.next_packet(edit self, now: MonotonicTime, edit packet: List<u8>) -
     edit peer = @peers[@turn]
     @turn = if @turn + 1 < @peers.size { @turn + 1 } else { 0 }
     peer.queue_notices(edit @region, now, edit @parts)
-    lives = Lives { sender: peer.life }
-    if peer.link.next_packet(lives, now, edit packet) { return peer.link.sender }
+    if peer.next_packet(@life, now, edit packet) { return peer.link.sender }
   }
 
   none

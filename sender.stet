@@ -17,10 +17,14 @@ import ./timing { Timing }
 // asked for, and an outdated one is due for a revision.
 type Request = not_needed | due | unanswered(Size, Need) | outdated
 
+// Only an active sender places blocks or asks for room.
+pub type State = active | relay_restarted
+
 // It can't be copied, since two copies would hand out the same bytes.
 pub unique type Sender {
   layout: Layout,
-  lives: Lives,
+  lives: Lives,  // The relay's is the highest that it has heard from.
+  state: State = :active,
   link: Link,
   room: Room,
   backlog: Backlog,
@@ -48,7 +52,7 @@ pub fn Sender.new(
   claim result.id() == id and result.layout() == layout and result.ledger() == Ledger {}
 
   link = Link.new(:sender, id, timing, numbers.window)
-  lives = Lives { sender: life }
+  lives = Lives { sender: life, relay: none }
   Sender { layout, lives, link, room: Room.new(layout.extent_count), backlog: Backlog.new() }
 }
 
@@ -67,6 +71,7 @@ pub fn Sender.place(edit self, bytes: [u8]) -> ignorable Size fails Unplaced {
   claim if fails { identical(@room, old @room) }
   claim @link.carries_on_from(old @link) and @layout == old @layout
 
+  if @state != :active { fail :ended }
   count = @layout.units_for(bytes.size) else fail :too_large
   if not @link.has_room() { fail :link_full }
   first_unit = @room.carve(count) else {
@@ -87,6 +92,7 @@ pub fn Sender.ask_for_room(edit self) {
   claim identical(@room, old @room)
   claim @link.carries_on_from(old @link) and @layout == old @layout
 
+  if @state != :active { return }
   if @request == :not_needed { @request = :due }
   @queue_request()
 }
@@ -121,6 +127,17 @@ pub fn Sender.receive(edit self, bytes: [u8], now: MonotonicTime) fails BadPacke
   packet = packets.parse(bytes)
   if packet.sender != @link.sender { fail :misaddressed }
   if packet.lives.sender != @lives.sender { fail :wrong_life }
+  if packet.kind.author != :relay { fail :misaddressed }
+  relay_life = packet.lives.relay else fail :malformed
+  known_life = @lives.relay else relay_life
+  if relay_life < known_life { fail :wrong_life }
+  if relay_life > known_life { @state = :relay_restarted }
+  if @state != :relay_restarted { @take_packet(packet, now) }
+  @lives.relay = relay_life
+}
+
+// Takes a packet from the life of the relay that it belongs to.
+fn Sender.take_packet(edit self, packet: Packet, now: MonotonicTime) fails BadPacket {
   @link.check(packet)
   if @link.is_new(packet) {
     ranges.read(packet.body, @layout.extent_count, edit @parts)
@@ -235,13 +252,22 @@ pub fn Sender.next_packet(edit self, now: MonotonicTime, edit packet: List<u8>) 
   claim if result { @link.ledger.may_send(@link.sender, packet) }
   claim @link.carries_on_from(old @link) and @layout == old @layout and identical(@room, old @room)
 
+  if @state == :relay_restarted { return false }
   @revise_request(now)
   if @owes_greeting() { @link.queue_request(:greeting, @layout, Need {}) }
   @link.next_packet(@lives, now, edit packet)
 }
 
 // How many bytes of its extents it could use now, though they may not be next to each other.
-pub fn Sender.free_bytes(self) -> Size { @room.free_units * @layout.unit_size }
+pub fn Sender.free_bytes(self) -> Size {
+  if @state == :active { @room.free_units * @layout.unit_size } else { 0 }
+}
+
+pub fn Sender.state(self) -> State { @state }
+
+// Returns the bytes of each block that the relay hasn't confirmed, in the order they were placed.
+// It may have received some of them all the same.
+pub fn Sender.unconfirmed(self) -> List<List<u8>> { @link.unconfirmed_blocks() }
 
 // Whether the relay has confirmed receiving everything so far.
 pub fn Sender.is_settled(self) -> Bool { @link.is_settled() and not @owes_greeting() }

@@ -193,3 +193,17 @@ test "an extent can't be granted again while its confirmation waits for room on 
   sender.receive(notice(2, :granted, [Part.whole(2)]), start)
   expect sender.free_bytes() == 1280
 }
+
+test "the unconfirmed blocks are those that no receipt names, in the order placed" {
+  var sender = new_sender(), bytes = List<u8>()
+  sender.receive(notice(0, :granted, [Part.whole(0)]), start)
+  for word in ["a", "b", "", "d"] { sender.place(word) }
+  sender.ask_for_room()
+  expect sender.unconfirmed() == [['a'], ['b'], [], ['d']]
+
+  _ = sender.kinds_due()
+  receipt = Numbers { above: 0b10 }
+  Packet { kind: :relay_receipt, sender: 7, receipt, number: 0, body: [] }.write(edit bytes)
+  sender.receive(bytes, start)
+  expect sender.unconfirmed() == [['a'], [], ['d']]
+}

@@ -38,7 +38,7 @@ fn Neighbor.work(edit self, now: MonotonicTime, edit uplink: Channel) {
 
   while @backlog.first() is some(message) {
     @sender.place(message) catch e {
-      if e == :too_large { fail e }
+      if e is :too_large | :ended { fail e }
       break
     }
 

@@ -1,5 +1,5 @@
 // A watched relay whose packets take a second, and whose program keeps each block for a set time.
-import extents { Layout, SenderId }
+import extents { Layout, Life, SenderId }
 import ./watched { Transmission, Watched }
 
 pub const forever = 1_000_000
@@ -37,6 +37,11 @@ pub fn Street.tick_without(edit self, is_withheld: fn(Transmission) -> Bool) -> 
 
 pub fn Street.wait(edit self, seconds: Int = 1) {
   for _ in 0..seconds { _ = @tick_without(_ => false) }
+}
+
+pub fn Street.restart_relay(edit self, step: Life = 1) {
+  @world.restart_relay(step)
+  @free_at.clear()
 }
 
 pub fn Street.free(edit self, offset: Int) {

@@ -1,6 +1,6 @@
 // A relay and its senders, with a plain model that checks the rules in NOTES.md at each call. The
 // model has a flag for each byte, and uses only what the package offers its users.
-import extents { Block, Layout, Life, Relay, Sender, SenderId }
+import extents { Block, Layout, Life, Relay, Sender, SenderId, SenderState }
 import ./wire
 
 fn is_confirmation(bytes: [u8]) -> Bool { wire.kind_of(bytes) is :given_up | :given_up_full }
@@ -9,13 +9,18 @@ data Placed { sender: SenderId, bytes: List<u8>, has_arrived: Bool = false }
 
 // What the model knows of a sender's lives.
 data History {
-  life: Life = 0,      // The one that's running.
-  accepted: Life = 0,  // The highest that the relay has accepted a packet from.
+  life: Life = 0,            // The one that's running.
+  relay_life: Life? = none,  // The highest that it has heard from.
+  state: SenderState = :active,
+  seen: Life = 0,        // The highest that the relay has had a packet from.
+  accepted: Life = 0,    // Likewise, leaving out packets for an earlier relay.
+  answers_due: Int = 0,  // How many of those it may still answer.
 }
 
 pub type Watched {
   layout: Layout,
   relay: Relay,
+  relay_life: Life = 0,
   senders: List<Sender>,
   histories: List<History>,
   forger_life: Life = 0,
@@ -38,8 +43,29 @@ pub fn Watched.new(layout: Layout, sender_count: Size) -> Watched {
 
 // Makes a sender again, with a life that's `step` higher.
 pub fn Watched.restart(edit self, sender: SenderId, step: Life = 1) {
-  @histories[sender].life += step
-  @senders[sender] = Sender.new(sender, @layout, life: @histories[sender].life)
+  edit history = @histories[sender]
+  history = History { ..history, life: history.life + step, relay_life: none, state: :active }
+  @senders[sender] = Sender.new(sender, @layout, life: history.life)
+}
+
+// Replaces the relay with one whose life is `step` higher. Every block is lost.
+pub fn Watched.restart_relay(edit self, step: Life = 1) {
+  @relay_life += step
+  @relay = Relay.new(@layout, life: @relay_life)
+  for id, edit history in @histories {
+    @relay.admit(u32(id))
+    history = History { ..history, seen: 0, accepted: 0, answers_due: 0 }
+  }
+
+  @held.clear()
+  @placed.clear()
+  @is_taken.fill(false)
+}
+
+pub fn Watched.state(self, sender: SenderId) -> SenderState { @senders[sender].state() }
+
+pub fn Watched.unconfirmed(self, sender: SenderId) -> List<Text> {
+  @senders[sender].unconfirmed().map(bytes => bytes.utf8_lossy())
 }
 
 pub fn Watched.held_count(self) -> Size { @held.size }
@@ -55,10 +81,19 @@ pub fn Watched.place(edit self, sender: SenderId, size: Size) -> ignorable Bool 
 // Returns the block's offset, or none if it wasn't placed.
 pub fn Watched.place_bytes(edit self, sender: SenderId, bytes: [u8]) -> Size? {
   size = bytes.size
-  offset = @senders[sender].place(bytes) catch e {
-    expect (e == :too_large) == (size > @layout.extent_size())
+  if @histories[sender].state != :active {
+    expect @senders[sender].place(bytes) fails :ended
+    expect @free_bytes(sender) == 0
     return none
   }
+
+  offset = @senders[sender].place(bytes) catch e {
+    expect e != :ended and (e == :too_large) == (size > @layout.extent_size())
+    return none
+  }
+
+  // A block for an earlier relay must never arrive.
+  if @histories[sender].relay_life != @relay_life { return offset }
 
   for at in offset..offset + max(size, 1) {
     expect not @is_taken[at]
@@ -95,14 +130,23 @@ pub fn Watched.transmit(edit self) -> List<Transmission> {
   var due = List<Transmission>(), bytes = List<u8>()
   for id in 0..@senders.size {
     while @senders[id].next_packet(@now, edit bytes) {
-      expect wire.lives_in(bytes).0 == @histories[id].life
+      History { life, relay_life, state, .. } = @histories[id]
+      expect wire.lives_in(bytes) == (life, relay_life) and state != :relay_restarted
       due.push(Transmission { sender: u32(id), is_for_relay: true, bytes })
     }
   }
 
   before = @owners()
   while @relay.next_packet(@now, edit bytes) is some(sender) {
-    if @histories.get(sender) is some(history) { expect wire.lives_in(bytes).0 == history.accepted }
+    if edit @histories.get(sender) is some(history) {
+      (life, relay_life) = wire.lives_in(bytes)
+      expect relay_life == @relay_life
+      if life != history.accepted {
+        expect life == history.seen and history.answers_due > 0
+        history.answers_due -= 1
+      }
+    }
+
     due.push(Transmission { sender, is_for_relay: false, bytes })
   }
 
@@ -118,14 +162,20 @@ pub fn Watched.deliver(edit self, packet: Transmission) -> ignorable Bool {
 
 fn Watched.deliver_to_sender(edit self, packet: Transmission) -> Bool {
   edit sender = @senders[packet.sender]
-  if wire.lives_in(packet.bytes).0 != @histories[packet.sender].life {
-    free_bytes = sender.free_bytes()
+  edit history = @histories[packet.sender]
+  (life, named) = wire.lives_in(packet.bytes)
+  relay_life = named else panic("a relay names its life")
+  if life != history.life or relay_life < (history.relay_life else 0) {
+    before = (sender.free_bytes(), sender.state(), sender.unconfirmed())
     expect sender.receive(packet.bytes, @now) fails :wrong_life
-    expect sender.free_bytes() == free_bytes
+    expect (sender.free_bytes(), sender.state(), sender.unconfirmed()) == before
     return false
   }
 
   sender.receive(packet.bytes, @now)
+  if relay_life > (history.relay_life else relay_life) { history.state = :relay_restarted }
+  history.relay_life = relay_life
+  expect sender.state() == history.state
   true
 }
 
@@ -140,11 +190,18 @@ fn Watched.forget_blocks_on_their_way(edit self, sender: SenderId) {
 
 fn Watched.deliver_to_relay(edit self, packet: Transmission) -> Bool {
   before = @owners()
-  life = wire.lives_in(packet.bytes).0
-  if life < @histories[packet.sender].accepted {
+  (life, relay_life) = wire.lives_in(packet.bytes)
+  if life < @histories[packet.sender].seen {
     expect @relay.receive(packet.bytes, @now) fails :wrong_life
     expect @owners() == before
     return false
+  }
+
+  @histories[packet.sender].seen = life
+  if (relay_life else @relay_life) < @relay_life {
+    expect @relay.receive(packet.bytes, @now) is none and @owners() == before
+    @histories[packet.sender].answers_due += 1
+    return true
   }
 
   is_new_life = life > replace(edit @histories[packet.sender].accepted, life)

@@ -1,0 +1,113 @@
+// A relay that's replaced by one with a higher life.
+import extents { Layout, Life, Relay, Sender }
+import ./street { Street, keeping_one }
+import ./wire
+
+test "a sender is told of the restart, and can place its unconfirmed blocks again" {
+  var street = Street.new(1, 3)
+  street.world.ask_for_room(1)
+  street.wait(5)
+  street.restart_relay()
+  expect street.place_within(5, 2, "berry") == 0
+  street.wait()
+
+  for word in ["one", "two"] { expect street.world.place_bytes(1, word) is not none }
+  sent = street.tick_without(packet => packet.sender == 1)
+  expect sent.size == 2 and sent.all(packet => street.world.deliver(packet))
+  street.wait(4)
+  expect street.world.held_count() == 1 and street.world.state(1) == :relay_restarted
+  expect street.world.free_bytes(1) == 0 and street.world.unconfirmed(1) == ["one", "two"]
+
+  street.world.restart(1)
+  expect street.place_within(30, 1, "one") == 16 and street.world.place_bytes(1, "two") == 32
+  street.wait(60)
+  expect street.world.held_count() == 3
+  for position, word in ["berry", "one", "two"] { expect street.world.read(position) == word.bytes }
+}
+
+test "a sender is told once at most for each packet, and then both sides fall silent" {
+  var street = keeping_one()
+  street.restart_relay()
+  expect street.world.place(1, 1)
+  start = street.log.size
+  for _ in 0..20 { _ = street.tick_without(packet => not packet.is_for_relay) }
+  expect street.log[start..].size == 20
+    and street.log[start..].count(packet => packet.is_for_relay) == 10
+
+  street.wait(2)
+  street.world.ask_for_room(1)
+  street.wait(600)
+  expect street.log[start..].size == 22 and not street.world.place(1, 2000)
+}
+
+test "a sender belongs to the first life of the relay that it hears from" {
+  var street = Street.new(1, 1)
+  street.world.ask_for_room(0)
+  street.wait()
+  old_grant = street.tick_without(_ => true)
+  street.restart_relay(4_294_967_295)
+  street.wait()
+  new_grant = street.tick_without(_ => true)
+  expect old_grant.size == 1 and new_grant.size == 1
+
+  if each(false, true) {
+    expect street.world.deliver(old_grant[0]) and street.world.deliver(new_grant[0])
+    expect street.world.state(0) == :relay_restarted
+  } else {
+    expect street.world.deliver(new_grant[0]) and street.world.place_bytes(0, "new") == 0
+  }
+
+  expect not street.world.deliver(old_grant[0])
+}
+
+test "a late receipt from the old relay doesn't confirm a block once the new one is known" {
+  var street = keeping_one()
+  expect street.world.place_bytes(1, "maybe") == 16
+  street.wait()
+  receipts = street.tick_without(_ => true)
+  street.restart_relay()
+  street.wait(3)
+  expect receipts.size == 1 and not street.world.deliver(receipts[0])
+  expect street.world.unconfirmed(1) == ["maybe"]
+}
+
+test "a packet for an earlier relay frees nothing, but shuts out its sender's earlier lives" {
+  var street = Street.new(2, 1)
+  street.world.ask_for_room(0)
+  request = street.tick_without(_ => true)[0]
+  street.world.restart(0)
+  expect street.place_within(5, 0, "for the old relay") == 0
+  block = street.tick_without(_ => true)[0]
+
+  street.restart_relay()
+  expect street.world.deliver(request) and street.world.deliver(block)
+  expect street.world.owners() == [0, none] and not street.world.deliver(request)
+  street.wait()
+  expect street.world.state(0) == :relay_restarted
+}
+
+test "a packet for a later relay is refused, and so is an old one from a stranger or a relay" {
+  var relay = Relay.new(Layout { extent_count: 1, unit_size: 16 }, life: 5), packet = List<u8>()
+  now = MonotonicTime.distant_past()
+  relay.admit(1)
+  expect relay.receive([34, 1, 0, 6, 0, 0, 0, 1, 16, 1, 1], now) fails :wrong_life
+  expect relay.receive([32, 2, 0, 4, 0, 0], now) fails :misaddressed
+  expect relay.receive([36, 1, 0, 4, 0, 0], now) fails :misaddressed
+  expect relay.next_packet(now + 1h, edit packet) is none
+}
+
+fn block_packet_size(life: Life, relay_life: Life) -> Size {
+  var street = Street.new(1, 1)
+  street.world.restart(0, life)
+  street.restart_relay(relay_life)
+  expect street.place_within(2, 0, "block") == 0
+  packet = street.tick_without(_ => true)[0]
+  expect wire.kind_of(packet.bytes) == :block
+  packet.bytes.size
+}
+
+test "a block's packet grows by two bytes at most while both lives are under 128" {
+  // With no lives it has a kind, an id, a receipt, a number, a place and five bytes.
+  expect block_packet_size(0, 0) == 11
+  expect block_packet_size(each(0, 1, 127), each(0, 1, 127)) <= 13
+}
