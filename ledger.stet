@@ -21,7 +21,7 @@ pub spec fn Message.hands_over(self, unit: Int, unit_size: UnitSize) -> Bool {
       first <= unit < first + max(packets.block_bytes(@body).size.ceil_div(unit_size), 1)
     }
     :granted | :freed | :given_up => ranges.names(@body, unit)
-    :request | :revision | :greeting | :recalled | :given_up_full => false
+    :request | :revision | :greeting | :farewell | :recalled | :given_up_full => false
     :sender_receipt | :relay_receipt => false
   }
 }

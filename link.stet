@@ -73,6 +73,19 @@ pub fn Link.has_block_for(self, extent: Size) -> Bool {
   false
 }
 
+// Whether any block has been queued, and not yet confirmed.
+pub fn Link.has_block(self) -> Bool {
+  claim never panics
+
+  for number in @confirmed.floor..@queued {
+    if @slots[number & (@slots.size - 1)].kind == :block and not @confirmed.has(number) {
+      return true
+    }
+  }
+
+  false
+}
+
 // Returns the bytes of each block that has been queued and not yet confirmed, oldest first.
 pub fn Link.unconfirmed_blocks(self) -> List<List<u8>> {
   var blocks = List<List<u8>>()
@@ -188,19 +201,21 @@ pub fn Link.next_packet(edit self, lives: Lives, now: MonotonicTime, edit out: L
   claim never panics
   claim if result { @ledger.may_send(@sender, out) }
 
-  if @next_number(now) is some(number) {
-    edit slot = @slots[number & (@slots.size - 1)]
-    slot.resend_at = now + @timing.resend_after
-    @resend_at = min(@resend_at, slot.resend_at)
-    Slot { kind, body, .. } = slot
-    Packet { kind, sender: @sender, lives, receipt: @received, number, body }.write(edit out)
-  } else if now >= @receipt_due {
-    kind: Kind = if @side == :sender { :sender_receipt } else { :relay_receipt }
-    Packet { kind, sender: @sender, lives, receipt: @received, number: 0, body: [] }.write(edit out)
-  } else {
-    return false
-  }
+  number = @next_number(now) else return @next_receipt(lives, now, edit out)
+  edit slot = @slots[number & (@slots.size - 1)]
+  slot.resend_at = now + @timing.resend_after
+  @resend_at = min(@resend_at, slot.resend_at)
+  Slot { kind, body, .. } = slot
+  Packet { kind, sender: @sender, lives, receipt: @received, number, body }.write(edit out)
+  @receipt_due = no_deadline
+  true
+}
 
+// Replaces `out` with a packet that's only a receipt, or returns false if none is due.
+pub fn Link.next_receipt(edit self, lives: Lives, now: MonotonicTime, edit out: List<u8>) -> Bool {
+  if now < @receipt_due { return false }
+  kind: Kind = if @side == :sender { :sender_receipt } else { :relay_receipt }
+  Packet { kind, sender: @sender, lives, receipt: @received, number: 0, body: [] }.write(edit out)
   @receipt_due = no_deadline
   true
 }

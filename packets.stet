@@ -12,7 +12,8 @@
 // sender's layout and need (requests.stet), and the others have ranges (ranges.stet). A grant names
 // the free units of its extents, and one with no ranges turns a request down. `given_up` likewise
 // names all the units that the sender had left. Extents in which it had none go whole in
-// `given_up_full`. A greeting makes a new life known, and asks for nothing.
+// `given_up_full`. A greeting makes a new life known, and asks for nothing. A farewell gives up
+// everything, granted or not yet, and is the last packet that its life numbers.
 import leb128
 import ./numbers { Numbers }
 import ./refusals { BadPacket }
@@ -45,6 +46,7 @@ pub table Kind   | author: Side | is_numbered: Bool | has_ranges: Bool | has_lay
   given_up_full  | :sender      | true              | true             | false
   revision       | :sender      | true              | false            | true
   greeting       | :sender      | true              | false            | true
+  farewell       | :sender      | true              | false            | true
 }
 
 pub data Packet {

@@ -14,9 +14,10 @@ const max_unconfirmed = 8
 
 pub data Peer {
   link: Link,
-  life: Life,                              // The sender's life that the link is with.
-  latest_life: Life,                       // Higher, if one has spoken only to an earlier relay.
-  is_unaware: Bool = false,                // That one has yet to be told of the relay's restart.
+  life: Life,                // The sender's life that the link is with.
+  latest_life: Life,         // Higher, if one has spoken only to an earlier relay.
+  is_unaware: Bool = false,  // That one has yet to be told of the relay's restart.
+  has_left: Bool = false,
   owner: ProofOnly<Owner>,                 // What the region knows this sender as.
   extent_count: Size = 0,                  // This leaves out those that are recalled.
   recall_count: Size = 0,                  // The extents that are recalled, and not yet given up.
@@ -48,12 +49,12 @@ pub fn Peer.next_packet(
 ) -> Bool {
   // Any packet tells a sender the relay's life, so this is a receipt for nothing.
   if replace(edit @is_unaware, false) {
-    lives = Lives { sender: @latest_life, relay: relay_life }
+    latest = Lives { sender: @latest_life, relay: relay_life }
     receipt = Numbers {}
     Packet {
       kind: :relay_receipt,
       sender: @link.sender,
-      lives,
+      lives: latest,
       receipt,
       number: 0,
       body: [],
@@ -62,7 +63,9 @@ pub fn Peer.next_packet(
     return true
   }
 
-  @link.next_packet(Lives { sender: @life, relay: relay_life }, now, edit out)
+  lives = Lives { sender: @life, relay: relay_life }
+  if @has_left { return @link.next_receipt(lives, now, edit out) }
+  @link.next_packet(lives, now, edit out)
 }
 
 // How many more extents it should get. Doubling what it has soon ends its need to ask.

@@ -144,7 +144,10 @@ pub fn Relay.receive(edit self, bytes: [u8], now: MonotonicTime) -> Block? fails
 
   if arrival.lives.sender > @peers[owner].life { @begin_life(owner, arrival) }
   @peers[owner].link.check(arrival)
-  if not @peers[owner].link.is_new(arrival) {
+
+  // A request or a confirmation that a farewell has overtaken has nothing left to change.
+  is_overtaken = @peers[owner].has_left and arrival.kind != :block
+  if is_overtaken or not @peers[owner].link.is_new(arrival) {
     @peers[owner].link.accept(arrival, now)
     return none
   }
@@ -153,6 +156,7 @@ pub fn Relay.receive(edit self, bytes: [u8], now: MonotonicTime) -> Block? fails
     :block => return @take_block(owner, arrival, now)
     :request | :revision | :greeting => @take_request(owner, arrival, now)
     :given_up | :given_up_full => @take_back(owner, arrival, now)
+    :farewell => @take_farewell(owner, arrival, now)
     else => panic("the link passes on only numbered packets from the other side")
   }
 
@@ -183,7 +187,7 @@ fn Relay.start_afresh(edit self, owner: Owner, take peer: Peer) {
   @peers[owner] = peer
 }
 
-// Each of these three accepts its packet last, so that one that's refused keeps its number.
+// Each of these four accepts its packet last, so that one that's refused keeps its number.
 fn Relay.take_block(edit self, owner: Owner, packet: Packet, now: MonotonicTime) -> Block
     fails BadPacket {
   proved require @expects(owner, packet) and packet.kind == :block
@@ -268,6 +272,21 @@ fn Relay.take_back(edit self, owner: Owner, packet: Packet, now: MonotonicTime) 
 
     @spare.push(part.extent)
   }
+
+  @peers[owner].link.accept(packet, now)
+}
+
+fn Relay.take_farewell(edit self, owner: Owner, packet: Packet, now: MonotonicTime)
+    fails BadPacket {
+  _ = requests.read(packet.body, @region.layout)
+  Peer { link, life, .. } = @peers[owner]
+  @start_afresh(owner, Peer {
+    link,
+    life,
+    latest_life: life,
+    has_left: true,
+    owner: proof_only(owner),
+  })
 
   @peers[owner].link.accept(packet, now)
 }

@@ -18,13 +18,14 @@ import ./timing { Timing }
 type Request = not_needed | due | unanswered(Size, Need) | outdated
 
 // Only an active sender places blocks or asks for room.
-pub type State = active | relay_restarted
+pub type State = active | leaving | left | relay_restarted
 
 // It can't be copied, since two copies would hand out the same bytes.
 pub unique type Sender {
   layout: Layout,
   lives: Lives,  // The relay's is the highest that it has heard from.
   state: State = :active,
+  has_said_farewell: Bool = false,
   link: Link,
   room: Room,
   backlog: Backlog,
@@ -97,6 +98,15 @@ pub fn Sender.ask_for_room(edit self) {
   @queue_request()
 }
 
+// Places no more blocks, and gives up every extent once those that it has placed are confirmed. Go
+// on passing its packets until its `state` is `:left`.
+pub fn Sender.leave(edit self) {
+  if @state != :active { return }
+  @state = :leaving
+  @request = :not_needed
+  @queue_notices()
+}
+
 // Takes a packet from the relay. One that's refused changes nothing.
 pub fn Sender.receive(edit self, bytes: [u8], now: MonotonicTime) fails BadPacket {
   claim never panics except [numbers.run_out]
@@ -131,10 +141,15 @@ pub fn Sender.receive(edit self, bytes: [u8], now: MonotonicTime) fails BadPacke
   relay_life = packet.lives.relay else fail :malformed
   known_life = @lives.relay else relay_life
   if relay_life < known_life { fail :wrong_life }
-  if relay_life > known_life { @state = :relay_restarted }
-  if @state != :relay_restarted { @take_packet(packet, now) }
+  if @is_running() {
+    if relay_life > known_life { @state = :relay_restarted } else { @take_packet(packet, now) }
+  }
+
   @lives.relay = relay_life
 }
+
+// Whether it still has dealings with the relay.
+fn Sender.is_running(self) -> Bool { @state is :active | :leaving }
 
 // Takes a packet from the life of the relay that it belongs to.
 fn Sender.take_packet(edit self, packet: Packet, now: MonotonicTime) fails BadPacket {
@@ -149,12 +164,13 @@ fn Sender.take_packet(edit self, packet: Packet, now: MonotonicTime) fails BadPa
 
       // The idle extent that it was turned down for may have been filled since.
       asks_again = @parts.is_empty() and @room.is_low() and not @room.has_empty_extent()
-      @request = if asks_again { :due } else { :not_needed }
+      @request = if asks_again and @state == :active { :due } else { :not_needed }
     }
   }
 
   @link.accept(packet, now)
   @queue_notices()
+  if @has_said_farewell and @link.is_settled() { @state = :left }
 }
 
 // This runs as soon as the link has room again, so that blocks can't crowd the notices out.
@@ -164,9 +180,19 @@ fn Sender.queue_notices(edit self) {
   claim @link.has_only_queued_since(old @link) and @layout == old @layout
   claim @is_caught_up() and (not (old self).is_caught_up() or identical(self, old self))
 
+  if @has_said_farewell { return }
+  if @owes_farewell() and @link.has_room() {
+    @link.queue_request(:farewell, @layout, Need {})
+    @has_said_farewell = true
+    return
+  }
+
   @queue_request()
   while @link.has_room() and @next_to_give_up() is some(units) { @queue_given_up(units == 0) }
 }
+
+// The relay takes every extent back on a farewell, so no block may still be on its way to one.
+fn Sender.owes_farewell(self) -> Bool { @state == :leaving and not @link.has_block() }
 
 // Returns the units to hand back with a recalled extent, or none while more are on their way, in a
 // block or in a notice. The relay frees nothing in an extent after its recall.
@@ -252,7 +278,7 @@ pub fn Sender.next_packet(edit self, now: MonotonicTime, edit packet: List<u8>) 
   claim if result { @link.ledger.may_send(@link.sender, packet) }
   claim @link.carries_on_from(old @link) and @layout == old @layout and identical(@room, old @room)
 
-  if @state == :relay_restarted { return false }
+  if not @is_running() { return false }
   @revise_request(now)
   if @owes_greeting() { @link.queue_request(:greeting, @layout, Need {}) }
   @link.next_packet(@lives, now, edit packet)

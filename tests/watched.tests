@@ -3,7 +3,9 @@
 import extents { Block, Layout, Life, Relay, Sender, SenderId, SenderState }
 import ./wire
 
-fn is_confirmation(bytes: [u8]) -> Bool { wire.kind_of(bytes) is :given_up | :given_up_full }
+fn is_confirmation(bytes: [u8]) -> Bool {
+  wire.kind_of(bytes) is :given_up | :given_up_full | :farewell
+}
 
 data Placed { sender: SenderId, bytes: List<u8>, has_arrived: Bool = false }
 
@@ -12,9 +14,10 @@ data History {
   life: Life = 0,            // The one that's running.
   relay_life: Life? = none,  // The highest that it has heard from.
   state: SenderState = :active,
-  seen: Life = 0,        // The highest that the relay has had a packet from.
-  accepted: Life = 0,    // Likewise, leaving out packets for an earlier relay.
-  answers_due: Int = 0,  // How many of those it may still answer.
+  seen: Life = 0,          // The highest that the relay has had a packet from.
+  accepted: Life = 0,      // Likewise, leaving out packets for an earlier relay.
+  has_left: Bool = false,  // The relay has had a farewell from that life.
+  answers_due: Int = 0,    // How many of those it may still answer.
 }
 
 pub type Watched {
@@ -54,12 +57,18 @@ pub fn Watched.restart_relay(edit self, step: Life = 1) {
   @relay = Relay.new(@layout, life: @relay_life)
   for id, edit history in @histories {
     @relay.admit(u32(id))
-    history = History { ..history, seen: 0, accepted: 0, answers_due: 0 }
+    history = History { ..history, seen: 0, accepted: 0, has_left: false, answers_due: 0 }
   }
 
   @held.clear()
   @placed.clear()
   @is_taken.fill(false)
+}
+
+pub fn Watched.leave(edit self, sender: SenderId) {
+  @senders[sender].leave()
+  if @histories[sender].state == :active { @histories[sender].state = :leaving }
+  expect @state(sender) == @histories[sender].state
 }
 
 pub fn Watched.state(self, sender: SenderId) -> SenderState { @senders[sender].state() }
@@ -131,7 +140,7 @@ pub fn Watched.transmit(edit self) -> List<Transmission> {
   for id in 0..@senders.size {
     while @senders[id].next_packet(@now, edit bytes) {
       History { life, relay_life, state, .. } = @histories[id]
-      expect wire.lives_in(bytes) == (life, relay_life) and state != :relay_restarted
+      expect wire.lives_in(bytes) == (life, relay_life) and state is :active | :leaving
       due.push(Transmission { sender: u32(id), is_for_relay: true, bytes })
     }
   }
@@ -145,6 +154,8 @@ pub fn Watched.transmit(edit self) -> List<Transmission> {
         expect life == history.seen and history.answers_due > 0
         history.answers_due -= 1
       }
+
+      if history.has_left { expect wire.kind_of(bytes) == :relay_receipt }
     }
 
     due.push(Transmission { sender, is_for_relay: false, bytes })
@@ -173,7 +184,14 @@ fn Watched.deliver_to_sender(edit self, packet: Transmission) -> Bool {
   }
 
   sender.receive(packet.bytes, @now)
-  if relay_life > (history.relay_life else relay_life) { history.state = :relay_restarted }
+  if relay_life > (history.relay_life else relay_life) and history.state != :left {
+    history.state = :relay_restarted
+  } else if history.state == :leaving and sender.state() == :left {
+    expect sender.is_settled() and sender.unconfirmed().is_empty()
+    expect relay_life < @relay_life or history.has_left
+    history.state = :left
+  }
+
   history.relay_life = relay_life
   expect sender.state() == history.state
   true
@@ -205,13 +223,20 @@ fn Watched.deliver_to_relay(edit self, packet: Transmission) -> Bool {
   }
 
   is_new_life = life > replace(edit @histories[packet.sender].accepted, life)
-  if is_new_life { @forget_blocks_on_their_way(packet.sender) }
+  if is_new_life {
+    @forget_blocks_on_their_way(packet.sender)
+    @histories[packet.sender].has_left = false
+  }
+
+  if wire.kind_of(packet.bytes) == :farewell { @histories[packet.sender].has_left = true }
   if take @relay.receive(packet.bytes, @now) is some(block) {
     edit placed = @placed.get(block.offset) else panic("a block arrived that wasn't placed")
     expect not placed.has_arrived and placed.sender == block.sender
     placed.has_arrived = true
     @held.push(block)
   }
+
+  if @histories[packet.sender].has_left { expect not @owners().has(packet.sender) }
 
   // A new life has nothing but the one extent that a first request may get.
   if is_new_life {

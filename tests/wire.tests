@@ -13,6 +13,7 @@ pub type Kind =
   | given_up_full
   | revision
   | greeting
+  | farewell
 
 pub fn kind_of(bytes: [u8]) -> Kind { Kind.all[bytes[0] % 16] }
 
