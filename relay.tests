@@ -407,3 +407,13 @@ test "a forger can't give up an extent while the recall waits for room on the li
   _ = mesh.relay.receive([3, 0, 0, 0, 9, 0, 64], mesh.now)
   expect mesh.owners() == "1"
 }
+
+test "the relay keeps no more after many restarts than after one" {
+  var mesh = Mesh.new(4, 1)
+  for life in 1..u32(300) {
+    mesh.senders[0] = Sender.new(0, mesh.relay.region.layout, life: life)
+    for _ in 0..4 { mesh.ask(0) }
+    expect mesh.owners() == "0000" and mesh.relay.waiting.size <= 1
+    expect mesh.relay.peers.size == 1 and mesh.relay.owners.size == 1 and mesh.relay.spare == []
+  }
+}

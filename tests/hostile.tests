@@ -6,7 +6,7 @@ const start = MonotonicTime.distant_past()
 
 // Random bytes seldom get past the header, so most forgeries have a good one, and ranges that are
 // often whole extents.
-type KindCode = u8 where it < 10
+type KindCode = u8 where it < 12
 type Few = u8 where it < 5
 
 type Forgery =
@@ -15,6 +15,7 @@ type Forgery =
   | with_extents(KindCode, Few, Few)
   | with_unit(KindCode, u8, u8)
   | request
+  | farewell
 
 fn Forgery.bytes(self, sender: u8, number: u8) -> List<u8> {
   match self {
@@ -27,6 +28,7 @@ fn Forgery.bytes(self, sender: u8, number: u8) -> List<u8> {
       concat([[kind, sender, 0, 0, number], varint(unit), List.filled(size, u8(1))])
     }
     :request => [2, sender, 0, 0, number, 4, 2, 1, 1 + number]
+    :farewell => [11, sender, 0, 0, number, 4, 2, 1, 1]
   }
 }
 
@@ -44,14 +46,25 @@ fn settle_in(edit relay: Relay, edit sender: Sender) -> Block {
   relay.receive(packet, start) else panic("the packet has a block")
 }
 
-test "a hostile sender can't crash the relay, or harm a neighbor" (forgeries: List<Forgery>) {
-  var relay = Relay.new(layout), honest = Sender.new(1, layout), packet = List<u8>()
+// A forger may name any lives.
+data Guise { sender: Few, relay: Few? }
+
+// Gives a forgery the next of the guises, if there are any.
+fn disguised(bytes: [u8], guises: [Guise], turn: Int) -> List<u8> {
+  if guises.is_empty() or bytes.size < 2 { return bytes }
+  Guise { sender, relay } = guises[turn % guises.size]
+  lives: List<u8> = if relay is some(life) { [sender, life] } else { [sender] }
+  concat([[bytes[0] % 16 + u8(16 * lives.size), bytes[1]], lives, bytes[2..]])
+}
+
+fn attack_relay(life: Few, forgeries: [Forgery], guises: [Guise]) {
+  var relay = Relay.new(layout, life: life), honest = Sender.new(1, layout), packet = List<u8>()
   for id in 1..=u32(2) { relay.admit(id) }
   precious = settle_in(edit relay, edit honest)
 
   var now = start
   for number, forgery in forgeries.repeat(3).first_items(64) {
-    bytes = forgery.bytes(2, u8(number))
+    bytes = disguised(forgery.bytes(2, u8(number)), guises, number)
 
     // Who may use an id is for the radio to check.
     if bytes.get(1) is some(id) and id & 127 == 1 { continue }
@@ -66,18 +79,37 @@ test "a hostile sender can't crash the relay, or harm a neighbor" (forgeries: Li
   }
 }
 
-test "a hostile relay can't crash a sender" (forgeries: List<Forgery>) {
-  var sender = Sender.new(1, layout), packet = List<u8>()
+fn attack_sender(life: Few, forgeries: [Forgery], guises: [Guise], leaves_at: u8? = none) {
+  var sender = Sender.new(1, layout, life: life), packet = List<u8>()
   for number, forgery in forgeries.repeat(3).first_items(64) {
-    before = sender.free_bytes()
-    sender.receive(forgery.bytes(1, u8(number)), start) catch _ {
-      expect sender.free_bytes() == before
+    if leaves_at == u8(number) { sender.leave() }
+    before = (sender.free_bytes(), sender.state(), sender.unconfirmed())
+    sender.receive(disguised(forgery.bytes(1, u8(number)), guises, number), start) catch _ {
+      expect (sender.free_bytes(), sender.state(), sender.unconfirmed()) == before
     }
 
     offset = sender.place("abc") catch _ { continue }
     expect offset + 3 <= layout.region_size()
     while sender.next_packet(start, edit packet) {}
   }
+}
+
+test "a hostile sender can't crash the relay, or harm a neighbor" (forgeries: List<Forgery>) {
+  attack_relay(0, forgeries, [])
+}
+
+test "a hostile relay can't crash a sender" (forgeries: List<Forgery>) {
+  attack_sender(0, forgeries, [])
+}
+
+test "nor can either by the lives that it names" (
+  life: Few,
+  forgeries: List<Forgery>,
+  guises: List<Guise>,
+  leaves_at: u8,
+) {
+  attack_relay(life, forgeries, guises)
+  attack_sender(life, forgeries, guises, leaves_at % 32)
 }
 
 test "a refused packet doesn't use up its number" {

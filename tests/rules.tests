@@ -72,15 +72,71 @@ test "a run is the same if every packet is received twice" (
   expect once.log == twice.log and once.world.held_count() == twice.world.held_count()
 }
 
+// A life rises by one more than the number.
+type Upheaval = restart(Who, u8) | leave(Who) | restart_relay(u8)
+
+fn Watched.undergo(edit self, upheaval: Upheaval) {
+  match upheaval {
+    :restart(sender, step) => @restart(sender, u32(step) + 1)
+    :leave(sender) => @leave(sender)
+    :restart_relay(step) => @restart_relay(u32(step) + 1)
+  }
+}
+
+// Each upheaval comes before one of the steps, which the number picks.
+fn eventful_run(
+  extents: FewExtents,
+  copies: Int,
+  steps: [Step],
+  upheavals: [(u8, Upheaval)],
+) -> Run {
+  var run = Run.new(extents, copies)
+  all_steps = steps.repeat(replays)
+  for index, step in all_steps {
+    for (pick, upheaval) in upheavals {
+      if Int(pick) * 37 % all_steps.size == index { run.world.undergo(upheaval) }
+    }
+
+    run.take_step(step)
+  }
+
+  run
+}
+
+test "the rules hold through restarts and leaving, and repeats make no difference" (
+  extents: FewExtents,
+  steps: List<Step>,
+  upheavals: List<(u8, Upheaval)>,
+) {
+  var once = eventful_run(extents, 1, steps, upheavals)
+  expect eventful_run(extents, 2, steps, upheavals).log == once.log
+  for packet in once.log.reversed() { once.world.deliver(packet) }
+  once.world.expect_recovery_from_restarts()
+}
+
+// Now and then a sender restarts or leaves, or the relay restarts. One that has ended soon comes
+// back.
+fn Watched.shake(edit self, edit rng: random.Rng) {
+  sender = u32(rng.below(4))
+  if @state(sender) is :left | :relay_restarted and rng.below(4) == 0 { @restart(sender) }
+  match rng.below(400) {
+    0..=5 => @restart(sender, u32(1 + rng.below(100)))
+    6..=11 => @leave(sender)
+    12 => @restart_relay(u32(1 + rng.below(100)))
+    else => {}
+  }
+}
+
 // Four senders take turns at being the busy one, for five minutes on a very bad channel.
 // The relay frees none of the oldest `kept_count` blocks that it holds, but for one now and then.
-fn run_on_channel(layout: Layout, kept_count: Int, seed: Int) -> Watched {
+fn run_on_channel(layout: Layout, kept_count: Int, seed: Int, is_shaken: Bool = false) -> Watched {
   conditions = Conditions { loss: 30, repetition: 30, jitter: 3s }
   var world = Watched.new(layout, 4), rng = random.new(seed)
   var up = List.filled_by(4, id => Channel.new(conditions, seed * 8 + id))
   var down = List.filled_by(4, id => Channel.new(conditions, seed * 8 + 4 + id))
   for tick in 0..1200 {
     world.now += 250ms
+    if is_shaken { world.shake(edit rng) }
     for _ in 0..rng.below(12) {
       sender = if rng.below(50) == 0 { rng.below(4) } else { tick / 150 % 4 }
       world.place(
@@ -127,4 +183,14 @@ test "the rules hold while extents change hands around kept blocks, on a bad cha
   var world = run_on_channel(Layout { extent_count: 3, unit_size: 2 }, 8, seed)
   expect world.placed_count > 100 and world.handovers_with_blocks > 2
   world.expect_recovery()
+}
+
+test "the rules hold through restarts and leaving, on a bad channel" (seed: u32) {
+  set_time_limit(120s)
+  for (extent_count, kept_count) in [(2, 0), (7, 8)] {
+    layout = Layout { extent_count, unit_size: 2 }
+    var world = run_on_channel(layout, kept_count, seed, is_shaken: true)
+    expect world.placed_count > 50 and world.handovers > 3
+    world.expect_recovery_from_restarts()
+  }
 }

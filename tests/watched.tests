@@ -366,3 +366,23 @@ pub fn Watched.expect_recovery(edit self) {
     }
   }
 }
+
+// Once the link clears, nobody is still leaving, and no life that's over has an extent. Those
+// senders then come back, as do any that belong to an earlier relay, and no room has been lost.
+pub fn Watched.expect_recovery_from_restarts(edit self) {
+  for _ in 0..120 {
+    @now += 1s
+    for packet in @transmit() { @deliver(packet) }
+  }
+
+  for index, history in copy @histories {
+    id = u32(index)
+    is_current = (history.relay_life else @relay_life) == @relay_life
+    expect history.state != :leaving
+    if history.has_left { expect not @owners().has(id) }
+    if history.state == :active and is_current { expect history.accepted == history.life }
+    if history.state != :active or not is_current { @restart(id) }
+  }
+
+  @expect_recovery()
+}
