@@ -3,7 +3,7 @@
 // A unit changes hands only in a numbered packet. So each side claims that its own account agrees
 // with what it has said and heard, and network.stet puts the two together.
 import ./layout { UnitSize }
-import ./packets { Kind, Packet, SenderId }
+import ./packets { Kind, Life, Packet, SenderId }
 import ./ranges
 
 // A numbered packet, without the receipt, which may differ each time that it's sent.
@@ -53,10 +53,17 @@ pub spec fn Ledger.hearing(self, message: Message) -> Ledger {
 
 pub spec fn Ledger.has_said(self, message: Message) -> Bool { @said.get(message.number) == message }
 
-// Whether the bytes can only be read as a receipt on this link, or as a packet that this end said.
+pub spec fn Ledger.has_heard(self, number: Size) -> Bool {
+  any message in @heard { message.number == number }
+}
+
+// Whether the bytes can only be read as a receipt on this link, or as a packet that this end said,
+// and confirm only what it has heard.
 pub spec fn Ledger.may_send(self, id: SenderId, bytes: [u8]) -> Bool {
   if packets.parse(bytes) returns packet {
-    packet.sender == id and (not packet.kind.is_numbered or @has_said(message_in(packet)))
+    packet.sender == id
+      and (not packet.kind.is_numbered or @has_said(message_in(packet)))
+      and every number: Size { not packet.receipt.has(number) or @has_heard(number) }
   }
 }
 
@@ -84,6 +91,26 @@ spec fn are_distinct(messages: [Message]) -> Bool {
 
 pub spec fn Ledger.has_only_heard(self, other: Ledger) -> Bool {
   every message in @heard { other.has_said(message) }
+}
+
+// Whether it has taken back nothing, and has heard no more since than this packet's message.
+internal spec fn Ledger.has_at_most_heard(self, before: Ledger, packet: Packet) -> Bool {
+  before.said.is_prefix_of(@said)
+    and (@heard == before.heard
+      or (packet.kind.is_numbered and @heard == before.heard + [message_in(packet)]))
+}
+
+// Where a sender stands with the relay. The ledger is the relay's, of its link with `life`.
+pub spec data Standing {
+  life: Life = 0,
+  latest_life: Life = 0,
+  has_left: Bool = false,
+  ledger: Ledger = Ledger {},
+}
+
+// The relay has said nothing to a later life, and remembers nothing of an earlier one.
+pub spec fn Standing.ledger_for(self, life: Life) -> Ledger {
+  if life == @life { @ledger } else { Ledger {} }
 }
 
 // How many messages that hand a unit over have been said at one end, and not heard at the other.

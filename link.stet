@@ -52,6 +52,9 @@ pub type Link {
   claim @ledger.is_valid()
   claim every message in @ledger.heard { @received.has(message.number) }
 
+  // A receipt names only what has been accepted.
+  claim every number: Size { not @received.has(number) or @ledger.has_heard(number) }
+
 pub fn Link.new(side: Side, sender: SenderId, timing: Timing, capacity: Capacity) -> Link {
   Link { side, sender, timing, slots: List.filled(capacity, Slot {}) }
 }
@@ -76,6 +79,7 @@ pub fn Link.has_block_for(self, extent: Size) -> Bool {
 // Whether any block has been queued, and not yet confirmed.
 pub fn Link.has_block(self) -> Bool {
   claim never panics
+  claim result == not @has_delivered_blocks()
 
   for number in @confirmed.floor..@queued {
     if @slots[number & (@slots.size - 1)].kind == :block and not @confirmed.has(number) {
@@ -114,7 +118,7 @@ fn Link.queue(edit self, kind: Kind, write_body: fn(edit List<u8>)) {
 pub fn Link.queue_request(edit self, kind: Kind, layout: Layout, need: Need) {
   proved require @has_room(), kind.has_layout
   claim never panics except [numbers.run_out]
-  claim @has_only_queued_since(old self)
+  claim @has_only_queued_since(old self) and @has_queued_one(old self, kind)
   claim every size: UnitSize {
     every unit: Int {
       @ledger.balance(unit, size) == old @ledger.balance(unit, size)
@@ -127,7 +131,7 @@ pub fn Link.queue_request(edit self, kind: Kind, layout: Layout, need: Need) {
 pub fn Link.queue_block(edit self, first_unit: Size, bytes: [u8]) {
   proved require @has_room()
   claim never panics except [numbers.run_out]
-  claim @has_only_queued_since(old self)
+  claim @has_only_queued_since(old self) and @has_queued_one(old self, :block)
   claim every size: UnitSize {
     every unit: Int {
       is_named = first_unit <= unit < first_unit + max(bytes.size.ceil_div(size), 1)
@@ -147,8 +151,8 @@ pub fn Link.queue_notice(edit self, kind: Kind, edit parts: List<Part>) {
   claim @has_only_queued_since(old self)
     and is_permutation(parts, old parts)
     and ranges.ascend(parts)
-  claim @ledger.said.size == old @ledger.said.size + 1
-  claim @ledger.said.last() is some(notice) and notice.kind == kind and every unit: Int {
+  claim @has_queued_one(old self, kind)
+  claim @ledger.said.last() is some(notice) and every unit: Int {
     ranges.names(notice.body, unit) == ranges.covers(old parts, unit)
   }
 
@@ -199,7 +203,9 @@ pub fn Link.queue_recall(edit self, edit extents: List<Size>, edit parts: List<P
 pub fn Link.next_packet(edit self, lives: Lives, now: MonotonicTime, edit out: List<u8>) -> Bool {
   claim @carries_on_from(old self) and @ledger == old @ledger
   claim never panics
-  claim if result { @ledger.may_send(@sender, out) }
+  claim if result {
+    @ledger.may_send(@sender, out) and packets.passes_between(out, lives)
+  }
 
   number = @next_number(now) else return @next_receipt(lives, now, edit out)
   edit slot = @slots[number & (@slots.size - 1)]
@@ -213,6 +219,12 @@ pub fn Link.next_packet(edit self, lives: Lives, now: MonotonicTime, edit out: L
 
 // Replaces `out` with a packet that's only a receipt, or returns false if none is due.
 pub fn Link.next_receipt(edit self, lives: Lives, now: MonotonicTime, edit out: List<u8>) -> Bool {
+  claim identical(self, Link { ..old self, receipt_due: @receipt_due })
+  claim never panics
+  claim if result {
+    @ledger.may_send(@sender, out) and packets.passes_between(out, lives)
+  }
+
   if now < @receipt_due { return false }
   kind: Kind = if @side == :sender { :sender_receipt } else { :relay_receipt }
   Packet { kind, sender: @sender, lives, receipt: @received, number: 0, body: [] }.write(edit out)
@@ -305,7 +317,8 @@ pub spec fn Link.has_accepted(self, before: Link, packet: Packet) -> Bool {
     and before.ledger.said.is_prefix_of(@ledger.said)
     and every number: Size {
       @received.has(number)
-        == (before.received.has(number) or packet.kind.is_numbered and number == packet.number)
+          == (before.received.has(number) or packet.kind.is_numbered and number == packet.number)
+        and @confirmed.has(number) == (before.confirmed.has(number) or packet.receipt.has(number))
     }
 }
 
@@ -314,6 +327,7 @@ pub spec fn Link.carries_on_from(self, before: Link) -> Bool {
   @side == before.side
     and @sender == before.sender
     and @received == before.received
+    and @confirmed == before.confirmed
     and @ledger.heard == before.ledger.heard
     and before.ledger.said.is_prefix_of(@ledger.said)
 }
@@ -321,4 +335,13 @@ pub spec fn Link.carries_on_from(self, before: Link) -> Bool {
 pub spec fn Link.has_only_queued_since(self, before: Link) -> Bool {
   @carries_on_from(before)
     and identical(self, Link { ..before, slots: @slots, queued: @queued, ledger: @ledger })
+}
+
+pub spec fn Link.has_queued_one(self, before: Link, kind: Kind) -> Bool {
+  @ledger.said.size == before.ledger.said.size + 1 and @ledger.said.last()?.kind == kind
+}
+
+// Whether every block that it has queued is confirmed.
+pub spec fn Link.has_delivered_blocks(self) -> Bool {
+  every message in @ledger.said { message.kind != :block or @confirmed.has(message.number) }
 }

@@ -25,3 +25,33 @@ test "a block makes its whole round, and a late repeat of every packet changes n
 
   expect network.place("third") == 8
 }
+
+test "a sender restarts, is told of a new relay, and leaves in its next life" {
+  var network = Network.new(7, Layout { extent_count: 1, unit_size: 4 }, Timing {}, Timing {})
+  network.admit(7)
+  network.restart_sender(1, Timing {})
+  network.ask_for_room()
+  network.exchange(0s)
+  expect network.place("for the old relay") == 0
+
+  network.restart_relay(1, Timing {})
+  network.admit(7)
+  network.exchange(1s)
+  expect network.place("x") fails :ended
+
+  network.restart_sender(2, Timing {})
+  network.leave()
+  network.exchange(2s)
+  expect network.sender.state() == :left
+  expect network.deliver_to_relay(0, MonotonicTime.distant_past()) fails :wrong_life
+}
+
+// Carries one packet to the relay, and one back half a second later.
+fn Network.exchange(edit self, elapsed: Duration) {
+  now = MonotonicTime.distant_past() + elapsed
+  var packet = List<u8>()
+  @transmit_from_sender(now, edit packet)
+  expect @deliver_to_relay(@to_relay.size - 1, now) is none
+  @transmit_from_relay(now + 500ms, edit packet)
+  @deliver_to_sender(@to_sender.size - 1, now + 500ms)
+}

@@ -120,6 +120,10 @@ pub fn parse(bytes: [u8]) -> Packet fails BadPacket {
   Packet { kind, sender, lives, receipt: Numbers { floor, above }, number, body }
 }
 
+pub spec fn passes_between(bytes: [u8], lives: Lives) -> Bool {
+  if parse(bytes) returns packet { packet.lives == lives }
+}
+
 // The unit at which a block starts, and its bytes, according to its packet's body.
 pub spec fn block_start(body: [u8]) -> Int { Int(leb128.first(body)) }
 pub spec fn block_bytes(body: [u8]) -> [u8] { body[leb128.end(body, 0)..] }

@@ -1,4 +1,5 @@
 // What the relay keeps for one sender: the link to it, and the news that it hasn't yet been sent.
+import ./ledger { Ledger, Standing }
 import ./link { Link, no_deadline }
 import ./masks
 import ./numbers { Numbers }
@@ -40,6 +41,11 @@ pub fn Peer.new(id: SenderId, life: Life, owner: Owner, timing: Timing) -> Peer 
   Peer { link, life, latest_life: life, owner: proof_only(owner) }
 }
 
+// All that's kept of a sender that leaves is what it takes to answer that life's packets.
+pub fn Peer.after_leaving(self) -> Peer {
+  Peer { link: @link, life: @life, latest_life: @latest_life, has_left: true, owner: @owner }
+}
+
 // Replaces `out` with a packet that's due, or returns false if none is.
 pub fn Peer.next_packet(
   edit self,
@@ -47,6 +53,15 @@ pub fn Peer.next_packet(
   now: MonotonicTime,
   edit out: List<u8>,
 ) -> Bool {
+  claim never panics
+  claim identical(self, Peer { ..old self, link: @link, is_unaware: false })
+  claim @link.carries_on_from(old @link) and @link.ledger == old @link.ledger
+  claim if result and packets.parse(out) returns packet {
+    packet.lives.relay == relay_life
+      and (packet.lives.sender == @life or packet.lives.sender == @latest_life)
+      and @standing().ledger_for(packet.lives.sender).may_send(@link.sender, out)
+  }
+
   // Any packet tells a sender the relay's life, so this is a receipt for nothing.
   if replace(edit @is_unaware, false) {
     latest = Lives { sender: @latest_life, relay: relay_life }
@@ -174,11 +189,44 @@ fn Peer.queue_freed(edit self, edit region: Region, edit parts: List<Part>) {
 // Whether this record and the region tell the same story of the sender.
 pub spec fn Peer.agrees_with(self, region: Region) -> Bool {
   @link.side == :relay
-    and @balances(region)
+    and @life <= @latest_life
+    and (if @has_left { region.has_none_for(@owner) } else { @balances(region) })
     and @extent_count == region.granted_count(@owner)
     and @recall_count == region.recalled_count(@owner)
     and @lists_tenures(region)
     and @lists_unreported(region)
+}
+
+// Whether it would agree with a region in which the sender has no extent.
+pub spec fn Peer.has_nothing(self) -> Bool {
+  @link.side == :relay
+    and @life <= @latest_life
+    and (@has_left or @link.ledger == Ledger {})
+    and @extent_count == 0
+    and @recall_count == 0
+    and @to_grant.is_empty()
+    and @to_recall.is_empty()
+    and @to_report.is_empty()
+}
+
+pub spec fn Peer.standing(self) -> Standing {
+  Standing { life: @life, latest_life: @latest_life, has_left: @has_left, ledger: @link.ledger }
+}
+
+pub spec fn Peer.has_same_link_as(self, before: Peer) -> Bool {
+  identical(@link, before.link) and @has_same_lives_as(before)
+}
+
+// Whether its link has accepted a packet. The sender has left only if that was a new farewell.
+pub spec fn Peer.has_accepted(self, before: Peer, packet: Packet) -> Bool {
+  @link.has_accepted(before.link, packet)
+    and @life == before.life
+    and @latest_life == before.latest_life
+    and @has_left == (before.has_left or packet.kind == :farewell and before.link.is_new(packet))
+}
+
+pub spec fn Peer.has_same_lives_as(self, before: Peer) -> Bool {
+  @life == before.life and @latest_life == before.latest_life and @has_left == before.has_left
 }
 
 // The units that the region counts as the sender's to use are those that notices have handed it,
@@ -210,6 +258,7 @@ spec fn Peer.lists_unreported(self, region: Region) -> Bool {
 // free units name only those that the region owed it.
 pub spec fn Peer.carries_on_from(self, before: Peer, region: Region, old_region: Region) -> Bool {
   @owner == before.owner
+    and @has_same_lives_as(before)
     and @extent_count == before.extent_count
     and @recall_count == before.recall_count
     and @link.carries_on_from(before.link)

@@ -175,12 +175,29 @@ pub fn Region.reclaim(edit self, owner: Owner, parts: [Part], are_full: Bool) fa
   }
 }
 
-// Makes an extent spare, whatever it had lent, now that its owner has given up everything.
-pub fn Region.vacate(edit self, extent: Size) {
-  proved require extent < @extents.size
+// Makes all of an owner's extents spare, whatever was its to use there, and adds them to a list.
+pub fn Region.vacate(edit self, owner: Owner, edit spare: List<Size>) {
+  claim never panics
+  claim @has_vacated(old self, owner, 0) and @has_none_for(owner)
+  claim @granted_count(owner) == 0 and @recalled_count(owner) == 0
+  claim every extent: Size {
+    is_added = (old @extents).get(extent) is some(before) and before.owner() == owner
+    spare.count_of(extent) == (old spare).count_of(extent) + Int(is_added)
+  }
 
-  @extents[extent].tenure = :spare
-  @extents[extent].unreported = ~@extents[extent].held
+  for index in reverse 0..@extents.size {
+    invariant @has_vacated(old self, owner, index)
+    invariant every extent: Size {
+      is_added =
+        extent >= index and (old @extents).get(extent) is some(before) and before.owner() == owner
+      spare.count_of(extent) == (old spare).count_of(extent) + Int(is_added)
+    }
+
+    if @extents[index].owner() != owner { continue }
+    @extents[index].tenure = :spare
+    @extents[index].unreported = ~@extents[index].held
+    spare.push(index)
+  }
 }
 
 // Copies a block to the place that its sender chose, if that place is the sender's to use.
@@ -354,6 +371,14 @@ pub spec fn Region.has_same_units_as(self, before: Region) -> Bool {
     }
 }
 
+// Whether it differs only in that spare extents have been granted.
+pub spec fn Region.has_only_granted_since(self, before: Region) -> Bool {
+  @has_same_units_as(before) and every index, extent in before.extents {
+    @extents[index].tenure == extent.tenure
+      or (extent.tenure is :spare and @extents[index].tenure is :granting(_))
+  }
+}
+
 pub spec fn Region.tenure(self, extent: Int) -> Tenure? { @extents.get(extent)?.tenure }
 
 // Whether the parts are all that was unreported in some of an owner's extents, and now isn't.
@@ -374,6 +399,29 @@ pub spec fn Region.has_reported(self, before: Region, owner: Owner, parts: [Part
           extent
         }
     }
+}
+
+// Whether it differs only in that an owner's extents, from `first` on, have become spare.
+pub spec fn Region.has_vacated(self, before: Region, owner: Owner, first: Int) -> Bool {
+  identical(self, Region { ..before, extents: @extents })
+    and @extents.size == before.extents.size
+    and (every index, extent in before.extents {
+      @extents[index]
+        == if index >= first and extent.owner() == owner {
+          Extent { ..extent, tenure: :spare, unreported: ~extent.held }
+        } else {
+          extent
+        }
+    })
+    and every other: Owner {
+      other == owner
+        or (@granted_count(other) == before.granted_count(other)
+          and @recalled_count(other) == before.recalled_count(other))
+    }
+}
+
+pub spec fn Region.has_none_for(self, owner: Owner) -> Bool {
+  every extent in @extents { extent.owner() != owner }
 }
 
 // Whether nothing has changed in the extents that aren't this owner's.

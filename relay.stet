@@ -3,8 +3,9 @@
 
 pub module
 
-import ./extents { BadPacket, Block, Layout, Ledger, Timing }
+import ./extents { BadPacket, Block, Layout, Timing }
 import ./layout { units_per_extent }
+import ./ledger { Standing }
 import ./link { no_deadline }
 import ./numbers
 import ./packets { Life, Packet, SenderId }
@@ -41,8 +42,18 @@ pub unique type Relay {
   claim every _, owner in @clearing { owner < @peers.size }
   claim (every owner in @waiting { owner < @peers.size }) and @turn < max(@peers.size, 1)
 
+  // A sender that has left has no place in line and nothing set aside. Nor has it any extent.
+  claim every owner in @waiting { not @peers[owner].has_left }
+  claim every _, owner in @clearing { not @peers[owner].has_left }
+
   // At most half of the extents are ever set aside.
   claim 2 * @clearing.size <= @region.extents.size + 1
+
+  // A life that it has heard from is never forgotten, so earlier ones stay refused.
+  claim every pub method {
+    @life == old @life
+      and every id: SenderId { @latest_life_of(id) >= (old self).latest_life_of(id) }
+  }
 
   // Nothing but a packet takes an extent from its owner.
   claim every pub method except [receive] { @region.keeps_owners_of(old @region) }
@@ -59,7 +70,8 @@ pub unique type Relay {
 
 // Makes a relay that knows no senders. It needs a higher life than the one that it replaces.
 pub fn Relay.new(layout: Layout, timing: Timing = Timing {}, life: Life = 0) -> Relay uses Random {
-  claim result.layout() == layout and every id: SenderId { result.ledger_for(id) == Ledger {} }
+  claim result.layout() == layout and result.life() == life
+  claim every id: SenderId { result.standing_of(id) == Standing {} }
 
   spare = List<Size>.filled_by(layout.extent_count, i => layout.extent_count - 1 - i)
   prove every extent: Size { spare.count_of(extent) == Int(extent < layout.extent_count) } by {
@@ -89,7 +101,46 @@ pub fn Relay.receive(edit self, bytes: [u8], now: MonotonicTime) -> Block? fails
   claim never panics except [numbers.run_out]
   claim @region.keeps_blocks_of(old @region)
   claim if fails { identical(self, Relay { ..old self, parts: @parts }) }
-  claim if succeeds { @has_accepted(old self, packet) }
+  claim if succeeds {
+    if @is_outdated(packet) {
+      @has_noted(old self, packet)
+    } else if (old self).is_new_life(packet) {
+      @has_begun(old self, packet)
+    } else {
+      @has_accepted(old self, packet)
+    }
+  }
+
+  claim if succeeds {
+    before = (old self).standing_of(packet.sender)
+    after = @standing_of(packet.sender)
+    life = packet.lives.sender
+    before.life <= after.life <= life
+      and after.ledger_for(life).has_at_most_heard(before.ledger_for(life), packet)
+  }
+
+  // Once a life has been heard from, every packet of an earlier one is refused.
+  claim if succeeds { @latest_life_of(packet.sender) == packet.lives.sender }
+  claim if packets.parse(bytes) returns late
+      and late.lives.sender < (old self).latest_life_of(late.sender) {
+    fails :wrong_life
+  }
+
+  // A packet for another life of the relay brings no block, and changes no extent.
+  claim if succeeds and (packet.lives.relay else @life) != @life {
+    result is none and identical(@region, old @region)
+  }
+
+  // A new life has shown the relay's layout. Each extent of the earlier ones is spare, or granted
+  // anew.
+  claim if succeeds and (old self).is_new_life(packet) {
+    result is none
+      and requests.read(packet.body, @region.layout) succeeds
+      and every index, before in old @region.extents {
+        before.owner() != @owners.get(packet.sender)
+          or @region.extents[index].tenure is :spare | :granting(_)
+      }
+  }
 
   // A new block has the packet's place and bytes, and shares no unit with one that was held
   // already. It's in an extent of the sender that the packet names.
@@ -104,19 +155,22 @@ pub fn Relay.receive(edit self, bytes: [u8], now: MonotonicTime) -> Block? fails
   }
 
   // An extent leaves its owner only if it's recalled, and a new packet from that owner says that
-  // this very extent is given up, and hands back every unit there that was the owner's to use.
+  // this very extent is given up, and hands back every unit there that was the owner's to use. Or
+  // else that packet is the owner's farewell, or the first of a higher life.
   claim every index, before in old @region.extents {
     if before.owner() is some(owner) and @region.extents[index].owner() != owner {
-      before.tenure == :recalled(owner)
+      is_handed_back = before.tenure == :recalled(owner)
         and packet.kind is :given_up | :given_up_full
-        and @owners.get(packet.sender) == owner
-        and not (old self).has_seen(packet)
         and (old @region).is_given_up_by(packet, owner, index)
+      @owners.get(packet.sender) == owner
+        and not @is_outdated(packet)
+        and not (old self).has_seen(packet)
+        and (is_handed_back or packet.kind == :farewell or (old self).is_new_life(packet))
     }
   }
 
   // A repeat brings no block, and changes nothing but the link's record of receipts.
-  claim if succeeds { @has_seen(packet) }
+  claim if succeeds { @is_outdated(packet) or @has_seen(packet) }
   claim if succeeds and (old self).has_seen(packet) {
     result is none
       and identical(self, Relay { ..old self, peers: @peers })
@@ -166,6 +220,19 @@ pub fn Relay.receive(edit self, bytes: [u8], now: MonotonicTime) -> Block? fails
 
 // Ends a sender's earlier life, unless the first packet of its new one is going to be refused.
 fn Relay.begin_life(edit self, owner: Owner, packet: Packet) fails BadPacket {
+  proved require @owners.get(packet.sender) == owner
+    and packet.lives.sender >= @peers[owner].latest_life
+  claim never panics
+  claim if fails { identical(self, old self) }
+  claim if succeeds {
+    peer = @peers[owner]
+    @has_replaced(old self, owner, peer)
+      and identical(peer, Peer.new(packet.sender, packet.lives.sender, owner, @timing))
+      and @expects(owner, packet)
+      and packet.kind.has_layout
+      and requests.read(packet.body, @region.layout) succeeds
+  }
+
   peer = Peer.new(packet.sender, packet.lives.sender, owner, @timing)
   peer.link.check(packet)
   if not packet.kind.has_layout { fail :wrong_life }
@@ -175,15 +242,14 @@ fn Relay.begin_life(edit self, owner: Owner, packet: Packet) fails BadPacket {
 
 // Takes back all that a sender has or waits for, and replaces its record. Its blocks stay held.
 fn Relay.start_afresh(edit self, owner: Owner, take peer: Peer) {
+  proved require owner < @peers.size and peer.link.sender == @peers[owner].link.sender
+  proved require peer.owner == owner and peer.has_nothing()
+  claim never panics
+  claim @has_replaced(old self, owner, peer)
+
   @stop_clearing(owner)
   @waiting.retain(waiter => waiter != owner)
-  for extent in reverse 0..@region.extents.size {
-    if @region.extents[extent].owner() == owner {
-      @region.vacate(extent)
-      @spare.push(extent)
-    }
-  }
-
+  @region.vacate(owner, edit @spare)
   @peers[owner] = peer
 }
 
@@ -209,8 +275,10 @@ fn Relay.take_block(edit self, owner: Owner, packet: Packet, now: MonotonicTime)
 }
 
 fn Relay.take_request(edit self, owner: Owner, packet: Packet, now: MonotonicTime) fails BadPacket {
-  proved require @expects(owner, packet) and packet.kind.has_layout
+  proved require @expects(owner, packet) and packet.kind is :request | :revision | :greeting
+  proved require not @peers[owner].has_left
   claim never panics except [numbers.run_out]
+  claim if requests.read(packet.body, @region.layout) succeeds { never fails }
   claim if fails { identical(self, old self) }
   claim if succeeds {
     @has_accepted(old self, packet) and @peers[owner].link.has_absorbed(packet, now)
@@ -237,6 +305,7 @@ fn Relay.take_request(edit self, owner: Owner, packet: Packet, now: MonotonicTim
 
 fn Relay.take_back(edit self, owner: Owner, packet: Packet, now: MonotonicTime) fails BadPacket {
   proved require @expects(owner, packet) and packet.kind is :given_up | :given_up_full
+  proved require not @peers[owner].has_left
   claim never panics except [numbers.run_out]
   claim if fails { identical(self, Relay { ..old self, parts: @parts }) }
   claim if succeeds {
@@ -278,26 +347,28 @@ fn Relay.take_back(edit self, owner: Owner, packet: Packet, now: MonotonicTime) 
 
 fn Relay.take_farewell(edit self, owner: Owner, packet: Packet, now: MonotonicTime)
     fails BadPacket {
-  _ = requests.read(packet.body, @region.layout)
-  Peer { link, life, .. } = @peers[owner]
-  @start_afresh(owner, Peer {
-    link,
-    life,
-    latest_life: life,
-    has_left: true,
-    owner: proof_only(owner),
-  })
+  proved require @expects(owner, packet) and packet.kind == :farewell
+  claim never panics except [numbers.run_out]
+  claim if requests.read(packet.body, @region.layout) succeeds { never fails }
+  claim if fails { identical(self, old self) }
+  claim if succeeds {
+    @has_accepted(old self, packet) and @peers[owner].link.has_absorbed(packet, now)
+  }
 
+  claim if succeeds { @region.has_vacated(old @region, owner, 0) }
+
+  _ = requests.read(packet.body, @region.layout)
+  @start_afresh(owner, @peers[owner].after_leaving())
   @peers[owner].link.accept(packet, now)
 }
 
 // Serves the sender with the fewest extents first, of those that can use what's spare.
 fn Relay.grant_spare_extents(edit self, now: MonotonicTime) {
   claim never panics
-  claim @has_same_links_as(old self) and @region.has_same_units_as(old @region)
+  claim @has_same_links_as(old self) and @region.has_only_granted_since(old @region)
 
   while not @waiting.is_empty() and @roomiest_spare() is some((position, room)) {
-    invariant @has_same_links_as(old self) and @region.has_same_units_as(old @region)
+    invariant @has_same_links_as(old self) and @region.has_only_granted_since(old @region)
 
     prove every waiter in @waiting { waiter < @peers.size }
     may_clear = @clearing.size < recalls.max_out_of_use(@region.extents)
@@ -321,14 +392,14 @@ fn Relay.grant_spare_extents(edit self, now: MonotonicTime) {
 
 // Grants up to `count` of the roomiest spare extents, but none that's no use to the sender.
 fn Relay.grant(edit self, owner: Owner, count: Size, now: MonotonicTime) {
-  proved require owner < @peers.size
+  proved require owner < @peers.size and not @peers[owner].has_left
   claim never panics
-  claim @has_same_links_as(old self) and @region.has_same_units_as(old @region)
+  claim @has_same_links_as(old self) and @region.has_only_granted_since(old @region)
 
   need = @peers[owner].need
   var is_met = false
   for _ in 0..count {
-    invariant @has_same_links_as(old self) and @region.has_same_units_as(old @region)
+    invariant @has_same_links_as(old self) and @region.has_only_granted_since(old @region)
 
     (position, room) = @roomiest_spare() else break
     if room < need.least { break }
@@ -375,6 +446,7 @@ fn Relay.end_lapsed_clearing(edit self, now: MonotonicTime) {
 fn Relay.stop_clearing(edit self, owner: Owner) {
   claim never panics
   claim identical(self, Relay { ..old self, spare: @spare, clearing: @clearing })
+  claim every _, other in @clearing { other != owner }
 
   for extent, other in @clearing {
     invariant every index: Size {
@@ -404,9 +476,9 @@ fn Relay.roomiest_spare(self) -> (Size, Int)? {
 }
 
 fn Relay.grant_one(edit self, position: Size, owner: Owner, now: MonotonicTime) {
-  proved require position < @spare.size, owner < @peers.size
+  proved require position < @spare.size, owner < @peers.size and not @peers[owner].has_left
   claim never panics
-  claim @has_same_links_as(old self) and @region.has_same_units_as(old @region)
+  claim @has_same_links_as(old self) and @region.has_only_granted_since(old @region)
 
   extent = @spare.remove(position)
   @region.grant(extent, owner, now)
@@ -531,7 +603,11 @@ pub fn Relay.next_packet(edit self, now: MonotonicTime, edit packet: List<u8>) -
   // A notice of freeing names only units that were freed, and a packet is always one that was
   // queued.
   claim @has_only_queued_since(old self)
-  claim if result is some(id) { @ledger_for(id).may_send(id, packet) }
+  claim if result is some(id) and packets.parse(packet) returns sent {
+    sent.lives.relay == @life
+      and sent.lives.sender <= @latest_life_of(id)
+      and @standing_of(id).ledger_for(sent.lives.sender).may_send(id, packet)
+  }
 
   if now >= @review_at { @recall_for_waiters(now) }
   for _ in 0..@peers.size {
@@ -557,16 +633,31 @@ pub fn Relay.owner_of(self, extent: Size) -> SenderId? {
 
 // The rest of this file is only for proofs.
 
+// Whether a packet is for an earlier life of the relay.
+spec fn Relay.is_outdated(self, packet: Packet) -> Bool { (packet.lives.relay else @life) < @life }
+
+spec fn Relay.is_new_life(self, packet: Packet) -> Bool {
+  not @is_outdated(packet) and packet.lives.sender > @standing_of(packet.sender).life
+}
+
 spec fn Relay.has_seen(self, packet: Packet) -> Bool {
   @owners.get(packet.sender) is some(owner)
     and owner < @peers.size
+    and not @is_outdated(packet)
+    and packet.lives.sender == @peers[owner].life
     and not @peers[owner].link.is_new(packet)
 }
 
 spec fn Relay.has_absorbed(self, bytes: [u8], now: MonotonicTime) -> Bool {
   packets.parse(bytes) returns packet
     and @owners.get(packet.sender) is some(owner)
-    and @peers[owner].link.has_absorbed(packet, now)
+    and packet.lives.sender == @peers[owner].latest_life
+    and (packet.lives.relay else @life) <= @life
+    and if @is_outdated(packet) {
+      packet.kind.author == :sender and @peers[owner].is_unaware
+    } else {
+      packet.lives.sender == @peers[owner].life and @peers[owner].link.has_absorbed(packet, now)
+    }
 }
 
 spec fn Relay.expects(self, owner: Owner, packet: Packet) -> Bool {
@@ -577,15 +668,17 @@ spec fn Relay.expects(self, owner: Owner, packet: Packet) -> Bool {
 
 // What network.stet needs to know of a relay.
 pub spec fn Relay.layout(self) -> Layout { @region.layout }
+pub spec fn Relay.life(self) -> Life { @life }
 
-// What the relay has said to a sender, and heard from it.
-pub spec fn Relay.ledger_for(self, id: SenderId) -> Ledger {
+internal spec fn Relay.standing_of(self, id: SenderId) -> Standing {
   if @owners.get(id) is some(owner) and owner < @peers.size {
-    @peers[owner].link.ledger
+    @peers[owner].standing()
   } else {
-    Ledger {}
+    Standing {}
   }
 }
+
+pub spec fn Relay.latest_life_of(self, id: SenderId) -> Life { @standing_of(id).latest_life }
 
 pub spec fn Relay.has(self, block: Block) -> Bool { @region.has(block) }
 pub spec fn Relay.holds(self, at: Int) -> Bool { @region.holds(at) }
@@ -600,32 +693,83 @@ pub spec fn Relay.lends(self, id: SenderId, unit: Int) -> Bool {
   @owners.get(id) is some(owner) and @region.lends(owner, unit)
 }
 
+// Whether a sender has no extent, no place in line and nothing set aside.
+pub spec fn Relay.has_nothing_for(self, id: SenderId) -> Bool {
+  if @owners.get(id) is some(owner) {
+    @region.has_none_for(owner)
+      and not @waiting.has(owner)
+      and every _, other in @clearing { other != owner }
+  }
+}
+
 internal proof fn balances(relay: Relay, id: SenderId, unit: Int) {
-  claim relay.ledger_for(id).is_valid()
-  claim Int(relay.lends(id, unit)) == relay.ledger_for(id).balance(unit, relay.layout().unit_size)
+  spec standing = relay.standing_of(id)
+  claim standing.ledger.is_valid() and standing.life <= standing.latest_life
+  claim if standing.has_left {
+    relay.has_nothing_for(id)
+  } else {
+    Int(relay.lends(id, unit)) == standing.ledger.balance(unit, relay.layout().unit_size)
+  }
 }
 
 pub spec fn Relay.keeps_ledgers_of(self, before: Relay) -> Bool {
-  every id: SenderId { @ledger_for(id) == before.ledger_for(id) }
+  @life == before.life and every id: SenderId { @standing_of(id) == before.standing_of(id) }
+}
+
+spec fn Relay.has_same_senders_as(self, before: Relay) -> Bool {
+  @life == before.life and identical(@owners, before.owners) and @peers.size == before.peers.size
 }
 
 spec fn Relay.has_same_links_as(self, before: Relay) -> Bool {
-  identical(@owners, before.owners)
-    and @peers.size == before.peers.size
-    and every owner, peer in before.peers { identical(@peers[owner].link, peer.link) }
+  @has_same_senders_as(before)
+    and every owner, peer in before.peers { @peers[owner].has_same_link_as(peer) }
+}
+
+// Whether every sender's link but the packet's is as it was.
+spec fn Relay.spares_neighbors(self, before: Relay, packet: Packet) -> Bool {
+  @has_same_senders_as(before)
+    and @owners.has(packet.sender)
+    and every owner, peer in before.peers {
+      @owners.get(packet.sender) == owner or @peers[owner].has_same_link_as(peer)
+    }
 }
 
 // Whether one sender's link has accepted the packet, and no other link has changed.
 spec fn Relay.has_accepted(self, before: Relay, packet: Packet) -> Bool {
-  identical(@owners, before.owners)
-    and @owners.has(packet.sender)
+  @spares_neighbors(before, packet)
+    and @owners.get(packet.sender) is some(owner)
+    and @peers[owner].has_accepted(before.peers[owner], packet)
+}
+
+// Likewise, but that link is a new one, with the packet's life.
+spec fn Relay.has_begun(self, before: Relay, packet: Packet) -> Bool {
+  @spares_neighbors(before, packet)
+    and @owners.get(packet.sender) is some(owner)
+    and @peers[owner].has_accepted(
+      Peer.new(packet.sender, packet.lives.sender, owner, before.timing),
+      packet,
+    )
+}
+
+// Whether all that has changed is that the packet's life is known, and is due to be told.
+spec fn Relay.has_noted(self, before: Relay, packet: Packet) -> Bool {
+  identical(self, Relay { ..before, peers: @peers })
     and @peers.size == before.peers.size
+    and @owners.has(packet.sender)
     and every owner, peer in before.peers {
-      if @owners.get(packet.sender) == owner {
-        @peers[owner].link.has_accepted(peer.link, packet)
-      } else {
-        identical(@peers[owner].link, peer.link)
-      }
+      told = Peer { ..peer, latest_life: packet.lives.sender, is_unaware: true }
+      identical(@peers[owner], if @owners.get(packet.sender) == owner { told } else { peer })
+    }
+}
+
+// Whether one sender has a new record, and has lost all that it had or waited for.
+spec fn Relay.has_replaced(self, before: Relay, owner: Owner, peer: Peer) -> Bool {
+  @has_same_senders_as(before)
+    and @timing == before.timing
+    and @region.has_vacated(before.region, owner, 0)
+    and @has_nothing_for(peer.link.sender)
+    and every index, other in before.peers {
+      identical(@peers[index], if index == owner { peer } else { other })
     }
 }
 
@@ -635,10 +779,10 @@ spec fn Relay.has_only_queued_since(self, before: Relay) -> Bool {
   @region.keeps_blocks_of(before.region)
     and @region.keeps_owners_of(before.region)
     and @region.owes_no_more_than(before.region)
-    and identical(@owners, before.owners)
-    and @peers.size == before.peers.size
+    and @has_same_senders_as(before)
     and every owner, peer in before.peers {
       @peers[owner].link.carries_on_from(peer.link)
+        and @peers[owner].has_same_lives_as(peer)
         and @peers[owner].has_freed_only(peer, before.region)
     }
 }

@@ -4,8 +4,8 @@ import ./layout { Layout }
 import ./ledger { Ledger }
 import ./link { Link, no_deadline }
 import ./masks
-import ./numbers
-import ./packets { Kind, Life, Lives, Packet, SenderId }
+import ./numbers { Numbers }
+import ./packets { Kind, Life, Lives, SenderId }
 import ./ranges { Part }
 import ./refusals { BadPacket, Unplaced }
 import ./requests { Need }
@@ -37,6 +37,22 @@ pub unique type Sender {
   claim @link.side == :sender
   claim @room.extent_count() == @layout.extent_count
 
+  // It has heard nothing until it knows the relay's life.
+  claim if @lives.relay is none { @link.ledger.heard == [] and @link.confirmed == Numbers {} }
+
+  // A farewell comes after every block has been confirmed, and no block comes after it.
+  claim every message in @link.ledger.said { message.kind != :farewell or @has_said_farewell }
+  claim if @has_said_farewell { @state != :active and @link.has_delivered_blocks() }
+  claim if @has_said_farewell {
+    any message in @link.ledger.said { message.kind == :farewell }
+  }
+  claim if @state == :left { @has_said_farewell and @link.is_settled() }
+
+  // A life that it has heard from is never forgotten, so earlier ones stay refused.
+  claim every pub method {
+    @lives.sender == old @lives.sender and (@lives.relay else -1) >= (old @lives.relay else -1)
+  }
+
   // It has just the units that the relay has handed it, less those that it has handed back.
   claim every unit: Int {
     Int(@room.has(unit)) == -@link.ledger.balance(unit, @layout.unit_size)
@@ -51,6 +67,7 @@ pub fn Sender.new(
   life: Life = 0,
 ) -> Sender {
   claim result.id() == id and result.layout() == layout and result.ledger() == Ledger {}
+  claim result.lives() == Lives { sender: life, relay: none }
 
   link = Link.new(:sender, id, timing, numbers.window)
   lives = Lives { sender: life, relay: none }
@@ -70,7 +87,8 @@ pub fn Sender.place(edit self, bytes: [u8]) -> ignorable Size fails Unplaced {
   }
 
   claim if fails { identical(@room, old @room) }
-  claim @link.carries_on_from(old @link) and @layout == old @layout
+  claim if old @state != :active { fails :ended and identical(self, old self) }
+  claim @carries_on_from(old self)
 
   if @state != :active { fail :ended }
   count = @layout.units_for(bytes.size) else fail :too_large
@@ -91,7 +109,7 @@ pub fn Sender.place(edit self, bytes: [u8]) -> ignorable Size fails Unplaced {
 // calling it at the start saves the first block a round trip.
 pub fn Sender.ask_for_room(edit self) {
   claim identical(@room, old @room)
-  claim @link.carries_on_from(old @link) and @layout == old @layout
+  claim @carries_on_from(old self)
 
   if @state != :active { return }
   if @request == :not_needed { @request = :due }
@@ -101,6 +119,11 @@ pub fn Sender.ask_for_room(edit self) {
 // Places no more blocks, and gives up every extent once those that it has placed are confirmed. Go
 // on passing its packets until its `state` is `:left`.
 pub fn Sender.leave(edit self) {
+  claim never panics except [numbers.run_out]
+  claim @link.carries_on_from(old @link) and @layout == old @layout and @lives == old @lives
+  claim if old @state == :active { @state == :leaving } else { identical(self, old self) }
+  claim not (old @has_said_farewell) or @has_said_farewell
+
   if @state != :active { return }
   @state = :leaving
   @request = :not_needed
@@ -112,7 +135,25 @@ pub fn Sender.receive(edit self, bytes: [u8], now: MonotonicTime) fails BadPacke
   claim never panics except [numbers.run_out]
   claim @layout == old @layout
   claim if fails { identical(self, Sender { ..old self, parts: @parts }) }
-  claim if succeeds { @link.has_accepted(old @link, packets.parse(bytes)) }
+  claim if succeeds {
+    packet = packets.parse(bytes)
+    @lives == packet.lives
+      and if (old self).belongs_to(packet.lives.relay else 0) {
+        @link.has_accepted(old @link, packet)
+          and (not (old @has_said_farewell) or @has_said_farewell)
+      } else {
+        state: State = if old @state == :left { :left } else { :relay_restarted }
+        identical(self, Sender { ..old self, lives: @lives, state })
+      }
+  }
+
+  // A packet for another life is refused, and so is one from an earlier relay than it knows of.
+  claim if packets.parse(bytes) returns late
+      and late.sender == @link.sender
+      and late.kind.author == :relay
+      and late.lives.relay is some(life) {
+    if late.lives.sender != @lives.sender or life < (old @lives.relay else 0) { fails :wrong_life }
+  }
 
   // A unit becomes free only if the packet is a new grant or notice of freeing, and names it.
   claim every unit: Int {
@@ -141,18 +182,12 @@ pub fn Sender.receive(edit self, bytes: [u8], now: MonotonicTime) fails BadPacke
   relay_life = packet.lives.relay else fail :malformed
   known_life = @lives.relay else relay_life
   if relay_life < known_life { fail :wrong_life }
-  if @is_running() {
-    if relay_life > known_life { @state = :relay_restarted } else { @take_packet(packet, now) }
+  if relay_life > known_life or not @is_running() {
+    if @is_running() { @state = :relay_restarted }
+    @lives.relay = relay_life
+    return
   }
 
-  @lives.relay = relay_life
-}
-
-// Whether it still has dealings with the relay.
-fn Sender.is_running(self) -> Bool { @state is :active | :leaving }
-
-// Takes a packet from the life of the relay that it belongs to.
-fn Sender.take_packet(edit self, packet: Packet, now: MonotonicTime) fails BadPacket {
   @link.check(packet)
   if @link.is_new(packet) {
     ranges.read(packet.body, @layout.extent_count, edit @parts)
@@ -168,16 +203,21 @@ fn Sender.take_packet(edit self, packet: Packet, now: MonotonicTime) fails BadPa
     }
   }
 
+  @lives.relay = relay_life
   @link.accept(packet, now)
   @queue_notices()
   if @has_said_farewell and @link.is_settled() { @state = :left }
 }
 
+// Whether it still has dealings with the relay.
+fn Sender.is_running(self) -> Bool { @state is :active | :leaving }
+
 // This runs as soon as the link has room again, so that blocks can't crowd the notices out.
 fn Sender.queue_notices(edit self) {
+  proved require @is_running()
   claim every unit: Int { @room.is_free(unit) == (old @room).is_free(unit) }
   claim @room.free_units == old @room.free_units
-  claim @link.has_only_queued_since(old @link) and @layout == old @layout
+  claim @has_only_queued_since(old self)
   claim @is_caught_up() and (not (old self).is_caught_up() or identical(self, old self))
 
   if @has_said_farewell { return }
@@ -209,11 +249,11 @@ fn Sender.next_to_give_up(self) -> u64? {
 
 // Gives up as many extents as fit in one notice, of those that are full or of those that aren't.
 fn Sender.queue_given_up(edit self, are_full: Bool) {
-  proved require @link.has_room()
+  proved require @is_running() and @link.has_room()
   claim never panics except [numbers.run_out]
   claim every unit: Int { @room.is_free(unit) == (old @room).is_free(unit) }
   claim @room.free_units == old @room.free_units and @request == old @request
-  claim @link.has_only_queued_since(old @link) and @layout == old @layout
+  claim @has_only_queued_since(old self) and @has_said_farewell == old @has_said_farewell
 
   @parts.clear()
   var range_count = 0
@@ -240,8 +280,9 @@ fn Sender.queue_given_up(edit self, are_full: Bool) {
 }
 
 fn Sender.queue_request(edit self) {
+  proved require @is_running()
   claim identical(@room, old @room)
-  claim @link.has_only_queued_since(old @link) and @layout == old @layout
+  claim @has_only_queued_since(old self) and @has_said_farewell == old @has_said_farewell
 
   if @request is :due | :outdated and @link.has_room() {
     kind: Kind = if @request == :due { :request } else { :revision }
@@ -254,9 +295,10 @@ fn Sender.queue_request(edit self) {
 // A revision waits for the last to be confirmed, so that they can't fill the link, and then for a
 // round trip, since most requests are answered by then.
 fn Sender.revise_request(edit self, now: MonotonicTime) {
+  proved require @is_running()
   claim never panics except [numbers.run_out]
   claim identical(@room, old @room)
-  claim @link.has_only_queued_since(old @link) and @layout == old @layout
+  claim @has_only_queued_since(old self)
 
   @backlog.note_time(now, @link.timing.idle_after)
   :unanswered(number, need) = @request else return
@@ -275,8 +317,13 @@ fn Sender.owes_greeting(self) -> Bool { @link.queued == 0 and @lives.sender > 0 
 // Replaces `packet` with one to transmit to the relay, or returns false if nothing is due.
 pub fn Sender.next_packet(edit self, now: MonotonicTime, edit packet: List<u8>) -> Bool {
   claim never panics except [numbers.run_out]
-  claim if result { @link.ledger.may_send(@link.sender, packet) }
-  claim @link.carries_on_from(old @link) and @layout == old @layout and identical(@room, old @room)
+  claim if result {
+    @is_running()
+      and @link.ledger.may_send(@link.sender, packet)
+      and packets.passes_between(packet, @lives)
+  }
+
+  claim @carries_on_from(old self) and identical(@room, old @room)
 
   if not @is_running() { return false }
   @revise_request(now)
@@ -302,18 +349,52 @@ pub fn Sender.is_settled(self) -> Bool { @link.is_settled() and not @owes_greeti
 
 // Whether it has queued all that the link has room for.
 spec fn Sender.is_caught_up(self) -> Bool {
-  not @link.has_room() or (@next_to_give_up() is none and @request is not :due | :outdated)
+  @has_said_farewell
+    or not @link.has_room()
+    or (not (@state == :leaving and @link.has_delivered_blocks())
+      and @next_to_give_up() is none
+      and @request is not :due | :outdated)
 }
 
 spec fn Sender.has_absorbed(self, bytes: [u8], now: MonotonicTime) -> Bool {
-  packets.parse(bytes) returns packet and @link.has_absorbed(packet, now) and @is_caught_up()
+  packets.parse(bytes) returns packet
+    and packet.sender == @link.sender
+    and packet.kind.author == :relay
+    and packet.lives == @lives
+    and @lives.relay is not none
+    and if @is_running() {
+      @link.has_absorbed(packet, now)
+        and @is_caught_up()
+        and not (@has_said_farewell and @link.is_settled())
+    }
+}
+
+// Whether it has accepted nothing since, taken back nothing it said, and is in the same state.
+spec fn Sender.carries_on_from(self, before: Sender) -> Bool {
+  @link.carries_on_from(before.link)
+    and @layout == before.layout
+    and @lives == before.lives
+    and @state == before.state
+    and (@has_said_farewell or not before.has_said_farewell)
+}
+
+spec fn Sender.has_only_queued_since(self, before: Sender) -> Bool {
+  @carries_on_from(before) and @link.has_only_queued_since(before.link)
 }
 
 // What network.stet needs to know of a sender.
 pub spec fn Sender.id(self) -> SenderId { @link.sender }
 pub spec fn Sender.layout(self) -> Layout { @layout }
 pub spec fn Sender.ledger(self) -> Ledger { @link.ledger }
+internal spec fn Sender.lives(self) -> Lives { @lives }
+pub spec fn Sender.has_said_farewell(self) -> Bool { @has_said_farewell }
+pub spec fn Sender.is_confirmed(self, number: Size) -> Bool { @link.confirmed.has(number) }
 pub spec fn Sender.has(self, unit: Int) -> Bool { @room.has(unit) }
+
+// Whether it would act on a packet from that life of the relay.
+pub spec fn Sender.belongs_to(self, life: Life) -> Bool {
+  @is_running() and (@lives.relay else life) == life
+}
 
 pub proof fn balances(sender: Sender, unit: Int) {
   claim sender.ledger().is_valid()

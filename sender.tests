@@ -1,5 +1,5 @@
 import ./numbers { Numbers }
-import ./packets { Kind }
+import ./packets { Kind, Packet }
 
 const start = MonotonicTime.distant_past()
 
