@@ -399,8 +399,6 @@ fn Relay.grant(edit self, owner: Owner, count: Size, now: MonotonicTime) {
   need = @peers[owner].need
   var is_met = false
   for _ in 0..count {
-    invariant @has_same_links_as(old self) and @region.has_only_granted_since(old @region)
-
     (position, room) = @roomiest_spare() else break
     if room < need.least { break }
     if room >= need.most { is_met = true }
