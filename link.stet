@@ -217,6 +217,9 @@ pub fn Link.next_packet(edit self, lives: Lives, now: MonotonicTime, edit out: L
   true
 }
 
+// Has a receipt go out now, even if it has nothing new to confirm.
+pub fn Link.repeat_receipt(edit self, now: MonotonicTime) { @receipt_due = min(@receipt_due, now) }
+
 // Replaces `out` with a packet that's only a receipt, or returns false if none is due.
 pub fn Link.next_receipt(edit self, lives: Lives, now: MonotonicTime, edit out: List<u8>) -> Bool {
   claim identical(self, Link { ..old self, receipt_due: @receipt_due })

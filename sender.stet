@@ -31,8 +31,10 @@ pub unique type Sender {
   backlog: Backlog,
   request: Request = :not_needed,
   revise_at: MonotonicTime = no_deadline,
-  last_recall: Size = 0,   // The highest number that a recall has had.
-  parts: List<Part> = [],  // Scratch space, kept to save allocating it for each notice.
+  transmitted_at: MonotonicTime = MonotonicTime.distant_past(),
+  has_asked_since: Bool = false,  // Its program has wanted room since it last transmitted.
+  last_recall: Size = 0,          // The highest number that a recall has had.
+  parts: List<Part> = [],         // Scratch space, kept to save allocating it for each notice.
 }
   claim @link.side == :sender
   claim @room.extent_count() == @layout.extent_count
@@ -112,6 +114,7 @@ pub fn Sender.ask_for_room(edit self) {
   claim @carries_on_from(old self)
 
   if @state != :active { return }
+  @has_asked_since = true
   if @request == :not_needed { @request = :due }
   @queue_request()
 }
@@ -314,6 +317,12 @@ fn Sender.revise_request(edit self, now: MonotonicTime) {
 // first packet does that, so a request that's made in time goes in the greeting's place.
 fn Sender.owes_greeting(self) -> Bool { @link.queued == 0 and @lives.sender > 0 }
 
+// A new relay speaks only when it's spoken to. So a sender that stayed silent while it waited in
+// line would never learn that the line had gone.
+fn Sender.owes_reminder(self, now: MonotonicTime) -> Bool {
+  @has_asked_since and @link.is_settled() and now >= @transmitted_at + @link.timing.idle_after
+}
+
 // Replaces `packet` with one to transmit to the relay, or returns false if nothing is due.
 pub fn Sender.next_packet(edit self, now: MonotonicTime, edit packet: List<u8>) -> Bool {
   claim never panics except [numbers.run_out]
@@ -328,7 +337,11 @@ pub fn Sender.next_packet(edit self, now: MonotonicTime, edit packet: List<u8>) 
   if not @is_running() { return false }
   @revise_request(now)
   if @owes_greeting() { @link.queue_request(:greeting, @layout, Need {}) }
-  @link.next_packet(@lives, now, edit packet)
+  if @owes_reminder(now) { @link.repeat_receipt(now) }
+  if not @link.next_packet(@lives, now, edit packet) { return false }
+  @transmitted_at = now
+  @has_asked_since = false
+  true
 }
 
 // How many bytes of its extents it could use now, though they may not be next to each other.

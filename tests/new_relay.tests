@@ -40,6 +40,25 @@ test "a sender is told once at most for each packet, and then both sides fall si
   expect street.log[start..].size == 22 and not street.world.place(1, 2000)
 }
 
+test "a sender that was waiting in the old relay's line is told too" {
+  var street = keeping_one()
+  expect street.place_within(60 + each(0..10), 2, "l".repeat(1024)) is none
+  street.restart_relay()
+  expect street.place_within(12, 2, "l".repeat(1024)) is none
+  expect street.world.state(2) == :relay_restarted
+}
+
+test "waiting costs one receipt in ten seconds, and none once the program stops trying" {
+  var street = keeping_one()
+  expect street.place_within(30, 2, "l".repeat(1024)) is none
+  start = street.log.size
+  expect street.place_within(100, 2, "l".repeat(1024)) is none
+  expect street.log.size == start + 10
+  expect street.log[start..].all(packet => wire.kind_of(packet.bytes) == :sender_receipt)
+  street.wait(600)
+  expect street.log.size == start + 11
+}
+
 test "a sender belongs to the first life of the relay that it hears from" {
   var street = Street.new(1, 1)
   street.world.ask_for_room(0)

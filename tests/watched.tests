@@ -367,8 +367,8 @@ pub fn Watched.expect_recovery(edit self) {
   }
 }
 
-// Once the link clears, nobody is still leaving, and no life that's over has an extent. Those
-// senders then come back, as do any that belong to an earlier relay, and no room has been lost.
+// Once the link clears, nobody is still leaving, and no life that's over has an extent. One that
+// belongs to an earlier relay is told if it tries a block. They all come back, and no room is lost.
 pub fn Watched.expect_recovery_from_restarts(edit self) {
   for _ in 0..120 {
     @now += 1s
@@ -381,7 +381,13 @@ pub fn Watched.expect_recovery_from_restarts(edit self) {
     expect history.state != :leaving
     if history.has_left { expect not @owners().has(id) }
     if history.state == :active and is_current { expect history.accepted == history.life }
-    if history.state != :active or not is_current { @restart(id) }
+    for _ in 0..if is_current { 0 } else { 12 } {
+      @place(id, @layout.extent_size())
+      @now += 1s
+      for packet in @transmit() { @deliver(packet) }
+    }
+
+    if @state(id) != :active { @restart(id) } else { expect is_current }
   }
 
   @expect_recovery()
