@@ -1,5 +1,5 @@
 # extents
-Lets several senders place blocks in a relay's memory without asking each time. The relay grants each sender *extents* of its region, and the sender carves them up by itself. Numbered notices bring freed blocks back, with adjacent ranges merged, and the relay recalls idle extents for busier senders. An extent can change hands while it holds blocks: they stay put, and the new owner uses the rest. Packets may be lost, repeated or reordered.
+Lets several senders place blocks in a relay's memory without asking each time. The relay grants each sender *extents* of its region, and the sender carves them up by itself. Numbered notices bring freed blocks back, with adjacent ranges merged, and the relay recalls idle extents for busier senders. An extent can change hands while it holds blocks: they stay put, and the new owner uses the rest. Packets may be lost, repeated or reordered, either side may restart, and a sender may leave.
 
 The package has both sides, and does no input or output. You pass in the packets that arrive and the time, and transmit the packets that it gives you.
 
@@ -42,56 +42,76 @@ demo/main.stet has three senders that compete over a bad radio, and prints who h
 ## Calls
 | Call | What it does |
 |-|-|
-| `sender.place(bytes)` | Chooses a place for a block, queues it, and returns its offset. After `:no_room` or `:link_full`, try again later. The relay looks for room of the size that was refused. `:too_large` is final. |
+| `sender.place(bytes)` | Chooses a place for a block, queues it, and returns its offset. After `:no_room` or `:link_full`, try again later. The relay looks for room of the size that was refused. `:too_large` and `:ended` are final. |
 | `sender.ask_for_room()` | Asks for extents ahead of need. `place` asks by itself too. |
 | `sender.free_bytes()`, `sender.is_settled()` | How much room it has, and whether the relay has confirmed all that it sent. |
-| `relay.admit(id)` | Starts to accept a sender's packets. |
+| `sender.leave()` | Stops placing blocks, and gives up every extent once those already placed have arrived. |
+| `sender.state()` | `:active`, `:leaving`, `:left` or `:relay_restarted`. In all but the first, `place` fails with `:ended`, `free_bytes` is 0, and asking for room or leaving does nothing. |
+| `sender.unconfirmed()` | The bytes of each block that the relay hasn't confirmed, in the order placed. |
+| `relay.admit(id)` | Starts to accept a sender's packets, in any of its lives. |
 | `relay.read(block)`, `relay.free(block, now)` | Reads a block in place, or frees it. A block can't be copied, so freeing it twice doesn't compile. Both panic at any relay but the one that received the block. If you drop one without freeing it, its bytes stay held for good. |
 | `relay.owner_of(extent)` | Who has an extent, which may not be who placed the blocks in it. |
 | `extents.sender_of(packet)` | The id in a packet, for you to check before the relay receives it. |
-| `receive(packet, now)` | Takes a packet, on either side. The relay's returns the block that it brings, if that's new. A packet that no honest peer would send fails with a `BadPacket`, and you can drop it and carry on. |
+| `receive(packet, now)` | Takes a packet, on either side. The relay's returns the block that it brings, if that's new. A packet that no honest peer would send, or that's left over from before a restart, fails with a `BadPacket`, and you can drop it and carry on. |
 | `next_packet(now, edit packet)` | Gives a packet to transmit, on either side. Call it until it has no more, after other calls and a few times a second. |
 
-- **Sizes.** An extent is 64 units. A block takes whole units, and fits in one extent, so set `unit_size` to at least a 64th of your largest block. A block travels as one packet, with a header of typically 6 to 12 bytes.
-- **Both sides need the same `Layout`.** If a sender's differs in either field, `relay.receive` fails with `:wrong_layout` each time that its request arrives, which is every `resend_after`. Log that with the packet's `sender_of`, to see whose setup to correct. The sender isn't told: it only ever gets `:no_room`, has no `free_bytes`, and is never settled. Make it again with the relay's `Layout` and a new id.
-- **Large blocks.** If a block fits in no extent that the relay can pass on, it sets up to half of the extents aside until enough in one has been freed. If you go on with smaller blocks meanwhile, try the large one first each time, and at least every `idle_after`, or it's taken to be abandoned.
+- **Sizes.** An extent is 64 units. A block takes whole units, and fits in one extent, so set `unit_size` to at least a 64th of your largest block. A block travels as one packet, with a header of typically 6 to 12 bytes. Lives add two, if either is above 0 and both are under 128.
+- **Both sides need the same `Layout`.** If a sender's differs in either field, `relay.receive` fails with `:wrong_layout` each time that its packet arrives, which is every `resend_after`. Log that with the packet's `sender_of`, to see whose setup to correct. The sender isn't told: it only ever gets `:no_room`, has no `free_bytes`, and is never settled. It ends no earlier life, and can't finish leaving. Make it again with the relay's `Layout` and a higher life.
+- **Large blocks.** If a block fits in no extent that the relay can pass on, it sets up to half of the extents aside until enough in one has been freed. An extent stays set aside however long its blocks are kept. So if half of the extents are set aside around blocks that you never free, the large block waits for good, even where another extent would have cleared. If you go on with smaller blocks meanwhile, try the large one first each time, and at least every `idle_after`, or it's taken to be abandoned.
 - **Timing.** `Relay.new` and `Sender.new` take a `Timing`, whose defaults suit a round trip of up to a second (timing.stet).
 - **Your link** has to drop damaged packets, and tell you who sent each one. There's no checksum or signature here. Drop a packet whose `sender_of` is anyone else, or a neighbor can put its own block in place of that sender's, and neither side will notice.
-- **Restarts.** Nothing is saved. When either side restarts, make a new sender with an id that has never been used. A relay that keeps running never gets the old sender's extents back.
 
 packets.stet, ranges.stet and requests.stet describe the format, and NOTES.md has the finer rules.
+
+## Restarting and leaving
+Each side has a *life*, from 0 (the default) to 4,294,967,295, as in `Sender.new(7, layout, life: 3)` and `Relay.new(layout, life: 3)`. The package saves nothing. Your program raises the life at each start, by any amount, and has to save the new one before it transmits.
+
+- **A sender restarts** with the same id, and needn't be admitted again. It makes itself known even with nothing to place, and the relay then takes back all that its earlier lives had. Their held blocks stay. One that hadn't arrived by then never does. Until then a silent sender keeps its extents.
+- **A sender leaves** by `leave`. Go on passing its packets until it's `:left`, and then you can switch it off. It can come back with a higher life.
+- **The relay restarts** with no blocks and no senders, so admit them again. A sender is told when it next transmits, and becomes `:relay_restarted`. One that's waiting for room transmits every `idle_after`, as long as you keep trying `place`. Read its `unconfirmed`, make it again with a higher life, and place those blocks again. **The old relay may have received some of them,** so whoever they're for may get them twice. Those that it had confirmed, and not passed on, are lost with it.
+- **`:wrong_life`** refuses a packet that's from an earlier life than one already known, or for another life than the receiver's. Expect a few after each restart. The exception is a packet for an earlier life of the relay, which brings no block, and has its sender told.
+- **Don't lower a life.** A running relay that knows a higher one refuses the sender's every packet as `:wrong_life`, and the sender only ever gets `:no_room`. A relay whose life is lowered refuses every sender that knew the higher one, and they're never told.
+- **Don't reuse a life.** The other side can't tell that there was a restart, and takes new packets for old ones and old for new. A sender may stall, its blocks may be confirmed and never arrive, and an old block may arrive in place of a new one. Room can be lost too. To recover, make both sides again with higher lives than any they've had.
+- **One limit.** A sender's first request names no life of the relay. If a copy reaches a new relay after that sender has left, it's granted an extent, and keeps it until it comes back.
 
 ## What's proved
 The proofs rule out harm, and it's the tests that show that work gets done. The numbers are those of the rules in NOTES.md.
 
-**Of both sides together** (network.stet), for any order of calls, with any packet lost, delayed or repeated, and with neighbors who send anything at all:
-- The two accounts agree. Each unit that the relay counts as a sender's to use is in just one place: with that sender, or in one packet on its way.
+**Of both sides together** (network.stet), for any order of calls, restarts and leaving, with any packet lost, delayed or repeated, and with neighbors who send anything at all:
+- The two accounts agree. Each unit that the relay counts as a sender's to use is in just one place: with that sender, or in one packet on its way. (11) So once the relay knows a new life, no unit is left with an earlier one.
 - (1) A sender places a block only in its own extents, on bytes that the relay doesn't hold and that no other block is on its way to.
 - (2) An extent stays its sender's for as long as that sender could use any of it, or has a block on its way there. No neighbor's packet can take it.
+- (2, 11) By the time the relay accepts a leaving sender's farewell, it has accepted the packet of every block that the sender placed. The sender then has no extent, no place in line and nothing set aside, and it isn't `:left` any sooner.
 
-These take it that the two sides have the same `Layout`, that neither restarts, and that your link damages no packet and lets nobody else use that sender's id or pose as the relay.
+These are about a sender's running life and the relay that it belongs to. They take it that the two sides have the same `Layout`, that each restart raises the life, and that your link damages no packet and lets nobody else use that sender's id or pose as the relay.
 
 **Of each call,** whatever packet it's given:
-- (1) A block has its packet's offset and bytes, and shares no unit with another. It stays held and reads the same until it's itself freed, whatever else is received, transmitted or freed, and so whoever comes to have its extent.
+- (1) A block has its packet's offset and bytes, and shares no unit with another. It stays held and reads the same until it's itself freed, whatever else is received, transmitted or freed, and so whoever comes to have its extent, restarts or leaves.
 - (1) A notice of freeing names only units that were freed in its sender's extents, and not yet reported. A sender makes free only the units that a new grant or notice of freeing names.
-- (2) An extent leaves its sender only if it was recalled, and a new packet from that sender names it as given up and hands back every unit there that was that sender's to use.
-- (3) Receiving a packet twice in a row leaves either side exactly as receiving it once did. A later repeat brings no block, and changes no extent, byte or free room. It may still prompt a receipt, or bring a newer one that lets waiting notices out.
+- (2) An extent leaves its sender only if it was recalled, and a new packet from that sender names it as given up and hands back every unit there that was that sender's to use. Or else that packet is the sender's farewell, or the first of a higher life.
+- (3) Receiving a packet twice in a row leaves either side exactly as receiving it once did. A later repeat brings no block, and changes no extent, byte or free room. It may still prompt a receipt, or bring a newer one that lets waiting notices out or ends a sender's leaving.
 - (6) The relay stores a block only in an extent of its sender's, and a packet that's refused has no effect.
 - (6) Whatever packets came before, `receive` and `next_packet` on either side and `place` never panic, until one link has carried 2^56 packets. Nor do `read` and `free`, given a block that the relay holds.
 - (9) At most half of the extents, rounded up, are set aside at once.
+- (10) Neither side forgets the highest life that it has accepted a packet from, and each refuses every packet of an earlier one.
+- (8, 11) A higher life is taken up only by a packet that gives the relay's `Layout`. Each extent of the earlier lives is then spare, or granted anew.
+- A packet for another life of the relay brings no block, and changes no extent. A sender that isn't active places nothing, and one that's `:left` or `:relay_restarted` transmits nothing.
 - A packet's header, a block's place and bytes, and a notice's ranges read back as they were written.
 
 ## What's only tested
 A side that refused every packet would keep most of what's proved. So it's tests, against a model with a flag for each byte, under generated loss, repetition and reordering, that show:
-- An honest packet is never refused.
-- (4) Every block arrives once, with the bytes that were placed. Once packets get through, each sender has just the free units of its extents.
+- An honest packet is never refused, except as `:wrong_life` after a restart.
+- (4) Every block arrives once, with the bytes that were placed, unless a restart cuts it off. None arrives twice. Once packets get through, each sender has just the free units of its extents.
 - (5) A waiting sender gets room.
+- (11) A leaving sender comes to be `:left`, one that tries a block learns of a new relay, and all the room can be used again afterward.
 - A whole run is the same if every packet is received twice.
 
 Over a perfect link, tests also show that:
 - (5) A newcomer isn't held up by its neighbors' old requests, and has room within 20 seconds if its block fits beside a kept one. A large block is placed however many small ones compete with it (tests/sharing.tests and tests/handovers.tests).
 - (9) Room is set aside only for a block that doesn't fit, and long-held blocks leave half of the extents in use.
 - (8) A sender with another `Layout` is refused, and its neighbors' blocks arrive just as they would without it (tests/layouts.tests).
+
+tests/restarts.tests, tests/leaving.tests and tests/new_relay.tests show that a restart ends a sender's place in line and frees what was set aside, how soon that room is used again, what the relay still sends to a life that's over, and what `unconfirmed` gives.
 
 Other tests cover which extents are granted and recalled, when packets go out, that a sender takes the lowest place that fits, that notices have as few ranges as they can, and that the bytes follow the format's description. That each call comes to an end isn't proved either.
 
@@ -103,4 +123,4 @@ Forgers are tested as well as proved against. One competes with honest senders f
 ## Speed and memory
 bench/main.stet times a block's whole round, with both sides in one process and blocks of about 100 bytes. It takes about 100 ns with 8 senders and 64 KB, and 150 to 400 ns with 1,000 senders and up to 64 MB. With blocks freed in random order, notices and receipts cost 1 to 2 bytes a block.
 
-Beside its region, the relay needs 40 bytes for each extent, a map entry for each that's set aside, and about 1 KB for each sender. It needs nothing for each block but the `Block` that you keep. A sender needs 17 bytes for each of the region's extents, and keeps a copy of its last 64 packets.
+Beside its region, the relay needs 40 bytes for each extent, a map entry for each that's set aside, and about 1 KB for each sender. It needs nothing for each block but the `Block` that you keep, and (12) no more after five million restarts than after one. A sender's restart or farewell takes one pass over the extents, which is about 10 µs for 16,384 and 30 ms for the most that there can be. A sender needs 17 bytes for each of the region's extents, and keeps a copy of its last 64 packets.

@@ -111,6 +111,7 @@ pub fn Relay.receive(edit self, bytes: [u8], now: MonotonicTime) -> Block? fails
     }
   }
 
+  // This is as much of that as network.stet needs.
   claim if succeeds {
     before = (old self).standing_of(packet.sender)
     after = @standing_of(packet.sender)

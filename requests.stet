@@ -1,7 +1,7 @@
 // The body of a request for room, which is four varints: the sender's extent count and unit size,
 // and then the least and the most that it needs. A revision has the same, and changes the need of a
-// request that may not have been answered yet, without asking for more. So do a greeting and a
-// farewell, since whichever packet begins a life has to show its layout.
+// request that may not have been answered yet, without asking for more. A greeting and a farewell
+// have this body too, since whichever packet begins a life has to show its layout.
 import leb128
 import ./layout { Layout, UnitCount }
 import ./refusals { BadPacket }

@@ -102,7 +102,7 @@ test "a hostile relay can't crash a sender" (forgeries: List<Forgery>) {
   attack_sender(0, forgeries, [])
 }
 
-test "nor can either by the lives that it names" (
+test "a forger on either side does no harm by the lives that it names" (
   life: Few,
   forgeries: List<Forgery>,
   guises: List<Guise>,
