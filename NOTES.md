@@ -1,22 +1,23 @@
 # Notes
 
 ## Open questions about the spec
-- **Should a restarted relay spend a round trip to check that a first request is fresh?** What a sender transmits before it has heard from the relay names no life of the relay. If a copy of such a request outlasts the relay that it was meant for, the next one can't tell it from a new sender's, and grants an extent. If that sender has left meanwhile, it counts as a silent one, and keeps the extent until it comes back with a higher life. That's the one gap in rule 11. Closing it would delay every sender's first block by a round trip, so it's left open.
-- **Does a packet for an earlier life of the relay make its sender's life known?** The ticket says that its only effect is that the sender is told, but also that rule 10 must hold. So it frees nothing, but packets from that sender's earlier lives are refused from then on.
+- **Should a sender at its cap be able to trade what's set aside for it?** The ticket counts that extent toward the cap, and says that a sender at its cap gets `:no_room` even if others are spare. So it isn't traded. With a cap of 1, a sender that has an extent set aside waits for that one to clear, even if an empty one becomes spare, and its smaller blocks wait too. Rule 14 is read as being about its place in line: what's set aside within its cap is still kept from its neighbors, as in case 6.
 
 ## Rules that must always hold
 1. A sender never reuses bytes that the relay still holds. So a block reads the same until it's freed, however often its extent changes hands, and whichever senders restart or leave.
 2. An extent goes to someone else only after its sender has confirmed giving it up, and never while that sender could use any of it or has a block on its way there. A sender confirms that by answering a recall, by leaving, or by the first packet that's accepted from a higher life. An earlier life's block is then no longer on its way, since it's refused.
 3. Receiving any notice twice has the same effect as receiving it once.
 4. Every block that's placed arrives once, as long as some packets get through and neither side restarts, even if its sender is leaving. None arrives twice. After it's freed, its bytes are spare, or go to just the sender that then has its extent.
-5. A sender that needs room gets some, as long as its neighbors answer, and their blocks and its own get freed. A newcomer needn't wait for kept blocks if its own fits beside them, in an extent that isn't set aside. Neighbors' small blocks don't starve a large one.
+5. A sender that needs room gets some, within its cap, as long as its neighbors answer, and their blocks and its own get freed. A newcomer needn't wait for kept blocks if its own fits beside them, in an extent that isn't set aside. Neighbors' small blocks don't starve a large one.
 6. No packet, however wrong, crashes either side or lets a sender write outside its own extents.
 7. A block can be read and freed only at the relay that received it. Any other panics before anything changes.
 8. A sender whose `Layout` isn't the relay's is never granted anything, causes no recall, and ends no earlier life.
-9. Apart from waits for packets, free room is kept out of use only to clear a place for a waiting sender's block, and in at most half of the extents, rounded up.
+9. Apart from waits for packets, free room is kept out of use only to clear a place for a waiting sender's block, and in at most half of the extents, rounded up. An extent that's spare because of a cap is open to any sender that's under its own.
 10. Once a side has accepted a packet from a life, no packet from an earlier one changes anything there, however late or often it comes.
-11. Restarting and leaving lose no room, and give no byte to two senders. A life that has ended or left has no extent, no place in line and nothing set aside.
+11. Restarting and leaving lose no room, and give no byte to two senders. A life that has ended or left has no extent, no place in line and nothing set aside. The one exception is the late first request that README.md describes, since a first request costs no extra round trip.
 12. The relay's memory doesn't grow with restarts.
+13. Nothing is granted to a sender, or set aside for it, that takes it over its cap.
+14. A sender that's waiting at its cap holds up no neighbor.
 
 ## Other rules
 - A silent sender keeps its extents for as long as the relay runs, with no timeout.
@@ -25,7 +26,7 @@
 - The relay sends nothing more to a life that has ended. To one that has left, it sends only a receipt for a packet of its own.
 - A leaving sender gives up all of its extents and its place in line together, once its last block is confirmed. Until then it answers recalls, and asks for nothing.
 - A sender that has left stays `:left` even if the relay restarts, and transmits nothing more.
-- A packet for an earlier life of the relay is answered at once, by a receipt that isn't repeated. Several that arrive together share one.
+- A packet for an earlier life of the relay is answered at once, by a receipt that isn't repeated. Several that arrive together share one. It frees nothing, but makes its sender's life known, so packets from that sender's earlier lives are refused from then on.
 - A sender that's waiting for room repeats its receipt once it has transmitted nothing for `idle_after`, if its program has tried or asked again meanwhile. That's how it learns of a new relay. The relay that it belongs to doesn't answer.
 - A block's packet grows by two bytes at most while both lives are under 128, and not at all while both are 0.
 - Extents that are in use may be recalled, so that a busy sender can't shut its neighbors out.
@@ -35,17 +36,21 @@
 - Blocks reach the relay's program in the order they arrive, which may not be the order they were placed.
 - An empty block takes one unit.
 - A sender takes the lowest place that fits. It asks for more room when a block doesn't fit, or when placing one leaves under a quarter of its room free.
-- The waiting sender with the fewest extents is served first. A grant doubles its extents, but takes at most half of the spare ones, rounded up. It takes the roomiest, and none where the smallest block that the sender was refused wouldn't fit. If it asked ahead of need, one free unit will do.
+- The waiting sender with the fewest extents is served first. A grant doubles its extents, but stops at its cap, and takes at most half of the spare ones, rounded up. It takes the roomiest, and none where the smallest block that the sender was refused wouldn't fit. If it asked ahead of need, one free unit will do.
 - If no spare extent has room for the largest block that the sender was refused, one is set aside for it. That counts as its turn in line, and it's granted the extent once that block fits. It may have several set aside, but after the first it takes any that suits its smaller blocks. `owner_of` gives none for an extent that's set aside.
 - A sender's largest refused block counts as waiting until one as large is placed, or the program has tried only smaller ones for `idle_after`. If what it needs changes while it waits, it tells the relay after `resend_after`.
 - An extent stays set aside however long its blocks are kept, even where another would have cleared sooner.
-- What's set aside for a sender goes back to being spare when it restarts or leaves, when it needs less, when it's granted room for its largest block, or when it has been out of line for `idle_after` and another sender waits.
-- Extents are recalled only while a sender waits and no spare one suits it.
+- What's set aside for a sender goes back to being spare when it restarts or leaves, when it needs less, when it's over a lowered cap, when it's granted room for its largest block, or when it has been out of line for `idle_after` and another sender waits.
+- Extents are recalled only from a sender that's over its cap, or while one that's under its cap waits and no spare one suits it.
 - A waiting sender is turned down, by a grant of nothing, if it has an idle extent or one of its extents is recalled. It loses its place in line. It asks again at once if it's low on room and has no empty extent, and otherwise when it next needs to.
 - An extent is idle once it has been empty for `idle_after`. Those idle longest are recalled first, but senders with unanswered recalls are tried last.
 - Once a sender has waited for `idle_after`, an extent that's in use is recalled from a sender with at least two more, or from anyone if it has none. A sender is safe from that for `idle_after` after each grant.
 - Of the extents in use, one that has room for the waiter's blocks is recalled first. One that has none isn't recalled while half of all the extents, rounded up, are recalled, spare or set aside, and hold blocks.
-- A recall can't be declined or withdrawn. The sender stops using the extent. It gives it up once the relay has confirmed its blocks there and every earlier notice has arrived, or at once if it's empty. What's freed there after the recall goes to the next owner.
+- A cap counts a sender's extents, those set aside for it, and those recalled that it hasn't yet given up. It lasts through the sender's restarts and leaving, and a new relay has none.
+- A sender at its cap keeps its place in line, and is passed over until it's under its cap again. It's turned down only when any other would be.
+- When a cap is lowered, the extras that are set aside are spare at once, and the rest are recalled. Of each kind, those with the fewest units held go first. Recalls that are under way count toward those that are needed.
+- If a sender's cap is lowered while a grant to it has yet to be put in a notice, that grant still goes out, and the extras are chosen and recalled straight afterward.
+- A recall can't be declined or withdrawn, even by raising a cap again. The sender stops using the extent. It gives it up once the relay has confirmed its blocks there and every earlier notice has arrived, or at once if it's empty. What's freed there after the recall goes to the next owner.
 - An extent can't be recalled until its grant has been put in a notice, or given up until its recall has. Only a forger would try that, and it's refused as `:not_recalled`. Likewise, a sender refuses a grant or a recall of an extent as `:contradictory` until its own confirmation is in a notice.
 - A sender can be 64 packets ahead of its oldest unconfirmed one, and the relay 8 for each sender. A packet is repeated every `resend_after` until it's confirmed, with no limit.
 - A repeated packet is confirmed again, since the first receipt may have been lost. That's its only effect.
