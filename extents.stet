@@ -8,6 +8,7 @@ pub module
 
 import ./layout
 import ./packets
+import ./peer
 import ./refusals
 import ./region
 import ./relay
@@ -29,6 +30,7 @@ pub type Sender = sender.Sender
 pub type SenderState = sender.State
 pub type SenderId = packets.SenderId
 pub type Life = packets.Life
+pub type Cap = peer.Cap
 
 pub type Layout = layout.Layout
 pub type ExtentCount = layout.ExtentCount

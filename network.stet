@@ -8,6 +8,7 @@ import ./extents
 import ./layout { Layout, units_per_extent }
 import ./ledger { Ledger }
 import ./packets { Life, SenderId }
+import ./peer { Cap }
 import ./refusals { BadPacket, Unplaced }
 import ./region { Block }
 import ./relay { Relay }
@@ -170,6 +171,10 @@ pub fn Network.restart_relay(edit self, life: Life, timing: Timing) {
 pub fn Network.ask_for_room(edit self) { @sender.ask_for_room() }
 
 pub fn Network.admit(edit self, id: SenderId) { @relay.admit(id) }
+
+pub fn Network.set_cap(edit self, id: SenderId, cap: Cap?, now: MonotonicTime) {
+  @relay.set_cap(id, cap, now)
+}
 
 pub fn Network.free(edit self, take block: Block, now: MonotonicTime) {
   proved require @relay.has(block)

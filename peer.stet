@@ -13,8 +13,12 @@ import ./timing { Timing }
 // those go on merging in the region's masks.
 const max_unconfirmed = 8
 
+// The most extents that a sender may have.
+pub type Cap = Int where it >= 1
+
 pub data Peer {
   link: Link,
+  cap: Cap?,
   life: Life,                // The sender's life that the link is with.
   latest_life: Life,         // Higher, if one has spoken only to an earlier relay.
   is_unaware: Bool = false,  // That one has yet to be told of the relay's restart.
@@ -36,14 +40,22 @@ pub data Peer {
   report_at: MonotonicTime = no_deadline,
 }
 
-pub fn Peer.new(id: SenderId, life: Life, owner: Owner, timing: Timing) -> Peer {
+pub fn Peer.new(id: SenderId, life: Life, owner: Owner, timing: Timing, cap: Cap?) -> Peer {
   link = Link.new(:relay, id, timing, max_unconfirmed)
-  Peer { link, life, latest_life: life, owner: proof_only(owner) }
+  Peer { link, cap, life, latest_life: life, owner: proof_only(owner) }
 }
 
-// All that's kept of a sender that leaves is what it takes to answer that life's packets.
+// All that's kept of a sender that leaves is its cap, and what it takes to answer that life's
+// packets.
 pub fn Peer.after_leaving(self) -> Peer {
-  Peer { link: @link, life: @life, latest_life: @latest_life, has_left: true, owner: @owner }
+  Peer {
+    link: @link,
+    cap: @cap,
+    life: @life,
+    latest_life: @latest_life,
+    has_left: true,
+    owner: @owner,
+  }
 }
 
 // Replaces `out` with a packet that's due, or returns false if none is.
@@ -83,8 +95,19 @@ pub fn Peer.next_packet(
   @link.next_packet(lives, now, edit out)
 }
 
+// The extents that count toward its cap. A recalled one does until it's given up.
+pub fn Peer.total(self) -> Int { @extent_count + @recall_count }
+
+pub fn Peer.is_under_cap(self) -> Bool {
+  if @cap is some(cap) { @total() < cap } else { true }
+}
+
 // How many more extents it should get. Doubling what it has soon ends its need to ask.
-pub fn Peer.wanted(self) -> Size { max(@extent_count, 1) }
+pub fn Peer.wanted(self) -> Size {
+  doubling = max(@extent_count, 1)
+  cap = @cap else return doubling
+  if @is_under_cap() { min(doubling, cap - @total()) } else { 0 }
+}
 
 // Leaves an extent that's being recalled out of the next notice of freeing.
 pub fn Peer.drop_report(edit self, extent: Size) {

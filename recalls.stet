@@ -40,6 +40,7 @@ pub fn choose(
   claim every index in result { extents.get(index)?.tenure is some(:granted(_)) }
   claim result.all_distinct(index => index)
 
+  if not peers[waiter].is_under_cap() { return [] }
   need = peers[waiter].need
   var idle = List<IdleExtent>(), busy: BusyExtent? = none
   for index, extent in extents {

@@ -9,7 +9,7 @@ import ./ledger { Standing }
 import ./link { no_deadline }
 import ./numbers
 import ./packets { Life, Packet, SenderId }
-import ./peer { Peer }
+import ./peer { Cap, Peer }
 import ./ranges { Part }
 import ./recalls
 import ./region { Owner, Region }
@@ -89,7 +89,16 @@ pub fn Relay.admit(edit self, id: SenderId) -> ignorable Bool {
   if @owners.has(id) { return false }
   owner = Owner(@peers.size)
   @owners[id] = owner
-  @peers.push(Peer.new(id, 0, owner, @timing))
+  @peers.push(Peer.new(id, 0, owner, @timing, none))
+  true
+}
+
+// Sets the most extents that a sender may have, in any life, or lifts that limit if `cap` is none.
+// Returns false, and changes nothing, if that id isn't admitted.
+pub fn Relay.set_cap(edit self, id: SenderId, cap: Cap?, now: MonotonicTime) -> ignorable Bool {
+  owner = @owners.get(id) else return false
+  @peers[owner].cap = cap
+  @grant_spare_extents(now)
   true
 }
 
@@ -228,13 +237,16 @@ fn Relay.begin_life(edit self, owner: Owner, packet: Packet) fails BadPacket {
   claim if succeeds {
     peer = @peers[owner]
     @has_replaced(old self, owner, peer)
-      and identical(peer, Peer.new(packet.sender, packet.lives.sender, owner, @timing))
+      and identical(
+        peer,
+        Peer.new(packet.sender, packet.lives.sender, owner, @timing, old @peers[owner].cap),
+      )
       and @expects(owner, packet)
       and packet.kind.has_layout
       and requests.read(packet.body, @region.layout) succeeds
   }
 
-  peer = Peer.new(packet.sender, packet.lives.sender, owner, @timing)
+  peer = Peer.new(packet.sender, packet.lives.sender, owner, @timing, @peers[owner].cap)
   peer.link.check(packet)
   if not packet.kind.has_layout { fail :wrong_life }
   _ = requests.read(packet.body, @region.layout)
@@ -363,7 +375,8 @@ fn Relay.take_farewell(edit self, owner: Owner, packet: Packet, now: MonotonicTi
   @peers[owner].link.accept(packet, now)
 }
 
-// Serves the sender with the fewest extents first, of those that can use what's spare.
+// Serves the sender with the fewest extents first, of those that are under their caps and can use
+// what's spare.
 fn Relay.grant_spare_extents(edit self, now: MonotonicTime) {
   claim never panics
   claim @has_same_links_as(old self) and @region.has_only_granted_since(old @region)
@@ -373,7 +386,10 @@ fn Relay.grant_spare_extents(edit self, now: MonotonicTime) {
 
     prove every waiter in @waiting { waiter < @peers.size }
     may_clear = @clearing.size < recalls.max_out_of_use(@region.extents)
-    able = @waiting.filter(waiter => may_clear or @peers[waiter].need.least <= room)
+    able = @waiting.filter(waiter => {
+      @peers[waiter].is_under_cap() and (may_clear or @peers[waiter].need.least <= room)
+    })
+
     owner = able.min_by(waiter => @peers[waiter].extent_count) else return
     @waiting.retain(waiter => waiter != owner)
 
@@ -485,8 +501,8 @@ fn Relay.grant_one(edit self, position: Size, owner: Owner, now: MonotonicTime) 
   @peers[owner].extent_count += 1
 }
 
-// Senders only wait when no spare extent suits them. A recall may never be answered, or its extent
-// never clear, so one that's still waiting after `idle_after` gets another.
+// Senders under their caps only wait when no spare extent suits them. A recall may never be
+// answered, or its extent never clear, so one that's still waiting after `idle_after` gets another.
 fn Relay.recall_for_waiters(edit self, now: MonotonicTime) {
   claim never panics
   claim @has_same_links_as(old self) and @region.has_same_units_as(old @region)
@@ -745,7 +761,7 @@ spec fn Relay.has_begun(self, before: Relay, packet: Packet) -> Bool {
   @spares_neighbors(before, packet)
     and @owners.get(packet.sender) is some(owner)
     and @peers[owner].has_accepted(
-      Peer.new(packet.sender, packet.lives.sender, owner, before.timing),
+      Peer.new(packet.sender, packet.lives.sender, owner, before.timing, before.peers[owner].cap),
       packet,
     )
 }

@@ -1,6 +1,6 @@
 // A relay and its senders, with a plain model that checks the rules in NOTES.md at each call. The
 // model has a flag for each byte, and uses only what the package offers its users.
-import extents { Block, Layout, Life, Relay, Sender, SenderId, SenderState }
+import extents { Block, Cap, Layout, Life, Relay, Sender, SenderId, SenderState }
 import ./wire
 
 fn is_confirmation(bytes: [u8]) -> Bool {
@@ -71,6 +71,10 @@ pub fn Watched.leave(edit self, sender: SenderId) {
   expect @state(sender) == @histories[sender].state
 }
 
+pub fn Watched.set_cap(edit self, sender: SenderId, cap: Cap?) {
+  expect @relay.set_cap(sender, cap, @now)
+}
+
 pub fn Watched.state(self, sender: SenderId) -> SenderState { @senders[sender].state() }
 
 pub fn Watched.unconfirmed(self, sender: SenderId) -> List<Text> {
@@ -129,6 +133,10 @@ pub fn Watched.free(edit self, position: Size) {
 
 pub fn Watched.owners(self) -> List<SenderId?> {
   List.filled_by(@layout.extent_count, extent => @relay.owner_of(extent))
+}
+
+pub fn Watched.extents_of(self, sender: SenderId) -> Size {
+  @owners().count(owner => owner == sender)
 }
 
 // A packet between a sender and the relay.

@@ -1,0 +1,159 @@
+// Senders that may have only so many extents.
+import extents { Cap, Layout, Relay, Sender, SenderId }
+import ./street { Street }
+import ./wire
+
+// There are 16 extents, and sender 1 has a cap.
+fn capped_at(cap: Cap?) -> Street {
+  var street = Street.new(16, 3)
+  street.world.set_cap(1, cap)
+  street
+}
+
+// Has a sender try a block each second, and returns how many it placed.
+fn Street.try_for(edit self, seconds: Int, sender: SenderId, size: Size = 1024) -> Int {
+  var placed = 0
+  for _ in 0..seconds {
+    placed += Int(@world.place(sender, size))
+    @wait()
+  }
+
+  placed
+}
+
+fn Street.spare_count(self) -> Int { @world.owners().count(owner => owner is none) }
+
+// How many extents the relay's recalls have named.
+fn Street.recalled_count(self) -> Int {
+  recalls = @log.filter(packet => wire.kind_of(packet.bytes) == :recalled)
+  recalls.sum(packet => wire.units_in(packet.bytes).size) / 64
+}
+
+test "a sender stops at its cap, and its neighbor gets the rest" {
+  var street = capped_at(3)
+  expect street.try_for(60, 1) == 3
+  expect street.world.extents_of(1) == 3 and street.spare_count() == 13
+  expect street.try_for(60, 2) == 13
+  for _ in 0..600 {
+    expect not street.world.place(1, 1024) and not street.world.place(2, 1024)
+    street.wait()
+  }
+
+  expect street.recalled_count() == 0
+}
+
+test "a sender at its cap reuses its own room, and gets more once the cap is raised or lifted" {
+  var street = capped_at(3)
+  expect street.try_for(60, 1) == 3
+  street.free(1024)
+  expect street.place_within(5, 1, "l".repeat(1024)) == 1024 and street.world.extents_of(1) == 3
+
+  street.world.set_cap(1, 5)
+  expect street.try_for(15, 1) == 2
+  expect street.try_for(60, 1) == 0 and street.world.extents_of(1) == 5
+
+  street.world.set_cap(1, none)
+  expect street.try_for(60, 1) == 11 and street.world.extents_of(1) == 16
+}
+
+test "a capped sender that loses power doesn't shut its neighbor out" {
+  var street = capped_at(8)
+  expect street.try_for(60, 1) == 8
+  for extent in 0..8 { street.free(extent * 1024) }
+
+  var waited = 0
+  while not street.world.place(2, 50) {
+    _ = street.tick_without(packet => packet.sender == 1)
+    waited += 1
+    expect waited <= 5
+  }
+}
+
+test "a cap lasts through its sender's restarts and leaving" {
+  var street = capped_at(2)
+  for life in 0..3 {
+    if life == 2 {
+      street.world.leave(1)
+      street.wait(5)
+      expect street.world.state(1) == :left
+    }
+
+    if life > 0 { street.world.restart(1) }
+    var placed = 0
+    for _ in 0..60 {
+      placed += street.try_for(1, 1)
+      expect street.world.extents_of(1) <= 2
+    }
+
+    expect placed == 2
+  }
+}
+
+test "a new relay has no caps" {
+  var street = capped_at(2)
+  expect street.try_for(60, 1) == 2
+  street.restart_relay()
+  street.world.restart(1)
+  expect street.try_for(60, 1) == 16
+}
+
+test "waiting at a cap takes few packets" {
+  var street = capped_at(1)
+  expect street.try_for(600, 1) == 1 and street.log.size < 100
+}
+
+test "an id that isn't admitted can't be capped, and a cap of all the extents changes nothing" {
+  layout = Layout { extent_count: 16, unit_size: 16 }
+  var relay = Relay.new(layout), sender = Sender.new(9, layout)
+  var now = MonotonicTime.distant_past(), packet = List<u8>()
+  expect not relay.set_cap(9, 1, now)
+  sender.ask_for_room()
+  expect sender.next_packet(now, edit packet)
+  expect relay.receive(packet, now) fails :misaddressed
+
+  relay.admit(9)
+  if each(false, true) { expect relay.set_cap(9, 100, now) }
+  for second in 0..120 {
+    if second == 60 { expect relay.set_cap(9, 16, now) }
+    if second >= 60 {
+      for extent in 0..16 { expect relay.owner_of(extent) == 9 }
+      expect sender.place("l".repeat(1024)) fails :no_room
+    } else {
+      _ = sender.place("l".repeat(1024)) catch :no_room { 0 }
+    }
+
+    now += 1s
+    while sender.next_packet(now, edit packet) { _ = relay.receive(packet, now) }
+    while relay.next_packet(now, edit packet) is not none {
+      expect wire.kind_of(packet) != :recalled
+      sender.receive(packet, now)
+    }
+  }
+}
+
+test "no more idle extents are recalled for a sender than its cap leaves room for" {
+  var street = capped_at(5)
+  street.settle_in(2, 16, [])
+  street.wait(20)
+  expect street.try_for(120, 1) == 5
+  expect street.recalled_count() == 5 and street.world.extents_of(2) == 11
+}
+
+test "a busy neighbor shares with a waiting sender only up to its cap, and more once that's lifted" {
+  var street = capped_at(2)
+  expect street.try_for(60, 2) == 16
+  for (cap, share) in [(some(Cap(2)), 2), (none, 8)] {
+    street.world.set_cap(1, cap)
+    street.hold_time = 3
+    while street.world.held_count() > 0 { street.free(street.world.held[0].offset) }
+    for _ in 0..200 {
+      for sender in 1..=u32(2) {
+        while street.world.place(sender, 512) {}
+      }
+
+      street.wait()
+    }
+
+    expect street.world.extents_of(1) == share and street.recalled_count() == share
+  }
+}
