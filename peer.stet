@@ -26,6 +26,7 @@ pub data Peer {
   owner: ProofOnly<Owner>,                 // What the region knows this sender as.
   extent_count: Size = 0,                  // This leaves out those that are recalled.
   recall_count: Size = 0,                  // The extents that are recalled, and not yet given up.
+  set_aside_count: Size = 0,               // Those that are being cleared for it.
   review_at: MonotonicTime = no_deadline,  // While it waits, when to look for extents to recall.
   need: Need = Need {},
   need_number: Size = 0,  // That of the packet which gave it.
@@ -96,7 +97,7 @@ pub fn Peer.next_packet(
 }
 
 // The extents that count toward its cap. A recalled one does until it's given up.
-pub fn Peer.total(self) -> Int { @extent_count + @recall_count }
+pub fn Peer.total(self) -> Int { @extent_count + @recall_count + @set_aside_count }
 
 pub fn Peer.is_under_cap(self) -> Bool {
   if @cap is some(cap) { @total() < cap } else { true }

@@ -396,10 +396,9 @@ fn Relay.grant_spare_extents(edit self, now: MonotonicTime) {
     // One extent is set aside for its largest block before its smaller ones are served, and more
     // only if they'd be no use to it. Each takes a turn in the line, just as a grant does.
     Need { least, most } = @peers[owner].need
-    if may_clear
-        and room < most
-        and (room < least or not @clearing.any((_, other) => other == owner)) {
+    if may_clear and room < most and (room < least or @peers[owner].set_aside_count == 0) {
       @clearing[@spare.remove(position)] = owner
+      @peers[owner].set_aside_count += 1
       @waiting.push(owner)
     } else {
       @grant(owner, min(@peers[owner].wanted(), @spare.size.ceil_div(2)), now)
@@ -459,8 +458,16 @@ fn Relay.end_lapsed_clearing(edit self, now: MonotonicTime) {
 
 // Lets anyone have the extents that were set aside for a sender.
 fn Relay.stop_clearing(edit self, owner: Owner) {
+  proved require owner < @peers.size
   claim never panics
-  claim identical(self, Relay { ..old self, spare: @spare, clearing: @clearing })
+  claim identical(self, Relay { ..old self, spare: @spare, clearing: @clearing, peers: @peers })
+  claim @peers.size == old @peers.size and every index, peer in old @peers {
+    identical(
+      @peers[index],
+      if index == owner { Peer { ..peer, set_aside_count: 0 } } else { peer },
+    )
+  }
+
   claim every _, other in @clearing { other != owner }
 
   for extent, other in @clearing {
@@ -473,6 +480,7 @@ fn Relay.stop_clearing(edit self, owner: Owner) {
   }
 
   @clearing.retain((_, other) => other != owner)
+  @peers[owner].set_aside_count = 0
 }
 
 // Returns the position of the spare extent with the longest run of free units, and that length.

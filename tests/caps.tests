@@ -157,3 +157,53 @@ test "a busy neighbor shares with a waiting sender only up to its cap, and more 
     expect street.world.extents_of(1) == share and street.recalled_count() == share
   }
 }
+
+// Each extent holds one block at its start, from sender 1, who has left.
+fn littered(kept_sizes: [Int]) -> Street {
+  var street = Street.new(kept_sizes.size, 4)
+  street.settle_in(1, kept_sizes.size, kept_sizes)
+  street.world.leave(1)
+  street.wait(5)
+  expect street.spare_count() == kept_sizes.size
+  street
+}
+
+test "what's set aside for a sender counts toward its cap" {
+  var street = littered([16, 16, 16, 16]), placed = 0
+  street.world.set_cap(2, 1)
+  expect street.try_for(30, 2) == 0
+  for _ in 0..60 {
+    expect not street.world.place(2, 1024)
+    placed += street.try_for(1, 3, 1008)
+  }
+
+  expect placed == 3 and street.spare_count() == 1
+  offset = 1024 * try street.world.owners().find(none)
+  street.free(offset)
+  expect street.place_within(5, 2, "l".repeat(1024)) == offset
+}
+
+test "nothing more is recalled for a sender whose cap is taken up by what's set aside" {
+  cap = each(1, 2)
+  var street = capped_at(cap)
+  street.settle_in(2, 16, List.filled(16, 16))
+  expect street.try_for(300, 1) == 0
+  expect street.recalled_count() == cap and street.world.extents_of(2) == 16 - cap
+}
+
+test "a sender at its cap that moves on from a large block is served in its place" {
+  var street = littered([16, 16, 16, 16])
+  street.world.set_cap(2, 1)
+  expect street.try_for(30, 2) == 0
+  expect street.place_within(20, 2, "small") is not none and street.world.extents_of(2) == 1
+}
+
+test "a sender at its cap waits for the extent that's set aside, even if another clears" {
+  var street = littered([16, 32])
+  street.world.set_cap(2, 1)
+  expect street.try_for(5, 2) == 0
+  street.free(1024)
+  expect street.try_for(60, 2) == 0
+  street.world.set_cap(2, 2)
+  expect street.place_within(5, 2, "l".repeat(1024)) == 1024
+}
