@@ -103,6 +103,15 @@ pub fn Peer.is_under_cap(self) -> Bool {
   if @cap is some(cap) { @total() < cap } else { true }
 }
 
+// How many of that many extents its cap has no room for.
+pub fn Peer.excess(self, count: Int) -> Int {
+  if @cap is some(cap) and count > cap { count - cap } else { 0 }
+}
+
+// Whether some of its extents are due to be recalled for its cap. They can't be chosen while a
+// grant waits for a notice, since that one's extents can't be recalled yet.
+pub fn Peer.has_extras(self) -> Bool { @excess(@extent_count) > 0 and @to_grant.is_empty() }
+
 // How many more extents it should get. Doubling what it has soon ends its need to ask.
 pub fn Peer.wanted(self) -> Size {
   doubling = max(@extent_count, 1)

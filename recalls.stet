@@ -87,6 +87,23 @@ pub fn choose(
   chosen
 }
 
+// Returns the extents to recall from a sender that has `count` more than its cap.
+pub fn extras(extents: [Extent], owner: Owner, count: Size) -> List<Size> {
+  var granted = List<Size>()
+  for index, extent in extents {
+    if extent.tenure == :granted(owner) { granted.push(index) }
+  }
+
+  emptiest(extents, granted, count)
+}
+
+// Returns up to `count` of the candidates, taking those with the fewest units held.
+pub fn emptiest(extents: [Extent], take candidates: List<Size>, count: Size) -> List<Size> {
+  candidates.sort_by(index => extents[index].held.count_ones())
+  candidates.truncate(count)
+  candidates
+}
+
 // An extent that's being cleared is no use to anyone until enough of its blocks are freed, which
 // may take any time. So half of the extents are left in use, however long a sender has waited.
 pub fn max_out_of_use(extents: [Extent]) -> Size { extents.size.ceil_div(2) }

@@ -94,10 +94,12 @@ pub fn Relay.admit(edit self, id: SenderId) -> ignorable Bool {
 }
 
 // Sets the most extents that a sender may have, in any life, or lifts that limit if `cap` is none.
-// Returns false, and changes nothing, if that id isn't admitted.
+// Any extras are taken back. Returns false, and changes nothing, if that id isn't admitted.
 pub fn Relay.set_cap(edit self, id: SenderId, cap: Cap?, now: MonotonicTime) -> ignorable Bool {
   owner = @owners.get(id) else return false
   @peers[owner].cap = cap
+  @stop_clearing_extras(owner)
+  if @peers[owner].has_extras() { @recall_extras(owner, now) }
   @grant_spare_extents(now)
   true
 }
@@ -483,6 +485,17 @@ fn Relay.stop_clearing(edit self, owner: Owner) {
   @peers[owner].set_aside_count = 0
 }
 
+// Likewise, but only those that take it over its cap.
+fn Relay.stop_clearing_extras(edit self, owner: Owner) {
+  excess = @peers[owner].excess(@peers[owner].total())
+  set_aside = @clearing.keys().filter(extent => @clearing.get(extent) == owner)
+  for extent in recalls.emptiest(@region.extents, set_aside, excess) {
+    @clearing.swap_remove(extent)
+    @spare.push(extent)
+    @peers[owner].set_aside_count -= 1
+  }
+}
+
 // Returns the position of the spare extent with the longest run of free units, and that length.
 fn Relay.roomiest_spare(self) -> (Size, Int)? {
   claim never panics
@@ -537,6 +550,12 @@ fn Relay.recall_for_waiters(edit self, now: MonotonicTime) {
 
     @review_at = min(@review_at, @peers[waiter].review_at)
   }
+}
+
+// Recalls the extents that a sender has beyond its cap.
+fn Relay.recall_extras(edit self, owner: Owner, now: MonotonicTime) {
+  excess = @peers[owner].excess(@peers[owner].extent_count)
+  for extent in recalls.extras(@region.extents, owner, excess) { @recall_one(extent, now) }
 }
 
 fn Relay.recall_one(edit self, extent: Size, now: MonotonicTime) {
@@ -637,6 +656,7 @@ pub fn Relay.next_packet(edit self, now: MonotonicTime, edit packet: List<u8>) -
     invariant @has_only_queued_since(old self)
     invariant every owner, peer in @peers { peer.owner == owner and peer.agrees_with(@region) }
 
+    if @peers[@turn].has_extras() { @recall_extras(Owner(@turn), now) }
     edit peer = @peers[@turn]
     @turn = if @turn + 1 < @peers.size { @turn + 1 } else { 0 }
     peer.queue_notices(edit @region, now, edit @parts)

@@ -207,3 +207,78 @@ test "a sender at its cap waits for the extent that's set aside, even if another
   street.world.set_cap(2, 2)
   expect street.place_within(5, 2, "l".repeat(1024)) == 1024
 }
+
+test "lowering a cap makes the extents with the fewest units held spare, with nobody waiting" {
+  var street = Street.new(6, 3)
+  street.settle_in(1, 6, [48, 1024, 16, 500, 32])
+  street.world.set_cap(1, 3)
+  expect street.world.extents_of(1) == 6
+  street.wait(3)
+  expect street.world.owners() == [1, 1, none, 1, none, none] and street.recalled_count() == 3
+  expect street.world.free_bytes(1) == 976 + 512 and street.world.held_count() == 5
+  expect street.try_for(60, 1) == 0 and street.try_for(60, 2, 992) == 3
+}
+
+// Sender 2 has extent 0, and its large block has extents 1 and 2 set aside.
+fn with_two_set_aside() -> Street {
+  var street = littered([16, 32, 48, 64])
+  expect street.place_within(5, 2, "small") == 16
+  expect street.try_for(30, 2) == 0 and street.world.owners() == [2, none, none, none]
+  street
+}
+
+test "lowering a cap takes back what's set aside first, and a waiting neighbor gets it at once" {
+  var street = with_two_set_aside()
+  expect street.try_for(5, 3, 976) == 0
+  street.world.set_cap(2, 2)
+  expect street.world.owners() == [2, 3, none, none]
+  expect street.try_for(5, 3, 976) == 1
+
+  street.world.set_cap(2, 1)
+  expect street.try_for(5, 3, 976) == 1
+  expect street.world.owners() == [2, 3, 3, 3] and street.recalled_count() == 0
+}
+
+test "what's still set aside after a cap is lowered is granted once it clears" {
+  var street = with_two_set_aside()
+  street.world.set_cap(2, 2)
+  street.free(2048)
+  expect street.place_within(5, 2, "l".repeat(1024)) == 2048 and street.world.extents_of(2) == 2
+}
+
+test "a silent sender keeps its extras until it answers, and they count toward its cap" {
+  var street = Street.new(16, 3)
+  street.settle_in(1, 16, [])
+  for cap in [8, 8, 4, 6] {
+    street.world.set_cap(1, cap)
+    for _ in 0..30 { _ = street.tick_without(packet => packet.sender == 1) }
+    expect street.world.extents_of(1) == 16
+  }
+
+  street.wait(5)
+  expect street.world.extents_of(1) == 4 and street.spare_count() == 12
+  expect street.try_for(60, 1) == 6
+}
+
+test "a cap that's lowered before a grant has gone out takes back that grant's extents too" {
+  var street = Street.new(16, 3)
+  expect street.try_for(3, 1) == 1
+  expect street.world.extents_of(1) == 2 and street.world.free_bytes(1) == 0
+  street.world.set_cap(1, 1)
+  street.wait(3)
+  expect street.world.owner_of(0) == 1 and street.spare_count() == 15
+}
+
+test "an extra extent stays with its sender while a block is on its way there" {
+  var street = Street.new(2, 3)
+  street.settle_in(1, 2, [1024])
+  expect street.world.place_bytes(1, "late") == 1024
+  street.world.set_cap(1, 1)
+  for _ in 0..60 {
+    _ = street.tick_without(packet => packet.bytes.ends_with("late"))
+    expect street.world.owner_of(1) == 1
+  }
+
+  street.wait(5)
+  expect street.world.owners() == [1, none] and street.world.read(1) == "late".bytes
+}
