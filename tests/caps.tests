@@ -1,5 +1,6 @@
 // Senders that may have only so many extents.
 import extents { Cap, Layout, Relay, Sender, SenderId }
+import random
 import ./street { Street }
 import ./wire
 
@@ -281,4 +282,30 @@ test "an extra extent stays with its sender while a block is on its way there" {
 
   street.wait(5)
   expect street.world.owners() == [1, none] and street.world.read(1) == "late".bytes
+}
+
+type Few = Int where 1 <= it <= 8
+
+// A cap of 3 would let the neighbor have extents recalled, to even out their shares.
+test "a neighbor fares just as if the senders at their caps, and their extents, weren't there" (
+  capped_count: Few,
+  other_extents: Few,
+  seed: u32,
+) {
+  var rng = random.new(seed)
+  caps = List.filled_by(capped_count, _ => 1 + rng.below(2))
+  var crowded = Street.new(caps.sum() + other_extents, 1 + capped_count)
+  for index, cap in caps {
+    crowded.world.set_cap(u32(1 + index), Cap(cap))
+    expect crowded.try_for(10, u32(1 + index)) == cap
+  }
+
+  var alone = Street.new(other_extents, 1)
+  alone.hold_time = rng.below(20)
+  crowded.hold_time = alone.hold_time
+  for _ in 0..100 {
+    for sender in 1..=u32(capped_count) { expect not crowded.world.place(sender, 1024) }
+    size = rng.below(1025)
+    expect crowded.try_for(1, 0, size) == alone.try_for(1, 0, size)
+  }
 }

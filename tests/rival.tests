@@ -1,7 +1,7 @@
 // A forger that competes with honest senders for the relay's extents. It knows the protocol, so
 // most of its packets get past the header. But it gives extents up whenever it likes, and goes for
 // long stretches without confirming anything, so that the relay's notices to it wait for room.
-import extents { Layout, SenderId }
+import extents { Cap, Layout, SenderId }
 import random
 import ./watched { Watched }
 import ./wire { Kind }
@@ -128,4 +128,18 @@ test "a forger that competes for extents can't crash the relay, or harm a neighb
     // A forger that confirms nothing may sit on the only extent for most of the run.
     expect run.world.placed_count > 20
   }
+}
+
+test "a forger can't get past its cap, even one that changes while its link is full" (seed: u32) {
+  set_time_limit(120s)
+  var run = Rivalry.new(5, seed)
+  for tick in 0..900 {
+    if tick % 10 == 0 { run.world.set_cap(run.forger, Cap.of(run.rng.below(4))) }
+    for _ in 0..4 { run.misbehave() }
+    if tick % 150 >= 120 { run.confirm() }
+    run.world.place(u32(run.rng.below(neighbor_count)), run.rng.below(129))
+    run.tick()
+  }
+
+  expect run.extents_won_back > 5 and run.forgeries_on_full_link > 500
 }

@@ -1,4 +1,4 @@
-import extents { Layout }
+import extents { Cap, Layout }
 import random
 import ../lossy { Channel, Conditions }
 import ./watched { Transmission, Watched }
@@ -73,13 +73,14 @@ test "a run is the same if every packet is received twice" (
 }
 
 // A life rises by one more than the number.
-type Upheaval = restart(Who, u8) | leave(Who) | restart_relay(u8)
+type Upheaval = restart(Who, u8) | leave(Who) | restart_relay(u8) | set_cap(Who, FewExtents?)
 
 fn Watched.undergo(edit self, upheaval: Upheaval) {
   match upheaval {
     :restart(sender, step) => @restart(sender, u32(step) + 1)
     :leave(sender) => @leave(sender)
     :restart_relay(step) => @restart_relay(u32(step) + 1)
+    :set_cap(sender, cap) => @set_cap(sender, cap.map(most => Cap(most)))
   }
 }
 
@@ -103,7 +104,7 @@ fn eventful_run(
   run
 }
 
-test "the rules hold through restarts and leaving, and repeats make no difference" (
+test "the rules hold through restarts, leaving and new caps, and repeats make no difference" (
   extents: FewExtents,
   steps: List<Step>,
   upheavals: List<(u8, Upheaval)>,
@@ -129,7 +130,13 @@ fn Watched.shake(edit self, edit rng: random.Rng) {
 
 // Four senders take turns at being the busy one, for five minutes on a very bad channel.
 // The relay frees none of the oldest `kept_count` blocks that it holds, but for one now and then.
-fn run_on_channel(layout: Layout, kept_count: Int, seed: Int, is_shaken: Bool = false) -> Watched {
+fn run_on_channel(
+  layout: Layout,
+  kept_count: Int,
+  seed: Int,
+  is_shaken: Bool = false,
+  is_capped: Bool = false,
+) -> Watched {
   conditions = Conditions { loss: 30, repetition: 30, jitter: 3s }
   var world = Watched.new(layout, 4), rng = random.new(seed)
   var up = List.filled_by(4, id => Channel.new(conditions, seed * 8 + id))
@@ -137,6 +144,9 @@ fn run_on_channel(layout: Layout, kept_count: Int, seed: Int, is_shaken: Bool = 
   for tick in 0..1200 {
     world.now += 250ms
     if is_shaken { world.shake(edit rng) }
+
+    // Every few seconds a cap changes. There's no cap of 0, so that lifts it.
+    if is_capped and rng.below(20) == 0 { world.set_cap(u32(rng.below(4)), Cap.of(rng.below(4))) }
     for _ in 0..rng.below(12) {
       sender = if rng.below(50) == 0 { rng.below(4) } else { tick / 150 % 4 }
       world.place(
@@ -190,6 +200,16 @@ test "the rules hold through restarts and leaving, on a bad channel" (seed: u32)
   for (extent_count, kept_count) in [(2, 0), (7, 8)] {
     layout = Layout { extent_count, unit_size: 2 }
     var world = run_on_channel(layout, kept_count, seed, is_shaken: true)
+    expect world.placed_count > 50 and world.handovers > 3
+    world.expect_recovery_from_restarts()
+  }
+}
+
+test "the rules hold while caps change, on a bad channel" (seed: u32) {
+  set_time_limit(120s)
+  for (extent_count, kept_count, is_shaken) in [(7, 0, false), (5, 8, true)] {
+    layout = Layout { extent_count, unit_size: 2 }
+    var world = run_on_channel(layout, kept_count, seed, is_shaken, is_capped: true)
     expect world.placed_count > 50 and world.handovers > 3
     world.expect_recovery_from_restarts()
   }

@@ -27,6 +27,7 @@ pub type Watched {
   senders: List<Sender>,
   histories: List<History>,
   forger_life: Life = 0,
+  caps: Map<SenderId, Cap> = Map(),
   pub now: MonotonicTime = MonotonicTime.distant_past(),
   pub readonly held: List<Block> = [],
   is_taken: List<Bool>,  // A byte is taken from when it's placed until its block is freed.
@@ -60,6 +61,7 @@ pub fn Watched.restart_relay(edit self, step: Life = 1) {
     history = History { ..history, seen: 0, accepted: 0, has_left: false, answers_due: 0 }
   }
 
+  @caps.clear()
   @held.clear()
   @placed.clear()
   @is_taken.fill(false)
@@ -72,7 +74,20 @@ pub fn Watched.leave(edit self, sender: SenderId) {
 }
 
 pub fn Watched.set_cap(edit self, sender: SenderId, cap: Cap?) {
+  before = @owners()
+  if cap is some(most) { @caps[sender] = most } else { @caps.swap_remove(sender) }
   expect @relay.set_cap(sender, cap, @now)
+  for extent, owner in before { expect owner is none or @relay.owner_of(extent) == owner }
+  @expect_caps_kept(before)
+}
+
+// Whoever has come to own an extent since `before` is within its cap.
+fn Watched.expect_caps_kept(self, before: [SenderId?]) {
+  for sender, cap in @caps {
+    for extent, owner in before {
+      if owner != sender and @owner_of(extent) == sender { expect @extents_of(sender) <= cap }
+    }
+  }
 }
 
 pub fn Watched.state(self, sender: SenderId) -> SenderState { @senders[sender].state() }
@@ -128,7 +143,9 @@ pub fn Watched.free(edit self, position: Size) {
   block = @held.remove(position)
   expect @relay.read(block) == @placed.swap_remove(block.offset)?.bytes
   @is_taken[block.offset..block.offset + max(block.size, 1)].fill(false)
+  before = @owners()
   @relay.free(block, @now)
+  @expect_caps_kept(before)
 }
 
 pub fn Watched.owners(self) -> List<SenderId?> {
@@ -170,6 +187,7 @@ pub fn Watched.transmit(edit self) -> List<Transmission> {
   }
 
   for extent, owner in before { expect owner is none or @relay.owner_of(extent) == owner }
+  @expect_caps_kept(before)
   due
 }
 
@@ -244,6 +262,7 @@ fn Watched.deliver_to_relay(edit self, packet: Transmission) -> Bool {
     @held.push(block)
   }
 
+  @expect_caps_kept(before)
   if @histories[packet.sender].has_left { expect not @owners().has(packet.sender) }
 
   // A new life has nothing but the one extent that a first request may get.
@@ -297,6 +316,7 @@ pub fn Watched.deliver_forgery(edit self, forger: SenderId, bytes: [u8]) -> Bool
     expect owner == forger and (is_confirmation(bytes) or wire.lives_in(bytes).0 > @forger_life)
   }
 
+  @expect_caps_kept(before)
   @forger_life = wire.lives_in(bytes).0
 
   true
@@ -323,7 +343,8 @@ pub fn Watched.clear_second(edit self, kept_size: Size? = none) -> ignorable Boo
   not due.is_empty()
 }
 
-// Delivers packets, and frees nothing, until each sender has just the free units of its extents.
+// Delivers packets, and frees nothing, until each sender has just the free units of its extents,
+// and no more extents than its cap.
 fn Watched.expect_no_lost_room(edit self) {
   for _ in 0..120 {
     @now += 1s
@@ -331,6 +352,7 @@ fn Watched.expect_no_lost_room(edit self) {
   }
 
   @finish_handovers()
+  for sender, cap in @caps { expect @extents_of(sender) <= cap }
   size = @layout.extent_size()
   for id in 0..u32(@senders.size) {
     var free = size * @owners().count(owner => owner == id)
