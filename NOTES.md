@@ -42,7 +42,7 @@
 - An extent stays set aside however long its blocks are kept, even where another would have cleared sooner.
 - What's set aside for a sender goes back to being spare when it restarts or leaves, when it needs less, when it's over a lowered cap, when it's granted room for its largest block, or when it has been out of line for `idle_after` and another sender waits.
 - Extents are recalled only from a sender that's over its cap, or while one that's under its cap waits and no spare one suits it.
-- A waiting sender is turned down, by a grant of nothing, if it has an idle extent or one of its extents is recalled. It loses its place in line. It asks again at once if it's low on room and has no empty extent, and otherwise when it next needs to.
+- A waiting sender is turned down, by a grant of nothing, if it has an idle extent or one of its extents is recalled for a neighbor. It loses its place in line. It asks again at once if it's low on room and has no empty extent, and otherwise when it next needs to.
 - An extent is idle once it has been empty for `idle_after`. Those idle longest are recalled first, but senders with unanswered recalls are tried last.
 - Once a sender has waited for `idle_after`, an extent that's in use is recalled from a sender with at least two more, or from anyone if it has none. A sender is safe from that for `idle_after` after each grant.
 - Of the extents in use, one that has room for the waiter's blocks is recalled first. One that has none isn't recalled while half of all the extents, rounded up, are recalled, spare or set aside, and hold blocks.

@@ -5,6 +5,7 @@ import ./masks
 import ./numbers { Numbers }
 import ./packets { Life, Lives, Packet, SenderId }
 import ./ranges { Part }
+import ./recalls
 import ./region { Owner, Region }
 import ./requests { Need }
 import ./timing { Timing }
@@ -108,10 +109,6 @@ pub fn Peer.excess(self, count: Int) -> Int {
   if @cap is some(cap) and count > cap { count - cap } else { 0 }
 }
 
-// Whether some of its extents are due to be recalled for its cap. They can't be chosen while a
-// grant waits for a notice, since that one's extents can't be recalled yet.
-pub fn Peer.has_extras(self) -> Bool { @excess(@extent_count) > 0 and @to_grant.is_empty() }
-
 // How many more extents it should get. Doubling what it has soon ends its need to ask.
 pub fn Peer.wanted(self) -> Size {
   doubling = max(@extent_count, 1)
@@ -129,6 +126,23 @@ pub fn Peer.drop_report(edit self, extent: Size) {
   }
 
   @to_report.retain(other => other != extent)
+  if @to_report.is_empty() { @report_at = no_deadline }
+}
+
+// Recalls the extents that it has beyond its cap. They can't be chosen while a grant waits for a
+// notice, since that one's extents can't be recalled yet.
+pub fn Peer.recall_extras(edit self, owner: Owner, edit region: Region) {
+  excess = @excess(@extent_count)
+  if excess == 0 or not @to_grant.is_empty() { return }
+  for extent in recalls.extras(region.extents, owner, excess) {
+    _ = region.recall(extent)
+    @extent_count -= 1
+    @recall_count += 1
+    @to_recall.push(extent)
+  }
+
+  // There may be very many, so they're all dropped in one pass.
+  @to_report.retain(extent => region.extents[extent].tenure is :granted(_))
   if @to_report.is_empty() { @report_at = no_deadline }
 }
 

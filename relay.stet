@@ -99,7 +99,7 @@ pub fn Relay.set_cap(edit self, id: SenderId, cap: Cap?, now: MonotonicTime) -> 
   owner = @owners.get(id) else return false
   @peers[owner].cap = cap
   @stop_clearing_extras(owner)
-  if @peers[owner].has_extras() { @recall_extras(owner, now) }
+  @peers[owner].recall_extras(owner, edit @region)
   @grant_spare_extents(now)
   true
 }
@@ -552,12 +552,6 @@ fn Relay.recall_for_waiters(edit self, now: MonotonicTime) {
   }
 }
 
-// Recalls the extents that a sender has beyond its cap.
-fn Relay.recall_extras(edit self, owner: Owner, now: MonotonicTime) {
-  excess = @peers[owner].excess(@peers[owner].extent_count)
-  for extent in recalls.extras(@region.extents, owner, excess) { @recall_one(extent, now) }
-}
-
 fn Relay.recall_one(edit self, extent: Size, now: MonotonicTime) {
   proved require @region.tenure(extent) is some(:granted(_))
   claim never panics
@@ -654,12 +648,16 @@ pub fn Relay.next_packet(edit self, now: MonotonicTime, edit packet: List<u8>) -
   if now >= @review_at { @recall_for_waiters(now) }
   for _ in 0..@peers.size {
     invariant @has_only_queued_since(old self)
-    invariant every owner, peer in @peers { peer.owner == owner and peer.agrees_with(@region) }
+    invariant every index, peer in @peers { peer.owner == index and peer.agrees_with(@region) }
 
-    if @peers[@turn].has_extras() { @recall_extras(Owner(@turn), now) }
-    edit peer = @peers[@turn]
+    owner = Owner(@turn)
+    edit peer = @peers[owner]
     @turn = if @turn + 1 < @peers.size { @turn + 1 } else { 0 }
+    had_grant = not peer.to_grant.is_empty()
     peer.queue_notices(edit @region, now, edit @parts)
+
+    // Its cap may have been lowered while that grant waited.
+    if had_grant { peer.recall_extras(owner, edit @region) }
     if peer.next_packet(@life, now, edit packet) { return peer.link.sender }
   }
 

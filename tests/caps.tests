@@ -309,3 +309,14 @@ test "a neighbor fares just as if the senders at their caps, and their extents, 
     expect crowded.try_for(1, 0, size) == alone.try_for(1, 0, size)
   }
 }
+
+test "what's freed just before a cap is lowered is reported only in the extents that are kept" {
+  var street = Street.new(3, 3)
+  street.settle_in(1, 3, [1024, 1024, 16])
+  expect street.world.place_bytes(1, "s") == 2064
+  street.wait(2)
+  for offset in [0, 1024, 2064] { street.free(offset) }
+  street.world.set_cap(1, 1)
+  street.wait(3)
+  expect street.world.owners() == [none, none, 1] and street.world.free_bytes(1) == 1008
+}
