@@ -132,13 +132,34 @@ pub fn Peer.drop_report(edit self, extent: Size) {
 // Recalls the extents that it has beyond its cap. They can't be chosen while a grant waits for a
 // notice, since that one's extents can't be recalled yet.
 pub fn Peer.recall_extras(edit self, owner: Owner, edit region: Region) {
+  proved require @owner == owner and @agrees_with(region)
+  claim never panics
+  claim @agrees_with(region) and @has_only_recalled_since(old self, region, old region)
+  claim if @cap is some(cap) {
+    @extent_count >= min(cap, old @extent_count)
+  } else {
+    @extent_count == old @extent_count
+  }
+
   excess = @excess(@extent_count)
   if excess == 0 or not @to_grant.is_empty() { return }
-  for extent in recalls.extras(region.extents, owner, excess) {
+  extras = recalls.extras(region.extents, owner, excess)
+  for done, extent in extras {
+    invariant every later in extras[done..] { region.tenure(later) == :granted(owner) }
+    invariant @has_only_recalled_since(old self, region, old region) and @lists_tenures(region)
+    invariant @extent_count == old @extent_count - done
+      and @to_report.items() == old @to_report.items()
+    invariant @extent_count == region.granted_count(owner)
+      and @recall_count == region.recalled_count(owner)
+
     _ = region.recall(extent)
     @extent_count -= 1
     @recall_count += 1
     @to_recall.push(extent)
+  }
+
+  prove every extent in @to_report.items() {
+    @to_report.items().count_of(extent) > 0 and extent < region.extents.size
   }
 
   // There may be very many, so they're all dropped in one pass.
@@ -251,6 +272,7 @@ pub spec fn Peer.has_nothing(self) -> Bool {
     and (@has_left or @link.ledger == Ledger {})
     and @extent_count == 0
     and @recall_count == 0
+    and @set_aside_count == 0
     and @to_grant.is_empty()
     and @to_recall.is_empty()
     and @to_report.is_empty()
@@ -274,6 +296,45 @@ pub spec fn Peer.has_accepted(self, before: Peer, packet: Packet) -> Bool {
 
 pub spec fn Peer.has_same_lives_as(self, before: Peer) -> Bool {
   @life == before.life and @latest_life == before.latest_life and @has_left == before.has_left
+}
+
+// Whether its cap allows that many more extents, beside those it has and those set aside for it.
+pub spec fn Peer.has_room_for(self, count: Int) -> Bool {
+  if @cap is some(cap) {
+    @extent_count + @recall_count + @set_aside_count + count <= cap
+  }
+}
+
+pub spec fn Peer.fits_cap(self) -> Bool { @has_room_for(0) }
+pub spec fn Peer.is_at_cap(self) -> Bool { not @has_room_for(1) }
+
+// Whether it's within its cap, or else has been granted nothing since, and has nothing set aside.
+pub spec fn Peer.keeps_to_cap(self, before: Peer) -> Bool {
+  @fits_cap()
+    or (@life == before.life
+      and @set_aside_count == 0
+      and @extent_count <= before.extent_count
+      and @extent_count + @recall_count <= before.extent_count + before.recall_count)
+}
+
+// Whether all that has happened since is that some of this sender's extents were recalled.
+spec fn Peer.has_only_recalled_since(
+  self,
+  before: Peer,
+  region: Region,
+  old_region: Region,
+) -> Bool {
+  identical(self, Peer {
+    ..before,
+    extent_count: @extent_count,
+    recall_count: @recall_count,
+    to_recall: @to_recall,
+    to_report: @to_report,
+    report_at: @report_at,
+  })
+    and @extent_count <= before.extent_count
+    and @extent_count + @recall_count == before.extent_count + before.recall_count
+    and region.has_only_recalled_from(old_region, @owner)
 }
 
 // The units that the region counts as the sender's to use are those that notices have handed it,
@@ -308,6 +369,8 @@ pub spec fn Peer.carries_on_from(self, before: Peer, region: Region, old_region:
     and @has_same_lives_as(before)
     and @extent_count == before.extent_count
     and @recall_count == before.recall_count
+    and @set_aside_count == before.set_aside_count
+    and @cap == before.cap
     and @link.carries_on_from(before.link)
     and region.keeps_blocks_of(old_region)
     and region.differs_only_for(old_region, @owner)

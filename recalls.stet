@@ -39,6 +39,7 @@ pub fn choose(
   claim never panics
   claim every index in result { extents.get(index)?.tenure is some(:granted(_)) }
   claim result.all_distinct(index => index)
+  claim if peers[waiter].is_at_cap() { result.is_empty() }
 
   if not peers[waiter].is_under_cap() { return [] }
   need = peers[waiter].need
@@ -89,8 +90,15 @@ pub fn choose(
 
 // Returns the extents to recall from a sender that has `count` more than its cap.
 pub fn extras(extents: [Extent], owner: Owner, count: Size) -> List<Size> {
+  claim never panics
+  claim every index in result { extents.get(index)?.tenure == :granted(owner) }
+  claim result.all_distinct(index => index) and result.size <= count
+
   var granted = List<Size>()
   for index, extent in extents {
+    invariant every found in granted { found < index and extents[found].tenure == :granted(owner) }
+    invariant granted.all_distinct(found => found)
+
     if extent.tenure == :granted(owner) { granted.push(index) }
   }
 
@@ -99,6 +107,12 @@ pub fn extras(extents: [Extent], owner: Owner, count: Size) -> List<Size> {
 
 // Returns up to `count` of the candidates, taking those with the fewest units held.
 pub fn emptiest(extents: [Extent], take candidates: List<Size>, count: Size) -> List<Size> {
+  proved require every index in candidates { index < extents.size }
+  proved require candidates.all_distinct(index => index)
+  claim never panics
+  claim result.size == min(count, (old candidates).size) and result.all_distinct(index => index)
+  claim every index in result { (old candidates).has(index) }
+
   candidates.sort_by(index => extents[index].held.count_ones())
   candidates.truncate(count)
   candidates

@@ -40,14 +40,22 @@ pub unique type Relay {
     @spare.count_of(extent) + Int(@clearing.has(extent)) == Int(@region.tenure(extent) == :spare)
   }
   claim every _, owner in @clearing { owner < @peers.size }
+  claim @counts_set_aside()
   claim (every owner in @waiting { owner < @peers.size }) and @turn < max(@peers.size, 1)
 
   // A sender that has left has no place in line and nothing set aside. Nor has it any extent.
   claim every owner in @waiting { not @peers[owner].has_left }
   claim every _, owner in @clearing { not @peers[owner].has_left }
 
+  // Nothing is set aside for a sender that's over its cap.
+  claim every peer in @peers { peer.fits_cap() or peer.set_aside_count == 0 }
+
   // At most half of the extents are ever set aside.
   claim 2 * @clearing.size <= @region.extents.size + 1
+
+  // Nothing that's granted or set aside takes a sender over its cap, and only `set_cap` changes
+  // one.
+  claim every method except [set_cap, change_cap] { @keeps_to_caps(old self) }
 
   // A life that it has heard from is never forgotten, so earlier ones stay refused.
   claim every pub method {
@@ -96,10 +104,18 @@ pub fn Relay.admit(edit self, id: SenderId) -> ignorable Bool {
 // Sets the most extents that a sender may have, in any life, or lifts that limit if `cap` is none.
 // Any extras are taken back. Returns false, and changes nothing, if that id isn't admitted.
 pub fn Relay.set_cap(edit self, id: SenderId, cap: Cap?, now: MonotonicTime) -> ignorable Bool {
+  claim never panics
+  claim result == (old @owners).has(id) and (result or identical(self, old self))
+  claim @has_same_links_as(old self) and @region.has_same_units_as(old @region)
+  claim @layout() == (old self).layout() and @keeps_ledgers_of(old self)
+  claim every owner, before in old @peers {
+    @peers[owner].cap == (if @owners.get(id) == owner { cap } else { before.cap })
+      and @peers[owner].keeps_to_cap(before)
+  }
+
   owner = @owners.get(id) else return false
-  @peers[owner].cap = cap
-  @stop_clearing_extras(owner)
-  @peers[owner].recall_extras(owner, edit @region)
+  @change_cap(owner, cap)
+  @recall_extras(owner)
   @grant_spare_extents(now)
   true
 }
@@ -129,6 +145,8 @@ pub fn Relay.receive(edit self, bytes: [u8], now: MonotonicTime) -> Block? fails
     life = packet.lives.sender
     before.life <= after.life <= life
       and after.ledger_for(life).has_at_most_heard(before.ledger_for(life), packet)
+  } by {
+    hears_at_most(self, old self, packet)
   }
 
   // Once a life has been heard from, every packet of an earlier one is refused.
@@ -236,6 +254,7 @@ fn Relay.begin_life(edit self, owner: Owner, packet: Packet) fails BadPacket {
     and packet.lives.sender >= @peers[owner].latest_life
   claim never panics
   claim if fails { identical(self, old self) }
+  claim @region.keeps_blocks_of(old @region) and @region.owes_no_more_than(old @region)
   claim if succeeds {
     peer = @peers[owner]
     @has_replaced(old self, owner, peer)
@@ -258,7 +277,7 @@ fn Relay.begin_life(edit self, owner: Owner, packet: Packet) fails BadPacket {
 // Takes back all that a sender has or waits for, and replaces its record. Its blocks stay held.
 fn Relay.start_afresh(edit self, owner: Owner, take peer: Peer) {
   proved require owner < @peers.size and peer.link.sender == @peers[owner].link.sender
-  proved require peer.owner == owner and peer.has_nothing()
+  proved require peer.owner == owner and peer.has_nothing() and peer.cap == @peers[owner].cap
   claim never panics
   claim @has_replaced(old self, owner, peer)
 
@@ -279,6 +298,17 @@ fn Relay.take_block(edit self, owner: Owner, packet: Packet, now: MonotonicTime)
   }
 
   claim if succeeds { @region.has_bytes(result, packets.block_bytes(packet.body)) }
+  claim if succeeds {
+    result.sender == packet.sender
+      and result.offset == packets.block_start(packet.body) * @region.layout.unit_size
+      and (every other: Block { not (old @region).has(other) or other.is_apart_from(result) })
+      and every at in result.offset..result.offset + result.size {
+        @region.holds(at) and @region.owner_at(at) == owner
+      }
+  }
+
+  claim @region.keeps_blocks_of(old @region) and @region.keeps_owners_of(old @region)
+  claim @region.owes_no_more_than(old @region)
   claim every other: Block {
     not (old @region).has(other) or @region.keeps(old @region, other)
   }
@@ -371,6 +401,7 @@ fn Relay.take_farewell(edit self, owner: Owner, packet: Packet, now: MonotonicTi
   }
 
   claim if succeeds { @region.has_vacated(old @region, owner, 0) }
+  claim @region.keeps_blocks_of(old @region) and @region.owes_no_more_than(old @region)
 
   _ = requests.read(packet.body, @region.layout)
   @start_afresh(owner, @peers[owner].after_leaving())
@@ -383,8 +414,15 @@ fn Relay.grant_spare_extents(edit self, now: MonotonicTime) {
   claim never panics
   claim @has_same_links_as(old self) and @region.has_only_granted_since(old @region)
 
+  // However many senders wait at their caps, no other is left waiting for room that's spare.
+  claim every waiter in @waiting {
+    @peers[waiter].is_at_cap()
+      or every extent in @spare { @region.extents[extent].room() < @peers[waiter].need.least }
+  }
+
   while not @waiting.is_empty() and @roomiest_spare() is some((position, room)) {
     invariant @has_same_links_as(old self) and @region.has_only_granted_since(old @region)
+    invariant @keeps_to_caps(old self) and @counts_set_aside()
 
     prove every waiter in @waiting { waiter < @peers.size }
     may_clear = @clearing.size < recalls.max_out_of_use(@region.extents)
@@ -399,8 +437,7 @@ fn Relay.grant_spare_extents(edit self, now: MonotonicTime) {
     // only if they'd be no use to it. Each takes a turn in the line, just as a grant does.
     Need { least, most } = @peers[owner].need
     if may_clear and room < most and (room < least or @peers[owner].set_aside_count == 0) {
-      @clearing[@spare.remove(position)] = owner
-      @peers[owner].set_aside_count += 1
+      @set_aside(position, owner)
       @waiting.push(owner)
     } else {
       @grant(owner, min(@peers[owner].wanted(), @spare.size.ceil_div(2)), now)
@@ -408,15 +445,29 @@ fn Relay.grant_spare_extents(edit self, now: MonotonicTime) {
   }
 }
 
+fn Relay.set_aside(edit self, position: Size, owner: Owner) {
+  proved require position < @spare.size, owner < @peers.size and not @peers[owner].has_left
+  proved require @peers[owner].has_room_for(1) and 2 * @clearing.size < @region.extents.size
+  claim never panics
+  claim @has_same_links_as(old self) and identical(@region, old @region)
+
+  prove @spare.count_of(@spare[position]) > 0 and not @clearing.has(@spare[position])
+  @clearing[@spare.remove(position)] = owner
+  @peers[owner].set_aside_count += 1
+}
+
 // Grants up to `count` of the roomiest spare extents, but none that's no use to the sender.
 fn Relay.grant(edit self, owner: Owner, count: Size, now: MonotonicTime) {
   proved require owner < @peers.size and not @peers[owner].has_left
+  proved require @peers[owner].has_room_for(count)
   claim never panics
   claim @has_same_links_as(old self) and @region.has_only_granted_since(old @region)
 
   need = @peers[owner].need
   var is_met = false
-  for _ in 0..count {
+  for done in 0..count {
+    invariant @keeps_to_caps(old self) and @peers[owner].has_room_for(count - done)
+
     (position, room) = @roomiest_spare() else break
     if room < need.least { break }
     if room >= need.most { is_met = true }
@@ -452,6 +503,8 @@ fn Relay.end_lapsed_clearing(edit self, now: MonotonicTime) {
 
   cutoff = now - @timing.idle_after
   for owner in Set.of(@clearing.values()) {
+    invariant @keeps_to_caps(old self)
+
     if @peers[owner].answered_at <= cutoff and not @waiting.has(owner) { @stop_clearing(owner) }
   }
 
@@ -462,14 +515,8 @@ fn Relay.end_lapsed_clearing(edit self, now: MonotonicTime) {
 fn Relay.stop_clearing(edit self, owner: Owner) {
   proved require owner < @peers.size
   claim never panics
-  claim identical(self, Relay { ..old self, spare: @spare, clearing: @clearing, peers: @peers })
-  claim @peers.size == old @peers.size and every index, peer in old @peers {
-    identical(
-      @peers[index],
-      if index == owner { Peer { ..peer, set_aside_count: 0 } } else { peer },
-    )
-  }
-
+  claim @has_only_stopped_clearing(old self, owner, old @peers[owner].cap)
+    and @peers[owner].set_aside_count == 0
   claim every _, other in @clearing { other != owner }
 
   for extent, other in @clearing {
@@ -485,11 +532,23 @@ fn Relay.stop_clearing(edit self, owner: Owner) {
   @peers[owner].set_aside_count = 0
 }
 
-// Likewise, but only those that take it over its cap.
-fn Relay.stop_clearing_extras(edit self, owner: Owner) {
+// Gives a sender a new cap, and lets anyone have what's set aside for it beyond that.
+fn Relay.change_cap(edit self, owner: Owner, cap: Cap?) {
+  proved require owner < @peers.size
+  claim never panics
+  claim @has_only_stopped_clearing(old self, owner, cap)
+
+  @peers[owner].cap = cap
   excess = @peers[owner].excess(@peers[owner].total())
-  set_aside = @clearing.keys().filter(extent => @clearing.get(extent) == owner)
-  for extent in recalls.emptiest(@region.extents, set_aside, excess) {
+  set_aside = @clearing.entry_list().filter(entry => entry.value == owner).map(entry => entry.key)
+  prove set_aside.size == @peers[owner].set_aside_count
+  extras = recalls.emptiest(@region.extents, set_aside, excess)
+  for done, extent in extras {
+    invariant every later in extras[done..] { @clearing.get(later) == owner }
+    invariant @peers[owner].set_aside_count == old @peers[owner].set_aside_count - done
+    invariant @has_only_stopped_clearing(old self, owner, cap)
+    invariant @counts_set_aside()
+
     @clearing.swap_remove(extent)
     @spare.push(extent)
     @peers[owner].set_aside_count -= 1
@@ -499,7 +558,11 @@ fn Relay.stop_clearing_extras(edit self, owner: Owner) {
 // Returns the position of the spare extent with the longest run of free units, and that length.
 fn Relay.roomiest_spare(self) -> (Size, Int)? {
   claim never panics
-  claim if result is some((position, _)) { position < @spare.size }
+  claim if result is some((position, room)) {
+    position < @spare.size and every extent in @spare { @region.extents[extent].room() <= room }
+  } else {
+    @spare.is_empty()
+  }
 
   var best: (Size, Int)? = none
   for position, extent in reverse @spare {
@@ -513,6 +576,7 @@ fn Relay.roomiest_spare(self) -> (Size, Int)? {
 
 fn Relay.grant_one(edit self, position: Size, owner: Owner, now: MonotonicTime) {
   proved require position < @spare.size, owner < @peers.size and not @peers[owner].has_left
+  proved require @peers[owner].has_room_for(1)
   claim never panics
   claim @has_same_links_as(old self) and @region.has_only_granted_since(old @region)
 
@@ -531,15 +595,22 @@ fn Relay.recall_for_waiters(edit self, now: MonotonicTime) {
   cutoff = now - @timing.idle_after
   @end_lapsed_clearing(now)
   idlers = recalls.idlers(@region.extents, cutoff)
-  for idler in @waiting.filter(waiter => idlers.has(waiter)) { @turn_down(idler, now) }
+  for idler in @waiting.filter(waiter => idlers.has(waiter)) {
+    invariant @keeps_to_caps(old self)
+
+    @turn_down(idler, now)
+  }
 
   @review_at = no_deadline
   for waiter in copy @waiting {
+    invariant @keeps_to_caps(old self)
+
     if now >= @peers[waiter].review_at {
       chosen = recalls.choose(@region.extents, @peers, waiter, cutoff)
       for done, extent in chosen {
         invariant every later in chosen[done..] { @region.tenure(later) is some(:granted(_)) }
         invariant @has_same_links_as(old self) and @region.has_same_units_as(old @region)
+        invariant @keeps_to_caps(old self)
 
         @recall_one(extent, now)
       }
@@ -550,6 +621,14 @@ fn Relay.recall_for_waiters(edit self, now: MonotonicTime) {
 
     @review_at = min(@review_at, @peers[waiter].review_at)
   }
+}
+
+fn Relay.recall_extras(edit self, owner: Owner) {
+  proved require owner < @peers.size
+  claim never panics
+  claim @has_same_links_as(old self) and @region.has_same_units_as(old @region)
+
+  @peers[owner].recall_extras(owner, edit @region)
 }
 
 fn Relay.recall_one(edit self, extent: Size, now: MonotonicTime) {
@@ -617,9 +696,20 @@ fn Relay.release(edit self, take block: Block, now: MonotonicTime) {
   claim never panics
   claim not @region.has(block)
   claim @layout() == (old self).layout() and @keeps_ledgers_of(old self)
+  claim every owner: Owner {
+    every unit: Int {
+      not @region.owes(owner, unit) or (old @region).owes(owner, unit) or block.has(unit)
+    }
+  }
 
   extent = block.extent()
   was_reported = @region.release(block, now)
+  prove every owner: Owner {
+    every unit: Int {
+      not @region.owes(owner, unit) or (old @region).owes(owner, unit) or (old block).has(unit)
+    }
+  }
+
   match @region.extents[extent].tenure {
     :granted(owner) => if was_reported {
       edit peer = @peers[owner]
@@ -647,21 +737,31 @@ pub fn Relay.next_packet(edit self, now: MonotonicTime, edit packet: List<u8>) -
 
   if now >= @review_at { @recall_for_waiters(now) }
   for _ in 0..@peers.size {
-    invariant @has_only_queued_since(old self)
+    invariant @has_only_queued_since(old self) and @keeps_to_caps(old self)
     invariant every index, peer in @peers { peer.owner == index and peer.agrees_with(@region) }
 
+    prove @owners.get(@peers[@turn].link.sender) == @turn
     owner = Owner(@turn)
-    edit peer = @peers[owner]
     @turn = if @turn + 1 < @peers.size { @turn + 1 } else { 0 }
-    had_grant = not peer.to_grant.is_empty()
-    peer.queue_notices(edit @region, now, edit @parts)
-
-    // Its cap may have been lowered while that grant waited.
-    if had_grant { peer.recall_extras(owner, edit @region) }
+    @queue_notices(owner, now)
+    edit peer = @peers[owner]
     if peer.next_packet(@life, now, edit packet) { return peer.link.sender }
   }
 
   none
+}
+
+// Turns the news that's due for a sender into numbered notices.
+fn Relay.queue_notices(edit self, owner: Owner, now: MonotonicTime) {
+  proved require owner < @peers.size
+  claim never panics except [numbers.run_out]
+  claim @has_only_queued_since(old self)
+
+  had_grant = not @peers[owner].to_grant.is_empty()
+  @peers[owner].queue_notices(edit @region, now, edit @parts)
+
+  // Its cap may have been lowered while that grant waited.
+  if had_grant { @recall_extras(owner) }
 }
 
 // Returns who has an extent, or none if it's spare or set aside. A recalled one is its sender's
@@ -766,6 +866,31 @@ spec fn Relay.has_same_links_as(self, before: Relay) -> Bool {
     and every owner, peer in before.peers { @peers[owner].has_same_link_as(peer) }
 }
 
+spec fn Relay.counts_set_aside(self) -> Bool {
+  every owner, peer in @peers {
+    peer.set_aside_count == @clearing.values().count(other => other == owner)
+  }
+}
+
+spec fn Relay.keeps_to_caps(self, before: Relay) -> Bool {
+  @peers.size >= before.peers.size and every owner, peer in before.peers {
+    @peers[owner].cap == peer.cap and @peers[owner].keeps_to_cap(peer)
+  }
+}
+
+// Whether all that has changed is that one sender has this cap, and may have less set aside.
+spec fn Relay.has_only_stopped_clearing(self, before: Relay, owner: Owner, cap: Cap?) -> Bool {
+  identical(self, Relay { ..before, spare: @spare, clearing: @clearing, peers: @peers })
+    and @peers.size == before.peers.size
+    and every index, peer in before.peers {
+      set_aside_count = @peers[index].set_aside_count
+      identical(
+        @peers[index],
+        if index == owner { Peer { ..peer, cap, set_aside_count } } else { peer },
+      ) and set_aside_count <= peer.set_aside_count
+    }
+}
+
 // Whether every sender's link but the packet's is as it was.
 spec fn Relay.spares_neighbors(self, before: Relay, packet: Packet) -> Bool {
   @has_same_senders_as(before)
@@ -826,6 +951,25 @@ spec fn Relay.has_only_queued_since(self, before: Relay) -> Bool {
         and @peers[owner].has_same_lives_as(peer)
         and @peers[owner].has_freed_only(peer, before.region)
     }
+}
+
+// Whichever way a packet was taken, its sender's ledger has gained no more than that packet.
+proof fn hears_at_most(relay: Relay, earlier: Relay, packet: Packet) {
+  require if relay.is_outdated(packet) {
+    relay.has_noted(earlier, packet)
+      and earlier.standing_of(packet.sender).life <= packet.lives.sender
+  } else if earlier.is_new_life(packet) {
+    relay.has_begun(earlier, packet)
+  } else {
+    relay.has_accepted(earlier, packet)
+      and earlier.standing_of(packet.sender).life == packet.lives.sender
+  }
+
+  spec before = earlier.standing_of(packet.sender)
+  spec after = relay.standing_of(packet.sender)
+  spec life = packet.lives.sender
+  claim before.life <= after.life <= life
+    and after.ledger_for(life).has_at_most_heard(before.ledger_for(life), packet)
 }
 
 proof fn counts_down(extents: [Size], end: Int, extent: Size) {
