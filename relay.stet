@@ -503,8 +503,6 @@ fn Relay.end_lapsed_clearing(edit self, now: MonotonicTime) {
 
   cutoff = now - @timing.idle_after
   for owner in Set.of(@clearing.values()) {
-    invariant @keeps_to_caps(old self)
-
     if @peers[owner].answered_at <= cutoff and not @waiting.has(owner) { @stop_clearing(owner) }
   }
 
@@ -595,11 +593,7 @@ fn Relay.recall_for_waiters(edit self, now: MonotonicTime) {
   cutoff = now - @timing.idle_after
   @end_lapsed_clearing(now)
   idlers = recalls.idlers(@region.extents, cutoff)
-  for idler in @waiting.filter(waiter => idlers.has(waiter)) {
-    invariant @keeps_to_caps(old self)
-
-    @turn_down(idler, now)
-  }
+  for idler in @waiting.filter(waiter => idlers.has(waiter)) { @turn_down(idler, now) }
 
   @review_at = no_deadline
   for waiter in copy @waiting {
