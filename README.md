@@ -49,6 +49,7 @@ demo/main.stet has three senders that compete over a bad radio, and prints who h
 | `sender.state()` | `:active`, `:leaving`, `:left` or `:relay_restarted`. In all but the first, `place` fails with `:ended`, `free_bytes` is 0, and asking for room or leaving does nothing. |
 | `sender.unconfirmed()` | The bytes of each block that the relay hasn't confirmed, in the order placed. |
 | `relay.admit(id)` | Starts to accept a sender's packets, in any of its lives. |
+| `relay.set_cap(id, cap, now)` | Sets the most extents that a sender may have, or lifts that limit if `cap` is `none`. Returns false, and changes nothing, if the id isn't admitted. |
 | `relay.read(block)`, `relay.free(block, now)` | Reads a block in place, or frees it. A block can't be copied, so freeing it twice doesn't compile. Both panic at any relay but the one that received the block. If you drop one without freeing it, its bytes stay held for good. |
 | `relay.owner_of(extent)` | Who has an extent, which may not be who placed the blocks in it. |
 | `extents.sender_of(packet)` | The id in a packet, for you to check before the relay receives it. |
@@ -62,6 +63,20 @@ demo/main.stet has three senders that compete over a bad radio, and prints who h
 - **Your link** has to drop damaged packets, and tell you who sent each one. There's no checksum or signature here. Drop a packet whose `sender_of` is anyone else, or a neighbor can put its own block in place of that sender's, and neither side will notice.
 
 packets.stet, ranges.stet and requests.stet describe the format, and NOTES.md has the finer rules.
+
+## Capping a sender
+A sender may come to have every extent, and keeps them if it then falls silent. To leave room for its neighbors, give it a *cap*, from 1 up, at any time after it's admitted:
+
+```stet
+relay.admit(7)
+relay.set_cap(7, 4, now)     // Sender 7 may have 4 extents at most.
+relay.set_cap(7, none, now)  // Now it has no cap, as at first.
+```
+
+- **At its cap,** a sender gets `:no_room` for a block that doesn't fit in its own extents, even if others are spare. It waits in line, and is served as usual if you raise or lift the cap. Senders aren't told of caps, so devices needn't be updated.
+- **What counts** is its extents, any that are set aside for it, and any that are recalled but not yet given up. So with a cap of 1, a sender whose large block has an extent set aside waits for that one to clear, and so do its smaller blocks.
+- **If you lower a cap** below what the sender has, the extras become spare: first those set aside, and then those with the fewest units held. Their blocks stay put. The sender has to answer a recall, so **a lower cap takes nothing from one that's already silent.**
+- **A cap lasts** through its sender's restarts and leaving. A new relay has none, so set them again when you admit its senders.
 
 ## Restarting and leaving
 Each side has a *life*, from 0 (the default) to 4,294,967,295, as in `Sender.new(7, layout, life: 3)` and `Relay.new(layout, life: 3)`. The package saves nothing. Your program raises the life at each start, by any amount, and has to save the new one before it transmits.
@@ -77,7 +92,7 @@ Each side has a *life*, from 0 (the default) to 4,294,967,295, as in `Sender.new
 ## What's proved
 The proofs rule out harm, and it's the tests that show that work gets done. The numbers are those of the rules in NOTES.md.
 
-**Of both sides together** (network.stet), for any order of calls, restarts and leaving, with any packet lost, delayed or repeated, and with neighbors who send anything at all:
+**Of both sides together** (network.stet), for any order of calls, restarts, leaving and changes of cap, with any packet lost, delayed or repeated, and with neighbors who send anything at all:
 - The two accounts agree. Each unit that the relay counts as a sender's to use is in just one place: with that sender, or in one packet on its way. (11) So once the relay knows a new life, no unit is left with an earlier one.
 - (1) A sender places a block only in its own extents, on bytes that the relay doesn't hold and that no other block is on its way to.
 - (2) An extent stays its sender's for as long as that sender could use any of it, or has a block on its way there. No neighbor's packet can take it.
@@ -91,10 +106,12 @@ These are about a sender's running life and the relay that it belongs to. They t
 - (2) An extent leaves its sender only if it was recalled, and a new packet from that sender names it as given up and hands back every unit there that was that sender's to use. Or else that packet is the sender's farewell, or the first of a higher life.
 - (3) Receiving a packet twice in a row leaves either side exactly as receiving it once did. A later repeat brings no block, and changes no extent, byte or free room. It may still prompt a receipt, or bring a newer one that lets waiting notices out or ends a sender's leaving.
 - (6) The relay stores a block only in an extent of its sender's, and a packet that's refused has no effect.
-- (6) Whatever packets came before, `receive` and `next_packet` on either side and `place` never panic, until one link has carried 2^56 packets. Nor do `read` and `free`, given a block that the relay holds.
+- (6) Whatever packets came before, `receive` and `next_packet` on either side, `place` and `set_cap` never panic, until one link has carried 2^56 packets. Nor do `read` and `free`, given a block that the relay holds.
 - (9) At most half of the extents, rounded up, are set aside at once.
 - (10) Neither side forgets the highest life that it has accepted a packet from, and each refuses every packet of an earlier one.
 - (8, 11) A higher life is taken up only by a packet that gives the relay's `Layout`. Each extent of the earlier lives is then spare, or granted anew.
+- (13) After any call, a sender is within its cap, or else has nothing set aside and no more extents than it had before. That counts those that are recalled. A new life always starts within its cap. Only `set_cap` changes a cap, and only for the id that it's given. For an id that isn't admitted, it changes nothing.
+- (14) Each time the relay serves the line, it leaves no sender waiting that's under its cap and whose smallest block fits in a spare extent, however many others wait at theirs. It chooses no extent to recall for a sender at its cap. That it serves the line whenever it should is only tested.
 - A packet for another life of the relay brings no block, and changes no extent. A sender that isn't active places nothing, and one that's `:left` or `:relay_restarted` transmits nothing.
 - A packet's header, a block's place and bytes, and a notice's ranges read back as they were written.
 
@@ -104,6 +121,7 @@ A side that refused every packet would keep most of what's proved. So it's tests
 - (4) Every block arrives once, with the bytes that were placed, unless a restart cuts it off. None arrives twice. Once packets get through, each sender has just the free units of its extents.
 - (5) A waiting sender gets room.
 - (11) A leaving sender comes to be `:left`, one that tries a block learns of a new relay, and all the room can be used again afterward.
+- Once packets get through, a sender has no more extents than a lowered cap.
 - A whole run is the same if every packet is received twice.
 
 Over a perfect link, tests also show that:
@@ -113,14 +131,16 @@ Over a perfect link, tests also show that:
 
 tests/restarts.tests, tests/leaving.tests and tests/new_relay.tests show that a restart ends a sender's place in line and frees what was set aside, how soon that room is used again, what the relay still sends to a life that's over, and what `unconfirmed` gives.
 
+tests/caps.tests shows which extras are taken back, that a raised cap is soon used, that waiting at a cap takes few packets, and (14) that a neighbor places the same blocks as if the senders at their caps, and their extents, weren't there.
+
 Other tests cover which extents are granted and recalled, when packets go out, that a sender takes the lowest place that fits, that notices have as few ranges as they can, and that the bytes follow the format's description. That each call comes to an end isn't proved either.
 
 Forgers are tested as well as proved against. One competes with honest senders for extents (tests/rival.tests) and one poses as the relay (tests/false_relay.tests), and both hold back receipts until the other side's link is full.
 
 ## What's checked at run time
-`owner_of` panics if there's no such extent. (7) `read` and `free` check on every call, before anything changes, that the block has this relay's id. That's a random 64-bit number, which `Relay.new` draws from `Random`. So two relays can't tell their blocks apart once in 2^64 pairs, or if a fake `Random` gives them the same bytes.
+`owner_of` panics if there's no such extent. A cap below 1 doesn't compile, or panics if it's only known at run time, so convert one from outside with `Cap.of`. (7) `read` and `free` check on every call, before anything changes, that the block has this relay's id. That's a random 64-bit number, which `Relay.new` draws from `Random`. So two relays can't tell their blocks apart once in 2^64 pairs, or if a fake `Random` gives them the same bytes.
 
 ## Speed and memory
 bench/main.stet times a block's whole round, with both sides in one process and blocks of about 100 bytes. It takes about 100 ns with 8 senders and 64 KB, and 150 to 400 ns with 1,000 senders and up to 64 MB. With blocks freed in random order, notices and receipts cost 1 to 2 bytes a block.
 
-Beside its region, the relay needs 40 bytes for each extent, a map entry for each that's set aside, and about 1 KB for each sender. It needs nothing for each block but the `Block` that you keep, and (12) no more after five million restarts than after one. A sender's restart or farewell takes one pass over the extents, which is about 10 µs for 16,384 and 30 ms for the most that there can be. A sender needs 17 bytes for each of the region's extents, and keeps a copy of its last 64 packets.
+Beside its region, the relay needs 40 bytes for each extent, a map entry for each that's set aside, and about 1 KB for each sender. It needs nothing for each block but the `Block` that you keep, and (12) no more after five million restarts than after one. A sender's restart or farewell takes one pass over the extents, which is about 10 µs for 16,384 and 30 ms for the most that there can be. Lowering a cap takes about one such pass, and a sort of the sender's extents. A sender that waits at its cap costs one every `resend_after`, like any that waits. A sender needs 17 bytes for each of the region's extents, and keeps a copy of its last 64 packets.
