@@ -90,28 +90,29 @@ Each side has a *life*, from 0 (the default) to 4,294,967,295, as in `Sender.new
 - **One limit.** A sender's first request names no life of the relay. If a copy reaches a new relay after that sender has left, it's granted an extent, and keeps it until it comes back.
 
 ## What's proved
-The proofs rule out harm, and it's the tests that show that work gets done. The numbers are those of the rules in NOTES.md.
+The proofs rule out harm, and it's the tests that show that work gets done. The numbers are those of the rules in NOTES.md. REVIEWS.md has the known cases where a sender waits too long, or a call is slow.
 
 **Of both sides together** (network.stet), for any order of calls, restarts, leaving and changes of cap, with any packet lost, delayed or repeated, and with neighbors who send anything at all:
-- The two accounts agree. Each unit that the relay counts as a sender's to use is in just one place: with that sender, or in one packet on its way. (11) So once the relay knows a new life, no unit is left with an earlier one.
+- The two accounts agree. Each unit that the relay counts as a sender's to use is in just one place: with that sender, or in one packet on its way. (11) So once the relay has started a sender's new life, no unit is left with an earlier one.
 - (1) A sender places a block only in its own extents, on bytes that the relay doesn't hold and that no other block is on its way to.
 - (2) An extent stays its sender's for as long as that sender could use any of it, or has a block on its way there. No neighbor's packet can take it.
-- (2, 11) By the time the relay accepts a leaving sender's farewell, it has accepted the packet of every block that the sender placed. The sender then has no extent, no place in line and nothing set aside, and it isn't `:left` any sooner.
+- (2, 11) A leaving sender's last packet is its *farewell*. By the time the relay accepts that, it has accepted the packet of every block that the sender placed. The sender then has no extent, no place in line and nothing set aside, and it isn't `:left` any sooner.
 
 These are about a sender's running life and the relay that it belongs to. They take it that the two sides have the same `Layout`, that each restart raises the life, and that your link damages no packet and lets nobody else use that sender's id or pose as the relay.
 
 **Of each call,** whatever packet it's given:
 - (1) A block has its packet's offset and bytes, and shares no unit with another. It stays held and reads the same until it's itself freed, whatever else is received, transmitted or freed, and so whoever comes to have its extent, restarts or leaves.
 - (1) A notice of freeing names only units that were freed in its sender's extents, and not yet reported. A sender makes free only the units that a new grant or notice of freeing names.
-- (2) An extent leaves its sender only if it was recalled, and a new packet from that sender names it as given up and hands back every unit there that was that sender's to use. Or else that packet is the sender's farewell, or the first of a higher life.
+- (2) An extent leaves its sender only if it was recalled, and a new packet from that sender names it as given up and hands back every unit there that was that sender's to use. The only other ways are the sender's farewell, and the start of its new life.
 - (3) Receiving a packet twice in a row leaves either side exactly as receiving it once did. A later repeat brings no block, and changes no extent, byte or free room. It may still prompt a receipt, or bring a newer one that lets waiting notices out or ends a sender's leaving.
 - (6) The relay stores a block only in an extent of its sender's, and a packet that's refused has no effect.
 - (6) Whatever packets came before, `receive` and `next_packet` on either side, `place` and `set_cap` never panic, until one link has carried 2^56 packets. Nor do `read` and `free`, given a block that the relay holds.
 - (9) At most half of the extents, rounded up, are set aside at once.
 - (10) Neither side forgets the highest life that it has accepted a packet from, and each refuses every packet of an earlier one.
-- (8, 11) A higher life is taken up only by a packet that gives the relay's `Layout`. Each extent of the earlier lives is then spare, or granted anew.
-- (13) After any call, a sender is within its cap, or else has nothing set aside and no more extents than it had before. That counts those that are recalled. A new life always starts within its cap. Only `set_cap` changes a cap, and only for the id that it's given. For an id that isn't admitted, it changes nothing.
-- (14) Each time the relay serves the line, it leaves no sender waiting that's under its cap and whose smallest block fits in a spare extent, however many others wait at theirs. It chooses no extent to recall for a sender at its cap. That it serves the line whenever it should is only tested.
+- (8, 11) The relay starts a sender's new life only on a packet that gives the relay's `Layout`. It then takes back every extent of the earlier lives. A packet meant for an earlier relay starts no life: whatever its sender's `Layout`, it shuts that sender's earlier lives out, and frees none of their extents.
+- (13) Nothing that's granted or set aside takes a sender over its cap. One that's over a lowered cap gains no extent, and has none set aside. A new life starts within its cap.
+- Only `set_cap` changes a cap, and only for the id that it's given. For an id that isn't admitted, it changes nothing.
+- (14) Senders at their caps don't block the line. Once the relay has served it, nobody is still in it who's under its cap and has asked for room that a spare extent has. No extent is chosen to be recalled for a sender at its cap. It's only tested that the line is served whenever it should be, and that those who are served get room. An extent that's set aside isn't spare, so a sender at its cap can still keep that room from its neighbors.
 - A packet for another life of the relay brings no block, and changes no extent. A sender that isn't active places nothing, and one that's `:left` or `:relay_restarted` transmits nothing.
 - A packet's header, a block's place and bytes, and a notice's ranges read back as they were written.
 
