@@ -35,3 +35,38 @@ These follow the ticket or are already written down, but could hurt a user.
 - **A very large recall is slow just after many frees.** Two senders had 131,072 extents each. One fell silent, and its blocks were freed. Recalling its extents for the other took 15 s. With 8,192 each, it took 54 ms.
 
 README.md also warns that a large block may wait for good once half of the extents are set aside around kept blocks. In my two tries it was placed, in another extent that had cleared.
+
+## 2027-01-09, second review, of eba46ac
+I looked where the first review didn't, from a program of my own that took the package by `stet add`. README.md's example, the demo and the benchmark all run.
+
+- **Long waits.** There were 1,200 random runs of an hour, with 2 to 31 senders, 1 to 40 extents, caps, loss, and blocks of mixed sizes that were freed within 40 seconds. I looked for a block that waited 40 minutes. The only ones were of the kind in the first gap below.
+- **Odd settings.** There were 2,000 runs with another `Timing` on each side (from 0 to forever), lives up to the highest, units of 1 to 1,000 bytes, empty and oversized blocks, and as little as one packet transmitted at a time. As many blocks arrived as were placed, none changed, and every sender finished leaving. With the oddest timings some took over ten minutes to leave, and with the default none did.
+- **Forged packets.** In 1,000 runs, a capped sender's packets were altered or cut short. Nothing panicked, it never passed its cap, and its neighbor kept placing blocks.
+- **By hand.** I tried senders that seldom retry, sleeping senders, thousands of senders, and large regions that are nearly full.
+
+Below, units are 16 bytes, the timing is the default, no packet is lost, and a round trip takes at most a second.
+
+### Bugs
+**1. A sender that retries once a minute never places a block beside a busy neighbor.**
+- *Input.* There are 16 extents, and no caps. Sender 1 tries a 1,024-byte block each second, and the relay frees each after 20 seconds. After a minute, sender 2 starts to try a 50-byte block once a minute. Both pass their packets four times a second.
+- *Right answer.* It's placed within a few tries. Rule 5 says that a sender that needs room gets some if its neighbors answer and their blocks get freed. After `:no_room`, README.md says only to "try again later". The one deadline that it gives is for a large block that's tried among smaller ones.
+- *What happened.* All 60 tries in an hour got `:no_room`. Sender 2 was granted an extent 60 times, and had lost it by its next try each time. Trying every 5 minutes, it placed none of 12. Every 25 seconds it placed 8 of 144, and every 10 seconds, 358 of 360.
+- The spec does want idle extents recalled, and timing.stet says that `idle_after` should give a sender time to use a grant. But nothing tells a caller that a slow retry, or a growing backoff, can shut it out for good.
+
+**2. A newcomer waits for minutes in a large, nearly full region, though its block fits and its neighbor answers.**
+- *Input.* There are 16,384 extents (16 MB), and no caps. Sender 1 fills them with 16-byte blocks, and leaves. The relay frees a random tenth, and keeps the rest. Sender 2 then tries one 16-byte block each second, and each is freed after 30 seconds. A minute later, sender 3 starts to try one each second.
+- *Right answer.* It's placed within 20 seconds, as README.md says of a newcomer whose block fits beside a kept one. It takes 12 with 1,024 extents, or if sender 3 starts after 15 minutes instead.
+- *What happened.* It took 217 seconds. When sender 3 started, sender 2 had placed just 60 blocks, and had 16,364 extents. Capping it at 64 at that moment didn't shorten the wait.
+- *Also.* With 65,536 extents it took 1,025 seconds. With 16,384, a fifth freed and 30 tries a second from sender 2, it took 466.
+- These are simulated seconds, so this isn't the first review's bug 3. The whole wait of 217 took under 3 seconds to compute.
+
+**3. One sender waiting with a large block makes the relay hundreds of times slower.** This is like the first review's bug 2, but needs no cap, so check it when that's mended.
+- *Input.* There are 16,384 extents. Sender 1 fills them with 1,048,576 blocks of 16 bytes, and leaves. The relay frees them in random order, 10,000 each second. Meanwhile sender 2 tries a 1,024-byte block each second.
+- *Right answer.* A few seconds of work at most. It takes 0.15 s without sender 2, and 2.6 s if its blocks have 16 bytes.
+- *What happened.* It took 84 s, and 89 s in a second run, for 105 simulated seconds in which 14 blocks were placed. With 65,536 extents of 100-byte blocks it took 37 s against 0.06 s, and one exchange of packets took 5 s.
+
+### Gaps for the owner to decide
+- **A sender's own small blocks can starve its large one for good.** It tried a 1,024-byte block first each second, as README.md advises, and then one of 50 bytes. With a cap of 1 and every block freed after 5 seconds, it placed no large one in an hour. Nor did it when alone and uncapped in 16 extents, with ten small ones a second that were freed after 30. NOTES.md says only that it may have to wait until its own blocks are freed, and they all were.
+- **Each sleeping sender adds 10 seconds to the first newcomer's wait,** and caps don't help. Eight senders with a cap of 1 each placed a block and fell silent. A ninth, which answered, had the other eight extents, all idle. A newcomer waited 82 seconds. With 300 sleepers in 1,024 extents, it waited 50 minutes. That follows NOTES.md's order of recalls, but README.md doesn't warn of it.
+- **A crowd of newcomers stalls the relay.** When 1,000 asked at once, and one sender had every extent idle, one exchange of packets took 1 s with 16,384 extents, and 22 s with 262,144.
+- **Admitted senders cost time even if they never transmit.** One sender placed 100,000 blocks, and the relay's `next_packet` was called after each, as README.md says. That took 0.02 s with one id admitted, 1.4 s with 1,000 and 18 s with 10,000. README.md's section on speed doesn't mention it.
