@@ -130,3 +130,28 @@ test "a block's packet grows by two bytes at most while both lives are under 128
   expect block_packet_size(0, 0) == 11
   expect block_packet_size(each(0, 1, 127), each(0, 1, 127)) <= 13
 }
+
+// In a later life, the farewell is also the first packet that the new relay accepts from it.
+test "a sender is told at once, even if its delayed farewell arrives before the answer" {
+  layout = Layout { extent_count: 16, unit_size: 16 }
+  var relay = Relay.new(layout), sender = Sender.new(1, layout, life: each(0, 1))
+  var now = MonotonicTime.distant_past()
+  var packet = List<u8>(), farewell = List<u8>(), receipt = List<u8>()
+  relay.admit(1)
+  sender.ask_for_room()
+  expect sender.next_packet(now, edit packet) and relay.receive(packet, now) is none
+  expect relay.next_packet(now, edit packet) == 1 and wire.kind_of(packet) == :granted
+
+  sender.leave()
+  expect sender.next_packet(now, edit farewell) and wire.kind_of(farewell) == :farewell
+  sender.receive(packet, now)
+  now += 250ms
+  expect sender.next_packet(now, edit receipt) and wire.kind_of(receipt) == :sender_receipt
+
+  relay = Relay.new(layout, life: 1)
+  relay.admit(1)
+  for late in [receipt, farewell] { expect relay.receive(late, now) is none }
+  expect relay.next_packet(now, edit packet) == 1
+  sender.receive(packet, now)
+  expect sender.state() == :relay_restarted
+}
