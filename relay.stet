@@ -63,6 +63,9 @@ pub unique type Relay {
       and every id: SenderId { @latest_life_of(id) >= (old self).latest_life_of(id) }
   }
 
+  // A life that's due to be told of the relay's restart stays so, unless a higher one is heard.
+  claim every pub method except [next_packet] { @still_has_to_tell(old self) }
+
   // Nothing but a packet takes an extent from its owner.
   claim every pub method except [receive] { @region.keeps_owners_of(old @region) }
 
@@ -858,6 +861,14 @@ spec fn Relay.has_same_senders_as(self, before: Relay) -> Bool {
 spec fn Relay.has_same_links_as(self, before: Relay) -> Bool {
   @has_same_senders_as(before)
     and every owner, peer in before.peers { @peers[owner].has_same_link_as(peer) }
+}
+
+spec fn Relay.still_has_to_tell(self, before: Relay) -> Bool {
+  @peers.size >= before.peers.size and every owner, peer in before.peers {
+    if peer.is_unaware {
+      @peers[owner].is_unaware or @peers[owner].latest_life > peer.latest_life
+    }
+  }
 }
 
 spec fn Relay.counts_set_aside(self) -> Bool {

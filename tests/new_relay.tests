@@ -1,5 +1,6 @@
 // A relay that's replaced by one with a higher life.
 import extents { Layout, Life, Relay, Sender }
+import random
 import ./street { Street, keeping_one }
 import ./wire
 
@@ -154,4 +155,35 @@ test "a sender is told at once, even if its delayed farewell arrives before the 
   expect relay.next_packet(now, edit packet) == 1
   sender.receive(packet, now)
   expect sender.state() == :relay_restarted
+}
+
+// The model checks that each is answered by the next packets that the relay transmits.
+test "a packet for an earlier relay is answered at once, whatever else arrives with it" (
+  seed: u32,
+) {
+  var street = Street.new(1, 1), rng = random.new(seed)
+  for life in 0..3 {
+    if life > 0 { street.world.restart(0) }
+
+    // What it sends before it hears from the relay names no life of the relay.
+    for _ in 0..2 {
+      match rng.below(3) {
+        0 => street.world.ask_for_room(0)
+        1 => street.world.leave(0)
+        else => {}
+      }
+
+      _ = street.tick_without(packet => not packet.is_for_relay)
+    }
+
+    street.wait(4)
+  }
+
+  var late = street.log.filter(packet => packet.is_for_relay)
+  for _ in 0..50 {
+    street.restart_relay()
+    rng.shuffle(edit late)
+    for packet in late.first_items(1 + rng.below(4)) { street.world.deliver(packet) }
+    _ = street.world.transmit()
+  }
 }

@@ -18,6 +18,7 @@ data History {
   accepted: Life = 0,      // Likewise, leaving out packets for an earlier relay.
   has_left: Bool = false,  // The relay has had a farewell from that life.
   answers_due: Int = 0,    // How many of those it may still answer.
+  to_tell: Life? = none,   // One that has sent a packet for an earlier relay, and had no answer.
 }
 
 pub type Watched {
@@ -58,7 +59,7 @@ pub fn Watched.restart_relay(edit self, step: Life = 1) {
   @relay = Relay.new(@layout, life: @relay_life)
   for id, edit history in @histories {
     @relay.admit(u32(id))
-    history = History { ..history, seen: 0, accepted: 0, has_left: false, answers_due: 0 }
+    history = History { life: history.life, relay_life: history.relay_life, state: history.state }
   }
 
   @caps.clear()
@@ -181,11 +182,14 @@ pub fn Watched.transmit(edit self) -> List<Transmission> {
       }
 
       if history.has_left { expect wire.kind_of(bytes) == :relay_receipt }
+      if history.to_tell == life { history.to_tell = none }
     }
 
     due.push(Transmission { sender, is_for_relay: false, bytes })
   }
 
+  // A packet for an earlier relay is answered at once, unless its sender's life has ended.
+  for history in @histories { expect history.to_tell != history.seen }
   for extent, owner in before { expect owner is none or @relay.owner_of(extent) == owner }
   @expect_caps_kept(before)
   due
@@ -245,6 +249,7 @@ fn Watched.deliver_to_relay(edit self, packet: Transmission) -> Bool {
   if (relay_life else @relay_life) < @relay_life {
     expect @relay.receive(packet.bytes, @now) is none and @owners() == before
     @histories[packet.sender].answers_due += 1
+    @histories[packet.sender].to_tell = life
     return true
   }
 
