@@ -26,7 +26,7 @@
 - The relay sends nothing more to a life that has ended. To one that has left, it sends only a receipt for a packet of its own.
 - A leaving sender gives up all of its extents and its place in line together, once its last block is confirmed. Until then it answers recalls, and asks for nothing.
 - A sender that has left stays `:left` even if the relay restarts, and transmits nothing more.
-- A packet for an earlier life of the relay is answered at once, by a receipt that isn't repeated. Several that arrive together share one. It frees nothing, but makes its sender's life known, so packets from that sender's earlier lives are refused from then on.
+- A packet for an earlier life of the relay is answered at once, by a receipt that isn't repeated. Several that arrive together share one, and only a packet from a higher life cancels it. It frees nothing, but makes its sender's life known, so packets from that sender's earlier lives are refused from then on.
 - A sender that's waiting for room repeats its receipt once it has transmitted nothing for `idle_after`, if its program has tried or asked again meanwhile. That's how it learns of a new relay. The relay that it belongs to doesn't answer.
 - A block's packet grows by two bytes at most while both lives are under 128, and not at all while both are 0.
 - Extents that are in use may be recalled, so that a busy sender can't shut its neighbors out.

@@ -55,9 +55,16 @@ pub fn Peer.after_leaving(self) -> Peer {
     cap: @cap,
     life: @life,
     latest_life: @latest_life,
+    is_unaware: @is_unaware,
     has_left: true,
     owner: @owner,
   }
+}
+
+// A new life keeps the cap. It may also have spoken to an earlier relay, and be due an answer.
+pub fn Peer.after_restarting(self, life: Life, owner: Owner, timing: Timing) -> Peer {
+  is_unaware = @is_unaware and life == @latest_life
+  Peer { ..Peer.new(@link.sender, life, owner, timing, @cap), is_unaware }
 }
 
 // Replaces `out` with a packet that's due, or returns false if none is.
@@ -283,7 +290,7 @@ pub spec fn Peer.standing(self) -> Standing {
 }
 
 pub spec fn Peer.has_same_link_as(self, before: Peer) -> Bool {
-  identical(@link, before.link) and @has_same_lives_as(before)
+  identical(@link, before.link) and @has_same_lives_as(before) and @is_unaware == before.is_unaware
 }
 
 // Whether its link has accepted a packet. The sender has left only if that was a new farewell.
@@ -291,6 +298,7 @@ pub spec fn Peer.has_accepted(self, before: Peer, packet: Packet) -> Bool {
   @link.has_accepted(before.link, packet)
     and @life == before.life
     and @latest_life == before.latest_life
+    and @is_unaware == before.is_unaware
     and @has_left == (before.has_left or packet.kind == :farewell and before.link.is_new(packet))
 }
 

@@ -261,16 +261,13 @@ fn Relay.begin_life(edit self, owner: Owner, packet: Packet) fails BadPacket {
   claim if succeeds {
     peer = @peers[owner]
     @has_replaced(old self, owner, peer)
-      and identical(
-        peer,
-        Peer.new(packet.sender, packet.lives.sender, owner, @timing, old @peers[owner].cap),
-      )
+      and identical(peer, (old @peers[owner]).after_restarting(packet.lives.sender, owner, @timing))
       and @expects(owner, packet)
       and packet.kind.has_layout
       and requests.read(packet.body, @region.layout) succeeds
   }
 
-  peer = Peer.new(packet.sender, packet.lives.sender, owner, @timing, @peers[owner].cap)
+  peer = @peers[owner].after_restarting(packet.lives.sender, owner, @timing)
   peer.link.check(packet)
   if not packet.kind.has_layout { fail :wrong_life }
   _ = requests.read(packet.body, @region.layout)
@@ -917,7 +914,7 @@ spec fn Relay.has_begun(self, before: Relay, packet: Packet) -> Bool {
   @spares_neighbors(before, packet)
     and @owners.get(packet.sender) is some(owner)
     and @peers[owner].has_accepted(
-      Peer.new(packet.sender, packet.lives.sender, owner, before.timing, before.peers[owner].cap),
+      before.peers[owner].after_restarting(packet.lives.sender, owner, before.timing),
       packet,
     )
 }
