@@ -1,4 +1,4 @@
-// A watched relay whose packets take a second, and whose program keeps each block for a set time.
+// A watched relay whose packets take a tick, and whose program keeps each block for a set time.
 import extents { Layout, Life, SenderId }
 import ./watched { Transmission, Watched }
 
@@ -9,18 +9,20 @@ pub type Street {
   pub world: Watched,
   pub hold_time: Int = forever,  // In seconds, for the blocks that arrive from now on.
   pub readonly log: List<Transmission> = [],
-  second: Int = 0,
+  ticks_per_second: Int,
+  tick: Int = 0,
   free_at: Map<Int, Int> = Map(),  // By offset.
 }
 
-pub fn Street.new(extent_count: Int, sender_count: Size) -> Street {
-  Street { world: Watched.new(Layout { extent_count, unit_size: 16 }, sender_count) }
+pub fn Street.new(extent_count: Int, sender_count: Size, ticks_per_second: Int = 1) -> Street {
+  world = Watched.new(Layout { extent_count, unit_size: 16 }, sender_count)
+  Street { world, ticks_per_second }
 }
 
-// Lets a second pass, and returns the packets that were transmitted in it but not delivered.
+// Lets a tick pass, and returns the packets that were transmitted in it but not delivered.
 pub fn Street.tick_without(edit self, is_withheld: fn(Transmission) -> Bool) -> List<Transmission> {
-  @second += 1
-  @world.now += 1s
+  @tick += 1
+  @world.now += 1s / @ticks_per_second
   var withheld = List<Transmission>()
   for packet in @world.transmit() {
     @log.push(packet)
@@ -29,14 +31,15 @@ pub fn Street.tick_without(edit self, is_withheld: fn(Transmission) -> Bool) -> 
 
   for position in reverse 0..@world.held_count() {
     offset = @world.held[position].offset
-    if @free_at.get_or_insert(offset, @second + @hold_time) <= @second { @free(offset) }
+    free_at = @free_at.get_or_insert(offset, @tick + @hold_time * @ticks_per_second)
+    if free_at <= @tick { @free(offset) }
   }
 
   withheld
 }
 
 pub fn Street.wait(edit self, seconds: Int = 1) {
-  for _ in 0..seconds { _ = @tick_without(_ => false) }
+  for _ in 0..seconds * @ticks_per_second { _ = @tick_without(_ => false) }
 }
 
 pub fn Street.restart_relay(edit self, step: Life = 1) {
