@@ -11,6 +11,8 @@ pub type Backlog {
 
 pub fn Backlog.new() -> Backlog { Backlog {} }
 
+pub fn Backlog.has_block(self) -> Bool { @refused is not none }
+
 pub fn Backlog.need(self) -> Need { @refused else Need {} }
 
 pub fn Backlog.note_refused(edit self, count: UnitCount) {

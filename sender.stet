@@ -168,6 +168,11 @@ pub fn Sender.receive(edit self, bytes: [u8], now: MonotonicTime) fails BadPacke
     }
   }
 
+  // It doesn't stop asking for a refused block's room unless its program has cause to try again.
+  claim if @state == :active and old @request != :not_needed and @request == :not_needed {
+    not @backlog.has_block() or @room.free_units > old @room.free_units or @room.has_empty_extent()
+  }
+
   // A repeat leaves it the same room, however late it comes.
   claim if succeeds and not (old @link).is_new(packets.parse(bytes)) {
     @room.free_units == old @room.free_units

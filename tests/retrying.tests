@@ -1,5 +1,6 @@
 // How often a program has to try again after `:no_room`.
 import extents { SenderId }
+import random
 import ./street { Street }
 
 // A program with one block to place. It tries again after each pause, or with none, only when its
@@ -66,4 +67,40 @@ test "a sender that waits for its free bytes to rise gets room, though it's turn
   }
 
   expect retrier.is_placed
+}
+
+type Few = Int where 1 <= it <= 5
+
+// Sender 0 is busy. Each of the others has a new block a while after it has placed its last.
+test "every block is placed if it's tried when free bytes rise, or twice in `idle_after`" (
+  extent_count: Few,
+  sender_count: Few,
+  seed: u32,
+) {
+  set_time_limit(120s)
+  var street = Street.new(extent_count, 1 + sender_count, ticks_per_second: 2)
+  var rng = random.new(seed), retriers = Map<SenderId, Retrier>()
+  street.hold_time = rng.below(40)
+  loss = rng.below(3)
+  for tick in 0..1600 {
+    if tick % 2 == 0 { street.world.place(0, rng.below(1025)) }
+    sender = u32(1 + rng.below(20 * sender_count))
+    if tick < 400 and sender <= u32(sender_count) and not retriers.has(sender) {
+      pause = if rng.chance(0.7) { none } else { some(500ms * (1 + rng.below(10))) }
+      retriers[sender] = Retrier { sender, size: rng.below(1025), pause }
+    }
+
+    var due = street.tick_without(_ => true)
+    rng.shuffle(edit due)
+    for _, edit retrier in retriers { retrier.look(edit street) }
+    for packet in due {
+      if rng.below(5) < loss { continue }
+      street.world.deliver(packet)
+      if edit retriers.get(packet.sender) is some(retrier) { retrier.look(edit street) }
+    }
+
+    retriers.retain((_, retrier) => not retrier.is_placed)
+  }
+
+  expect retriers.is_empty()
 }
