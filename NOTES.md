@@ -8,7 +8,7 @@
 2. An extent goes to someone else only after its sender has confirmed giving it up, and never while that sender could use any of it or has a block on its way there. A sender confirms that by answering a recall, by leaving, or by the first packet that's accepted from a higher life. An earlier life's block is then no longer on its way, since it's refused.
 3. Receiving any notice twice has the same effect as receiving it once.
 4. Every block that's placed arrives once, as long as some packets get through and neither side restarts, even if its sender is leaving. None arrives twice. After it's freed, its bytes are spare, or go to just the sender that then has its extent.
-5. A sender that needs room gets some, within its cap, as long as its neighbors answer, and their blocks and its own get freed. A newcomer needn't wait for kept blocks if its own fits beside them, in an extent that isn't set aside. Neighbors' small blocks don't starve a large one.
+5. A sender that needs room gets some, within its cap, as long as its neighbors answer, their blocks and its own get freed, and its program tries again as soon as `free_bytes` rises or at least twice in each `idle_after`. A newcomer needn't wait for kept blocks if its own fits beside them, in an extent that isn't set aside. Neighbors' small blocks don't starve a large one.
 6. No packet, however wrong, crashes either side or lets a sender write outside its own extents.
 7. A block can be read and freed only at the relay that received it. Any other panics before anything changes.
 8. A sender whose `Layout` isn't the relay's is never granted anything, causes no recall, and ends no earlier life.
@@ -42,7 +42,7 @@
 - An extent stays set aside however long its blocks are kept, even where another would have cleared sooner.
 - What's set aside for a sender goes back to being spare when it restarts or leaves, when it needs less, when it's over a lowered cap, when it's granted room for its largest block, or when it has been out of line for `idle_after` and another sender waits.
 - Extents are recalled only from a sender that's over its cap, or while one that's under its cap waits and no spare one suits it.
-- A waiting sender is turned down, by a grant of nothing, if it has an idle extent or one of its extents is recalled for a neighbor. It loses its place in line. It asks again at once if it's low on room and has no empty extent, and otherwise when it next needs to.
+- A waiting sender is turned down, by a grant of nothing, if it has an idle extent or one of its extents is recalled for a neighbor. It loses its place in line. It asks again at once if it has no empty extent, and is low on room or has a refused block waiting. Otherwise it asks when it next needs to. The same goes for a grant whose extents were all recalled before it arrived.
 - An extent is idle once it has been empty for `idle_after`. Those idle longest are recalled first, but senders with unanswered recalls are tried last.
 - Once a sender has waited for `idle_after`, an extent that's in use is recalled from a sender with at least two more, or from anyone if it has none. A sender is safe from that for `idle_after` after each grant.
 - Of the extents in use, one that has room for the waiter's blocks is recalled first. One that has none isn't recalled while half of all the extents, rounded up, are recalled, spare or set aside, and hold blocks.

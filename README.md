@@ -42,7 +42,7 @@ demo/main.stet has three senders that compete over a bad radio, and prints who h
 ## Calls
 | Call | What it does |
 |-|-|
-| `sender.place(bytes)` | Chooses a place for a block, queues it, and returns its offset. After `:no_room` or `:link_full`, try again later. The relay looks for room of the size that was refused. `:too_large` and `:ended` are final. |
+| `sender.place(bytes)` | Chooses a place for a block, queues it, and returns its offset. After `:link_full`, try again once packets have passed. After `:no_room`, try again as described below. The relay looks for room of the size that was refused. `:too_large` and `:ended` are final. |
 | `sender.ask_for_room()` | Asks for extents ahead of need. `place` asks by itself too. |
 | `sender.free_bytes()`, `sender.is_settled()` | How much room it has, and whether the relay has confirmed all that it sent. |
 | `sender.leave()` | Stops placing blocks, and gives up every extent once those already placed have arrived. |
@@ -56,6 +56,7 @@ demo/main.stet has three senders that compete over a bad radio, and prints who h
 | `receive(packet, now)` | Takes a packet, on either side. The relay's returns the block that it brings, if that's new. A packet that no honest peer would send, or that's left over from before a restart, fails with a `BadPacket`, and you can drop it and carry on. |
 | `next_packet(now, edit packet)` | Gives a packet to transmit, on either side. Call it until it has no more, after other calls and a few times a second. |
 
+- **Trying again.** After `:no_room`, a sender gets room if it tries again as soon as its `free_bytes` rises, which you can check after each `receive`, or at least twice in each `idle_after` (every 5 seconds by default). **A slower retry or a growing backoff may never succeed,** since room that goes unused for `idle_after` can be recalled for a neighbor. Only a sender that keeps trying learns that the relay has restarted, so if you wait for `free_bytes`, try now and then as well.
 - **Sizes.** An extent is 64 units. A block takes whole units, and fits in one extent, so set `unit_size` to at least a 64th of your largest block. A block travels as one packet, with a header of typically 6 to 12 bytes. Lives add two, if either is above 0 and both are under 128.
 - **Both sides need the same `Layout`.** If a sender's differs in either field, `relay.receive` fails with `:wrong_layout` each time that its packet arrives, which is every `resend_after`. Log that with the packet's `sender_of`, to see whose setup to correct. The sender isn't told: it only ever gets `:no_room`, has no `free_bytes`, and is never settled. It ends no earlier life, and can't finish leaving. Make it again with the relay's `Layout` and a higher life.
 - **Large blocks.** If a block fits in no extent that the relay can pass on, it sets up to half of the extents aside until enough in one has been freed. An extent stays set aside however long its blocks are kept. So if half of the extents are set aside around blocks that you never free, the large block waits for good, even where another extent would have cleared. If you go on with smaller blocks meanwhile, try the large one first each time, and at least every `idle_after`, or it's taken to be abandoned.
@@ -120,7 +121,7 @@ These are about a sender's running life and the relay that it belongs to. They t
 A side that refused every packet would keep most of what's proved. So it's tests, against a model with a flag for each byte, under generated loss, repetition and reordering, that show:
 - An honest packet is never refused, except as `:wrong_life` after a restart.
 - (4) Every block arrives once, with the bytes that were placed, unless a restart cuts it off. None arrives twice. Once packets get through, each sender has just the free units of its extents.
-- (5) A waiting sender gets room.
+- (5) A waiting sender gets room, whether it tries again when its `free_bytes` rises or twice in each `idle_after`.
 - (11) A leaving sender comes to be `:left`, one that tries a block learns of a new relay, and all the room can be used again afterward.
 - Once packets get through, a sender has no more extents than a lowered cap.
 - A whole run is the same if every packet is received twice.

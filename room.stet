@@ -169,6 +169,7 @@ pub fn Room.give_up(edit self, parts: [Part]) {
   proved require every part in parts { @recalled.has(part.extent) }
   claim never panics
   claim @extent_count() == (old self).extent_count() and @free_units == old @free_units
+  claim @has_empty_extent() == (old self).has_empty_extent()
   claim every unit: Int { @is_free(unit) == (old self).is_free(unit) }
   claim every unit: Int {
     @has(unit) == ((old self).has(unit) and not ranges.touches(parts, unit / units_per_extent))

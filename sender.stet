@@ -200,13 +200,18 @@ pub fn Sender.receive(edit self, bytes: [u8], now: MonotonicTime) fails BadPacke
   if @link.is_new(packet) {
     ranges.read(packet.body, @layout.extent_count, edit @parts)
     is_early = packet.number > @link.received.floor
+    free_before = @room.free_units
     @room.apply(packet.kind, @parts, is_early)
     if packet.kind == :recalled { @last_recall = max(@last_recall, packet.number) }
     if packet.kind == :granted {
-      if not @parts.is_empty() { @backlog.note_granted() }
+      // A grant brings nothing if it turns the request down, or if a recall has overtaken it.
+      has_gained = @room.free_units > free_before
+      if has_gained { @backlog.note_granted() }
 
-      // The idle extent that it was turned down for may have been filled since.
-      asks_again = @parts.is_empty() and @room.is_low() and not @room.has_empty_extent()
+      // The idle extent that it was turned down for may have been filled since. And a program that
+      // waits for `free_bytes` to rise won't ask for itself.
+      is_short = @room.is_low() or @backlog.has_block()
+      asks_again = not has_gained and is_short and not @room.has_empty_extent()
       @request = if asks_again and @state == :active { :due } else { :not_needed }
     }
   }
@@ -225,7 +230,9 @@ fn Sender.queue_notices(edit self) {
   proved require @is_running()
   claim every unit: Int { @room.is_free(unit) == (old @room).is_free(unit) }
   claim @room.free_units == old @room.free_units
+  claim @room.has_empty_extent() == (old @room).has_empty_extent()
   claim @has_only_queued_since(old self)
+  claim (@request == :not_needed) == (old @request == :not_needed)
   claim @is_caught_up() and (not (old self).is_caught_up() or identical(self, old self))
 
   if @has_said_farewell { return }
@@ -261,6 +268,7 @@ fn Sender.queue_given_up(edit self, are_full: Bool) {
   claim never panics except [numbers.run_out]
   claim every unit: Int { @room.is_free(unit) == (old @room).is_free(unit) }
   claim @room.free_units == old @room.free_units and @request == old @request
+  claim @room.has_empty_extent() == (old @room).has_empty_extent()
   claim @has_only_queued_since(old self) and @has_said_farewell == old @has_said_farewell
 
   @parts.clear()

@@ -39,7 +39,7 @@ test "it asks for more before it runs out" {
   expect sender.kinds_due() == [:block, :request]
 }
 
-test "once it's turned down, it asks again by itself only if it's low and has no empty extent" {
+test "turned down with no block waiting, it asks again only if it's low and has no empty extent" {
   block_count = each(0..=5)
   var sender = Sender.new(7, Layout { extent_count: 5, unit_size: 10 })
   sender.receive(notice(0, :granted, List.filled_by(5, extent => Part.whole(extent))), start)
@@ -51,6 +51,15 @@ test "once it's turned down, it asks again by itself only if it's low and has no
   expect sender.kinds_due().has(:request) == (block_count == 5)
   sender.ask_for_room()
   expect sender.kinds_due().has(:request) == (block_count < 5)
+}
+
+test "it asks again for a refused block if a recall has overtaken the grant" {
+  var sender = new_sender()
+  expect sender.place("x") fails :no_room
+  expect sender.kinds_due() == [:request]
+  sender.receive(notice(1, :recalled, [Part.whole(0)]), start)
+  sender.receive(notice(0, :granted, [Part.whole(0)]), start)
+  expect sender.kinds_due() == [:request, :given_up]
 }
 
 test "a request is revised when other blocks are tried, but only once it's confirmed" {
