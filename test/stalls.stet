@@ -1,13 +1,13 @@
 // Checks that the relay doesn't stall when many of its spare extents hold blocks. It's a script
 // because times of work mean something only in a built program.
-import extents { BadPacket, Block, Layout, Relay, Sender, SenderId }
+import extents { BadPacket, Block, Cap, Layout, Relay, Sender, SenderId }
 import random
 
-// A relay and three senders. Packets are passed four times a second.
+// A relay and its senders. Packets are passed four times a second.
 type Mesh {
   relay: Relay,
-  senders: List<Sender>,
-  extent_count: Int,
+  layout: Layout,
+  senders: List<Sender> = [],
   held: List<Block> = [],
   to_free: List<Block> = [],
   now: MonotonicTime = MonotonicTime.distant_past(),
@@ -16,9 +16,16 @@ type Mesh {
 
 fn Mesh.new(extent_count: Int) -> Mesh {
   layout = Layout { extent_count, unit_size: 16 }
-  var relay = Relay.new(layout)
-  for id in 0..u32(3) { relay.admit(id) }
-  Mesh { relay, senders: List.filled_by(3, id => Sender.new(u32(id), layout)), extent_count }
+  var mesh = Mesh { relay: Relay.new(layout), layout }
+  for _ in 0..3 { mesh.admit() }
+  mesh
+}
+
+fn Mesh.admit(edit self) -> ignorable SenderId {
+  id = u32(@senders.size)
+  @relay.admit(id)
+  @senders.push(Sender.new(id, @layout))
+  id
 }
 
 fn Mesh.tick(edit self) {
@@ -76,7 +83,9 @@ fn Mesh.free(edit self, count: Int, budget: Budget) {
 }
 
 fn Mesh.extents_of(self, id: SenderId) -> Int {
-  List.filled_by(@extent_count, extent => @relay.owner_of(extent)).count(owner => owner == id)
+  List
+    .filled_by(@layout.extent_count, extent => @relay.owner_of(extent))
+    .count(owner => owner == id)
 }
 
 type Budget { start: MonotonicTime, limit: Duration }
@@ -128,6 +137,65 @@ fn refill_when_half_is_freed(extent_count: Int, limit: Duration) -> Duration {
   budget.check()
 }
 
+// Sender 2 has this cap, and has tried blocks of these sizes until it has all that it can get.
+table Waiter       | cap: Cap? | sizes: List<Size> {
+  nobody           | none      | []
+  small            | none      | [100]
+  large            | none      | [1024]
+  small_at_its_cap | 1         | [16]
+  large_at_its_cap | 1         | [1024]
+  both_at_its_cap  | 3         | [1024, 16]
+}
+
+// The least of several times, since the others may have been interrupted.
+fn least_time<E>(work: fn() fails E) -> Duration fails E {
+  var least = 1h
+  for _ in 0..5 {
+    start = Clock.monotonic()
+    work()
+    least = min(least, Clock.monotonic() - start)
+  }
+
+  least
+}
+
+fn time_frees(extent_count: Int, waiter: Waiter) -> Duration {
+  var mesh = filled(extent_count, 100)
+  mesh.leave(1)
+  mesh.relay.set_cap(2, waiter.cap, mesh.now)
+  for _ in 0..10 {
+    for size in waiter.sizes { mesh.place(2, size) }
+    mesh.wait_a_second()
+  }
+
+  least_time(() => mesh.free(200, Budget.new(60s)))
+}
+
+// Each newcomer asks for room in a region that's spare, and has had this share of its blocks freed.
+fn time_grants(extent_count: Int, percent_freed: Int) -> Duration {
+  var mesh = filled(extent_count, 100)
+  mesh.leave(1)
+  mesh.free(mesh.to_free.size * percent_freed / 100, Budget.new(60s))
+  var newcomers = List.filled_by(50, _ => mesh.admit())
+  least_time(() => {
+    for _ in 0..10 {
+      id = newcomers.pop() else panic("there's one for each grant")
+      mesh.senders[id].ask_for_room()
+      mesh.tick()
+      if mesh.senders[id].free_bytes() == 0 { panic("it's granted an extent") }
+    }
+  })
+}
+
+// With 256 times as many extents, the work may take longer only as far as caches can explain.
+// Times under a millisecond are too noisy to compare.
+fn time_at_scale<E>(time: fn(Int) -> Duration fails E) -> Duration fails E | TooSlow {
+  limit = max(time(256) * 20, 1ms)
+  spent = time(65_536)
+  if spent > limit { fail TooSlow { limit } }
+  spent
+}
+
 // Returns whether the work was done in time.
 fn report(title: Str, work: fn() -> Duration fails TooSlow | BadPacket) -> Bool {
   spent = work() catch TooSlow(e) {
@@ -135,17 +203,27 @@ fn report(title: Str, work: fn() -> Duration fails TooSlow | BadPacket) -> Bool 
     return false
   }
 
-  Console.print("{title}: {spent.ms()} ms")
+  Console.print("{title}: {spent}")
   true
 }
 
 fn main() -> u8 {
-  verdicts = [
+  var verdicts: List<Bool> = [
     report("freeing 16 MB while a large block waits", () => free_while_a_large_block_waits()),
     report("freeing 16 MB at a lowered cap", () => free_while_a_sender_waits_at_a_lowered_cap()),
     report("refilling half of 64 MB", () => refill_when_half_is_freed(65_536, 3s)),
     report("refilling half of 256 MB", () => refill_when_half_is_freed(262_144, 10s)),
   ]
+
+  for waiter in Waiter.all {
+    title = "200 frees, with {waiter.name} waiting"
+    verdicts.push(report(title, () => time_at_scale(extents => time_frees(extents, waiter))))
+  }
+
+  for percent in [0, 25, 100] {
+    title = "10 grants, with {percent}% freed"
+    verdicts.push(report(title, () => time_at_scale(extents => time_grants(extents, percent))))
+  }
 
   if verdicts.has(false) { 1 } else { 0 }
 }
