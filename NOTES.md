@@ -18,6 +18,7 @@
 12. The relay's memory doesn't grow with restarts.
 13. Nothing is granted to a sender, or set aside for it, that takes it over its cap.
 14. A sender that's waiting at its cap holds up no neighbor.
+15. Freeing a block, or granting an extent, takes about as long however many extents are spare.
 
 ## Other rules
 - A silent sender keeps its extents for as long as the relay runs, with no timeout.

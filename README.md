@@ -145,4 +145,6 @@ Forgers are tested as well as proved against. One competes with honest senders f
 ## Speed and memory
 bench/main.stet times a block's whole round, with both sides in one process and blocks of about 100 bytes. It takes about 100 ns with 8 senders and 64 KB, and 150 to 400 ns with 1,000 senders and up to 64 MB. With blocks freed in random order, notices and receipts cost 1 to 2 bytes a block.
 
-Beside its region, the relay needs 40 bytes for each extent, a map entry for each that's set aside, and about 1 KB for each sender. It needs nothing for each block but the `Block` that you keep, and (12) no more after five million restarts than after one. A sender's restart or farewell takes one pass over the extents, which is about 10 µs for 16,384 and 30 ms for the most that there can be. Lowering a cap takes about one such pass, and a sort of the sender's extents. A sender that waits at its cap costs one every `resend_after`, like any that waits. A sender needs 17 bytes for each of the region's extents, and keeps a copy of its last 64 packets.
+Freeing a block, or granting an extent, takes about as long however many extents are spare. Freeing a million blocks in 16 MB takes about 0.1 seconds, whoever is waiting. Refilling a half-freed region with 100-byte blocks takes about 0.2 seconds at 64 MB, and 1.5 at 256 MB. test/stalls.stet checks these. A block that fits nowhere does cost a little for each extent that's set aside for it, and again when those become spare.
+
+Beside its region, the relay needs 48 bytes for each extent, a map entry for each that's set aside, and about 1 KB for each sender. It needs nothing for each block but the `Block` that you keep, and (12) no more after five million restarts than after one. A sender's restart or farewell takes one pass over the extents, which is about 10 µs for 16,384 and 20 ms for the most that there can be, and up to 20 ns more for each extent that it had. Lowering a cap takes about one such pass, and a sort of the sender's extents. A sender that waits at its cap costs one every `resend_after`, like any that waits. A sender needs 17 bytes for each of the region's extents, and keeps a copy of its last 64 packets.

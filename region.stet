@@ -7,6 +7,7 @@ import ./masks
 import ./packets { Packet, SenderId }
 import ./ranges { Part }
 import ./refusals { BadPacket }
+import ./spares { Spares }
 
 // A sender's position in the relay's list of them.
 pub type Owner = u32
@@ -177,28 +178,30 @@ pub fn Region.reclaim(edit self, owner: Owner, parts: [Part], are_full: Bool) fa
   }
 }
 
-// Makes all of an owner's extents spare, whatever was its to use there, and adds them to a list.
-pub fn Region.vacate(edit self, owner: Owner, edit spare: List<Size>) {
+// Makes all of an owner's extents spare, whatever was its to use there, and adds them to the
+// others.
+pub fn Region.vacate(edit self, owner: Owner, edit spare: Spares) {
+  proved require @has_rooms_in(spare)
   claim never panics
-  claim @has_vacated(old self, owner, 0) and @has_none_for(owner)
+  claim @has_vacated(old self, owner, 0) and @has_none_for(owner) and @has_rooms_in(spare)
   claim @granted_count(owner) == 0 and @recalled_count(owner) == 0
   claim every extent: Size {
     is_added = (old @extents).get(extent) is some(before) and before.owner() == owner
-    spare.count_of(extent) == (old spare).count_of(extent) + Int(is_added)
+    spare.has(extent) == ((old spare).has(extent) or is_added)
   }
 
   for index in reverse 0..@extents.size {
-    invariant @has_vacated(old self, owner, index)
+    invariant @has_vacated(old self, owner, index) and @has_rooms_in(spare)
     invariant every extent: Size {
       is_added =
         extent >= index and (old @extents).get(extent) is some(before) and before.owner() == owner
-      spare.count_of(extent) == (old spare).count_of(extent) + Int(is_added)
+      spare.has(extent) == ((old spare).has(extent) or is_added)
     }
 
     if @extents[index].owner() != owner { continue }
     @extents[index].tenure = :spare
     @extents[index].unreported = ~@extents[index].held
-    spare.push(index)
+    spare.add(index, @extents[index].room())
   }
 }
 
@@ -336,6 +339,13 @@ pub spec fn Region.is_given_up_by(self, packet: Packet, owner: Owner, extent: In
     and every unit in first..first + units_per_extent {
       @lends(owner, unit) == (packet.kind == :given_up and ranges.names(packet.body, unit))
     }
+}
+
+// Whether each of these extents has just the room that's on record for it.
+pub spec fn Region.has_rooms_in(self, spare: Spares) -> Bool {
+  spare.extent_count() == @extents.size and every index, extent in @extents {
+    not spare.has(index) or spare.room_in(index) == extent.room()
+  }
 }
 
 pub spec fn Region.granted_count(self, owner: Owner) -> Int {

@@ -4,7 +4,6 @@
 pub module
 
 import ./extents { BadPacket, Block, Layout, Timing }
-import ./layout { units_per_extent }
 import ./ledger { Standing }
 import ./link { no_deadline }
 import ./numbers
@@ -14,13 +13,14 @@ import ./ranges { Part }
 import ./recalls
 import ./region { Owner, Region }
 import ./requests { Need }
+import ./spares { Spares }
 
 // It can't be copied, since two copies would grant the same extents.
 pub unique type Relay {
   life: Life,
   region: Region,
   timing: Timing,
-  spare: List<Size>,  // The extents that nobody has. Of equals, the last is granted first.
+  spare: Spares,                       // The extents that nobody has.
   clearing: Map<Size, Owner> = Map(),  // Others, each set aside until a sender's block fits in it.
   peers: List<Peer> = [],
   owners: Map<SenderId, Owner> = Map(),
@@ -37,8 +37,9 @@ pub unique type Relay {
   claim every id, owner in @owners { owner < @peers.size and @peers[owner].link.sender == id }
   claim every owner, peer in @peers { @owners.get(peer.link.sender) == owner }
   claim every extent: Size {
-    @spare.count_of(extent) + Int(@clearing.has(extent)) == Int(@region.tenure(extent) == :spare)
+    Int(@spare.has(extent)) + Int(@clearing.has(extent)) == Int(@region.tenure(extent) == :spare)
   }
+  claim @region.has_rooms_in(@spare)
   claim every _, owner in @clearing { owner < @peers.size }
   claim @counts_set_aside()
   claim (every owner in @waiting { owner < @peers.size }) and @turn < max(@peers.size, 1)
@@ -84,12 +85,7 @@ pub fn Relay.new(layout: Layout, timing: Timing = Timing {}, life: Life = 0) -> 
   claim result.layout() == layout and result.life() == life
   claim every id: SenderId { result.standing_of(id) == Standing {} }
 
-  spare = List<Size>.filled_by(layout.extent_count, i => layout.extent_count - 1 - i)
-  prove every extent: Size { spare.count_of(extent) == Int(extent < layout.extent_count) } by {
-    counts_down(spare, layout.extent_count, extent)
-  }
-
-  Relay { life, region: Region.new(layout), timing, spare }
+  Relay { life, region: Region.new(layout), timing, spare: Spares.new(layout.extent_count) }
 }
 
 // Starts to accept packets from a sender, in any life. Returns false if that id was admitted
@@ -379,12 +375,11 @@ fn Relay.take_back(edit self, owner: Owner, packet: Packet, now: MonotonicTime) 
 
   @peers[owner].recall_count -= @parts.size
   for left, part in reverse @parts {
-    invariant every extent: Size {
-      @spare.count_of(extent)
-        == old @spare.count_of(extent) + Int(ranges.touches(@parts[left..], extent))
+    invariant @region.has_rooms_in(@spare) and every extent: Size {
+      @spare.has(extent) == (old @spare.has(extent) or ranges.touches(@parts[left..], extent))
     }
 
-    @spare.push(part.extent)
+    @spare.add(part.extent, @region.extents[part.extent].room())
   }
 
   @peers[owner].link.accept(packet, now)
@@ -416,11 +411,10 @@ fn Relay.grant_spare_extents(edit self, now: MonotonicTime) {
 
   // However many senders wait at their caps, no other is left waiting for room that's spare.
   claim every waiter in @waiting {
-    @peers[waiter].is_at_cap()
-      or every extent in @spare { @region.extents[extent].room() < @peers[waiter].need.least }
+    @peers[waiter].is_at_cap() or not @has_spare_with_room(@peers[waiter].need.least)
   }
 
-  while not @waiting.is_empty() and @roomiest_spare() is some((position, room)) {
+  while not @waiting.is_empty() and @spare.roomiest() is some((extent, room)) {
     invariant @has_same_links_as(old self) and @region.has_only_granted_since(old @region)
     invariant @keeps_to_caps(old self) and @counts_set_aside()
 
@@ -437,7 +431,7 @@ fn Relay.grant_spare_extents(edit self, now: MonotonicTime) {
     // only if they'd be no use to it. Each takes a turn in the line, just as a grant does.
     Need { least, most } = @peers[owner].need
     if may_clear and room < most and (room < least or @peers[owner].set_aside_count == 0) {
-      @set_aside(position, owner)
+      @set_aside(extent, owner)
       @waiting.push(owner)
     } else {
       @grant(owner, min(@peers[owner].wanted(), @spare.size.ceil_div(2)), now)
@@ -445,14 +439,14 @@ fn Relay.grant_spare_extents(edit self, now: MonotonicTime) {
   }
 }
 
-fn Relay.set_aside(edit self, position: Size, owner: Owner) {
-  proved require position < @spare.size, owner < @peers.size and not @peers[owner].has_left
+fn Relay.set_aside(edit self, extent: Size, owner: Owner) {
+  proved require @spare.has(extent), owner < @peers.size and not @peers[owner].has_left
   proved require @peers[owner].has_room_for(1) and 2 * @clearing.size < @region.extents.size
   claim never panics
   claim @has_same_links_as(old self) and identical(@region, old @region)
 
-  prove @spare.count_of(@spare[position]) > 0 and not @clearing.has(@spare[position])
-  @clearing[@spare.remove(position)] = owner
+  @spare.remove(extent)
+  @clearing[extent] = owner
   @peers[owner].set_aside_count += 1
 }
 
@@ -468,10 +462,10 @@ fn Relay.grant(edit self, owner: Owner, count: Size, now: MonotonicTime) {
   for done in 0..count {
     invariant @keeps_to_caps(old self) and @peers[owner].has_room_for(count - done)
 
-    (position, room) = @roomiest_spare() else break
+    (extent, room) = @spare.roomiest() else break
     if room < need.least { break }
     if room >= need.most { is_met = true }
-    @grant_one(position, owner, now)
+    @grant_one(extent, owner, now)
   }
 
   @peers[owner].granted_at = now
@@ -517,13 +511,14 @@ fn Relay.stop_clearing(edit self, owner: Owner) {
     and @peers[owner].set_aside_count == 0
   claim every _, other in @clearing { other != owner }
 
+  if @peers[owner].set_aside_count == 0 { return }
   for extent, other in @clearing {
-    invariant every index: Size {
+    invariant @region.has_rooms_in(@spare) and every index: Size {
       is_moved = @clearing.get(index) == owner and not _rest.has(index)
-      @spare.count_of(index) == old @spare.count_of(index) + Int(is_moved)
+      @spare.has(index) == (old @spare.has(index) or is_moved)
     }
 
-    if other == owner { @spare.push(extent) }
+    if other == owner { @spare.add(extent, @region.extents[extent].room()) }
   }
 
   @clearing.retain((_, other) => other != owner)
@@ -548,37 +543,18 @@ fn Relay.change_cap(edit self, owner: Owner, cap: Cap?) {
     invariant @counts_set_aside()
 
     @clearing.swap_remove(extent)
-    @spare.push(extent)
+    @spare.add(extent, @region.extents[extent].room())
     @peers[owner].set_aside_count -= 1
   }
 }
 
-// Returns the position of the spare extent with the longest run of free units, and that length.
-fn Relay.roomiest_spare(self) -> (Size, Int)? {
-  claim never panics
-  claim if result is some((position, room)) {
-    position < @spare.size and every extent in @spare { @region.extents[extent].room() <= room }
-  } else {
-    @spare.is_empty()
-  }
-
-  var best: (Size, Int)? = none
-  for position, extent in reverse @spare {
-    run = @region.extents[extent].room()
-    if run == units_per_extent { return (position, run) }
-    if run > (best?.1 else -1) { best = (position, run) }
-  }
-
-  best
-}
-
-fn Relay.grant_one(edit self, position: Size, owner: Owner, now: MonotonicTime) {
-  proved require position < @spare.size, owner < @peers.size and not @peers[owner].has_left
+fn Relay.grant_one(edit self, extent: Size, owner: Owner, now: MonotonicTime) {
+  proved require @spare.has(extent), owner < @peers.size and not @peers[owner].has_left
   proved require @peers[owner].has_room_for(1)
   claim never panics
   claim @has_same_links_as(old self) and @region.has_only_granted_since(old @region)
 
-  extent = @spare.remove(position)
+  @spare.remove(extent)
   @region.grant(extent, owner, now)
   @peers[owner].to_grant.push(extent)
   @peers[owner].extent_count += 1
@@ -592,10 +568,13 @@ fn Relay.recall_for_waiters(edit self, now: MonotonicTime) {
 
   cutoff = now - @timing.idle_after
   @end_lapsed_clearing(now)
+  @review_at = no_deadline
+
+  // A request that was granted at once costs no pass over the extents.
+  if @waiting.is_empty() { return }
   idlers = recalls.idlers(@region.extents, cutoff)
   for idler in @waiting.filter(waiter => idlers.has(waiter)) { @turn_down(idler, now) }
 
-  @review_at = no_deadline
   for waiter in copy @waiting {
     invariant @keeps_to_caps(old self)
 
@@ -710,7 +689,10 @@ fn Relay.release(edit self, take block: Block, now: MonotonicTime) {
       peer.to_report.push_back(extent)
       peer.report_at = min(peer.report_at, now + @timing.notice_delay)
     }
-    :spare => @offer(extent, now)
+    :spare => {
+      @spare.update(extent, @region.extents[extent].room())
+      @offer(extent, now)
+    }
     :granting(_) | :recalling(_) | :recalled(_) => {}  // Its next grant will name the units.
   }
 }
@@ -868,6 +850,12 @@ spec fn Relay.still_has_to_tell(self, before: Relay) -> Bool {
   }
 }
 
+spec fn Relay.has_spare_with_room(self, count: Int) -> Bool {
+  any index, extent in @region.extents {
+    extent.tenure == :spare and not @clearing.has(index) and extent.room() >= count
+  }
+}
+
 spec fn Relay.counts_set_aside(self) -> Bool {
   every owner, peer in @peers {
     peer.set_aside_count == @clearing.values().count(other => other == owner)
@@ -972,12 +960,4 @@ proof fn hears_at_most(relay: Relay, earlier: Relay, packet: Packet) {
   spec life = packet.lives.sender
   claim before.life <= after.life <= life
     and after.ledger_for(life).has_at_most_heard(before.ledger_for(life), packet)
-}
-
-proof fn counts_down(extents: [Size], end: Int, extent: Size) {
-  require every i, item in extents { item == end - 1 - i }
-  decreases extents.size
-  claim extents.count_of(extent) == Int(end - extents.size <= extent < end)
-
-  if extents.size > 0 { counts_down(extents[..extents.size - 1], end, extent) }
 }

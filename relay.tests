@@ -414,6 +414,6 @@ test "the relay keeps no more after many restarts than after one" {
     mesh.senders[0] = Sender.new(0, mesh.relay.region.layout, life: life)
     for _ in 0..4 { mesh.ask(0) }
     expect mesh.owners() == "0000" and mesh.relay.waiting.size <= 1
-    expect mesh.relay.peers.size == 1 and mesh.relay.owners.size == 1 and mesh.relay.spare == []
+    expect mesh.relay.peers.size == 1 and mesh.relay.owners.size == 1 and mesh.relay.spare.size == 0
   }
 }
