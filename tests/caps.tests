@@ -1,7 +1,7 @@
 // Senders that may have only so many extents.
 import extents { Cap, Layout, Relay, Sender, SenderId }
 import random
-import ./street { Street }
+import ./street { Street, littered }
 import ./wire
 
 // There are 16 extents, and sender 1 has a cap.
@@ -11,24 +11,7 @@ fn capped_at(cap: Cap?) -> Street {
   street
 }
 
-// Has a sender try a block each second, and returns how many it placed.
-fn Street.try_for(edit self, seconds: Int, sender: SenderId, size: Size = 1024) -> Int {
-  var placed = 0
-  for _ in 0..seconds {
-    placed += Int(@world.place(sender, size))
-    @wait()
-  }
-
-  placed
-}
-
 fn Street.spare_count(self) -> Int { @world.owners().count(owner => owner is none) }
-
-// How many extents the relay's recalls have named.
-fn Street.recalled_count(self) -> Int {
-  recalls = @log.filter(packet => wire.kind_of(packet.bytes) == :recalled)
-  recalls.sum(packet => wire.units_in(packet.bytes).size) / 64
-}
 
 test "a sender stops at its cap, and its neighbor gets the rest" {
   var street = capped_at(3)
@@ -157,16 +140,6 @@ test "a busy neighbor shares with a waiting sender only up to its cap, and more 
 
     expect street.world.extents_of(1) == share and street.recalled_count() == share
   }
-}
-
-// Each extent holds one block at its start, from sender 1, who has left.
-fn littered(kept_sizes: [Int]) -> Street {
-  var street = Street.new(kept_sizes.size, 4)
-  street.settle_in(1, kept_sizes.size, kept_sizes)
-  street.world.leave(1)
-  street.wait(5)
-  expect street.spare_count() == kept_sizes.size
-  street
 }
 
 test "what's set aside for a sender counts toward its cap" {

@@ -1,6 +1,7 @@
 // A watched relay whose packets take a tick, and whose program keeps each block for a set time.
 import extents { Layout, Life, SenderId }
 import ./watched { Transmission, Watched }
+import ./wire
 
 pub const forever = 1_000_000
 
@@ -104,5 +105,32 @@ pub fn held_up_by_a_large_block() -> Street {
     street.wait()
   }
 
+  street
+}
+
+// Has a sender try a block each second, and returns how many it placed.
+pub fn Street.try_for(edit self, seconds: Int, sender: SenderId, size: Size = 1024) -> Int {
+  var placed = 0
+  for _ in 0..seconds {
+    placed += Int(@world.place(sender, size))
+    @wait()
+  }
+
+  placed
+}
+
+// How many extents the relay's recalls have named.
+pub fn Street.recalled_count(self) -> Int {
+  recalls = @log.filter(packet => wire.kind_of(packet.bytes) == :recalled)
+  recalls.sum(packet => wire.units_in(packet.bytes).size) / 64
+}
+
+// Each extent holds one block at its start, from sender 1, who has left.
+pub fn littered(kept_sizes: [Int], ticks_per_second: Int = 1) -> Street {
+  var street = Street.new(kept_sizes.size, 4, ticks_per_second)
+  street.settle_in(1, kept_sizes.size, kept_sizes)
+  street.world.leave(1)
+  street.wait(5)
+  expect street.world.owners().all(owner => owner is none)
   street
 }

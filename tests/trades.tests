@@ -1,0 +1,60 @@
+// Senders at their caps that trade what's set aside for them for room that they can use.
+import extents { Cap, SenderId }
+import ./street { Street, littered }
+
+const fifty = "f".repeat(50)
+const large = "l".repeat(1024)
+
+// The relay keeps sender 1's blocks, which fill extents 0 to 3. Sender 2's twelve extents are idle.
+fn mostly_idle() -> Street {
+  var street = Street.new(16, 4, ticks_per_second: 4)
+  street.world.set_cap(1, 4)
+  expect street.try_for(10, 1) == 4
+  for extent in 4..16 { expect street.place_within(5, 2, large) == extent * 1024 }
+  street.wait()
+  for extent in 4..16 { street.free(extent * 1024) }
+  street.wait(60)
+  expect street.world.extents_of(2) == 12
+  street
+}
+
+test "a capped sender that restarts beside its kept blocks gets an idle neighbor's extent" {
+  var street = mostly_idle()
+  street.world.restart(1)
+  expect street.place_within(5, 1, fifty) is some(offset) and offset >= 4 * 1024
+  expect street.recalled_count() == 1
+}
+
+test "a capped newcomer gets an idle neighbor's extent, though the spare ones are full" {
+  var street = mostly_idle()
+  street.world.leave(1)
+  street.wait()
+  street.world.set_cap(3, each(1, 2, 4))
+  expect street.place_within(5, 3, fifty) is some(offset) and offset >= 4 * 1024
+  expect street.recalled_count() == 1
+}
+
+// Has a sender try a large block and then a small one each second, until it places either.
+fn Street.try_both(edit self, seconds: Int, sender: SenderId) -> Size? {
+  for _ in 0..seconds {
+    for bytes in [large, fifty] {
+      if @world.place_bytes(sender, bytes) is some(offset) { return offset }
+    }
+
+    @wait()
+  }
+
+  none
+}
+
+test "a sender's last extent that's set aside is traded only for its largest block" {
+  cleared = each(0..4)
+  var street = littered([16, 16, 16, 16], ticks_per_second: 4)
+  street.world.set_cap(2, 1)
+  expect street.try_both(600, 2) is none
+
+  street.free(cleared * 1024)
+  expect street.try_both(5, 2) == cleared * 1024 and street.world.free_bytes(2) == 0
+  expect street.world.extents_of(2) == 1
+  expect street.try_for(60, 3, 1008) == 3
+}
