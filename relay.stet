@@ -58,6 +58,12 @@ pub unique type Relay {
   // one.
   claim every method except [set_cap, change_cap] { @keeps_to_caps(old self) }
 
+  // What's set aside for a sender never keeps it from a spare extent that has room for its largest
+  // waiting block.
+  claim every pub method {
+    if (old self).has_served_line() { @has_served_line() }
+  }
+
   // A life that it has heard from is never forgotten, so earlier ones stay refused.
   claim every pub method {
     @life == old @life
@@ -82,7 +88,7 @@ pub unique type Relay {
 
 // Makes a relay that knows no senders. It needs a higher life than the one that it replaces.
 pub fn Relay.new(layout: Layout, timing: Timing = Timing {}, life: Life = 0) -> Relay uses Random {
-  claim result.layout() == layout and result.life() == life
+  claim result.layout() == layout and result.life() == life and result.has_served_line()
   claim every id: SenderId { result.standing_of(id) == Standing {} }
 
   Relay { life, region: Region.new(layout), timing, spare: Spares.new(layout.extent_count) }
@@ -411,8 +417,10 @@ fn Relay.grant_spare_extents(edit self, now: MonotonicTime) {
 
   // However many senders wait at their caps, no other is left waiting for room that's spare.
   claim every waiter in @waiting {
-    @peers[waiter].is_at_cap() or not @has_spare_with_room(@peers[waiter].need.least)
+    @peers[waiter].is_at_cap() or @spare.has_no_room_for(@peers[waiter].need.least)
   }
+
+  claim @has_served_line()
 
   while not @waiting.is_empty() and @spare.roomiest() is some((extent, room)) {
     invariant @has_same_links_as(old self) and @region.has_only_granted_since(old @region)
@@ -850,9 +858,13 @@ spec fn Relay.still_has_to_tell(self, before: Relay) -> Bool {
   }
 }
 
-spec fn Relay.has_spare_with_room(self, count: Int) -> Bool {
-  any index, extent in @region.extents {
-    extent.tenure == :spare and not @clearing.has(index) and extent.room() >= count
+// Whether no sender in line could place its largest block in a spare extent, leaving out those
+// whose caps are taken up by extents that they've been granted.
+spec fn Relay.has_served_line(self) -> Bool {
+  every waiter in @waiting {
+    if @peers.get(waiter) is some(peer) {
+      not peer.has_room_for(1 - peer.set_aside_count) or @spare.has_no_room_for(peer.need.most)
+    }
   }
 }
 

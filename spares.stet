@@ -127,6 +127,10 @@ pub spec fn Spares.room_in(self, extent: Size) -> Int? {
 
 pub spec fn Spares.has(self, extent: Size) -> Bool { @room_in(extent) is not none }
 
+pub spec fn Spares.has_no_room_for(self, count: Int) -> Bool {
+  every extent: Size { (@room_in(extent) else 0) < count }
+}
+
 pub spec fn Spares.differs_only_at(self, before: Spares, extent: Size) -> Bool {
   @first_leaf == before.first_leaf
     and every other: Size { other == extent or @room_in(other) == before.room_in(other) }

@@ -1,5 +1,6 @@
 // Senders at their caps that trade what's set aside for them for room that they can use.
-import extents { Cap, SenderId }
+import extents { SenderId }
+import random
 import ./street { Street, littered }
 
 const fifty = "f".repeat(50)
@@ -57,4 +58,28 @@ test "a sender's last extent that's set aside is traded only for its largest blo
   expect street.try_both(5, 2) == cleared * 1024 and street.world.free_bytes(2) == 0
   expect street.world.extents_of(2) == 1
   expect street.try_for(60, 3, 1008) == 3
+}
+
+type Few = Int where 1 <= it <= 6
+
+// Sender 2's block fits nowhere, until one of the kept blocks is freed. That one's extent may be
+// spare, set aside or still sender 1's.
+test "whatever its cap, a sender with no extents soon gets the one that has room for its block" (
+  extent_count: Few,
+  cap: Few,
+  has_neighbor_left: Bool,
+  seed: u32,
+) {
+  var rng = random.new(seed), street = Street.new(extent_count, 3, ticks_per_second: 4)
+  units = 1 + rng.below(64)
+  block = "b".repeat(16 * units)
+  kept_sizes = List.filled_by(extent_count, _ => 1024 - 16 * rng.below(units))
+  street.settle_in(1, extent_count, kept_sizes)
+  if has_neighbor_left { street.world.leave(1) }
+  street.world.set_cap(2, cap)
+  expect street.place_within(rng.below(60), 2, block) is none
+
+  offset = 1024 * rng.below(extent_count)
+  street.free(offset)
+  expect street.place_within(if has_neighbor_left { 5 } else { 25 }, 2, block) == offset
 }
