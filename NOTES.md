@@ -1,7 +1,7 @@
 # Notes
 
 ## Open questions about the spec
-- **Should a sender at its cap be able to trade what's set aside for it?** The ticket counts that extent toward the cap, and says that a sender at its cap gets `:no_room` even if others are spare. So it isn't traded. With a cap of 1, a sender that has an extent set aside waits for that one to clear, even if an empty one becomes spare, and its smaller blocks wait too. Rule 14 is read as being about its place in line: what's set aside within its cap is still kept from its neighbors, as in case 6.
+None.
 
 ## Rules that must always hold
 1. A sender never reuses bytes that the relay still holds. So a block reads the same until it's freed, however often its extent changes hands, and whichever senders restart or leave.
@@ -16,9 +16,10 @@
 10. Once a side has accepted a packet from a life, no packet from an earlier one changes anything there, however late or often it comes.
 11. Restarting and leaving lose no room, and give no byte to two senders. A life that has ended or left has no extent, no place in line and nothing set aside. The one exception is the late first request that README.md describes, since a first request costs no extra round trip.
 12. The relay's memory doesn't grow with restarts.
-13. Nothing is granted to a sender, or set aside for it, that takes it over its cap.
-14. A sender that's waiting at its cap holds up no neighbor.
+13. Nothing is granted to a sender, or set aside for it, that takes it over its cap. No trade does either.
+14. A sender that's waiting at its cap holds up no neighbor. A recall of an extent for it to trade for doesn't count.
 15. Freeing a block, or granting an extent, takes about as long however many extents are spare.
+16. What's set aside for a sender never keeps it from a spare extent that has room for its largest waiting block.
 
 ## Other rules
 - A silent sender keeps its extents for as long as the relay runs, with no timeout.
@@ -40,15 +41,16 @@
 - The waiting sender with the fewest extents is served first. A grant doubles its extents, but stops at its cap, and takes at most half of the spare ones, rounded up. It takes the roomiest, and none where the smallest block that the sender was refused wouldn't fit. If it asked ahead of need, one free unit will do.
 - If no spare extent has room for the largest block that the sender was refused, one is set aside for it. That counts as its turn in line, and it's granted the extent once that block fits. It may have several set aside, but after the first it takes any that suits its smaller blocks. `owner_of` gives none for an extent that's set aside.
 - A sender's largest refused block counts as waiting until one as large is placed, or the program has tried only smaller ones for `idle_after`. If what it needs changes while it waits, it tells the relay after `resend_after`.
-- An extent stays set aside however long its blocks are kept, even where another would have cleared sooner.
-- What's set aside for a sender goes back to being spare when it restarts or leaves, when it needs less, when it's over a lowered cap, when it's granted room for its largest block, or when it has been out of line for `idle_after` and another sender waits.
-- Extents are recalled only from a sender that's over its cap, or while one that's under its cap waits and no spare one suits it.
+- An extent stays set aside however long its blocks are kept, even where one that's in use would have cleared sooner.
+- What's set aside for a sender goes back to being spare when it restarts or leaves, when it needs less, when it's over a lowered cap, when it's traded away, when it's granted room for its largest block, or when it has been out of line for `idle_after` and another sender waits.
+- Extents are recalled only from a sender that's over its cap, or while one that's under its cap, or can trade, waits and no spare one suits it.
 - A waiting sender is turned down, by a grant of nothing, if it has an idle extent or one of its extents is recalled for a neighbor. It loses its place in line. It asks again at once if it has no empty extent, and is low on room or has a refused block waiting. Otherwise it asks when it next needs to. The same goes for a grant whose extents were all recalled before it arrived.
 - An extent is idle once it has been empty for `idle_after`. Those idle longest are recalled first, but senders with unanswered recalls are tried last.
 - Once a sender has waited for `idle_after`, an extent that's in use is recalled from a sender with at least two more, or from anyone if it has none. A sender is safe from that for `idle_after` after each grant.
 - Of the extents in use, one that has room for the waiter's blocks is recalled first. One that has none isn't recalled while half of all the extents, rounded up, are recalled, spare or set aside, and hold blocks.
 - A cap counts a sender's extents, those set aside for it, and those recalled that it hasn't yet given up. It lasts through the sender's restarts and leaving, and a new relay has none.
-- A sender at its cap keeps its place in line, and is passed over until it's under its cap again. It's turned down only when any other would be.
+- A sender at its cap keeps its place in line, and is passed over until it can trade or is under its cap again. It's turned down only when any other would be.
+- A trade answers a request with one extent, the roomiest that's spare. Of those set aside, the one with the most units held goes. Extents are recalled for trades one at a time, as long as that's answered.
 - When a cap is lowered, the extras that are set aside are spare at once, and the rest are recalled. Of each kind, those with the fewest units held go first. Recalls that are under way count toward those that are needed.
 - If a sender's cap is lowered while a grant to it has yet to be put in a notice, that grant still goes out, and the extras are chosen and recalled straight afterward.
 - A recall can't be declined or withdrawn, even by raising a cap again. The sender stops using the extent. It gives it up once the relay has confirmed its blocks there and every earlier notice has arrived, or at once if it's empty. What's freed there after the recall goes to the next owner.

@@ -59,7 +59,7 @@ demo/main.stet has three senders that compete over a bad radio, and prints who h
 - **Trying again.** After `:no_room`, a sender gets room if it tries again as soon as its `free_bytes` rises, which you can check after each `receive`, or at least twice in each `idle_after` (every 5 seconds by default). **A slower retry or a growing backoff may never succeed,** since room that goes unused for `idle_after` can be recalled for a neighbor. Only a sender that keeps trying learns that the relay has restarted, so if you wait for `free_bytes`, try now and then as well.
 - **Sizes.** An extent is 64 units. A block takes whole units, and fits in one extent, so set `unit_size` to at least a 64th of your largest block. A block travels as one packet, with a header of typically 6 to 12 bytes. Lives add two, if either is above 0 and both are under 128.
 - **Both sides need the same `Layout`.** If a sender's differs in either field, `relay.receive` fails with `:wrong_layout` each time that its packet arrives, which is every `resend_after`. Log that with the packet's `sender_of`, to see whose setup to correct. The sender isn't told: it only ever gets `:no_room`, has no `free_bytes`, and is never settled. It ends no earlier life, and can't finish leaving. Make it again with the relay's `Layout` and a higher life.
-- **Large blocks.** If a block fits in no extent that the relay can pass on, it sets up to half of the extents aside until enough in one has been freed. An extent stays set aside however long its blocks are kept. So if half of the extents are set aside around blocks that you never free, the large block waits for good, even where another extent would have cleared. If you go on with smaller blocks meanwhile, try the large one first each time, and at least every `idle_after`, or it's taken to be abandoned.
+- **Large blocks.** If a block fits in no extent that the relay can pass on, it sets up to half of the extents aside until enough in one has been freed. An extent stays set aside however long its blocks are kept. So if half of the extents are set aside around blocks that you never free, the large block may wait for good, even where one that's in use would have cleared. If you go on with smaller blocks meanwhile, try the large one first each time, and at least every `idle_after`, or it's taken to be abandoned.
 - **Timing.** `Relay.new` and `Sender.new` take a `Timing`, whose defaults suit a round trip of up to a second (timing.stet).
 - **Your link** has to drop damaged packets, and tell you who sent each one. There's no checksum or signature here. Drop a packet whose `sender_of` is anyone else, or a neighbor can put its own block in place of that sender's, and neither side will notice.
 
@@ -74,8 +74,10 @@ relay.set_cap(7, 4, now)     // Sender 7 may have 4 extents at most.
 relay.set_cap(7, none, now)  // Now it has no cap, as at first.
 ```
 
-- **At its cap,** a sender gets `:no_room` for a block that doesn't fit in its own extents, even if others are spare. It waits in line, and is served as usual if you raise or lift the cap. Senders aren't told of caps, so devices needn't be updated.
-- **What counts** is its extents, any that are set aside for it, and any that are recalled but not yet given up. So with a cap of 1, a sender whose large block has an extent set aside waits for that one to clear, and so do its smaller blocks.
+- **At its cap,** a sender gets `:no_room` for a block that doesn't fit in its own extents, even if others are spare, unless it can trade. It waits in line, and is served as usual if you raise or lift the cap. Senders aren't told of caps, so devices needn't be updated.
+- **What counts** is its extents, any that are set aside for it, and any that are recalled but not yet given up.
+- **It trades** an extent that's set aside for it for one that already has room for a block that it's waiting to place. It takes a spare one, or else one is recalled for it, just when that would be done for a sender under its cap. What it trades away becomes spare.
+- **Trades have two limits.** It trades its last one only for room for its largest waiting block, so with a cap of 1, its smaller blocks wait behind a large one. And it never trades an extent that it has been granted, so if kept blocks leave too little room in those, it waits until they're freed.
 - **If you lower a cap** below what the sender has, the extras become spare: first those set aside, and then those with the fewest units held. Their blocks stay put. The sender has to answer a recall, so **a lower cap takes nothing from one that's already silent.**
 - **A cap lasts** through its sender's restarts and leaving. A new relay has none, so set them again when you admit its senders.
 

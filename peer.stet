@@ -1,4 +1,5 @@
 // What the relay keeps for one sender: the link to it, and the news that it hasn't yet been sent.
+import ./layout { UnitCount }
 import ./ledger { Ledger, Standing }
 import ./link { Link, no_deadline }
 import ./masks
@@ -109,6 +110,13 @@ pub fn Peer.total(self) -> Int { @extent_count + @recall_count + @set_aside_coun
 
 pub fn Peer.is_under_cap(self) -> Bool {
   if @cap is some(cap) { @total() < cap } else { true }
+}
+
+// At its cap, it trades an extent that's set aside for one with this much room. It keeps the last
+// for its largest block, which its smaller ones would otherwise starve.
+pub fn Peer.room_to_trade_for(self) -> UnitCount? {
+  if @is_under_cap() or @set_aside_count == 0 { return none }
+  if @set_aside_count == 1 { @need.most } else { @need.least }
 }
 
 // How many of that many extents its cap has no room for.

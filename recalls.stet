@@ -39,9 +39,19 @@ pub fn choose(
   claim never panics
   claim every index in result { extents.get(index)?.tenure is some(:granted(_)) }
   claim result.all_distinct(index => index)
-  claim if peers[waiter].is_at_cap() { result.is_empty() }
 
-  if not peers[waiter].is_under_cap() { return [] }
+  // Nothing is recalled for a sender at its cap but what it would trade for.
+  claim if peers[waiter].is_at_cap() {
+    Peer { need, set_aside_count, .. } = peers[waiter]
+    every index in result {
+      set_aside_count > 0
+        and extents[index].room() >= if set_aside_count == 1 { need.most } else { need.least }
+    }
+  }
+
+  room_to_trade_for = peers[waiter].room_to_trade_for()
+  wanted = if room_to_trade_for is none { peers[waiter].wanted() } else { 1 }
+  if wanted == 0 { return [] }
   need = peers[waiter].need
   var idle = List<IdleExtent>(), busy: BusyExtent? = none
   for index, extent in extents {
@@ -63,6 +73,7 @@ pub fn choose(
       idle.push(IdleExtent { unanswered, since: extent.used_at, index })
     } else if must_share(peers[owner], peers[waiter], cutoff) {
       room = extent.room()
+      if room_to_trade_for is some(needed) and room < needed { continue }
       misfits = Int(room < need.least) + Int(room < need.most)
       shortfall = peers[waiter].extent_count - peers[owner].extent_count
       candidate = BusyExtent {
@@ -78,7 +89,7 @@ pub fn choose(
   }
 
   idle.sort()
-  var chosen = idle.first_items(peers[waiter].wanted()).map(extent => extent.index)
+  var chosen = idle.first_items(wanted).map(extent => extent.index)
   if busy is some(extent) and idle.all(other => other.unanswered > 0) {
     if extents[extent.index].room() >= need.least or may_drain_more(extents) {
       chosen.push(extent.index)

@@ -409,8 +409,8 @@ fn Relay.take_farewell(edit self, owner: Owner, packet: Packet, now: MonotonicTi
   @peers[owner].link.accept(packet, now)
 }
 
-// Serves the sender with the fewest extents first, of those that are under their caps and can use
-// what's spare.
+// Serves the sender with the fewest extents first, of those that can use what's spare, and are
+// under their caps or can trade for it.
 fn Relay.grant_spare_extents(edit self, now: MonotonicTime) {
   claim never panics
   claim @has_same_links_as(old self) and @region.has_only_granted_since(old @region)
@@ -429,11 +429,17 @@ fn Relay.grant_spare_extents(edit self, now: MonotonicTime) {
     prove every waiter in @waiting { waiter < @peers.size }
     may_clear = @clearing.size < recalls.max_out_of_use(@region.extents)
     able = @waiting.filter(waiter => {
-      @peers[waiter].is_under_cap() and (may_clear or @peers[waiter].need.least <= room)
+      peer = @peers[waiter]
+      if peer.room_to_trade_for() is some(needed) { return needed <= room }
+      peer.is_under_cap() and (may_clear or peer.need.least <= room)
     })
 
     owner = able.min_by(waiter => @peers[waiter].extent_count) else return
     @waiting.retain(waiter => waiter != owner)
+    if not @peers[owner].is_under_cap() {
+      @trade(extent, owner, now)
+      continue
+    }
 
     // One extent is set aside for its largest block before its smaller ones are served, and more
     // only if they'd be no use to it. Each takes a turn in the line, just as a grant does.
@@ -476,9 +482,40 @@ fn Relay.grant(edit self, owner: Owner, count: Size, now: MonotonicTime) {
     @grant_one(extent, owner, now)
   }
 
+  @note_grant(owner, is_met, now)
+}
+
+// Grants a spare extent in place of one that's set aside. The fullest goes, as the least likely to
+// clear.
+fn Relay.trade(edit self, extent: Size, owner: Owner, now: MonotonicTime) {
+  proved require @spare.has(extent), owner < @peers.size and not @peers[owner].has_left
+  proved require @peers[owner].set_aside_count > 0
+  claim never panics
+  claim @has_same_links_as(old self) and @region.has_only_granted_since(old @region)
+
+  fullest = set_aside_for(owner, @clearing)
+      .max_by(other => @region.extents[other].held.count_ones())
+    else panic("it has one set aside")
+  @clearing.swap_remove(fullest)
+  @spare.add(fullest, @region.extents[fullest].room())
+  @peers[owner].set_aside_count -= 1
+  @grant_one(extent, owner, now)
+  @note_grant(owner, @region.extents[extent].room() >= @peers[owner].need.most, now)
+}
+
+// A need is met by room for the sender's largest block.
+fn Relay.note_grant(edit self, owner: Owner, is_met: Bool, now: MonotonicTime) {
+  proved require owner < @peers.size
+  claim never panics
+  claim @has_same_links_as(old self) and identical(@region, old @region)
+
   @peers[owner].granted_at = now
   @peers[owner].answered_at = now
   if is_met { @stop_clearing(owner) }
+}
+
+fn set_aside_for(owner: Owner, clearing: Map<Size, Owner>) -> List<Size> {
+  clearing.entry_list().filter(entry => entry.value == owner).map(entry => entry.key)
 }
 
 // Finds a use for the room that a block has left in an extent that nobody has.
@@ -541,7 +578,7 @@ fn Relay.change_cap(edit self, owner: Owner, cap: Cap?) {
 
   @peers[owner].cap = cap
   excess = @peers[owner].excess(@peers[owner].total())
-  set_aside = @clearing.entry_list().filter(entry => entry.value == owner).map(entry => entry.key)
+  set_aside = set_aside_for(owner, @clearing)
   prove set_aside.size == @peers[owner].set_aside_count
   extras = recalls.emptiest(@region.extents, set_aside, excess)
   for done, extent in extras {
@@ -568,7 +605,7 @@ fn Relay.grant_one(edit self, extent: Size, owner: Owner, now: MonotonicTime) {
   @peers[owner].extent_count += 1
 }
 
-// Senders under their caps only wait when no spare extent suits them. A recall may never be
+// Senders that can take an extent only wait when no spare one suits them. A recall may never be
 // answered, or its extent never clear, so one that's still waiting after `idle_after` gets another.
 fn Relay.recall_for_waiters(edit self, now: MonotonicTime) {
   claim never panics

@@ -172,13 +172,11 @@ test "a sender at its cap that moves on from a large block is served in its plac
   expect street.place_within(20, 2, "small") is not none and street.world.extents_of(2) == 1
 }
 
-test "a sender at its cap waits for the extent that's set aside, even if another clears" {
+test "a sender at its cap doesn't wait for the extent that's set aside, if another clears" {
   var street = littered([16, 32])
   street.world.set_cap(2, 1)
   expect street.try_for(5, 2) == 0
   street.free(1024)
-  expect street.try_for(60, 2) == 0
-  street.world.set_cap(2, 2)
   expect street.place_within(5, 2, "l".repeat(1024)) == 1024
 }
 

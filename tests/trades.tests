@@ -1,5 +1,5 @@
 // Senders at their caps that trade what's set aside for them for room that they can use.
-import extents { SenderId }
+import extents { Cap, SenderId }
 import random
 import ./street { Street, littered }
 
@@ -58,6 +58,47 @@ test "a sender's last extent that's set aside is traded only for its largest blo
   expect street.try_both(5, 2) == cleared * 1024 and street.world.free_bytes(2) == 0
   expect street.world.extents_of(2) == 1
   expect street.try_for(60, 3, 1008) == 3
+}
+
+test "with two set aside, it trades the fuller for a smaller block, and that one becomes spare" {
+  var street = littered([16, 32, 48, 64], ticks_per_second: 4)
+  street.world.set_cap(2, 2)
+  expect street.try_for(5, 2) == 0
+  expect street.try_both(5, 2) == 2048 + 48
+  for _ in 0..60 { _ = street.try_both(1, 2) }
+  expect street.world.owners() == [none, none, 2, none]
+
+  // Extent 0 is still being cleared for the large block.
+  expect street.try_for(5, 3, 960) == 2 and street.world.owners() == [none, 3, 2, 3]
+  street.free(0)
+  expect street.try_both(5, 2) == 0
+}
+
+test "an extent that has been granted is never traded" {
+  var street = littered([16, 32], ticks_per_second: 4)
+  street.world.set_cap(2, 1)
+  expect street.place_within(5, 2, fifty) == 16
+  street.wait()
+  for offset in [16, 1024] { street.free(offset) }
+  expect street.try_for(600, 2) == 0 and street.world.owners() == [2, none]
+}
+
+test "an extent in use is recalled for a trade just when it would be without a cap" {
+  var waits = List<Int>()
+  for cap in [some(Cap(1)), none] {
+    var street = Street.new(4, 3, ticks_per_second: 4), waited = 0
+    street.settle_in(1, 4, [1024, 1024, 1024, 1024])
+    street.world.set_cap(1, 2)
+    street.wait(5)
+    street.free(1024 * try street.world.owners().find(1))
+    expect street.place_within(5, 1, "kept") is not none
+    street.world.set_cap(2, cap)
+    while street.try_for(1, 2, 50) == 0 and waited < 60 { waited += 1 }
+    waits.push(waited)
+    expect street.recalled_count() == 2 + 1
+  }
+
+  expect waits[0] == waits[1] and 10 <= waits[0] <= 15
 }
 
 type Few = Int where 1 <= it <= 6
