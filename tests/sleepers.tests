@@ -1,0 +1,61 @@
+// Senders that have fallen silent with extents, while a newcomer waits for room.
+import extents { Cap, SenderId }
+import ./street { Street }
+
+const newcomer: SenderId = 0
+const answerer: SenderId = 1
+const first_sleeper: SenderId = 2
+
+fn Street.wait_without_sleepers(edit self, seconds: Int = 1) {
+  for _ in 0..seconds * 4 { _ = @tick_without(packet => packet.sender >= first_sleeper) }
+}
+
+// Has a sender try a block each second, and returns how many it takes, up to five minutes.
+fn Street.seconds_to_place(edit self, sender: SenderId, size: Size) -> Int {
+  var seconds = 0
+  while not @world.place(sender, size) and seconds < 300 {
+    @wait_without_sleepers()
+    seconds += 1
+  }
+
+  seconds
+}
+
+// Each sleeper has one extent, and a sender that answers has the rest. All of them are idle.
+fn asleep(extent_count: Int, sleeper_count: Int) -> Street {
+  var street = Street.new(extent_count, first_sleeper + sleeper_count, ticks_per_second: 4)
+  street.hold_time = 0
+  for sleeper in first_sleeper..first_sleeper + u32(sleeper_count) {
+    street.world.set_cap(sleeper, 1)
+    expect not street.world.place(sleeper, 50)
+  }
+
+  street.wait()
+  for sleeper in first_sleeper..first_sleeper + u32(sleeper_count) {
+    expect street.world.place(sleeper, 50)
+  }
+
+  street.wait(2)
+  street.world.set_cap(answerer, Cap(extent_count - sleeper_count))
+  street.settle_in(answerer, extent_count - sleeper_count, [])
+  street.wait_without_sleepers(60)
+  street
+}
+
+test "sleepers don't keep a newcomer waiting for long, and they keep their extents" {
+  set_time_limit(120s)
+  (extent_count, sleeper_count, limit) = each((16, 8, 45), (1024, 300, 119))
+  var street = asleep(extent_count, sleeper_count)
+  before = street.world.owners()
+  expect street.seconds_to_place(newcomer, 50) <= limit
+  for extent, owner in before {
+    expect owner == answerer or street.world.owner_of(extent) == owner
+  }
+}
+
+test "with nobody asleep, just one extent is recalled for a newcomer's block" {
+  var street = asleep(16, 0)
+  expect street.seconds_to_place(newcomer, 50) < 5
+  street.wait(60)
+  expect street.recalled_count() == 1
+}
