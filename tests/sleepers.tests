@@ -1,5 +1,6 @@
 // Senders that have fallen silent with extents, while a newcomer waits for room.
 import extents { Cap, SenderId }
+import random
 import ./street { Street }
 
 const newcomer: SenderId = 0
@@ -58,4 +59,49 @@ test "with nobody asleep, just one extent is recalled for a newcomer's block" {
   expect street.seconds_to_place(newcomer, 50) < 5
   street.wait(60)
   expect street.recalled_count() == 1
+}
+
+type Sleepers = Int where 0 <= it <= 40
+type Few = Int where 1 <= it <= 3
+
+// Each extent has had one block, which leaves room for a newcomer's. Some of those are kept.
+test "a newcomer's wait grows by only ten seconds each time that the sleepers double" (
+  sleeper_count: Sleepers,
+  extents_each: Few,
+  newcomer_count: Few,
+  seed: u32,
+) {
+  set_time_limit(120s)
+  first_newcomer = first_sleeper + u32(sleeper_count)
+  extent_count = sleeper_count * extents_each + 2 * newcomer_count
+  var street = Street.new(extent_count, first_newcomer + newcomer_count, ticks_per_second: 4)
+  for sender in answerer..first_newcomer {
+    street.world.set_cap(sender, if sender == answerer { 2 * newcomer_count } else { extents_each })
+  }
+
+  while street.world.held_count() < extent_count {
+    for sender in answerer..first_newcomer { street.world.place(sender, 600) }
+    street.wait()
+  }
+
+  var rng = random.new(seed)
+  kept_share = rng.below(3)
+  for extent in 0..extent_count {
+    is_kept = rng.below(2) < kept_share
+    if not is_kept { street.free(extent * 1024) }
+  }
+
+  street.wait(20)
+  var waiting = List.filled_by(newcomer_count, i => first_newcomer + u32(i))
+  for _ in 0..10 * (sleeper_count + 1).bit_width() + 15 {
+    waiting.retain(sender => not street.world.place(sender, 50))
+    for _ in 0..4 {
+      _ = street.tick_without(packet => first_sleeper <= packet.sender < first_newcomer)
+    }
+  }
+
+  expect waiting == []
+  for sleeper in first_sleeper..first_newcomer {
+    expect street.world.extents_of(sleeper) == extents_each
+  }
 }
