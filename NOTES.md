@@ -20,6 +20,7 @@ None.
 14. A sender that's waiting at its cap holds up no neighbor. A recall of an extent for it to trade for doesn't count.
 15. Freeing a block, or granting an extent, takes about as long however many extents are spare.
 16. What's set aside for a sender never keeps it from a spare extent that has room for its largest waiting block.
+17. However many senders are tried, one that's asleep keeps its extents until it confirms giving them up.
 
 ## Other rules
 - A silent sender keeps its extents for as long as the relay runs, with no timeout.
@@ -46,11 +47,12 @@ None.
 - Extents are recalled only from a sender that's over its cap, or while one that's under its cap, or can trade, waits and no spare one suits it.
 - A waiting sender is turned down, by a grant of nothing, if it has an idle extent or one of its extents is recalled for a neighbor. It loses its place in line. It asks again at once if it has no empty extent, and is low on room or has a refused block waiting. Otherwise it asks when it next needs to. The same goes for a grant whose extents were all recalled before it arrived.
 - An extent is idle once it has been empty for `idle_after`. Those idle longest are recalled first, but senders with unanswered recalls are tried last.
-- Once a sender has waited for `idle_after`, an extent that's in use is recalled from a sender with at least two more, or from anyone if it has none. A sender is safe from that for `idle_after` after each grant.
+- While a sender waits, more is recalled for it every `idle_after`. For each sender that has left one of those recalls unanswered, one extent is also recalled from a sender that hasn't. That starts afresh with each request.
+- Once a sender has waited for `idle_after`, an extent that's in use is recalled from a sender with at least two more, or from anyone if it has none. That isn't done while a sender with no unanswered recall has an idle extent. A sender is safe from it for `idle_after` after each grant.
 - Of the extents in use, one that has room for the waiter's blocks is recalled first. One that has none isn't recalled while half of all the extents, rounded up, are recalled, spare or set aside, and hold blocks.
 - A cap counts a sender's extents, those set aside for it, and those recalled that it hasn't yet given up. It lasts through the sender's restarts and leaving, and a new relay has none.
 - A sender at its cap keeps its place in line, and is passed over until it can trade or is under its cap again. It's turned down only when any other would be.
-- A trade answers a request with one extent, the roomiest that's spare. Of those set aside, the one with the most units held goes. Extents are recalled for trades one at a time, as long as that's answered.
+- A trade answers a request with one extent, the roomiest that's spare. Of those set aside, the one with the most units held goes. While recalls are answered, they're made for a trade one extent at a time.
 - When a cap is lowered, the extras that are set aside are spare at once, and the rest are recalled. Of each kind, those with the fewest units held go first. Recalls that are under way count toward those that are needed.
 - If a sender's cap is lowered while a grant to it has yet to be put in a notice, that grant still goes out, and the extras are chosen and recalled straight afterward.
 - A recall can't be declined or withdrawn, even by raising a cap again. The sender stops using the extent. It gives it up once the relay has confirmed its blocks there and every earlier notice has arrived, or at once if it's empty. What's freed there after the recall goes to the next owner.

@@ -60,6 +60,7 @@ demo/main.stet has three senders that compete over a bad radio, and prints who h
 - **Sizes.** An extent is 64 units. A block takes whole units, and fits in one extent, so set `unit_size` to at least a 64th of your largest block. A block travels as one packet, with a header of typically 6 to 12 bytes. Lives add two, if either is above 0 and both are under 128.
 - **Both sides need the same `Layout`.** If a sender's differs in either field, `relay.receive` fails with `:wrong_layout` each time that its packet arrives, which is every `resend_after`. Log that with the packet's `sender_of`, to see whose setup to correct. The sender isn't told: it only ever gets `:no_room`, has no `free_bytes`, and is never settled. It ends no earlier life, and can't finish leaving. Make it again with the relay's `Layout` and a higher life.
 - **Large blocks.** If a block fits in no extent that the relay can pass on, it sets up to half of the extents aside until enough in one has been freed. An extent stays set aside however long its blocks are kept. So if half of the extents are set aside around blocks that you never free, the large block may wait for good, even where one that's in use would have cleared. If you go on with smaller blocks meanwhile, try the large one first each time, and at least every `idle_after`, or it's taken to be abandoned.
+- **Sleeping senders** keep their extents, and the relay can't tell who's asleep. So each time that its recalls for a waiting sender go unanswered for `idle_after`, it tries twice as many senders. If a neighbor that answers has idle extents, expect to wait about `idle_after` × log2(sleepers + 1). By default that's up to 31 seconds with 8 asleep, and 81 with 300. It can take two more `idle_after` if that neighbor's extents are all in use.
 - **Timing.** `Relay.new` and `Sender.new` take a `Timing`, whose defaults suit a round trip of up to a second (timing.stet).
 - **Your link** has to drop damaged packets, and tell you who sent each one. There's no checksum or signature here. Drop a packet whose `sender_of` is anyone else, or a neighbor can put its own block in place of that sender's, and neither side will notice.
 
@@ -149,4 +150,4 @@ bench/main.stet times a block's whole round, with both sides in one process and 
 
 Freeing a block, or granting an extent, takes about as long however many extents are spare. Freeing a million blocks in 16 MB takes about 0.1 seconds, whoever is waiting. Refilling a half-freed region with 100-byte blocks takes about 0.2 seconds at 64 MB, and 1.5 at 256 MB. test/stalls.stet checks these. A block that fits nowhere does cost a little for each extent that's set aside for it, and again when those become spare.
 
-Beside its region, the relay needs 48 bytes for each extent, a map entry for each that's set aside, and about 1 KB for each sender. It needs nothing for each block but the `Block` that you keep, and (12) no more after five million restarts than after one. A sender's restart or farewell takes one pass over the extents, which is about 10 µs for 16,384 and 20 ms for the most that there can be, and up to 20 ns more for each extent that it had. Lowering a cap takes about one such pass, and a sort of the sender's extents. A sender that waits at its cap costs one every `resend_after`, like any that waits. A sender needs 17 bytes for each of the region's extents, and keeps a copy of its last 64 packets.
+Beside its region, the relay needs 48 bytes for each extent, a map entry for each that's set aside and at most one for each recall for a waiting sender, and about 1 KB for each sender. It needs nothing for each block but the `Block` that you keep, and (12) no more after five million restarts than after one. A sender's restart or farewell takes one pass over the extents, which is about 10 µs for 16,384 and 20 ms for the most that there can be, and up to 20 ns more for each extent that it had. Lowering a cap takes about one such pass, and a sort of the sender's extents. A sender that waits at its cap costs one every `resend_after`, like any that waits. A sender needs 17 bytes for each of the region's extents, and keeps a copy of its last 64 packets.

@@ -30,6 +30,8 @@ pub data Peer {
   recall_count: Size = 0,                  // The extents that are recalled, and not yet given up.
   set_aside_count: Size = 0,               // Those that are being cleared for it.
   review_at: MonotonicTime = no_deadline,  // While it waits, when to look for extents to recall.
+  // While it waits, the senders that have yet to answer a recall for it, with one such extent each.
+  silent: Map<Owner, Size> = Map(),
   need: Need = Need {},
   need_number: Size = 0,  // That of the packet which gave it.
   asked_at: MonotonicTime = MonotonicTime.distant_past(),
@@ -129,6 +131,11 @@ pub fn Peer.wanted(self) -> Size {
   doubling = max(@extent_count, 1)
   cap = @cap else return doubling
   if @is_under_cap() { min(doubling, cap - @total()) } else { 0 }
+}
+
+pub fn Peer.leave_line(edit self, now: MonotonicTime) {
+  @answered_at = now
+  @silent = Map()
 }
 
 // Leaves an extent that's being recalled out of the next notice of freeing.

@@ -53,7 +53,7 @@ pub fn choose(
   wanted = if room_to_trade_for is none { peers[waiter].wanted() } else { 1 }
   if wanted == 0 { return [] }
   need = peers[waiter].need
-  var idle = List<IdleExtent>(), busy: BusyExtent? = none
+  var idle = List<IdleExtent>(), busy = List<BusyExtent>()
   for index, extent in extents {
     // Each candidate is a granted extent that the loop has passed, so none is chosen twice.
     invariant every found in idle {
@@ -61,7 +61,7 @@ pub fn choose(
     }
 
     invariant idle.all_distinct(found => found.index)
-    invariant if busy is some(found) {
+    invariant every found in busy {
       found.index < index
         and extents[found.index].tenure is :granted(_)
         and idle.all(other => other.index != found.index)
@@ -76,27 +76,52 @@ pub fn choose(
       if room_to_trade_for is some(needed) and room < needed { continue }
       misfits = Int(room < need.least) + Int(room < need.most)
       shortfall = peers[waiter].extent_count - peers[owner].extent_count
-      candidate = BusyExtent {
-        unanswered,
-        misfits,
-        shortfall,
-        held_units: extent.held.count_ones(),
-        index,
-      }
-
-      busy = min(busy else candidate, candidate)
+      held_units = extent.held.count_ones()
+      busy.push(BusyExtent { unanswered, misfits, shortfall, held_units, index })
     }
   }
 
   idle.sort()
   var chosen = idle.first_items(wanted).map(extent => extent.index)
-  if busy is some(extent) and idle.all(other => other.unanswered > 0) {
-    if extents[extent.index].room() >= need.least or may_drain_more(extents) {
+  if idle.any(extent => extent.unanswered == 0) { busy.clear() }
+  if busy.min() is some(extent) {
+    if extents[extent.index].room() >= need.least or draining(extents) < max_out_of_use(extents) {
       chosen.push(extent.index)
     }
   }
 
+  if peers[waiter].silent.is_empty() { return chosen }
+  busy.sort()
+  candidates = idle.map(extent => extent.index) + busy.map(extent => extent.index)
+  try_more_senders(extents, peers[waiter], candidates, edit chosen)
   chosen
+}
+
+// Nobody can tell which senders are asleep. So for each that has left a recall for the waiter
+// unanswered, this adds an extent of one that hasn't been tried, which doubles them each time.
+fn try_more_senders(extents: [Extent], waiter: Peer, candidates: [Size], edit chosen: List<Size>) {
+  proved require every index in candidates { extents.get(index)?.tenure is some(:granted(_)) }
+  proved require every index in chosen { extents.get(index)?.tenure is some(:granted(_)) }
+  proved require chosen.all_distinct(index => index)
+  claim never panics
+  claim every index in chosen { (old chosen).has(index) or candidates.has(index) }
+  claim chosen.all_distinct(index => index)
+
+  var tried = Set<Owner?>()
+  for owner, _ in waiter.silent { tried.add(owner) }
+  for index in chosen { tried.add(extents[index].owner()) }
+  var out_of_use = draining(extents) + chosen.count(index => extents[index].held != 0)
+  limit = chosen.size + waiter.silent.size
+  for index in candidates {
+    invariant every other in chosen { other < extents.size and tried.has(extents[other].owner()) }
+
+    if chosen.size == limit { return }
+    extent = extents[index]
+    if extent.room() < waiter.need.least and out_of_use >= max_out_of_use(extents) { continue }
+    if not tried.add(extent.owner()) { continue }
+    chosen.push(index)
+    out_of_use += Int(extent.held != 0)
+  }
 }
 
 // Returns the extents to recall from a sender that has `count` more than its cap.
@@ -133,10 +158,9 @@ pub fn emptiest(extents: [Extent], take candidates: List<Size>, count: Size) -> 
 // may take any time. So half of the extents are left in use, however long a sender has waited.
 pub fn max_out_of_use(extents: [Extent]) -> Size { extents.size.ceil_div(2) }
 
-fn may_drain_more(extents: [Extent]) -> Bool {
-  draining =
-    extents.count(extent => extent.tenure is not :granting(_) | :granted(_) and extent.held != 0)
-  draining < max_out_of_use(extents)
+// How many extents hold blocks, and are no sender's to use.
+fn draining(extents: [Extent]) -> Int {
+  extents.count(extent => extent.tenure is not :granting(_) | :granted(_) and extent.held != 0)
 }
 
 // Whether a sender has to part with an extent that it's using, so that it can't shut a neighbor out

@@ -97,6 +97,11 @@ pub fn Region.recall(edit self, extent: Size) -> Owner {
   owner
 }
 
+// Whether an extent has been recalled from an owner that has yet to give it up.
+pub fn Region.awaits(self, extent: Size, owner: Owner) -> Bool {
+  @extents.get(extent)?.tenure is some(:recalling(other) | :recalled(other)) and other == owner
+}
+
 // Records that these extents' recall is in a notice, so that their owner may give them up.
 pub fn Region.announce_recalls(edit self, parts: [Part]) {
   proved require ranges.ascend(parts),

@@ -510,7 +510,7 @@ fn Relay.note_grant(edit self, owner: Owner, is_met: Bool, now: MonotonicTime) {
   claim @has_same_links_as(old self) and identical(@region, old @region)
 
   @peers[owner].granted_at = now
-  @peers[owner].answered_at = now
+  @peers[owner].leave_line(now)
   if is_met { @stop_clearing(owner) }
 }
 
@@ -624,13 +624,15 @@ fn Relay.recall_for_waiters(edit self, now: MonotonicTime) {
     invariant @keeps_to_caps(old self)
 
     if now >= @peers[waiter].review_at {
+      @peers[waiter].silent.retain((owner, extent) => @region.awaits(extent, owner))
       chosen = recalls.choose(@region.extents, @peers, waiter, cutoff)
       for done, extent in chosen {
         invariant every later in chosen[done..] { @region.tenure(later) is some(:granted(_)) }
         invariant @has_same_links_as(old self) and @region.has_same_units_as(old @region)
         invariant @keeps_to_caps(old self)
 
-        @recall_one(extent, now)
+        owner = @recall_one(extent, now)
+        @peers[waiter].silent[owner] = extent
       }
 
       pause = if chosen.is_empty() { @timing.resend_after } else { @timing.idle_after }
@@ -649,7 +651,8 @@ fn Relay.recall_extras(edit self, owner: Owner) {
   @peers[owner].recall_extras(owner, edit @region)
 }
 
-fn Relay.recall_one(edit self, extent: Size, now: MonotonicTime) {
+// Returns the sender that it's recalled from.
+fn Relay.recall_one(edit self, extent: Size, now: MonotonicTime) -> Owner {
   proved require @region.tenure(extent) is some(:granted(_))
   claim never panics
   claim every other: Size {
@@ -665,6 +668,7 @@ fn Relay.recall_one(edit self, extent: Size, now: MonotonicTime) {
   peer.to_recall.push(extent)
   if @region.extents[extent].unreported != 0 { peer.drop_report(extent) }
   @turn_down(owner, now)
+  owner
 }
 
 // Ends a sender's request, if it has one. A sender that has an idle extent, or is losing one,
@@ -675,7 +679,7 @@ fn Relay.turn_down(edit self, owner: Owner, now: MonotonicTime) {
 
   _ = @waiting.remove(@waiting.find(owner) else return)
   @peers[owner].review_at = no_deadline
-  @peers[owner].answered_at = now
+  @peers[owner].leave_line(now)
   @peers[owner].is_turned_down = true
 }
 

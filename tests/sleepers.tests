@@ -11,6 +11,10 @@ fn Street.wait_without_sleepers(edit self, seconds: Int = 1) {
   for _ in 0..seconds * 4 { _ = @tick_without(packet => packet.sender >= first_sleeper) }
 }
 
+fn Street.free_all(edit self) {
+  for offset in @world.held.map(block => block.offset) { @free(offset) }
+}
+
 // Has a sender try a block each second, and returns how many it takes, up to five minutes.
 fn Street.seconds_to_place(edit self, sender: SenderId, size: Size) -> Int {
   var seconds = 0
@@ -25,7 +29,6 @@ fn Street.seconds_to_place(edit self, sender: SenderId, size: Size) -> Int {
 // Each sleeper has one extent, and a sender that answers has the rest. All of them are idle.
 fn asleep(extent_count: Int, sleeper_count: Int) -> Street {
   var street = Street.new(extent_count, first_sleeper + sleeper_count, ticks_per_second: 4)
-  street.hold_time = 0
   for sleeper in first_sleeper..first_sleeper + u32(sleeper_count) {
     street.world.set_cap(sleeper, 1)
     expect not street.world.place(sleeper, 50)
@@ -37,15 +40,23 @@ fn asleep(extent_count: Int, sleeper_count: Int) -> Street {
   }
 
   street.wait(2)
+  street.free_all()
+  street.wait(2)
   street.world.set_cap(answerer, Cap(extent_count - sleeper_count))
-  street.settle_in(answerer, extent_count - sleeper_count, [])
+  while street.world.held_count() < extent_count - sleeper_count {
+    while street.world.place(answerer, 1024) {}
+    street.wait_without_sleepers()
+  }
+
+  street.free_all()
   street.wait_without_sleepers(60)
   street
 }
 
+// These are the waits that README.md gives.
 test "sleepers don't keep a newcomer waiting for long, and they keep their extents" {
   set_time_limit(120s)
-  (extent_count, sleeper_count, limit) = each((16, 8, 45), (1024, 300, 119))
+  (extent_count, sleeper_count, limit) = each((16, 8, 31), (1024, 300, 81))
   var street = asleep(extent_count, sleeper_count)
   before = street.world.owners()
   expect street.seconds_to_place(newcomer, 50) <= limit
@@ -59,6 +70,32 @@ test "with nobody asleep, just one extent is recalled for a newcomer's block" {
   expect street.seconds_to_place(newcomer, 50) < 5
   street.wait(60)
   expect street.recalled_count() == 1
+}
+
+// Every extent has a kept block, so none that's recalled has room for the large one.
+test "no more is recalled for a sender whose recalls are answered, though it goes on waiting" {
+  var street = Street.new(16, 9, ticks_per_second: 4)
+  for sender in 1..u32(9) {
+    street.world.set_cap(sender, 2)
+    expect street.try_for(10, sender, 600) == 2
+  }
+
+  for round in 1..=6 {
+    expect street.try_for(if round == 1 { 15 } else { 10 }, newcomer) == 0
+    expect street.recalled_count() == round
+  }
+}
+
+test "however many senders are tried, at most half of the extents are recalled to be cleared" {
+  var street = Street.new(20, 22, ticks_per_second: 4)
+  for sleeper in first_sleeper..22 {
+    street.world.set_cap(sleeper, 1)
+    expect street.try_for(3, sleeper, 600) == 1
+  }
+
+  expect street.seconds_to_place(newcomer, 1024) == 300
+  street.wait(5)
+  expect street.world.owners().count(owner => owner is none) == 10
 }
 
 type Sleepers = Int where 0 <= it <= 40

@@ -84,10 +84,9 @@ pub fn Watched.set_cap(edit self, sender: SenderId, cap: Cap?) {
 
 // Whoever has come to own an extent since `before` is within its cap.
 fn Watched.expect_caps_kept(self, before: [SenderId?]) {
-  for sender, cap in @caps {
-    for extent, owner in before {
-      if owner != sender and @owner_of(extent) == sender { expect @extents_of(sender) <= cap }
-    }
+  for extent, owner in before {
+    sender = @owner_of(extent) else continue
+    if owner != sender and @caps.get(sender) is some(cap) { expect @extents_of(sender) <= cap }
   }
 }
 
