@@ -53,6 +53,7 @@ pub fn choose(
   wanted = if room_to_trade_for is none { peers[waiter].wanted() } else { 1 }
   if wanted == 0 { return [] }
   need = peers[waiter].need
+  is_unanswered = not peers[waiter].silent.is_empty()
   var idle = List<IdleExtent>(), busy = List<BusyExtent>()
   for index, extent in extents {
     // Each candidate is a granted extent that the loop has passed, so none is chosen twice.
@@ -77,7 +78,10 @@ pub fn choose(
       misfits = Int(room < need.least) + Int(room < need.most)
       shortfall = peers[waiter].extent_count - peers[owner].extent_count
       held_units = extent.held.count_ones()
-      busy.push(BusyExtent { unanswered, misfits, shortfall, held_units, index })
+      candidate = BusyExtent { unanswered, misfits, shortfall, held_units, index }
+
+      // Only the best is needed, unless more senders are to be tried.
+      if is_unanswered or candidate <= (busy.last() else candidate) { busy.push(candidate) }
     }
   }
 
@@ -90,7 +94,7 @@ pub fn choose(
     }
   }
 
-  if peers[waiter].silent.is_empty() { return chosen }
+  if not is_unanswered { return chosen }
   busy.sort()
   candidates = idle.map(extent => extent.index) + busy.map(extent => extent.index)
   try_more_senders(extents, peers[waiter], candidates, edit chosen)
