@@ -60,9 +60,12 @@ pub fn run_count(mask: u64) -> Int { (mask & ~(mask <<% 1)).count_ones() }
 
 pub fn longest_run(mask: u64) -> Int {
   claim 0 <= result <= units_per_extent and any unit in 0..64 { has_run(mask, unit, result) }
+  claim if mask == whole_extent { result == units_per_extent }
 
   var rest = mask, longest = 0
   while rest != 0 {
+    invariant if mask == whole_extent { rest == mask or longest == units_per_extent }
+
     (first, count) = lowest_run(rest)
     prove has_run(mask, first, count)
     longest = max(longest, count)

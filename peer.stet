@@ -133,6 +133,13 @@ pub fn Peer.wanted(self) -> Size {
   if @is_under_cap() { min(doubling, cap - @total()) } else { 0 }
 }
 
+// Leaves in `silent` only those that still haven't answered.
+pub fn Peer.forget_answered(edit self, region: Region) {
+  claim identical(self, Peer { ..old self, silent: @silent })
+
+  @silent.retain((owner, extent) => region.awaits(extent, owner))
+}
+
 pub fn Peer.leave_line(edit self, now: MonotonicTime) {
   @answered_at = now
   @silent = Map()
@@ -394,6 +401,7 @@ pub spec fn Peer.carries_on_from(self, before: Peer, region: Region, old_region:
     and @recall_count == before.recall_count
     and @set_aside_count == before.set_aside_count
     and @cap == before.cap
+    and @need == before.need
     and @link.carries_on_from(before.link)
     and region.keeps_blocks_of(old_region)
     and region.differs_only_for(old_region, @owner)

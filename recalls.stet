@@ -58,13 +58,16 @@ pub fn choose(
   for index, extent in extents {
     // Each candidate is a granted extent that the loop has passed, so none is chosen twice.
     invariant every found in idle {
-      found.index < index and extents[found.index].tenure is :granted(_)
+      found.index < index
+        and extents[found.index].tenure is :granted(_)
+        and extents[found.index].room() >= (room_to_trade_for else 0)
     }
 
     invariant idle.all_distinct(found => found.index)
     invariant every found in busy {
       found.index < index
         and extents[found.index].tenure is :granted(_)
+        and extents[found.index].room() >= (room_to_trade_for else 0)
         and idle.all(other => other.index != found.index)
     }
 

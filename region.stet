@@ -31,7 +31,11 @@ pub fn Extent.owner(self) -> Owner? {
 }
 
 // The most adjacent units that hold no block.
-pub fn Extent.room(self) -> Int { masks.longest_run(~@held) }
+pub fn Extent.room(self) -> Int {
+  claim if @held == 0 { result == units_per_extent }
+
+  masks.longest_run(~@held)
+}
 
 // The units that are its owner's to use, counting those in a packet that's on its way.
 fn Extent.lent(self) -> u64 { ~(@held | @unreported) }

@@ -60,9 +60,7 @@ pub unique type Relay {
 
   // What's set aside for a sender never keeps it from a spare extent that has room for its largest
   // waiting block.
-  claim every pub method {
-    if (old self).has_served_line() { @has_served_line() }
-  }
+  claim every pub method { @keeps_line_served(old self) }
 
   // A life that it has heard from is never forgotten, so earlier ones stay refused.
   claim every pub method {
@@ -294,6 +292,7 @@ fn Relay.take_block(edit self, owner: Owner, packet: Packet, now: MonotonicTime)
     fails BadPacket {
   proved require @expects(owner, packet) and packet.kind == :block
   claim never panics except [numbers.run_out]
+  claim @keeps_line_served(old self)
   claim if fails { identical(self, old self) }
   claim if succeeds {
     @has_accepted(old self, packet) and @peers[owner].link.has_absorbed(packet, now)
@@ -430,8 +429,8 @@ fn Relay.grant_spare_extents(edit self, now: MonotonicTime) {
     may_clear = @clearing.size < recalls.max_out_of_use(@region.extents)
     able = @waiting.filter(waiter => {
       peer = @peers[waiter]
-      if peer.room_to_trade_for() is some(needed) { return needed <= room }
-      peer.is_under_cap() and (may_clear or peer.need.least <= room)
+      (peer.is_under_cap() and (may_clear or peer.need.least <= room))
+        or (peer.room_to_trade_for() is some(needed) and needed <= room)
     })
 
     owner = able.min_by(waiter => @peers[waiter].extent_count) else return
@@ -493,8 +492,9 @@ fn Relay.trade(edit self, extent: Size, owner: Owner, now: MonotonicTime) {
   claim never panics
   claim @has_same_links_as(old self) and @region.has_only_granted_since(old @region)
 
-  fullest = set_aside_for(owner, @clearing)
-      .max_by(other => @region.extents[other].held.count_ones())
+  set_aside = set_aside_for(owner, @clearing)
+  prove every other in set_aside { @region.tenure(other) == :spare }
+  fullest = set_aside.max_by(other => @region.extents[other].held.count_ones())
     else panic("it has one set aside")
   @clearing.swap_remove(fullest)
   @spare.add(fullest, @region.extents[fullest].room())
@@ -515,6 +515,10 @@ fn Relay.note_grant(edit self, owner: Owner, is_met: Bool, now: MonotonicTime) {
 }
 
 fn set_aside_for(owner: Owner, clearing: Map<Size, Owner>) -> List<Size> {
+  claim result.size == clearing.values().count(other => other == owner)
+  claim result.all_distinct(extent => extent)
+  claim every extent in result { clearing.get(extent) == owner }
+
   clearing.entry_list().filter(entry => entry.value == owner).map(entry => entry.key)
 }
 
@@ -522,6 +526,7 @@ fn set_aside_for(owner: Owner, clearing: Map<Size, Owner>) -> List<Size> {
 fn Relay.offer(edit self, extent: Size, now: MonotonicTime) {
   proved require extent < @region.extents.size
   claim never panics
+  claim @keeps_line_served(old self) and ((old @clearing).has(extent) or @has_served_line())
   claim @has_same_links_as(old self) and @region.has_same_units_as(old @region)
 
   if @clearing.get(extent) is some(owner) {
@@ -538,6 +543,7 @@ fn Relay.offer(edit self, extent: Size, now: MonotonicTime) {
 // again.
 fn Relay.end_lapsed_clearing(edit self, now: MonotonicTime) {
   claim never panics
+  claim @has_served_line()
   claim @has_same_links_as(old self) and @region.has_same_units_as(old @region)
 
   cutoff = now - @timing.idle_after
@@ -599,62 +605,79 @@ fn Relay.grant_one(edit self, extent: Size, owner: Owner, now: MonotonicTime) {
   claim never panics
   claim @has_same_links_as(old self) and @region.has_only_granted_since(old @region)
 
+  prove @region.tenure(extent) == :spare and not @clearing.has(extent)
   @spare.remove(extent)
   @region.grant(extent, owner, now)
   @peers[owner].to_grant.push(extent)
   @peers[owner].extent_count += 1
+  prove every other: Owner {
+    @region.granted_count(other) == (old @region).granted_count(other) + Int(other == owner)
+      and @region.recalled_count(other) == (old @region).recalled_count(other)
+  }
+
+  prove every other: Owner {
+    every unit: Int {
+      @region.lends(other, unit) == (old @region).lends(other, unit)
+    }
+  }
 }
 
 // Senders that can take an extent only wait when no spare one suits them. A recall may never be
 // answered, or its extent never clear, so one that's still waiting after `idle_after` gets another.
 fn Relay.recall_for_waiters(edit self, now: MonotonicTime) {
   claim never panics
+  claim @has_served_line()
   claim @has_same_links_as(old self) and @region.has_same_units_as(old @region)
 
-  cutoff = now - @timing.idle_after
   @end_lapsed_clearing(now)
   @review_at = no_deadline
 
   // A request that was granted at once costs no pass over the extents.
   if @waiting.is_empty() { return }
-  idlers = recalls.idlers(@region.extents, cutoff)
+  idlers = recalls.idlers(@region.extents, now - @timing.idle_after)
   for idler in @waiting.filter(waiter => idlers.has(waiter)) { @turn_down(idler, now) }
 
   for waiter in copy @waiting {
-    invariant @keeps_to_caps(old self)
+    invariant @keeps_to_caps(old self) and @has_served_line()
 
-    if now >= @peers[waiter].review_at {
-      @peers[waiter].silent.retain((owner, extent) => @region.awaits(extent, owner))
-      chosen = recalls.choose(@region.extents, @peers, waiter, cutoff)
-      for done, extent in chosen {
-        invariant every later in chosen[done..] { @region.tenure(later) is some(:granted(_)) }
-        invariant @has_same_links_as(old self) and @region.has_same_units_as(old @region)
-        invariant @keeps_to_caps(old self)
-
-        owner = @recall_one(extent, now)
-        @peers[waiter].silent[owner] = extent
-      }
-
-      pause = if chosen.is_empty() { @timing.resend_after } else { @timing.idle_after }
-      @peers[waiter].review_at = now + pause
-    }
-
+    if now >= @peers[waiter].review_at { @recall_for(waiter, now) }
     @review_at = min(@review_at, @peers[waiter].review_at)
   }
+}
+
+fn Relay.recall_for(edit self, waiter: Owner, now: MonotonicTime) {
+  proved require waiter < @peers.size
+  claim never panics
+  claim @keeps_line_served(old self)
+  claim @has_same_links_as(old self) and @region.has_same_units_as(old @region)
+
+  @peers[waiter].forget_answered(@region)
+  chosen = recalls.choose(@region.extents, @peers, waiter, now - @timing.idle_after)
+  for done, extent in chosen {
+    invariant every later in chosen[done..] { @region.tenure(later) is some(:granted(_)) }
+    invariant @has_same_links_as(old self) and @region.has_same_units_as(old @region)
+    invariant @keeps_to_caps(old self) and @keeps_line_served(old self)
+
+    @recall_one(extent, waiter, now)
+  }
+
+  pause = if chosen.is_empty() { @timing.resend_after } else { @timing.idle_after }
+  @peers[waiter].review_at = now + pause
 }
 
 fn Relay.recall_extras(edit self, owner: Owner) {
   proved require owner < @peers.size
   claim never panics
+  claim @keeps_line_served(old self)
   claim @has_same_links_as(old self) and @region.has_same_units_as(old @region)
 
   @peers[owner].recall_extras(owner, edit @region)
 }
 
-// Returns the sender that it's recalled from.
-fn Relay.recall_one(edit self, extent: Size, now: MonotonicTime) -> Owner {
-  proved require @region.tenure(extent) is some(:granted(_))
+fn Relay.recall_one(edit self, extent: Size, waiter: Owner, now: MonotonicTime) {
+  proved require @region.tenure(extent) is some(:granted(_)), waiter < @peers.size
   claim never panics
+  claim @keeps_line_served(old self)
   claim every other: Size {
     other == extent or @region.tenure(other) == (old @region).tenure(other)
   }
@@ -667,14 +690,15 @@ fn Relay.recall_one(edit self, extent: Size, now: MonotonicTime) -> Owner {
   peer.recall_count += 1
   peer.to_recall.push(extent)
   if @region.extents[extent].unreported != 0 { peer.drop_report(extent) }
+  @peers[waiter].silent[owner] = extent
   @turn_down(owner, now)
-  owner
 }
 
 // Ends a sender's request, if it has one. A sender that has an idle extent, or is losing one,
 // would otherwise keep its place in line and be granted what was recalled for someone else.
 fn Relay.turn_down(edit self, owner: Owner, now: MonotonicTime) {
   claim never panics
+  claim @keeps_line_served(old self)
   claim @has_same_links_as(old self) and identical(@region, old @region)
 
   _ = @waiting.remove(@waiting.find(owner) else return)
@@ -716,7 +740,12 @@ pub fn Relay.free(edit self, take block: Block, now: MonotonicTime) {
 fn Relay.release(edit self, take block: Block, now: MonotonicTime) {
   proved require @region.can_release(block)
   claim never panics
-  claim not @region.has(block)
+  claim @keeps_line_served(old self)
+  claim not @region.has(block) and @region.keeps_owners_of(old @region)
+  claim every other: Block {
+    if (old @region).has(other) and other.is_apart_from(block) { @region.keeps(old @region, other) }
+  }
+
   claim @layout() == (old self).layout() and @keeps_ledgers_of(old self)
   claim every owner: Owner {
     every unit: Int {
@@ -763,6 +792,7 @@ pub fn Relay.next_packet(edit self, now: MonotonicTime, edit packet: List<u8>) -
   if now >= @review_at { @recall_for_waiters(now) }
   for _ in 0..@peers.size {
     invariant @has_only_queued_since(old self) and @keeps_to_caps(old self)
+    invariant @keeps_line_served(old self)
     invariant every index, peer in @peers { peer.owner == index and peer.agrees_with(@region) }
 
     prove @owners.get(@peers[@turn].link.sender) == @turn
@@ -780,6 +810,7 @@ pub fn Relay.next_packet(edit self, now: MonotonicTime, edit packet: List<u8>) -
 fn Relay.queue_notices(edit self, owner: Owner, now: MonotonicTime) {
   proved require owner < @peers.size
   claim never panics except [numbers.run_out]
+  claim @keeps_line_served(old self)
   claim @has_only_queued_since(old self)
 
   had_grant = not @peers[owner].to_grant.is_empty()
@@ -907,6 +938,10 @@ spec fn Relay.has_served_line(self) -> Bool {
       not peer.has_room_for(1 - peer.set_aside_count) or @spare.has_no_room_for(peer.need.most)
     }
   }
+}
+
+spec fn Relay.keeps_line_served(self, before: Relay) -> Bool {
+  if before.has_served_line() { @has_served_line() }
 }
 
 spec fn Relay.counts_set_aside(self) -> Bool {
