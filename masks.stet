@@ -60,14 +60,16 @@ pub fn run_count(mask: u64) -> Int { (mask & ~(mask <<% 1)).count_ones() }
 
 pub fn longest_run(mask: u64) -> Int {
   claim 0 <= result <= units_per_extent and any unit in 0..64 { has_run(mask, unit, result) }
-  claim if mask == whole_extent { result == units_per_extent }
+  claim every unit in 0..64 { not has_run(mask, unit, result + 1) }
 
   var rest = mask, longest = 0
   while rest != 0 {
-    invariant if mask == whole_extent { rest == mask or longest == units_per_extent }
+    invariant every unit in 0..64 { has_bit(mask, unit) or not has_bit(rest, unit) }
+    invariant has_long_runs_of(rest, mask, longest)
 
     (first, count) = lowest_run(rest)
     prove has_run(mask, first, count)
+    proof long_runs_stay(rest, mask, longest)
     longest = max(longest, count)
     rest = without_lowest_run(rest)
   }
@@ -77,6 +79,40 @@ pub fn longest_run(mask: u64) -> Int {
 
 pub spec fn has_run(mask: u64, first: Int, count: Int) -> Bool {
   every unit in first..first + count { has_bit(mask, unit) }
+}
+
+// Whether `rest` has each of the mask's runs that's longer than `longest`.
+spec fn has_long_runs_of(rest: u64, mask: u64, longest: Int) -> Bool {
+  every length in longest + 1..66 {
+    every unit in 0..64 {
+      not has_run(mask, unit, length) or has_run(rest, unit, length)
+    }
+  }
+}
+
+proof fn long_runs_stay(rest: u64, mask: u64, longest: Int) {
+  require rest != 0, has_long_runs_of(rest, mask, longest)
+
+  spec count = lowest_run(rest).1
+  claim has_long_runs_of(without_lowest_run(rest), mask, max(longest, count))
+
+  prove every length in count + 1..66 {
+    every unit in 0..64 {
+      not has_run(rest, unit, length) or has_run(without_lowest_run(rest), unit, length)
+    }
+  } by {
+    longer_run_stays(rest, unit, length)
+  }
+}
+
+// A run that's longer than the mask's lowest is clear of it.
+proof fn longer_run_stays(mask: u64, unit: Int, length: Int) {
+  require mask != 0, length > lowest_run(mask).1
+  claim not has_run(mask, unit, length) or has_run(without_lowest_run(mask), unit, length)
+
+  (first, count) = lowest_run(mask)
+  prove not has_bit(mask, first + count)
+  prove not has_run(mask, unit, length) or (has_bit(mask, unit) and unit > first + count)
 }
 
 proof fn shifted_bits(word: u64, step: UnitIndex) {
