@@ -94,7 +94,7 @@ Each side has a *life*, from 0 (the default) to 4,294,967,295, as in `Sender.new
 - **One limit.** A sender's first request names no life of the relay. If a copy reaches a new relay after that sender has left, it's granted an extent, and keeps it until it comes back.
 
 ## What's proved
-The proofs rule out harm, and it's the tests that show that work gets done. The numbers are those of the rules in NOTES.md. REVIEWS.md has the known cases where a sender waits too long, or a call is slow.
+The proofs rule out harm, and it's the tests that show that work gets done. The numbers are those of the rules in NOTES.md. REVIEWS.md has the known cases where a sender waits too long, or a call is slow, and says which have been mended.
 
 **Of both sides together** (network.stet), for any order of calls, restarts, leaving and changes of cap, with any packet lost, delayed or repeated, and with neighbors who send anything at all:
 - The two accounts agree. Each unit that the relay counts as a sender's to use is in just one place: with that sender, or in one packet on its way. (11) So once the relay has started a sender's new life, no unit is left with an earlier one.
@@ -107,16 +107,19 @@ These are about a sender's running life and the relay that it belongs to. They t
 **Of each call,** whatever packet it's given:
 - (1) A block has its packet's offset and bytes, and shares no unit with another. It stays held and reads the same until it's itself freed, whatever else is received, transmitted or freed, and so whoever comes to have its extent, restarts or leaves.
 - (1) A notice of freeing names only units that were freed in its sender's extents, and not yet reported. A sender makes free only the units that a new grant or notice of freeing names.
-- (2) An extent leaves its sender only if it was recalled, and a new packet from that sender names it as given up and hands back every unit there that was that sender's to use. The only other ways are the sender's farewell, and the start of its new life.
+- (2, 17) An extent leaves its sender only if it was recalled, and a new packet from that sender names it as given up and hands back every unit there that was that sender's to use. The only other ways are the sender's farewell, and the start of its new life.
 - (3) Receiving a packet twice in a row leaves either side exactly as receiving it once did. A later repeat brings no block, and changes no extent, byte or free room. It may still prompt a receipt, or bring a newer one that lets waiting notices out or ends a sender's leaving.
 - (6) The relay stores a block only in an extent of its sender's, and a packet that's refused has no effect.
 - (6) Whatever packets came before, `receive` and `next_packet` on either side, `place` and `set_cap` never panic, until one link has carried 2^56 packets. Nor do `read` and `free`, given a block that the relay holds.
 - (9) At most half of the extents, rounded up, are set aside at once.
 - (10) Neither side forgets the highest life that it has accepted a packet from, and each refuses every packet of an earlier one.
 - (8, 11) The relay starts a sender's new life only on a packet that gives the relay's `Layout`. It then takes back every extent of the earlier lives. A packet meant for an earlier relay starts no life: whatever its sender's `Layout`, it shuts that sender's earlier lives out, and frees none of their extents.
-- (13) Nothing that's granted or set aside takes a sender over its cap. One that's over a lowered cap gains no extent, and has none set aside. A new life starts within its cap.
+- (13) Nothing that's granted, traded or set aside takes a sender over its cap. One that's over a lowered cap gains no extent, and has none set aside. A new life starts within its cap.
 - Only `set_cap` changes a cap, and only for the id that it's given. For an id that isn't admitted, it changes nothing.
-- (14) Senders at their caps don't block the line. Once the relay has served it, nobody is still in it who's under its cap and has asked for room that a spare extent has. No extent is chosen to be recalled for a sender at its cap. It's only tested that the line is served whenever it should be, and that those who are served get room. An extent that's set aside isn't spare, so a sender at its cap can still keep that room from its neighbors.
+- (14) Senders at their caps don't block the line. Once the relay has served it, nobody is still in it who's under its cap and has asked for room that a spare extent has. No extent is chosen to be recalled for a sender at its cap, unless it has one set aside and the chosen one has the room that it would trade for. It's only tested that the line is served for smaller blocks whenever it should be. An extent that's set aside isn't spare, so a sender at its cap can still keep that room from its neighbors.
+- (16) After every call of the relay, no spare extent has room for the largest block that a sender in line has asked for, unless extents that it has been granted take up its cap. It's only tested that a sender gets in line with the right need, and that those who are served get room.
+- (5) An active sender doesn't stop asking for a refused block's room on receiving a packet, unless that packet raises its `free_bytes` or it has an empty extent.
+- A life that's due to be told of the relay's restart stays so whatever is received, unless that's from a higher life. It's only tested that the answer is then transmitted.
 - A packet for another life of the relay brings no block, and changes no extent. A sender that isn't active places nothing, and one that's `:left` or `:relay_restarted` transmits nothing.
 - A packet's header, a block's place and bytes, and a notice's ranges read back as they were written.
 
@@ -127,6 +130,7 @@ A side that refused every packet would keep most of what's proved. So it's tests
 - (5) A waiting sender gets room, whether it tries again when its `free_bytes` rises or twice in each `idle_after`.
 - (11) A leaving sender comes to be `:left`, one that tries a block learns of a new relay, and all the room can be used again afterward.
 - Once packets get through, a sender has no more extents than a lowered cap.
+- A packet for an earlier relay is answered by the relay's next packets.
 - A whole run is the same if every packet is received twice.
 
 Over a perfect link, tests also show that:
@@ -136,7 +140,7 @@ Over a perfect link, tests also show that:
 
 tests/restarts.tests, tests/leaving.tests and tests/new_relay.tests show that a restart ends a sender's place in line and frees what was set aside, how soon that room is used again, what the relay still sends to a life that's over, and what `unconfirmed` gives.
 
-tests/caps.tests shows which extras are taken back, that a raised cap is soon used, that waiting at a cap takes few packets, and (14) that a neighbor places the same blocks as if the senders at their caps, and their extents, weren't there.
+tests/caps.tests shows which extras are taken back, that a raised cap is soon used, that waiting at a cap takes few packets, and (14) that a neighbor places the same blocks as if the senders at their caps, and their extents, weren't there. tests/trades.tests shows what's traded and when, and tests/sleepers.tests how long a newcomer waits among sleepers.
 
 Other tests cover which extents are granted and recalled, when packets go out, that a sender takes the lowest place that fits, that notices have as few ranges as they can, and that the bytes follow the format's description. That each call comes to an end isn't proved either.
 
@@ -148,6 +152,6 @@ Forgers are tested as well as proved against. One competes with honest senders f
 ## Speed and memory
 bench/main.stet times a block's whole round, with both sides in one process and blocks of about 100 bytes. It takes about 100 ns with 8 senders and 64 KB, and 150 to 400 ns with 1,000 senders and up to 64 MB. With blocks freed in random order, notices and receipts cost 1 to 2 bytes a block.
 
-Freeing a block, or granting an extent, takes about as long however many extents are spare. Freeing a million blocks in 16 MB takes about 0.1 seconds, whoever is waiting. Refilling a half-freed region with 100-byte blocks takes about 0.2 seconds at 64 MB, and 1.5 at 256 MB. test/stalls.stet checks these. A block that fits nowhere does cost a little for each extent that's set aside for it, and again when those become spare.
+Freeing a block, or granting an extent, takes about as long however many extents are spare. Freeing a million blocks in 16 MB takes about 0.1 seconds, whoever is waiting. Refilling a half-freed region with 100-byte blocks takes about 0.2 seconds at 64 MB, and 1.5 at 256 MB. (15) That isn't proved: test/stalls.stet times it, with generous limits. A block that fits nowhere does cost a little for each extent that's set aside for it, and again when those become spare.
 
 Beside its region, the relay needs 48 bytes for each extent, a map entry for each that's set aside and at most one for each recall for a waiting sender, and about 1 KB for each sender. It needs nothing for each block but the `Block` that you keep, and (12) no more after five million restarts than after one. A sender's restart or farewell takes one pass over the extents, which is about 10 µs for 16,384 and 20 ms for the most that there can be, and up to 20 ns more for each extent that it had. Lowering a cap takes about one such pass, and a sort of the sender's extents. A sender that waits at its cap costs one every `resend_after`, like any that waits. A sender needs 17 bytes for each of the region's extents, and keeps a copy of its last 64 packets.

@@ -1,4 +1,5 @@
 # Reviews
+These have since been mended: all three of the first review's bugs, the second's bug 3, and its gap about sleeping senders. The second's bug 1 is settled by README.md's rule for trying again. The rest stay, as limits.
 
 ## 2027-01-09, of ace41f8
 I read both sides' code, and called the package from programs of my own, made with `stet build`.
