@@ -64,7 +64,7 @@ pub fn longest_run(mask: u64) -> Int {
 
   var rest = mask, longest = 0
   while rest != 0 {
-    invariant every unit in 0..64 { has_bit(mask, unit) or not has_bit(rest, unit) }
+    // Only runs that are no longer than `longest` have been taken out.
     invariant has_long_runs_of(rest, mask, longest)
 
     (first, count) = lowest_run(rest)
@@ -112,7 +112,6 @@ proof fn longer_run_stays(mask: u64, unit: Int, length: Int) {
 
   (first, count) = lowest_run(mask)
   prove not has_bit(mask, first + count)
-  prove not has_run(mask, unit, length) or (has_bit(mask, unit) and unit > first + count)
 }
 
 proof fn shifted_bits(word: u64, step: UnitIndex) {

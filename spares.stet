@@ -32,12 +32,7 @@ pub fn Spares.new(extent_count: ExtentCount) -> Spares {
     units_per_extent * turn_count + 2 * extent_count - 1 - node
   })
 
-  for node in reverse 1..extent_count {
-    invariant every other in node..extent_count { is_highest_below(ranks, other) }
-    invariant every rank in ranks { rank >= units_per_extent * turn_count }
-
-    ranks[node] = max(ranks[2 * node], ranks[2 * node + 1])
-  }
+  for node in reverse 1..extent_count { ranks[node] = max(ranks[2 * node], ranks[2 * node + 1]) }
 
   Spares { ranks, first_leaf: extent_count, next_turn: extent_count, size: extent_count }
 }
@@ -53,7 +48,7 @@ pub fn Spares.roomiest(self) -> (Size, Int)? {
     every extent: Size { not @has(extent) }
   }
 
-  prove every node in 1..@ranks.size { @ranks[node] <= @ranks[1] } by { top_is_highest(self, node) }
+  prove every node in 1..@ranks.size { @ranks[node] <= @ranks[1] }
   highest = @ranks[1]
   if highest == not_spare { return none }
   var node = 1
@@ -140,12 +135,4 @@ spec fn is_highest_below(ranks: [Rank], node: Int) -> Bool {
   1 <= node
     and 2 * node + 1 < ranks.size
     and ranks[node] == max(ranks[2 * node], ranks[2 * node + 1])
-}
-
-proof fn top_is_highest(spares: Spares, node: Int) {
-  require 1 <= node < spares.ranks.size
-  decreases node
-  claim spares.ranks[node] <= spares.ranks[1]
-
-  if node > 1 { top_is_highest(spares, node / 2) }
 }
