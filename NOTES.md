@@ -5,25 +5,23 @@ None.
 
 ## Rules that must always hold
 1. A sender never reuses bytes that the relay still holds. So a block reads the same until it's freed, however often its extent changes hands, and whichever senders restart or leave.
-2. An extent goes to someone else only after its sender has confirmed giving it up, and never while that sender could use any of it or has a block on its way there. A sender confirms that by answering a recall, by leaving, or by the first packet that's accepted from a higher life. An earlier life's block is then no longer on its way, since it's refused.
+2. An extent goes to someone else only after its sender has confirmed giving it up, and never while that sender could use any of it or has a block on its way there. A sender confirms that by answering a recall, by leaving, or by the first packet that's accepted from a higher life. An earlier life's block is then no longer on its way, since it's refused. There's no timeout, so a silent sender keeps its extents for as long as the relay runs.
 3. Receiving any notice twice has the same effect as receiving it once.
 4. Every block that's placed arrives once, as long as some packets get through and neither side restarts, even if its sender is leaving. None arrives twice. After it's freed, its bytes are spare, or go to just the sender that then has its extent.
 5. A sender that needs room gets some, within its cap, as long as its neighbors answer, their blocks and its own get freed, and its program tries again as soon as `free_bytes` rises or at least twice in each `idle_after`. A newcomer needn't wait for kept blocks if its own fits beside them, in an extent that isn't set aside. Neighbors' small blocks don't starve a large one.
 6. No packet, however wrong, crashes either side or lets a sender write outside its own extents.
 7. A block can be read and freed only at the relay that received it. Any other panics before anything changes.
 8. A sender whose `Layout` isn't the relay's is never granted anything, causes no recall, and ends no earlier life.
-9. Apart from waits for packets, free room is kept out of use only to clear a place for a waiting sender's block, and in at most half of the extents, rounded up. An extent that's spare because of a cap is open to any sender that's under its own.
+9. Apart from waits for packets, free room is kept out of use only to clear a place for a waiting sender's block, and in at most half of the extents, rounded up.
 10. Once a side has accepted a packet from a life, no packet from an earlier one changes anything there, however late or often it comes.
 11. Restarting and leaving lose no room, and give no byte to two senders. A life that has ended or left has no extent, no place in line and nothing set aside. The one exception is the late first request that README.md describes, since a first request costs no extra round trip.
 12. The relay's memory doesn't grow with restarts.
-13. Nothing is granted to a sender, or set aside for it, that takes it over its cap. No trade does either.
-14. A sender that's waiting at its cap holds up no neighbor. A recall of an extent for it to trade for doesn't count.
+13. Nothing that's granted, traded or set aside takes a sender over its cap.
+14. A sender that's waiting at its cap holds up no neighbor, and what's spare because of its cap is open to any that's under its own. A recall of an extent for it to trade for doesn't count.
 15. Freeing a block, or granting an extent, takes about as long however many extents are spare.
 16. What's set aside for a sender never keeps it from a spare extent that has room for its largest waiting block.
-17. However many senders are tried, one that's asleep keeps its extents until it confirms giving them up.
 
 ## Other rules
-- A silent sender keeps its extents for as long as the relay runs, with no timeout.
 - A sender whose life is above 0 makes itself known by its first request, or by a greeting if it has none to send yet. It isn't settled until that's confirmed.
 - A higher life has to begin with a packet that gives its `Layout`, as an honest sender's does. Any other is refused as `:wrong_life`.
 - The relay sends nothing more to a life that has ended. To one that has left, it sends only a receipt for a packet of its own.

@@ -107,7 +107,7 @@ These are about a sender's running life and the relay that it belongs to. They t
 **Of each call,** whatever packet it's given:
 - (1) A block has its packet's offset and bytes, and shares no unit with another. It stays held and reads the same until it's itself freed, whatever else is received, transmitted or freed, and so whoever comes to have its extent, restarts or leaves.
 - (1) A notice of freeing names only units that were freed in its sender's extents, and not yet reported. A sender makes free only the units that a new grant or notice of freeing names.
-- (2, 17) An extent leaves its sender only if it was recalled, and a new packet from that sender names it as given up and hands back every unit there that was that sender's to use. The only other ways are the sender's farewell, and the start of its new life.
+- (2) An extent leaves its sender only if it was recalled, and a new packet from that sender names it as given up and hands back every unit there that was that sender's to use. The only other ways are the sender's farewell, and the start of its new life.
 - (3) Receiving a packet twice in a row leaves either side exactly as receiving it once did. A later repeat brings no block, and changes no extent, byte or free room. It may still prompt a receipt, or bring a newer one that lets waiting notices out or ends a sender's leaving.
 - (6) The relay stores a block only in an extent of its sender's, and a packet that's refused has no effect.
 - (6) Whatever packets came before, `receive` and `next_packet` on either side, `place` and `set_cap` never panic, until one link has carried 2^56 packets. Nor do `read` and `free`, given a block that the relay holds.
