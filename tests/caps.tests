@@ -291,3 +291,17 @@ test "what's freed just before a cap is lowered is reported only in the extents 
   street.wait(3)
   expect street.world.owners() == [none, none, 1] and street.world.free_bytes(1) == 1008
 }
+
+test "a sender's own small blocks keep its large one out, until it holds them back" {
+  var street = Street.new(16, 2, ticks_per_second: 4), placed = 0
+  street.world.set_cap(1, 1)
+  street.hold_time = 5
+  _ = street.try_for(10, 1, 50)
+  for _ in 0..600 {
+    expect not street.world.place(1, 1024)
+    placed += street.try_for(1, 1, 50)
+  }
+
+  expect placed == 600
+  expect street.place_within(10, 1, "l".repeat(1024)) is not none
+}

@@ -1,6 +1,7 @@
 // A relay that's replaced by one with a higher life.
 import extents { Layout, Life, Relay, Sender }
 import random
+import ./by_hand { get_room, start }
 import ./street { Street, keeping_one }
 import ./wire
 
@@ -30,15 +31,15 @@ test "a sender is told once at most for each packet, and then both sides fall si
   var street = keeping_one()
   street.restart_relay()
   expect street.world.place(1, 1)
-  start = street.log.size
+  heard = street.log.size
   for _ in 0..20 { _ = street.tick_without(packet => not packet.is_for_relay) }
-  expect street.log[start..].size == 20
-    and street.log[start..].count(packet => packet.is_for_relay) == 10
+  expect street.log[heard..].size == 20
+    and street.log[heard..].count(packet => packet.is_for_relay) == 10
 
   street.wait(2)
   street.world.ask_for_room(1)
   street.wait(600)
-  expect street.log[start..].size == 22 and not street.world.place(1, 2000)
+  expect street.log[heard..].size == 22 and not street.world.place(1, 2000)
 }
 
 test "a sender that was waiting in the old relay's line is told too" {
@@ -52,12 +53,12 @@ test "a sender that was waiting in the old relay's line is told too" {
 test "waiting costs one receipt in ten seconds, and none once the program stops trying" {
   var street = keeping_one()
   expect street.place_within(30, 2, "l".repeat(1024)) is none
-  start = street.log.size
+  heard = street.log.size
   expect street.place_within(100, 2, "l".repeat(1024)) is none
-  expect street.log.size == start + 10
-  expect street.log[start..].all(packet => wire.kind_of(packet.bytes) == :sender_receipt)
+  expect street.log.size == heard + 10
+  expect street.log[heard..].all(packet => wire.kind_of(packet.bytes) == :sender_receipt)
   street.wait(600)
-  expect street.log.size == start + 11
+  expect street.log.size == heard + 11
 }
 
 test "a sender belongs to the first life of the relay that it hears from" {
@@ -114,6 +115,36 @@ test "a packet for a later relay is refused, and so is an old one from a strange
   expect relay.receive([32, 2, 0, 4, 0, 0], now) fails :misaddressed
   expect relay.receive([36, 1, 0, 4, 0, 0], now) fails :misaddressed
   expect relay.next_packet(now + 1h, edit packet) is none
+}
+
+test "a relay with a lowered life refuses a sender and never tells it, but a higher one does" {
+  layout = Layout { extent_count: 16, unit_size: 16 }
+  var relay = Relay.new(layout, life: 5), sender = Sender.new(1, layout), packet = List<u8>()
+  relay.admit(1)
+  get_room(edit relay, edit sender)
+
+  relay = Relay.new(layout, life: 4)
+  relay.admit(1)
+  sender.place("hello")
+  var now = start, refused = 0
+  while now < start + 60s {
+    while sender.next_packet(now, edit packet) {
+      expect relay.receive(packet, now) fails :wrong_life
+      refused += 1
+    }
+
+    expect relay.next_packet(now, edit packet) is none and sender.state() == :active
+    now += 250ms
+  }
+
+  expect refused == 30
+
+  relay = Relay.new(layout, life: 6)
+  relay.admit(1)
+  expect sender.next_packet(now, edit packet) and relay.receive(packet, now) is none
+  expect relay.next_packet(now, edit packet) == 1
+  sender.receive(packet, now)
+  expect sender.state() == :relay_restarted and sender.unconfirmed() == ["hello".bytes.list()]
 }
 
 fn block_packet_size(life: Life, relay_life: Life) -> Size {

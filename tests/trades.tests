@@ -2,6 +2,7 @@
 import extents { Cap, SenderId }
 import random
 import ./street { Street, littered }
+import ./wire
 
 const fifty = "f".repeat(50)
 const large = "l".repeat(1024)
@@ -99,6 +100,38 @@ test "an extent in use is recalled for a trade just when it would be without a c
   }
 
   expect waits[0] == waits[1] and 10 <= waits[0] <= 15
+}
+
+test "an extent that's recalled for a trade stays with a silent sender until that answers" {
+  var street = Street.new(2, 4, ticks_per_second: 4)
+  for sender in 1..=u32(3) { street.world.set_cap(sender, 1) }
+  expect street.place_within(5, 1, large) == 0
+  street.world.leave(1)
+  street.wait(5)
+  expect street.world.state(1) == :left and street.place_within(5, 2, large) == 1024
+  street.wait()
+  street.free(1024)
+  street.wait(60)
+
+  for _ in 0..60 {
+    expect not street.world.place(3, 50)
+    for _ in 0..4 { _ = street.tick_without(packet => packet.sender == 2) }
+    expect street.world.owners() == [none, 2]
+  }
+
+  recall = try street.log.last_where(packet => wire.kind_of(packet.bytes) == :recalled)
+  expect recall.sender == 2 and wire.units_in(recall.bytes) == List.filled_by(64, i => 64 + i)
+
+  has_waiter_left = each(false, true)
+  if has_waiter_left {
+    street.world.leave(3)
+    for _ in 0..4 { _ = street.tick_without(packet => packet.sender == 2) }
+    expect street.world.state(3) == :left
+    street.wait(5)
+    expect street.world.owners() == [none, none]
+  } else {
+    expect street.place_within(5, 3, fifty) == 1024
+  }
 }
 
 type Few = Int where 1 <= it <= 6
