@@ -1,7 +1,7 @@
 // Senders that may have only so many extents.
 import extents { Cap, Layout, Relay, Sender, SenderId }
 import random
-import ./street { Street, littered }
+import ./street { Street, large, littered }
 import ./wire
 
 // There are 16 extents, and sender 1 has a cap.
@@ -11,12 +11,10 @@ fn capped_at(cap: Cap?) -> Street {
   street
 }
 
-fn Street.spare_count(self) -> Int { @world.owners().count(owner => owner is none) }
-
 test "a sender stops at its cap, and its neighbor gets the rest" {
   var street = capped_at(3)
   expect street.try_for(60, 1) == 3
-  expect street.world.extents_of(1) == 3 and street.spare_count() == 13
+  expect street.world.extents_of(1) == 3 and street.unowned_count() == 13
   expect street.try_for(60, 2) == 13
   for _ in 0..600 {
     expect not street.world.place(1, 1024) and not street.world.place(2, 1024)
@@ -30,7 +28,7 @@ test "a sender at its cap reuses its own room, and gets more once the cap is rai
   var street = capped_at(3)
   expect street.try_for(60, 1) == 3
   street.free(1024)
-  expect street.place_within(5, 1, "l".repeat(1024)) == 1024 and street.world.extents_of(1) == 3
+  expect street.place_within(5, 1, large) == 1024 and street.world.extents_of(1) == 3
 
   street.world.set_cap(1, 5)
   expect street.try_for(15, 1) == 2
@@ -45,12 +43,7 @@ test "a capped sender that loses power doesn't shut its neighbor out" {
   expect street.try_for(60, 1) == 8
   for extent in 0..8 { street.free(extent * 1024) }
 
-  var waited = 0
-  while not street.world.place(2, 50) {
-    _ = street.tick_without(packet => packet.sender == 1)
-    waited += 1
-    expect waited <= 5
-  }
+  expect street.seconds_to_place(2, 50, packet => packet.sender == 1) <= 5
 }
 
 test "a cap lasts through its sender's restarts and leaving" {
@@ -101,9 +94,9 @@ test "an id that isn't admitted can't be capped, and a cap of all the extents ch
     if second == 60 { expect relay.set_cap(9, 16, now) }
     if second >= 60 {
       for extent in 0..16 { expect relay.owner_of(extent) == 9 }
-      expect sender.place("l".repeat(1024)) fails :no_room
+      expect sender.place(large) fails :no_room
     } else {
-      _ = sender.place("l".repeat(1024)) catch :no_room { 0 }
+      _ = sender.place(large) catch :no_room { 0 }
     }
 
     now += 1s
@@ -129,7 +122,7 @@ test "a busy neighbor shares with a waiting sender only up to its cap, and more 
   for (cap, share) in [(some(Cap(2)), 2), (none, 8)] {
     street.world.set_cap(1, cap)
     street.hold_time = 3
-    while street.world.held_count() > 0 { street.free(street.world.held[0].offset) }
+    street.free_all()
     for _ in 0..200 {
       for sender in 1..=u32(2) {
         while street.world.place(sender, 512) {}
@@ -151,10 +144,10 @@ test "what's set aside for a sender counts toward its cap" {
     placed += street.try_for(1, 3, 1008)
   }
 
-  expect placed == 3 and street.spare_count() == 1
+  expect placed == 3 and street.unowned_count() == 1
   offset = 1024 * try street.world.owners().find(none)
   street.free(offset)
-  expect street.place_within(5, 2, "l".repeat(1024)) == offset
+  expect street.place_within(5, 2, large) == offset
 }
 
 test "nothing more is recalled for a sender whose cap is taken up by what's set aside" {
@@ -177,7 +170,7 @@ test "a sender at its cap doesn't wait for the extent that's set aside, if anoth
   street.world.set_cap(2, 1)
   expect street.try_for(5, 2) == 0
   street.free(1024)
-  expect street.place_within(5, 2, "l".repeat(1024)) == 1024
+  expect street.place_within(5, 2, large) == 1024
 }
 
 test "lowering a cap makes the extents with the fewest units held spare, with nobody waiting" {
@@ -215,7 +208,7 @@ test "what's still set aside after a cap is lowered is granted once it clears" {
   var street = with_two_set_aside()
   street.world.set_cap(2, 2)
   street.free(2048)
-  expect street.place_within(5, 2, "l".repeat(1024)) == 2048 and street.world.extents_of(2) == 2
+  expect street.place_within(5, 2, large) == 2048 and street.world.extents_of(2) == 2
 }
 
 test "a silent sender keeps its extras until it answers, and they count toward its cap" {
@@ -223,12 +216,12 @@ test "a silent sender keeps its extras until it answers, and they count toward i
   street.settle_in(1, 16, [])
   for cap in [8, 8, 4, 6] {
     street.world.set_cap(1, cap)
-    for _ in 0..30 { _ = street.tick_without(packet => packet.sender == 1) }
+    street.wait_without(30, packet => packet.sender == 1)
     expect street.world.extents_of(1) == 16
   }
 
   street.wait(5)
-  expect street.world.extents_of(1) == 4 and street.spare_count() == 12
+  expect street.world.extents_of(1) == 4 and street.unowned_count() == 12
   expect street.try_for(60, 1) == 6
 }
 
@@ -238,7 +231,7 @@ test "a cap that's lowered before a grant has gone out takes back that grant's e
   expect street.world.extents_of(1) == 2 and street.world.free_bytes(1) == 0
   street.world.set_cap(1, 1)
   street.wait(3)
-  expect street.world.owner_of(0) == 1 and street.spare_count() == 15
+  expect street.world.owner_of(0) == 1 and street.unowned_count() == 15
 }
 
 test "an extra extent stays with its sender while a block is on its way there" {
@@ -303,5 +296,5 @@ test "a sender's own small blocks keep its large one out, until it holds them ba
   }
 
   expect placed == 600
-  expect street.place_within(10, 1, "l".repeat(1024)) is not none
+  expect street.place_within(10, 1, large) is not none
 }

@@ -1,8 +1,6 @@
 // Extents that change hands while they hold blocks.
 import random
-import ./street { Street, keeping_one }
-
-const fifty = "f".repeat(50)
+import ./street { Street, cluttered, fifty, keeping_one, large }
 
 test "a few kept blocks don't shut a newcomer out" {
   var street = Street.new(4, 3)
@@ -112,33 +110,26 @@ test "a block of any size is placed, however many small ones compete with it" (
   }
 }
 
-// Sender 1 has every extent, with a small block kept in each.
-fn cluttered(extent_count: Int) -> Street {
-  var street = Street.new(extent_count, 4)
-  street.settle_in(1, extent_count, List.filled(extent_count, 16))
-  street
-}
-
 test "a large block that can't fit ties up half of the extents, and small ones get the rest" {
   extent_count = each(2..=7)
   var street = cluttered(extent_count)
-  expect street.place_within(200 + each(0..10), 2, "l".repeat(1024)) is none
+  expect street.place_within(200 + each(0..10), 2, large) is none
   expect street.free_room() == (extent_count / 2 * 1008, 0)
   expect street.place_within(20, 3, fifty) is not none
 }
 
 test "a sender that moves on from a large block isn't left waiting for that one's room" {
   var street = cluttered(each(1, 2, 6))
-  expect street.place_within(each(0, 5, 100), 2, "l".repeat(1024)) is none
+  expect street.place_within(each(0, 5, 100), 2, large) is none
   expect street.place_within(20, 2, fifty) is not none
 }
 
 test "a sender that asked ahead, and then has a large block, isn't given a scrap" {
   var street = cluttered(1)
   street.world.ask_for_room(2)
-  expect street.place_within(30, 2, "l".repeat(1024)) is none and street.world.owner_of(0) is none
+  expect street.place_within(30, 2, large) is none and street.world.owner_of(0) is none
   street.free(0)
-  expect street.place_within(1, 2, "l".repeat(1024)) == 0
+  expect street.place_within(1, 2, large) == 0
 }
 
 test "a sender's small blocks get room while its large one waits for kept blocks" {
@@ -175,7 +166,7 @@ test "what was set aside for a sender goes to others once it has stopped asking"
     street.wait()
   }
 
-  expect [0, 1].count(extent => street.world.owner_of(extent) is none) == 1
+  expect street.unowned_count() == 1
 
   // Sender 2's own extent would take a recall, and so at least ten seconds.
   street.wait(10)

@@ -1,11 +1,9 @@
 // Senders that leave.
 import extents { Layout, Relay, Sender }
 import random
-import ./street { Street, held_up_by_a_large_block, keeping_one }
+import ./street { Street, fifty, held_up_by_a_large_block, keeping_one }
 import ./watched { Transmission }
 import ./wire
-
-const fifty = "f".repeat(50)
 
 test "a leaving sender keeps its extent until its last block has arrived" {
   var street = Street.new(1, 3), offset: Size? = none

@@ -2,7 +2,7 @@
 import extents { Layout, Life, Relay, Sender }
 import random
 import ./by_hand { get_room, start }
-import ./street { Street, keeping_one }
+import ./street { Street, keeping_one, large }
 import ./wire
 
 test "a sender is told of the restart, and can place its unconfirmed blocks again" {
@@ -44,17 +44,17 @@ test "a sender is told once at most for each packet, and then both sides fall si
 
 test "a sender that was waiting in the old relay's line is told too" {
   var street = keeping_one()
-  expect street.place_within(60 + each(0..10), 2, "l".repeat(1024)) is none
+  expect street.place_within(60 + each(0..10), 2, large) is none
   street.restart_relay()
-  expect street.place_within(12, 2, "l".repeat(1024)) is none
+  expect street.place_within(12, 2, large) is none
   expect street.world.state(2) == :relay_restarted
 }
 
 test "waiting costs one receipt in ten seconds, and none once the program stops trying" {
   var street = keeping_one()
-  expect street.place_within(30, 2, "l".repeat(1024)) is none
+  expect street.place_within(30, 2, large) is none
   heard = street.log.size
-  expect street.place_within(100, 2, "l".repeat(1024)) is none
+  expect street.place_within(100, 2, large) is none
   expect street.log.size == heard + 10
   expect street.log[heard..].all(packet => wire.kind_of(packet.bytes) == :sender_receipt)
   street.wait(600)

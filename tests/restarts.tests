@@ -1,9 +1,8 @@
 // Senders that are made again with a higher life.
 import extents { BadPacket, Layout, Life, Relay, Sender }
-import ./street { Street, held_up_by_a_large_block, keeping_one }
+import ./street { Street, fifty, held_up_by_a_large_block, keeping_one }
 import ./wire
 
-const fifty = "f".repeat(50)
 const layout = Layout { extent_count: 16, unit_size: 16 }
 
 test "a restart frees the extents that a silent sender kept, and its held block stays" {

@@ -2,29 +2,13 @@
 import extents { Cap, SenderId }
 import random
 import ./street { Street }
+import ./watched { Transmission }
 
 const newcomer: SenderId = 0
 const answerer: SenderId = 1
 const first_sleeper: SenderId = 2
 
-fn Street.wait_without_sleepers(edit self, seconds: Int = 1) {
-  for _ in 0..seconds * 4 { _ = @tick_without(packet => packet.sender >= first_sleeper) }
-}
-
-fn Street.free_all(edit self) {
-  for offset in @world.held.map(block => block.offset) { @free(offset) }
-}
-
-// Has a sender try a block each second, and returns how many it takes, up to five minutes.
-fn Street.seconds_to_place(edit self, sender: SenderId, size: Size) -> Int {
-  var seconds = 0
-  while not @world.place(sender, size) and seconds < 300 {
-    @wait_without_sleepers()
-    seconds += 1
-  }
-
-  seconds
-}
+fn involves_sleeper(packet: Transmission) -> Bool { packet.sender >= first_sleeper }
 
 // Each sleeper has one extent, and a sender that answers has the rest. All of them are idle.
 fn asleep(extent_count: Int, sleeper_count: Int) -> Street {
@@ -45,11 +29,11 @@ fn asleep(extent_count: Int, sleeper_count: Int) -> Street {
   street.world.set_cap(answerer, Cap(extent_count - sleeper_count))
   while street.world.held_count() < extent_count - sleeper_count {
     while street.world.place(answerer, 1024) {}
-    street.wait_without_sleepers()
+    street.wait_without(1, involves_sleeper)
   }
 
   street.free_all()
-  street.wait_without_sleepers(60)
+  street.wait_without(60, involves_sleeper)
   street
 }
 
@@ -59,7 +43,7 @@ test "sleepers don't keep a newcomer waiting for long, and they keep their exten
   (extent_count, sleeper_count, limit) = each((16, 8, 31), (1024, 300, 81))
   var street = asleep(extent_count, sleeper_count)
   before = street.world.owners()
-  expect street.seconds_to_place(newcomer, 50) <= limit
+  expect street.seconds_to_place(newcomer, 50, involves_sleeper) <= limit
   for extent, owner in before {
     expect owner == answerer or street.world.owner_of(extent) == owner
   }
@@ -67,7 +51,7 @@ test "sleepers don't keep a newcomer waiting for long, and they keep their exten
 
 test "with nobody asleep, just one extent is recalled for a newcomer's block" {
   var street = asleep(16, 0)
-  expect street.seconds_to_place(newcomer, 50) < 5
+  expect street.seconds_to_place(newcomer, 50, involves_sleeper) < 5
   street.wait(60)
   expect street.recalled_count() == 1
 }
@@ -93,9 +77,9 @@ test "however many senders are tried, at most half of the extents are recalled t
     expect street.try_for(3, sleeper, 600) == 1
   }
 
-  expect street.seconds_to_place(newcomer, 1024) == 300
+  expect street.seconds_to_place(newcomer, 1024, involves_sleeper) == 300
   street.wait(5)
-  expect street.world.owners().count(owner => owner is none) == 10
+  expect street.unowned_count() == 10
 }
 
 type Sleepers = Int where 0 <= it <= 40
@@ -132,9 +116,7 @@ test "a newcomer's wait grows by only ten seconds each time that the sleepers do
   var waiting = List.filled_by(newcomer_count, i => first_newcomer + u32(i))
   for _ in 0..10 * (sleeper_count + 1).bit_width() + 15 {
     waiting.retain(sender => not street.world.place(sender, 50))
-    for _ in 0..4 {
-      _ = street.tick_without(packet => first_sleeper <= packet.sender < first_newcomer)
-    }
+    street.wait_without(1, packet => first_sleeper <= packet.sender < first_newcomer)
   }
 
   expect waiting == []

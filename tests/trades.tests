@@ -1,11 +1,8 @@
 // Senders at their caps that trade what's set aside for them for room that they can use.
-import extents { Cap, SenderId }
+import extents { Cap }
 import random
-import ./street { Street, littered }
+import ./street { Street, fifty, large, littered }
 import ./wire
-
-const fifty = "f".repeat(50)
-const large = "l".repeat(1024)
 
 // The relay keeps sender 1's blocks, which fill extents 0 to 3. Sender 2's twelve extents are idle.
 fn mostly_idle() -> Street {
@@ -34,19 +31,6 @@ test "a capped newcomer gets an idle neighbor's extent, though the spare ones ar
   street.world.set_cap(3, each(1, 2, 4))
   expect street.place_within(5, 3, fifty) is some(offset) and offset >= 4 * 1024
   expect street.recalled_count() == 1
-}
-
-// Has a sender try a large block and then a small one each second, until it places either.
-fn Street.try_both(edit self, seconds: Int, sender: SenderId) -> Size? {
-  for _ in 0..seconds {
-    for bytes in [large, fifty] {
-      if @world.place_bytes(sender, bytes) is some(offset) { return offset }
-    }
-
-    @wait()
-  }
-
-  none
 }
 
 test "a sender's last extent that's set aside is traded only for its largest block" {
@@ -115,7 +99,7 @@ test "an extent that's recalled for a trade stays with a silent sender until tha
 
   for _ in 0..60 {
     expect not street.world.place(3, 50)
-    for _ in 0..4 { _ = street.tick_without(packet => packet.sender == 2) }
+    street.wait_without(1, packet => packet.sender == 2)
     expect street.world.owners() == [none, 2]
   }
 
@@ -125,7 +109,7 @@ test "an extent that's recalled for a trade stays with a silent sender until tha
   has_waiter_left = each(false, true)
   if has_waiter_left {
     street.world.leave(3)
-    for _ in 0..4 { _ = street.tick_without(packet => packet.sender == 2) }
+    street.wait_without(1, packet => packet.sender == 2)
     expect street.world.state(3) == :left
     street.wait(5)
     expect street.world.owners() == [none, none]
