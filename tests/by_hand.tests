@@ -14,6 +14,14 @@ pub fn get_room(edit relay: Relay, edit sender: Sender) {
   sender.receive(packet, start)
 }
 
+// Has an admitted sender get room in a new relay, and place a block at the start of the region.
+pub fn first_block(edit relay: Relay, edit sender: Sender, bytes: [u8]) -> Block {
+  var packet = List<u8>()
+  get_room(edit relay, edit sender)
+  expect sender.place(bytes) == 0 and sender.next_packet(start, edit packet)
+  relay.receive(packet, start) else panic("the packet has a block")
+}
+
 // Carries all of a sender's packets to the relay, and returns the blocks that they bring.
 pub fn upload(edit relay: Relay, edit sender: Sender, now: MonotonicTime) -> List<Block> {
   var blocks = List<Block>(), packet = List<u8>()

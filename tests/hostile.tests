@@ -1,8 +1,8 @@
 // Packets that no honest side would send.
-import extents { Block, Layout, Relay, Sender }
+import extents { Layout, Relay, Sender }
+import ./by_hand { first_block, start }
 
 const layout = Layout { extent_count: 4, unit_size: 2 }
-const start = MonotonicTime.distant_past()
 
 // Random bytes seldom get past the header, so most forgeries have a good one, and ranges that are
 // often whole extents.
@@ -34,18 +34,6 @@ fn Forgery.bytes(self, sender: u8, number: u8) -> List<u8> {
 
 fn varint(n: Int) -> List<u8> { [u8(n % 128 + 128), u8(n / 128)] }
 
-// Has a sender get an extent and place a block in it.
-fn settle_in(edit relay: Relay, edit sender: Sender) -> Block {
-  var packet = List<u8>()
-  sender.ask_for_room()
-  expect sender.next_packet(start, edit packet) and relay.receive(packet, start) is none
-  expect relay.next_packet(start, edit packet) is not none
-  sender.receive(packet, start)
-  sender.place("precious")
-  expect sender.next_packet(start, edit packet)
-  relay.receive(packet, start) else panic("the packet has a block")
-}
-
 // A forger may name any lives.
 data Guise { sender: Few, relay: Few? }
 
@@ -60,7 +48,7 @@ fn disguised(bytes: [u8], guises: [Guise], turn: Int) -> List<u8> {
 fn attack_relay(life: Few, forgeries: [Forgery], guises: [Guise]) {
   var relay = Relay.new(layout, life: life), honest = Sender.new(1, layout), packet = List<u8>()
   for id in 1..=u32(2) { relay.admit(id) }
-  precious = settle_in(edit relay, edit honest)
+  precious = first_block(edit relay, edit honest, "precious")
 
   var now = start
   for number, forgery in forgeries.repeat(3).first_items(64) {
@@ -122,7 +110,7 @@ test "a refused packet doesn't use up its number" {
 test "a packet's id can be checked against the link, however it's spelled" {
   var relay = Relay.new(layout), honest = Sender.new(1, layout), packet = List<u8>()
   relay.admit(1)
-  _ = settle_in(edit relay, edit honest)
+  _ = first_block(edit relay, edit honest, "precious")
   honest.place("next")
   expect honest.next_packet(start, edit packet) and extents.sender_of(packet) == 1
   expect extents.sender_of([1]) fails :malformed

@@ -2,19 +2,14 @@
 import extents { Block, Layout, Relay, Sender }
 import sim
 import tasks
+import ./by_hand { first_block, start }
 
-const start = MonotonicTime.distant_past()
-
-// Has a new sender with id 1 place a block at the start of the region.
-fn first_block(edit relay: Relay, layout: Layout, bytes: [u8]) -> Block {
-  var sender = Sender.new(1, layout), packet = List<u8>()
+// Makes a relay that holds one block, from sender 1.
+fn relay_with(layout: Layout, bytes: [u8]) -> (Relay, Block) {
+  var relay = Relay.new(layout), sender = Sender.new(1, layout)
   relay.admit(1)
-  sender.ask_for_room()
-  expect sender.next_packet(start, edit packet) and relay.receive(packet, start) is none
-  expect relay.next_packet(start, edit packet) == 1
-  sender.receive(packet, start)
-  expect sender.place(bytes) == 0 and sender.next_packet(start, edit packet)
-  relay.receive(packet, start) else panic("the packet has a block")
+  block = first_block(edit relay, edit sender, bytes)
+  (relay, block)
 }
 
 type Use = read | free
@@ -36,18 +31,16 @@ test "one relay's block can't be read or freed at another" {
   use = each(Use.all)
   expect panics(() => {
     layout = Layout { extent_count: 4, unit_size: 16 }
-    var a = Relay.new(layout), b = Relay.new(layout)
-    apple = first_block(edit a, layout, "apple")
-    _berry = first_block(edit b, layout, "berry")
+    (_a, apple) = relay_with(layout, "apple")
+    var (b, _berry) = relay_with(layout, "berry")
     use.apply(edit b, apple)
   })
 }
 
 test "each block is read and freed as usual at its own relay" {
   layout = Layout { extent_count: 4, unit_size: 16 }
-  var a = Relay.new(layout), b = Relay.new(layout)
-  apple = first_block(edit a, layout, "apple")
-  berry = first_block(edit b, layout, "berry")
+  var (a, apple) = relay_with(layout, "apple")
+  var (b, berry) = relay_with(layout, "berry")
   expect a.read(apple) == "apple".bytes and b.read(berry) == "berry".bytes
   a.free(apple, start)
   b.free(berry, start)
@@ -61,14 +54,10 @@ fn use_across(setups: [Setup], from: Size, to: Size, use: Use, is_replaced: Bool
   var relays = List<Relay>(), blocks = List<Block>()
   for index, setup in setups {
     layout = Layout { extent_count: setup.extent_count, unit_size: setup.unit_size }
-    var relay = Relay.new(layout)
-    blocks.push(first_block(edit relay, layout, "x".repeat(setup.block_size)))
-    if is_replaced and index == to {
-      relay = Relay.new(layout)
-      _successor = first_block(edit relay, layout, "x".repeat(setup.block_size))
-    }
-
-    relays.push(relay)
+    bytes = "x".repeat(setup.block_size)
+    (relay, block) = relay_with(layout, bytes)
+    blocks.push(block)
+    relays.push(if is_replaced and index == to { relay_with(layout, bytes).0 } else { relay })
   }
 
   use.apply(edit relays[to], blocks.remove(from))
