@@ -99,7 +99,7 @@ fn Rivalry.tick(edit self) {
     } else if wire.number_of(packet.bytes) is some(number) {
       if number < @heard { continue }
       @heard = number + 1
-      if Kind.all[packet.bytes[0]] is :granted | :freed {
+      if wire.kind_of(packet.bytes) is :granted | :freed {
         @units.extend(wire.units_in(packet.bytes))
       }
     }
@@ -112,17 +112,19 @@ fn Rivalry.tick(edit self) {
   }
 }
 
+// The forger confirms notices in only the last 30 of every 150 rounds.
+fn Rivalry.play(edit self, round: Int) {
+  for _ in 0..4 { @misbehave() }
+  if round % 150 >= 120 { @confirm() }
+  @world.place(u32(@rng.below(neighbor_count)), @rng.below(129))
+  @tick()
+}
+
 test "a forger that competes for extents can't crash the relay, or harm a neighbor" (seed: u32) {
   set_time_limit(120s)
   for extent_count in [1, 2, 5] {
     var run = Rivalry.new(extent_count, seed)
-    for tick in 0..900 {
-      for _ in 0..4 { run.misbehave() }
-      if tick % 150 >= 120 { run.confirm() }
-      run.world.place(u32(run.rng.below(neighbor_count)), run.rng.below(129))
-      run.tick()
-    }
-
+    for round in 0..900 { run.play(round) }
     expect run.extents_won_back > 5 and run.forgeries_on_full_link > 500
 
     // A forger that confirms nothing may sit on the only extent for most of the run.
@@ -133,12 +135,9 @@ test "a forger that competes for extents can't crash the relay, or harm a neighb
 test "a forger can't get past its cap, even one that changes while its link is full" (seed: u32) {
   set_time_limit(120s)
   var run = Rivalry.new(5, seed)
-  for tick in 0..900 {
-    if tick % 10 == 0 { run.world.set_cap(run.forger, Cap.of(run.rng.below(4))) }
-    for _ in 0..4 { run.misbehave() }
-    if tick % 150 >= 120 { run.confirm() }
-    run.world.place(u32(run.rng.below(neighbor_count)), run.rng.below(129))
-    run.tick()
+  for round in 0..900 {
+    if round % 10 == 0 { run.world.set_cap(run.forger, Cap.of(run.rng.below(4))) }
+    run.play(round)
   }
 
   expect run.extents_won_back > 5 and run.forgeries_on_full_link > 500

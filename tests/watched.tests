@@ -271,8 +271,7 @@ fn Watched.deliver_to_relay(edit self, packet: Transmission) -> Bool {
 
   // A new life has nothing but the one extent that a first request may get.
   if is_new_life {
-    extent_count = @owners().count(owner => owner == packet.sender)
-    expect extent_count <= Int(wire.kind_of(packet.bytes) == :request)
+    expect @extents_of(packet.sender) <= Int(wire.kind_of(packet.bytes) == :request)
   }
 
   size = @layout.extent_size()
@@ -337,29 +336,35 @@ pub fn Watched.usable_bytes(self) -> Int {
   usable
 }
 
-// Lets a second pass in which every packet gets through, and every block is freed but those of
-// `kept_size`. Returns whether anything was transmitted.
-pub fn Watched.clear_second(edit self, kept_size: Size? = none) -> ignorable Bool {
-  @now += 1s
+// Delivers all that anyone has to transmit, and returns whether there was anything.
+fn Watched.exchange(edit self) -> Bool {
   due = @transmit()
   for packet in due { @deliver(packet) }
-  while @held.find_where(block => block.size != kept_size) is some(position) { @free(position) }
   not due.is_empty()
+}
+
+// Lets a second pass in which every packet gets through. Returns whether there were any.
+fn Watched.pass_second(edit self) -> ignorable Bool {
+  @now += 1s
+  @exchange()
+}
+
+// Likewise, and then every block is freed but those of `kept_size`.
+pub fn Watched.clear_second(edit self, kept_size: Size? = none) -> ignorable Bool {
+  was_busy = @pass_second()
+  while @held.find_where(block => block.size != kept_size) is some(position) { @free(position) }
+  was_busy
 }
 
 // Delivers packets, and frees nothing, until each sender has just the free units of its extents,
 // and no more extents than its cap.
 fn Watched.expect_no_lost_room(edit self) {
-  for _ in 0..120 {
-    @now += 1s
-    for packet in @transmit() { @deliver(packet) }
-  }
-
+  for _ in 0..120 { @pass_second() }
   @finish_handovers()
   for sender, cap in @caps { expect @extents_of(sender) <= cap }
   size = @layout.extent_size()
   for id in 0..u32(@senders.size) {
-    var free = size * @owners().count(owner => owner == id)
+    var free = size * @extents_of(id)
     for offset, placed in @placed {
       if @owner_of(offset / size) == id {
         free -= max(placed.bytes.size, 1).round_up(@layout.unit_size)
@@ -372,11 +377,7 @@ fn Watched.expect_no_lost_room(edit self) {
 
 // Delivers packets until there are none, with no time passing.
 pub fn Watched.finish_handovers(edit self) {
-  loop {
-    due = @transmit()
-    if due.is_empty() { return }
-    for packet in due { @deliver(packet) }
-  }
+  while @exchange() {}
 }
 
 // Once the link clears, every block arrives, every byte comes back, the radio falls silent, and
@@ -386,8 +387,7 @@ pub fn Watched.expect_recovery(edit self) {
   for _ in 0..120 { @clear_second() }
   expect @placed.is_empty() and not @clear_second()
   for id in 0..@senders.size {
-    extent_count = @owners().count(owner => owner == u32(id))
-    expect @senders[id].free_bytes() == extent_count * @layout.extent_size()
+    expect @senders[id].free_bytes() == @extents_of(u32(id)) * @layout.extent_size()
     expect @senders[id].is_settled()
   }
 
@@ -404,11 +404,7 @@ pub fn Watched.expect_recovery(edit self) {
 // Once the link clears, nobody is still leaving, and no life that's over has an extent. One that
 // belongs to an earlier relay is told if it tries a block. They all come back, and no room is lost.
 pub fn Watched.expect_recovery_from_restarts(edit self) {
-  for _ in 0..120 {
-    @now += 1s
-    for packet in @transmit() { @deliver(packet) }
-  }
-
+  for _ in 0..120 { @pass_second() }
   for index, history in copy @histories {
     id = u32(index)
     is_current = (history.relay_life else @relay_life) == @relay_life
@@ -417,8 +413,7 @@ pub fn Watched.expect_recovery_from_restarts(edit self) {
     if history.state == :active and is_current { expect history.accepted == history.life }
     for _ in 0..if is_current { 0 } else { 12 } {
       @place(id, @layout.extent_size())
-      @now += 1s
-      for packet in @transmit() { @deliver(packet) }
+      @pass_second()
     }
 
     if @state(id) != :active { @restart(id) } else { expect is_current }
