@@ -1,6 +1,7 @@
 // Packets that no honest side would send.
 import extents { Layout, Relay, Sender }
 import ./by_hand { first_block, start }
+import ./wire
 
 const layout = Layout { extent_count: 4, unit_size: 2 }
 
@@ -103,8 +104,9 @@ test "a forger on either side does no harm by the lives that it names" (
 test "a refused packet doesn't use up its number" {
   var relay = Relay.new(layout)
   relay.admit(2)
-  expect relay.receive([1, 2, 0, 0, 0, 0, 'x'], start) fails :not_granted
-  expect relay.receive([2, 2, 0, 0, 0, 4, 2, 1, 1], start) is none and relay.owner_of(0) == 2
+  expect relay.receive(wire.packet(:block, [2, 0, 0, 0, 0], "x"), start) fails :not_granted
+  request = wire.packet(:request, [2, 0, 0, 0, 4, 2, 1, 1])
+  expect relay.receive(request, start) is none and relay.owner_of(0) == 2
 }
 
 test "a packet's id can be checked against the link, however it's spelled" {

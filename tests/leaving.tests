@@ -106,7 +106,7 @@ test "once a sender has left, asking and leaving do nothing, and nor does a new 
   street.wait(60)
   expect street.world.state(1) == :left and street.log.size == heard
 
-  // This is NOTES.md's first open question: the new relay takes the request for a fresh one.
+  // A new relay takes a late first request for a fresh one, as README.md's limits say.
   street.restart_relay()
   expect street.world.deliver(request)
   street.wait(5)

@@ -111,9 +111,12 @@ test "a packet for a later relay is refused, and so is an old one from a strange
   var relay = Relay.new(Layout { extent_count: 1, unit_size: 16 }, life: 5), packet = List<u8>()
   now = MonotonicTime.distant_past()
   relay.admit(1)
-  expect relay.receive([34, 1, 0, 6, 0, 0, 0, 1, 16, 1, 1], now) fails :wrong_life
-  expect relay.receive([32, 2, 0, 4, 0, 0], now) fails :misaddressed
-  expect relay.receive([36, 1, 0, 4, 0, 0], now) fails :misaddressed
+  for_later_relay = wire.packet(:request, [1, 0, 0, 0, 1, 16, 1, 1], lives: [0, 6])
+  from_stranger = wire.packet(:sender_receipt, [2, 0, 0], lives: [0, 4])
+  from_relay = wire.packet(:relay_receipt, [1, 0, 0], lives: [0, 4])
+  expect relay.receive(for_later_relay, now) fails :wrong_life
+  expect relay.receive(from_stranger, now) fails :misaddressed
+  expect relay.receive(from_relay, now) fails :misaddressed
   expect relay.next_packet(now + 1h, edit packet) is none
 }
 

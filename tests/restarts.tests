@@ -115,17 +115,18 @@ test "a packet that's refused ends no life" {
   _ = street.world.deliver_forgery(forger, wire.packet(:request, [forger, 0, 0, 0, 1, 16, 1, 1]))
   expect street.world.owner_of(0) == forger
 
-  // These are from life 1. Each has one fault, and the last is a good greeting.
-  forgeries: List<List<u8>> = [
-    [32, 3, 1, 0, 0, 0],
-    [33, 3, 1, 0, 0, 0, 0, 5, 'x'],
-    [37, 3, 1, 0, 0, 0, 0, 0, 64],
-    [42, 3, 1, 0, 1, 0, 0, 1, 16, 1, 1],
-    [42, 3, 1, 0, 0, 0, 64, 1, 16, 1, 1],
-    [42, 3, 1, 0, 0, 0, 0, 1, 16, 1],
+  // These are from the forger's life 1, and each has one fault.
+  lives = [1, 0]
+  forgeries = [
+    wire.packet(:sender_receipt, [forger, 0, 0], lives: lives),             // It has no Layout.
+    wire.packet(:block, [forger, 0, 0, 0, 5], "x", lives),                  // Nor has this.
+    wire.packet(:granted, [forger, 0, 0, 0, 0, 64], lives: lives),          // It's a relay's kind.
+    wire.packet(:greeting, [forger, 1, 0, 0, 1, 16, 1, 1], lives: lives),   // It confirms too much.
+    wire.packet(:greeting, [forger, 0, 0, 64, 1, 16, 1, 1], lives: lives),  // It's too far ahead.
+    wire.packet(:greeting, [forger, 0, 0, 0, 1, 16, 1], lives: lives),      // It's cut short.
   ]
 
   for bytes in forgeries { expect not street.world.deliver_forgery(forger, bytes) }
-  expect street.world.deliver_forgery(forger, [42, 3, 1, 0, 0, 0, 0, 1, 16, 1, 1])
-  expect street.world.owner_of(0) is none
+  greeting = wire.packet(:greeting, [forger, 0, 0, 0, 1, 16, 1, 1], lives: lives)
+  expect street.world.deliver_forgery(forger, greeting) and street.world.owner_of(0) is none
 }

@@ -25,10 +25,11 @@ pub fn lives_in(bytes: [u8]) -> (u32, u32?) {
   (u32(numbers[1]), if bytes[0] < 32 { none } else { u32(numbers[2]) })
 }
 
-// `numbers` has the rest of the header, and any varints that the body starts with.
-pub fn packet(kind: Kind, numbers: [Int], payload: [u8] = []) -> List<u8> {
-  var bytes: List<u8> = [u8(Int(kind))]
-  for number in numbers { leb128.put(edit bytes, u64(number)) }
+// `numbers` has the sender's id, the receipt's two numbers, the packet's own if it has one, and any
+// varints that the body starts with. `lives` has none, or the sender's, or that and the relay's.
+pub fn packet(kind: Kind, numbers: [Int], payload: [u8] = [], lives: [Int] = []) -> List<u8> {
+  var bytes: List<u8> = [u8(Int(kind) + 16 * lives.size)]
+  for number in numbers[..1] + lives + numbers[1..] { leb128.put(edit bytes, u64(number)) }
   bytes.extend(payload)
   bytes
 }
