@@ -14,15 +14,6 @@ import ./region
 import ./relay
 import ./sender
 import ./timing
-import ./ledger
-
-pub type Side = packets.Side
-
-pub type Kind = packets.Kind
-
-pub type Message = ledger.Message
-
-pub type Ledger = ledger.Ledger
 
 pub type Relay = relay.Relay
 pub type Block = region.Block

@@ -411,7 +411,7 @@ spec fn Sender.has_only_queued_since(self, before: Sender) -> Bool {
 // What network.stet needs to know of a sender.
 pub spec fn Sender.id(self) -> SenderId { @link.sender }
 pub spec fn Sender.layout(self) -> Layout { @layout }
-pub spec fn Sender.ledger(self) -> Ledger { @link.ledger }
+internal spec fn Sender.ledger(self) -> Ledger { @link.ledger }
 internal spec fn Sender.lives(self) -> Lives { @lives }
 pub spec fn Sender.has_said_farewell(self) -> Bool { @has_said_farewell }
 pub spec fn Sender.is_confirmed(self, number: Size) -> Bool { @link.confirmed.has(number) }
