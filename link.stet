@@ -59,21 +59,29 @@ pub fn Link.new(side: Side, sender: SenderId, timing: Timing, capacity: Capacity
   Link { side, sender, timing, slots: List.filled(capacity, Slot {}) }
 }
 
+fn Link.slot(self, number: Size) -> edit Slot { @slots[number & (@slots.size - 1)] }
+
 pub fn Link.has_room(self) -> Bool { @queued - @confirmed.floor < @slots.size }
 
 // Whether all that was queued has been confirmed.
 pub fn Link.is_settled(self) -> Bool { @confirmed.floor == @queued }
 
+// Visits the blocks that are queued and not yet confirmed, oldest first. It stops at one that
+// `is_found`, and returns whether there was one.
+fn Link.search_blocks(self, is_found: fn(Slot) -> Bool) -> Bool {
+  for number in @confirmed.floor..@queued {
+    slot = @slot(number)
+    if slot.kind == :block and not @confirmed.has(number) and is_found(slot) { return true }
+  }
+
+  false
+}
+
 // Whether a block for an extent has been queued, and not yet confirmed.
 pub fn Link.has_block_for(self, extent: Size) -> Bool {
   claim never panics
 
-  for number in @confirmed.floor..@queued {
-    slot = @slots[number & (@slots.size - 1)]
-    if slot.kind == :block and slot.extent == extent and not @confirmed.has(number) { return true }
-  }
-
-  false
+  @search_blocks(slot => slot.extent == extent)
 }
 
 // Whether any block has been queued, and not yet confirmed.
@@ -81,24 +89,17 @@ pub fn Link.has_block(self) -> Bool {
   claim never panics
   claim result == not @has_delivered_blocks()
 
-  for number in @confirmed.floor..@queued {
-    if @slots[number & (@slots.size - 1)].kind == :block and not @confirmed.has(number) {
-      return true
-    }
-  }
-
-  false
+  @search_blocks(_ => true)
 }
 
 // Returns the bytes of each block that has been queued and not yet confirmed, oldest first.
 pub fn Link.unconfirmed_blocks(self) -> List<List<u8>> {
   var blocks = List<List<u8>>()
-  for number in @confirmed.floor..@queued {
-    slot = @slots[number & (@slots.size - 1)]
-    if slot.kind != :block or @confirmed.has(number) { continue }
+  _ = @search_blocks(slot => {
     (_, bytes) = packets.parse_block(slot.body) catch _ { panic("a block's body reads back") }
     blocks.push(bytes)
-  }
+    false
+  })
 
   blocks
 }
@@ -107,7 +108,7 @@ pub fn Link.unconfirmed_blocks(self) -> List<List<u8>> {
 fn Link.queue(edit self, kind: Kind, write_body: fn(edit List<u8>)) {
   require @has_room()
 
-  edit slot = @slots[@queued & (@slots.size - 1)]
+  edit slot = @slot(@queued)
   slot.kind = kind
   slot.body.clear()
   write_body(edit slot.body)
@@ -139,7 +140,7 @@ pub fn Link.queue_block(edit self, first_unit: Size, bytes: [u8]) {
     }
   }
 
-  @slots[@queued & (@slots.size - 1)].extent = first_unit / units_per_extent
+  @slot(@queued).extent = first_unit / units_per_extent
   @queue(:block, (edit body) => packets.write_block(first_unit, bytes, edit body))
 }
 
@@ -208,7 +209,7 @@ pub fn Link.next_packet(edit self, lives: Lives, now: MonotonicTime, edit out: L
   }
 
   number = @next_number(now) else return @next_receipt(lives, now, edit out)
-  edit slot = @slots[number & (@slots.size - 1)]
+  edit slot = @slot(number)
   slot.resend_at = now + @timing.resend_after
   @resend_at = min(@resend_at, slot.resend_at)
   Slot { kind, body, .. } = slot
@@ -244,7 +245,7 @@ fn Link.next_number(edit self, now: MonotonicTime) -> Size? {
     var earliest = no_deadline
     for number in @confirmed.floor..@sent {
       if @confirmed.has(number) { continue }
-      resend_at = @slots[number & (@slots.size - 1)].resend_at
+      resend_at = @slot(number).resend_at
       if now >= resend_at { return number }
       earliest = min(earliest, resend_at)
     }
