@@ -230,10 +230,15 @@ pub fn Link.next_receipt(edit self, lives: Lives, now: MonotonicTime, edit out: 
   }
 
   if now < @receipt_due { return false }
-  kind: Kind = if @side == :sender { :sender_receipt } else { :relay_receipt }
-  Packet { kind, sender: @sender, lives, receipt: @received, number: 0, body: [] }.write(edit out)
+  @write_receipt(lives, @received, edit out)
   @receipt_due = no_deadline
   true
+}
+
+// Replaces `out` with a packet from this end that only confirms these numbers.
+pub fn Link.write_receipt(self, lives: Lives, receipt: Numbers, edit out: List<u8>) {
+  kind: Kind = if @side == :sender { :sender_receipt } else { :relay_receipt }
+  Packet { kind, sender: @sender, lives, receipt, number: 0, body: [] }.write(edit out)
 }
 
 // Chooses the oldest packet that's overdue, or else the next one that has never been sent.

@@ -77,6 +77,7 @@ pub fn Peer.next_packet(
   now: MonotonicTime,
   edit out: List<u8>,
 ) -> Bool {
+  proved require @link.side == :relay
   claim never panics
   claim identical(self, Peer { ..old self, link: @link, is_unaware: false })
   claim @link.carries_on_from(old @link) and @link.ledger == old @link.ledger
@@ -88,17 +89,7 @@ pub fn Peer.next_packet(
 
   // Any packet tells a sender the relay's life, so this is a receipt for nothing.
   if replace(edit @is_unaware, false) {
-    latest = Lives { sender: @latest_life, relay: relay_life }
-    receipt = Numbers {}
-    Packet {
-      kind: :relay_receipt,
-      sender: @link.sender,
-      lives: latest,
-      receipt,
-      number: 0,
-      body: [],
-    }.write(edit out)
-
+    @link.write_receipt(Lives { sender: @latest_life, relay: relay_life }, Numbers {}, edit out)
     return true
   }
 
