@@ -5,7 +5,7 @@ import ./ledger { Ledger }
 import ./link { Link, no_deadline }
 import ./masks
 import ./numbers { Numbers }
-import ./packets { Kind, Life, Lives, SenderId }
+import ./packets { Kind, Life, Lives, Packet, SenderId }
 import ./ranges { Part }
 import ./refusals { BadPacket, Unplaced }
 import ./requests { Need }
@@ -184,42 +184,57 @@ pub fn Sender.receive(edit self, bytes: [u8], now: MonotonicTime) fails BadPacke
   claim if (old self).has_absorbed(bytes, now) { succeeds and identical(self, old self) }
 
   packet = packets.parse(bytes)
-  if packet.sender != @link.sender { fail :misaddressed }
-  if packet.lives.sender != @lives.sender { fail :wrong_life }
-  if packet.kind.author != :relay { fail :misaddressed }
-  relay_life = packet.lives.relay else fail :malformed
-  known_life = @lives.relay else relay_life
-  if relay_life < known_life { fail :wrong_life }
-  if relay_life > known_life or not @is_running() {
+  relay_life = @check_address(packet)
+  if relay_life > (@lives.relay else relay_life) or not @is_running() {
     if @is_running() { @state = :relay_restarted }
     @lives.relay = relay_life
     return
   }
 
+  is_answer = packet.kind == :granted and @link.is_new(packet)
+  free_before = @room.free_units
+  @accept(packet, relay_life, now)
+  if is_answer { @end_request(has_gained: @room.free_units > free_before) }
+  @queue_notices()
+  if @has_said_farewell and @link.is_settled() { @state = :left }
+}
+
+// Fails unless a packet is for this life of this sender, and from the latest relay that it knows of
+// or a later one. Returns that relay's life.
+fn Sender.check_address(self, packet: Packet) -> Life fails BadPacket {
+  if packet.sender != @link.sender { fail :misaddressed }
+  if packet.lives.sender != @lives.sender { fail :wrong_life }
+  if packet.kind.author != :relay { fail :misaddressed }
+  relay_life = packet.lives.relay else fail :malformed
+  if relay_life < (@lives.relay else 0) { fail :wrong_life }
+  relay_life
+}
+
+// Applies a packet's notice, if that's new, and records its arrival.
+fn Sender.accept(edit self, packet: Packet, relay_life: Life, now: MonotonicTime) fails BadPacket {
+  proved require @belongs_to(relay_life)
+
   @link.check(packet)
   if @link.is_new(packet) {
     ranges.read(packet.body, @layout.extent_count, edit @parts)
-    is_early = packet.number > @link.received.floor
-    free_before = @room.free_units
-    @room.apply(packet.kind, @parts, is_early)
+    @room.apply(packet.kind, @parts, is_early: packet.number > @link.received.floor)
     if packet.kind == :recalled { @last_recall = max(@last_recall, packet.number) }
-    if packet.kind == :granted {
-      // A grant brings nothing if it turns the request down, or if a recall has overtaken it.
-      has_gained = @room.free_units > free_before
-      if has_gained { @backlog.note_granted() }
-
-      // The idle extent that it was turned down for may have been filled since. And a program that
-      // waits for `free_bytes` to rise won't ask for itself.
-      is_short = @room.is_low() or @backlog.has_block()
-      asks_again = not has_gained and is_short and not @room.has_empty_extent()
-      @request = if asks_again and @state == :active { :due } else { :not_needed }
-    }
   }
 
   @lives.relay = relay_life
   @link.accept(packet, now)
-  @queue_notices()
-  if @has_said_farewell and @link.is_settled() { @state = :left }
+}
+
+// A grant ends the request. It brings nothing if it turns that down, or a recall has overtaken it.
+fn Sender.end_request(edit self, has_gained: Bool) {
+  if has_gained { @backlog.note_granted() }
+  @request = if not has_gained and @should_ask_again() { :due } else { :not_needed }
+}
+
+// The idle extent that it was turned down for may have been filled since. And a program that waits
+// for `free_bytes` to rise won't ask for itself.
+fn Sender.should_ask_again(self) -> Bool {
+  @state == :active and (@room.is_low() or @backlog.has_block()) and not @room.has_empty_extent()
 }
 
 // Whether it still has dealings with the relay.
