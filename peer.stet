@@ -28,7 +28,7 @@ pub data Peer {
   owner: ProofOnly<Owner>,                 // What the region knows this sender as.
   extent_count: Size = 0,                  // This leaves out those that are recalled.
   recall_count: Size = 0,                  // The extents that are recalled, and not yet given up.
-  set_aside_count: Size = 0,               // Those that are being cleared for it.
+  set_aside_count: Size = 0,               // Those that are set aside for it.
   review_at: MonotonicTime = no_deadline,  // While it waits, when to look for extents to recall.
   // While it waits, the senders that have yet to answer a recall for it, with one such extent each.
   silent: Map<Owner, Size> = Map(),
@@ -320,14 +320,14 @@ pub spec fn Peer.has_same_lives_as(self, before: Peer) -> Bool {
 }
 
 // Whether its cap allows that many more extents, beside those it has and those set aside for it.
-pub spec fn Peer.has_room_for(self, count: Int) -> Bool {
+pub spec fn Peer.cap_allows(self, count: Int) -> Bool {
   if @cap is some(cap) {
     @extent_count + @recall_count + @set_aside_count + count <= cap
   }
 }
 
-pub spec fn Peer.fits_cap(self) -> Bool { @has_room_for(0) }
-pub spec fn Peer.is_at_cap(self) -> Bool { not @has_room_for(1) }
+pub spec fn Peer.fits_cap(self) -> Bool { @cap_allows(0) }
+pub spec fn Peer.is_at_cap(self) -> Bool { not @cap_allows(1) }
 
 // Whether it's within its cap, or else has been granted nothing since, and has nothing set aside.
 pub spec fn Peer.keeps_to_cap(self, before: Peer) -> Bool {

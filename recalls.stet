@@ -161,7 +161,7 @@ pub fn emptiest(extents: [Extent], take candidates: List<Size>, count: Size) -> 
   candidates
 }
 
-// An extent that's being cleared is no use to anyone until enough of its blocks are freed, which
+// An extent that's set aside is no use to anyone until enough of its blocks are freed, which
 // may take any time. So half of the extents are left in use, however long a sender has waited.
 pub fn max_out_of_use(extents: [Extent]) -> Size { extents.size.ceil_div(2) }
 

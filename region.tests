@@ -2,7 +2,7 @@ const ann: Owner = 0
 const bo: Owner = 1
 const now = MonotonicTime.distant_past()
 
-// Ann has the first extent and Bo the second. The third is spare.
+// Ann has the first extent and Bo the second. The third is unowned.
 fn shared_region() -> Region {
   var region = Region.new(Layout { extent_count: 3, unit_size: 4 })
   region.grant(0, ann, now)

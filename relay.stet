@@ -20,8 +20,8 @@ pub unique type Relay {
   life: Life,
   region: Region,
   timing: Timing,
-  spare: Spares,                       // The extents that nobody has.
-  clearing: Map<Size, Owner> = Map(),  // Others, each set aside until a sender's block fits in it.
+  spare: Spares,                        // The unowned extents that anyone may have.
+  set_aside: Map<Size, Owner> = Map(),  // The others, each kept until a sender's block fits.
   peers: List<Peer> = [],
   owners: Map<SenderId, Owner> = Map(),
   waiting: List<Owner> = [],  // The senders that have asked for room, in the order of their turns.
@@ -37,22 +37,22 @@ pub unique type Relay {
   claim every id, owner in @owners { owner < @peers.size and @peers[owner].link.sender == id }
   claim every owner, peer in @peers { @owners.get(peer.link.sender) == owner }
   claim every extent: Size {
-    Int(@spare.has(extent)) + Int(@clearing.has(extent)) == Int(@region.tenure(extent) == :spare)
+    Int(@spare.has(extent)) + Int(@set_aside.has(extent)) == Int(@region.tenure(extent) == :unowned)
   }
   claim @region.has_rooms_in(@spare)
-  claim every _, owner in @clearing { owner < @peers.size }
+  claim every _, owner in @set_aside { owner < @peers.size }
   claim @counts_set_aside()
   claim (every owner in @waiting { owner < @peers.size }) and @turn < max(@peers.size, 1)
 
   // A sender that has left has no place in line and nothing set aside. Nor has it any extent.
   claim every owner in @waiting { not @peers[owner].has_left }
-  claim every _, owner in @clearing { not @peers[owner].has_left }
+  claim every _, owner in @set_aside { not @peers[owner].has_left }
 
   // Nothing is set aside for a sender that's over its cap.
   claim every peer in @peers { peer.fits_cap() or peer.set_aside_count == 0 }
 
   // At most half of the extents are ever set aside.
-  claim 2 * @clearing.size <= @region.extents.size + 1
+  claim 2 * @set_aside.size <= @region.extents.size + 1
 
   // Nothing that's granted or set aside takes a sender over its cap, and only `set_cap` changes
   // one.
@@ -171,7 +171,7 @@ pub fn Relay.receive(edit self, bytes: [u8], now: MonotonicTime) -> Block? fails
       and requests.read(packet.body, @region.layout) succeeds
       and every index, before in old @region.extents {
         before.owner() != @owners.get(packet.sender)
-          or @region.extents[index].tenure is :spare | :granting(_)
+          or @region.extents[index].tenure is :unowned | :granting(_)
       }
   }
 
@@ -281,7 +281,7 @@ fn Relay.start_afresh(edit self, owner: Owner, take peer: Peer) {
   claim never panics
   claim @has_replaced(old self, owner, peer)
 
-  @stop_clearing(owner)
+  @make_all_spare(owner)
   @waiting.retain(waiter => waiter != owner)
   @region.vacate(owner, edit @spare)
   @peers[owner] = peer
@@ -334,7 +334,7 @@ fn Relay.take_request(edit self, owner: Owner, packet: Packet, now: MonotonicTim
 
   need = requests.read(packet.body, @region.layout)
   if packet.number >= @peers[owner].need_number {
-    if need.most < @peers[owner].need.most { @stop_clearing(owner) }
+    if need.most < @peers[owner].need.most { @make_all_spare(owner) }
     @peers[owner].need = need
     @peers[owner].need_number = packet.number
   }
@@ -426,10 +426,10 @@ fn Relay.grant_spare_extents(edit self, now: MonotonicTime) {
     invariant @keeps_to_caps(old self) and @counts_set_aside()
 
     prove every waiter in @waiting { waiter < @peers.size }
-    may_clear = @clearing.size < recalls.max_out_of_use(@region.extents)
+    may_set_aside = @set_aside.size < recalls.max_out_of_use(@region.extents)
     able = @waiting.filter(waiter => {
       peer = @peers[waiter]
-      (peer.is_under_cap() and (may_clear or peer.need.least <= room))
+      (peer.is_under_cap() and (may_set_aside or peer.need.least <= room))
         or (peer.room_to_trade_for() is some(needed) and needed <= room)
     })
 
@@ -443,8 +443,8 @@ fn Relay.grant_spare_extents(edit self, now: MonotonicTime) {
     // One extent is set aside for its largest block before its smaller ones are served, and more
     // only if they'd be no use to it. Each takes a turn in the line, just as a grant does.
     Need { least, most } = @peers[owner].need
-    if may_clear and room < most and (room < least or @peers[owner].set_aside_count == 0) {
-      @set_aside(extent, owner)
+    if may_set_aside and room < most and (room < least or @peers[owner].set_aside_count == 0) {
+      @set_aside_one(extent, owner)
       @waiting.push(owner)
     } else {
       @grant(owner, min(@peers[owner].wanted(), @spare.size.ceil_div(2)), now)
@@ -452,28 +452,28 @@ fn Relay.grant_spare_extents(edit self, now: MonotonicTime) {
   }
 }
 
-fn Relay.set_aside(edit self, extent: Size, owner: Owner) {
+fn Relay.set_aside_one(edit self, extent: Size, owner: Owner) {
   proved require @spare.has(extent), owner < @peers.size and not @peers[owner].has_left
-  proved require @peers[owner].has_room_for(1) and 2 * @clearing.size < @region.extents.size
+  proved require @peers[owner].cap_allows(1) and 2 * @set_aside.size < @region.extents.size
   claim never panics
   claim @has_same_links_as(old self) and identical(@region, old @region)
 
   @spare.remove(extent)
-  @clearing[extent] = owner
+  @set_aside[extent] = owner
   @peers[owner].set_aside_count += 1
 }
 
 // Grants up to `count` of the roomiest spare extents, but none that's no use to the sender.
 fn Relay.grant(edit self, owner: Owner, count: Size, now: MonotonicTime) {
   proved require owner < @peers.size and not @peers[owner].has_left
-  proved require @peers[owner].has_room_for(count)
+  proved require @peers[owner].cap_allows(count)
   claim never panics
   claim @has_same_links_as(old self) and @region.has_only_granted_since(old @region)
 
   need = @peers[owner].need
   var is_met = false
   for done in 0..count {
-    invariant @keeps_to_caps(old self) and @peers[owner].has_room_for(count - done)
+    invariant @keeps_to_caps(old self) and @peers[owner].cap_allows(count - done)
 
     (extent, room) = @spare.roomiest() else break
     if room < need.least { break }
@@ -485,18 +485,18 @@ fn Relay.grant(edit self, owner: Owner, count: Size, now: MonotonicTime) {
 }
 
 // Grants a spare extent in place of one that's set aside. The fullest goes, as the least likely to
-// clear.
+// come to have room.
 fn Relay.trade(edit self, extent: Size, owner: Owner, now: MonotonicTime) {
   proved require @spare.has(extent), owner < @peers.size and not @peers[owner].has_left
   proved require @peers[owner].set_aside_count > 0
   claim never panics
   claim @has_same_links_as(old self) and @region.has_only_granted_since(old @region)
 
-  set_aside = set_aside_for(owner, @clearing)
-  prove every other in set_aside { @region.tenure(other) == :spare }
-  fullest = set_aside.max_by(other => @region.extents[other].held.count_ones())
-    else panic("it has one set aside")
-  @clearing.swap_remove(fullest)
+  own = set_aside_for(owner, @set_aside)
+  prove every other in own { @region.tenure(other) == :unowned }
+  fullest =
+    own.max_by(other => @region.extents[other].held.count_ones()) else panic("it has one set aside")
+  @set_aside.swap_remove(fullest)
   @spare.add(fullest, @region.extents[fullest].room())
   @peers[owner].set_aside_count -= 1
   @grant_one(extent, owner, now)
@@ -511,27 +511,27 @@ fn Relay.note_grant(edit self, owner: Owner, is_met: Bool, now: MonotonicTime) {
 
   @peers[owner].granted_at = now
   @peers[owner].leave_line(now)
-  if is_met { @stop_clearing(owner) }
+  if is_met { @make_all_spare(owner) }
 }
 
-fn set_aside_for(owner: Owner, clearing: Map<Size, Owner>) -> List<Size> {
-  claim result.size == clearing.values().count(other => other == owner)
+fn set_aside_for(owner: Owner, set_aside: Map<Size, Owner>) -> List<Size> {
+  claim result.size == set_aside.values().count(other => other == owner)
   claim result.all_distinct(extent => extent)
-  claim every extent in result { clearing.get(extent) == owner }
+  claim every extent in result { set_aside.get(extent) == owner }
 
-  clearing.entry_list().filter(entry => entry.value == owner).map(entry => entry.key)
+  set_aside.entry_list().filter(entry => entry.value == owner).map(entry => entry.key)
 }
 
-// Finds a use for the room that a block has left in an extent that nobody has.
+// Finds a use for the room that a block has left in an unowned extent.
 fn Relay.offer(edit self, extent: Size, now: MonotonicTime) {
   proved require extent < @region.extents.size
   claim never panics
-  claim @keeps_line_served(old self) and ((old @clearing).has(extent) or @has_served_line())
+  claim @keeps_line_served(old self) and ((old @set_aside).has(extent) or @has_served_line())
   claim @has_same_links_as(old self) and @region.has_same_units_as(old @region)
 
-  if @clearing.get(extent) is some(owner) {
+  if @set_aside.get(extent) is some(owner) {
     if @region.extents[extent].room() < @peers[owner].need.most { return }
-    @stop_clearing(owner)
+    @make_all_spare(owner)
     @waiting.retain(waiter => waiter != owner)
     @grant(owner, 1, now)
   }
@@ -541,38 +541,38 @@ fn Relay.offer(edit self, extent: Size, now: MonotonicTime) {
 
 // A sender keeps what's set aside for it through a smaller grant or a refusal, if it soon asks
 // again.
-fn Relay.end_lapsed_clearing(edit self, now: MonotonicTime) {
+fn Relay.make_lapsed_spare(edit self, now: MonotonicTime) {
   claim never panics
   claim @has_served_line()
   claim @has_same_links_as(old self) and @region.has_same_units_as(old @region)
 
   cutoff = now - @timing.idle_after
-  for owner in Set.of(@clearing.values()) {
-    if @peers[owner].answered_at <= cutoff and not @waiting.has(owner) { @stop_clearing(owner) }
+  for owner in Set.of(@set_aside.values()) {
+    if @peers[owner].answered_at <= cutoff and not @waiting.has(owner) { @make_all_spare(owner) }
   }
 
   @grant_spare_extents(now)
 }
 
 // Lets anyone have the extents that were set aside for a sender.
-fn Relay.stop_clearing(edit self, owner: Owner) {
+fn Relay.make_all_spare(edit self, owner: Owner) {
   proved require owner < @peers.size
   claim never panics
-  claim @has_only_stopped_clearing(old self, owner, old @peers[owner].cap)
+  claim @differs_only_in_cap_and_set_aside(old self, owner, old @peers[owner].cap)
     and @peers[owner].set_aside_count == 0
-  claim every _, other in @clearing { other != owner }
+  claim every _, other in @set_aside { other != owner }
 
   if @peers[owner].set_aside_count == 0 { return }
-  for extent, other in @clearing {
+  for extent, other in @set_aside {
     invariant @region.has_rooms_in(@spare) and every index: Size {
-      is_moved = @clearing.get(index) == owner and not _rest.has(index)
+      is_moved = @set_aside.get(index) == owner and not _rest.has(index)
       @spare.has(index) == (old @spare.has(index) or is_moved)
     }
 
     if other == owner { @spare.add(extent, @region.extents[extent].room()) }
   }
 
-  @clearing.retain((_, other) => other != owner)
+  @set_aside.retain((_, other) => other != owner)
   @peers[owner].set_aside_count = 0
 }
 
@@ -580,20 +580,20 @@ fn Relay.stop_clearing(edit self, owner: Owner) {
 fn Relay.change_cap(edit self, owner: Owner, cap: Cap?) {
   proved require owner < @peers.size
   claim never panics
-  claim @has_only_stopped_clearing(old self, owner, cap)
+  claim @differs_only_in_cap_and_set_aside(old self, owner, cap)
 
   @peers[owner].cap = cap
   excess = @peers[owner].excess(@peers[owner].total())
-  set_aside = set_aside_for(owner, @clearing)
-  prove set_aside.size == @peers[owner].set_aside_count
-  extras = recalls.emptiest(@region.extents, set_aside, excess)
+  own = set_aside_for(owner, @set_aside)
+  prove own.size == @peers[owner].set_aside_count
+  extras = recalls.emptiest(@region.extents, own, excess)
   for done, extent in extras {
-    invariant every later in extras[done..] { @clearing.get(later) == owner }
+    invariant every later in extras[done..] { @set_aside.get(later) == owner }
     invariant @peers[owner].set_aside_count == old @peers[owner].set_aside_count - done
-    invariant @has_only_stopped_clearing(old self, owner, cap)
+    invariant @differs_only_in_cap_and_set_aside(old self, owner, cap)
     invariant @counts_set_aside()
 
-    @clearing.swap_remove(extent)
+    @set_aside.swap_remove(extent)
     @spare.add(extent, @region.extents[extent].room())
     @peers[owner].set_aside_count -= 1
   }
@@ -601,11 +601,11 @@ fn Relay.change_cap(edit self, owner: Owner, cap: Cap?) {
 
 fn Relay.grant_one(edit self, extent: Size, owner: Owner, now: MonotonicTime) {
   proved require @spare.has(extent), owner < @peers.size and not @peers[owner].has_left
-  proved require @peers[owner].has_room_for(1)
+  proved require @peers[owner].cap_allows(1)
   claim never panics
   claim @has_same_links_as(old self) and @region.has_only_granted_since(old @region)
 
-  prove @region.tenure(extent) == :spare and not @clearing.has(extent)
+  prove @region.tenure(extent) == :unowned and not @set_aside.has(extent)
   @spare.remove(extent)
   @region.grant(extent, owner, now)
   @peers[owner].to_grant.push(extent)
@@ -623,13 +623,13 @@ fn Relay.grant_one(edit self, extent: Size, owner: Owner, now: MonotonicTime) {
 }
 
 // Senders that can take an extent only wait when no spare one suits them. A recall may never be
-// answered, or its extent never clear, so one that's still waiting after `idle_after` gets another.
+// answered, or its extent never have room, so one that still waits after `idle_after` gets another.
 fn Relay.recall_for_waiters(edit self, now: MonotonicTime) {
   claim never panics
   claim @has_served_line()
   claim @has_same_links_as(old self) and @region.has_same_units_as(old @region)
 
-  @end_lapsed_clearing(now)
+  @make_lapsed_spare(now)
   @review_at = no_deadline
 
   // A request that was granted at once costs no pass over the extents.
@@ -767,7 +767,7 @@ fn Relay.release(edit self, take block: Block, now: MonotonicTime) {
       peer.to_report.push_back(extent)
       peer.report_at = min(peer.report_at, now + @timing.notice_delay)
     }
-    :spare => {
+    :unowned => {
       @spare.update(extent, @region.extents[extent].room())
       @offer(extent, now)
     }
@@ -895,7 +895,7 @@ pub spec fn Relay.has_nothing_for(self, id: SenderId) -> Bool {
   if @owners.get(id) is some(owner) {
     @region.has_none_for(owner)
       and not @waiting.has(owner)
-      and every _, other in @clearing { other != owner }
+      and every _, other in @set_aside { other != owner }
   }
 }
 
@@ -935,7 +935,7 @@ spec fn Relay.still_has_to_tell(self, before: Relay) -> Bool {
 spec fn Relay.has_served_line(self) -> Bool {
   every waiter in @waiting {
     if @peers.get(waiter) is some(peer) {
-      not peer.has_room_for(1 - peer.set_aside_count) or @spare.has_no_room_for(peer.need.most)
+      not peer.cap_allows(1 - peer.set_aside_count) or @spare.has_no_room_for(peer.need.most)
     }
   }
 }
@@ -946,7 +946,7 @@ spec fn Relay.keeps_line_served(self, before: Relay) -> Bool {
 
 spec fn Relay.counts_set_aside(self) -> Bool {
   every owner, peer in @peers {
-    peer.set_aside_count == @clearing.values().count(other => other == owner)
+    peer.set_aside_count == @set_aside.values().count(other => other == owner)
   }
 }
 
@@ -957,8 +957,13 @@ spec fn Relay.keeps_to_caps(self, before: Relay) -> Bool {
 }
 
 // Whether all that has changed is that one sender has this cap, and may have less set aside.
-spec fn Relay.has_only_stopped_clearing(self, before: Relay, owner: Owner, cap: Cap?) -> Bool {
-  identical(self, Relay { ..before, spare: @spare, clearing: @clearing, peers: @peers })
+spec fn Relay.differs_only_in_cap_and_set_aside(
+  self,
+  before: Relay,
+  owner: Owner,
+  cap: Cap?,
+) -> Bool {
+  identical(self, Relay { ..before, spare: @spare, set_aside: @set_aside, peers: @peers })
     and @peers.size == before.peers.size
     and every index, peer in before.peers {
       set_aside_count = @peers[index].set_aside_count

@@ -1,4 +1,5 @@
-// The extents that nobody has, kept so that the roomiest is found in logarithmic time.
+// The spare extents, which are those that nobody has and that aren't set aside. They're kept so
+// that the roomiest is found in logarithmic time.
 import ./layout { ExtentCount, units_per_extent }
 
 // An extent's rank is its room and then its turn, in one number. Turns only break ties, so it does

@@ -53,7 +53,7 @@ test "with two set aside, it trades the fuller for a smaller block, and that one
   for _ in 0..60 { _ = street.try_both(1, 2) }
   expect street.world.owners() == [none, none, 2, none]
 
-  // Extent 0 is still being cleared for the large block.
+  // Extent 0 is still set aside for the large block.
   expect street.try_for(5, 3, 960) == 2 and street.world.owners() == [none, 3, 2, 3]
   street.free(0)
   expect street.try_both(5, 2) == 0
