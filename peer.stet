@@ -112,11 +112,6 @@ pub fn Peer.room_to_trade_for(self) -> UnitCount? {
   if @set_aside_count == 1 { @need.most } else { @need.least }
 }
 
-// How many of that many extents its cap has no room for.
-pub fn Peer.excess(self, count: Int) -> Int {
-  if @cap is some(cap) and count > cap { count - cap } else { 0 }
-}
-
 // How many more extents it should get. Doubling what it has soon ends its need to ask.
 pub fn Peer.wanted(self) -> Size {
   doubling = max(@extent_count, 1)
@@ -161,9 +156,9 @@ pub fn Peer.recall_extras(edit self, owner: Owner, edit region: Region) {
     @extent_count == old @extent_count
   }
 
-  excess = @excess(@extent_count)
-  if excess == 0 or not @to_grant.is_empty() { return }
-  extras = recalls.extras(region.extents, owner, excess)
+  cap = @cap else return
+  if @extent_count <= cap or not @to_grant.is_empty() { return }
+  extras = recalls.extras(region.extents, owner, @extent_count - cap)
   for done, extent in extras {
     invariant every later in extras[done..] { region.tenure(later) == :granted(owner) }
     invariant @has_only_recalled_since(old self, region, old region) and @lists_tenures(region)

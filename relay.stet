@@ -56,7 +56,7 @@ pub unique type Relay {
 
   // Nothing that's granted or set aside takes a sender over its cap, and only `set_cap` changes
   // one.
-  claim every method except [set_cap, change_cap] { @keeps_to_caps(old self) }
+  claim every method except [set_cap] { @keeps_to_caps(old self) }
 
   // What's set aside for a sender never keeps it from a spare extent that has room for its largest
   // waiting block.
@@ -117,7 +117,8 @@ pub fn Relay.set_cap(edit self, id: SenderId, cap: Cap?, now: MonotonicTime) -> 
   }
 
   owner = @owners.get(id) else return false
-  @change_cap(owner, cap)
+  if cap is some(most) { @make_extras_spare(owner, most) }
+  @peers[owner].cap = cap
   @recall_extras(owner)
   @grant_spare_extents(now)
   true
@@ -496,9 +497,7 @@ fn Relay.trade(edit self, extent: Size, owner: Owner, now: MonotonicTime) {
   prove every other in own { @region.tenure(other) == :unowned }
   fullest =
     own.max_by(other => @region.extents[other].held.count_ones()) else panic("it has one set aside")
-  @set_aside.swap_remove(fullest)
-  @spare.add(fullest, @region.extents[fullest].room())
-  @peers[owner].set_aside_count -= 1
+  @make_spare(fullest, owner)
   @grant_one(extent, owner, now)
   @note_grant(owner, @region.extents[extent].room() >= @peers[owner].need.most, now)
 }
@@ -554,12 +553,22 @@ fn Relay.make_lapsed_spare(edit self, now: MonotonicTime) {
   @grant_spare_extents(now)
 }
 
-// Lets anyone have the extents that were set aside for a sender.
+// Lets anyone have one of the extents that are set aside for a sender.
+fn Relay.make_spare(edit self, extent: Size, owner: Owner) {
+  proved require @set_aside.get(extent) == owner
+  claim never panics
+  claim @has_only_made_spare(old self, owner)
+
+  @set_aside.swap_remove(extent)
+  count_as_spare(extent, @region, edit @spare, edit @peers[owner])
+}
+
+// Likewise for all of them. The map's order breaks ties between extents, and this keeps its other
+// entries in order, as a `make_spare` of each wouldn't.
 fn Relay.make_all_spare(edit self, owner: Owner) {
   proved require owner < @peers.size
   claim never panics
-  claim @differs_only_in_cap_and_set_aside(old self, owner, old @peers[owner].cap)
-    and @peers[owner].set_aside_count == 0
+  claim @has_only_made_spare(old self, owner) and @peers[owner].set_aside_count == 0
   claim every _, other in @set_aside { other != owner }
 
   if @peers[owner].set_aside_count == 0 { return }
@@ -569,33 +578,42 @@ fn Relay.make_all_spare(edit self, owner: Owner) {
       @spare.has(index) == (old @spare.has(index) or is_moved)
     }
 
-    if other == owner { @spare.add(extent, @region.extents[extent].room()) }
+    invariant @has_only_made_spare(old self, owner)
+    invariant @peers[owner].set_aside_count
+      == _rest.entry_list().count(entry => entry.value == owner)
+
+    if other == owner {
+      count_as_spare(extent, @region, edit @spare, edit @peers[owner])
+    }
   }
 
   @set_aside.retain((_, other) => other != owner)
-  @peers[owner].set_aside_count = 0
 }
 
-// Gives a sender a new cap, and lets anyone have what's set aside for it beyond that.
-fn Relay.change_cap(edit self, owner: Owner, cap: Cap?) {
+// Does the accounts for an extent that's no longer set aside for a sender.
+fn count_as_spare(extent: Size, region: Region, edit spare: Spares, edit peer: Peer) {
+  proved require extent < region.extents.size == spare.extent_count(), peer.set_aside_count > 0
+
+  spare.add(extent, region.extents[extent].room())
+  peer.set_aside_count -= 1
+}
+
+// Lets anyone have what's set aside for a sender beyond a cap that it's about to be given.
+fn Relay.make_extras_spare(edit self, owner: Owner, cap: Cap) {
   proved require owner < @peers.size
   claim never panics
-  claim @differs_only_in_cap_and_set_aside(old self, owner, cap)
+  claim @has_only_made_spare(old self, owner)
+  claim @peers[owner].total() <= cap or @peers[owner].set_aside_count == 0
 
-  @peers[owner].cap = cap
-  excess = @peers[owner].excess(@peers[owner].total())
   own = set_aside_for(owner, @set_aside)
   prove own.size == @peers[owner].set_aside_count
-  extras = recalls.emptiest(@region.extents, own, excess)
+  extras = recalls.emptiest(@region.extents, own, max(@peers[owner].total() - cap, 0))
   for done, extent in extras {
     invariant every later in extras[done..] { @set_aside.get(later) == owner }
     invariant @peers[owner].set_aside_count == old @peers[owner].set_aside_count - done
-    invariant @differs_only_in_cap_and_set_aside(old self, owner, cap)
-    invariant @counts_set_aside()
+    invariant @has_only_made_spare(old self, owner)
 
-    @set_aside.swap_remove(extent)
-    @spare.add(extent, @region.extents[extent].room())
-    @peers[owner].set_aside_count -= 1
+    @make_spare(extent, owner)
   }
 }
 
@@ -956,21 +974,14 @@ spec fn Relay.keeps_to_caps(self, before: Relay) -> Bool {
   }
 }
 
-// Whether all that has changed is that one sender has this cap, and may have less set aside.
-spec fn Relay.differs_only_in_cap_and_set_aside(
-  self,
-  before: Relay,
-  owner: Owner,
-  cap: Cap?,
-) -> Bool {
+// Whether all that has changed is that one sender may have less set aside.
+spec fn Relay.has_only_made_spare(self, before: Relay, owner: Owner) -> Bool {
   identical(self, Relay { ..before, spare: @spare, set_aside: @set_aside, peers: @peers })
     and @peers.size == before.peers.size
     and every index, peer in before.peers {
       set_aside_count = @peers[index].set_aside_count
-      identical(
-        @peers[index],
-        if index == owner { Peer { ..peer, cap, set_aside_count } } else { peer },
-      ) and set_aside_count <= peer.set_aside_count
+      identical(@peers[index], if index == owner { Peer { ..peer, set_aside_count } } else { peer })
+        and set_aside_count <= peer.set_aside_count
     }
 }
 
