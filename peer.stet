@@ -131,17 +131,17 @@ pub fn Peer.leave_line(edit self, now: MonotonicTime) {
   @silent = Map()
 }
 
-// Leaves an extent that's being recalled out of the next notice of freeing.
-pub fn Peer.drop_report(edit self, extent: Size) {
+// Recalls one of its extents, and leaves that out of the next notice of freeing.
+pub fn Peer.recall(edit self, extent: Size, edit region: Region) {
+  proved require @agrees_with(region), region.tenure(extent) == :granted(@owner)
   claim never panics
-  claim identical(self, Peer { ..old self, to_report: @to_report, report_at: @report_at })
+  claim @agrees_with(region) and @has_only_recalled_since(old self, region, old region)
   claim every other: Size {
-    @to_report.items().count_of(other)
-      == if other == extent { 0 } else { old @to_report.items().count_of(other) }
+    other == extent or region.tenure(other) == (old region).tenure(other)
   }
 
-  @to_report.retain(other => other != extent)
-  if @to_report.is_empty() { @report_at = no_deadline }
+  @start_recall(extent, edit region)
+  if region.extents[extent].unreported != 0 { @keep_reports(other => other != extent) }
 }
 
 // Recalls the extents that it has beyond its cap. They can't be chosen while a grant waits for a
@@ -167,18 +167,29 @@ pub fn Peer.recall_extras(edit self, owner: Owner, edit region: Region) {
     invariant @extent_count == region.granted_count(owner)
       and @recall_count == region.recalled_count(owner)
 
-    _ = region.recall(extent)
-    @extent_count -= 1
-    @recall_count += 1
-    @to_recall.push(extent)
+    @start_recall(extent, edit region)
   }
 
   prove every extent in @to_report.items() {
     @to_report.items().count_of(extent) > 0 and extent < region.extents.size
   }
 
-  // There may be very many, so they're all dropped in one pass.
-  @to_report.retain(extent => region.extents[extent].tenure is :granted(_))
+  // There may be very many, so their reports are all dropped in one pass.
+  @keep_reports(extent => region.extents[extent].tenure is :granted(_))
+}
+
+// The caller has to take the extent out of `to_report`.
+fn Peer.start_recall(edit self, extent: Size, edit region: Region) {
+  proved require region.tenure(extent) == :granted(@owner)
+
+  region.recall(extent)
+  @extent_count -= 1
+  @recall_count += 1
+  @to_recall.push(extent)
+}
+
+fn Peer.keep_reports(edit self, is_kept: fn(Size) -> Bool) {
+  @to_report.retain(extent => is_kept(extent))
   if @to_report.is_empty() { @report_at = no_deadline }
 }
 

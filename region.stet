@@ -91,16 +91,15 @@ pub fn Region.grant(edit self, extent: Size, owner: Owner, now: MonotonicTime) {
   @extents[extent].used_at = now
 }
 
-// Starts to recall an extent, and returns its owner. It still accepts that owner's blocks, since
-// some may be on their way, but what's freed there is kept for its next owner.
-pub fn Region.recall(edit self, extent: Size) -> Owner {
+// Starts to recall an extent. It still accepts its owner's blocks, since some may be on their way,
+// but what's freed there is kept for its next owner.
+pub fn Region.recall(edit self, extent: Size) {
   proved require @tenure(extent) is some(:granted(_))
   claim never panics
   claim @keeps_blocks_of(old self) and @keeps_owners_of(old self)
 
   :granted(owner) = @extents[extent].tenure else panic("only a granted extent is recalled")
   @extents[extent].tenure = :recalling(owner)
-  owner
 }
 
 // Whether an extent has been recalled from an owner that has yet to give it up.

@@ -54,7 +54,8 @@ test "an extent is reclaimed only from its owner, when it's recalled and all its
   var region = shared_region()
   whole = [Part.whole(0)]
   expect region.reclaim(ann, whole, false) fails :not_recalled
-  expect region.recall(0) == ann
+  region.recall(0)
+  expect region.extents[0].tenure == :recalling(ann)
   expect region.reclaim(ann, whole, false) fails :not_recalled
   region.announce_recalls(whole)
 

@@ -702,12 +702,8 @@ fn Relay.recall_one(edit self, extent: Size, waiter: Owner, now: MonotonicTime) 
 
   claim @has_same_links_as(old self) and @region.has_same_units_as(old @region)
 
-  owner = @region.recall(extent)
-  edit peer = @peers[owner]
-  peer.extent_count -= 1
-  peer.recall_count += 1
-  peer.to_recall.push(extent)
-  if @region.extents[extent].unreported != 0 { peer.drop_report(extent) }
+  owner = @region.extents[extent].owner() else panic("a granted extent has an owner")
+  @peers[owner].recall(extent, edit @region)
   @peers[waiter].silent[owner] = extent
   @turn_down(owner, now)
 }
