@@ -3,11 +3,20 @@
 import ./peer { Peer }
 import ./region { Extent, Owner }
 
-// The lowest is recalled first. A sender that has left a recall unanswered may be out of reach, so
-// others are tried before it. Next come the extents that have room for the waiter's blocks as they
-// are.
-type IdleExtent { unanswered: Size, since: MonotonicTime, index: Size }
-type BusyExtent { unanswered: Size, misfits: Int, shortfall: Int, held_units: Int, index: Size }
+// These two rank the extents that could be recalled, field by field, and the lowest goes first.
+type IdleExtent {
+  unanswered: Size,  // Its sender's recalls. One that has any may be out of reach, so it goes last.
+  since: MonotonicTime,
+  index: Size,
+}
+
+type BusyExtent {
+  unanswered: Size,
+  misfits: Int,    // How many of the waiter's smallest and largest blocks it has no room for.
+  shortfall: Int,  // The waiter's extents less its sender's, so whoever has the most goes first.
+  held_units: Int,
+  index: Size,
+}
 
 IdleExtent is Ordered
 BusyExtent is Ordered
@@ -17,25 +26,35 @@ fn is_idle(extent: Extent, cutoff: MonotonicTime) -> Bool {
   extent.held == 0 and extent.used_at <= cutoff
 }
 
-// Returns the senders that have an idle extent, and so are no busier than their neighbors.
-pub fn idlers(extents: [Extent], cutoff: MonotonicTime) -> Set<Owner> {
-  var found = Set<Owner>()
-  for extent in extents {
-    if extent.tenure is :granted(owner) and is_idle(extent, cutoff) { found.add(owner) }
+// Returns the idle extents, and the senders that have them, who are no busier than their neighbors.
+pub fn find_idle(extents: [Extent], cutoff: MonotonicTime) -> (List<Size>, Set<Owner>) {
+  claim are_extents(result.0, extents.size)
+
+  var idle = List<Size>(), idlers = Set<Owner>()
+  for index, extent in extents {
+    invariant are_extents(idle, index)
+
+    if extent.tenure is :granted(owner) and is_idle(extent, cutoff) {
+      idle.push(index)
+      idlers.add(owner)
+    }
   }
 
-  found
+  (idle, idlers)
 }
 
 // Returns the extents to recall for a sender that's waiting for room, and has no idle one itself.
+// `found_idle` is from `find_idle`, whose one pass over the extents serves all who are waiting.
 pub fn choose(
   extents: [Extent],
+  found_idle: [Size],
   peers: [Peer],
   waiter: Owner,
   cutoff: MonotonicTime,
 ) -> List<Size> {
   proved require waiter < peers.size,
     every extent in extents { (extent.owner() else -1) < peers.size }
+  proved require are_extents(found_idle, extents.size)
   claim never panics
   claim every index in result { extents.get(index)?.tenure is some(:granted(_)) }
   claim result.all_distinct(index => index)
@@ -49,59 +68,157 @@ pub fn choose(
     }
   }
 
-  room_to_trade_for = peers[waiter].room_to_trade_for()
-  wanted = if room_to_trade_for is none { peers[waiter].wanted() } else { 1 }
+  peer = peers[waiter]
+  wanted = recalls_wanted(peer)
   if wanted == 0 { return [] }
-  need = peers[waiter].need
-  is_unanswered = not peers[waiter].silent.is_empty()
-  var idle = List<IdleExtent>(), busy = List<BusyExtent>()
-  for index, extent in extents {
-    // Each candidate is a granted extent that the loop has passed, so none is chosen twice.
+
+  // The waiter gets all the idle extents that it wants, but just one that's in use.
+  idle = rank_idle(extents, found_idle, peers, cutoff)
+  var chosen = idle.first_items(wanted).map(found => found.index)
+  busy = if not may_take_busy(peer, idle, cutoff) {
+    []
+  } else if peer.silent.is_empty() {
+    best_busy_extent(extents, peers, peer, cutoff)
+  } else {
+    busy_extents(extents, peers, peer, cutoff)
+  }
+
+  if busy.first() is some(best) and may_recall(extents, best.index, peer, () => draining(extents)) {
+    chosen.push(best.index)
+  }
+
+  if not peer.silent.is_empty() {
+    candidates = idle.map(found => found.index) + busy.map(found => found.index)
+    try_more_senders(extents, peer, candidates, edit chosen)
+  }
+
+  chosen
+}
+
+// A sender at its cap trades for one extent at a time, if it can trade at all.
+fn recalls_wanted(waiter: Peer) -> Size {
+  if waiter.room_to_trade_for() is none { waiter.wanted() } else { 1 }
+}
+
+// Returns those of the candidates that are still idle and haven't been recalled, best first.
+fn rank_idle(
+  extents: [Extent],
+  candidates: [Size],
+  peers: [Peer],
+  cutoff: MonotonicTime,
+) -> List<IdleExtent> {
+  proved require every extent in extents { (extent.owner() else -1) < peers.size }
+  proved require are_extents(candidates, extents.size)
+  claim never panics
+  claim every found in result {
+    extents.get(found.index) is some(extent)
+      and extent.tenure is :granted(_)
+      and is_idle(extent, cutoff)
+  }
+
+  claim result.all_distinct(found => found.index)
+
+  var idle = List<IdleExtent>()
+  for done, index in candidates {
     invariant every found in idle {
-      found.index < index
+      candidates[..done].has(found.index)
         and extents[found.index].tenure is :granted(_)
-        and extents[found.index].room() >= (room_to_trade_for else 0)
+        and is_idle(extents[found.index], cutoff)
     }
 
     invariant idle.all_distinct(found => found.index)
-    invariant every found in busy {
-      found.index < index
-        and extents[found.index].tenure is :granted(_)
-        and extents[found.index].room() >= (room_to_trade_for else 0)
-        and idle.all(other => other.index != found.index)
-    }
 
-    :granted(owner) = extent.tenure else continue
-    unanswered = peers[owner].recall_count
-    if is_idle(extent, cutoff) {
-      idle.push(IdleExtent { unanswered, since: extent.used_at, index })
-    } else if must_share(peers[owner], peers[waiter], cutoff) {
-      room = extent.room()
-      if room_to_trade_for is some(needed) and room < needed { continue }
-      misfits = Int(room < need.least) + Int(room < need.most)
-      shortfall = peers[waiter].extent_count - peers[owner].extent_count
-      held_units = extent.held.count_ones()
-      candidate = BusyExtent { unanswered, misfits, shortfall, held_units, index }
-
-      // Only the best is needed, unless more senders are to be tried.
-      if is_unanswered or candidate <= (busy.last() else candidate) { busy.push(candidate) }
+    extent = extents[index]
+    if extent.tenure is :granted(owner) and is_idle(extent, cutoff) {
+      idle.push(IdleExtent { unanswered: peers[owner].recall_count, since: extent.used_at, index })
     }
   }
 
   idle.sort()
-  var chosen = idle.first_items(wanted).map(extent => extent.index)
-  if idle.any(extent => extent.unanswered == 0) { busy.clear() }
-  if busy.min() is some(extent) {
-    if extents[extent.index].room() >= need.least or draining(extents) < max_out_of_use(extents) {
-      chosen.push(extent.index)
-    }
+  idle
+}
+
+// An extent that's in use is a last resort, for a sender that has waited since `cutoff` when no
+// neighbor that answers has an idle one.
+fn may_take_busy(waiter: Peer, idle: [IdleExtent], cutoff: MonotonicTime) -> Bool {
+  waiter.asked_at <= cutoff and idle.all(found => found.unanswered > 0)
+}
+
+// Returns the extents in use that may be recalled for a waiter, best first.
+fn busy_extents(
+  extents: [Extent],
+  peers: [Peer],
+  waiter: Peer,
+  cutoff: MonotonicTime,
+) -> List<BusyExtent> {
+  proved require every extent in extents { (extent.owner() else -1) < peers.size }
+  claim never panics
+  claim every found in result { is_busy_for(extents, found.index, waiter, cutoff) }
+
+  var busy = List<BusyExtent>()
+  for index in 0..extents.size {
+    if rank_busy(extents, index, peers, waiter, cutoff) is some(found) { busy.push(found) }
   }
 
-  if not is_unanswered { return chosen }
   busy.sort()
-  candidates = idle.map(extent => extent.index) + busy.map(extent => extent.index)
-  try_more_senders(extents, peers[waiter], candidates, edit chosen)
-  chosen
+  busy
+}
+
+// Returns just the first of those, if there are any, which saves listing and sorting them.
+fn best_busy_extent(
+  extents: [Extent],
+  peers: [Peer],
+  waiter: Peer,
+  cutoff: MonotonicTime,
+) -> List<BusyExtent> {
+  proved require every extent in extents { (extent.owner() else -1) < peers.size }
+  claim never panics
+  claim every found in result { is_busy_for(extents, found.index, waiter, cutoff) }
+
+  var best: BusyExtent? = none
+  for index in 0..extents.size {
+    found = rank_busy(extents, index, peers, waiter, cutoff) else continue
+    if found <= (best else found) { best = found }
+  }
+
+  if best is some(found) { [found] } else { [] }
+}
+
+// Returns none unless an extent is in use by a sender that has to share with the waiter. For a
+// trade, it also has to have the room already.
+inline fn rank_busy(
+  extents: [Extent],
+  index: Size,
+  peers: [Peer],
+  waiter: Peer,
+  cutoff: MonotonicTime,
+) -> BusyExtent? {
+  extent = extents[index]
+  :granted(owner) = extent.tenure else return none
+  if is_idle(extent, cutoff) or not must_share(peers[owner], waiter, cutoff) { return none }
+  room = extent.room()
+  if room < (waiter.room_to_trade_for() else 0) { return none }
+  BusyExtent {
+    unanswered: peers[owner].recall_count,
+    misfits: Int(room < waiter.need.least) + Int(room < waiter.need.most),
+    shortfall: waiter.extent_count - peers[owner].extent_count,
+    held_units: extent.held.count_ones(),
+    index,
+  }
+}
+
+// Whether a sender has to part with an extent that it's using, so that it can't shut a neighbor out
+// by keeping busy. That evens out their shares, or makes them take turns if there are too few
+// extents for everyone to have one.
+fn must_share(owner: Peer, waiter: Peer, cutoff: MonotonicTime) -> Bool {
+  owner.granted_at <= cutoff
+    and (waiter.extent_count == 0 or owner.extent_count >= waiter.extent_count + 2)
+}
+
+// An extent with no room for the waiter's blocks will be out of use until some of its own are
+// freed. `out_of_use` counts those that already are, which can take a pass over them all.
+fn may_recall(extents: [Extent], index: Size, waiter: Peer, out_of_use: fn() -> Int) -> Bool {
+  extents[index].room() >= waiter.need.least or out_of_use() < max_out_of_use(extents)
 }
 
 // Nobody can tell which senders are asleep. So for each that has left a recall for the waiter
@@ -124,7 +241,7 @@ fn try_more_senders(extents: [Extent], waiter: Peer, candidates: [Size], edit ch
 
     if chosen.size == limit { return }
     extent = extents[index]
-    if extent.room() < waiter.need.least and out_of_use >= max_out_of_use(extents) { continue }
+    if not may_recall(extents, index, waiter, () => out_of_use) { continue }
     if not tried.add(extent.owner()) { continue }
     chosen.push(index)
     out_of_use += Int(extent.held != 0)
@@ -170,11 +287,17 @@ fn draining(extents: [Extent]) -> Int {
   extents.count(extent => extent.tenure is not :granting(_) | :granted(_) and extent.held != 0)
 }
 
-// Whether a sender has to part with an extent that it's using, so that it can't shut a neighbor out
-// by keeping busy. That evens out their shares, or makes them take turns if there are too few
-// extents for everyone to have one.
-fn must_share(owner: Peer, waiter: Peer, cutoff: MonotonicTime) -> Bool {
-  waiter.asked_at <= cutoff
-    and owner.granted_at <= cutoff
-    and (waiter.extent_count == 0 or owner.extent_count >= waiter.extent_count + 2)
+// The rest of this file is only for proofs.
+
+// Whether these are different extents, all below a limit.
+pub spec fn are_extents(indexes: [Size], limit: Int) -> Bool {
+  indexes.all_distinct(index => index) and every index in indexes { index < limit }
+}
+
+// Whether an extent is in use, and has any room that the waiter needs for a trade.
+spec fn is_busy_for(extents: [Extent], index: Size, waiter: Peer, cutoff: MonotonicTime) -> Bool {
+  extents.get(index) is some(extent)
+    and extent.tenure is :granted(_)
+    and not is_idle(extent, cutoff)
+    and extent.room() >= (waiter.room_to_trade_for() else 0)
 }

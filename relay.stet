@@ -652,25 +652,25 @@ fn Relay.recall_for_waiters(edit self, now: MonotonicTime) {
 
   // A request that was granted at once costs no pass over the extents.
   if @waiting.is_empty() { return }
-  idlers = recalls.idlers(@region.extents, now - @timing.idle_after)
+  (idle, idlers) = recalls.find_idle(@region.extents, now - @timing.idle_after)
   for idler in @waiting.filter(waiter => idlers.has(waiter)) { @turn_down(idler, now) }
 
   for waiter in copy @waiting {
     invariant @keeps_to_caps(old self) and @has_served_line()
 
-    if now >= @peers[waiter].review_at { @recall_for(waiter, now) }
+    if now >= @peers[waiter].review_at { @recall_for(waiter, idle, now) }
     @review_at = min(@review_at, @peers[waiter].review_at)
   }
 }
 
-fn Relay.recall_for(edit self, waiter: Owner, now: MonotonicTime) {
-  proved require waiter < @peers.size
+fn Relay.recall_for(edit self, waiter: Owner, idle: [Size], now: MonotonicTime) {
+  proved require waiter < @peers.size, recalls.are_extents(idle, @region.extents.size)
   claim never panics
   claim @keeps_line_served(old self)
   claim @has_same_links_as(old self) and @region.has_same_units_as(old @region)
 
   @peers[waiter].forget_answered(@region)
-  chosen = recalls.choose(@region.extents, @peers, waiter, now - @timing.idle_after)
+  chosen = recalls.choose(@region.extents, idle, @peers, waiter, now - @timing.idle_after)
   for done, extent in chosen {
     invariant every later in chosen[done..] { @region.tenure(later) is some(:granted(_)) }
     invariant @has_same_links_as(old self) and @region.has_same_units_as(old @region)
