@@ -3,6 +3,8 @@
 
 pub module
 
+part relay/line, relay/set_aside
+
 import ./extents { BadPacket, Block, Layout, Timing }
 import ./ledger { Standing }
 import ./link { no_deadline }
@@ -321,35 +323,6 @@ fn Relay.take_block(edit self, owner: Owner, packet: Packet, now: MonotonicTime)
   block
 }
 
-fn Relay.take_request(edit self, owner: Owner, packet: Packet, now: MonotonicTime) fails BadPacket {
-  proved require @expects(owner, packet) and packet.kind is :request | :revision | :greeting
-  proved require not @peers[owner].has_left
-  claim never panics except [numbers.run_out]
-  claim if requests.read(packet.body, @region.layout) succeeds { never fails }
-  claim if fails { identical(self, old self) }
-  claim if succeeds {
-    @has_accepted(old self, packet) and @peers[owner].link.has_absorbed(packet, now)
-  }
-
-  claim identical(@region, old @region)
-
-  need = requests.read(packet.body, @region.layout)
-  if packet.number >= @peers[owner].need_number {
-    if need.most < @peers[owner].need.most { @make_all_spare(owner) }
-    @peers[owner].need = need
-    @peers[owner].need_number = packet.number
-  }
-
-  if packet.kind == :request and not @waiting.has(owner) {
-    @waiting.push(owner)
-    @peers[owner].asked_at = now
-    @peers[owner].review_at = now
-    @review_at = min(@review_at, now)
-  }
-
-  @peers[owner].link.accept(packet, now)
-}
-
 fn Relay.take_back(edit self, owner: Owner, packet: Packet, now: MonotonicTime) fails BadPacket {
   proved require @expects(owner, packet) and packet.kind is :given_up | :given_up_full
   proved require not @peers[owner].has_left
@@ -409,82 +382,6 @@ fn Relay.take_farewell(edit self, owner: Owner, packet: Packet, now: MonotonicTi
   @peers[owner].link.accept(packet, now)
 }
 
-// Serves the sender with the fewest extents first, of those that can use what's spare, and are
-// under their caps or can trade for it.
-fn Relay.grant_spare_extents(edit self, now: MonotonicTime) {
-  claim never panics
-  claim @has_same_links_as(old self) and @region.has_only_granted_since(old @region)
-
-  // However many senders wait at their caps, no other is left waiting for room that's spare.
-  claim every waiter in @waiting {
-    @peers[waiter].is_at_cap() or @spare.has_no_room_for(@peers[waiter].need.least)
-  }
-
-  claim @has_served_line()
-
-  while not @waiting.is_empty() and @spare.roomiest() is some((extent, room)) {
-    invariant @has_same_links_as(old self) and @region.has_only_granted_since(old @region)
-    invariant @keeps_to_caps(old self) and @counts_set_aside()
-
-    prove every waiter in @waiting { waiter < @peers.size }
-    may_set_aside = @set_aside.size < recalls.max_out_of_use(@region.extents)
-    able = @waiting.filter(waiter => {
-      peer = @peers[waiter]
-      (peer.is_under_cap() and (may_set_aside or peer.need.least <= room))
-        or (peer.room_to_trade_for() is some(needed) and needed <= room)
-    })
-
-    owner = able.min_by(waiter => @peers[waiter].extent_count) else return
-    @waiting.retain(waiter => waiter != owner)
-    if not @peers[owner].is_under_cap() {
-      @trade(extent, owner, now)
-      continue
-    }
-
-    // One extent is set aside for its largest block before its smaller ones are served, and more
-    // only if they'd be no use to it. Each takes a turn in the line, just as a grant does.
-    Need { least, most } = @peers[owner].need
-    if may_set_aside and room < most and (room < least or @peers[owner].set_aside_count == 0) {
-      @set_aside_one(extent, owner)
-      @waiting.push(owner)
-    } else {
-      @grant(owner, min(@peers[owner].wanted(), @spare.size.ceil_div(2)), now)
-    }
-  }
-}
-
-fn Relay.set_aside_one(edit self, extent: Size, owner: Owner) {
-  proved require @spare.has(extent), owner < @peers.size and not @peers[owner].has_left
-  proved require @peers[owner].cap_allows(1) and 2 * @set_aside.size < @region.extents.size
-  claim never panics
-  claim @has_same_links_as(old self) and identical(@region, old @region)
-
-  @spare.remove(extent)
-  @set_aside[extent] = owner
-  @peers[owner].set_aside_count += 1
-}
-
-// Grants up to `count` of the roomiest spare extents, but none that's no use to the sender.
-fn Relay.grant(edit self, owner: Owner, count: Size, now: MonotonicTime) {
-  proved require owner < @peers.size and not @peers[owner].has_left
-  proved require @peers[owner].cap_allows(count)
-  claim never panics
-  claim @has_same_links_as(old self) and @region.has_only_granted_since(old @region)
-
-  need = @peers[owner].need
-  var is_met = false
-  for done in 0..count {
-    invariant @keeps_to_caps(old self) and @peers[owner].cap_allows(count - done)
-
-    (extent, room) = @spare.roomiest() else break
-    if room < need.least { break }
-    if room >= need.most { is_met = true }
-    @grant_one(extent, owner, now)
-  }
-
-  @note_grant(owner, is_met, now)
-}
-
 // Grants a spare extent in place of one that's set aside. The fullest goes, as the least likely to
 // come to have room.
 fn Relay.trade(edit self, extent: Size, owner: Owner, now: MonotonicTime) {
@@ -500,102 +397,6 @@ fn Relay.trade(edit self, extent: Size, owner: Owner, now: MonotonicTime) {
   @make_spare(fullest, owner)
   @grant_one(extent, owner, now)
   @note_grant(owner, @region.extents[extent].room() >= @peers[owner].need.most, now)
-}
-
-// A need is met by room for the sender's largest block.
-fn Relay.note_grant(edit self, owner: Owner, is_met: Bool, now: MonotonicTime) {
-  proved require owner < @peers.size
-  claim never panics
-  claim @has_same_links_as(old self) and identical(@region, old @region)
-
-  @peers[owner].granted_at = now
-  @peers[owner].leave_line(now)
-  if is_met { @make_all_spare(owner) }
-}
-
-fn set_aside_for(owner: Owner, set_aside: Map<Size, Owner>) -> List<Size> {
-  claim result.size == set_aside.values().count(other => other == owner)
-  claim result.all_distinct(extent => extent)
-  claim every extent in result { set_aside.get(extent) == owner }
-
-  set_aside.entry_list().filter(entry => entry.value == owner).map(entry => entry.key)
-}
-
-// Finds a use for the room that a block has left in an unowned extent.
-fn Relay.offer(edit self, extent: Size, now: MonotonicTime) {
-  proved require extent < @region.extents.size
-  claim never panics
-  claim @keeps_line_served(old self) and ((old @set_aside).has(extent) or @has_served_line())
-  claim @has_same_links_as(old self) and @region.has_same_units_as(old @region)
-
-  if @set_aside.get(extent) is some(owner) {
-    if @region.extents[extent].room() < @peers[owner].need.most { return }
-    @make_all_spare(owner)
-    @waiting.retain(waiter => waiter != owner)
-    @grant(owner, 1, now)
-  }
-
-  @grant_spare_extents(now)
-}
-
-// A sender keeps what's set aside for it through a smaller grant or a refusal, if it soon asks
-// again.
-fn Relay.make_lapsed_spare(edit self, now: MonotonicTime) {
-  claim never panics
-  claim @has_served_line()
-  claim @has_same_links_as(old self) and @region.has_same_units_as(old @region)
-
-  cutoff = now - @timing.idle_after
-  for owner in Set.of(@set_aside.values()) {
-    if @peers[owner].answered_at <= cutoff and not @waiting.has(owner) { @make_all_spare(owner) }
-  }
-
-  @grant_spare_extents(now)
-}
-
-// Lets anyone have one of the extents that are set aside for a sender.
-fn Relay.make_spare(edit self, extent: Size, owner: Owner) {
-  proved require @set_aside.get(extent) == owner
-  claim never panics
-  claim @has_only_made_spare(old self, owner)
-
-  @set_aside.swap_remove(extent)
-  count_as_spare(extent, @region, edit @spare, edit @peers[owner])
-}
-
-// Likewise for all of them. The map's order breaks ties between extents, and this keeps its other
-// entries in order, as a `make_spare` of each wouldn't.
-fn Relay.make_all_spare(edit self, owner: Owner) {
-  proved require owner < @peers.size
-  claim never panics
-  claim @has_only_made_spare(old self, owner) and @peers[owner].set_aside_count == 0
-  claim every _, other in @set_aside { other != owner }
-
-  if @peers[owner].set_aside_count == 0 { return }
-  for extent, other in @set_aside {
-    invariant @region.has_rooms_in(@spare) and every index: Size {
-      is_moved = @set_aside.get(index) == owner and not _rest.has(index)
-      @spare.has(index) == (old @spare.has(index) or is_moved)
-    }
-
-    invariant @has_only_made_spare(old self, owner)
-    invariant @peers[owner].set_aside_count
-      == _rest.entry_list().count(entry => entry.value == owner)
-
-    if other == owner {
-      count_as_spare(extent, @region, edit @spare, edit @peers[owner])
-    }
-  }
-
-  @set_aside.retain((_, other) => other != owner)
-}
-
-// Does the accounts for an extent that's no longer set aside for a sender.
-fn count_as_spare(extent: Size, region: Region, edit spare: Spares, edit peer: Peer) {
-  proved require extent < region.extents.size == spare.extent_count(), peer.set_aside_count > 0
-
-  spare.add(extent, region.extents[extent].room())
-  peer.set_aside_count -= 1
 }
 
 // Lets anyone have what's set aside for a sender beyond a cap that it's about to be given.
@@ -614,29 +415,6 @@ fn Relay.make_extras_spare(edit self, owner: Owner, cap: Cap) {
     invariant @has_only_made_spare(old self, owner)
 
     @make_spare(extent, owner)
-  }
-}
-
-fn Relay.grant_one(edit self, extent: Size, owner: Owner, now: MonotonicTime) {
-  proved require @spare.has(extent), owner < @peers.size and not @peers[owner].has_left
-  proved require @peers[owner].cap_allows(1)
-  claim never panics
-  claim @has_same_links_as(old self) and @region.has_only_granted_since(old @region)
-
-  prove @region.tenure(extent) == :unowned and not @set_aside.has(extent)
-  @spare.remove(extent)
-  @region.grant(extent, owner, now)
-  @peers[owner].to_grant.push(extent)
-  @peers[owner].extent_count += 1
-  prove every other: Owner {
-    @region.granted_count(other) == (old @region).granted_count(other) + Int(other == owner)
-      and @region.recalled_count(other) == (old @region).recalled_count(other)
-  }
-
-  prove every other: Owner {
-    every unit: Int {
-      @region.lends(other, unit) == (old @region).lends(other, unit)
-    }
   }
 }
 
@@ -706,19 +484,6 @@ fn Relay.recall_one(edit self, extent: Size, waiter: Owner, now: MonotonicTime) 
   @peers[owner].recall(extent, edit @region)
   @peers[waiter].silent[owner] = extent
   @turn_down(owner, now)
-}
-
-// Ends a sender's request, if it has one. A sender that has an idle extent, or is losing one,
-// would otherwise keep its place in line and be granted what was recalled for someone else.
-fn Relay.turn_down(edit self, owner: Owner, now: MonotonicTime) {
-  claim never panics
-  claim @keeps_line_served(old self)
-  claim @has_same_links_as(old self) and identical(@region, old @region)
-
-  _ = @waiting.remove(@waiting.find(owner) else return)
-  @peers[owner].review_at = no_deadline
-  @peers[owner].leave_line(now)
-  @peers[owner].is_turned_down = true
 }
 
 // Returns a block's bytes, in place in the region. It panics if another relay received the block.
@@ -944,41 +709,10 @@ spec fn Relay.still_has_to_tell(self, before: Relay) -> Bool {
   }
 }
 
-// Whether no sender in line could place its largest block in a spare extent, leaving out those
-// whose caps are taken up by extents that they've been granted.
-spec fn Relay.has_served_line(self) -> Bool {
-  every waiter in @waiting {
-    if @peers.get(waiter) is some(peer) {
-      not peer.cap_allows(1 - peer.set_aside_count) or @spare.has_no_room_for(peer.need.most)
-    }
-  }
-}
-
-spec fn Relay.keeps_line_served(self, before: Relay) -> Bool {
-  if before.has_served_line() { @has_served_line() }
-}
-
-spec fn Relay.counts_set_aside(self) -> Bool {
-  every owner, peer in @peers {
-    peer.set_aside_count == @set_aside.values().count(other => other == owner)
-  }
-}
-
 spec fn Relay.keeps_to_caps(self, before: Relay) -> Bool {
   @peers.size >= before.peers.size and every owner, peer in before.peers {
     @peers[owner].cap == peer.cap and @peers[owner].keeps_to_cap(peer)
   }
-}
-
-// Whether all that has changed is that one sender may have less set aside.
-spec fn Relay.has_only_made_spare(self, before: Relay, owner: Owner) -> Bool {
-  identical(self, Relay { ..before, spare: @spare, set_aside: @set_aside, peers: @peers })
-    and @peers.size == before.peers.size
-    and every index, peer in before.peers {
-      set_aside_count = @peers[index].set_aside_count
-      identical(@peers[index], if index == owner { Peer { ..peer, set_aside_count } } else { peer })
-        and set_aside_count <= peer.set_aside_count
-    }
 }
 
 // Whether every sender's link but the packet's is as it was.
