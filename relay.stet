@@ -3,7 +3,7 @@
 
 pub module
 
-part relay/line, relay/set_aside
+part relay/line, relay/set_aside, relay/caps, relay/recalling
 
 import ./extents { BadPacket, Block, Layout, Timing }
 import ./ledger { Standing }
@@ -103,26 +103,6 @@ pub fn Relay.admit(edit self, id: SenderId) -> ignorable Bool {
   owner = Owner(@peers.size)
   @owners[id] = owner
   @peers.push(Peer.new(id, 0, owner, @timing, none))
-  true
-}
-
-// Sets the most extents that a sender may have, in any life, or lifts that limit if `cap` is none.
-// Any extras are taken back. Returns false, and changes nothing, if that id isn't admitted.
-pub fn Relay.set_cap(edit self, id: SenderId, cap: Cap?, now: MonotonicTime) -> ignorable Bool {
-  claim never panics
-  claim result == (old @owners).has(id) and (result or identical(self, old self))
-  claim @has_same_links_as(old self) and @region.has_same_units_as(old @region)
-  claim @layout() == (old self).layout() and @keeps_ledgers_of(old self)
-  claim every owner, before in old @peers {
-    @peers[owner].cap == (if @owners.get(id) == owner { cap } else { before.cap })
-      and @peers[owner].keeps_to_cap(before)
-  }
-
-  owner = @owners.get(id) else return false
-  if cap is some(most) { @make_extras_spare(owner, most) }
-  @peers[owner].cap = cap
-  @recall_extras(owner)
-  @grant_spare_extents(now)
   true
 }
 
@@ -323,47 +303,6 @@ fn Relay.take_block(edit self, owner: Owner, packet: Packet, now: MonotonicTime)
   block
 }
 
-fn Relay.take_back(edit self, owner: Owner, packet: Packet, now: MonotonicTime) fails BadPacket {
-  proved require @expects(owner, packet) and packet.kind is :given_up | :given_up_full
-  proved require not @peers[owner].has_left
-  claim never panics except [numbers.run_out]
-  claim if fails { identical(self, Relay { ..old self, parts: @parts }) }
-  claim if succeeds {
-    @has_accepted(old self, packet) and @peers[owner].link.has_absorbed(packet, now)
-  }
-
-  claim @region.keeps_blocks_of(old @region) and @region.owes_no_more_than(old @region)
-  claim every index, before in old @region.extents {
-    @region.extents[index] == before
-      or (before.tenure == :recalled(owner) and (old @region).is_given_up_by(packet, owner, index))
-  }
-
-  ranges.read(packet.body, @region.layout.extent_count, edit @parts)
-  @region.reclaim(owner, @parts, packet.kind == :given_up_full)
-
-  // No part is empty, so the packet names each extent that's lost.
-  prove every part in @parts { ranges.names(packet.body, ranges.lowest_unit(part)) }
-
-  // The sender loses just the units that the packet names, and its neighbors lose none.
-  prove every other: Owner {
-    every unit: Int {
-      is_lost = other == owner and packet.kind == :given_up and ranges.names(packet.body, unit)
-      Int(@region.lends(other, unit)) == Int((old @region).lends(other, unit)) - Int(is_lost)
-    }
-  }
-
-  @peers[owner].recall_count -= @parts.size
-  for left, part in reverse @parts {
-    invariant @region.has_rooms_in(@spare) and every extent: Size {
-      @spare.has(extent) == (old @spare.has(extent) or ranges.touches(@parts[left..], extent))
-    }
-
-    @spare.add(part.extent, @region.extents[part.extent].room())
-  }
-
-  @peers[owner].link.accept(packet, now)
-}
-
 fn Relay.take_farewell(edit self, owner: Owner, packet: Packet, now: MonotonicTime)
     fails BadPacket {
   proved require @expects(owner, packet) and packet.kind == :farewell
@@ -380,110 +319,6 @@ fn Relay.take_farewell(edit self, owner: Owner, packet: Packet, now: MonotonicTi
   _ = requests.read(packet.body, @region.layout)
   @start_afresh(owner, @peers[owner].after_leaving())
   @peers[owner].link.accept(packet, now)
-}
-
-// Grants a spare extent in place of one that's set aside. The fullest goes, as the least likely to
-// come to have room.
-fn Relay.trade(edit self, extent: Size, owner: Owner, now: MonotonicTime) {
-  proved require @spare.has(extent), owner < @peers.size and not @peers[owner].has_left
-  proved require @peers[owner].set_aside_count > 0
-  claim never panics
-  claim @has_same_links_as(old self) and @region.has_only_granted_since(old @region)
-
-  own = set_aside_for(owner, @set_aside)
-  prove every other in own { @region.tenure(other) == :unowned }
-  fullest =
-    own.max_by(other => @region.extents[other].held.count_ones()) else panic("it has one set aside")
-  @make_spare(fullest, owner)
-  @grant_one(extent, owner, now)
-  @note_grant(owner, @region.extents[extent].room() >= @peers[owner].need.most, now)
-}
-
-// Lets anyone have what's set aside for a sender beyond a cap that it's about to be given.
-fn Relay.make_extras_spare(edit self, owner: Owner, cap: Cap) {
-  proved require owner < @peers.size
-  claim never panics
-  claim @has_only_made_spare(old self, owner)
-  claim @peers[owner].total() <= cap or @peers[owner].set_aside_count == 0
-
-  own = set_aside_for(owner, @set_aside)
-  prove own.size == @peers[owner].set_aside_count
-  extras = recalls.emptiest(@region.extents, own, max(@peers[owner].total() - cap, 0))
-  for done, extent in extras {
-    invariant every later in extras[done..] { @set_aside.get(later) == owner }
-    invariant @peers[owner].set_aside_count == old @peers[owner].set_aside_count - done
-    invariant @has_only_made_spare(old self, owner)
-
-    @make_spare(extent, owner)
-  }
-}
-
-// Senders that can take an extent only wait when no spare one suits them. A recall may never be
-// answered, or its extent never have room, so one that still waits after `idle_after` gets another.
-fn Relay.recall_for_waiters(edit self, now: MonotonicTime) {
-  claim never panics
-  claim @has_served_line()
-  claim @has_same_links_as(old self) and @region.has_same_units_as(old @region)
-
-  @make_lapsed_spare(now)
-  @review_at = no_deadline
-
-  // A request that was granted at once costs no pass over the extents.
-  if @waiting.is_empty() { return }
-  (idle, idlers) = recalls.find_idle(@region.extents, now - @timing.idle_after)
-  for idler in @waiting.filter(waiter => idlers.has(waiter)) { @turn_down(idler, now) }
-
-  for waiter in copy @waiting {
-    invariant @keeps_to_caps(old self) and @has_served_line()
-
-    if now >= @peers[waiter].review_at { @recall_for(waiter, idle, now) }
-    @review_at = min(@review_at, @peers[waiter].review_at)
-  }
-}
-
-fn Relay.recall_for(edit self, waiter: Owner, idle: [Size], now: MonotonicTime) {
-  proved require waiter < @peers.size, recalls.are_extents(idle, @region.extents.size)
-  claim never panics
-  claim @keeps_line_served(old self)
-  claim @has_same_links_as(old self) and @region.has_same_units_as(old @region)
-
-  @peers[waiter].forget_answered(@region)
-  chosen = recalls.choose(@region.extents, idle, @peers, waiter, now - @timing.idle_after)
-  for done, extent in chosen {
-    invariant every later in chosen[done..] { @region.tenure(later) is some(:granted(_)) }
-    invariant @has_same_links_as(old self) and @region.has_same_units_as(old @region)
-    invariant @keeps_to_caps(old self) and @keeps_line_served(old self)
-
-    @recall_one(extent, waiter, now)
-  }
-
-  pause = if chosen.is_empty() { @timing.resend_after } else { @timing.idle_after }
-  @peers[waiter].review_at = now + pause
-}
-
-fn Relay.recall_extras(edit self, owner: Owner) {
-  proved require owner < @peers.size
-  claim never panics
-  claim @keeps_line_served(old self)
-  claim @has_same_links_as(old self) and @region.has_same_units_as(old @region)
-
-  @peers[owner].recall_extras(owner, edit @region)
-}
-
-fn Relay.recall_one(edit self, extent: Size, waiter: Owner, now: MonotonicTime) {
-  proved require @region.tenure(extent) is some(:granted(_)), waiter < @peers.size
-  claim never panics
-  claim @keeps_line_served(old self)
-  claim every other: Size {
-    other == extent or @region.tenure(other) == (old @region).tenure(other)
-  }
-
-  claim @has_same_links_as(old self) and @region.has_same_units_as(old @region)
-
-  owner = @region.extents[extent].owner() else panic("a granted extent has an owner")
-  @peers[owner].recall(extent, edit @region)
-  @peers[waiter].silent[owner] = extent
-  @turn_down(owner, now)
 }
 
 // Returns a block's bytes, in place in the region. It panics if another relay received the block.
@@ -706,12 +541,6 @@ spec fn Relay.still_has_to_tell(self, before: Relay) -> Bool {
     if peer.is_unaware {
       @peers[owner].is_unaware or @peers[owner].latest_life > peer.latest_life
     }
-  }
-}
-
-spec fn Relay.keeps_to_caps(self, before: Relay) -> Bool {
-  @peers.size >= before.peers.size and every owner, peer in before.peers {
-    @peers[owner].cap == peer.cap and @peers[owner].keeps_to_cap(peer)
   }
 }
 
