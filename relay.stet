@@ -3,7 +3,8 @@
 
 pub module
 
-part relay/line, relay/set_aside, relay/caps, relay/recalling
+part relay/lives, relay/blocks, relay/line, relay/set_aside
+part relay/caps, relay/recalling
 
 import ./extents { BadPacket, Block, Layout, Timing }
 import ./ledger { Standing }
@@ -222,6 +223,7 @@ pub fn Relay.receive(edit self, bytes: [u8], now: MonotonicTime) -> Block? fails
     return none
   }
 
+  // Each of these four accepts its packet last, so that one that's refused keeps its number.
   match arrival.kind {
     :block => return @take_block(owner, arrival, now)
     :request | :revision | :greeting => @take_request(owner, arrival, now)
@@ -232,161 +234,6 @@ pub fn Relay.receive(edit self, bytes: [u8], now: MonotonicTime) -> Block? fails
 
   @grant_spare_extents(now)
   none
-}
-
-// Ends a sender's earlier life, unless the first packet of its new one is going to be refused.
-fn Relay.begin_life(edit self, owner: Owner, packet: Packet) fails BadPacket {
-  proved require @owners.get(packet.sender) == owner
-    and packet.lives.sender >= @peers[owner].latest_life
-  claim never panics
-  claim if fails { identical(self, old self) }
-  claim @region.keeps_blocks_of(old @region) and @region.owes_no_more_than(old @region)
-  claim if succeeds {
-    peer = @peers[owner]
-    @has_replaced(old self, owner, peer)
-      and identical(peer, (old @peers[owner]).after_restarting(packet.lives.sender, owner, @timing))
-      and @expects(owner, packet)
-      and packet.kind.has_layout
-      and requests.read(packet.body, @region.layout) succeeds
-  }
-
-  peer = @peers[owner].after_restarting(packet.lives.sender, owner, @timing)
-  peer.link.check(packet)
-  if not packet.kind.has_layout { fail :wrong_life }
-  _ = requests.read(packet.body, @region.layout)
-  @start_afresh(owner, peer)
-}
-
-// Takes back all that a sender has or waits for, and replaces its record. Its blocks stay held.
-fn Relay.start_afresh(edit self, owner: Owner, take peer: Peer) {
-  proved require owner < @peers.size and peer.link.sender == @peers[owner].link.sender
-  proved require peer.owner == owner and peer.has_nothing() and peer.cap == @peers[owner].cap
-  claim never panics
-  claim @has_replaced(old self, owner, peer)
-
-  @make_all_spare(owner)
-  @waiting.retain(waiter => waiter != owner)
-  @region.vacate(owner, edit @spare)
-  @peers[owner] = peer
-}
-
-// Each of these four accepts its packet last, so that one that's refused keeps its number.
-fn Relay.take_block(edit self, owner: Owner, packet: Packet, now: MonotonicTime) -> Block
-    fails BadPacket {
-  proved require @expects(owner, packet) and packet.kind == :block
-  claim never panics except [numbers.run_out]
-  claim @keeps_line_served(old self)
-  claim if fails { identical(self, old self) }
-  claim if succeeds {
-    @has_accepted(old self, packet) and @peers[owner].link.has_absorbed(packet, now)
-  }
-
-  claim if succeeds { @region.has_bytes(result, packets.block_bytes(packet.body)) }
-  claim if succeeds {
-    result.sender == packet.sender
-      and result.offset == packets.block_start(packet.body) * @region.layout.unit_size
-      and (every other: Block { not (old @region).has(other) or other.is_apart_from(result) })
-      and every at in result.offset..result.offset + result.size {
-        @region.holds(at) and @region.owner_at(at) == owner
-      }
-  }
-
-  claim @region.keeps_blocks_of(old @region) and @region.keeps_owners_of(old @region)
-  claim @region.owes_no_more_than(old @region)
-  claim every other: Block {
-    not (old @region).has(other) or @region.keeps(old @region, other)
-  }
-
-  (first_unit, bytes) = packets.parse_block(packet.body)
-  block = @region.store(owner, packet.sender, first_unit, bytes)
-  @peers[owner].link.accept(packet, now)
-  block
-}
-
-fn Relay.take_farewell(edit self, owner: Owner, packet: Packet, now: MonotonicTime)
-    fails BadPacket {
-  proved require @expects(owner, packet) and packet.kind == :farewell
-  claim never panics except [numbers.run_out]
-  claim if requests.read(packet.body, @region.layout) succeeds { never fails }
-  claim if fails { identical(self, old self) }
-  claim if succeeds {
-    @has_accepted(old self, packet) and @peers[owner].link.has_absorbed(packet, now)
-  }
-
-  claim if succeeds { @region.has_vacated(old @region, owner, 0) }
-  claim @region.keeps_blocks_of(old @region) and @region.owes_no_more_than(old @region)
-
-  _ = requests.read(packet.body, @region.layout)
-  @start_afresh(owner, @peers[owner].after_leaving())
-  @peers[owner].link.accept(packet, now)
-}
-
-// Returns a block's bytes, in place in the region. It panics if another relay received the block.
-pub fn Relay.read(self, block: Block) -> [u8] {
-  from self
-  claim @region.gave_out(block)
-
-  @region.read(block)
-}
-
-// Frees a block, or panics if another relay received it. Whoever has its extent is told after
-// `notice_delay`, along with any others that are freed by then.
-pub fn Relay.free(edit self, take block: Block, now: MonotonicTime) {
-  claim (old @region).gave_out(block) and not @region.has(block)
-  claim @layout() == (old self).layout() and @keeps_ledgers_of(old self)
-
-  // Only this block's units are added to what the next notices may free.
-  claim every owner: Owner {
-    every unit: Int {
-      not @region.owes(owner, unit) or (old @region).owes(owner, unit) or block.has(unit)
-    }
-  }
-
-  // Every other block is still held, and reads the same. `receive` claims that blocks are apart.
-  claim every other: Block {
-    if (old @region).has(other) and other.is_apart_from(block) { @region.keeps(old @region, other) }
-  }
-
-  @region.check_held(block)
-  @release(block, now)
-}
-
-fn Relay.release(edit self, take block: Block, now: MonotonicTime) {
-  proved require @region.can_release(block)
-  claim never panics
-  claim @keeps_line_served(old self)
-  claim not @region.has(block) and @region.keeps_owners_of(old @region)
-  claim every other: Block {
-    if (old @region).has(other) and other.is_apart_from(block) { @region.keeps(old @region, other) }
-  }
-
-  claim @layout() == (old self).layout() and @keeps_ledgers_of(old self)
-  claim every owner: Owner {
-    every unit: Int {
-      not @region.owes(owner, unit) or (old @region).owes(owner, unit) or block.has(unit)
-    }
-  }
-
-  extent = block.extent()
-  was_reported = @region.release(block, now)
-  prove every owner: Owner {
-    every unit: Int {
-      not @region.owes(owner, unit) or (old @region).owes(owner, unit) or (old block).has(unit)
-    }
-  }
-
-  match @region.extents[extent].tenure {
-    :granted(owner) => if was_reported {
-      edit peer = @peers[owner]
-      peer.to_report.push_back(extent)
-      peer.report_at = min(peer.report_at, now + @timing.notice_delay)
-    }
-    :unowned => {
-      @spare.update(extent, @region.extents[extent].room())
-      @offer(extent, now)
-    }
-    :granting(_) | :recalling(_) | :recalled(_) => {}  // Its next grant will name the units.
-  }
 }
 
 // Replaces `packet` with one to transmit, and returns who it's for, or none if nothing is due. The
@@ -443,13 +290,6 @@ pub fn Relay.owner_of(self, extent: Size) -> SenderId? {
 }
 
 // The rest of this file is only for proofs.
-
-// Whether a packet is for an earlier life of the relay.
-spec fn Relay.is_outdated(self, packet: Packet) -> Bool { (packet.lives.relay else @life) < @life }
-
-spec fn Relay.is_new_life(self, packet: Packet) -> Bool {
-  not @is_outdated(packet) and packet.lives.sender > @standing_of(packet.sender).life
-}
 
 spec fn Relay.has_seen(self, packet: Packet) -> Bool {
   @owners.get(packet.sender) is some(owner)
@@ -536,14 +376,6 @@ spec fn Relay.has_same_links_as(self, before: Relay) -> Bool {
     and every owner, peer in before.peers { @peers[owner].has_same_link_as(peer) }
 }
 
-spec fn Relay.still_has_to_tell(self, before: Relay) -> Bool {
-  @peers.size >= before.peers.size and every owner, peer in before.peers {
-    if peer.is_unaware {
-      @peers[owner].is_unaware or @peers[owner].latest_life > peer.latest_life
-    }
-  }
-}
-
 // Whether every sender's link but the packet's is as it was.
 spec fn Relay.spares_neighbors(self, before: Relay, packet: Packet) -> Bool {
   @has_same_senders_as(before)
@@ -558,38 +390,6 @@ spec fn Relay.has_accepted(self, before: Relay, packet: Packet) -> Bool {
   @spares_neighbors(before, packet)
     and @owners.get(packet.sender) is some(owner)
     and @peers[owner].has_accepted(before.peers[owner], packet)
-}
-
-// Likewise, but that link is a new one, with the packet's life.
-spec fn Relay.has_begun(self, before: Relay, packet: Packet) -> Bool {
-  @spares_neighbors(before, packet)
-    and @owners.get(packet.sender) is some(owner)
-    and @peers[owner].has_accepted(
-      before.peers[owner].after_restarting(packet.lives.sender, owner, before.timing),
-      packet,
-    )
-}
-
-// Whether all that has changed is that the packet's life is known, and is due to be told.
-spec fn Relay.has_noted(self, before: Relay, packet: Packet) -> Bool {
-  identical(self, Relay { ..before, peers: @peers })
-    and @peers.size == before.peers.size
-    and @owners.has(packet.sender)
-    and every owner, peer in before.peers {
-      told = Peer { ..peer, latest_life: packet.lives.sender, is_unaware: true }
-      identical(@peers[owner], if @owners.get(packet.sender) == owner { told } else { peer })
-    }
-}
-
-// Whether one sender has a new record, and has lost all that it had or waited for.
-spec fn Relay.has_replaced(self, before: Relay, owner: Owner, peer: Peer) -> Bool {
-  @has_same_senders_as(before)
-    and @timing == before.timing
-    and @region.has_vacated(before.region, owner, 0)
-    and @has_nothing_for(peer.link.sender)
-    and every index, other in before.peers {
-      identical(@peers[index], if index == owner { peer } else { other })
-    }
 }
 
 // Whether every block and owner is as it was, no packet has been accepted, and any new notice of
