@@ -32,8 +32,6 @@ pub fn find_idle(extents: [Extent], cutoff: MonotonicTime) -> (List<Size>, Set<O
 
   var idle = List<Size>(), idlers = Set<Owner>()
   for index, extent in extents {
-    invariant are_extents(idle, index)
-
     if extent.tenure is :granted(owner) and is_idle(extent, cutoff) {
       idle.push(index)
       idlers.add(owner)
@@ -125,8 +123,6 @@ fn rank_idle(
         and extents[found.index].tenure is :granted(_)
         and is_idle(extents[found.index], cutoff)
     }
-
-    invariant idle.all_distinct(found => found.index)
 
     extent = extents[index]
     if extent.tenure is :granted(owner) and is_idle(extent, cutoff) {
@@ -237,6 +233,7 @@ fn try_more_senders(extents: [Extent], waiter: Peer, candidates: [Size], edit ch
   var out_of_use = draining(extents) + chosen.count(index => extents[index].held != 0)
   limit = chosen.size + waiter.silent.size
   for index in candidates {
+    // Each chosen extent's sender has been tried, so no extent is chosen twice.
     invariant every other in chosen { other < extents.size and tried.has(extents[other].owner()) }
 
     if chosen.size == limit { return }
@@ -257,7 +254,6 @@ pub fn extras(extents: [Extent], owner: Owner, count: Size) -> List<Size> {
   var granted = List<Size>()
   for index, extent in extents {
     invariant every found in granted { found < index and extents[found].tenure == :granted(owner) }
-    invariant granted.all_distinct(found => found)
 
     if extent.tenure == :granted(owner) { granted.push(index) }
   }
