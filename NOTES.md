@@ -22,40 +22,39 @@ None.
 16. What's set aside for a sender never keeps it from a spare extent that has room for its largest waiting block.
 
 ## Other rules
-- A sender whose life is above 0 makes itself known by its first request, or by a greeting if it has none to send yet. It isn't settled until that's confirmed.
-- A higher life has to begin with a packet that gives its `Layout`, as an honest sender's does. Any other is refused as `:wrong_life`.
-- The relay sends nothing more to a life that has ended. To one that has left, it sends only a receipt for a packet of its own.
-- A leaving sender gives up all of its extents and its place in line together, once its last block is confirmed. Until then it answers recalls, and asks for nothing.
-- A sender that has left stays `:left` even if the relay restarts, and transmits nothing more.
-- A packet for an earlier life of the relay is answered at once, by a receipt that isn't repeated. Several that arrive together share one, and only a packet from a higher life cancels it. It frees nothing, but makes its sender's life known, so packets from that sender's earlier lives are refused from then on.
-- A sender that's waiting for room repeats its receipt once it has transmitted nothing for `idle_after`, if its program has tried or asked again meanwhile. That's how it learns of a new relay. The relay that it belongs to doesn't answer.
-- A block's packet grows by two bytes at most while both lives are under 128, and not at all while both are 0.
-- Extents that are in use may be recalled, so that a busy sender can't shut its neighbors out.
-- A sender whose own held blocks leave no place for a large one may have to wait until they're freed. It gets nothing from busy neighbors who have only their share.
-- An extent counts toward its sender's share, and isn't idle, whoever placed the blocks in it. So a sender that has its share may also have to wait for blocks that came with its extents.
-- Blocks are numbered and sent again, like notices.
-- Blocks reach the relay's program in the order they arrive, which may not be the order they were placed.
-- An empty block takes one unit.
-- A sender takes the lowest place that fits. It asks for more room when a block doesn't fit, or when placing one leaves under a quarter of its room free.
-- The waiting sender with the fewest extents is served first. A grant doubles its extents, but stops at its cap, and takes at most half of the spare ones, rounded up. It takes the roomiest, and none where the smallest block that the sender was refused wouldn't fit. If it asked ahead of need, one free unit will do.
-- If no spare extent has room for the largest block that the sender was refused, one is set aside for it. That counts as its turn in line, and it's granted the extent once that block fits. It may have several set aside, but after the first it takes any that suits its smaller blocks. `owner_of` gives none for an extent that's set aside.
-- A sender's largest refused block counts as waiting until one as large is placed, or the program has tried only smaller ones for `idle_after`. If what it needs changes while it waits, it tells the relay after `resend_after`.
-- An extent stays set aside however long its blocks are kept, even where one that's in use would have cleared sooner.
-- What's set aside for a sender goes back to being spare when it restarts or leaves, when it needs less, when it's over a lowered cap, when it's traded away, when it's granted room for its largest block, or when it has been out of line for `idle_after` and another sender waits.
-- Extents are recalled only from a sender that's over its cap, or while one that's under its cap, or can trade, waits and no spare one suits it.
-- A waiting sender is turned down, by a grant of nothing, if it has an idle extent or one of its extents is recalled for a neighbor. It loses its place in line. It asks again at once if it has no empty extent, and is low on room or has a refused block waiting. Otherwise it asks when it next needs to. The same goes for a grant whose extents were all recalled before it arrived.
-- An extent is idle once it has been empty for `idle_after`. Those idle longest are recalled first, but senders with unanswered recalls are tried last.
+These use README.md's terms. A sender is *turned down* by a grant of nothing, which ends its request.
+
+### Placing and asking
+- A sender takes the lowest place that fits, and an empty block takes one unit. It asks for more room when a block doesn't fit, or when placing one leaves under a quarter of its room free.
+- Its largest refused block counts as waiting until one as large is placed, or its program has tried only smaller ones for `idle_after`. If what it needs changes while it waits, it tells the relay after `resend_after`.
+- A waiting sender is turned down if it has an idle extent, or if one of its extents is recalled for a neighbor. It asks again at once if it has no empty extent, and is low on room or has a refused block waiting. Otherwise it asks when it next needs to. The same goes for a grant whose extents were all recalled before it arrived.
+
+### Granting and setting aside
+- The waiting sender with the fewest extents is served first. A grant doubles its extents, but stops at its cap, and takes at most half of the spare ones, rounded up. It takes the roomiest, and none where the sender's smallest refused block wouldn't fit. If it asked ahead of need, one free unit will do.
+- Having an extent set aside counts as a sender's turn in line, and it's granted that extent once its largest block fits. It may have several set aside, but after the first it takes any that suits its smaller blocks. `owner_of` gives none for one that's set aside.
+- What's set aside for a sender becomes spare when it restarts or leaves, when it needs less, when it's granted room for its largest block, or when it has been out of line for `idle_after` and another sender waits.
+
+### Recalling
+- Extents are recalled only from a sender that's over its cap, or while one that's under its cap, or can trade, waits and no spare one suits it. Those idle longest go first, but senders with unanswered recalls are tried last.
 - While a sender waits, more is recalled for it every `idle_after`. For each sender that has left one of those recalls unanswered, one extent is also recalled from a sender that hasn't. That starts afresh with each request.
-- Once a sender has waited for `idle_after`, an extent that's in use is recalled from a sender with at least two more, or from anyone if it has none. That isn't done while a sender with no unanswered recall has an idle extent. A sender is safe from it for `idle_after` after each grant.
+- Once a sender has waited for `idle_after`, an extent that's in use is recalled from a sender with at least two more, or from anyone if it has none. That isn't done while a sender with no unanswered recall has an idle extent, or to a sender within `idle_after` of its last grant.
+- An extent counts as its sender's, and isn't idle, whoever placed the blocks in it. So a sender that has its share may have to wait for those to be freed, and gets nothing from busy neighbors who have only theirs.
 - Of the extents in use, one that has room for the waiter's blocks is recalled first. One that has none isn't recalled while half of all the extents, rounded up, are recalled, spare or set aside, and hold blocks.
-- A cap counts a sender's extents, those set aside for it, and those recalled that it hasn't yet given up. It lasts through the sender's restarts and leaving, and a new relay has none.
-- A sender at its cap keeps its place in line, and is passed over until it can trade or is under its cap again. It's turned down only when any other would be.
-- A trade answers a request with one extent, the roomiest that's spare. Of those set aside, the one with the most units held goes. While recalls are answered, they're made for a trade one extent at a time.
-- When a cap is lowered, the extras that are set aside are spare at once, and the rest are recalled. Of each kind, those with the fewest units held go first. Recalls that are under way count toward those that are needed.
-- If a sender's cap is lowered while a grant to it has yet to be put in a notice, that grant still goes out, and the extras are chosen and recalled straight afterward.
 - A recall can't be declined or withdrawn, even by raising a cap again. The sender stops using the extent. It gives it up once the relay has confirmed its blocks there and every earlier notice has arrived, or at once if it's empty. What's freed there after the recall goes to the next owner.
+
+### Caps
+- A sender at its cap keeps its place in line, and is turned down only when any other would be.
+- A trade answers a request with the roomiest spare extent. Of those set aside, the one with the most units held becomes spare in its place. An extent is recalled for a trade just when it would be for a sender under its cap, and one at a time while recalls are answered.
+- When a cap is lowered, the extras that are set aside are spare at once, and the rest are recalled. Of each kind, those with the fewest units held go first, and recalls that are under way count toward those needed. A grant that has yet to be put in a notice still goes out, and the extras are chosen straight afterward.
+
+### Lives and leaving
+- A sender whose life is above 0 makes itself known by its first request, or by a greeting if it has none to send, and isn't settled until that's confirmed. A higher life that begins with any packet that doesn't give its `Layout` is refused as `:wrong_life`.
+- A leaving sender answers recalls until its last block is confirmed, and then gives up its extents and its place in line together. A sender that isn't `:active` has no `free_bytes`, and asking for room or leaving does nothing. One that's `:left` stays so even if the relay restarts.
+- The relay sends nothing more to a life that has ended. To one that has left, it sends only a receipt, which confirms a packet of its own.
+- A packet for another life than its receiver's is refused as `:wrong_life`, unless it's for an earlier life of the relay. That's answered at once, by a receipt that isn't repeated, and several that arrive together share one. It frees nothing, but its sender's earlier lives are refused from then on.
+- So that it learns of a new relay, a waiting sender repeats its receipt once it has transmitted nothing for `idle_after`, if its program has tried or asked again meanwhile. The relay that it belongs to doesn't answer.
+
+### Packets
+- A sender can be 64 packets ahead of its oldest unconfirmed one, and the relay 8 for each sender. A notice has at most 32 ranges, in at most 32 extents. The senders take turns at the relay's packets.
+- A repeated packet is confirmed again, since the first receipt may have been lost. It may also bring a newer receipt, which lets waiting notices out or ends a sender's leaving. A refused packet's number can still be used.
 - An extent can't be recalled until its grant has been put in a notice, or given up until its recall has. Only a forger would try that, and it's refused as `:not_recalled`. Likewise, a sender refuses a grant or a recall of an extent as `:contradictory` until its own confirmation is in a notice.
-- A sender can be 64 packets ahead of its oldest unconfirmed one, and the relay 8 for each sender. A packet is repeated every `resend_after` until it's confirmed, with no limit.
-- A repeated packet is confirmed again, since the first receipt may have been lost. That's its only effect.
-- A notice has at most 32 ranges, in at most 32 extents.
-- A packet that's refused has no effect, and its number can still be used.
