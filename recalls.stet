@@ -30,11 +30,13 @@ fn is_idle(extent: Extent, cutoff: MonotonicTime) -> Bool {
 pub fn find_idle(extents: [Extent], cutoff: MonotonicTime) -> (List<Size>, Set<Owner>) {
   claim are_extents(result.0, extents.size)
 
-  var idle = List<Size>(), idlers = Set<Owner>()
+  var idle = List<Size>(), idlers = Set<Owner>(), last: Owner? = none
   for index, extent in extents {
     if extent.tenure is :granted(owner) and is_idle(extent, cutoff) {
       idle.push(index)
-      idlers.add(owner)
+
+      // A sender's extents are often side by side, so this saves most of the hashing.
+      if replace(edit last, owner) != owner { idlers.add(owner) }
     }
   }
 
@@ -117,6 +119,7 @@ fn rank_idle(
   claim result.all_distinct(found => found.index)
 
   var idle = List<IdleExtent>()
+  idle.reserve(candidates.size)
   for done, index in candidates {
     invariant every found in idle {
       candidates[..done].has(found.index)
@@ -135,9 +138,9 @@ fn rank_idle(
 }
 
 // An extent that's in use is a last resort, for a sender that has waited since `cutoff` when no
-// neighbor that answers has an idle one.
+// neighbor that answers has an idle one. Such a neighbor's would be ranked first.
 fn may_take_busy(waiter: Peer, idle: [IdleExtent], cutoff: MonotonicTime) -> Bool {
-  waiter.asked_at <= cutoff and idle.all(found => found.unanswered > 0)
+  waiter.asked_at <= cutoff and idle.first()?.unanswered != 0
 }
 
 // Returns the extents in use that may be recalled for a waiter, best first.

@@ -83,7 +83,7 @@ fn Relay.make_all_spare(edit self, owner: Owner) {
 }
 
 // Does the accounts for an extent that's no longer set aside for a sender.
-fn count_as_spare(extent: Size, region: Region, edit spare: Spares, edit peer: Peer) {
+inline fn count_as_spare(extent: Size, region: Region, edit spare: Spares, edit peer: Peer) {
   proved require extent < region.extents.size == spare.extent_count(), peer.set_aside_count > 0
 
   spare.add(extent, region.extents[extent].room())
