@@ -22,7 +22,7 @@ None.
 16. What's set aside for a sender never keeps it from a spare extent that has room for its largest waiting block.
 
 ## Other rules
-These use README.md's terms. A sender is *turned down* by a grant of nothing, which ends its request.
+These use README.md's terms. Grants and recalls travel in notices too, and a *receipt* says which packets have arrived. A sender is *turned down* by a grant of nothing, which ends its request.
 
 ### Placing and asking
 - A sender takes the lowest place that fits, and an empty block takes one unit. It asks for more room when a block doesn't fit, or when placing one leaves under a quarter of its room free.
@@ -50,7 +50,7 @@ These use README.md's terms. A sender is *turned down* by a grant of nothing, wh
 ### Lives and leaving
 - A sender whose life is above 0 makes itself known by its first request, or by a greeting if it has none to send, and isn't settled until that's confirmed. A higher life that begins with any packet that doesn't give its `Layout` is refused as `:wrong_life`.
 - A leaving sender answers recalls until its last block is confirmed, and then gives up its extents and its place in line together. A sender that isn't `:active` has no `free_bytes`, and asking for room or leaving does nothing. One that's `:left` stays so even if the relay restarts.
-- The relay sends nothing more to a life that has ended. To one that has left, it sends only a receipt, which confirms a packet of its own.
+- The relay sends nothing more to a life that has ended. To one that has left, it sends only a receipt for a packet of its own.
 - A packet for another life than its receiver's is refused as `:wrong_life`, unless it's for an earlier life of the relay. That's answered at once, by a receipt that isn't repeated, and several that arrive together share one. It frees nothing, but its sender's earlier lives are refused from then on.
 - So that it learns of a new relay, a waiting sender repeats its receipt once it has transmitted nothing for `idle_after`, if its program has tried or asked again meanwhile. The relay that it belongs to doesn't answer.
 
